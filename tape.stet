@@ -1,0 +1,167 @@
+// A simulated tape in its drive. It knows nothing of files.
+//
+// The index partition comes first along the tape, and the data partition follows it. Each holds a
+// run of blocks, and writing a block destroys all that follow it in that partition.
+import ./problem { Problem }
+
+pub type Partition = index | data
+
+// 16 MiB is the largest block that LTO drives take. The smallest leaves room for a block's header.
+pub type BlockSize = Int where 32 <= it <= 1 << 24
+pub type BlockCount = Int where 0 <= it < 1 << 32
+
+// A block takes one place on the tape, even if it's shorter than block_size.
+pub data Geometry { block_size: BlockSize, index_blocks: BlockCount, data_blocks: BlockCount }
+
+pub fn Geometry.capacity(self, partition: Partition) -> BlockCount {
+  match partition {
+    :index => @index_blocks
+    :data => @data_blocks
+  }
+}
+
+// What an interrupted write leaves. `untouched` is the tape as it was. `torn(n)` destroys what
+// follows, and leaves the block's first n bytes, which may be all of them.
+pub type Tear = untouched | torn(Size)
+
+type Interruption { writes_left: Size, tear: Tear }
+
+pub type Tape {
+  pub readonly barcode: Text,
+  pub readonly geometry: Geometry,
+  index: List<List<u8>> = [],
+  data: List<List<u8>> = [],
+  head: Size = 0,
+  // How many blocks have passed the head since the tape was loaded, in either direction.
+  pub readonly winding: Int = 0,
+  interruption: Interruption? = none,
+} where index.size <= geometry.index_blocks and data.size <= geometry.data_blocks
+
+// Returns a blank tape. A volume knows its tape by the barcode, so give each tape its own.
+pub fn Tape.new(barcode: Str, geometry: Geometry) -> Tape { Tape { barcode, geometry } }
+
+// The blocks of a partition, for claims. Code has to wind to a block to see it.
+pub spec fn Tape.blocks(self, partition: Partition) -> [List<u8>] {
+  match partition {
+    :index => @index
+    :data => @data
+  }
+}
+
+// Whether the two tapes hold the same, wherever their heads are.
+pub spec fn Tape.is_same_as(self, other: Tape) -> Bool {
+  @barcode == other.barcode
+    and @geometry == other.geometry
+    and @index == other.index
+    and @data == other.data
+}
+
+// Whether this is the earlier tape, with every block of its data partition still in place.
+pub spec fn Tape.keeps_data_of(self, earlier: Tape) -> Bool {
+  @barcode == earlier.barcode
+    and @geometry == earlier.geometry
+    and @data.size >= earlier.data.size
+    and every at in 0..earlier.data.size { @data[at] == earlier.data[at] }
+}
+
+// Returns how many blocks a partition holds. Like a real cartridge, which keeps this in a memory
+// chip, it answers without winding.
+pub fn Tape.end(self, partition: Partition) -> BlockCount {
+  claim result == @blocks(partition).size
+
+  match partition {
+    :index => @index.size
+    :data => @data.size
+  }
+}
+
+// Winds to a block and over it, so that `block` can return it.
+pub fn Tape.wind_past(edit self, partition: Partition, at: BlockCount) {
+  claim @is_same_as(old self) and @is_just_past(partition, at)
+
+  place = @place(partition, at)
+  @winding += (place - @head).abs() + 1
+  @head = place + 1
+}
+
+// Returns the block that has just passed the head. No block can be seen without winding to it.
+pub fn Tape.block(self, partition: Partition, at: BlockCount) -> [u8] {
+  require at < @end(partition), @is_just_past(partition, at)
+  claim result == @blocks(partition)[at]
+
+  match partition {
+    :index => @index[at]
+    :data => @data[at]
+  }
+}
+
+pub fn Tape.is_just_past(self, partition: Partition, at: BlockCount) -> Bool {
+  @head == @place(partition, at) + 1
+}
+
+// Winds to a place and writes a block there, which destroys the rest of that partition. The file
+// system's promises don't cover a tape that you write to in this way.
+pub fn Tape.write(edit self, partition: Partition, at: Int, take block: List<u8>) fails Problem {
+  require 0 <= at <= @end(partition), block.size <= @geometry.block_size
+  claim if succeeds {
+    @blocks(partition) == (old self).blocks(partition)[..at] + [old block]
+  }
+
+  claim if partition is :index or at == (old self).end(:data) { @keeps_data_of(old self) }
+
+  if at == @geometry.capacity(partition) { fail :end_of_partition(partition) }
+  tear = @count_write()
+  if tear is some(:untouched) { fail :interrupted }
+  if tear is some(:torn(size)) { block.truncate(size) }
+
+  @wind_past(partition, at)
+  match partition {
+    :index => {
+      @index.truncate(at)
+      @index.push(block)
+    }
+    :data => {
+      @data.truncate(at)
+      @data.push(block)
+    }
+  }
+
+  if tear is not none { fail :interrupted }
+}
+
+// Takes the tape out and loads it again, so that it's at the front and its winding is 0.
+pub fn Tape.reload(edit self) {
+  @head = 0
+  @winding = 0
+  @interruption = none
+}
+
+// Lets some more blocks be written, and then makes one write fail with `:interrupted`.
+pub fn Tape.interrupt_after(edit self, writes: Size, tear: Tear) {
+  @interruption = Interruption { writes_left: writes, tear }
+}
+
+// Flips the bits of one byte, as decay would. The blocks after it stay.
+pub fn Tape.damage(edit self, partition: Partition, at: Int, byte: Int) {
+  match partition {
+    :index => @index[at][byte] ^= 0xff
+    :data => @data[at][byte] ^= 0xff
+  }
+}
+
+// Returns how this write is torn, if it's the one to be interrupted.
+fn Tape.count_write(edit self) -> Tear? {
+  Interruption { writes_left, tear } = try @interruption
+  if writes_left == 0 {
+    @interruption = none
+    return tear
+  }
+
+  @interruption = Interruption { writes_left: writes_left - 1, tear }
+  none
+}
+
+// Returns how many blocks from the front of the tape a block is.
+fn Tape.place(self, partition: Partition, at: BlockCount) -> Size {
+  if partition is :data { @geometry.index_blocks + at } else { at }
+}

@@ -1,0 +1,58 @@
+fn small_tape() -> Tape {
+  var tape = Tape.new("T1", Geometry { block_size: 32, index_blocks: 2, data_blocks: 10 })
+  tape.write(:index, 0, [9])
+  for at in 0..4 { tape.write(:data, at, [u8(at), 7, 7]) }
+  tape.reload()
+  tape
+}
+
+fn Tape.read(edit self, partition: Partition, at: BlockCount) -> List<u8> {
+  @wind_past(partition, at)
+  @block(partition, at)
+}
+
+test "a write destroys what follows in its own partition, and nothing in the other" {
+  var tape = small_tape()
+  tape.write(:data, 1, [5])
+  expect tape.data == [[0, 7, 7], [5]] and tape.index == [[9]]
+  tape.write(:index, 0, [8])
+  expect tape.end(:data) == 2 and tape.read(:index, 0) == [8]
+}
+
+test "a full partition takes no more" {
+  var tape = small_tape()
+  tape.write(:index, 1, [1])
+  expect tape.write(:index, 2, [2]) fails :end_of_partition(:index)
+  expect tape.index == [[9], [1]]
+}
+
+test "winding counts each block that passes the head" {
+  var tape = small_tape()
+  expect tape.end(:data) == 4 and tape.winding == 0
+  _ = tape.read(:data, 3)
+  expect tape.winding == 2 + 4
+  _ = tape.read(:index, 0)
+  expect tape.winding == 6 + 6 + 1
+}
+
+test "an interruption tears one write" {
+  var tape = small_tape()
+  tape.interrupt_after(1, :torn(1))
+  tape.write(:index, 1, [1])
+  expect tape.write(:data, 1, [5, 6]) fails :interrupted
+  expect tape.data == [[0, 7, 7], [5]]
+  expect tape.write(:data, 2, [4]) succeeds
+}
+
+test "an interruption can come before anything is destroyed" {
+  var tape = small_tape()
+  tape.interrupt_after(0, :untouched)
+  expect tape.write(:data, 0, [5]) fails :interrupted
+  expect tape.data == small_tape().data
+}
+
+test "damage changes one byte" {
+  var tape = small_tape()
+  tape.damage(:data, 1, 2)
+  expect tape.read(:data, 1) == [1, 7, 248] and tape.end(:data) == 4
+}
