@@ -1,0 +1,109 @@
+// Puts a header on each block, and spreads a long record over several.
+//
+// A block's kind is in its header, where no file's contents can reach. So a file that holds an
+// index, such as a copy of another tape, is never mistaken for one.
+import crc
+import ./problem { Problem }
+import ./tape { BlockCount, Geometry, Partition, Tape }
+
+// A checksum, the kind, how many more blocks the record has, and the payload's size.
+const header_size = 4 + 1 + 4 + 4
+
+// A record's first block has the record's kind, and the others are `continued`.
+pub table Kind | letter: u8 {
+  contents     | 'D'
+  index        | 'I'
+  continued    | '+'
+}
+
+pub type PayloadSize = Int where 0 < it < 1 << 24
+
+// Returns how many bytes a block holds after its header.
+pub fn payload_size(geometry: Geometry) -> PayloadSize { geometry.block_size - header_size }
+
+pub fn blocks_for(size: Size, geometry: Geometry) -> Size { size.ceil_div(payload_size(geometry)) }
+
+// Returns the block to write at `at`. Its payload is `first` and then `second`.
+pub fn seal(
+  kind: Kind,
+  at: BlockCount,
+  following: BlockCount,
+  first: [u8],
+  second: [u8] = [],
+) -> List<u8> {
+  require first.size + second.size < 1 << 24
+  claim result.size == header_size + first.size + second.size
+
+  var block = List<u8>()
+  block.reserve_exact(header_size + first.size + second.size)
+  block.put_le32(0)
+  block.push(kind.letter)
+  block.put_le32(u32(following))
+  block.put_le32(u32(first.size + second.size))
+  block.extend(first)
+  block.extend(second)
+  block.store_le32(0, checksum(block[4..], at))
+  block
+}
+
+// Starting from the block's number makes a block that's in the wrong place look damaged.
+fn checksum(bytes: [u8], at: BlockCount) -> u32 { crc.crc32(u32(at), bytes) }
+
+// Returns how many blocks of its record follow this one, or none unless it's a whole and undamaged
+// block of that kind.
+fn verify(block: [u8], kind: Kind, at: BlockCount) -> BlockCount? {
+  if block.size < header_size or block[4] != kind.letter { return none }
+  if block.load_le32(9) != block.size - header_size { return none }
+  if block.load_le32(0) != checksum(block[4..], at) { return none }
+  Int(block.load_le32(5))
+}
+
+// Returns the payload of a block of file contents, or none if it isn't one or is damaged.
+pub fn contents_of(block: [u8], at: BlockCount) -> [u8]? {
+  _ = try verify(block, :contents, at)
+  block[header_size..]
+}
+
+// Writes a record from block `start` on.
+pub fn write_record(
+  edit tape: Tape,
+  partition: Partition,
+  start: BlockCount,
+  kind: Kind,
+  bytes: [u8],
+) fails Problem {
+  require start <= tape.end(partition), bytes.size > 0
+
+  size = payload_size(tape.geometry)
+  count = blocks_for(bytes.size, tape.geometry)
+  if start + count > tape.geometry.capacity(partition) { fail :end_of_partition(partition) }
+  for part in 0..count {
+    payload = bytes[part * size..min((part + 1) * size, bytes.size)]
+    block = seal(if part == 0 { kind } else { :continued }, start + part, count - part - 1, payload)
+    tape.write(partition, start + part, block)
+  }
+}
+
+// Returns the record that starts at a block, or none unless it's of that kind and complete.
+pub fn read_record(
+  edit tape: Tape,
+  partition: Partition,
+  start: BlockCount,
+  kind: Kind,
+) -> List<u8>? {
+  if start >= tape.end(partition) { return none }
+  tape.wind_past(partition, start)
+  following = try verify(tape.block(partition, start), kind, start)
+  last = start + following
+  if last >= tape.end(partition) { return none }
+
+  var record = copy tape.block(partition, start)[header_size..]
+  for at in start + 1..last + 1 {
+    tape.wind_past(partition, at)
+    block = tape.block(partition, at)
+    if verify(block, :continued, at) != last - at { return none }
+    record.extend(block[header_size..])
+  }
+
+  record
+}
