@@ -21,8 +21,9 @@ pub fn Extents.count(self) -> Size { @runs.size }
 
 // Points `size` bytes from `offset` on at `address`. They may run past the end of the file.
 pub fn Extents.overwrite(edit self, offset: Size, size: Size, address: Size) {
-  require offset <= @size, size > 0
+  require offset <= @size
 
+  if size == 0 { return }
   Splice { from, to, new, rest } = @splice(offset, size, address)
   var replacement = List<Run>()
   if new is some(run) { replacement.push(run) }
@@ -33,8 +34,9 @@ pub fn Extents.overwrite(edit self, offset: Size, size: Size, address: Size) {
 
 // Returns what `count` would be after that overwrite, so that room can be checked first.
 pub fn Extents.count_after_overwrite(self, offset: Size, size: Size, address: Size) -> Size {
-  require offset <= @size, size > 0
+  require offset <= @size
 
+  if size == 0 { return @runs.size }
   Splice { from, to, new, rest } = @splice(offset, size, address)
   @runs.size - (to - from) + Int(new is not none) + Int(rest is not none)
 }

@@ -29,7 +29,7 @@ test "it agrees with a list of every byte's address" (steps: List<Step>) {
     match step {
       :overwrite(place, length, leaves_gap) => {
         offset = Int(place) % (addresses.size + 1)
-        size = Int(length) % 16 + 1
+        size = Int(length) % 16
         if leaves_gap { next += 3 }
         predicted = file.count_after_overwrite(offset, size, next)
         file.overwrite(offset, size, next)

@@ -1,11 +1,30 @@
 // The one type that every call in the package fails with.
 import ./tape { Partition }
 
-pub type Problem = interrupted | end_of_partition(Partition)
+// A case that holds a Text has the path, as it was given.
+pub type Problem =
+  | bad_path(Text)
+  | missing(Text)
+  | exists(Text)
+  | not_a_folder(Text)
+  | not_a_file(Text)
+  | not_empty(Text)
+  | inside_itself(Text)
+  | past_end(Text)
+  | interrupted
+  | end_of_partition(Partition)
 
 Problem is Shown {
   fn text(self) -> Text {
     match self {
+      :bad_path(path) => "\"{path}\" isn't a path that a file or a new folder can have"
+      :missing(path) => "{path} doesn't exist"
+      :exists(path) => "{path} already exists"
+      :not_a_folder(path) => "{path} names a file where a folder is needed"
+      :not_a_file(path) => "{path} is a folder"
+      :not_empty(path) => "the folder {path} isn't empty"
+      :inside_itself(path) => "the folder {path} can't be moved into itself"
+      :past_end(path) => "that place is past the end of {path}"
       :interrupted => "the drive was interrupted as it wrote"
       :end_of_partition(partition) => "the drive reached the end of the {partition.name} partition"
     }

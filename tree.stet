@@ -1,0 +1,212 @@
+// The folders and files that an index lists, and how many bytes it takes to list them.
+//
+// A change is planned and then applied. Planning finds every reason to refuse it, and what the
+// index would then need, so that nothing has changed if there turns out to be no room.
+import ./extents { Extents }
+import ./problem { Problem }
+
+pub data File { extents: Extents }
+
+// A folder is its number in Tree.folders.
+pub type Node = file(File) | folder(Size)
+pub type Folder = Map<Text, Node>
+
+const root = 0
+
+// Folders are numbered and not nested, so that no depth of them can overflow the stack.
+pub type Tree { pub readonly folders: List<Folder>, pub readonly usage: Usage }
+
+// `listing` is the exact size of the folders in an index.
+pub data Usage { listing: Int }
+
+// What a caller sees of a file or a folder.
+pub data Entry { name: Text, kind: EntryKind }
+pub type EntryKind = file(FileInfo) | folder
+pub data FileInfo { size: Size }
+
+// Bytes that are next to each other on the tape.
+pub data Span { address: Size, size: Size }
+
+pub type Change =
+  | make_folder
+  | put(Span)
+  | overwrite(Size, Span)
+  | truncate(Size)
+  | remove
+  | move_to(Str)
+
+// It's only good for the tree that made it, until that changes.
+pub type Plan { place: Place, change: Change, pub readonly usage: Usage }
+
+// A name in a folder, which may not be in use yet.
+type Place { folder: Size, name: Str }
+
+pub fn Tree.new() -> Tree { Tree.of([Folder()]) }
+
+pub fn Tree.of(take folders: List<Folder>) -> Tree {
+  var usage = Usage { listing: count_size }
+  for folder in folders {
+    for name, node in folder { usage = usage.plus(usage_of(name, node)) }
+  }
+
+  Tree { folders, usage }
+}
+
+// A name that broke this rule could lead out of the folder that a tape is copied into.
+pub fn is_name(name: Str) -> Bool {
+  not name.is_empty() and name != "." and name != ".." and not name.has('/') and not name.has(0)
+}
+
+// Returns a folder's entries in the order of their names' bytes.
+pub fn Tree.list(self, path: Str) -> List<Entry> fails Problem {
+  folder = @folder_at(names_in(path), path)
+  @folders[folder].map((name, node) => entry_of(name, node)).sorted_by(entry => entry.name[..])
+}
+
+// Returns none if nothing has that path. The top folder's name is empty.
+pub fn Tree.find(self, path: Str) -> Entry? fails Problem {
+  if names_in(path).is_empty() { return Entry { name: "", kind: :folder } }
+  place = @locate(path) catch :missing(_) | :not_a_folder(_) { return none }
+  entry_of(place.name, try @folders[place.folder].get(place.name))
+}
+
+pub fn Tree.file(self, path: Str) -> read File fails Problem { @file_at(@locate(path), path) }
+
+pub fn Tree.plan(self, path: Str, change: Change) -> Plan fails Problem {
+  from path, change
+
+  place = @locate(path)
+  name = place.name
+  before = @folders[place.folder].get(name)
+  after = match change {
+    :make_folder => if before is none { folder_usage(name) } else { fail :exists(path) }
+    :put(span) => {
+      if before is some(:folder(_)) { fail :not_a_file(path) }
+      file_usage(name, Int(span.size > 0))
+    }
+    :overwrite(offset, span) => {
+      extents = @file_at(place, path).extents
+      if offset > extents.size { fail :past_end(path) }
+      file_usage(name, extents.count_after_overwrite(offset, span.size, span.address))
+    }
+    :truncate(size) => {
+      extents = @file_at(place, path).extents
+      if size > extents.size { fail :past_end(path) }
+      file_usage(name, extents.count_before(size))
+    }
+    :remove => {
+      node = before else fail :missing(path)
+      if node is :folder(number) and not @folders[number].is_empty() { fail :not_empty(path) }
+      no_usage
+    }
+    :move_to(new_path) => {
+      node = before else fail :missing(path)
+      target = @locate(new_path)
+      if @folders[target.folder].has(target.name) { fail :exists(new_path) }
+      if names_in(new_path).starts_with(names_in(path)) { fail :inside_itself(path) }
+      usage_of(target.name, node)
+    }
+  }
+
+  freed = if before is some(node) { usage_of(name, node) } else { no_usage }
+  Plan { place, change, usage: @usage.minus(freed).plus(after) }
+}
+
+pub fn Tree.apply(edit self, plan: Plan) {
+  claim @usage == plan.usage
+
+  Place { folder, name } = plan.place
+  match plan.change {
+    :make_folder => {
+      @folders[folder][name] = :folder(@folders.size)
+      @folders.push(Folder())
+    }
+    :put(span) => {
+      edit node = @folders[folder].get_or_insert(name, :file(File { extents: Extents.new() }))
+      :file(file) = edit node else stale_plan()
+      file.extents.truncate(0)
+      if span.size > 0 { file.extents.push(span.size, span.address) }
+    }
+    :overwrite(offset, span) =>
+      @planned_file(plan.place).extents.overwrite(offset, span.size, span.address)
+    :truncate(size) => @planned_file(plan.place).extents.truncate(size)
+    :remove => _ = @folders[folder].swap_remove(name)
+    :move_to(new_path) => {
+      target = @locate(new_path) catch _ { stale_plan() }
+      node = @folders[folder].swap_remove(name) else stale_plan()
+      @folders[target.folder][target.name] = node
+    }
+  }
+
+  @usage = plan.usage
+}
+
+fn stale_plan() -> never { panic("a plan is applied to the tree that made it") }
+
+fn Tree.planned_file(self, place: Place) -> edit File {
+  some(:file(file)) = edit @folders[place.folder].get(place.name) else stale_plan()
+  file
+}
+
+fn Tree.file_at(self, place: Place, path: Str) -> read File fails Problem {
+  node = @folders[place.folder].get(place.name) else fail :missing(path)
+  :file(file) = node else fail :not_a_file(path)
+  file
+}
+
+fn Tree.locate(self, path: Str) -> Place fails Problem {
+  from path
+
+  names = names_in(path)
+  name = names.last() else fail :bad_path(path)
+  Place { folder: @folder_at(names[..names.size - 1], path), name }
+}
+
+fn Tree.folder_at(self, names: [Str], path: Str) -> Size fails Problem {
+  var folder: Size = root
+  for name in names {
+    node = @folders[folder].get(name) else fail :missing(path)
+    :folder(inner) = node else fail :not_a_folder(path)
+    folder = inner
+  }
+
+  folder
+}
+
+fn names_in(path: Str) -> List<Str> fails Problem {
+  names = path.split('/').filter(name => not name.is_empty())
+  if not names.all(is_name) { fail :bad_path(path) }
+  names
+}
+
+fn entry_of(name: Str, node: Node) -> Entry {
+  match node {
+    :file(file) => Entry { name, kind: :file(FileInfo { size: file.extents.size }) }
+    :folder(_) => Entry { name, kind: :folder }
+  }
+}
+
+// These sizes follow the encoding in index.stet.
+const count_size = 8
+const span_size = 16
+const no_usage = Usage { listing: 0 }
+
+fn usage_of(name: Str, node: Node) -> Usage {
+  match node {
+    :file(file) => file_usage(name, file.extents.count())
+    :folder(_) => folder_usage(name)
+  }
+}
+
+// An entry has its kind, its name's size, its name, and a count of extents or of entries.
+fn entry_size(name: Str) -> Int { 1 + count_size + name.size + count_size }
+
+fn folder_usage(name: Str) -> Usage { Usage { listing: entry_size(name) } }
+
+fn file_usage(name: Str, extent_count: Size) -> Usage {
+  Usage { listing: entry_size(name) + extent_count * span_size }
+}
+
+fn Usage.plus(self, other: Usage) -> Usage { Usage { listing: @listing + other.listing } }
+
+fn Usage.minus(self, other: Usage) -> Usage { Usage { listing: @listing - other.listing } }
