@@ -1,0 +1,138 @@
+// Turns an index into bytes and back. Each index lists every file, so it can be read on its own.
+import cursor { Cursor }
+import ./extents { Extents }
+import ./tape { BlockCount }
+import ./tree { File, Folder, Tree, is_name }
+
+const version = 1
+const header_size = 4 * 8
+const folder_kind = 'd'
+const file_kind = 'f'
+
+// Indexes are numbered from 1, which is the empty one that formatting writes.
+pub data Generation { number: Size, time: Moment }
+
+// `previous` is the block of the data partition at which the index before this one starts.
+pub data Header { generation: Generation, previous: BlockCount? }
+
+pub data Index { header: Header, tree: Tree }
+
+// The bytes aren't what this version of the format writes.
+pub data Malformed {}
+
+pub fn encoded_size(listing_size: Int) -> Int { header_size + listing_size }
+
+pub fn encode(header: Header, tree: Tree) -> List<u8> {
+  // Room was set aside for this many bytes.
+  size = encoded_size(tree.usage.listing)
+
+  var out = List<u8>()
+  out.reserve_exact(size)
+  out.put_le_i64(version)
+  out.put_le_i64(header.generation.number)
+  out.put_le_i64(header.generation.time.micros())
+  out.put_le_i64(header.previous else -1)
+
+  // Folders are written in the order in which they're named, so no entry needs to point at one.
+  var waiting = Deque<Size>()
+  waiting.push_back(0)
+  while waiting.pop_front() is some(number) {
+    out.put_le_i64(tree.folders[number].size)
+    for name, node in tree.folders[number] {
+      out.put_le_i64(name.size)
+      out.extend(name)
+      match node {
+        :file(file) => put_file(edit out, file)
+        :folder(inner) => {
+          out.push(folder_kind)
+          waiting.push_back(inner)
+        }
+      }
+    }
+  }
+
+  if out.size != size {
+    panic("an index is the size that its changes were planned to make it")
+  }
+
+  out
+}
+
+fn put_file(edit out: List<u8>, file: File) {
+  out.push(file_kind)
+  out.put_le_i64(file.extents.count())
+  file.extents.each_within(0, file.extents.size, extent => {
+    out.put_le_i64(extent.address)
+    out.put_le_i64(extent.size)
+  })
+}
+
+pub fn decode_header(bytes: [u8]) -> Header fails Malformed {
+  var input = cursor.new(bytes)
+  read_header(edit input)
+}
+
+// An index only refers to what was written before it, which is the addresses below `limit`.
+pub fn decode(bytes: [u8], limit: Size) -> Index fails Malformed {
+  var input = cursor.new(bytes)
+  header = read_header(edit input)
+
+  var folders = List<Folder>(), named = 1
+  while folders.size < named {
+    var folder = Folder()
+    for _ in 0..read_size(edit input) {
+      name = read_bytes(edit input, read_size(edit input)).utf8() else fail Malformed {}
+      if not is_name(name) or folder.has(name) { fail Malformed {} }
+      kind = read_bytes(edit input, 1)[0]
+      if kind == folder_kind {
+        folder[name] = :folder(named)
+        named += 1
+      } else {
+        folder[name] = :file(read_file(edit input, kind, limit))
+      }
+    }
+
+    folders.push(folder)
+  }
+
+  if not input.is_at_end() { fail Malformed {} }
+  Index { header, tree: Tree.of(folders) }
+}
+
+fn read_header(edit input: Cursor) -> Header fails Malformed {
+  if read_int(edit input) != version { fail Malformed {} }
+  number = read_size(edit input)
+  time = Moment.checked_from_micros(read_int(edit input)) else fail Malformed {}
+  link = read_int(edit input)
+  previous = BlockCount.of(link)
+  if previous is none and link != -1 { fail Malformed {} }
+  Header { generation: Generation { number, time }, previous }
+}
+
+fn read_file(edit input: Cursor, kind: u8, limit: Size) -> File fails Malformed {
+  if kind != file_kind { fail Malformed {} }
+
+  var extents = Extents.new()
+  for _ in 0..read_size(edit input) {
+    address = read_size(edit input)
+    size = read_size(edit input)
+
+    // A file that's larger than the tape could fill the memory of whoever reads it.
+    if size == 0 or address + size > limit or extents.size + size > limit { fail Malformed {} }
+    extents.push(size, address)
+  }
+
+  File { extents }
+}
+
+fn read_bytes(edit input: Cursor, size: Size) -> [u8] fails Malformed {
+  input.bytes(size) catch _ { fail Malformed {} }
+}
+
+fn read_int(edit input: Cursor) -> Int fails Malformed {
+  read_bytes(edit input, 8).le_i64(0) else fail Malformed {}
+}
+
+fn read_size(edit input: Cursor) -> Size fails Malformed {
+  Size.of(read_int(edit input)) else fail Malformed {}
+}
