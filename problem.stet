@@ -1,5 +1,5 @@
 // The one type that every call in the package fails with.
-import ./tape { Partition }
+import ./tape { BlockCount, Partition }
 
 // A case that holds a Text has the path, as it was given.
 pub type Problem =
@@ -11,6 +11,12 @@ pub type Problem =
   | not_empty(Text)
   | inside_itself(Text)
   | past_end(Text)
+  | no_room(Partition)
+  | not_blank
+  | no_index
+  | unreadable_index(BlockCount)
+  | wrong_tape
+  | stale
   | interrupted
   | end_of_partition(Partition)
 
@@ -25,6 +31,12 @@ Problem is Shown {
       :not_empty(path) => "the folder {path} isn't empty"
       :inside_itself(path) => "the folder {path} can't be moved into itself"
       :past_end(path) => "that place is past the end of {path}"
+      :no_room(partition) => "the {partition.name} partition would have no room for a closing index"
+      :not_blank => "only a blank tape can be formatted"
+      :no_index => "the tape has no complete index"
+      :unreadable_index(at) => "the index at block {at} isn't in a format that this version reads"
+      :wrong_tape => "this isn't the tape that was mounted"
+      :stale => "the tape has changed since this volume last wrote to it, so mount it again"
       :interrupted => "the drive was interrupted as it wrote"
       :end_of_partition(partition) => "the drive reached the end of the {partition.name} partition"
     }
