@@ -1,12 +1,15 @@
 // The files and folders of one index, to list and read.
 import ./index { Generation }
 import ./problem { Problem }
+import ./store { Store }
+import ./tape { Tape }
 import ./tree { Entry, Tree }
 
 pub type Files {
   // The index that these came from. A volume's files also show its changes since then.
   internal committed: Generation,
   internal tree: Tree,
+  internal store: Store,
 }
 
 pub fn Files.generation(self) -> Generation { @committed }
@@ -16,3 +19,17 @@ pub fn Files.list(self, path: Str) -> List<Entry> fails Problem { @tree.list(pat
 
 // Returns none if nothing has that path. It doesn't need the tape.
 pub fn Files.find(self, path: Str) -> Entry? fails Problem { @tree.find(path) }
+
+// Returns all of a file. For one that's too large for memory, use `read_at`.
+pub fn Files.read(self, edit tape: Tape, path: Str) -> List<u8> fails Problem {
+  extents = @tree.file(path).extents
+  @store.read(edit tape, extents, 0, extents.size)
+}
+
+// Returns `size` bytes from `offset` on, or fewer if the file ends first.
+pub fn Files.read_at(self, edit tape: Tape, path: Str, offset: Size, size: Size) -> List<u8>
+    fails Problem {
+  extents = @tree.file(path).extents
+  if offset > extents.size { fail :past_end(path) }
+  @store.read(edit tape, extents, offset, min(offset + size, extents.size))
+}

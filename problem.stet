@@ -15,6 +15,7 @@ pub type Problem =
   | not_blank
   | no_index
   | unreadable_index(BlockCount)
+  | damaged(BlockCount)
   | wrong_tape
   | stale
   | interrupted
@@ -35,6 +36,7 @@ Problem is Shown {
       :not_blank => "only a blank tape can be formatted"
       :no_index => "the tape has no complete index"
       :unreadable_index(at) => "the index at block {at} isn't in a format that this version reads"
+      :damaged(at) => "block {at} of the data partition is damaged"
       :wrong_tape => "this isn't the tape that was mounted"
       :stale => "the tape has changed since this volume last wrote to it, so mount it again"
       :interrupted => "the drive was interrupted as it wrote"

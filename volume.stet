@@ -4,16 +4,13 @@ import ./chain { Stored }
 import ./files { Files }
 import ./index { Generation, Header }
 import ./problem { Problem }
-import ./tape { BlockCount, Geometry, Tape }
-import ./tree { Change, Tree, Usage }
+import ./store { Store }
+import ./tape { Geometry, Tape }
+import ./tree { Change, Plan, Span, Tree, Usage }
 
 pub type Volume {
   pub readonly files: Files,
   pub readonly has_changes: Bool = false,
-  barcode: Text,
-  geometry: Geometry,
-  // Where the data partition ended when this volume last wrote to it.
-  end: BlockCount,
   latest: Stored,
 }
 
@@ -30,11 +27,38 @@ pub fn format(edit tape: Tape, now: Moment) -> Volume fails Problem {
 
 // Mounts the newest complete index.
 pub fn mount(edit tape: Tape) -> Volume fails Problem {
-  end = tape.end(:data)
-  latest = chain.newest_within(edit tape, 0, end) else fail :no_index
+  latest = chain.newest_within(edit tape, 0, tape.end(:data)) else fail :no_index
   decoded = latest.decode(blocks.payload_size(tape.geometry))
-  files = Files { committed: decoded.header.generation, tree: take decoded.tree }
-  Volume { files, barcode: tape.barcode, geometry: tape.geometry, end, latest }
+  files = Files {
+    committed: decoded.header.generation,
+    tree: take decoded.tree,
+    store: Store.new(tape),
+  }
+
+  Volume { files, latest }
+}
+
+// Creates a file, or replaces all of its contents.
+pub fn Volume.write(edit self, edit tape: Tape, path: Str, bytes: [u8]) fails Problem {
+  @change_contents(edit tape, path, :put(@span_for(bytes)), bytes)
+}
+
+// Overwrites part of a file, which grows if the bytes run past its end. Only these bytes go on the
+// tape. They can't start past the end, since a file has no holes.
+pub fn Volume.write_at(edit self, edit tape: Tape, path: Str, offset: Size, bytes: [u8])
+    fails Problem {
+  @change_contents(edit tape, path, :overwrite(offset, @span_for(bytes)), bytes)
+}
+
+// Adds to the end of a file that exists.
+pub fn Volume.append(edit self, edit tape: Tape, path: Str, bytes: [u8]) fails Problem {
+  size = @files.tree.file(path).extents.size
+  @write_at(edit tape, path, size, bytes)
+}
+
+// Keeps a file's first `size` bytes.
+pub fn Volume.truncate(edit self, path: Str, size: Size) fails Problem {
+  @change(path, :truncate(size))
 }
 
 // Makes a folder inside one that exists.
@@ -50,27 +74,44 @@ pub fn Volume.rename(edit self, path: Str, new_path: Str) fails Problem {
 
 // Appends an index of the files as they are now, unless nothing has changed.
 pub fn Volume.commit(edit self, edit tape: Tape, now: Moment) fails Problem {
-  @check_tape(tape)
+  @files.store.check_current(tape)
   if not @has_changes { return }
 
+  @files.store.flush(edit tape)
   generation = Generation { number: @files.committed.number + 1, time: now }
   @latest = append_index(edit tape, Header { generation, previous: @latest.start }, @files.tree)
   @files.committed = generation
-  @end = tape.end(:data)
+  @files.store = Store.new(tape)
   @has_changes = false
 }
 
 fn Volume.change(edit self, path: Str, change: Change) fails Problem {
+  @apply(@plan(path, change, 0))
+}
+
+fn Volume.change_contents(edit self, edit tape: Tape, path: Str, change: Change, bytes: [u8])
+    fails Problem {
+  plan = @plan(path, change, bytes.size)
+  @files.store.append(edit tape, bytes)
+  @apply(plan)
+}
+
+// Plans a change that appends `size` bytes of contents, if there's room for it.
+fn Volume.plan(self, path: Str, change: Change, size: Size) -> Plan fails Problem {
+  from path, change
+
   plan = @files.tree.plan(path, change)
-  check_room(@geometry, @end, plan.usage)
+  check_room(@files.store.geometry, @files.store.end_after(size), plan.usage)
+  plan
+}
+
+fn Volume.apply(edit self, plan: Plan) {
   @files.tree.apply(plan)
   @has_changes = true
 }
 
-// If anything else has been appended, this volume's addresses and its room are both out of date.
-fn Volume.check_tape(self, tape: Tape) fails Problem {
-  if tape.barcode != @barcode or tape.geometry != @geometry { fail :wrong_tape }
-  if tape.end(:data) != @end { fail :stale }
+fn Volume.span_for(self, bytes: [u8]) -> Span {
+  Span { address: @files.store.next_address(), size: bytes.size }
 }
 
 // Fails unless a closing index would fit after that many blocks of the data partition.

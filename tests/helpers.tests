@@ -24,3 +24,8 @@ pub fn blocks_of(tape: Tape, partition: tapefs.Partition) -> List<List<u8>> {
     copy spare.block(partition, at)
   })
 }
+
+// Bytes that differ from those of any other seed, and from their own neighbors.
+pub fn soundings(size: Size, seed: Int = 0) -> List<u8> {
+  List.filled_by(size, i => u8.wrap(i * 7 + i / 256 + seed * 31))
+}
