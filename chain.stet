@@ -1,6 +1,6 @@
 // Finds indexes in the data partition, where each one links to the one before it.
 import ./blocks
-import ./index { Index }
+import ./index { Generation, Header, Index }
 import ./problem { Problem }
 import ./tape { BlockCount, Tape }
 
@@ -16,6 +16,45 @@ pub fn newest_within(edit tape: Tape, from: BlockCount, to: BlockCount) -> Store
   }
 
   none
+}
+
+// Lists the complete indexes from `newest` back, oldest first.
+pub fn history(edit tape: Tape, take newest: Stored) -> List<Generation> fails Problem {
+  var generations = List<Generation>(), stored = newest
+  loop {
+    decreases stored.start
+
+    generations.push(stored.header().generation)
+    stored = before(edit tape, stored) else break
+  }
+
+  generations.reverse()
+  generations
+}
+
+// Follows the chain back from `newest` to the index with that number.
+pub fn find(edit tape: Tape, take newest: Stored, number: Int) -> Stored fails Problem {
+  var stored = newest
+  while stored.header().generation.number > number {
+    decreases stored.start
+
+    stored = before(edit tape, stored) else fail :no_generation(number)
+  }
+
+  if stored.header().generation.number != number { fail :no_generation(number) }
+  stored
+}
+
+// If the index that this one links to is damaged, the search carries on back from there, so that
+// one bad block doesn't hide all that came before it.
+fn before(edit tape: Tape, stored: Stored) -> Stored? fails Problem {
+  link = try stored.header().previous
+  if link >= stored.start { fail :unreadable_index(stored.start) }
+  newest_within(edit tape, 0, link + 1)
+}
+
+fn Stored.header(self) -> Header fails Problem {
+  index.decode_header(@bytes) catch _ { fail :unreadable_index(@start) }
 }
 
 // An index with good checksums was committed, so it's a failure if it can't be understood. To go on

@@ -1,4 +1,6 @@
 // The files and folders of one index, to list and read.
+import ./blocks
+import ./chain { Stored }
 import ./index { Generation }
 import ./problem { Problem }
 import ./store { Store }
@@ -10,6 +12,11 @@ pub type Files {
   internal committed: Generation,
   internal tree: Tree,
   internal store: Store,
+}
+
+internal fn Files.of(stored: Stored, take store: Store) -> Files fails Problem {
+  decoded = stored.decode(blocks.payload_size(store.geometry))
+  Files { committed: decoded.header.generation, tree: take decoded.tree, store }
 }
 
 pub fn Files.generation(self) -> Generation { @committed }

@@ -14,6 +14,7 @@ pub type Problem =
   | no_room(Partition)
   | not_blank
   | no_index
+  | no_generation(Int)
   | unreadable_index(BlockCount)
   | damaged(BlockCount)
   | wrong_tape
@@ -35,6 +36,7 @@ Problem is Shown {
       :no_room(partition) => "the {partition.name} partition would have no room for a closing index"
       :not_blank => "only a blank tape can be formatted"
       :no_index => "the tape has no complete index"
+      :no_generation(number) => "the tape has no complete index numbered {number}"
       :unreadable_index(at) => "the index at block {at} isn't in a format that this version reads"
       :damaged(at) => "block {at} of the data partition is damaged"
       :wrong_tape => "this isn't the tape that was mounted"

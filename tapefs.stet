@@ -2,9 +2,11 @@
 
 pub module
 
+import ./chain
 import ./files
 import ./index
 import ./problem
+import ./store { Store }
 import ./tape as drive
 import ./tree
 import ./volume
@@ -32,3 +34,20 @@ pub fn format(edit tape: Tape, now: Moment) -> Volume fails Problem {
 
 // Mounts the newest complete index, for reading and writing.
 pub fn mount(edit tape: Tape) -> Volume fails Problem { volume.mount(edit tape) }
+
+// Mounts the index with that number, or else the newest, for reading. It never writes to the tape.
+pub fn browse(edit tape: Tape, generation: Int? = none) -> Files fails Problem {
+  var stored = newest(edit tape)
+  if generation is some(number) { stored = chain.find(edit tape, stored, number) }
+  Files.of(stored, Store.new(tape))
+}
+
+// Lists the indexes that can be browsed, oldest first. It winds over the whole data partition.
+pub fn history(edit tape: Tape) -> List<Generation> fails Problem {
+  stored = newest(edit tape)
+  chain.history(edit tape, stored)
+}
+
+fn newest(edit tape: Tape) -> chain.Stored fails Problem {
+  chain.newest_within(edit tape, 0, tape.end(:data)) else fail :no_index
+}

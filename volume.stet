@@ -28,14 +28,7 @@ pub fn format(edit tape: Tape, now: Moment) -> Volume fails Problem {
 // Mounts the newest complete index.
 pub fn mount(edit tape: Tape) -> Volume fails Problem {
   latest = chain.newest_within(edit tape, 0, tape.end(:data)) else fail :no_index
-  decoded = latest.decode(blocks.payload_size(tape.geometry))
-  files = Files {
-    committed: decoded.header.generation,
-    tree: take decoded.tree,
-    store: Store.new(tape),
-  }
-
-  Volume { files, latest }
+  Volume { files: Files.of(latest, Store.new(tape)), latest }
 }
 
 // Creates a file, or replaces all of its contents.
