@@ -13,6 +13,7 @@ const header_size = 4 + 1 + 4 + 4
 pub table Kind | letter: u8 {
   contents     | 'D'
   index        | 'I'
+  front        | 'F'
   continued    | '+'
 }
 

@@ -4,6 +4,7 @@ pub module
 
 import ./chain
 import ./files
+import ./front
 import ./index
 import ./problem
 import ./store { Store }
@@ -21,6 +22,7 @@ pub type Partition = drive.Partition
 pub type Tear = drive.Tear
 
 pub type Volume = volume.Volume
+pub type Recovery = volume.Recovery
 pub type Files = files.Files
 pub type Entry = tree.Entry
 pub type EntryKind = tree.EntryKind
@@ -32,22 +34,19 @@ pub fn format(edit tape: Tape, now: Moment) -> Volume fails Problem {
   volume.format(edit tape, now)
 }
 
-// Mounts the newest complete index, for reading and writing.
+// Mounts the newest complete index, for reading and writing. If the tape wasn't closed, this brings
+// the index partition up to date, and sets the volume's `recovery`.
 pub fn mount(edit tape: Tape) -> Volume fails Problem { volume.mount(edit tape) }
 
 // Mounts the index with that number, or else the newest, for reading. It never writes to the tape.
 pub fn browse(edit tape: Tape, generation: Int? = none) -> Files fails Problem {
-  var stored = newest(edit tape)
+  var stored = front.survey(edit tape).latest
   if generation is some(number) { stored = chain.find(edit tape, stored, number) }
   Files.of(stored, Store.new(tape))
 }
 
 // Lists the indexes that can be browsed, oldest first. It winds over the whole data partition.
 pub fn history(edit tape: Tape) -> List<Generation> fails Problem {
-  stored = newest(edit tape)
+  stored = front.survey(edit tape).latest
   chain.history(edit tape, stored)
-}
-
-fn newest(edit tape: Tape) -> chain.Stored fails Problem {
-  chain.newest_within(edit tape, 0, tape.end(:data)) else fail :no_index
 }

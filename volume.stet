@@ -2,6 +2,7 @@
 import ./blocks
 import ./chain { Stored }
 import ./files { Files }
+import ./front { Survey }
 import ./index { Generation, Header }
 import ./problem { Problem }
 import ./store { Store }
@@ -11,8 +12,16 @@ import ./tree { Change, Plan, Span, Tree, Usage }
 pub type Volume {
   pub readonly files: Files,
   pub readonly has_changes: Bool = false,
+  // This is set if the mount had to reconcile the partitions.
+  pub readonly recovery: Recovery? = none,
   latest: Stored,
+  // Whether the index partition has `latest`.
+  is_reconciled: Bool = false,
 }
+
+// `abandoned_blocks` counts the blocks after the index that was mounted. If it isn't 0, changes
+// were never committed, or their index has been damaged.
+pub data Recovery { abandoned_blocks: Int }
 
 // Writes an empty index on a blank tape, and mounts it.
 pub fn format(edit tape: Tape, now: Moment) -> Volume fails Problem {
@@ -21,14 +30,23 @@ pub fn format(edit tape: Tape, now: Moment) -> Volume fails Problem {
   tree = Tree.new()
   check_room(tape.geometry, 0, tree.usage)
   header = Header { generation: Generation { number: 1, time: now }, previous: none }
-  _ = append_index(edit tape, header, tree)
-  mount(edit tape)
+  latest = append_index(edit tape, header, tree)
+  var volume = Volume { files: Files.of(latest, Store.new(tape)), latest }
+  volume.reconcile(edit tape)
+  volume
 }
 
-// Mounts the newest complete index.
+// Mounts the newest complete index, and reconciles the partitions if they disagree.
 pub fn mount(edit tape: Tape) -> Volume fails Problem {
-  latest = chain.newest_within(edit tape, 0, tape.end(:data)) else fail :no_index
-  Volume { files: Files.of(latest, Store.new(tape)), latest }
+  Survey { latest, is_reconciled } = take front.survey(edit tape)
+  var volume = Volume { files: Files.of(latest, Store.new(tape)), latest, is_reconciled }
+  if not is_reconciled {
+    index_end = volume.latest.start + blocks.blocks_for(volume.latest.bytes.size, tape.geometry)
+    volume.recovery = Recovery { abandoned_blocks: tape.end(:data) - index_end }
+    volume.reconcile(edit tape)
+  }
+
+  volume
 }
 
 // Creates a file, or replaces all of its contents.
@@ -76,6 +94,19 @@ pub fn Volume.commit(edit self, edit tape: Tape, now: Moment) fails Problem {
   @files.committed = generation
   @files.store = Store.new(tape)
   @has_changes = false
+  @is_reconciled = false
+}
+
+// Commits, and then winds back to copy the index to the front, so that the next mount is quick. The
+// volume can still be used afterward.
+pub fn Volume.close(edit self, edit tape: Tape, now: Moment) fails Problem {
+  @commit(edit tape, now)
+  if not @is_reconciled { @reconcile(edit tape) }
+}
+
+fn Volume.reconcile(edit self, edit tape: Tape) fails Problem {
+  front.write(edit tape, @latest)
+  @is_reconciled = true
 }
 
 fn Volume.change(edit self, path: Str, change: Change) fails Problem {
@@ -107,10 +138,17 @@ fn Volume.span_for(self, bytes: [u8]) -> Span {
   Span { address: @files.store.next_address(), size: bytes.size }
 }
 
-// Fails unless a closing index would fit after that many blocks of the data partition.
+// Fails unless a closing index would fit after that many blocks of the data partition, and also at
+// the front.
 fn check_room(geometry: Geometry, blocks_used: Int, usage: Usage) fails Problem {
-  index_blocks = blocks.blocks_for(index.encoded_size(usage.listing), geometry)
-  if blocks_used + index_blocks > geometry.data_blocks { fail :no_room(:data) }
+  index_size = index.encoded_size(usage.listing)
+  if blocks_used + blocks.blocks_for(index_size, geometry) > geometry.data_blocks {
+    fail :no_room(:data)
+  }
+
+  if blocks.blocks_for(front.encoded_size(index_size), geometry) > geometry.index_blocks {
+    fail :no_room(:index)
+  }
 }
 
 fn append_index(edit tape: Tape, header: Header, tree: Tree) -> Stored fails Problem {

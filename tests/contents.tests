@@ -43,7 +43,7 @@ test "an overwrite appends only the range that changed" {
 }
 
 test "a much overwritten file is read in one pass" {
-  var tape = blank_tape()
+  var tape = blank_tape(index_blocks: 40)
   var volume = tapefs.format(edit tape, day(1))
   volume.write(edit tape, "/grid", soundings(2000))
   for n in reverse 0..50 {

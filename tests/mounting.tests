@@ -40,8 +40,9 @@ test "only a blank tape is formatted, and only a formatted one is mounted" {
 }
 
 test "a tape that's too small to format is left blank" {
-  var tape = blank_tape(data_blocks: 0)
-  expect tapefs.format(edit tape, day(1)) fails :no_room(:data)
+  short = each(tapefs.Partition.all)
+  var tape = if short is :data { blank_tape(data_blocks: 0) } else { blank_tape(index_blocks: 1) }
+  expect tapefs.format(edit tape, day(1)) fails :no_room(short)
   expect tape.end(:data) == 0 and tape.end(:index) == 0
 }
 
