@@ -1,6 +1,8 @@
 // The files and folders of one index, to list and read.
 import ./blocks
 import ./chain { Stored }
+import ./copies { Copied, Copies }
+import ./extents { Extents }
 import ./index { Generation }
 import ./problem { Problem }
 import ./store { Store }
@@ -39,4 +41,21 @@ pub fn Files.read_at(self, edit tape: Tape, path: Str, offset: Size, size: Size)
   extents = @tree.file(path).extents
   if offset > extents.size { fail :past_end(path) }
   @store.read(edit tape, extents, offset, min(offset + size, extents.size))
+}
+
+// Fetches the pinned files' contents. It reads from the far end, as the tape is on its way back.
+internal fn Files.copy_pinned(self, edit tape: Tape) -> Copies fails Problem {
+  var spans = @tree.pinned_spans(), copies = List<Copied>()
+  spans.sort_by_int(span => span.address)
+  for span in reverse spans {
+    var extents = Extents.new()
+    extents.push(span.size, span.address)
+
+    // A damaged file mustn't stop the tape from being mounted or closed. It gets no copy, so
+    // whoever reads it is told of the damage.
+    bytes = @store.read(edit tape, extents, 0, span.size) catch :damaged(_) { continue }
+    copies.push(Copied { address: span.address, bytes })
+  }
+
+  Copies.of(copies)
 }

@@ -8,6 +8,7 @@ const version = 1
 const header_size = 4 * 8
 const folder_kind = 'd'
 const file_kind = 'f'
+const pinned_kind = 'p'
 
 // Indexes are numbered from 1, which is the empty one that formatting writes.
 pub data Generation { number: Size, time: Moment }
@@ -59,7 +60,7 @@ pub fn encode(header: Header, tree: Tree) -> List<u8> {
 }
 
 fn put_file(edit out: List<u8>, file: File) {
-  out.push(file_kind)
+  out.push(if file.is_pinned { pinned_kind } else { file_kind })
   out.put_le_i64(file.extents.count())
   file.extents.each_within(0, file.extents.size, extent => {
     out.put_le_i64(extent.address)
@@ -110,7 +111,7 @@ fn read_header(edit input: Cursor) -> Header fails Malformed {
 }
 
 fn read_file(edit input: Cursor, kind: u8, limit: Size) -> File fails Malformed {
-  if kind != file_kind { fail Malformed {} }
+  if kind != file_kind and kind != pinned_kind { fail Malformed {} }
 
   var extents = Extents.new()
   for _ in 0..read_size(edit input) {
@@ -122,7 +123,7 @@ fn read_file(edit input: Cursor, kind: u8, limit: Size) -> File fails Malformed 
     extents.push(size, address)
   }
 
-  File { extents }
+  File { extents, is_pinned: kind == pinned_kind }
 }
 
 fn read_bytes(edit input: Cursor, size: Size) -> [u8] fails Malformed {

@@ -3,6 +3,7 @@
 // Contents are packed end to end, so many small writes share a block. The last, partly filled block
 // waits in memory until it's full or an index is committed.
 import ./blocks
+import ./copies { Copies }
 import ./extents { Extents }
 import ./problem { Problem }
 import ./tape { BlockCount, Geometry, Tape }
@@ -13,13 +14,14 @@ pub type Store {
   // Where the data partition ended when this store last saw it, which is where `waiting` will go.
   end: BlockCount,
   waiting: List<u8> = [],
+  pub copies: Copies,
 } where waiting.size < blocks.payload_size(geometry)
 
 // Part of a read: `size` bytes from `at` in a block's payload, which go to `to` in the result.
 data Piece { block: BlockCount, at: Size, size: Size, to: Size }
 
-pub fn Store.new(tape: Tape) -> Store {
-  Store { barcode: tape.barcode, geometry: tape.geometry, end: tape.end(:data) }
+pub fn Store.new(tape: Tape, take copies: Copies) -> Store {
+  Store { barcode: tape.barcode, geometry: tape.geometry, end: tape.end(:data), copies }
 }
 
 // Returns the address that the next byte to be appended will have.
@@ -61,10 +63,16 @@ pub fn Store.append(edit self, edit tape: Tape, bytes: [u8]) fails Problem {
   @end = tape.end(:data)
 }
 
-// Writes the waiting bytes, so that an index can follow them. Once it has, make a new store.
+// Writes the waiting bytes, so that an index can follow them. Once it has, call `resume`.
 pub fn Store.flush(self, edit tape: Tape) fails Problem {
   @check_current(tape)
   if not @waiting.is_empty() { append_block(edit tape, @waiting, []) }
+}
+
+// Carries on after the index that followed a flush.
+pub fn Store.resume(edit self, tape: Tape) {
+  @waiting.clear()
+  @end = tape.end(:data)
 }
 
 fn append_block(edit tape: Tape, first: [u8], second: [u8]) fails Problem {
@@ -77,7 +85,15 @@ pub fn Store.read(self, edit tape: Tape, file: Extents, from: Size, to: Size) ->
     fails Problem {
   @check_tape(tape)
 
-  var pieces = @pieces_of(file, from, to), out = List.filled(to - from, u8(0))
+  var pieces = List<Piece>(), out = List.filled(to - from, u8(0))
+  file.each_within(from, to, extent => {
+    at = extent.offset - from
+    match @copies.get(extent.address, extent.size) {
+      some(bytes) => out[at..at + extent.size].copy_from(bytes)
+      none => @add_pieces(edit pieces, extent.address, extent.size, at)
+    }
+  })
+
   pieces.sort_by_int(piece => piece.block)
   for group in pieces.chunks_by(piece => piece.block) {
     block = group[0].block
@@ -94,28 +110,17 @@ pub fn Store.read(self, edit tape: Tape, file: Extents, from: Size, to: Size) ->
   out
 }
 
-// Cuts the extents of from..to at the edges of blocks.
-fn Store.pieces_of(self, file: Extents, from: Size, to: Size) -> List<Piece> {
+// Cuts an extent at the edges of blocks.
+fn Store.add_pieces(self, edit pieces: List<Piece>, address: Size, size: Size, to: Size) {
   payload_size = blocks.payload_size(@geometry)
-  var pieces = List<Piece>()
-  file.each_within(from, to, extent => {
-    var done = 0
-    while done < extent.size {
-      address = extent.address + done
-      at = address % payload_size
-      size = min(extent.size - done, payload_size - at)
-      pieces.push(Piece {
-        block: address / payload_size,
-        at,
-        size,
-        to: extent.offset + done - from,
-      })
-
-      done += size
-    }
-  })
-
-  pieces
+  var done = 0
+  while done < size {
+    block = (address + done) / payload_size
+    at = (address + done) % payload_size
+    part = min(size - done, payload_size - at)
+    pieces.push(Piece { block, at, size: part, to: to + done })
+    done += part
+  }
 }
 
 fn copy_pieces(payload: [u8], pieces: [Piece], edit out: [u8]) fails Problem {

@@ -75,10 +75,12 @@ pub fn Tape.end(self, partition: Partition) -> BlockCount {
   }
 }
 
-// Winds to a block and over it, so that `block` can return it.
+// Winds to a block and over it, so that `block` can return it. The drive remembers its latest
+// block, so asking for that again doesn't move the tape.
 pub fn Tape.wind_past(edit self, partition: Partition, at: BlockCount) {
   claim @is_same_as(old self) and @is_just_past(partition, at)
 
+  if @is_just_past(partition, at) { return }
   place = @place(partition, at)
   @winding += (place - @head).abs() + 1
   @head = place + 1

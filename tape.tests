@@ -30,6 +30,7 @@ test "winding counts each block that passes the head" {
   var tape = small_tape()
   expect tape.end(:data) == 4 and tape.winding == 0
   _ = tape.read(:data, 3)
+  _ = tape.read(:data, 3)
   expect tape.winding == 2 + 4
   _ = tape.read(:index, 0)
   expect tape.winding == 6 + 6 + 1

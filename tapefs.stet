@@ -40,9 +40,10 @@ pub fn mount(edit tape: Tape) -> Volume fails Problem { volume.mount(edit tape) 
 
 // Mounts the index with that number, or else the newest, for reading. It never writes to the tape.
 pub fn browse(edit tape: Tape, generation: Int? = none) -> Files fails Problem {
-  var stored = front.survey(edit tape).latest
+  front.Survey { latest, copies, .. } = take front.survey(edit tape)
+  var stored = latest
   if generation is some(number) { stored = chain.find(edit tape, stored, number) }
-  Files.of(stored, Store.new(tape))
+  Files.of(stored, Store.new(tape, copies))
 }
 
 // Lists the indexes that can be browsed, oldest first. It winds over the whole data partition.

@@ -5,7 +5,8 @@
 import ./extents { Extents }
 import ./problem { Problem }
 
-pub data File { extents: Extents }
+// A pinned file's contents are kept beside the front index too.
+pub data File { extents: Extents, is_pinned: Bool = false }
 
 // A folder is its number in Tree.folders.
 pub type Node = file(File) | folder(Size)
@@ -16,13 +17,14 @@ const root = 0
 // Folders are numbered and not nested, so that no depth of them can overflow the stack.
 pub type Tree { pub readonly folders: List<Folder>, pub readonly usage: Usage }
 
-// `listing` is the exact size of the folders in an index.
-pub data Usage { listing: Int }
+// `listing` is the exact size of the folders in an index, and `copies` is that of the pinned files'
+// contents at the front.
+pub data Usage { listing: Int, copies: Int = 0 }
 
 // What a caller sees of a file or a folder.
 pub data Entry { name: Text, kind: EntryKind }
 pub type EntryKind = file(FileInfo) | folder
-pub data FileInfo { size: Size }
+pub data FileInfo { size: Size, is_pinned: Bool }
 
 // Bytes that are next to each other on the tape.
 pub data Span { address: Size, size: Size }
@@ -32,6 +34,7 @@ pub type Change =
   | put(Span)
   | overwrite(Size, Span)
   | truncate(Size)
+  | set_pinned(Bool)
   | remove
   | move_to(Str)
 
@@ -72,6 +75,22 @@ pub fn Tree.find(self, path: Str) -> Entry? fails Problem {
 
 pub fn Tree.file(self, path: Str) -> read File fails Problem { @file_at(@locate(path), path) }
 
+// Returns where the pinned files' contents are in the data partition.
+pub fn Tree.pinned_spans(self) -> List<Span> {
+  var spans = List<Span>()
+  for folder in @folders {
+    for _, node in folder {
+      if node is :file(File { extents, is_pinned: true }) {
+        extents.each_within(0, extents.size, extent => {
+          spans.push(Span { address: extent.address, size: extent.size })
+        })
+      }
+    }
+  }
+
+  spans
+}
+
 pub fn Tree.plan(self, path: Str, change: Change) -> Plan fails Problem {
   from path, change
 
@@ -82,17 +101,23 @@ pub fn Tree.plan(self, path: Str, change: Change) -> Plan fails Problem {
     :make_folder => if before is none { folder_usage(name) } else { fail :exists(path) }
     :put(span) => {
       if before is some(:folder(_)) { fail :not_a_file(path) }
-      file_usage(name, Int(span.size > 0))
+      is_pinned = before is some(:file(file)) and file.is_pinned
+      file_usage(name, Int(span.size > 0), span.size, is_pinned)
     }
     :overwrite(offset, span) => {
-      extents = @file_at(place, path).extents
+      File { extents, is_pinned } = @file_at(place, path)
       if offset > extents.size { fail :past_end(path) }
-      file_usage(name, extents.count_after_overwrite(offset, span.size, span.address))
+      count = extents.count_after_overwrite(offset, span.size, span.address)
+      file_usage(name, count, max(extents.size, offset + span.size), is_pinned)
     }
     :truncate(size) => {
-      extents = @file_at(place, path).extents
+      File { extents, is_pinned } = @file_at(place, path)
       if size > extents.size { fail :past_end(path) }
-      file_usage(name, extents.count_before(size))
+      file_usage(name, extents.count_before(size), size, is_pinned)
+    }
+    :set_pinned(is_pinned) => {
+      extents = @file_at(place, path).extents
+      file_usage(name, extents.count(), extents.size, is_pinned)
     }
     :remove => {
       node = before else fail :missing(path)
@@ -130,6 +155,7 @@ pub fn Tree.apply(edit self, plan: Plan) {
     :overwrite(offset, span) =>
       @planned_file(plan.place).extents.overwrite(offset, span.size, span.address)
     :truncate(size) => @planned_file(plan.place).extents.truncate(size)
+    :set_pinned(is_pinned) => @planned_file(plan.place).is_pinned = is_pinned
     :remove => _ = @folders[folder].swap_remove(name)
     :move_to(new_path) => {
       target = @locate(new_path) catch _ { stale_plan() }
@@ -181,19 +207,22 @@ fn names_in(path: Str) -> List<Str> fails Problem {
 
 fn entry_of(name: Str, node: Node) -> Entry {
   match node {
-    :file(file) => Entry { name, kind: :file(FileInfo { size: file.extents.size }) }
+    :file(file) => Entry {
+      name,
+      kind: :file(FileInfo { size: file.extents.size, is_pinned: file.is_pinned }),
+    }
     :folder(_) => Entry { name, kind: :folder }
   }
 }
 
-// These sizes follow the encoding in index.stet.
+// These sizes follow the encodings in index.stet and front.stet.
 const count_size = 8
 const span_size = 16
 const no_usage = Usage { listing: 0 }
 
 fn usage_of(name: Str, node: Node) -> Usage {
   match node {
-    :file(file) => file_usage(name, file.extents.count())
+    :file(file) => file_usage(name, file.extents.count(), file.extents.size, file.is_pinned)
     :folder(_) => folder_usage(name)
   }
 }
@@ -203,10 +232,15 @@ fn entry_size(name: Str) -> Int { 1 + count_size + name.size + count_size }
 
 fn folder_usage(name: Str) -> Usage { Usage { listing: entry_size(name) } }
 
-fn file_usage(name: Str, extent_count: Size) -> Usage {
-  Usage { listing: entry_size(name) + extent_count * span_size }
+fn file_usage(name: Str, extent_count: Size, size: Int, is_pinned: Bool) -> Usage {
+  spans = extent_count * span_size
+  Usage { listing: entry_size(name) + spans, copies: if is_pinned { spans + size } else { 0 } }
 }
 
-fn Usage.plus(self, other: Usage) -> Usage { Usage { listing: @listing + other.listing } }
+fn Usage.plus(self, other: Usage) -> Usage {
+  Usage { listing: @listing + other.listing, copies: @copies + other.copies }
+}
 
-fn Usage.minus(self, other: Usage) -> Usage { Usage { listing: @listing - other.listing } }
+fn Usage.minus(self, other: Usage) -> Usage {
+  Usage { listing: @listing - other.listing, copies: @copies - other.copies }
+}

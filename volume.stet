@@ -1,6 +1,7 @@
 // A tape that's mounted for writing. Changes are kept once an index for them has been committed.
 import ./blocks
 import ./chain { Stored }
+import ./copies { Copies }
 import ./files { Files }
 import ./front { Survey }
 import ./index { Generation, Header }
@@ -31,15 +32,15 @@ pub fn format(edit tape: Tape, now: Moment) -> Volume fails Problem {
   check_room(tape.geometry, 0, tree.usage)
   header = Header { generation: Generation { number: 1, time: now }, previous: none }
   latest = append_index(edit tape, header, tree)
-  var volume = Volume { files: Files.of(latest, Store.new(tape)), latest }
+  var volume = Volume { files: Files.of(latest, Store.new(tape, Copies.of([]))), latest }
   volume.reconcile(edit tape)
   volume
 }
 
 // Mounts the newest complete index, and reconciles the partitions if they disagree.
 pub fn mount(edit tape: Tape) -> Volume fails Problem {
-  Survey { latest, is_reconciled } = take front.survey(edit tape)
-  var volume = Volume { files: Files.of(latest, Store.new(tape)), latest, is_reconciled }
+  Survey { latest, copies, is_reconciled } = take front.survey(edit tape)
+  var volume = Volume { files: Files.of(latest, Store.new(tape, copies)), latest, is_reconciled }
   if not is_reconciled {
     index_end = volume.latest.start + blocks.blocks_for(volume.latest.bytes.size, tape.geometry)
     volume.recovery = Recovery { abandoned_blocks: tape.end(:data) - index_end }
@@ -72,6 +73,12 @@ pub fn Volume.truncate(edit self, path: Str, size: Size) fails Problem {
   @change(path, :truncate(size))
 }
 
+// Keeps a file's contents beside the front index too, so that reading it needs no winding. From
+// then on, a change that would make the pinned files too large for the index partition is refused.
+pub fn Volume.pin(edit self, path: Str) fails Problem { @change(path, :set_pinned(true)) }
+
+pub fn Volume.unpin(edit self, path: Str) fails Problem { @change(path, :set_pinned(false)) }
+
 // Makes a folder inside one that exists.
 pub fn Volume.make_folder(edit self, path: Str) fails Problem { @change(path, :make_folder) }
 
@@ -92,7 +99,7 @@ pub fn Volume.commit(edit self, edit tape: Tape, now: Moment) fails Problem {
   generation = Generation { number: @files.committed.number + 1, time: now }
   @latest = append_index(edit tape, Header { generation, previous: @latest.start }, @files.tree)
   @files.committed = generation
-  @files.store = Store.new(tape)
+  @files.store.resume(tape)
   @has_changes = false
   @is_reconciled = false
 }
@@ -105,7 +112,8 @@ pub fn Volume.close(edit self, edit tape: Tape, now: Moment) fails Problem {
 }
 
 fn Volume.reconcile(edit self, edit tape: Tape) fails Problem {
-  front.write(edit tape, @latest)
+  @files.store.copies = @files.copy_pinned(edit tape)
+  front.write(edit tape, @latest, @files.store.copies)
   @is_reconciled = true
 }
 
@@ -139,14 +147,15 @@ fn Volume.span_for(self, bytes: [u8]) -> Span {
 }
 
 // Fails unless a closing index would fit after that many blocks of the data partition, and also at
-// the front.
+// the front with the pinned files.
 fn check_room(geometry: Geometry, blocks_used: Int, usage: Usage) fails Problem {
   index_size = index.encoded_size(usage.listing)
   if blocks_used + blocks.blocks_for(index_size, geometry) > geometry.data_blocks {
     fail :no_room(:data)
   }
 
-  if blocks.blocks_for(front.encoded_size(index_size), geometry) > geometry.index_blocks {
+  if blocks.blocks_for(front.encoded_size(index_size, usage.copies), geometry)
+      > geometry.index_blocks {
     fail :no_room(:index)
   }
 }
