@@ -1,0 +1,234 @@
+// Runs the same changes on a tape and on a plain map of paths, which shares no code with it.
+import random
+import tapefs { Files, Tape, Tear, Volume }
+import ./helpers { blank_tape, blocks_of, day, soundings }
+
+type Change =
+  | write(Text, List<u8>)
+  | write_at(Text, Size, List<u8>)
+  | truncate(Text, Size)
+  | set_pinned(Text, Bool)
+  | make_folder(Text)
+  | remove(Text)
+  | rename(Text, Text)
+
+data Item { is_folder: Bool = false, is_pinned: Bool = false, bytes: List<u8> = [] }
+type Model = Map<Text, Item>
+
+const paths: List<Text> = ["/a", "/b", "/c", "/a/a", "/a/b", "/b/a", "/a/a/a"]
+
+// Most changes name a path that's in use, and a place in or just past its file.
+fn draw_change(edit rng: random.Rng, model: Model) -> Change {
+  other = paths[rng.below(paths.size)]
+  used = model.keys()
+  path = if used.is_empty() or rng.below(8) == 0 { other } else { used[rng.below(used.size)] }
+  place = rng.below((model.get(path)?.bytes.size else 0) + 2)
+  longest = if rng.below(3) == 0 { 200 } else { 12 }
+  bytes = soundings(rng.below(longest), rng.below(256))
+  match rng.below(12) {
+    0 | 1 => :write(other, bytes)
+    2..=5 => :write_at(path, place, bytes)
+    6 => :truncate(path, place)
+    7 | 8 => :set_pinned(path, rng.below(4) > 0)
+    9 => :make_folder(other)
+    10 => :remove(path)
+    else => :rename(path, other)
+  }
+}
+
+fn perform(edit volume: Volume, edit tape: Tape, change: Change) {
+  match change {
+    :write(path, bytes) => volume.write(edit tape, path, bytes)
+    :write_at(path, offset, bytes) => volume.write_at(edit tape, path, offset, bytes)
+    :truncate(path, size) => volume.truncate(path, size)
+    :set_pinned(path, true) => volume.pin(path)
+    :set_pinned(path, false) => volume.unpin(path)
+    :make_folder(path) => volume.make_folder(path)
+    :remove(path) => volume.remove(path)
+    :rename(path, new_path) => volume.rename(path, new_path)
+  }
+}
+
+// Returns the model after a change, or none if the change makes no sense.
+fn changed(before: Model, change: Change) -> Model? {
+  var model = copy before
+  match change {
+    :write(path, bytes) => {
+      item = if is_free(before, path) { Item {} } else { try file_in(before, path) }
+      model[path] = Item { ..item, bytes }
+    }
+    :write_at(path, offset, bytes) => {
+      item = try file_in(before, path)
+      rest = item.bytes[min(offset + bytes.size, item.bytes.size)..]
+      model[path] = Item { ..item, bytes: concat([try item.bytes.slice(0, offset), bytes, rest]) }
+    }
+    :truncate(path, size) => {
+      item = try file_in(before, path)
+      model[path] = Item { ..item, bytes: try item.bytes.slice(0, size) }
+    }
+    :set_pinned(path, is_pinned) => model[path] = Item { ..(try file_in(before, path)), is_pinned }
+    :make_folder(path) => {
+      if not is_free(before, path) { return none }
+      model[path] = Item { is_folder: true }
+    }
+    :remove(path) => {
+      if before.any((other, _) => other.starts_with("{path}/")) { return none }
+      _ = try model.swap_remove(path)
+    }
+    :rename(path, new_path) => {
+      if not before.has(path) or not is_free(before, new_path) { return none }
+      if new_path.starts_with("{path}/") { return none }
+      model.clear()
+      for other, item in before {
+        moves = other == path or other.starts_with("{path}/")
+        model[if moves { "{new_path}{other[path.size..]}" } else { copy other }] = item
+      }
+    }
+  }
+
+  model
+}
+
+fn is_free(model: Model, path: Str) -> Bool {
+  parent = path.cut_last('/').0
+  not model.has(path) and (parent == "" or model.get(parent)?.is_folder == true)
+}
+
+fn file_in(model: Model, path: Str) -> Item? {
+  item = try model.get(path)
+  if item.is_folder { none } else { item }
+}
+
+// Reads every file and folder.
+fn contents(files: Files, edit tape: Tape) -> Model {
+  var model = Model(), folders: List<Text> = [""]
+  while folders.pop() is some(folder) {
+    for entry in files.list(folder) {
+      path = "{folder}/{entry.name}"
+      if entry.kind is :file(info) {
+        bytes = files.read(edit tape, path)
+        expect bytes.size == info.size
+        model[path] = Item { is_pinned: info.is_pinned, bytes }
+      } else {
+        model[path] = Item { is_folder: true }
+        folders.push(path)
+      }
+    }
+  }
+
+  model
+}
+
+// A tape, and what the model says is on it: `committed` has the files of each index in turn.
+type Run { tape: Tape, volume: Volume, model: Model, committed: List<Model> }
+
+fn Run.change(edit self, change: Change) {
+  expected = changed(@model, change)
+  before = blocks_of(@tape, :data)
+  _ = perform(edit @volume, edit @tape, change) catch problem {
+    expect (expected is not none) == (problem is :no_room(_) | :interrupted)
+    if problem is :interrupted { return @remount() }
+    expect blocks_of(@tape, :data) == before
+    return
+  }
+
+  expect expected is not none
+  if expected is some(model) { @model = model }
+}
+
+fn Run.commit(edit self, closes: Bool) {
+  // A rehearsal with no interruption shows what the whole index looks like.
+  var whole = copy @tape, rehearsed = copy @volume
+  whole.reload()
+  rehearsed.commit(edit whole, day(1))
+  had_changes = @volume.has_changes
+
+  var is_interrupted = false
+  _ = (if closes {
+    @volume.close(edit @tape, day(1))
+  } else {
+    @volume.commit(edit @tape, day(1))
+  }) catch :interrupted {
+    is_interrupted = true
+  }
+
+  is_complete = blocks_of(@tape, :data) == blocks_of(whole, :data)
+  expect is_complete or is_interrupted
+  if had_changes and is_complete { @committed.push(@model) }
+  if is_interrupted { @remount() }
+}
+
+// An interruption that's still to come may fall in the recovery.
+fn Run.remount(edit self) {
+  _ = tapefs.mount(edit @tape) catch :interrupted { tapefs.mount(edit @tape) }
+  @tape.reload()
+  @volume = tapefs.mount(edit @tape)
+  @model = @committed[@committed.size - 1]
+  expect @volume.files.generation().number == @committed.size
+
+  for path, item in @model {
+    if item.is_pinned { expect @volume.files.read(edit @tape, path) == item.bytes }
+  }
+
+  expect @tape.winding == @tape.end(:index)
+}
+
+test "a tape agrees with the model, through interruptions and until it's full" (seed: u32) {
+  var rng = random.new(seed)
+  var tape = blank_tape(data_blocks: 120 + rng.below(120), index_blocks: 6 + rng.below(14))
+  volume = tapefs.format(edit tape, day(1))
+  var run = Run { tape, volume, model: Model(), committed: [Model()] }
+  for _ in 0..120 {
+    before = blocks_of(run.tape, :data)
+    match rng.below(20) {
+      0 | 1 => run.commit(closes: false)
+      2 | 3 => run.commit(closes: true)
+      4 => run.remount()
+      5 | 6 => {
+        tear: Tear = if rng.below(4) == 0 { :untouched } else { :torn(rng.below(80)) }
+        run.tape.interrupt_after(rng.below(12), tear)
+      }
+      else => run.change(draw_change(edit rng, run.model))
+    }
+
+    expect blocks_of(run.tape, :data).starts_with(before)
+    expect contents(run.volume.files, edit run.tape) == run.model
+  }
+
+  expect tapefs.history(edit run.tape).size == run.committed.size
+  for at, model in run.committed {
+    files = tapefs.browse(edit run.tape, at + 1)
+    expect contents(files, edit run.tape) == model
+  }
+}
+
+// Each change is tried on a copy of a much longer tape first, which is closed and then measured.
+test "a change is refused exactly when the tape couldn't be closed after it" (seed: u32) {
+  var rng = random.new(seed), model = Model()
+  var tape = blank_tape(data_blocks: 120 + rng.below(60), index_blocks: 3 + rng.below(12))
+  var long = blank_tape(data_blocks: 10_000, index_blocks: 1000)
+  var volume = tapefs.format(edit tape, day(1)), long_volume = tapefs.format(edit long, day(1))
+  for _ in 0..150 {
+    if rng.below(8) == 0 {
+      volume.close(edit tape, day(1))
+      long_volume.close(edit long, day(1))
+    }
+
+    change = draw_change(edit rng, model)
+    next = changed(model, change) else continue
+    var trial = copy long, trial_volume = copy long_volume
+    perform(edit trial_volume, edit trial, change)
+    trial_volume.close(edit trial, day(1))
+
+    if tapefs.Partition.all.all(part => trial.end(part) <= tape.geometry.capacity(part)) {
+      perform(edit volume, edit tape, change)
+      perform(edit long_volume, edit long, change)
+      model = next
+    } else {
+      expect perform(edit volume, edit tape, change) fails :no_room(_)
+    }
+  }
+
+  volume.close(edit tape, day(1))
+  expect contents(tapefs.browse(edit tape), edit tape) == model
+}
