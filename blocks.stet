@@ -11,6 +11,7 @@ const header_size = 4 + 1 + 4 + 4
 
 // A record's first block has the record's kind, and the others are `continued`.
 pub table Kind | letter: u8 {
+  guide        | 'G'
   contents     | 'D'
   index        | 'I'
   front        | 'F'

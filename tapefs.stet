@@ -29,7 +29,7 @@ pub type EntryKind = tree.EntryKind
 pub type FileInfo = tree.FileInfo
 pub type Generation = index.Generation
 
-// Writes an empty index on a blank tape, and mounts it.
+// Writes a guide to the format and an empty index on a blank tape, and mounts it.
 pub fn format(edit tape: Tape, now: Moment) -> Volume fails Problem {
   volume.format(edit tape, now)
 }

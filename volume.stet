@@ -10,6 +10,8 @@ import ./store { Store }
 import ./tape { Geometry, Tape }
 import ./tree { Change, Plan, Span, Tree, Usage }
 
+const guide: [u8] = embed "FORMAT.txt"
+
 pub type Volume {
   pub readonly files: Files,
   pub readonly has_changes: Bool = false,
@@ -24,12 +26,13 @@ pub type Volume {
 // were never committed, or their index has been damaged.
 pub data Recovery { abandoned_blocks: Int }
 
-// Writes an empty index on a blank tape, and mounts it.
+// Writes a guide to the format and an empty index on a blank tape, and mounts it.
 pub fn format(edit tape: Tape, now: Moment) -> Volume fails Problem {
   if tape.end(:index) > 0 or tape.end(:data) > 0 { fail :not_blank }
 
   tree = Tree.new()
-  check_room(tape.geometry, 0, tree.usage)
+  check_room(tape.geometry, blocks.blocks_for(guide.size, tape.geometry), tree.usage)
+  blocks.write_record(edit tape, :data, 0, :guide, guide)
   header = Header { generation: Generation { number: 1, time: now }, previous: none }
   latest = append_index(edit tape, header, tree)
   var volume = Volume { files: Files.of(latest, Store.new(tape, Copies.of([]))), latest }

@@ -58,9 +58,9 @@ test "a much overwritten file is read in one pass" {
 }
 
 test "a write that leaves exactly enough room is taken, and one more byte is refused" {
-  var tape = blank_tape(data_blocks: 40)
+  var tape = blank_tape(data_blocks: 80)
   var volume = tapefs.format(edit tape, day(1))
-  fits = (40 - tape.end(:data) - 2) * payload  // The index is 32 + 8 + 21 + 16 bytes.
+  fits = (80 - tape.end(:data) - 2) * payload  // The index is 32 + 8 + 21 + 16 bytes.
   before = blocks_of(tape, :data)
   expect volume.write(edit tape, "/line", soundings(fits + 1)) fails :no_room(:data)
   expect blocks_of(tape, :data) == before and names(volume.files) == "" and not volume.has_changes
@@ -69,7 +69,7 @@ test "a write that leaves exactly enough room is taken, and one more byte is ref
   expect volume.append(edit tape, "/line", "x") fails :no_room(:data)
   expect volume.rename("/line", "x".repeat(30)) fails :no_room(:data)
   volume.commit(edit tape, day(2))
-  expect tape.end(:data) == 40
+  expect tape.end(:data) == 80
   expect volume.remove("/line") fails :no_room(:data)
   expect tapefs.mount(edit tape).files.read(edit tape, "/line") == soundings(fits)
 }

@@ -1,5 +1,26 @@
 import tapefs { Tape }
-import ./helpers { blank_tape, blocks_of, day, names }
+import ./helpers { blank_tape, blocks_of, day, names, payload }
+
+const guide: [u8] = embed "../FORMAT.txt"
+const guide_blocks = guide.size.ceil_div(payload)
+
+test "a tape begins by saying how to read it" {
+  var tape = blank_tape()
+  _ = tapefs.format(edit tape, day(1))
+  expect blocks_of(tape, :data)[..guide_blocks].flat_map(block => copy block[13..]) == guide
+}
+
+test "a format that's interrupted leaves an empty volume or none" {
+  var tape = blank_tape()
+  writes = each(0..guide_blocks + 3)
+  tape.interrupt_after(writes, :torn(14))
+  expect tapefs.format(edit tape, day(1)) fails :interrupted
+  if writes > guide_blocks {
+    expect names(tapefs.mount(edit tape).files) == ""
+  } else {
+    expect tapefs.mount(edit tape) fails :no_index
+  }
+}
 
 test "a mount shows what was committed, and nothing later" {
   var tape = blank_tape()
@@ -41,7 +62,12 @@ test "only a blank tape is formatted, and only a formatted one is mounted" {
 
 test "a tape that's too small to format is left blank" {
   short = each(tapefs.Partition.all)
-  var tape = if short is :data { blank_tape(data_blocks: 0) } else { blank_tape(index_blocks: 1) }
+  var tape = if short is :data {
+    blank_tape(data_blocks: guide_blocks)
+  } else {
+    blank_tape(index_blocks: 1)
+  }
+
   expect tapefs.format(edit tape, day(1)) fails :no_room(short)
   expect tape.end(:data) == 0 and tape.end(:index) == 0
 }

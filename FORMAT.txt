@@ -1,0 +1,37 @@
+TAPEFS, VERSION 1
+
+This text is at the start of every data partition, so that the tape can be
+read without the program that wrote it.
+
+BLOCKS. A tape has an index partition and a data partition, each with blocks
+numbered from 0. All numbers are little-endian. A block has:
+  4 bytes  the CRC-32 (as in zip) of the rest of the block, computed as if
+           the CRC of earlier bytes had been the block's number
+  1 byte   its kind: G, D, I, F or +
+  4 bytes  how many more blocks its record has
+  4 bytes  the size of its payload, which follows
+P, the largest payload, is the tape's block size less 13.
+
+RECORDS. A record is the payloads of one block and of the + blocks after it.
+It is complete if they are all there, count down to 0, and have the right
+sizes and CRCs. Numbers inside a record are signed, and have 8 bytes.
+
+THE DATA PARTITION is only appended to. It has this text (G), and then file
+contents (D) and indexes (I). Byte n of the payload of D block b has the
+address b * P + n. The last complete index lists the current files. Blocks
+after it were left by an interruption.
+
+AN INDEX (I) lists every file that existed when it was written. It has four
+numbers: the version (1), its generation (from 1), its time (microseconds
+since 1970, UTC), and the first block of the index before it (or -1). Then
+come the folders: the top one, and the others in the order that they are
+named. A folder is a count, and that many entries. An entry is the size of
+a name, the name in UTF-8, and one byte: d for a folder, f for a file, or p
+for a pinned file. A file goes on with a count, and that many extents, each
+an address and a size. Its contents are those bytes, in that order.
+
+THE INDEX PARTITION has one record (F), which only repeats what is in the
+data partition. It has how many blocks that partition had at the time, the
+first block of the newest index, that index's size, and the index. The rest
+is copies of pinned files' extents, each an address, a size and the bytes.
+If the data partition has grown since, look there for a newer index.
