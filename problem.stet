@@ -19,6 +19,7 @@ pub type Problem =
   | damaged(BlockCount)
   | wrong_tape
   | stale
+  | bad_image
   | interrupted
   | end_of_partition(Partition)
 
@@ -41,6 +42,7 @@ Problem is Shown {
       :damaged(at) => "block {at} of the data partition is damaged"
       :wrong_tape => "this isn't the tape that was mounted"
       :stale => "the tape has changed since this volume last wrote to it, so mount it again"
+      :bad_image => "the bytes aren't the image of a tape"
       :interrupted => "the drive was interrupted as it wrote"
       :end_of_partition(partition) => "the drive reached the end of the {partition.name} partition"
     }

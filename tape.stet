@@ -2,6 +2,9 @@
 //
 // The index partition comes first along the tape, and the data partition follows it. Each holds a
 // run of blocks, and writing a block destroys all that follow it in that partition.
+part image
+
+import cursor
 import ./problem { Problem }
 
 pub type Partition = index | data

@@ -57,3 +57,24 @@ test "damage changes one byte" {
   tape.damage(:data, 1, 2)
   expect tape.read(:data, 1) == [1, 7, 248] and tape.end(:data) == 4
 }
+
+test "an image keeps the whole tape" {
+  tape = Tape.from_image(small_tape().to_image())
+  expect tape.barcode == "T1" and tape.geometry == small_tape().geometry
+  expect tape.index == small_tape().index and tape.data == small_tape().data
+}
+
+test "an image that's cut short or too long is refused" {
+  image = small_tape().to_image()
+  expect Tape.from_image(image[..each(0..image.size)]) fails :bad_image
+  expect Tape.from_image(image + [0]) fails :bad_image
+}
+
+test "an image that holds more than its geometry allows is refused" {
+  var tape = Tape.new("T1", Geometry { block_size: 40, index_blocks: 1, data_blocks: 1 })
+  tape.write(:index, 0, [1])
+  tape.write(:data, 0, List.filled(40, u8(1)))
+  var image = tape.to_image()
+  image[each(8, 16, 24)] -= 1
+  expect Tape.from_image(image) fails :bad_image
+}

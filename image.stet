@@ -1,0 +1,68 @@
+// Saves a tape as bytes, so that it can outlive the program.
+//
+// An image is "SIMTAPE1", the block size, the two capacities, the barcode, and then each partition
+// as a count and that many blocks. A number is 8 bytes, little-endian, and the barcode and each
+// block come after their size. It has no checksum, since it has to keep a damaged tape as it is.
+part of tape
+
+const magic = "SIMTAPE1"
+
+pub fn Tape.to_image(self) -> List<u8> {
+  var out = copy magic.bytes
+  out.put_le_i64(@geometry.block_size)
+  out.put_le_i64(@geometry.index_blocks)
+  out.put_le_i64(@geometry.data_blocks)
+  put_sized(edit out, @barcode)
+  put_blocks(edit out, @index)
+  put_blocks(edit out, @data)
+  out
+}
+
+// Returns the tape, newly loaded.
+pub fn Tape.from_image(image: [u8]) -> Tape fails Problem {
+  read_image(image) catch _ { fail :bad_image }
+}
+
+fn put_blocks(edit out: List<u8>, blocks: [List<u8>]) {
+  out.put_le_i64(blocks.size)
+  for block in blocks { put_sized(edit out, block) }
+}
+
+fn put_sized(edit out: List<u8>, bytes: [u8]) {
+  out.put_le_i64(bytes.size)
+  out.extend(bytes)
+}
+
+data Invalid {}
+
+fn read_image(image: [u8]) -> Tape {
+  var input = cursor.new(image.strip_prefix(magic) else fail Invalid {})
+  block_size = BlockSize.of(input.le64()) else fail Invalid {}
+  index_blocks = BlockCount.of(input.le64()) else fail Invalid {}
+  data_blocks = BlockCount.of(input.le64()) else fail Invalid {}
+  barcode = read_sized(edit input).utf8() else fail Invalid {}
+  index = read_blocks(edit input, block_size)
+  data = read_blocks(edit input, block_size)
+  if index.size > index_blocks or data.size > data_blocks or not input.is_at_end() {
+    fail Invalid {}
+  }
+
+  Tape { barcode, geometry: Geometry { block_size, index_blocks, data_blocks }, index, data }
+}
+
+fn read_blocks(edit input: cursor.Cursor, block_size: BlockSize) -> List<List<u8>> {
+  var blocks = List<List<u8>>()
+  count = BlockCount.of(input.le64()) else fail Invalid {}
+  for _ in 0..count {
+    block = read_sized(edit input)
+    if block.size > block_size { fail Invalid {} }
+    blocks.push(block)
+  }
+
+  blocks
+}
+
+fn read_sized(edit input: cursor.Cursor) -> [u8] {
+  size = Size.of(input.le64()) else fail Invalid {}
+  input.bytes(size)
+}
