@@ -1,0 +1,20 @@
+// version1.tape was written by the first version of the package, with one commit interrupted. Every
+// later version has to read it, so never write it again.
+import tapefs { Tape }
+import ./helpers { day, names }
+
+const sample: [u8] = embed "version1.tape"
+
+test "a tape from the first version can still be read" {
+  var tape = Tape.from_image(sample)
+  newest = tapefs.browse(edit tape)
+  expect names(newest) == "about lines" and names(newest, "/lines") == "øst"
+  expect newest.read(edit tape, "/about") == "North Sound, revised".bytes
+  expect tape.winding == tape.end(:index)
+  expect newest.read(edit tape, "/lines/øst/1") == concat(["41.5 39.0 ", "41.5 ".repeat(58)])
+
+  expect tapefs.history(edit tape).map(generation => generation.time) == [day(1), day(2), day(3)]
+  second = tapefs.browse(edit tape, 2)
+  expect second.read(edit tape, "/about") == "North Sound".bytes
+  expect second.read(edit tape, "/lines/øst/1") == "41.5 ".repeat(60).bytes
+}

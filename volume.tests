@@ -1,0 +1,79 @@
+// Tapes that this package wouldn't write, with good checksums on bad contents.
+import crc
+import ./tape { BlockCount, Partition }
+
+const sample: [u8] = embed "tests/version1.tape"
+
+// Returns the sample with one byte changed and its block's checksum mended.
+fn forged(partition: Partition, at: BlockCount, byte: Int, value: u8) -> Tape {
+  var original = Tape.from_image(sample), tape = Tape.from_image(sample)
+  for number in at..original.end(partition) {
+    original.wind_past(partition, number)
+    var block = copy original.block(partition, number)
+    if number == at and byte < block.size {
+      block[byte] = value
+      block.store_le32(0, crc.crc32(u32(at), block[4..]))
+    }
+
+    tape.write(partition, number, block)
+  }
+
+  tape
+}
+
+fn newest_start() -> BlockCount {
+  var tape = Tape.from_image(sample)
+  mount(edit tape).latest.start
+}
+
+// Uses all that's on a tape. Any call may fail, but none may panic or go on forever.
+fn explore(edit tape: Tape) {
+  before = data_of(tape)
+  var volume = mount(edit tape) catch _ { return }
+  _ = chain.history(edit tape, volume.latest) catch _ {}
+  for path in ["/about", "/lines/øst/1"] {
+    _ = volume.files.read(edit tape, path) catch _ {}
+    _ = volume.write_at(edit tape, path, 3, "x") catch _ {}
+  }
+
+  _ = volume.close(edit tape, Moment.epoch()) catch _ {}
+  expect data_of(tape).starts_with(before)
+}
+
+fn data_of(take tape: Tape) -> List<List<u8>> {
+  List.filled_by(tape.end(:data), at => {
+    tape.wind_past(:data, at)
+    copy tape.block(:data, at)
+  })
+}
+
+test "no forged byte in an index makes a call panic or overwrite the data partition" {
+  front_blocks = Tape.from_image(sample).end(:index)
+  for byte in 4..128 {
+    for value in [u8(0), 1, 0x7f, 0xff] {
+      for at in 0..front_blocks {
+        var tape = forged(:index, at, byte, value)
+        explore(edit tape)
+      }
+
+      for at in newest_start()..Tape.from_image(sample).end(:data) {
+        var tape = forged(:data, at, byte, value)
+        tape.damage(:index, 0, 0)
+        explore(edit tape)
+      }
+    }
+  }
+}
+
+test "an index of a later version is refused, and not passed over" {
+  var tape = forged(:data, newest_start(), 13, 2)
+  tape.damage(:index, 0, 0)
+  expect mount(edit tape) fails :unreadable_index(newest_start())
+}
+
+test "a chain that leads in a circle is refused" {
+  var tape = forged(:data, newest_start(), 13 + 24, u8(newest_start()))
+  tape.damage(:index, 0, 0)
+  latest = mount(edit tape).latest
+  expect chain.history(edit tape, latest) fails :unreadable_index(newest_start())
+}
