@@ -60,5 +60,9 @@ fn Stored.header(self) -> Header fails Problem {
 // An index with good checksums was committed, so it's a failure if it can't be understood. To go on
 // to an older one would hide files.
 pub fn Stored.decode(self, payload_size: blocks.PayloadSize) -> Index fails Problem {
-  index.decode(@bytes, @start * payload_size) catch _ { fail :unreadable_index(@start) }
+  decoded = index.decode(@bytes, @start * payload_size) catch _ { fail :unreadable_index(@start) }
+
+  // Each earlier index took a block. A wilder number could overflow at the next commit.
+  if not (1 <= decoded.header.generation.number <= @start + 1) { fail :unreadable_index(@start) }
+  decoded
 }

@@ -115,6 +115,8 @@ pub fn Volume.close(edit self, edit tape: Tape, now: Moment) fails Problem {
 }
 
 fn Volume.reconcile(edit self, edit tape: Tape) fails Problem {
+  // Another program's index could pin more than would fit, even in memory.
+  check_front_room(tape.geometry, @files.tree.usage)
   @files.store.copies = @files.copy_pinned(edit tape)
   front.write(edit tape, @latest, @files.store.copies)
   @is_reconciled = true
@@ -150,17 +152,16 @@ fn Volume.span_for(self, bytes: [u8]) -> Span {
 }
 
 // Fails unless a closing index would fit after that many blocks of the data partition, and also at
-// the front with the pinned files.
+// the front.
 fn check_room(geometry: Geometry, blocks_used: Int, usage: Usage) fails Problem {
-  index_size = index.encoded_size(usage.listing)
-  if blocks_used + blocks.blocks_for(index_size, geometry) > geometry.data_blocks {
-    fail :no_room(:data)
-  }
+  index_blocks = blocks.blocks_for(index.encoded_size(usage.listing), geometry)
+  if blocks_used + index_blocks > geometry.data_blocks { fail :no_room(:data) }
+  check_front_room(geometry, usage)
+}
 
-  if blocks.blocks_for(front.encoded_size(index_size, usage.copies), geometry)
-      > geometry.index_blocks {
-    fail :no_room(:index)
-  }
+fn check_front_room(geometry: Geometry, usage: Usage) fails Problem {
+  size = front.encoded_size(index.encoded_size(usage.listing), usage.copies)
+  if blocks.blocks_for(size, geometry) > geometry.index_blocks { fail :no_room(:index) }
 }
 
 fn append_index(edit tape: Tape, header: Header, tree: Tree) -> Stored fails Problem {

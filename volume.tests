@@ -77,3 +77,31 @@ test "a chain that leads in a circle is refused" {
   latest = mount(edit tape).latest
   expect chain.history(edit tape, latest) fails :unreadable_index(newest_start())
 }
+
+// Returns a tape whose only index is this one, after some blocks of contents.
+fn tape_with(header: Header, tree: Tree) -> Tape {
+  var tape = Tape.new("T1", Geometry { block_size: 128, index_blocks: 4, data_blocks: 100 })
+  for at in 0..10 {
+    tape.write(:data, at, blocks.seal(:contents, at, 0, "x".repeat(115)))
+  }
+
+  _ = append_index(edit tape, header, tree)
+  tape
+}
+
+fn numbered(number: Size) -> Header {
+  Header { generation: Generation { number, time: Moment.epoch() }, previous: none }
+}
+
+test "a generation that the tape is too short to have reached is refused" {
+  var tape = tape_with(numbered(each(0, 12, 1 << 56)), Tree.new())
+  expect mount(edit tape) fails :unreadable_index(10)
+}
+
+test "pinned files that could never fit at the front aren't read into memory" {
+  var tree = Tree.new()
+  tree.apply(tree.plan("/large", :put(Span { address: 0, size: 1150 })))
+  tree.apply(tree.plan("/large", :set_pinned(true)))
+  var tape = tape_with(numbered(1), tree)
+  expect mount(edit tape) fails :no_room(:index)
+}
