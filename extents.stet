@@ -2,50 +2,48 @@
 //
 // An address counts payload bytes from the start of the data partition. What's at an address never
 // changes, so an overwrite points part of the file at new addresses.
+import sorted { SortedMap }
 
 // A stretch of a file whose bytes are next to each other on the tape.
 pub data Extent { offset: Size, size: Size, address: Size }
 
-// From `start` until the next run, a byte's address is its offset plus `shift`.
-type Run { start: Size, shift: Int } where -(1 << 56) <= shift <= 1 << 56
+type Shift = Int where -(1 << 56) <= it <= 1 << 56
 
-pub type Extents { runs: List<Run> = [], pub readonly size: Size = 0 }
+// Each key is an offset at which an extent starts. From there to the next, a byte's address is its
+// offset plus the shift.
+pub type Extents { shifts: SortedMap<Int, Shift>, pub readonly size: Size = 0 }
 
-// An overwrite replaces the runs in from..to. It adds a run for the new bytes unless they carry on
-// from the one before, and a run for the old bytes after them if there are any.
-type Splice { from: Size, to: Size, new: Run?, rest: Run? }
+pub fn Extents.new() -> Extents { Extents { shifts: SortedMap.new() } }
 
-pub fn Extents.new() -> Extents { Extents {} }
-
-pub fn Extents.count(self) -> Size { @runs.size }
+pub fn Extents.count(self) -> Size { @shifts.size }
 
 // Points `size` bytes from `offset` on at `address`. They may run past the end of the file.
 pub fn Extents.overwrite(edit self, offset: Size, size: Size, address: Size) {
   require offset <= @size
 
   if size == 0 { return }
-  Splice { from, to, new, rest } = @splice(offset, size, address)
-  var replacement = List<Run>()
-  if new is some(run) { replacement.push(run) }
-  if rest is some(run) { replacement.push(run) }
-  @runs.replace_range(from, to, replacement)
-  @size = max(@size, offset + size)
+  end = offset + size
+  if end < @size { _ = @shifts.put(end, @shift_at(end)) }
+  while @start_within(offset, end) is some(start) { _ = @shifts.remove(start) }
+  if not @carries_on(offset, address) { _ = @shifts.put(offset, address - offset) }
+  @size = max(@size, end)
 }
 
 // Returns what `count` would be after that overwrite, so that room can be checked first.
 pub fn Extents.count_after_overwrite(self, offset: Size, size: Size, address: Size) -> Size {
   require offset <= @size
 
-  if size == 0 { return @runs.size }
-  Splice { from, to, new, rest } = @splice(offset, size, address)
-  @runs.size - (to - from) + Int(new is not none) + Int(rest is not none)
+  if size == 0 { return @count() }
+  end = offset + size
+  replaced = @shifts.iter().at_least(offset).at_most(end).count()
+  @count() - replaced + Int(not @carries_on(offset, address)) + Int(end < @size)
 }
 
 // Adds an extent at the end.
 pub fn Extents.push(edit self, size: Size, address: Size) {
   require size > 0
 
-  @runs.push(Run { start: @size, shift: address - @size })
+  _ = @shifts.put(@size, address - @size)
   @size += size
 }
 
@@ -53,43 +51,38 @@ pub fn Extents.push(edit self, size: Size, address: Size) {
 pub fn Extents.truncate(edit self, size: Size) {
   require size <= @size
 
-  @runs.truncate(@count_before(size))
+  _ = @shifts.split_off(size)
   @size = size
 }
 
 // Returns how many extents start before an offset.
-pub fn Extents.count_before(self, offset: Int) -> Size {
-  @runs.partition_point(run => run.start < offset)
-}
+pub fn Extents.count_before(self, offset: Int) -> Size { @shifts.iter().less_than(offset).count() }
 
 // Calls visit with the extents of the bytes in from..to, in order and cut to fit.
 pub fn Extents.each_within(self, from: Size, to: Size, visit: fn(Extent)) {
   require from <= to <= @size
 
   if from == to { return }
-  for at in @count_before(from + 1) - 1..@count_before(to) {
-    offset = max(from, @runs[at].start)
-    end = min(to, @end_of(at))
-    visit(Extent { offset, size: end - offset, address: offset + @runs[at].shift })
+  var offset = from, shift = @shift_at(from)
+  for next in @shifts.iter().greater_than(from).less_than(to) {
+    visit(Extent { offset, size: next.key - offset, address: offset + shift })
+    (offset, shift) = (next.key, next.value)
   }
+
+  visit(Extent { offset, size: to - offset, address: offset + shift })
 }
 
-fn Extents.end_of(self, at: Size) -> Size {
-  if at + 1 < @runs.size { @runs[at + 1].start } else { @size }
+// Whether bytes at this offset and address would just lengthen the extent before them.
+fn Extents.carries_on(self, offset: Size, address: Size) -> Bool {
+  offset > 0 and @shift_at(offset - 1) == address - offset
 }
 
-fn Extents.splice(self, offset: Size, size: Size, address: Size) -> Splice {
-  require offset <= @size, size > 0
+fn Extents.shift_at(self, offset: Size) -> Shift {
+  var earlier = @shifts.iter().at_most(offset).descending()
+  earlier.next()?.value else panic("a file's first extent starts at 0")
+}
 
-  end = offset + size
-  from = @count_before(offset)
-  to = @count_before(end + 1)
-  shift = address - offset
-  carries_on = from > 0 and @runs[from - 1].shift == shift
-  Splice {
-    from,
-    to,
-    new: if carries_on { none } else { Run { start: offset, shift } },
-    rest: if end < @size { Run { start: end, shift: @runs[to - 1].shift } } else { none },
-  }
+fn Extents.start_within(self, from: Int, to: Int) -> Int? {
+  var starts = @shifts.iter().at_least(from).less_than(to)
+  starts.next()?.key
 }
