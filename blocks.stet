@@ -75,6 +75,7 @@ pub fn write_record(
   bytes: [u8],
 ) fails Problem {
   require start <= tape.end(partition), bytes.size > 0
+  claim if partition is :index or start == (old tape).end(:data) { tape.keeps_data_of(old tape) }
 
   size = payload_size(tape.geometry)
   count = blocks_for(bytes.size, tape.geometry)
@@ -93,6 +94,8 @@ pub fn read_record(
   start: BlockCount,
   kind: Kind,
 ) -> List<u8>? {
+  claim tape.is_same_as(old tape)
+
   if start >= tape.end(partition) { return none }
   tape.wind_past(partition, start)
   following = try verify(tape.block(partition, start), kind, start)

@@ -9,6 +9,8 @@ pub data Stored { start: BlockCount, bytes: List<u8> }
 
 // Returns the last complete index that starts in from..to. It winds back only as far as that one.
 pub fn newest_within(edit tape: Tape, from: BlockCount, to: BlockCount) -> Stored? {
+  claim tape.is_same_as(old tape)
+
   for start in reverse from..to {
     if blocks.read_record(edit tape, :data, start, :index) is some(bytes) {
       return Stored { start, bytes }
@@ -20,6 +22,8 @@ pub fn newest_within(edit tape: Tape, from: BlockCount, to: BlockCount) -> Store
 
 // Lists the complete indexes from `newest` back, oldest first.
 pub fn history(edit tape: Tape, take newest: Stored) -> List<Generation> fails Problem {
+  claim tape.is_same_as(old tape)
+
   var generations = List<Generation>(), stored = newest
   loop {
     decreases stored.start
@@ -34,6 +38,8 @@ pub fn history(edit tape: Tape, take newest: Stored) -> List<Generation> fails P
 
 // Follows the chain back from `newest` to the index with that number.
 pub fn find(edit tape: Tape, take newest: Stored, number: Int) -> Stored fails Problem {
+  claim tape.is_same_as(old tape)
+
   var stored = newest
   while stored.header().generation.number > number {
     decreases stored.start

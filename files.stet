@@ -31,6 +31,8 @@ pub fn Files.find(self, path: Str) -> Entry? fails Problem { @tree.find(path) }
 
 // Returns all of a file. For one that's too large for memory, use `read_at`.
 pub fn Files.read(self, edit tape: Tape, path: Str) -> List<u8> fails Problem {
+  claim tape.is_same_as(old tape)
+
   extents = @tree.file(path).extents
   @store.read(edit tape, extents, 0, extents.size)
 }
@@ -38,6 +40,8 @@ pub fn Files.read(self, edit tape: Tape, path: Str) -> List<u8> fails Problem {
 // Returns `size` bytes from `offset` on, or fewer if the file ends first.
 pub fn Files.read_at(self, edit tape: Tape, path: Str, offset: Size, size: Size) -> List<u8>
     fails Problem {
+  claim tape.is_same_as(old tape)
+
   extents = @tree.file(path).extents
   if offset > extents.size { fail :past_end(path) }
   @store.read(edit tape, extents, offset, min(offset + size, extents.size))
@@ -45,6 +49,8 @@ pub fn Files.read_at(self, edit tape: Tape, path: Str, offset: Size, size: Size)
 
 // Fetches the pinned files' contents. It reads from the far end, as the tape is on its way back.
 internal fn Files.copy_pinned(self, edit tape: Tape) -> Copies fails Problem {
+  claim tape.is_same_as(old tape)
+
   var spans = @tree.pinned_spans(), copies = List<Copied>()
   spans.sort_by_int(span => span.address)
   for span in reverse spans {

@@ -44,6 +44,8 @@ fn Store.check_tape(self, tape: Tape) fails Problem {
 
 // If this fails, the store is as it was.
 pub fn Store.append(edit self, edit tape: Tape, bytes: [u8]) fails Problem {
+  claim tape.keeps_data_of(old tape)
+
   @check_current(tape)
   size = blocks.payload_size(@geometry)
   var done = size - @waiting.size
@@ -83,6 +85,8 @@ fn append_block(edit tape: Tape, first: [u8], second: [u8]) fails Problem {
 // Returns a file's bytes in from..to. However it was overwritten, they're read in one pass forward.
 pub fn Store.read(self, edit tape: Tape, file: Extents, from: Size, to: Size) -> List<u8>
     fails Problem {
+  claim tape.is_same_as(old tape)
+
   @check_tape(tape)
 
   var pieces = List<Piece>(), out = List.filled(to - from, u8(0))

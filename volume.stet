@@ -55,6 +55,8 @@ pub fn mount(edit tape: Tape) -> Volume fails Problem {
 
 // Creates a file, or replaces all of its contents.
 pub fn Volume.write(edit self, edit tape: Tape, path: Str, bytes: [u8]) fails Problem {
+  claim tape.keeps_data_of(old tape)
+
   @change_contents(edit tape, path, :put(@span_for(bytes)), bytes)
 }
 
@@ -62,11 +64,15 @@ pub fn Volume.write(edit self, edit tape: Tape, path: Str, bytes: [u8]) fails Pr
 // tape. They can't start past the end, since a file has no holes.
 pub fn Volume.write_at(edit self, edit tape: Tape, path: Str, offset: Size, bytes: [u8])
     fails Problem {
+  claim tape.keeps_data_of(old tape)
+
   @change_contents(edit tape, path, :overwrite(offset, @span_for(bytes)), bytes)
 }
 
 // Adds to the end of a file that exists.
 pub fn Volume.append(edit self, edit tape: Tape, path: Str, bytes: [u8]) fails Problem {
+  claim tape.keeps_data_of(old tape)
+
   size = @files.tree.file(path).extents.size
   @write_at(edit tape, path, size, bytes)
 }
@@ -95,6 +101,8 @@ pub fn Volume.rename(edit self, path: Str, new_path: Str) fails Problem {
 
 // Appends an index of the files as they are now, unless nothing has changed.
 pub fn Volume.commit(edit self, edit tape: Tape, now: Moment) fails Problem {
+  claim tape.keeps_data_of(old tape)
+
   @files.store.check_current(tape)
   if not @has_changes { return }
 
@@ -110,6 +118,8 @@ pub fn Volume.commit(edit self, edit tape: Tape, now: Moment) fails Problem {
 // Commits, and then winds back to copy the index to the front, so that the next mount is quick. The
 // volume can still be used afterward.
 pub fn Volume.close(edit self, edit tape: Tape, now: Moment) fails Problem {
+  claim tape.keeps_data_of(old tape)
+
   @commit(edit tape, now)
   if not @is_reconciled { @reconcile(edit tape) }
 }
