@@ -77,6 +77,10 @@ pub fn write_record(
   require start <= tape.end(partition), bytes.size > 0
   claim if partition is :index or start == (old tape).end(:data) { tape.keeps_data_of(old tape) }
 
+  claim if bytes.size <= (tape.geometry.capacity(partition) - start) * payload_size(tape.geometry) {
+    succeeds or fails :interrupted
+  }
+
   size = payload_size(tape.geometry)
   count = blocks_for(bytes.size, tape.geometry)
   if start + count > tape.geometry.capacity(partition) { fail :end_of_partition(partition) }

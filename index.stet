@@ -24,6 +24,8 @@ pub data Malformed {}
 pub fn encoded_size(listing_size: Int) -> Int { header_size + listing_size }
 
 pub fn encode(header: Header, tree: Tree) -> List<u8> {
+  claim result.size == encoded_size(tree.usage.listing)
+
   // Room was set aside for this many bytes.
   size = encoded_size(tree.usage.listing)
 

@@ -32,6 +32,10 @@ pub fn Store.end_after(self, size: Size) -> Int {
   @end + blocks.blocks_for(@waiting.size + size, @geometry)
 }
 
+pub spec fn Store.flushed_end(self) -> Int {
+  if @waiting.size > 0 { @end + 1 } else { @end }
+}
+
 // If anything else has been appended, this store's addresses and its room are both out of date.
 pub fn Store.check_current(self, tape: Tape) fails Problem {
   @check_tape(tape)
@@ -46,6 +50,12 @@ fn Store.check_tape(self, tape: Tape) fails Problem {
 pub fn Store.append(edit self, edit tape: Tape, bytes: [u8]) fails Problem {
   claim tape.keeps_data_of(old tape)
 
+  claim if fails {
+    identical(self, old self)
+  } else {
+    @flushed_end() == (old self).end_after(bytes.size)
+  }
+
   @check_current(tape)
   size = blocks.payload_size(@geometry)
   var done = size - @waiting.size
@@ -56,6 +66,8 @@ pub fn Store.append(edit self, edit tape: Tape, bytes: [u8]) fails Problem {
 
   append_block(edit tape, @waiting, bytes[..done])
   while bytes.size - done >= size {
+    invariant (tape.end(:data) - @end) * size == @waiting.size + done
+
     append_block(edit tape, [], bytes[done..done + size])
     done += size
   }
@@ -67,6 +79,10 @@ pub fn Store.append(edit self, edit tape: Tape, bytes: [u8]) fails Problem {
 
 // Writes the waiting bytes, so that an index can follow them. Once it has, call `resume`.
 pub fn Store.flush(self, edit tape: Tape) fails Problem {
+  claim if succeeds {
+    tape.end(:data) == @flushed_end() and tape.geometry == @geometry
+  }
+
   @check_current(tape)
   if not @waiting.is_empty() { append_block(edit tape, @waiting, []) }
 }

@@ -19,7 +19,7 @@ pub type Tree { pub readonly folders: List<Folder>, pub readonly usage: Usage }
 
 // `listing` is the exact size of the folders in an index, and `copies` is that of the pinned files'
 // contents at the front.
-pub data Usage { listing: Int, copies: Int = 0 }
+pub data Usage { listing: Size, copies: Int = 0 }
 
 // What a caller sees of a file or a folder.
 pub data Entry { name: Text, kind: EntryKind }

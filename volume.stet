@@ -21,6 +21,10 @@ pub type Volume {
   // Whether the index partition has `latest`.
   is_reconciled: Bool = false,
 }
+  // Whatever has been accepted can be closed.
+  claim if @has_changes {
+    has_room(@files.store.geometry, @files.store.flushed_end(), @files.tree.usage)
+  }
 
 // `abandoned_blocks` counts the blocks after the index that was mounted. If it isn't 0, changes
 // were never committed, or their index has been damaged.
@@ -103,6 +107,10 @@ pub fn Volume.rename(edit self, path: Str, new_path: Str) fails Problem {
 pub fn Volume.commit(edit self, edit tape: Tape, now: Moment) fails Problem {
   claim tape.keeps_data_of(old tape)
 
+  // It never fails for lack of room.
+  claim succeeds or fails :interrupted or fails :wrong_tape or fails :stale
+  claim if succeeds { not @has_changes }
+
   @files.store.check_current(tape)
   if not @has_changes { return }
 
@@ -133,14 +141,21 @@ fn Volume.reconcile(edit self, edit tape: Tape) fails Problem {
 }
 
 fn Volume.change(edit self, path: Str, change: Change) fails Problem {
-  @apply(@plan(path, change, 0))
+  claim if fails { identical(self, old self) } else { @has_changes }
+
+  @files.tree.apply(@plan(path, change, 0))
+  @has_changes = true
 }
 
 fn Volume.change_contents(edit self, edit tape: Tape, path: Str, change: Change, bytes: [u8])
     fails Problem {
+  claim if fails { identical(self, old self) } else { @has_changes }
+  claim if fails :no_room(_) { tape.is_same_as(old tape) }
+
   plan = @plan(path, change, bytes.size)
   @files.store.append(edit tape, bytes)
-  @apply(plan)
+  @files.tree.apply(plan)
+  @has_changes = true
 }
 
 // Plans a change that appends `size` bytes of contents, if there's room for it.
@@ -152,11 +167,6 @@ fn Volume.plan(self, path: Str, change: Change, size: Size) -> Plan fails Proble
   plan
 }
 
-fn Volume.apply(edit self, plan: Plan) {
-  @files.tree.apply(plan)
-  @has_changes = true
-}
-
 fn Volume.span_for(self, bytes: [u8]) -> Span {
   Span { address: @files.store.next_address(), size: bytes.size }
 }
@@ -164,6 +174,8 @@ fn Volume.span_for(self, bytes: [u8]) -> Span {
 // Fails unless a closing index would fit after that many blocks of the data partition, and also at
 // the front.
 fn check_room(geometry: Geometry, blocks_used: Int, usage: Usage) fails Problem {
+  claim fails == (not has_room(geometry, blocks_used, usage))
+
   index_blocks = blocks.blocks_for(index.encoded_size(usage.listing), geometry)
   if blocks_used + index_blocks > geometry.data_blocks { fail :no_room(:data) }
   check_front_room(geometry, usage)
@@ -172,6 +184,14 @@ fn check_room(geometry: Geometry, blocks_used: Int, usage: Usage) fails Problem 
 fn check_front_room(geometry: Geometry, usage: Usage) fails Problem {
   size = front.encoded_size(index.encoded_size(usage.listing), usage.copies)
   if blocks.blocks_for(size, geometry) > geometry.index_blocks { fail :no_room(:index) }
+}
+
+// The sizes are FORMAT.txt's: 13 bytes for a block's header, 32 for an index's and 24 for the
+// front's.
+spec fn has_room(geometry: Geometry, blocks_used: Int, usage: Usage) -> Bool {
+  payload = geometry.block_size - 13
+  32 + usage.listing <= (geometry.data_blocks - blocks_used) * payload
+    and 24 + 32 + usage.listing + usage.copies <= geometry.index_blocks * payload
 }
 
 fn append_index(edit tape: Tape, header: Header, tree: Tree) -> Stored fails Problem {
