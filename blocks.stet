@@ -100,6 +100,8 @@ pub fn read_record(
 ) -> List<u8>? {
   claim tape.is_same_as(old tape)
 
+  claim (result is not none) == is_complete(tape.blocks(partition), start, kind)
+
   if start >= tape.end(partition) { return none }
   tape.wind_past(partition, start)
   following = try verify(tape.block(partition, start), kind, start)
@@ -108,6 +110,11 @@ pub fn read_record(
 
   var record = copy tape.block(partition, start)[header_size..]
   for at in start + 1..last + 1 {
+    invariant tape.is_same_as(old tape)
+    invariant every done in start + 1..at {
+      is_sound(tape.blocks(partition)[done], '+', done, last - done)
+    }
+
     tape.wind_past(partition, at)
     block = tape.block(partition, at)
     if verify(block, :continued, at) != last - at { return none }
@@ -115,4 +122,23 @@ pub fn read_record(
   }
 
   record
+}
+
+// Whether a complete record starts at a block, as FORMAT.txt defines that.
+pub spec fn is_complete(blocks: [List<u8>], start: Int, kind: Kind) -> Bool {
+  if start < 0 or start >= blocks.size or blocks[start].size < 13 { return false }
+  last = start + blocks[start].load_le32(5)
+  last < blocks.size
+    and last < 1 << 32
+    and is_sound(blocks[start], kind.letter, start, last - start)
+    and every at in start + 1..last + 1 { is_sound(blocks[at], '+', at, last - at) }
+}
+
+spec fn is_sound(block: List<u8>, letter: u8, at: Int, following: Int) -> Bool {
+  block.size >= 13
+    and 0 <= at < 1 << 32
+    and block.load_le32(0) == crc.crc32(u32(at), block[4..])
+    and block[4] == letter
+    and block.load_le32(5) == following
+    and block.load_le32(9) == block.size - 13
 }

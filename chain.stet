@@ -11,13 +11,30 @@ pub data Stored { start: BlockCount, bytes: List<u8> }
 pub fn newest_within(edit tape: Tape, from: BlockCount, to: BlockCount) -> Stored? {
   claim tape.is_same_as(old tape)
 
+  claim match result {
+    some(found) => from <= found.start < to
+      and is_index(tape, found.start)
+      and has_no_index(tape, found.start + 1, to)
+    none => has_no_index(tape, from, to)
+  }
+
   for start in reverse from..to {
+    invariant tape.is_same_as(old tape) and has_no_index(old tape, start, to)
+
     if blocks.read_record(edit tape, :data, start, :index) is some(bytes) {
       return Stored { start, bytes }
     }
   }
 
   none
+}
+
+pub spec fn is_index(tape: Tape, start: Int) -> Bool {
+  blocks.is_complete(tape.blocks(:data), start, :index)
+}
+
+pub spec fn has_no_index(tape: Tape, from: Int, to: Int) -> Bool {
+  every start in from..to { not is_index(tape, start) }
 }
 
 // Lists the complete indexes from `newest` back, oldest first.

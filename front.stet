@@ -19,6 +19,16 @@ pub data Survey { latest: Stored, copies: Copies, is_reconciled: Bool }
 
 // Finds the newest complete index in either partition.
 pub fn survey(edit tape: Tape) -> Survey fails Problem {
+  // With the front torn or damaged, the data partition decides.
+  claim if not blocks.is_complete(tape.blocks(:index), 0, :front) {
+    if succeeds {
+      chain.is_index(tape, result.latest.start)
+        and chain.has_no_index(tape, result.latest.start + 1, tape.end(:data))
+    } else {
+      chain.has_no_index(tape, 0, tape.end(:data))
+    }
+  }
+
   end = tape.end(:data)
   front = read(edit tape)
   if chain.newest_within(edit tape, front?.data_end else 0, end) is some(latest) {
