@@ -29,6 +29,7 @@ named. A folder is a count, and that many entries. An entry is the size of
 a name, the name in UTF-8, and one byte: d for a folder, f for a file, or p
 for a pinned file. A file goes on with a count, and that many extents, each
 an address and a size. Its contents are those bytes, in that order.
+No two extents of an index overlap.
 
 THE INDEX PARTITION has one record (F), which only repeats what is in the
 data partition. It has how many blocks that partition had at the time, the

@@ -20,6 +20,8 @@ pub fn Tape.to_image(self) -> List<u8> {
 
 // Returns the tape, newly loaded.
 pub fn Tape.from_image(image: [u8]) -> Tape fails Problem {
+  claim never panics
+
   read_image(image) catch _ { fail :bad_image }
 }
 

@@ -80,7 +80,7 @@ pub fn decode(bytes: [u8], limit: Size) -> Index fails Malformed {
   var input = cursor.new(bytes)
   header = read_header(edit input)
 
-  var folders = List<Folder>(), named = 1
+  var folders = List<Folder>(), named = 1, total_size = 0
   while folders.size < named {
     var folder = Folder()
     for _ in 0..read_size(edit input) {
@@ -91,7 +91,12 @@ pub fn decode(bytes: [u8], limit: Size) -> Index fails Malformed {
         folder[name] = :folder(named)
         named += 1
       } else {
-        folder[name] = :file(read_file(edit input, kind, limit))
+        file = read_file(edit input, kind, limit)
+
+        // Files share no bytes, so they can't add up to more than was written.
+        total_size += file.extents.size
+        if total_size > limit { fail Malformed {} }
+        folder[name] = :file(file)
       }
     }
 

@@ -79,3 +79,9 @@ test "a name that could lead out of its folder, or is used twice, is refused" {
 test "a huge count is refused without using memory" {
   expect decode(with_header([number(1 << 50)]), 0) fails Malformed {}
 }
+
+test "files can't add up to more than was written before their index" {
+  rest = concat(["p", number(1), number(0), number(1 << 55)])
+  bytes = with_header([number(3), named("a"), rest, named("b"), rest, named("c"), rest])
+  expect decode(bytes, 1 << 56) fails Malformed {}
+}
