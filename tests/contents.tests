@@ -74,6 +74,18 @@ test "a write that leaves exactly enough room is taken, and one more byte is ref
   expect tapefs.mount(edit tape).files.read(edit tape, "/line") == soundings(fits)
 }
 
+test "bytes that are still waiting in memory count against the room" {
+  var tape = blank_tape(data_blocks: 80)
+  var volume = tapefs.format(edit tape, day(1))
+  fits = (80 - tape.end(:data) - 2) * payload
+  volume.write(edit tape, "/line", soundings(fits - 10))
+  expect volume.append(edit tape, "/line", soundings(11)) fails :no_room(:data)
+  expect volume.make_folder("x".repeat(30)) fails :no_room(:data)
+  volume.append(edit tape, "/line", soundings(10))
+  volume.close(edit tape, day(2))
+  expect tape.end(:data) == 80
+}
+
 test "a damaged block fails the reads that need it, and no others" {
   var tape = blank_tape()
   var volume = tapefs.format(edit tape, day(1))

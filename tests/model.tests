@@ -175,7 +175,7 @@ fn Run.remount(edit self) {
 
 test "a tape agrees with the model, through interruptions and until it's full" (seed: u32) {
   var rng = random.new(seed)
-  var tape = blank_tape(data_blocks: 160 + rng.below(120), index_blocks: 6 + rng.below(14))
+  var tape = blank_tape(data_blocks: 80 + rng.below(200), index_blocks: 6 + rng.below(14))
   volume = tapefs.format(edit tape, day(1))
   var run = Run { tape, volume, model: Model(), committed: [Model()] }
   for _ in 0..120 {
@@ -205,7 +205,7 @@ test "a tape agrees with the model, through interruptions and until it's full" (
 // Each change is tried on a copy of a much longer tape first, which is closed and then measured.
 test "a change is refused exactly when the tape couldn't be closed after it" (seed: u32) {
   var rng = random.new(seed), model = Model()
-  var tape = blank_tape(data_blocks: 160 + rng.below(60), index_blocks: 3 + rng.below(12))
+  var tape = blank_tape(data_blocks: 50 + rng.below(170), index_blocks: 3 + rng.below(12))
   var long = blank_tape(data_blocks: 10_000, index_blocks: 1000)
   var volume = tapefs.format(edit tape, day(1)), long_volume = tapefs.format(edit long, day(1))
   for _ in 0..150 {
