@@ -19,3 +19,25 @@
 5. A file reads back as it was written, or the read fails. Damage never gives wrong bytes.
 6. Mounting and listing a closed tape, and reading its chosen small files, never wind past the index
    partition.
+
+## Other rules
+- A path's names are split at `/`, and extra slashes mean nothing. A name can't be `.` or `..`, or hold
+  a zero byte. Names are compared and sorted by their bytes.
+- A file has no holes, so a write, a read or a truncation can't start past its end.
+- `rename` never replaces what's there, and `remove` takes a folder only if it's empty.
+- Every change needs a new index, so a full tape refuses even `remove`.
+- A file stays pinned when it's rewritten or renamed. "Small" means that the pinned files fit in the
+  index partition with the index.
+- A pinned file's bytes that are damaged in both places are left out of the front. Reading them fails,
+  but mounting and closing don't.
+- "Newest" means last written. An index's time is only a label.
+- A commit with no changes writes nothing.
+- A damaged index is left out of the history, and the others can still be mounted. If it's the newest
+  and the front has no copy, it counts as torn, and the next commit takes its number.
+- An index with good checksums that can't be understood, such as one of a later version, fails the
+  mount. It's never passed over for an older one.
+- Only a blank tape can be formatted. One whose formatting was cut off before its first index can't be
+  used.
+- Once anything else has been appended to a tape, a volume that was mounted earlier fails with `:stale`
+  when it needs to write. Its files can still be read.
+- A tape is known by its barcode and geometry, so a volume can't tell its tape from a copy of it.
