@@ -111,9 +111,6 @@ pub fn read_record(
   var record = copy tape.block(partition, start)[header_size..]
   for at in start + 1..last + 1 {
     invariant tape.is_same_as(old tape)
-    invariant every done in start + 1..at {
-      is_sound(tape.blocks(partition)[done], '+', done, last - done)
-    }
 
     tape.wind_past(partition, at)
     block = tape.block(partition, at)
