@@ -6,7 +6,8 @@
   where they are, and their room is lost.
 - **May a drive know where each partition ends without winding there?** A real cartridge keeps that
   in a memory chip, so the simulated one does too. It's how a mount knows that the front index is
-  current.
+  current. It knows each block's length too, which lets a read refuse a forged size before it takes
+  memory.
 - **Does the closing index have to fit in the index partition too?** Taken as yes, since a tape whose
   index didn't fit there could never be mounted quickly.
 
@@ -36,6 +37,7 @@
   and the front has no copy, it counts as torn, and the next commit takes its number.
 - An index with good checksums that can't be understood, such as one of a later version, fails the
   mount. It's never passed over for an older one.
+- So does an index whose extents overlap, which FORMAT.txt rules out.
 - Only a blank tape can be formatted. One whose formatting was cut off before its first index can't be
   used.
 - Once anything else has been appended to a tape, a volume that was mounted earlier fails with `:stale`

@@ -66,6 +66,11 @@ pub fn contents_of(block: [u8], at: BlockCount) -> [u8]? {
   block[header_size..]
 }
 
+// Whether the data partition has a block there that's long enough for that much payload.
+pub fn could_hold(tape: Tape, at: BlockCount, size: Size) -> Bool {
+  at < tape.end(:data) and header_size + size <= tape.size_of(:data, at)
+}
+
 // Writes a record from block `start` on.
 pub fn write_record(
   edit tape: Tape,

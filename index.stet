@@ -2,7 +2,7 @@
 import cursor { Cursor }
 import ./extents { Extents }
 import ./tape { BlockCount }
-import ./tree { File, Folder, Tree, is_name }
+import ./tree { File, Folder, Span, Tree, is_name }
 
 const version = 1
 const header_size = 4 * 8
@@ -80,7 +80,7 @@ pub fn decode(bytes: [u8], limit: Size) -> Index fails Malformed {
   var input = cursor.new(bytes)
   header = read_header(edit input)
 
-  var folders = List<Folder>(), named = 1, total_size = 0
+  var folders = List<Folder>(), named = 1, spans = List<Span>()
   while folders.size < named {
     var folder = Folder()
     for _ in 0..read_size(edit input) {
@@ -91,20 +91,21 @@ pub fn decode(bytes: [u8], limit: Size) -> Index fails Malformed {
         folder[name] = :folder(named)
         named += 1
       } else {
-        file = read_file(edit input, kind, limit)
-
-        // Files share no bytes, so they can't add up to more than was written.
-        total_size += file.extents.size
-        if total_size > limit { fail Malformed {} }
-        folder[name] = :file(file)
+        folder[name] = :file(read_file(edit input, kind, limit, edit spans))
       }
     }
 
     folders.push(folder)
   }
 
-  if not input.is_at_end() { fail Malformed {} }
+  if not input.is_at_end() or overlap(spans) { fail Malformed {} }
   Index { header, tree: Tree.of(folders) }
+}
+
+// An index that listed the same bytes many times could fill the memory of whoever reads its files.
+fn overlap(take spans: List<Span>) -> Bool {
+  spans.sort_by_int(span => span.address)
+  any i in 1..spans.size { spans[i - 1].address + spans[i - 1].size > spans[i].address }
 }
 
 fn read_header(edit input: Cursor) -> Header fails Malformed {
@@ -117,17 +118,18 @@ fn read_header(edit input: Cursor) -> Header fails Malformed {
   Header { generation: Generation { number, time }, previous }
 }
 
-fn read_file(edit input: Cursor, kind: u8, limit: Size) -> File fails Malformed {
+// Adds the file's extents to `spans` too.
+fn read_file(edit input: Cursor, kind: u8, limit: Size, edit spans: List<Span>) -> File
+    fails Malformed {
   if kind != file_kind and kind != pinned_kind { fail Malformed {} }
 
   var extents = Extents.new()
   for _ in 0..read_size(edit input) {
     address = read_size(edit input)
     size = read_size(edit input)
-
-    // A file that's larger than the tape could fill the memory of whoever reads it.
     if size == 0 or address + size > limit or extents.size + size > limit { fail Malformed {} }
     extents.push(size, address)
+    spans.push(Span { address, size })
   }
 
   File { extents, is_pinned: kind == pinned_kind }

@@ -1,4 +1,4 @@
-import ./tree { Change, Span }
+import ./tree { Change }
 
 fn header() -> Header {
   Header { generation: Generation { number: 2, time: Moment.from_seconds(3) }, previous: 4 }
@@ -63,11 +63,30 @@ test "an index can't refer to what comes after it" {
   expect decode(sample(), 99) fails Malformed {}
 }
 
+fn file_at(name: Str, addresses: [Int]) -> List<u8> {
+  extents = addresses.flat_map(address => number(address) + number(60))
+  concat([named(name), "f", number(addresses.size), extents])
+}
+
 test "a file can't be larger than what was written before its index" {
-  extent = concat([number(0), number(60)])
-  bytes = with_header([concat([number(1), named("a"), "f", number(2), extent, extent])])
+  bytes = with_header([number(1), file_at("a", [60, 0])])
   expect decode(bytes, 120) succeeds
   expect decode(bytes, 119) fails Malformed {}
+}
+
+test "extents can touch but not overlap, in one file or in two" {
+  address = each(0..300)
+  bytes = if each(true, false) {
+    with_header([number(1), file_at("a", [100, 500, address])])
+  } else {
+    with_header([number(2), file_at("a", [100, 500]), file_at("b", [address])])
+  }
+
+  if 40 < address < 160 {
+    expect decode(bytes, 1000) fails Malformed {}
+  } else {
+    expect decode(bytes, 1000) succeeds
+  }
 }
 
 test "a name that could lead out of its folder, or is used twice, is refused" {

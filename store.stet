@@ -105,22 +105,28 @@ pub fn Store.read(self, edit tape: Tape, file: Extents, from: Size, to: Size) ->
 
   @check_tape(tape)
 
-  var pieces = List<Piece>(), out = List.filled(to - from, u8(0))
+  var pieces = List<Piece>(), copied = List<([u8], Size)>()
   file.each_within(from, to, extent => {
     at = extent.offset - from
     match @copies.get(extent.address, extent.size) {
-      some(bytes) => out[at..at + extent.size].copy_from(bytes)
+      some(bytes) => copied.push((bytes, at))
       none => @add_pieces(edit pieces, extent.address, extent.size, at)
     }
   })
 
+  // A forged index can state any size, so no memory is taken until the bytes are known to exist.
   pieces.sort_by_int(piece => piece.block)
+  for Piece { block, at, size, .. } in pieces {
+    if block != @end and not blocks.could_hold(tape, block, at + size) { fail :damaged(block) }
+  }
+
+  var out = List.filled(to - from, u8(0))
+  for (bytes, at) in copied { out[at..at + bytes.size].copy_from(bytes) }
   for group in pieces.chunks_by(piece => piece.block) {
     block = group[0].block
     if block == @end {
       copy_pieces(@waiting, group, edit out)
     } else {
-      if block >= tape.end(:data) { fail :damaged(block) }
       tape.wind_past(:data, block)
       payload = blocks.contents_of(tape.block(:data, block), block) else fail :damaged(block)
       copy_pieces(payload, group, edit out)

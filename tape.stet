@@ -78,6 +78,18 @@ pub fn Tape.end(self, partition: Partition) -> BlockCount {
   }
 }
 
+// Returns how many bytes a block has, without winding, so that a reader can tell that what it wants
+// isn't there before it sets memory aside for it.
+pub fn Tape.size_of(self, partition: Partition, at: BlockCount) -> Size {
+  require at < @end(partition)
+  claim result == @blocks(partition)[at].size
+
+  match partition {
+    :index => @index[at].size
+    :data => @data[at].size
+  }
+}
+
 // Winds to a block and over it, so that `block` can return it. The drive remembers its latest
 // block, so asking for that again doesn't move the tape.
 pub fn Tape.wind_past(edit self, partition: Partition, at: BlockCount) {

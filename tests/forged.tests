@@ -1,0 +1,73 @@
+// Images that are made by FORMAT.txt alone, with good checksums on indexes that lie.
+import crc
+import tapefs { Tape }
+
+const payload = (1 << 24) - 13
+
+fn number(n: Int) -> List<u8> { copy u64.wrap(n).le_bytes()[..] }
+
+fn sized(bytes: [u8]) -> List<u8> { concat([number(bytes.size), bytes]) }
+
+fn block(kind: Str, at: Int, bytes: [u8]) -> List<u8> {
+  rest = concat([kind, u32(0).le_bytes(), u32(bytes.size).le_bytes(), bytes])
+  concat([crc.crc32(u32(at), rest).le_bytes(), rest])
+}
+
+// `kind` is "f" or "p", and each extent is an address and a size.
+fn file(name: Str, kind: Str, extents: [(Int, Int)]) -> List<u8> {
+  listed = extents.flat_map(((address, size)) => number(address) + number(size))
+  concat([sized(name), kind, number(extents.size), listed])
+}
+
+fn index_of(files: [List<u8>]) -> List<u8> {
+  concat([number(1), number(1), number(0), number(-1), number(files.size), files.flatten()])
+}
+
+// Its data partition has 20,000 blocks and then the index. All but the first of them are empty, so
+// the addresses run to 335 GB, in an image that's far smaller.
+fn hollow_tape(first: [u8], index: [u8], front: [List<u8>] = []) -> Tape {
+  var image = concat(["SIMTAPE1", number(1 << 24), number(1 << 20), number(1 << 20), sized("T1")])
+  image += number(front.size) + front.flat_map(sized)
+  image += number(20_001) + sized(first)
+  image.grow_by(19_999 * 8, 0)
+  image += sized(block("I", 20_000, index))
+  Tape.from_image(image)
+}
+
+test "a huge file in blocks that are empty fails its reads, and doesn't stop a mount" {
+  var tape = hollow_tape([], index_of([file("a", each("f", "p"), [(0, 20_000 * payload)])]))
+  expect tapefs.browse(edit tape).read(edit tape, "/a") fails :damaged(0)
+  files = tapefs.mount(edit tape).files
+  expect files.read(edit tape, "/a") fails :damaged(0)
+  expect files.read_at(edit tape, "/a", payload, 1 << 56) fails :damaged(1)
+}
+
+test "a huge file that begins with a real byte fails its reads too" {
+  extents = [(0, 1), (payload, 19_999 * payload)]
+  var tape = hollow_tape(block("D", 0, "x"), index_of([file("a", each("f", "p"), extents)]))
+  files = tapefs.mount(edit tape).files
+  expect files.read_at(edit tape, "/a", 0, 1) == "x".bytes
+  expect files.read(edit tape, "/a") fails :damaged(1)
+}
+
+test "an index that lists the same bytes again and again is refused" {
+  real = List.filled(1 << 21, u8(7))
+  kind = each("f", "p")
+  files = if each(true, false) {
+    [file("a", kind, List.filled(50_000, (0, real.size)))][..]
+  } else {
+    List.filled_by(50_000, n => file("{n}", kind, [(0, real.size)]))[..]
+  }
+
+  var tape = hollow_tape(block("D", 0, real), index_of(files))
+  expect tapefs.browse(edit tape) fails :unreadable_index(20_000)
+  expect tapefs.mount(edit tape) fails :unreadable_index(20_000)
+}
+
+test "so is one at the front that lists the same copy again and again" {
+  real = List.filled(1 << 21, u8(7))
+  index = index_of([file("a", "p", List.filled(50_000, (0, real.size)))])
+  front = concat([number(20_001), number(20_000), sized(index), number(0), sized(real)])
+  var tape = hollow_tape([], index_of([]), [block("F", 0, front)])
+  expect tapefs.mount(edit tape) fails :unreadable_index(20_000)
+}
