@@ -56,6 +56,13 @@ pub fn Store.append(edit self, edit tape: Tape, bytes: [u8]) fails Problem {
     @flushed_end() == (old self).end_after(bytes.size)
   }
 
+  // Once it has begun to write, only an interruption stops it, if there's room.
+  claim if fails
+      and not fails :interrupted
+      and (old self).end_after(bytes.size) <= @geometry.data_blocks {
+    tape.is_same_as(old tape)
+  }
+
   @check_current(tape)
   size = blocks.payload_size(@geometry)
   var done = size - @waiting.size

@@ -25,6 +25,14 @@ pub type Volume {
   claim if @has_changes {
     has_room(@files.store.geometry, @files.store.flushed_end(), @files.tree.usage)
   }
+  // A call that fails leaves the volume as it was. But a close may have committed first.
+  claim every pub method except [close] {
+    if fails { identical(self, old self) }
+  }
+  // The next commit leaves out no change that was accepted.
+  claim every pub method except [commit, close] {
+    if succeeds { @has_changes }
+  }
 
 // `abandoned_blocks` counts the blocks after the index that was mounted. If it isn't 0, changes
 // were never committed, or their index has been damaged.
@@ -60,6 +68,7 @@ pub fn mount(edit tape: Tape) -> Volume fails Problem {
 // Creates a file, or replaces all of its contents.
 pub fn Volume.write(edit self, edit tape: Tape, path: Str, bytes: [u8]) fails Problem {
   claim tape.keeps_data_of(old tape)
+  claim if fails and not fails :interrupted { tape.is_same_as(old tape) }
 
   @change_contents(edit tape, path, :put(@span_for(bytes)), bytes)
 }
@@ -69,6 +78,7 @@ pub fn Volume.write(edit self, edit tape: Tape, path: Str, bytes: [u8]) fails Pr
 pub fn Volume.write_at(edit self, edit tape: Tape, path: Str, offset: Size, bytes: [u8])
     fails Problem {
   claim tape.keeps_data_of(old tape)
+  claim if fails and not fails :interrupted { tape.is_same_as(old tape) }
 
   @change_contents(edit tape, path, :overwrite(offset, @span_for(bytes)), bytes)
 }
@@ -76,6 +86,7 @@ pub fn Volume.write_at(edit self, edit tape: Tape, path: Str, offset: Size, byte
 // Adds to the end of a file that exists.
 pub fn Volume.append(edit self, edit tape: Tape, path: Str, bytes: [u8]) fails Problem {
   claim tape.keeps_data_of(old tape)
+  claim if fails and not fails :interrupted { tape.is_same_as(old tape) }
 
   size = @files.tree.file(path).extents.size
   @write_at(edit tape, path, size, bytes)
@@ -110,6 +121,7 @@ pub fn Volume.commit(edit self, edit tape: Tape, now: Moment) fails Problem {
   // It never fails for lack of room.
   claim succeeds or fails :interrupted or fails :wrong_tape or fails :stale
   claim if succeeds { not @has_changes }
+  claim if fails and not fails :interrupted { tape.is_same_as(old tape) }
 
   @files.store.check_current(tape)
   if not @has_changes { return }
@@ -150,7 +162,7 @@ fn Volume.change(edit self, path: Str, change: Change) fails Problem {
 fn Volume.change_contents(edit self, edit tape: Tape, path: Str, change: Change, bytes: [u8])
     fails Problem {
   claim if fails { identical(self, old self) } else { @has_changes }
-  claim if fails :no_room(_) { tape.is_same_as(old tape) }
+  claim if fails and not fails :interrupted { tape.is_same_as(old tape) }
 
   plan = @plan(path, change, bytes.size)
   @files.store.append(edit tape, bytes)
