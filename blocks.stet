@@ -35,6 +35,7 @@ pub fn seal(
 ) -> List<u8> {
   require first.size + second.size < 1 << 24
   claim result.size == header_size + first.size + second.size
+  claim is_sound(result, kind.letter, at, following) and payload_of(result) == first + second
 
   var block = List<u8>()
   block.reserve_exact(header_size + first.size + second.size)
@@ -62,6 +63,8 @@ fn verify(block: [u8], kind: Kind, at: BlockCount) -> BlockCount? {
 
 // Returns the payload of a block of file contents, or none if it isn't one or is damaged.
 pub fn contents_of(block: [u8], at: BlockCount) -> [u8]? {
+  claim result == contents_in(block, at)
+
   _ = try verify(block, :contents, at)
   block[header_size..]
 }
@@ -86,10 +89,43 @@ pub fn write_record(
     succeeds or fails :interrupted
   }
 
+  claim tape.is_same_beside(old tape, partition)
+  claim if succeeds {
+    record_at(tape.blocks(partition), start, kind) == some(bytes)
+  }
+
+  // However it's torn, what it leaves is never taken for a record with other bytes.
+  claim tape.blocks(partition) == (old tape).blocks(partition)
+    or (ends_with_record(tape.blocks(partition), start, kind)
+      and (record_at(tape.blocks(partition), start, kind) else bytes) == bytes)
+
   size = payload_size(tape.geometry)
   count = blocks_for(bytes.size, tape.geometry)
   if start + count > tape.geometry.capacity(partition) { fail :end_of_partition(partition) }
   for part in 0..count {
+    invariant tape.is_same_beside(old tape, partition)
+    invariant if partition is :index or start == (old tape).end(:data) {
+      tape.keeps_data_of(old tape)
+    }
+
+    invariant if part == 0 {
+      tape.is_same_as(old tape)
+    } else {
+      tape.end(partition) == start + part
+    }
+
+    invariant every at in start..start + part {
+      is_sound(
+        tape.blocks(partition)[at],
+        if at == start { kind.letter } else { '+' },
+        at,
+        start + count - 1 - at,
+      )
+    }
+
+    invariant payloads(tape.blocks(partition)[start..start + part])
+      == bytes[..min(part * size, bytes.size)]
+
     payload = bytes[part * size..min((part + 1) * size, bytes.size)]
     block = seal(if part == 0 { kind } else { :continued }, start + part, count - part - 1, payload)
     tape.write(partition, start + part, block)
@@ -105,7 +141,7 @@ pub fn read_record(
 ) -> List<u8>? {
   claim tape.is_same_as(old tape)
 
-  claim (result is not none) == is_complete(tape.blocks(partition), start, kind)
+  claim result == record_at(tape.blocks(partition), start, kind)
 
   if start >= tape.end(partition) { return none }
   tape.wind_past(partition, start)
@@ -116,6 +152,7 @@ pub fn read_record(
   var record = copy tape.block(partition, start)[header_size..]
   for at in start + 1..last + 1 {
     invariant tape.is_same_as(old tape)
+    invariant record == payloads((old tape).blocks(partition)[start..at])
 
     tape.wind_past(partition, at)
     block = tape.block(partition, at)
@@ -125,6 +162,33 @@ pub fn read_record(
 
   record
 }
+
+// The bytes of the complete record of that kind which starts at a block, if there is one.
+pub spec fn record_at(blocks: [List<u8>], start: Int, kind: Kind) -> [u8]? {
+  if not is_complete(blocks, start, kind) { return none }
+  payloads(blocks[start..start + blocks[start].load_le32(5) + 1])
+}
+
+// The payload of a block of file contents, if it's whole and undamaged.
+pub spec fn contents_in(block: [u8], at: Int) -> [u8]? {
+  if block.size >= 13 and is_sound(block, 'D', at, block.load_le32(5)) { block[13..] } else { none }
+}
+
+spec fn payloads(blocks: [List<u8>]) -> [u8] { blocks.flat_map(block => payload_of(block)) }
+
+pub spec fn payload_of(block: [u8]) -> [u8] {
+  if block.size < 13 { [] } else { block[13..] }
+}
+
+// Whether the blocks from `start` on are some or all of one record of that kind.
+pub spec fn ends_with_record(blocks: [List<u8>], start: Int, kind: Kind) -> Bool {
+  0 <= start < blocks.size
+    and may_be(blocks[start], kind.letter)
+    and every at in start + 1..blocks.size { may_be(blocks[at], '+') }
+}
+
+// Whether a block has that letter, or was torn before the end of its header.
+pub spec fn may_be(block: [u8], letter: u8) -> Bool { block.size < 13 or block[4] == letter }
 
 // Whether a complete record starts at a block, as FORMAT.txt defines that.
 pub spec fn is_complete(blocks: [List<u8>], start: Int, kind: Kind) -> Bool {
@@ -136,11 +200,24 @@ pub spec fn is_complete(blocks: [List<u8>], start: Int, kind: Kind) -> Bool {
     and every at in start + 1..last + 1 { is_sound(blocks[at], '+', at, last - at) }
 }
 
-spec fn is_sound(block: List<u8>, letter: u8, at: Int, following: Int) -> Bool {
+pub spec fn is_sound(block: [u8], letter: u8, at: Int, following: Int) -> Bool {
   block.size >= 13
     and 0 <= at < 1 << 32
     and block.load_le32(0) == crc.crc32(u32(at), block[4..])
     and block[4] == letter
     and block.load_le32(5) == following
     and block.load_le32(9) == block.size - 13
+}
+
+pub proof fn appending_keeps_record(
+  blocks: [List<u8>],
+  earlier: [List<u8>],
+  start: Int,
+  kind: Kind,
+) {
+  require earlier.is_prefix_of(blocks), start < earlier.size
+  require blocks.size == earlier.size
+    or blocks[earlier.size].size < 13
+    or blocks[earlier.size][4] != '+'
+  claim record_at(blocks, start, kind) == record_at(earlier, start, kind)
 }

@@ -13,7 +13,7 @@ pub fn newest_within(edit tape: Tape, from: BlockCount, to: BlockCount) -> Store
 
   claim match result {
     some(found) => from <= found.start < to
-      and is_index(tape, found.start)
+      and index_at(tape, found.start) == some(found.bytes)
       and has_no_index(tape, found.start + 1, to)
     none => has_no_index(tape, from, to)
   }
@@ -29,12 +29,78 @@ pub fn newest_within(edit tape: Tape, from: BlockCount, to: BlockCount) -> Store
   none
 }
 
-pub spec fn is_index(tape: Tape, start: Int) -> Bool {
-  blocks.is_complete(tape.blocks(:data), start, :index)
+// The bytes of the complete index that starts at a block of the data partition, if there is one.
+pub spec fn index_at(tape: Tape, start: Int) -> [u8]? {
+  blocks.record_at(tape.blocks(:data), start, :index)
 }
+
+pub spec fn is_index(tape: Tape, start: Int) -> Bool { index_at(tape, start) is not none }
 
 pub spec fn has_no_index(tape: Tape, from: Int, to: Int) -> Bool {
   every start in from..to { not is_index(tape, start) }
+}
+
+// Whether the earlier tape's blocks are all in place, and so are its indexes: a complete one has
+// the same bytes, and a torn one hasn't been completed by what came after it.
+pub spec fn keeps_indexes(tape: Tape, earlier: Tape) -> Bool {
+  tape.keeps_data_of(earlier)
+    and every start in 0..earlier.end(:data) { index_at(tape, start) == index_at(earlier, start) }
+}
+
+// Whether nothing has been added but blocks of file contents, which may be torn.
+pub spec fn adds_only_contents(tape: Tape, earlier: Tape) -> Bool {
+  tape.keeps_data_of(earlier)
+    and tape.is_same_beside(earlier, :data)
+    and every at in earlier.end(:data)..tape.end(:data) {
+      blocks.may_be(tape.blocks(:data)[at], 'D')
+    }
+}
+
+pub proof fn contents_leave_indexes(tape: Tape, earlier: Tape) {
+  about adds_only_contents(tape, earlier)
+
+  require adds_only_contents(tape, earlier)
+
+  claim keeps_indexes(tape, earlier) and has_no_index(tape, earlier.end(:data), tape.end(:data))
+
+  appending_keeps_indexes(tape, earlier)
+}
+
+// Only a `+` block could complete a torn index, and nothing that's appended begins with one.
+pub proof fn appending_keeps_indexes(tape: Tape, earlier: Tape) {
+  require tape.keeps_data_of(earlier)
+  require if tape.blocks(:data).get(earlier.end(:data)) is some(block) {
+    block.size < 13 or block[4] != '+'
+  }
+
+  claim keeps_indexes(tape, earlier)
+
+  prove every start in 0..earlier.end(:data) {
+    index_at(tape, start) == index_at(earlier, start)
+  } by {
+    blocks.appending_keeps_record(tape.blocks(:data), earlier.blocks(:data), start, :index)
+  }
+}
+
+// Appends a record to the data partition.
+pub fn append(edit tape: Tape, kind: blocks.Kind, bytes: [u8]) fails Problem {
+  require kind is :guide | :index, bytes.size > 0
+  spec start = (old tape).end(:data)
+  claim keeps_indexes(tape, old tape) and tape.is_same_beside(old tape, :data)
+  claim has_no_index(tape, start + 1, tape.end(:data))
+  claim if index_at(tape, start) is some(found) { kind is :index and found == bytes }
+  claim if succeeds and kind is :index { is_index(tape, start) }
+  claim if bytes.size <= (tape.geometry.data_blocks - start) * (tape.geometry.block_size - 13) {
+    succeeds or fails :interrupted
+  }
+
+  spec earlier = tape
+  blocks.write_record(edit tape, :data, tape.end(:data), kind, bytes) catch problem {
+    proof appending_keeps_indexes(tape, earlier)
+    fail problem
+  }
+
+  proof appending_keeps_indexes(tape, earlier)
 }
 
 // Lists the complete indexes from `newest` back, oldest first.

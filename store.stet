@@ -3,6 +3,7 @@
 // Contents are packed end to end, so many small writes share a block. The last, partly filled block
 // waits in memory until it's full or an index is committed.
 import ./blocks
+import ./chain
 import ./copies { Copies }
 import ./extents { Extents }
 import ./problem { Problem }
@@ -48,7 +49,7 @@ fn Store.check_tape(self, tape: Tape) fails Problem {
 
 // If this fails, the store is as it was.
 pub fn Store.append(edit self, edit tape: Tape, bytes: [u8]) fails Problem {
-  claim tape.keeps_data_of(old tape)
+  claim chain.adds_only_contents(tape, old tape)
 
   claim if fails {
     identical(self, old self)
@@ -74,6 +75,7 @@ pub fn Store.append(edit self, edit tape: Tape, bytes: [u8]) fails Problem {
   append_block(edit tape, @waiting, bytes[..done])
   while bytes.size - done >= size {
     invariant (tape.end(:data) - @end) * size == @waiting.size + done
+    invariant chain.adds_only_contents(tape, old tape)
 
     append_block(edit tape, [], bytes[done..done + size])
     done += size
@@ -86,6 +88,7 @@ pub fn Store.append(edit self, edit tape: Tape, bytes: [u8]) fails Problem {
 
 // Writes the waiting bytes, so that an index can follow them. Once it has, call `resume`.
 pub fn Store.flush(self, edit tape: Tape) fails Problem {
+  claim chain.adds_only_contents(tape, old tape)
   claim if succeeds {
     tape.end(:data) == @flushed_end() and tape.geometry == @geometry
   }
@@ -101,6 +104,8 @@ pub fn Store.resume(edit self, tape: Tape) {
 }
 
 fn append_block(edit tape: Tape, first: [u8], second: [u8]) fails Problem {
+  claim chain.adds_only_contents(tape, old tape)
+
   at = tape.end(:data)
   tape.write(:data, at, blocks.seal(:contents, at, 0, first, second))
 }

@@ -59,6 +59,13 @@ pub spec fn Tape.is_same_as(self, other: Tape) -> Bool {
     and @data == other.data
 }
 
+// Whether they hold the same outside one partition.
+pub spec fn Tape.is_same_beside(self, other: Tape, partition: Partition) -> Bool {
+  @barcode == other.barcode
+    and @geometry == other.geometry
+    and if partition is :index { @data == other.data } else { @index == other.index }
+}
+
 // Whether this is the earlier tape, with every block of its data partition still in place.
 pub spec fn Tape.keeps_data_of(self, earlier: Tape) -> Bool {
   @barcode == earlier.barcode
@@ -125,6 +132,15 @@ pub fn Tape.write(edit self, partition: Partition, at: Int, take block: List<u8>
   }
 
   claim if partition is :index or at == (old self).end(:data) { @keeps_data_of(old self) }
+  claim @is_same_beside(old self, partition)
+
+  // A write that fails leaves the partition as it was, or else ends it with the block's first
+  // bytes.
+  claim if fails and @blocks(partition) != (old self).blocks(partition) {
+    @end(partition) == at + 1
+      and @blocks(partition)[..at] == (old self).blocks(partition)[..at]
+      and @blocks(partition)[at].is_prefix_of(old block)
+  }
 
   if at == @geometry.capacity(partition) { fail :end_of_partition(partition) }
   tear = @count_write()

@@ -31,7 +31,7 @@ pub type Generation = index.Generation
 
 // Writes a guide to the format and an empty index on a blank tape, and mounts it.
 pub fn format(edit tape: Tape, now: Moment) -> Volume fails Problem {
-  claim tape.keeps_data_of(old tape)
+  claim chain.keeps_indexes(tape, old tape)
 
   volume.format(edit tape, now)
 }
@@ -39,7 +39,7 @@ pub fn format(edit tape: Tape, now: Moment) -> Volume fails Problem {
 // Mounts the newest complete index, for reading and writing. If the tape wasn't closed, this brings
 // the index partition up to date, and sets the volume's `recovery`.
 pub fn mount(edit tape: Tape) -> Volume fails Problem {
-  claim tape.keeps_data_of(old tape)
+  claim chain.keeps_indexes(tape, old tape)
 
   volume.mount(edit tape)
 }

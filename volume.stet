@@ -44,7 +44,7 @@ pub fn format(edit tape: Tape, now: Moment) -> Volume fails Problem {
 
   tree = Tree.new()
   check_room(tape.geometry, blocks.blocks_for(guide.size, tape.geometry), tree.usage)
-  blocks.write_record(edit tape, :data, 0, :guide, guide)
+  chain.append(edit tape, :guide, guide)
   header = Header { generation: Generation { number: 1, time: now }, previous: none }
   latest = append_index(edit tape, header, tree)
   var volume = Volume { files: Files.of(latest, Store.new(tape, Copies.of([]))), latest }
@@ -67,7 +67,7 @@ pub fn mount(edit tape: Tape) -> Volume fails Problem {
 
 // Creates a file, or replaces all of its contents.
 pub fn Volume.write(edit self, edit tape: Tape, path: Str, bytes: [u8]) fails Problem {
-  claim tape.keeps_data_of(old tape)
+  claim chain.keeps_indexes(tape, old tape)
   claim if fails and not fails :interrupted { tape.is_same_as(old tape) }
 
   @change_contents(edit tape, path, :put(@span_for(bytes)), bytes)
@@ -77,7 +77,7 @@ pub fn Volume.write(edit self, edit tape: Tape, path: Str, bytes: [u8]) fails Pr
 // tape. They can't start past the end, since a file has no holes.
 pub fn Volume.write_at(edit self, edit tape: Tape, path: Str, offset: Size, bytes: [u8])
     fails Problem {
-  claim tape.keeps_data_of(old tape)
+  claim chain.keeps_indexes(tape, old tape)
   claim if fails and not fails :interrupted { tape.is_same_as(old tape) }
 
   @change_contents(edit tape, path, :overwrite(offset, @span_for(bytes)), bytes)
@@ -85,7 +85,7 @@ pub fn Volume.write_at(edit self, edit tape: Tape, path: Str, offset: Size, byte
 
 // Adds to the end of a file that exists.
 pub fn Volume.append(edit self, edit tape: Tape, path: Str, bytes: [u8]) fails Problem {
-  claim tape.keeps_data_of(old tape)
+  claim chain.keeps_indexes(tape, old tape)
   claim if fails and not fails :interrupted { tape.is_same_as(old tape) }
 
   size = @files.tree.file(path).extents.size
@@ -116,7 +116,7 @@ pub fn Volume.rename(edit self, path: Str, new_path: Str) fails Problem {
 
 // Appends an index of the files as they are now, unless nothing has changed.
 pub fn Volume.commit(edit self, edit tape: Tape, now: Moment) fails Problem {
-  claim tape.keeps_data_of(old tape)
+  claim chain.keeps_indexes(tape, old tape)
 
   // It never fails for lack of room.
   claim succeeds or fails :interrupted or fails :wrong_tape or fails :stale
@@ -138,7 +138,7 @@ pub fn Volume.commit(edit self, edit tape: Tape, now: Moment) fails Problem {
 // Commits, and then winds back to copy the index to the front, so that the next mount is quick. The
 // volume can still be used afterward.
 pub fn Volume.close(edit self, edit tape: Tape, now: Moment) fails Problem {
-  claim tape.keeps_data_of(old tape)
+  claim chain.keeps_indexes(tape, old tape)
 
   @commit(edit tape, now)
   if not @is_reconciled { @reconcile(edit tape) }
@@ -208,6 +208,6 @@ spec fn has_room(geometry: Geometry, blocks_used: Int, usage: Usage) -> Bool {
 
 fn append_index(edit tape: Tape, header: Header, tree: Tree) -> Stored fails Problem {
   stored = Stored { start: tape.end(:data), bytes: index.encode(header, tree) }
-  blocks.write_record(edit tape, :data, stored.start, :index, stored.bytes)
+  chain.append(edit tape, :index, stored.bytes)
   stored
 }
