@@ -5,6 +5,9 @@ import cursor
 import ./blocks
 import ./chain { Stored }
 import ./copies { Copied, Copies }
+import ./fields {
+  Malformed, number_bytes, put_number, put_sized, read_number, read_size, read_sized, sized_bytes,
+}
 import ./problem { Problem }
 import ./tape { BlockCount, Tape }
 
@@ -50,43 +53,90 @@ pub fn encoded_size(index_size: Int, copies_size: Int) -> Int {
 
 // Replaces the index partition's record. `latest` has to be the tape's newest complete index.
 pub fn write(edit tape: Tape, latest: Stored, copies: Copies) fails Problem {
-  var out = List<u8>()
-  out.put_le_i64(tape.end(:data))
-  out.put_le_i64(latest.start)
-  out.put_le_i64(latest.bytes.size)
-  out.extend(latest.bytes)
-  for Copied { address, bytes } in copies.by_address {
-    out.put_le_i64(address)
-    out.put_le_i64(bytes.size)
-    out.extend(bytes)
-  }
-
-  blocks.write_record(edit tape, :index, 0, :front, out)
+  blocks.write_record(edit tape, :index, 0, :front, encode(tape.end(:data), latest, copies))
 }
 
 // Returns none unless the record is complete, and all that it speaks of is still on the tape.
 fn read(edit tape: Tape) -> Front? {
   bytes = try blocks.read_record(edit tape, :index, 0, :front)
-  front = try (decode(bytes) catch _ { none })
+  front = decode(bytes) catch _ { return none }
   if front.latest.start < front.data_end <= tape.end(:data) { front } else { none }
 }
 
-fn decode(bytes: [u8]) -> Front? fails cursor.Error {
-  var input = cursor.new(bytes)
-  data_end = try BlockCount.of(input.le64())
-  start = try BlockCount.of(input.le64())
-  latest = Stored { start, bytes: try read_sized(edit input) }
-
-  var copies = List<Copied>()
-  while not input.is_at_end() {
-    address = try Size.of(input.le64())
-    copies.push(Copied { address, bytes: try read_sized(edit input) })
-  }
-
-  Front { data_end, latest, copies: Copies.of(copies) }
+// The front's record, as FORMAT.txt describes it.
+pub spec fn front_bytes(data_end: Int, latest: Stored, copies: [Copied]) -> [u8] {
+  number_bytes(data_end)
+    + number_bytes(latest.start)
+    + sized_bytes(latest.bytes)
+    + copies.flat_map(copy_bytes)
 }
 
-fn read_sized(edit input: cursor.Cursor) -> [u8]? fails cursor.Error {
-  size = try Size.of(input.le64())
-  input.bytes(size)
+spec fn copy_bytes(copied: Copied) -> [u8] {
+  number_bytes(copied.address) + sized_bytes(copied.bytes)
+}
+
+fn encode(data_end: BlockCount, latest: Stored, copies: Copies) -> List<u8> {
+  claim result == front_bytes(data_end, latest, copies.by_address)
+
+  var out = List<u8>()
+  put_number(edit out, data_end)
+  put_number(edit out, latest.start)
+  put_sized(edit out, latest.bytes)
+  for i, copied in copies.by_address {
+    invariant out == front_bytes(data_end, latest, copies.by_address[..i])
+
+    put_number(edit out, copied.address)
+    put_sized(edit out, copied.bytes)
+  }
+
+  out
+}
+
+fn decode(bytes: [u8]) -> Front fails Malformed {
+  claim every front: Front {
+    if bytes == front_bytes(front.data_end, front.latest, front.copies.by_address) {
+      succeeds
+        and result.data_end == front.data_end
+        and result.latest == front.latest
+        and is_permutation(result.copies.by_address, front.copies.by_address)
+    }
+  }
+
+  var input = cursor.new(bytes)
+  data_end = BlockCount.of(read_number(edit input)) else fail Malformed {}
+  start = BlockCount.of(read_number(edit input)) else fail Malformed {}
+  latest = Stored { start, bytes: read_sized(edit input) }
+  Front { data_end, latest, copies: Copies.of(read_copies(edit input)) }
+}
+
+fn read_copies(edit input: cursor.Cursor) -> List<Copied> fails Malformed {
+  claim every copies: List<Copied> {
+    if old input.rest == copies.flat_map(copy_bytes) { succeeds and result == copies }
+  }
+
+  var found = List<Copied>()
+  while not input.is_at_end() {
+    invariant every copies: List<Copied> {
+      if old input.rest == copies.flat_map(copy_bytes) {
+        found.size <= copies.size
+          and found == copies[..found.size]
+          and input.rest == copies[found.size..].flat_map(copy_bytes)
+      }
+    }
+
+    found.push(read_copy(edit input))
+  }
+
+  found
+}
+
+fn read_copy(edit input: cursor.Cursor) -> Copied fails Malformed {
+  claim every copied: Copied {
+    if (old input.rest).starts_with(copy_bytes(copied)) {
+      succeeds and result == copied and old input.rest == copy_bytes(copied) + input.rest
+    }
+  }
+
+  address = read_size(edit input)
+  Copied { address, bytes: read_sized(edit input) }
 }

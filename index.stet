@@ -1,6 +1,7 @@
 // Turns an index into bytes and back. Each index lists every file, so it can be read on its own.
 import cursor { Cursor }
 import ./extents { Extents }
+import ./fields { Malformed, put_number, put_sized, read_bytes, read_number, read_size, read_sized }
 import ./tape { BlockCount }
 import ./tree { File, Folder, Span, Tree, is_name }
 
@@ -18,9 +19,6 @@ pub data Header { generation: Generation, previous: BlockCount? }
 
 pub data Index { header: Header, tree: Tree }
 
-// The bytes aren't what this version of the format writes.
-pub data Malformed {}
-
 pub fn encoded_size(listing_size: Int) -> Int { header_size + listing_size }
 
 pub fn encode(header: Header, tree: Tree) -> List<u8> {
@@ -31,19 +29,18 @@ pub fn encode(header: Header, tree: Tree) -> List<u8> {
 
   var out = List<u8>()
   out.reserve_exact(size)
-  out.put_le_i64(version)
-  out.put_le_i64(header.generation.number)
-  out.put_le_i64(header.generation.time.micros())
-  out.put_le_i64(header.previous else -1)
+  put_number(edit out, version)
+  put_number(edit out, header.generation.number)
+  put_number(edit out, header.generation.time.micros())
+  put_number(edit out, header.previous else -1)
 
   // Folders are written in the order in which they're named, so no entry needs to point at one.
   var waiting = Deque<Size>()
   waiting.push_back(0)
   while waiting.pop_front() is some(number) {
-    out.put_le_i64(tree.folders[number].size)
+    put_number(edit out, tree.folders[number].size)
     for name, node in tree.folders[number] {
-      out.put_le_i64(name.size)
-      out.extend(name)
+      put_sized(edit out, name)
       match node {
         :file(file) => put_file(edit out, file)
         :folder(inner) => {
@@ -63,10 +60,10 @@ pub fn encode(header: Header, tree: Tree) -> List<u8> {
 
 fn put_file(edit out: List<u8>, file: File) {
   out.push(if file.is_pinned { pinned_kind } else { file_kind })
-  out.put_le_i64(file.extents.count())
+  put_number(edit out, file.extents.count())
   file.extents.each_within(0, file.extents.size, extent => {
-    out.put_le_i64(extent.address)
-    out.put_le_i64(extent.size)
+    put_number(edit out, extent.address)
+    put_number(edit out, extent.size)
   })
 }
 
@@ -84,7 +81,7 @@ pub fn decode(bytes: [u8], limit: Size) -> Index fails Malformed {
   while folders.size < named {
     var folder = Folder()
     for _ in 0..read_size(edit input) {
-      name = read_bytes(edit input, read_size(edit input)).utf8() else fail Malformed {}
+      name = read_sized(edit input).utf8() else fail Malformed {}
       if not is_name(name) or folder.has(name) { fail Malformed {} }
       kind = read_bytes(edit input, 1)[0]
       if kind == folder_kind {
@@ -109,10 +106,10 @@ fn overlap(take spans: List<Span>) -> Bool {
 }
 
 fn read_header(edit input: Cursor) -> Header fails Malformed {
-  if read_int(edit input) != version { fail Malformed {} }
+  if read_number(edit input) != version { fail Malformed {} }
   number = read_size(edit input)
-  time = Moment.checked_from_micros(read_int(edit input)) else fail Malformed {}
-  link = read_int(edit input)
+  time = Moment.checked_from_micros(read_number(edit input)) else fail Malformed {}
+  link = read_number(edit input)
   previous = BlockCount.of(link)
   if previous is none and link != -1 { fail Malformed {} }
   Header { generation: Generation { number, time }, previous }
@@ -133,16 +130,4 @@ fn read_file(edit input: Cursor, kind: u8, limit: Size, edit spans: List<Span>) 
   }
 
   File { extents, is_pinned: kind == pinned_kind }
-}
-
-fn read_bytes(edit input: Cursor, size: Size) -> [u8] fails Malformed {
-  input.bytes(size) catch _ { fail Malformed {} }
-}
-
-fn read_int(edit input: Cursor) -> Int fails Malformed {
-  read_bytes(edit input, 8).le_i64(0) else fail Malformed {}
-}
-
-fn read_size(edit input: Cursor) -> Size fails Malformed {
-  Size.of(read_int(edit input)) else fail Malformed {}
 }
