@@ -87,6 +87,8 @@ pub fn write_record(
 
   claim if bytes.size <= (tape.geometry.capacity(partition) - start) * payload_size(tape.geometry) {
     succeeds or fails :interrupted
+  } else {
+    fails :end_of_partition(_)
   }
 
   claim tape.is_same_beside(old tape, partition)

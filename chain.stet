@@ -47,6 +47,31 @@ pub spec fn keeps_indexes(tape: Tape, earlier: Tape) -> Bool {
     and every start in 0..earlier.end(:data) { index_at(tape, start) == index_at(earlier, start) }
 }
 
+// Whether an index with these bytes belongs at that block: its number is higher than that of every
+// complete index before it, and its link skips none of them.
+pub spec fn follows_on(tape: Tape, start: Int, bytes: [u8]) -> Bool {
+  every earlier in 0..start {
+    if index_at(tape, earlier) is some(found) {
+      earlier <= index.link_of(bytes) and index.number_of(found) < index.number_of(bytes)
+    }
+  }
+}
+
+pub spec fn is_in_order(tape: Tape) -> Bool {
+  every start in 0..tape.end(:data) {
+    if index_at(tape, start) is some(bytes) { follows_on(tape, start, bytes) }
+  }
+}
+
+// Whether this is the newest index that starts before block `end`. The data partition's own copy of
+// it may have been damaged, but if that's complete, it has the same bytes.
+pub spec fn is_newest(tape: Tape, stored: Stored, end: Int) -> Bool {
+  stored.start < end <= tape.end(:data)
+    and has_no_index(tape, stored.start + 1, end)
+    and (index_at(tape, stored.start) else stored.bytes) == stored.bytes
+    and follows_on(tape, stored.start, stored.bytes)
+}
+
 // Whether nothing has been added but blocks of file contents, which may be torn.
 pub spec fn adds_only_contents(tape: Tape, earlier: Tape) -> Bool {
   tape.keeps_data_of(earlier)
@@ -122,9 +147,30 @@ pub fn history(edit tape: Tape, take newest: Stored) -> List<Generation> fails P
 // Follows the chain back from `newest` to the index with that number.
 pub fn find(edit tape: Tape, take newest: Stored, number: Int) -> Stored fails Problem {
   claim tape.is_same_as(old tape)
+  claim if succeeds {
+    index.number_of(result.bytes) == number
+      and (result == old newest or index_at(tape, result.start) == some(result.bytes))
+  }
+
+  // It passes over no complete index with that number.
+  claim if is_in_order(tape) and is_newest(tape, old newest, tape.end(:data)) {
+    every start in 0..tape.end(:data) {
+      if index_at(tape, start) is some(bytes) and index.number_of(bytes) == number {
+        fails :unreadable_index(_) or (succeeds and result.bytes == bytes)
+      }
+    }
+  }
 
   var stored = newest
   while stored.header().generation.number > number {
+    invariant tape.is_same_as(old tape)
+    invariant stored == old newest or index_at(old tape, stored.start) == some(stored.bytes)
+    invariant if is_in_order(old tape) and is_newest(old tape, old newest, (old tape).end(:data)) {
+      every start in stored.start + 1..(old tape).end(:data) {
+        if index_at(old tape, start) is some(bytes) { index.number_of(bytes) > number }
+      }
+    }
+
     decreases stored.start
 
     stored = before(edit tape, stored) else fail :no_generation(number)
@@ -137,6 +183,16 @@ pub fn find(edit tape: Tape, take newest: Stored, number: Int) -> Stored fails P
 // If the index that this one links to is damaged, the search carries on back from there, so that
 // one bad block doesn't hide all that came before it.
 fn before(edit tape: Tape, stored: Stored) -> Stored? fails Problem {
+  claim tape.is_same_as(old tape)
+  claim succeeds or fails :unreadable_index(_)
+  claim if succeeds and result is some(found) {
+    found.start < stored.start and index_at(tape, found.start) == some(found.bytes)
+  }
+
+  claim if succeeds and follows_on(tape, stored.start, stored.bytes) {
+    has_no_index(tape, if result is some(found) { found.start + 1 } else { 0 }, stored.start)
+  }
+
   link = try stored.header().previous
   if link >= stored.start { fail :unreadable_index(stored.start) }
   newest_within(edit tape, 0, link + 1)

@@ -3,6 +3,7 @@ import ./blocks
 import ./chain { Stored }
 import ./copies { Copied, Copies }
 import ./extents { Extents }
+import ./front
 import ./index { Generation }
 import ./problem { Problem }
 import ./store { Store }
@@ -16,7 +17,25 @@ pub type Files {
   internal store: Store,
 }
 
+// Whether these are the files of the index that has those bytes.
+pub spec fn Files.is_of(self, bytes: [u8]) -> Bool { @committed.number == index.number_of(bytes) }
+
+// Whether these are the files of the newest complete index on the tape, in either partition.
+pub spec fn Files.is_newest_on(self, tape: Tape) -> Bool {
+  any stored: Stored {
+    chain.is_newest(tape, stored, tape.end(:data))
+      and front.is_on_tape(tape, stored)
+      and @is_of(stored.bytes)
+  }
+}
+
 internal fn Files.of(stored: Stored, take store: Store) -> Files fails Problem {
+  claim if succeeds {
+    result.is_of(stored.bytes) and identical(result.store, old store)
+  }
+
+  claim succeeds or fails :unreadable_index(_)
+
   decoded = stored.decode(blocks.payload_size(store.geometry))
   Files { committed: decoded.header.generation, tree: take decoded.tree, store }
 }
@@ -50,6 +69,7 @@ pub fn Files.read_at(self, edit tape: Tape, path: Str, offset: Size, size: Size)
 // Fetches the pinned files' contents. It reads from the far end, as the tape is on its way back.
 internal fn Files.copy_pinned(self, edit tape: Tape) -> Copies fails Problem {
   claim tape.is_same_as(old tape)
+  claim succeeds or (fails :wrong_tape and not @store.is_for(tape))
 
   var spans = @tree.pinned_spans(), copies = List<Copied>()
   spans.sort_by_int(span => span.address)

@@ -20,8 +20,54 @@ pub data Front { data_end: BlockCount, latest: Stored, copies: Copies }
 // The newest complete index on a tape, and whether the index partition is up to date.
 pub data Survey { latest: Stored, copies: Copies, is_reconciled: Bool }
 
+// Whether the tape is as the file system leaves one, even if it's interrupted: its indexes are in
+// order, and the front's record is either incomplete or true.
+pub spec fn is_consistent(tape: Tape) -> Bool {
+  chain.is_in_order(tape)
+    and if record_of(tape) is some(bytes) {
+      any front: Front { bytes == front.bytes() and front.is_true_of(tape) }
+    }
+}
+
+pub spec fn record_of(tape: Tape) -> [u8]? { blocks.record_at(tape.blocks(:index), 0, :front) }
+
+pub spec fn Front.bytes(self) -> [u8] { front_bytes(@data_end, @latest, @copies.by_address) }
+
+pub spec fn Front.is_true_of(self, tape: Tape) -> Bool { chain.is_newest(tape, @latest, @data_end) }
+
+// Whether an index is complete in the data partition, or else in the front's record.
+pub spec fn is_on_tape(tape: Tape, stored: Stored) -> Bool {
+  chain.index_at(tape, stored.start) == some(stored.bytes) or any front: Front {
+    record_of(tape) == some(front.bytes()) and front.latest == stored
+  }
+}
+
+pub spec fn has_any_index(tape: Tape) -> Bool {
+  record_of(tape) is not none or not chain.has_no_index(tape, 0, tape.end(:data))
+}
+
+// A tape stays consistent if records are lost from it, as they are when damage breaks a checksum.
+pub proof fn losing_records_is_harmless(tape: Tape, earlier: Tape) {
+  require is_consistent(earlier), tape.end(:data) == earlier.end(:data)
+  require record_of(tape) is none or record_of(tape) == record_of(earlier)
+  require every start in 0..tape.end(:data) {
+    not chain.is_index(tape, start) or chain.index_at(tape, start) == chain.index_at(earlier, start)
+  }
+
+  claim is_consistent(tape)
+}
+
 // Finds the newest complete index in either partition.
 pub fn survey(edit tape: Tape) -> Survey fails Problem {
+  claim tape.is_same_as(old tape)
+  claim if is_consistent(tape) {
+    if succeeds {
+      chain.is_newest(tape, result.latest, tape.end(:data)) and is_on_tape(tape, result.latest)
+    } else {
+      fails :no_index and not has_any_index(tape)
+    }
+  }
+
   // With the front torn or damaged, the data partition decides.
   claim if not blocks.is_complete(tape.blocks(:index), 0, :front) {
     if succeeds {
@@ -53,11 +99,26 @@ pub fn encoded_size(index_size: Int, copies_size: Int) -> Int {
 
 // Replaces the index partition's record. `latest` has to be the tape's newest complete index.
 pub fn write(edit tape: Tape, latest: Stored, copies: Copies) fails Problem {
+  claim tape.is_same_beside(old tape, :index)
+  claim if is_consistent(old tape) and chain.is_newest(old tape, latest, (old tape).end(:data)) {
+    is_consistent(tape)
+  }
+
+  spec front = Front { data_end: tape.end(:data), latest, copies }
+  prove front.bytes() == front_bytes(tape.end(:data), latest, copies.by_address)
   blocks.write_record(edit tape, :index, 0, :front, encode(tape.end(:data), latest, copies))
 }
 
 // Returns none unless the record is complete, and all that it speaks of is still on the tape.
 fn read(edit tape: Tape) -> Front? {
+  claim tape.is_same_as(old tape)
+  claim if record_of(tape) is none { result is none }
+  claim every front: Front {
+    if record_of(tape) == some(front.bytes()) and front.is_true_of(tape) {
+      result is some(found) and found.data_end == front.data_end and found.latest == front.latest
+    }
+  }
+
   bytes = try blocks.read_record(edit tape, :index, 0, :front)
   front = decode(bytes) catch _ { return none }
   if front.latest.start < front.data_end <= tape.end(:data) { front } else { none }

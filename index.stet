@@ -1,7 +1,9 @@
 // Turns an index into bytes and back. Each index lists every file, so it can be read on its own.
 import cursor { Cursor }
 import ./extents { Extents }
-import ./fields { Malformed, put_number, put_sized, read_bytes, read_number, read_size, read_sized }
+import ./fields {
+  Malformed, number_at, put_number, put_sized, read_bytes, read_number, read_size, read_sized,
+}
 import ./tape { BlockCount }
 import ./tree { File, Folder, Span, Tree, is_name }
 
@@ -21,8 +23,14 @@ pub data Index { header: Header, tree: Tree }
 
 pub fn encoded_size(listing_size: Int) -> Int { header_size + listing_size }
 
+// An index's generation and its link, where FORMAT.txt puts them.
+pub spec fn number_of(bytes: [u8]) -> Int { number_at(bytes, 8) }
+pub spec fn link_of(bytes: [u8]) -> Int { number_at(bytes, 24) }
+
 pub fn encode(header: Header, tree: Tree) -> List<u8> {
   claim result.size == encoded_size(tree.usage.listing)
+  claim number_of(result) == header.generation.number
+    and link_of(result) == (header.previous else -1)
 
   // Room was set aside for this many bytes.
   size = encoded_size(tree.usage.listing)
@@ -34,7 +42,23 @@ pub fn encode(header: Header, tree: Tree) -> List<u8> {
   put_number(edit out, header.generation.time.micros())
   put_number(edit out, header.previous else -1)
 
-  // Folders are written in the order in which they're named, so no entry needs to point at one.
+  put_folders(edit out, tree)
+  if out.size != size {
+    panic("an index is the size that its changes were planned to make it")
+  }
+
+  proof {
+    fields.number_reads_back(out, 8, header.generation.number)
+    fields.number_reads_back(out, 24, header.previous else -1)
+  }
+
+  out
+}
+
+// Folders are written in the order in which they're named, so no entry needs to point at one.
+fn put_folders(edit out: List<u8>, tree: Tree) {
+  claim (old out).is_prefix_of(out)
+
   var waiting = Deque<Size>()
   waiting.push_back(0)
   while waiting.pop_front() is some(number) {
@@ -50,12 +74,6 @@ pub fn encode(header: Header, tree: Tree) -> List<u8> {
       }
     }
   }
-
-  if out.size != size {
-    panic("an index is the size that its changes were planned to make it")
-  }
-
-  out
 }
 
 fn put_file(edit out: List<u8>, file: File) {
@@ -68,12 +86,18 @@ fn put_file(edit out: List<u8>, file: File) {
 }
 
 pub fn decode_header(bytes: [u8]) -> Header fails Malformed {
+  claim if succeeds {
+    result.generation.number == number_of(bytes) and (result.previous else -1) == link_of(bytes)
+  }
+
   var input = cursor.new(bytes)
   read_header(edit input)
 }
 
 // An index only refers to what was written before it, which is the addresses below `limit`.
 pub fn decode(bytes: [u8], limit: Size) -> Index fails Malformed {
+  claim if succeeds { result.header.generation.number == number_of(bytes) }
+
   var input = cursor.new(bytes)
   header = read_header(edit input)
 
@@ -106,6 +130,11 @@ fn overlap(take spans: List<Span>) -> Bool {
 }
 
 fn read_header(edit input: Cursor) -> Header fails Malformed {
+  claim if succeeds {
+    result.generation.number == number_of(old input.rest)
+      and (result.previous else -1) == link_of(old input.rest)
+  }
+
   if read_number(edit input) != version { fail Malformed {} }
   number = read_size(edit input)
   time = Moment.checked_from_micros(read_number(edit input)) else fail Malformed {}

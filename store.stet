@@ -13,7 +13,7 @@ pub type Store {
   barcode: Text,
   pub readonly geometry: Geometry,
   // Where the data partition ended when this store last saw it, which is where `waiting` will go.
-  end: BlockCount,
+  pub readonly end: BlockCount,
   waiting: List<u8> = [],
   pub copies: Copies,
 } where waiting.size < blocks.payload_size(geometry)
@@ -43,6 +43,10 @@ pub fn Store.check_current(self, tape: Tape) fails Problem {
   if tape.end(:data) != @end { fail :stale }
 }
 
+pub spec fn Store.is_for(self, tape: Tape) -> Bool {
+  tape.barcode == @barcode and tape.geometry == @geometry
+}
+
 fn Store.check_tape(self, tape: Tape) fails Problem {
   if tape.barcode != @barcode or tape.geometry != @geometry { fail :wrong_tape }
 }
@@ -55,6 +59,10 @@ pub fn Store.append(edit self, edit tape: Tape, bytes: [u8]) fails Problem {
     identical(self, old self)
   } else {
     @flushed_end() == (old self).end_after(bytes.size)
+  }
+
+  claim if succeeds {
+    old @end == (old tape).end(:data) and @end == tape.end(:data)
   }
 
   // Once it has begun to write, only an interruption stops it, if there's room.
@@ -114,6 +122,7 @@ fn append_block(edit tape: Tape, first: [u8], second: [u8]) fails Problem {
 pub fn Store.read(self, edit tape: Tape, file: Extents, from: Size, to: Size) -> List<u8>
     fails Problem {
   claim tape.is_same_as(old tape)
+  claim if @is_for(tape) { succeeds or fails :damaged(_) } else { fails :wrong_tape }
 
   @check_tape(tape)
 

@@ -32,6 +32,13 @@ pub type Generation = index.Generation
 // Writes a guide to the format and an empty index on a blank tape, and mounts it.
 pub fn format(edit tape: Tape, now: Moment) -> Volume fails Problem {
   claim chain.keeps_indexes(tape, old tape)
+  claim if succeeds { result.is_on(tape) }
+
+  // A blank tape is consistent, even after its formatting is interrupted.
+  claim if (old tape).end(:index) == 0 and (old tape).end(:data) == 0 { front.is_consistent(tape) }
+  claim if (old tape).end(:index) > 0 or (old tape).end(:data) > 0 {
+    fails :not_blank and tape.is_same_as(old tape)
+  }
 
   volume.format(edit tape, now)
 }
@@ -39,7 +46,12 @@ pub fn format(edit tape: Tape, now: Moment) -> Volume fails Problem {
 // Mounts the newest complete index, for reading and writing. If the tape wasn't closed, this brings
 // the index partition up to date, and sets the volume's `recovery`.
 pub fn mount(edit tape: Tape) -> Volume fails Problem {
-  claim chain.keeps_indexes(tape, old tape)
+  claim chain.keeps_indexes(tape, old tape) and tape.is_same_beside(old tape, :index)
+  claim if front.is_consistent(old tape) {
+    front.is_consistent(tape)
+      and (fails :no_index) == (not front.has_any_index(old tape))
+      and if succeeds { result.files.is_newest_on(old tape) and result.is_on(tape) }
+  }
 
   volume.mount(edit tape)
 }
@@ -47,6 +59,20 @@ pub fn mount(edit tape: Tape) -> Volume fails Problem {
 // Mounts the index with that number, or else the newest, for reading. It never writes to the tape.
 pub fn browse(edit tape: Tape, generation: Int? = none) -> Files fails Problem {
   claim tape.is_same_as(old tape)
+  claim if generation is none and front.is_consistent(tape) and front.has_any_index(tape) {
+    fails :unreadable_index(_) or (succeeds and result.is_newest_on(tape))
+  }
+
+  // Any complete index is found by its number.
+  claim if succeeds and generation is some(number) { result.generation().number == number }
+  claim every start in 0..tape.end(:data) {
+    if front.is_consistent(tape)
+        and chain.index_at(tape, start) is some(bytes)
+        and generation is some(number)
+        and number == index.number_of(bytes) {
+      fails :unreadable_index(_) or (succeeds and result.is_of(bytes))
+    }
+  }
 
   front.Survey { latest, copies, .. } = take front.survey(edit tape)
   var stored = latest

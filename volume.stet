@@ -29,10 +29,30 @@ pub type Volume {
   claim every pub method except [close] {
     if fails { identical(self, old self) }
   }
+  // Those that aren't given the tape keep the volume on it too.
+  claim every pub method except [write, write_at, append, commit, close] {
+    every tape: Tape {
+      if (old self).is_on(tape) { @is_on(tape) }
+    }
+  }
   // The next commit leaves out no change that was accepted.
   claim every pub method except [commit, close] {
     if succeeds { @has_changes }
   }
+
+// Whether the tape is consistent, and this volume's index was the newest on it when the volume last
+// wrote. It's true from `format` or `mount` on, whatever this volume or another one then does.
+pub spec fn Volume.is_on(self, tape: Tape) -> Bool {
+  front.is_consistent(tape)
+    and chain.is_newest(tape, @latest, @files.store.end)
+    and index.number_of(@latest.bytes) == @files.committed.number
+}
+
+// What another volume does to the tape leaves this one on it.
+pub proof fn Volume.stays_on(self, tape: Tape, earlier: Tape) {
+  require @is_on(earlier), chain.keeps_indexes(tape, earlier), front.is_consistent(tape)
+  claim @is_on(tape)
+}
 
 // `abandoned_blocks` counts the blocks after the index that was mounted. If it isn't 0, changes
 // were never committed, or their index has been damaged.
@@ -40,6 +60,10 @@ pub data Recovery { abandoned_blocks: Int }
 
 // Writes a guide to the format and an empty index on a blank tape, and mounts it.
 pub fn format(edit tape: Tape, now: Moment) -> Volume fails Problem {
+  claim chain.keeps_indexes(tape, old tape)
+  claim if front.is_consistent(old tape) { front.is_consistent(tape) }
+  claim if succeeds { result.is_on(tape) }
+
   if tape.end(:index) > 0 or tape.end(:data) > 0 { fail :not_blank }
 
   tree = Tree.new()
@@ -54,6 +78,13 @@ pub fn format(edit tape: Tape, now: Moment) -> Volume fails Problem {
 
 // Mounts the newest complete index, and reconciles the partitions if they disagree.
 pub fn mount(edit tape: Tape) -> Volume fails Problem {
+  claim tape.is_same_beside(old tape, :index)
+  claim if front.is_consistent(old tape) {
+    front.is_consistent(tape)
+      and (fails :no_index) == (not front.has_any_index(old tape))
+      and if succeeds { result.is_on(tape) and result.files.is_newest_on(old tape) }
+  }
+
   Survey { latest, copies, is_reconciled } = take front.survey(edit tape)
   var volume = Volume { files: Files.of(latest, Store.new(tape, copies)), latest, is_reconciled }
   if not is_reconciled {
@@ -68,6 +99,7 @@ pub fn mount(edit tape: Tape) -> Volume fails Problem {
 // Creates a file, or replaces all of its contents.
 pub fn Volume.write(edit self, edit tape: Tape, path: Str, bytes: [u8]) fails Problem {
   claim chain.keeps_indexes(tape, old tape)
+  claim if (old self).is_on(old tape) { @is_on(tape) }
   claim if fails and not fails :interrupted { tape.is_same_as(old tape) }
 
   @change_contents(edit tape, path, :put(@span_for(bytes)), bytes)
@@ -78,6 +110,7 @@ pub fn Volume.write(edit self, edit tape: Tape, path: Str, bytes: [u8]) fails Pr
 pub fn Volume.write_at(edit self, edit tape: Tape, path: Str, offset: Size, bytes: [u8])
     fails Problem {
   claim chain.keeps_indexes(tape, old tape)
+  claim if (old self).is_on(old tape) { @is_on(tape) }
   claim if fails and not fails :interrupted { tape.is_same_as(old tape) }
 
   @change_contents(edit tape, path, :overwrite(offset, @span_for(bytes)), bytes)
@@ -86,6 +119,7 @@ pub fn Volume.write_at(edit self, edit tape: Tape, path: Str, offset: Size, byte
 // Adds to the end of a file that exists.
 pub fn Volume.append(edit self, edit tape: Tape, path: Str, bytes: [u8]) fails Problem {
   claim chain.keeps_indexes(tape, old tape)
+  claim if (old self).is_on(old tape) { @is_on(tape) }
   claim if fails and not fails :interrupted { tape.is_same_as(old tape) }
 
   size = @files.tree.file(path).extents.size
@@ -117,6 +151,7 @@ pub fn Volume.rename(edit self, path: Str, new_path: Str) fails Problem {
 // Appends an index of the files as they are now, unless nothing has changed.
 pub fn Volume.commit(edit self, edit tape: Tape, now: Moment) fails Problem {
   claim chain.keeps_indexes(tape, old tape)
+  claim if (old self).is_on(old tape) { @is_on(tape) }
 
   // It never fails for lack of room.
   claim succeeds or fails :interrupted or fails :wrong_tape or fails :stale
@@ -139,12 +174,17 @@ pub fn Volume.commit(edit self, edit tape: Tape, now: Moment) fails Problem {
 // volume can still be used afterward.
 pub fn Volume.close(edit self, edit tape: Tape, now: Moment) fails Problem {
   claim chain.keeps_indexes(tape, old tape)
+  claim if (old self).is_on(old tape) { @is_on(tape) }
 
   @commit(edit tape, now)
   if not @is_reconciled { @reconcile(edit tape) }
 }
 
 fn Volume.reconcile(edit self, edit tape: Tape) fails Problem {
+  claim tape.is_same_beside(old tape, :index)
+  claim never fails :no_index
+  claim if (old self).is_on(old tape) and @files.store.end == tape.end(:data) { @is_on(tape) }
+
   // Another program's index could pin more than would fit, even in memory.
   check_front_room(tape.geometry, @files.tree.usage)
   @files.store.copies = @files.copy_pinned(edit tape)
@@ -162,6 +202,8 @@ fn Volume.change(edit self, path: Str, change: Change) fails Problem {
 fn Volume.change_contents(edit self, edit tape: Tape, path: Str, change: Change, bytes: [u8])
     fails Problem {
   claim if fails { identical(self, old self) } else { @has_changes }
+  claim if (old self).is_on(old tape) { @is_on(tape) }
+  claim chain.keeps_indexes(tape, old tape)
   claim if fails and not fails :interrupted { tape.is_same_as(old tape) }
 
   plan = @plan(path, change, bytes.size)
@@ -207,7 +249,22 @@ spec fn has_room(geometry: Geometry, blocks_used: Int, usage: Usage) -> Bool {
 }
 
 fn append_index(edit tape: Tape, header: Header, tree: Tree) -> Stored fails Problem {
+  claim chain.keeps_indexes(tape, old tape)
+  claim if front.is_consistent(old tape) and comes_next(old tape, header) {
+    front.is_consistent(tape) and if succeeds { chain.is_newest(tape, result, tape.end(:data)) }
+  }
+
+  claim if succeeds { index.number_of(result.bytes) == header.generation.number }
+
   stored = Stored { start: tape.end(:data), bytes: index.encode(header, tree) }
   chain.append(edit tape, :index, stored.bytes)
   stored
+}
+
+spec fn comes_next(tape: Tape, header: Header) -> Bool {
+  every start in 0..tape.end(:data) {
+    if chain.index_at(tape, start) is some(bytes) {
+      start <= (header.previous else -1) and index.number_of(bytes) < header.generation.number
+    }
+  }
 }
