@@ -1,24 +1,18 @@
-fn Extents.within(self, from: Size, to: Size) -> List<Extent> {
-  var found = List<Extent>()
-  @each_within(from, to, extent => found.push(extent))
-  found
-}
-
 test "an overwrite in the middle splits an extent" {
   var file = Extents.new()
   file.overwrite(0, 10, 100)
   file.overwrite(3, 2, 500)
   expect file.within(1, 9) == [
-    Extent { offset: 1, size: 2, address: 101 },
-    Extent { offset: 3, size: 2, address: 500 },
-    Extent { offset: 5, size: 4, address: 105 },
+    Span { address: 101, size: 2 },
+    Span { address: 500, size: 2 },
+    Span { address: 105, size: 4 },
   ]
 }
 
 test "appends that are neighbors on the tape make one extent" {
   var file = Extents.new()
   for n in 0..5 { file.overwrite(n * 10, 10, 100 + n * 10) }
-  expect file.within(0, 50) == [Extent { offset: 0, size: 50, address: 100 }]
+  expect file.within(0, 50) == [Span { address: 100, size: 50 }]
 }
 
 type Step = overwrite(u8, u8, Bool) | truncate(u8) | read(u8, u8)
@@ -47,11 +41,11 @@ test "it agrees with a list of every byte's address" (steps: List<Step>) {
       :read(a, b) => {
         to = Int(a) % (addresses.size + 1)
         from = Int(b) % (to + 1)
-        expect addresses_in(file.within(from, to)) == addresses[from..to]
+        expect listed(file.within(from, to)) == addresses[from..to]
       }
     }
 
-    expect addresses_in(file.within(0, file.size)) == addresses
+    expect listed(file.within(0, file.size)) == addresses
 
     // The index holds no more extents than it needs.
     var breaks = 0
@@ -60,6 +54,6 @@ test "it agrees with a list of every byte's address" (steps: List<Step>) {
   }
 }
 
-fn addresses_in(extents: [Extent]) -> List<Int> {
+fn listed(extents: [Span]) -> List<Int> {
   extents.flat_map(extent => List.filled_by(extent.size, i => extent.address + i))
 }

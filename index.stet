@@ -1,11 +1,11 @@
 // Turns an index into bytes and back. Each index lists every file, so it can be read on its own.
 import cursor { Cursor }
-import ./extents { Extents }
+import ./extents { Extents, Span }
 import ./fields {
   Malformed, number_at, put_number, put_sized, read_bytes, read_number, read_size, read_sized,
 }
 import ./tape { BlockCount }
-import ./tree { File, Folder, Span, Tree, is_name }
+import ./tree { File, Folder, Tree, is_name }
 
 const version = 1
 const header_size = 4 * 8
@@ -59,14 +59,14 @@ pub fn encode(header: Header, tree: Tree) -> List<u8> {
 fn put_folders(edit out: List<u8>, tree: Tree) {
   claim (old out).is_prefix_of(out)
 
-  var waiting = Deque<Size>()
+  var waiting = Deque<Size>(), spans = List<Span>()
   waiting.push_back(0)
   while waiting.pop_front() is some(number) {
     put_number(edit out, tree.folders[number].size)
     for name, node in tree.folders[number] {
       put_sized(edit out, name)
       match node {
-        :file(file) => put_file(edit out, file)
+        :file(file) => put_file(edit out, file, edit spans)
         :folder(inner) => {
           out.push(folder_kind)
           waiting.push_back(inner)
@@ -76,13 +76,15 @@ fn put_folders(edit out: List<u8>, tree: Tree) {
   }
 }
 
-fn put_file(edit out: List<u8>, file: File) {
+// `spans` is only scratch space, which saves an allocation for each file.
+fn put_file(edit out: List<u8>, file: File, edit spans: List<Span>) {
   out.push(if file.is_pinned { pinned_kind } else { file_kind })
   put_number(edit out, file.extents.count())
-  file.extents.each_within(0, file.extents.size, extent => {
+  spans = file.extents.within(0, file.extents.size, replace(edit spans, []))
+  for extent in spans {
     put_number(edit out, extent.address)
     put_number(edit out, extent.size)
-  })
+  }
 }
 
 pub fn decode_header(bytes: [u8]) -> Header fails Malformed {

@@ -126,14 +126,15 @@ pub fn Store.read(self, edit tape: Tape, file: Extents, from: Size, to: Size) ->
 
   @check_tape(tape)
 
-  var pieces = List<Piece>(), copied = List<([u8], Size)>()
-  file.each_within(from, to, extent => {
-    at = extent.offset - from
+  var pieces = List<Piece>(), copied = List<([u8], Size)>(), done = 0
+  for extent in file.within(from, to) {
     match @copies.get(extent.address, extent.size) {
-      some(bytes) => copied.push((bytes, at))
-      none => @add_pieces(edit pieces, extent.address, extent.size, at)
+      some(bytes) => copied.push((bytes, done))
+      none => @add_pieces(edit pieces, extent.address, extent.size, done)
     }
-  })
+
+    done += extent.size
+  }
 
   // A forged index can state any size, so no memory is taken until the bytes are known to exist.
   pieces.sort_by_int(piece => piece.block)

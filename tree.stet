@@ -2,7 +2,7 @@
 //
 // A change is planned and then applied. Planning finds every reason to refuse it, and what the
 // index would then need, so that nothing has changed if there turns out to be no room.
-import ./extents { Extents }
+import ./extents { Extents, Span }
 import ./problem { Problem }
 
 // A pinned file's contents are kept beside the front index too.
@@ -25,9 +25,6 @@ pub data Usage { listing: Size, copies: Int = 0 }
 pub data Entry { name: Text, kind: EntryKind }
 pub type EntryKind = file(FileInfo) | folder
 pub data FileInfo { size: Size, is_pinned: Bool }
-
-// Bytes that are next to each other on the tape.
-pub data Span { address: Size, size: Size }
 
 pub type Change =
   | make_folder
@@ -81,9 +78,7 @@ pub fn Tree.pinned_spans(self) -> List<Span> {
   for folder in @folders {
     for _, node in folder {
       if node is :file(File { extents, is_pinned: true }) {
-        extents.each_within(0, extents.size, extent => {
-          spans.push(Span { address: extent.address, size: extent.size })
-        })
+        spans.append(extents.within(0, extents.size))
       }
     }
   }

@@ -2,13 +2,14 @@
 import ./blocks
 import ./chain { Stored }
 import ./copies { Copies }
+import ./extents { Span }
 import ./files { Files }
 import ./front { Survey }
 import ./index { Generation, Header }
 import ./problem { Problem }
 import ./store { Store }
 import ./tape { Geometry, Tape }
-import ./tree { Change, Plan, Span, Tree, Usage }
+import ./tree { Change, Plan, Tree, Usage }
 
 const guide: [u8] = embed "FORMAT.txt"
 
