@@ -7,7 +7,13 @@ pub data Copied { address: Size, bytes: List<u8> }
 
 pub type Copies { pub readonly by_address: List<Copied> }
 
+// What copies take in the front's record, where each has an address and a size before its bytes.
+pub spec fn stored_size(copies: [Copied]) -> Int { copies.sum(copied => 16 + copied.bytes.size) }
+
 pub fn Copies.of(take copies: List<Copied>) -> Copies {
+  claim is_permutation(result.by_address, old copies)
+  claim stored_size(result.by_address) == stored_size(old copies)
+
   copies.sort_by_int(copied => copied.address)
   Copies { by_address: copies }
 }

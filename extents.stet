@@ -135,6 +135,7 @@ pub fn Extents.within(self, from: Size, to: Size, take spans: List<Span> = []) -
   require from <= to <= @size
   claim addresses_in(result) == @addresses[from..to] and every span in result { span.size > 0 }
   claim if from == 0 and to == @size { result.size == @count() }
+  claim result.sum(span => span.size) == to - from
 
   spans.clear()
   if from == to { return spans }
@@ -149,6 +150,7 @@ pub fn Extents.within(self, from: Size, to: Size, take spans: List<Span> = []) -
     invariant from <= offset < to and @addresses[offset] == offset + shift
     invariant addresses_in(spans) == @addresses[from..offset]
       and every span in spans { span.size > 0 }
+    invariant spans.sum(span => span.size) == offset - from
     invariant spans.size + _rest.entries().size == later.entries().size
     invariant every entry in _rest.entries() {
       offset < entry.key < to and @shifts.get(entry.key) == entry.value

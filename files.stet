@@ -1,14 +1,14 @@
 // The files and folders of one index, to list and read.
 import ./blocks
 import ./chain { Stored }
-import ./copies { Copied, Copies }
+import ./copies { Copied, Copies, stored_size }
 import ./extents { Extents }
 import ./front
 import ./index { Generation }
 import ./problem { Problem }
 import ./store { Store }
 import ./tape { Tape }
-import ./tree { Entry, Tree }
+import ./tree { Entry, Tree, size_as_copies }
 
 pub type Files {
   // The index that these came from. A volume's files also show its changes since then.
@@ -70,10 +70,13 @@ pub fn Files.read_at(self, edit tape: Tape, path: Str, offset: Size, size: Size)
 internal fn Files.copy_pinned(self, edit tape: Tape) -> Copies fails Problem {
   claim tape.is_same_as(old tape)
   claim succeeds or (fails :wrong_tape and not @store.is_for(tape))
+  claim if succeeds { stored_size(result.by_address) <= @tree.usage.copies }
 
   var spans = @tree.pinned_spans(), copies = List<Copied>()
   spans.sort_by_int(span => span.address)
-  for span in reverse spans {
+  for i, span in reverse spans {
+    invariant tape.is_same_as(old tape) and stored_size(copies) <= size_as_copies(spans[i..])
+
     var extents = Extents.new()
     extents.push(span.size, span.address)
 

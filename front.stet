@@ -4,7 +4,7 @@
 import cursor
 import ./blocks
 import ./chain { Stored }
-import ./copies { Copied, Copies }
+import ./copies { Copied, Copies, stored_size }
 import ./fields {
   Malformed, number_bytes, put_number, put_sized, read_number, read_size, read_sized, sized_bytes,
 }
@@ -100,6 +100,11 @@ pub fn encoded_size(index_size: Int, copies_size: Int) -> Int {
 // Replaces the index partition's record. `latest` has to be the tape's newest complete index.
 pub fn write(edit tape: Tape, latest: Stored, copies: Copies) fails Problem {
   claim tape.is_same_beside(old tape, :index)
+  claim if 24 + latest.bytes.size + stored_size(copies.by_address)
+      <= tape.geometry.index_blocks * (tape.geometry.block_size - 13) {
+    succeeds or fails :interrupted
+  }
+
   claim if is_consistent(old tape) and chain.is_newest(old tape, latest, (old tape).end(:data)) {
     is_consistent(tape)
   }
@@ -138,6 +143,7 @@ spec fn copy_bytes(copied: Copied) -> [u8] {
 
 fn encode(data_end: BlockCount, latest: Stored, copies: Copies) -> List<u8> {
   claim result == front_bytes(data_end, latest, copies.by_address)
+  claim result.size == 24 + latest.bytes.size + stored_size(copies.by_address)
 
   var out = List<u8>()
   put_number(edit out, data_end)
@@ -145,6 +151,7 @@ fn encode(data_end: BlockCount, latest: Stored, copies: Copies) -> List<u8> {
   put_sized(edit out, latest.bytes)
   for i, copied in copies.by_address {
     invariant out == front_bytes(data_end, latest, copies.by_address[..i])
+    invariant out.size == 24 + latest.bytes.size + stored_size(copies.by_address[..i])
 
     put_number(edit out, copied.address)
     put_sized(edit out, copied.bytes)

@@ -123,6 +123,7 @@ pub fn Store.read(self, edit tape: Tape, file: Extents, from: Size, to: Size) ->
     fails Problem {
   claim tape.is_same_as(old tape)
   claim if @is_for(tape) { succeeds or fails :damaged(_) } else { fails :wrong_tape }
+  claim if succeeds { result.size == to - from }
 
   @check_tape(tape)
 

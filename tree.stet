@@ -16,6 +16,35 @@ const root = 0
 
 // Folders are numbered and not nested, so that no depth of them can overflow the stack.
 pub type Tree { pub readonly folders: List<Folder>, pub readonly usage: Usage }
+  // The running counts are right.
+  claim @usage.listing == 8 + @folders.sum(folder => listing_in(folder))
+  claim @usage.copies == @folders.sum(folder => copies_in(folder))
+
+// What a folder's entries take in an index, by FORMAT.txt. An entry has its name's size, its name,
+// its kind and a count, and a file has 16 bytes for each extent.
+spec fn listing_in(folder: Folder) -> Int {
+  folder.entry_list().sum(entry => listing_for(entry.key, entry.value))
+}
+
+spec fn listing_for(name: Str, node: Node) -> Int {
+  8 + name.size + 1 + 8 + if node is :file(file) { 16 * file.extents.count() } else { 0 }
+}
+
+// What the copies of a folder's pinned files take at the front, where each extent has an address
+// and a size before its bytes.
+spec fn copies_in(folder: Folder) -> Int {
+  folder.entry_list().sum(entry => copies_for(entry.value))
+}
+
+spec fn copies_for(node: Node) -> Int {
+  if node is :file(file) and file.is_pinned {
+    16 * file.extents.count() + file.extents.size
+  } else {
+    0
+  }
+}
+
+pub spec fn size_as_copies(spans: [Span]) -> Int { spans.sum(span => 16 + span.size) }
 
 // `listing` is the exact size of the folders in an index, and `copies` is that of the pinned files'
 // contents at the front.
@@ -36,7 +65,8 @@ pub type Change =
   | move_to(Str)
 
 // It's only good for the tree that made it, until that changes.
-pub type Plan { place: Place, change: Change, pub readonly usage: Usage }
+// `target` is where the node ends up, which is `place` unless it's moved.
+pub type Plan { place: Place, target: Place, change: Change, pub readonly usage: Usage }
 
 // A name in a folder, which may not be in use yet.
 type Place { folder: Size, name: Str }
@@ -44,9 +74,14 @@ type Place { folder: Size, name: Str }
 pub fn Tree.new() -> Tree { Tree.of([Folder()]) }
 
 pub fn Tree.of(take folders: List<Folder>) -> Tree {
+  claim identical(result.folders, old folders)
+
   var usage = Usage { listing: count_size }
-  for folder in folders {
-    for name, node in folder { usage = usage.plus(usage_of(name, node)) }
+  for i, folder in folders {
+    invariant usage.listing == 8 + folders[..i].sum(done => listing_in(done))
+    invariant usage.copies == folders[..i].sum(done => copies_in(done))
+
+    usage = usage.plus(usage_in(folder))
   }
 
   Tree { folders, usage }
@@ -74,22 +109,34 @@ pub fn Tree.file(self, path: Str) -> read File fails Problem { @file_at(@locate(
 
 // Returns where the pinned files' contents are in the data partition.
 pub fn Tree.pinned_spans(self) -> List<Span> {
+  claim size_as_copies(result) == @usage.copies
+
   var spans = List<Span>()
-  for folder in @folders {
-    for _, node in folder {
-      if node is :file(File { extents, is_pinned: true }) {
-        spans.append(extents.within(0, extents.size))
-      }
-    }
+  for i, folder in @folders {
+    invariant size_as_copies(spans) == @folders[..i].sum(done => copies_in(done))
+
+    add_pinned(edit spans, folder)
   }
 
   spans
 }
 
+fn add_pinned(edit spans: List<Span>, folder: Folder) {
+  claim size_as_copies(spans) == size_as_copies(old spans) + copies_in(folder)
+
+  for _, node in folder {
+    if node is :file(File { extents, is_pinned: true }) {
+      spans.append(extents.within(0, extents.size))
+    }
+  }
+}
+
 pub fn Tree.plan(self, path: Str, change: Change) -> Plan fails Problem {
   from path, change
+  claim if succeeds { @can_apply(result) }
 
   place = @locate(path)
+  var target = place
   name = place.name
   before = @folders[place.folder].get(name)
   after = match change {
@@ -129,10 +176,74 @@ pub fn Tree.plan(self, path: Str, change: Change) -> Plan fails Problem {
   }
 
   freed = if before is some(node) { usage_of(name, node) } else { no_usage }
-  Plan { place, change, usage: @usage.minus(freed).plus(after) }
+  Plan { place, target, change, usage: @usage.minus(freed).plus(after) }
+}
+
+// Whether a plan fits this tree, and has the counts that its change would leave.
+pub spec fn Tree.can_apply(self, plan: Plan) -> Bool {
+  Place { folder, name } = plan.place
+  if folder >= @folders.size or plan.target.folder >= @folders.size { return false }
+  before = @folders[folder].get(name)
+  listing = plan.usage.listing
+    - @usage.listing
+    + if before is some(node) { listing_for(name, node) } else { 0 }
+  copies = plan.usage.copies
+    - @usage.copies
+    + if before is some(node) { copies_for(node) } else { 0 }
+  match plan.change {
+    :make_folder => before is none and listing == 17 + name.size and copies == 0
+    :put(span) => before is not some(:folder(_))
+      and is_file_usage(
+        listing,
+        copies,
+        name,
+        Int(span.size > 0),
+        span.size,
+        before is some(:file(file)) and file.is_pinned,
+      )
+    :overwrite(offset, span) => before is some(:file(file))
+      and offset <= file.extents.size
+      and is_file_usage(
+        listing,
+        copies,
+        name,
+        file.extents.planned_count(offset, span.size, span.address),
+        max(file.extents.size, offset + span.size),
+        file.is_pinned,
+      )
+    :truncate(size) => before is some(:file(file))
+      and size <= file.extents.size
+      and is_file_usage(
+        listing,
+        copies,
+        name,
+        file.extents.starts_before(size),
+        size,
+        file.is_pinned,
+      )
+    :set_pinned(is_pinned) => before is some(:file(file))
+      and is_file_usage(listing, copies, name, file.extents.count(), file.extents.size, is_pinned)
+    :remove => before is not none and listing == 0 and copies == 0
+    :move_to(_) => before is some(node)
+      and not @folders[plan.target.folder].has(plan.target.name)
+      and listing == listing_for(plan.target.name, node)
+      and copies == copies_for(node)
+  }
+}
+
+spec fn is_file_usage(
+  listing: Int,
+  copies: Int,
+  name: Str,
+  count: Int,
+  size: Int,
+  is_pinned: Bool,
+) -> Bool {
+  listing == 17 + name.size + 16 * count and copies == if is_pinned { 16 * count + size } else { 0 }
 }
 
 pub fn Tree.apply(edit self, plan: Plan) {
+  proved require @can_apply(plan)
   claim @usage == plan.usage
 
   Place { folder, name } = plan.place
@@ -152,10 +263,9 @@ pub fn Tree.apply(edit self, plan: Plan) {
     :truncate(size) => @planned_file(plan.place).extents.truncate(size)
     :set_pinned(is_pinned) => @planned_file(plan.place).is_pinned = is_pinned
     :remove => _ = @folders[folder].swap_remove(name)
-    :move_to(new_path) => {
-      target = @locate(new_path) catch _ { stale_plan() }
+    :move_to(_) => {
       node = @folders[folder].swap_remove(name) else stale_plan()
-      @folders[target.folder][target.name] = node
+      @folders[plan.target.folder][plan.target.name] = node
     }
   }
 
@@ -215,7 +325,17 @@ const count_size = 8
 const span_size = 16
 const no_usage = Usage { listing: 0 }
 
+fn usage_in(folder: Folder) -> Usage {
+  claim result.listing == listing_in(folder) and result.copies == copies_in(folder)
+
+  var usage = no_usage
+  for name, node in folder { usage = usage.plus(usage_of(name, node)) }
+  usage
+}
+
 fn usage_of(name: Str, node: Node) -> Usage {
+  claim result.listing == listing_for(name, node) and result.copies == copies_for(node)
+
   match node {
     :file(file) => file_usage(name, file.extents.count(), file.extents.size, file.is_pinned)
     :folder(_) => folder_usage(name)

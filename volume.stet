@@ -26,6 +26,9 @@ pub type Volume {
   claim if @has_changes {
     has_room(@files.store.geometry, @files.store.flushed_end(), @files.tree.usage)
   }
+  claim @has_changes
+    or @is_reconciled
+    or fits_at_front(@files.store.geometry, @latest.bytes.size, @files.tree.usage)
   // A call that fails leaves the volume as it was. But a close may have committed first.
   claim every pub method except [close] {
     if fails { identical(self, old self) }
@@ -72,7 +75,8 @@ pub fn format(edit tape: Tape, now: Moment) -> Volume fails Problem {
   chain.append(edit tape, :guide, guide)
   header = Header { generation: Generation { number: 1, time: now }, previous: none }
   latest = append_index(edit tape, header, tree)
-  var volume = Volume { files: Files.of(latest, Store.new(tape, Copies.of([]))), latest }
+  files = Files { committed: header.generation, tree, store: Store.new(tape, Copies.of([])) }
+  var volume = Volume { files, latest }
   volume.reconcile(edit tape)
   volume
 }
@@ -87,7 +91,14 @@ pub fn mount(edit tape: Tape) -> Volume fails Problem {
   }
 
   Survey { latest, copies, is_reconciled } = take front.survey(edit tape)
-  var volume = Volume { files: Files.of(latest, Store.new(tape, copies)), latest, is_reconciled }
+  files = Files.of(latest, Store.new(tape, copies))
+
+  // Another program's index could pin more than would fit, even in memory.
+  if not is_reconciled {
+    check_front_room(tape.geometry, latest.bytes.size, files.tree.usage)
+  }
+
+  var volume = Volume { files, latest, is_reconciled }
   if not is_reconciled {
     index_end = volume.latest.start + blocks.blocks_for(volume.latest.bytes.size, tape.geometry)
     volume.recovery = Recovery { abandoned_blocks: tape.end(:data) - index_end }
@@ -177,17 +188,21 @@ pub fn Volume.close(edit self, edit tape: Tape, now: Moment) fails Problem {
   claim chain.keeps_indexes(tape, old tape)
   claim if (old self).is_on(old tape) { @is_on(tape) }
 
+  // It never fails for lack of room, in either partition.
+  claim succeeds or fails :interrupted or fails :wrong_tape or fails :stale
+  claim if succeeds { not @has_changes }
+
   @commit(edit tape, now)
   if not @is_reconciled { @reconcile(edit tape) }
 }
 
 fn Volume.reconcile(edit self, edit tape: Tape) fails Problem {
+  proved require not @has_changes and not @is_reconciled
+  proved require @files.store.is_for(tape) and @files.store.end == tape.end(:data)
   claim tape.is_same_beside(old tape, :index)
-  claim never fails :no_index
-  claim if (old self).is_on(old tape) and @files.store.end == tape.end(:data) { @is_on(tape) }
+  claim succeeds or fails :interrupted
+  claim if (old self).is_on(old tape) { @is_on(tape) }
 
-  // Another program's index could pin more than would fit, even in memory.
-  check_front_room(tape.geometry, @files.tree.usage)
   @files.store.copies = @files.copy_pinned(edit tape)
   front.write(edit tape, @latest, @files.store.copies)
   @is_reconciled = true
@@ -233,11 +248,11 @@ fn check_room(geometry: Geometry, blocks_used: Int, usage: Usage) fails Problem 
 
   index_blocks = blocks.blocks_for(index.encoded_size(usage.listing), geometry)
   if blocks_used + index_blocks > geometry.data_blocks { fail :no_room(:data) }
-  check_front_room(geometry, usage)
+  check_front_room(geometry, index.encoded_size(usage.listing), usage)
 }
 
-fn check_front_room(geometry: Geometry, usage: Usage) fails Problem {
-  size = front.encoded_size(index.encoded_size(usage.listing), usage.copies)
+fn check_front_room(geometry: Geometry, index_size: Int, usage: Usage) fails Problem {
+  size = front.encoded_size(index_size, usage.copies)
   if blocks.blocks_for(size, geometry) > geometry.index_blocks { fail :no_room(:index) }
 }
 
@@ -246,7 +261,11 @@ fn check_front_room(geometry: Geometry, usage: Usage) fails Problem {
 spec fn has_room(geometry: Geometry, blocks_used: Int, usage: Usage) -> Bool {
   payload = geometry.block_size - 13
   32 + usage.listing <= (geometry.data_blocks - blocks_used) * payload
-    and 24 + 32 + usage.listing + usage.copies <= geometry.index_blocks * payload
+    and fits_at_front(geometry, 32 + usage.listing, usage)
+}
+
+spec fn fits_at_front(geometry: Geometry, index_size: Int, usage: Usage) -> Bool {
+  24 + index_size + usage.copies <= geometry.index_blocks * (geometry.block_size - 13)
 }
 
 fn append_index(edit tape: Tape, header: Header, tree: Tree) -> Stored fails Problem {
@@ -255,7 +274,10 @@ fn append_index(edit tape: Tape, header: Header, tree: Tree) -> Stored fails Pro
     front.is_consistent(tape) and if succeeds { chain.is_newest(tape, result, tape.end(:data)) }
   }
 
-  claim if succeeds { index.number_of(result.bytes) == header.generation.number }
+  claim if succeeds {
+    index.number_of(result.bytes) == header.generation.number
+      and result.bytes.size == 32 + tree.usage.listing
+  }
 
   stored = Stored { start: tape.end(:data), bytes: index.encode(header, tree) }
   chain.append(edit tape, :index, stored.bytes)
