@@ -176,6 +176,39 @@ pub spec fn contents_in(block: [u8], at: Int) -> [u8]? {
   if block.size >= 13 and is_sound(block, 'D', at, block.load_le32(5)) { block[13..] } else { none }
 }
 
+// The byte that has an address, if its block is whole and undamaged.
+pub spec fn byte_at(tape: Tape, address: Int) -> u8? {
+  opaque
+  size = tape.geometry.block_size - 13
+  if address < 0 or address / size >= tape.end(:data) { return none }
+  payload = try contents_in(tape.blocks(:data)[address / size], address / size)
+  payload.get(address % size)
+}
+
+// The address that a block's first byte has.
+pub spec fn address_of(block: Int, geometry: Geometry) -> Int { block * (geometry.block_size - 13) }
+
+pub proof fn byte_is_in_block(tape: Tape, block: Int, at: Int) {
+  require 0 <= block < tape.end(:data), 0 <= at < tape.geometry.block_size - 13
+  claim byte_at(tape, address_of(block, tape.geometry) + at)
+    == contents_in(tape.blocks(:data)[block], block)?.get(at)
+
+  size = tape.geometry.block_size - 13
+  prove (block * size + at) / size == block and (block * size + at) % size == at
+}
+
+pub proof fn appending_keeps_byte(tape: Tape, earlier: Tape, address: Int) {
+  about byte_at(tape, address), tape.keeps_data_of(earlier)
+
+  require tape.keeps_data_of(earlier), address < address_of(earlier.end(:data), earlier.geometry)
+
+  claim byte_at(tape, address) == byte_at(earlier, address)
+
+  if address >= 0 {
+    prove address / (tape.geometry.block_size - 13) < earlier.end(:data)
+  }
+}
+
 spec fn payloads(blocks: [List<u8>]) -> [u8] { blocks.flat_map(block => payload_of(block)) }
 
 pub spec fn payload_of(block: [u8]) -> [u8] {

@@ -2,8 +2,28 @@
 //
 // A copy is known by its address in the data partition, and not by a file's name. What's at an
 // address never changes, so a copy can't go out of date, and it serves earlier indexes too.
+import ./blocks
+import ./tape { Tape }
 
 pub data Copied { address: Size, bytes: List<u8> }
+
+// Whether a byte is the one at an address before block `end`, as far as the tape can still tell.
+pub spec fn is_true_byte(tape: Tape, end: Int, address: Int, byte: u8) -> Bool {
+  address < blocks.address_of(end, tape.geometry)
+    and (blocks.byte_at(tape, address) else byte) == byte
+}
+
+pub spec fn Copied.is_true_of(self, tape: Tape, end: Int) -> Bool {
+  every i in 0..@bytes.size { is_true_byte(tape, end, @address + i, @bytes[i]) }
+}
+
+pub spec fn Copies.has_byte(self, address: Int, byte: u8) -> Bool {
+  any copied in @by_address { copied.bytes.get(address - copied.address) == byte }
+}
+
+pub spec fn Copies.are_true_of(self, tape: Tape, end: Int) -> Bool {
+  every copied in @by_address { copied.is_true_of(tape, end) }
+}
 
 pub type Copies { pub readonly by_address: List<Copied> }
 
@@ -20,6 +40,10 @@ pub fn Copies.of(take copies: List<Copied>) -> Copies {
 
 // Returns the bytes at an address, if one copy has all of them.
 pub fn Copies.get(self, address: Size, size: Size) -> [u8]? {
+  claim if result is some(bytes) {
+    bytes.size == size and every i in 0..size { @has_byte(address + i, bytes[i]) }
+  }
+
   copied = try @by_address.get(@by_address.partition_point(copied => copied.address <= address) - 1)
   at = address - copied.address
   copied.bytes.slice(at, at + size)
