@@ -48,3 +48,13 @@ pub fn Copies.get(self, address: Size, size: Size) -> [u8]? {
   at = address - copied.address
   copied.bytes.slice(at, at + size)
 }
+
+// What's at an address never changes, so copies stay true as the tape grows.
+pub proof fn Copies.stay_true(self, tape: Tape, end: Int, earlier: Tape, earlier_end: Int) {
+  about @are_true_of(tape, end), @are_true_of(earlier, earlier_end)
+
+  require @are_true_of(earlier, earlier_end), tape.keeps_data_of(earlier)
+  require earlier_end <= end, earlier_end <= earlier.end(:data)
+
+  claim @are_true_of(tape, end)
+}

@@ -17,6 +17,9 @@ pub type Files {
   internal store: Store,
 }
 
+// Whether the tape has all that these files were read from, and their pinned copies are true of it.
+pub spec fn Files.is_on(self, tape: Tape) -> Bool { @store.is_on(tape) }
+
 // Whether these are the files of the index that has those bytes.
 pub spec fn Files.is_of(self, bytes: [u8]) -> Bool { @committed.number == index.number_of(bytes) }
 
@@ -71,11 +74,17 @@ internal fn Files.copy_pinned(self, edit tape: Tape) -> Copies fails Problem {
   claim tape.is_same_as(old tape)
   claim succeeds or (fails :wrong_tape and not @store.is_for(tape))
   claim if succeeds { stored_size(result.by_address) <= @tree.usage.copies }
+  claim if succeeds and @store.is_on(old tape) and @store.flushed_end() == @store.end {
+    result.are_true_of(old tape, @store.end)
+  }
 
   var spans = @tree.pinned_spans(), copies = List<Copied>()
   spans.sort_by_int(span => span.address)
   for i, span in reverse spans {
     invariant tape.is_same_as(old tape) and stored_size(copies) <= size_as_copies(spans[i..])
+    invariant if @store.is_on(old tape) and @store.flushed_end() == @store.end {
+      every copied in copies { copied.is_true_of(old tape, @store.end) }
+    }
 
     var extents = Extents.new()
     extents.push(span.size, span.address)

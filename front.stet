@@ -33,7 +33,9 @@ pub spec fn record_of(tape: Tape) -> [u8]? { blocks.record_at(tape.blocks(:index
 
 pub spec fn Front.bytes(self) -> [u8] { front_bytes(@data_end, @latest, @copies.by_address) }
 
-pub spec fn Front.is_true_of(self, tape: Tape) -> Bool { chain.is_newest(tape, @latest, @data_end) }
+pub spec fn Front.is_true_of(self, tape: Tape) -> Bool {
+  chain.is_newest(tape, @latest, @data_end) and @copies.are_true_of(tape, @data_end)
+}
 
 // Whether an index is complete in the data partition, or else in the front's record.
 pub spec fn is_on_tape(tape: Tape, stored: Stored) -> Bool {
@@ -54,6 +56,12 @@ pub proof fn losing_records_is_harmless(tape: Tape, earlier: Tape) {
     not chain.is_index(tape, start) or chain.index_at(tape, start) == chain.index_at(earlier, start)
   }
 
+  require tape.geometry == earlier.geometry
+  require every address: Int {
+    blocks.byte_at(tape, address) is none
+      or blocks.byte_at(tape, address) == blocks.byte_at(earlier, address)
+  }
+
   claim is_consistent(tape)
 }
 
@@ -62,7 +70,9 @@ pub fn survey(edit tape: Tape) -> Survey fails Problem {
   claim tape.is_same_as(old tape)
   claim if is_consistent(tape) {
     if succeeds {
-      chain.is_newest(tape, result.latest, tape.end(:data)) and is_on_tape(tape, result.latest)
+      chain.is_newest(tape, result.latest, tape.end(:data))
+        and is_on_tape(tape, result.latest)
+        and result.copies.are_true_of(tape, tape.end(:data))
     } else {
       fails :no_index and not has_any_index(tape)
     }
@@ -105,7 +115,9 @@ pub fn write(edit tape: Tape, latest: Stored, copies: Copies) fails Problem {
     succeeds or fails :interrupted
   }
 
-  claim if is_consistent(old tape) and chain.is_newest(old tape, latest, (old tape).end(:data)) {
+  claim if is_consistent(old tape)
+      and chain.is_newest(old tape, latest, (old tape).end(:data))
+      and copies.are_true_of(old tape, (old tape).end(:data)) {
     is_consistent(tape)
   }
 
@@ -120,7 +132,10 @@ fn read(edit tape: Tape) -> Front? {
   claim if record_of(tape) is none { result is none }
   claim every front: Front {
     if record_of(tape) == some(front.bytes()) and front.is_true_of(tape) {
-      result is some(found) and found.data_end == front.data_end and found.latest == front.latest
+      result is some(found)
+        and found.data_end == front.data_end
+        and found.latest == front.latest
+        and found.copies.are_true_of(tape, front.data_end)
     }
   }
 

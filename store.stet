@@ -56,6 +56,26 @@ pub spec fn Store.is_on(self, tape: Tape) -> Bool {
   @is_for(tape) and @end <= tape.end(:data) and @copies.are_true_of(tape, @end)
 }
 
+pub spec fn Store.is_flushed_to(self, tape: Tape) -> Bool { is_written(tape, @end, @waiting) }
+
+// Whether every byte that the earlier store had on the earlier tape is still at its address.
+pub spec fn Store.keeps_bytes(self, tape: Tape, earlier: Store, earlier_tape: Tape) -> Bool {
+  every address: Int {
+    if earlier.byte_at(earlier_tape, address) is some(byte) { @byte_at(tape, address) == byte }
+  }
+}
+
+// Whatever is appended to the tape, by this store or another, its bytes stay as they are.
+pub proof fn Store.stays_on(self, tape: Tape, earlier: Tape) {
+  require @is_on(earlier), tape.keeps_data_of(earlier)
+  claim @is_on(tape) and @keeps_bytes(tape, self, earlier)
+  claim if @is_flushed_to(earlier) { @is_flushed_to(tape) }
+
+  prove blocks.address_of(@end, @geometry) <= blocks.address_of(earlier.end(:data), @geometry)
+  prove blocks.address_of(earlier.end(:data), @geometry)
+    <= blocks.address_of(tape.end(:data), @geometry)
+}
+
 // If anything else has been appended, this store's addresses and its room are both out of date.
 pub fn Store.check_current(self, tape: Tape) fails Problem {
   @check_tape(tape)
@@ -84,6 +104,12 @@ pub fn Store.append(edit self, edit tape: Tape, bytes: [u8]) fails Problem {
     old @end == (old tape).end(:data) and @end == tape.end(:data)
   }
 
+  claim if (old self).is_on(old tape) { @is_on(tape) and @keeps_bytes(tape, old self, old tape) }
+
+  claim if succeeds {
+    every i in 0..bytes.size { @byte_at(tape, (old self).next_address() + i) == bytes[i] }
+  }
+
   // Once it has begun to write, only an interruption stops it, if there's room.
   claim if fails
       and not fails :interrupted
@@ -103,8 +129,11 @@ pub fn Store.append(edit self, edit tape: Tape, bytes: [u8]) fails Problem {
   while bytes.size - done >= size {
     invariant (tape.end(:data) - @end) * size == @waiting.size + done
     invariant chain.adds_only_contents(tape, old tape)
+    invariant is_written(tape, @end, @waiting + bytes[..done])
 
+    spec earlier = tape
     append_block(edit tape, [], bytes[done..done + size])
+    proof joins_up(tape, earlier, @end, @waiting + bytes[..done], bytes[done..done + size])
     done += size
   }
 
@@ -120,21 +149,52 @@ pub fn Store.flush(self, edit tape: Tape) fails Problem {
     tape.end(:data) == @flushed_end() and tape.geometry == @geometry
   }
 
+  claim if succeeds { @is_flushed_to(tape) }
+
   @check_current(tape)
   if not @waiting.is_empty() { append_block(edit tape, @waiting, []) }
 }
 
 // Carries on after the index that followed a flush.
 pub fn Store.resume(edit self, tape: Tape) {
+  claim if (old self).is_on(tape) and (old self).is_flushed_to(tape) {
+    @is_on(tape) and @keeps_bytes(tape, old self, tape)
+  }
+
   @waiting.clear()
   @end = tape.end(:data)
 }
 
 fn append_block(edit tape: Tape, first: [u8], second: [u8]) fails Problem {
   claim chain.adds_only_contents(tape, old tape)
+  claim if succeeds {
+    tape.end(:data) == (old tape).end(:data) + 1
+      and is_written(tape, (old tape).end(:data), first + second)
+  }
 
   at = tape.end(:data)
   tape.write(:data, at, blocks.seal(:contents, at, 0, first, second))
+  prove every i in 0..first.size + second.size {
+    blocks.byte_at(tape, blocks.address_of(at, tape.geometry) + i) == (first + second)[i]
+  } by {
+    blocks.byte_is_in_block(tape, at, i)
+  }
+}
+
+// Whether the data partition has these bytes, from the start of a block on.
+spec fn is_written(tape: Tape, block: Int, bytes: [u8]) -> Bool {
+  start = blocks.address_of(block, tape.geometry)
+  start + bytes.size <= blocks.address_of(tape.end(:data), tape.geometry)
+    and every address in start..start + bytes.size {
+      blocks.byte_at(tape, address) == bytes[address - start]
+    }
+}
+
+proof fn joins_up(tape: Tape, earlier: Tape, block: Int, first: [u8], second: [u8]) {
+  require tape.keeps_data_of(earlier), is_written(earlier, block, first)
+  require is_written(tape, earlier.end(:data), second)
+  require first.size == (earlier.end(:data) - block) * (tape.geometry.block_size - 13)
+  claim is_written(tape, block, first + second)
 }
 
 // Returns a file's bytes in from..to. However it was overwritten, they're read in one pass forward.

@@ -63,6 +63,8 @@ pub fn browse(edit tape: Tape, generation: Int? = none) -> Files fails Problem {
     fails :unreadable_index(_) or (succeeds and result.is_newest_on(tape))
   }
 
+  claim if succeeds and front.is_consistent(tape) { result.is_on(tape) }
+
   // Any complete index is found by its number.
   claim if succeeds and generation is some(number) { result.generation().number == number }
   claim every start in 0..tape.end(:data) {

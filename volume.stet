@@ -29,6 +29,7 @@ pub type Volume {
   claim @has_changes
     or @is_reconciled
     or fits_at_front(@files.store.geometry, @latest.bytes.size, @files.tree.usage)
+  claim @has_changes or @files.store.flushed_end() == @files.store.end
   // A call that fails leaves the volume as it was. But a close may have committed first.
   claim every pub method except [close] {
     if fails { identical(self, old self) }
@@ -49,6 +50,7 @@ pub type Volume {
 pub spec fn Volume.is_on(self, tape: Tape) -> Bool {
   front.is_consistent(tape)
     and chain.is_newest(tape, @latest, @files.store.end)
+    and @files.store.is_on(tape)
     and index.number_of(@latest.bytes) == @files.committed.number
 }
 
