@@ -5,7 +5,7 @@ import ./fields {
   Malformed, number_at, put_number, put_sized, read_bytes, read_number, read_size, read_sized,
 }
 import ./tape { BlockCount }
-import ./tree { File, Folder, Tree, is_name }
+import ./tree { File, Folder, Tree, is_name, is_tree, names_once }
 
 const version = 1
 const header_size = 4 * 8
@@ -103,26 +103,59 @@ pub fn decode(bytes: [u8], limit: Size) -> Index fails Malformed {
   var input = cursor.new(bytes)
   header = read_header(edit input)
 
-  var folders = List<Folder>(), named = 1, spans = List<Span>()
-  while folders.size < named {
-    var folder = Folder()
-    for _ in 0..read_size(edit input) {
-      name = read_sized(edit input).utf8() else fail Malformed {}
-      if not is_name(name) or folder.has(name) { fail Malformed {} }
-      kind = read_bytes(edit input, 1)[0]
-      if kind == folder_kind {
-        folder[name] = :folder(named)
-        named += 1
-      } else {
-        folder[name] = :file(read_file(edit input, kind, limit, edit spans))
-      }
-    }
+  var spans = List<Span>()
+  folders = read_folders(edit input, limit, edit spans)
+  if overlap(spans) { fail Malformed {} }
+  Index { header, tree: Tree.of(folders) }
+}
 
-    folders.push(folder)
+fn read_folders(edit input: Cursor, limit: Size, edit spans: List<Span>) -> List<Folder>
+    fails Malformed {
+  claim if succeeds { is_tree(result) }
+
+  var folders = List<Folder>(), named: Size = 1
+  while folders.size < named {
+    invariant folders.size <= named and named > 0 and names_once(folders, named)
+
+    folders.push(read_folder(edit input, edit named, limit, edit spans))
   }
 
-  if not input.is_at_end() or overlap(spans) { fail Malformed {} }
-  Index { header, tree: Tree.of(folders) }
+  if not input.is_at_end() { fail Malformed {} }
+  folders
+}
+
+// `named` counts the folders that have been named so far, which is the number of the next one.
+fn read_folder(edit input: Cursor, edit named: Size, limit: Size, edit spans: List<Span>) -> Folder
+    fails Malformed {
+  claim if succeeds { numbers_once(result, old named, named) }
+
+  var folder = Folder()
+  for _ in 0..read_size(edit input) {
+    invariant numbers_once(folder, old named, named)
+
+    name = read_sized(edit input).utf8() else fail Malformed {}
+    if not is_name(name) or folder.has(name) { fail Malformed {} }
+    kind = read_bytes(edit input, 1)[0]
+    if kind == folder_kind {
+      folder[name] = :folder(named)
+      named += 1
+    } else {
+      folder[name] = :file(read_file(edit input, kind, limit, edit spans))
+    }
+  }
+
+  folder
+}
+
+// Whether the folders inside this one have different numbers, all in from..to.
+spec fn numbers_once(folder: Folder, from: Int, to: Int) -> Bool {
+  from <= to and every name: Text {
+    if folder.get(name) is some(:folder(inner)) {
+      from <= inner < to and every other: Text {
+        if folder.get(other) is some(:folder(same)) and same == inner { other == name }
+      }
+    }
+  }
 }
 
 // An index that listed the same bytes many times could fill the memory of whoever reads its files.

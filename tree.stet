@@ -2,6 +2,8 @@
 //
 // A change is planned and then applied. Planning finds every reason to refuse it, and what the
 // index would then need, so that nothing has changed if there turns out to be no room.
+part paths, proofs/tree
+
 import ./extents { Extents, Span }
 import ./problem { Problem }
 
@@ -16,6 +18,7 @@ const root = 0
 
 // Folders are numbered and not nested, so that no depth of them can overflow the stack.
 pub type Tree { pub readonly folders: List<Folder>, pub readonly usage: Usage }
+  claim is_tree(@folders)
   // The running counts are right.
   claim @usage.listing == 8 + @folders.sum(folder => listing_in(folder))
   claim @usage.copies == @folders.sum(folder => copies_in(folder))
@@ -66,7 +69,13 @@ pub type Change =
 
 // It's only good for the tree that made it, until that changes.
 // `target` is where the node ends up, which is `place` unless it's moved.
-pub type Plan { place: Place, target: Place, change: Change, pub readonly usage: Usage }
+pub type Plan {
+  pub readonly path: Str,
+  place: Place,
+  target: Place,
+  pub readonly change: Change,
+  pub readonly usage: Usage,
+}
 
 // A name in a folder, which may not be in use yet.
 type Place { folder: Size, name: Str }
@@ -74,6 +83,7 @@ type Place { folder: Size, name: Str }
 pub fn Tree.new() -> Tree { Tree.of([Folder()]) }
 
 pub fn Tree.of(take folders: List<Folder>) -> Tree {
+  proved require is_tree(folders)
   claim identical(result.folders, old folders)
 
   var usage = Usage { listing: count_size }
@@ -105,7 +115,15 @@ pub fn Tree.find(self, path: Str) -> Entry? fails Problem {
   entry_of(place.name, try @folders[place.folder].get(place.name))
 }
 
-pub fn Tree.file(self, path: Str) -> read File fails Problem { @file_at(@locate(path), path) }
+pub fn Tree.file(self, path: Str) -> read File fails Problem {
+  claim if @file_of(path) is some(listed) {
+    succeeds and result.extents.addresses == listed.addresses
+  } else {
+    fails
+  }
+
+  @file_at(@locate(path), path)
+}
 
 // Returns where the pinned files' contents are in the data partition.
 pub fn Tree.pinned_spans(self) -> List<Span> {
@@ -133,7 +151,9 @@ fn add_pinned(edit spans: List<Span>, folder: Folder) {
 
 pub fn Tree.plan(self, path: Str, change: Change) -> Plan fails Problem {
   from path, change
-  claim if succeeds { @can_apply(result) }
+  claim if succeeds {
+    @can_apply(result) and result.path == path and result.change == change
+  }
 
   place = @locate(path)
   var target = place
@@ -176,11 +196,22 @@ pub fn Tree.plan(self, path: Str, change: Change) -> Plan fails Problem {
   }
 
   freed = if before is some(node) { usage_of(name, node) } else { no_usage }
-  Plan { place, target, change, usage: @usage.minus(freed).plus(after) }
+  Plan { path, place, target, change, usage: @usage.minus(freed).plus(after) }
 }
 
-// Whether a plan fits this tree, and has the counts that its change would leave.
+// Whether a plan's places are where its paths lead, and it has the counts that its change leaves.
 pub spec fn Tree.can_apply(self, plan: Plan) -> Bool {
+  @has_counts_for(plan)
+    and is_path(plan.path)
+    and leads_to(@folders, names_of(plan.path), plan.place)
+    and if plan.change is :move_to(new_path) {
+      is_path(new_path)
+        and leads_to(@folders, names_of(new_path), plan.target)
+        and not names_of(plan.path).is_prefix_of(names_of(new_path))
+    }
+}
+
+spec fn Tree.has_counts_for(self, plan: Plan) -> Bool {
   Place { folder, name } = plan.place
   if folder >= @folders.size or plan.target.folder >= @folders.size { return false }
   before = @folders[folder].get(name)
@@ -223,7 +254,7 @@ pub spec fn Tree.can_apply(self, plan: Plan) -> Bool {
       )
     :set_pinned(is_pinned) => before is some(:file(file))
       and is_file_usage(listing, copies, name, file.extents.count(), file.extents.size, is_pinned)
-    :remove => before is not none and listing == 0 and copies == 0
+    :remove => before is not none and is_leaf(@folders, before) and listing == 0 and copies == 0
     :move_to(_) => before is some(node)
       and not @folders[plan.target.folder].has(plan.target.name)
       and listing == listing_for(plan.target.name, node)
@@ -245,6 +276,17 @@ spec fn is_file_usage(
 pub fn Tree.apply(edit self, plan: Plan) {
   proved require @can_apply(plan)
   claim @usage == plan.usage
+  claim @is_changed_from(old self, plan.path, plan.change)
+
+  spec earlier = self
+  @change_place(plan)
+  proof @changes_one_path(earlier, plan)
+}
+
+fn Tree.change_place(edit self, plan: Plan) {
+  proved require @has_counts_for(plan)
+  claim @usage == plan.usage
+  claim is_changed_at_place(@folders, old @folders, plan)
 
   Place { folder, name } = plan.place
   match plan.change {
@@ -287,6 +329,11 @@ fn Tree.file_at(self, place: Place, path: Str) -> read File fails Problem {
 
 fn Tree.locate(self, path: Str) -> Place fails Problem {
   from path
+  claim if succeeds {
+    is_path(path) and leads_to(@folders, names_of(path), result)
+  } else {
+    @file_of(path) is none
+  }
 
   names = names_in(path)
   name = names.last() else fail :bad_path(path)
@@ -294,8 +341,23 @@ fn Tree.locate(self, path: Str) -> Place fails Problem {
 }
 
 fn Tree.folder_at(self, names: [Str], path: Str) -> Size fails Problem {
+  spec spelled = names.map(name => name.bytes)
+  claim if node_of(@folders, spelled) is some(:folder(number)) {
+    succeeds and result == number and result < @folders.size
+  } else {
+    fails
+  }
+
   var folder: Size = root
-  for name in names {
+  for i, name in names {
+    invariant folder < @folders.size
+      and node_of(@folders, spelled[..i]) is some(:folder(number))
+      and number == folder
+
+    proof if i + 1 < names.size and node_of(@folders, spelled[..i + 1]) is not some(:folder(_)) {
+      ends_early(@folders, spelled, i + 1)
+    }
+
     node = @folders[folder].get(name) else fail :missing(path)
     :folder(inner) = node else fail :not_a_folder(path)
     folder = inner
@@ -305,6 +367,9 @@ fn Tree.folder_at(self, names: [Str], path: Str) -> Size fails Problem {
 }
 
 fn names_in(path: Str) -> List<Str> fails Problem {
+  claim succeeds == is_path(path)
+  claim if succeeds { result.map(name => name.bytes) == names_of(path) }
+
   names = path.split('/').filter(name => not name.is_empty())
   if not names.all(is_name) { fail :bad_path(path) }
   names
