@@ -8,7 +8,7 @@ import ./index { Generation }
 import ./problem { Problem }
 import ./store { Store }
 import ./tape { Tape }
-import ./tree { Entry, Tree, size_as_copies }
+import ./tree { Entry, Tree, names_of, size_as_copies }
 
 pub type Files {
   // The index that these came from. A volume's files also show its changes since then.
@@ -19,6 +19,37 @@ pub type Files {
 
 // Whether the tape has all that these files were read from, and their pinned copies are true of it.
 pub spec fn Files.is_on(self, tape: Tape) -> Bool { @store.is_on(tape) }
+
+// Whether there's a file at that path with just these bytes, none of which is damaged.
+pub spec fn Files.holds(self, tape: Tape, path: Str, bytes: [u8]) -> Bool {
+  @tree.file_of(path) is some(file) and @store.holds(tape, file.addresses, bytes)
+}
+
+// Whether each earlier file still has its bytes, except perhaps one whose path has the names in
+// `changed`.
+pub spec fn Files.keeps_files(
+  self,
+  tape: Tape,
+  earlier: Files,
+  earlier_tape: Tape,
+  changed: [List<u8>],
+) -> Bool {
+  every path: Text {
+    every bytes: List<u8> {
+      if names_of(path) != changed and earlier.holds(earlier_tape, path, bytes) {
+        @holds(tape, path, bytes)
+      }
+    }
+  }
+}
+
+// Nothing that's appended to the tape changes a file, whoever appends it.
+pub proof fn Files.stay_on(self, tape: Tape, earlier: Tape) {
+  require @is_on(earlier), tape.keeps_data_of(earlier)
+  claim @is_on(tape) and @keeps_files(tape, self, earlier, [])
+
+  @store.stays_on(tape, earlier)
+}
 
 // Whether these are the files of the index that has those bytes.
 pub spec fn Files.is_of(self, bytes: [u8]) -> Bool { @committed.number == index.number_of(bytes) }
@@ -54,6 +85,16 @@ pub fn Files.find(self, path: Str) -> Entry? fails Problem { @tree.find(path) }
 // Returns all of a file. For one that's too large for memory, use `read_at`.
 pub fn Files.read(self, edit tape: Tape, path: Str) -> List<u8> fails Problem {
   claim tape.is_same_as(old tape)
+  claim every bytes: List<u8> {
+    if @is_on(old tape) and @holds(old tape, path, bytes) { succeeds and result == bytes }
+  }
+
+  // Even on a damaged tape, each byte comes from a block or a copy whose checksum is good.
+  claim if succeeds {
+    @tree.file_of(path) is some(file)
+      and result.size == file.addresses.size
+      and every i in 0..result.size { @store.has_byte(old tape, file.addresses[i], result[i]) }
+  }
 
   extents = @tree.file(path).extents
   @store.read(edit tape, extents, 0, extents.size)
@@ -63,6 +104,15 @@ pub fn Files.read(self, edit tape: Tape, path: Str) -> List<u8> fails Problem {
 pub fn Files.read_at(self, edit tape: Tape, path: Str, offset: Size, size: Size) -> List<u8>
     fails Problem {
   claim tape.is_same_as(old tape)
+  claim every bytes: List<u8> {
+    if @is_on(old tape) and @holds(old tape, path, bytes) {
+      if offset > bytes.size {
+        fails :past_end(_)
+      } else {
+        succeeds and result == bytes[offset..min(offset + size, bytes.size)]
+      }
+    }
+  }
 
   extents = @tree.file(path).extents
   if offset > extents.size { fail :past_end(path) }

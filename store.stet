@@ -43,6 +43,11 @@ pub spec fn Store.byte_at(self, tape: Tape, address: Int) -> u8? {
   if address < start { blocks.byte_at(tape, address) } else { @waiting.get(address - start) }
 }
 
+pub spec fn Store.holds(self, tape: Tape, addresses: [Int], bytes: [u8]) -> Bool {
+  addresses.size == bytes.size
+    and every i in 0..bytes.size { @byte_at(tape, addresses[i]) == bytes[i] }
+}
+
 pub spec fn Store.has_all(self, tape: Tape, addresses: [Int]) -> Bool {
   every address in addresses { @byte_at(tape, address) is not none }
 }

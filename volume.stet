@@ -9,7 +9,7 @@ import ./index { Generation, Header }
 import ./problem { Problem }
 import ./store { Store }
 import ./tape { Geometry, Tape }
-import ./tree { Change, Plan, Tree, Usage }
+import ./tree { Change, Plan, Tree, Usage, names_of }
 
 const guide: [u8] = embed "FORMAT.txt"
 
@@ -34,9 +34,9 @@ pub type Volume {
   claim every pub method except [close] {
     if fails { identical(self, old self) }
   }
-  // Those that aren't given the tape keep the volume on it too.
+  // Those that aren't given the tape move no bytes, and keep the volume on the tape.
   claim every pub method except [write, write_at, append, commit, close] {
-    every tape: Tape {
+    identical(@files.store, old @files.store) and every tape: Tape {
       if (old self).is_on(tape) { @is_on(tape) }
     }
   }
@@ -115,6 +115,15 @@ pub fn Volume.write(edit self, edit tape: Tape, path: Str, bytes: [u8]) fails Pr
   claim chain.keeps_indexes(tape, old tape)
   claim if (old self).is_on(old tape) { @is_on(tape) }
   claim if fails and not fails :interrupted { tape.is_same_as(old tape) }
+  claim if succeeds {
+    @files.tree.is_changed_from(old @files.tree, path, :put((old self).span_for(bytes)))
+  }
+
+  claim if succeeds and (old self).is_on(old tape) {
+    @files.keeps_files(tape, old @files, old tape, names_of(path))
+  }
+
+  claim if succeeds { @files.holds(tape, path, bytes) }
 
   @change_contents(edit tape, path, :put(@span_for(bytes)), bytes)
 }
@@ -126,6 +135,28 @@ pub fn Volume.write_at(edit self, edit tape: Tape, path: Str, offset: Size, byte
   claim chain.keeps_indexes(tape, old tape)
   claim if (old self).is_on(old tape) { @is_on(tape) }
   claim if fails and not fails :interrupted { tape.is_same_as(old tape) }
+  claim if succeeds {
+    @files.tree.is_changed_from(
+      old @files.tree,
+      path,
+      :overwrite(offset, (old self).span_for(bytes)),
+    )
+  }
+
+  claim if succeeds and (old self).is_on(old tape) {
+    @files.keeps_files(tape, old @files, old tape, names_of(path))
+  }
+
+  claim every before: List<u8> {
+    if succeeds and (old self).is_on(old tape) and (old @files).holds(old tape, path, before) {
+      offset <= before.size
+        and @files.holds(
+          tape,
+          path,
+          before[..offset] + bytes + before[min(offset + bytes.size, before.size)..],
+        )
+    }
+  }
 
   @change_contents(edit tape, path, :overwrite(offset, @span_for(bytes)), bytes)
 }
@@ -135,6 +166,15 @@ pub fn Volume.append(edit self, edit tape: Tape, path: Str, bytes: [u8]) fails P
   claim chain.keeps_indexes(tape, old tape)
   claim if (old self).is_on(old tape) { @is_on(tape) }
   claim if fails and not fails :interrupted { tape.is_same_as(old tape) }
+  claim if succeeds and (old self).is_on(old tape) {
+    @files.keeps_files(tape, old @files, old tape, names_of(path))
+  }
+
+  claim every before: List<u8> {
+    if succeeds and (old self).is_on(old tape) and (old @files).holds(old tape, path, before) {
+      @files.holds(tape, path, before + bytes)
+    }
+  }
 
   size = @files.tree.file(path).extents.size
   @write_at(edit tape, path, size, bytes)
@@ -142,23 +182,53 @@ pub fn Volume.append(edit self, edit tape: Tape, path: Str, bytes: [u8]) fails P
 
 // Keeps a file's first `size` bytes.
 pub fn Volume.truncate(edit self, path: Str, size: Size) fails Problem {
+  claim if succeeds {
+    @files.tree.is_changed_from(old @files.tree, path, :truncate(size))
+  }
+
   @change(path, :truncate(size))
 }
 
 // Keeps a file's contents beside the front index too, so that reading it needs no winding. From
 // then on, a change that would make the pinned files too large for the index partition is refused.
-pub fn Volume.pin(edit self, path: Str) fails Problem { @change(path, :set_pinned(true)) }
+pub fn Volume.pin(edit self, path: Str) fails Problem {
+  claim if succeeds {
+    @files.tree.is_changed_from(old @files.tree, path, :set_pinned(true))
+  }
 
-pub fn Volume.unpin(edit self, path: Str) fails Problem { @change(path, :set_pinned(false)) }
+  @change(path, :set_pinned(true))
+}
+
+pub fn Volume.unpin(edit self, path: Str) fails Problem {
+  claim if succeeds {
+    @files.tree.is_changed_from(old @files.tree, path, :set_pinned(false))
+  }
+
+  @change(path, :set_pinned(false))
+}
 
 // Makes a folder inside one that exists.
-pub fn Volume.make_folder(edit self, path: Str) fails Problem { @change(path, :make_folder) }
+pub fn Volume.make_folder(edit self, path: Str) fails Problem {
+  claim if succeeds {
+    @files.tree.is_changed_from(old @files.tree, path, :make_folder)
+  }
+
+  @change(path, :make_folder)
+}
 
 // Removes a file or an empty folder. Earlier indexes still have it, so this frees no tape.
-pub fn Volume.remove(edit self, path: Str) fails Problem { @change(path, :remove) }
+pub fn Volume.remove(edit self, path: Str) fails Problem {
+  claim if succeeds { @files.tree.is_changed_from(old @files.tree, path, :remove) }
+
+  @change(path, :remove)
+}
 
 // Moves a file or a folder to a path that isn't in use.
 pub fn Volume.rename(edit self, path: Str, new_path: Str) fails Problem {
+  claim if succeeds {
+    @files.tree.is_changed_from(old @files.tree, path, :move_to(new_path))
+  }
+
   @change(path, :move_to(new_path))
 }
 
@@ -166,6 +236,9 @@ pub fn Volume.rename(edit self, path: Str, new_path: Str) fails Problem {
 pub fn Volume.commit(edit self, edit tape: Tape, now: Moment) fails Problem {
   claim chain.keeps_indexes(tape, old tape)
   claim if (old self).is_on(old tape) { @is_on(tape) }
+  claim identical(@files.tree, old @files.tree)
+  claim if (old self).is_on(old tape) { @files.store.keeps_bytes(tape, old @files.store, old tape) }
+  claim if (old self).is_on(old tape) { @files.keeps_files(tape, old @files, old tape, []) }
 
   // It never fails for lack of room.
   claim succeeds or fails :interrupted or fails :wrong_tape or fails :stale
@@ -189,6 +262,9 @@ pub fn Volume.commit(edit self, edit tape: Tape, now: Moment) fails Problem {
 pub fn Volume.close(edit self, edit tape: Tape, now: Moment) fails Problem {
   claim chain.keeps_indexes(tape, old tape)
   claim if (old self).is_on(old tape) { @is_on(tape) }
+  claim identical(@files.tree, old @files.tree)
+  claim if (old self).is_on(old tape) { @files.store.keeps_bytes(tape, old @files.store, old tape) }
+  claim if (old self).is_on(old tape) { @files.keeps_files(tape, old @files, old tape, []) }
 
   // It never fails for lack of room, in either partition.
   claim succeeds or fails :interrupted or fails :wrong_tape or fails :stale
@@ -204,6 +280,8 @@ fn Volume.reconcile(edit self, edit tape: Tape) fails Problem {
   claim tape.is_same_beside(old tape, :index)
   claim succeeds or fails :interrupted
   claim if (old self).is_on(old tape) { @is_on(tape) }
+  claim identical(@files.tree, old @files.tree)
+  claim if (old self).is_on(old tape) { @files.store.keeps_bytes(tape, old @files.store, old tape) }
 
   @files.store.copies = @files.copy_pinned(edit tape)
   front.write(edit tape, @latest, @files.store.copies)
@@ -212,6 +290,7 @@ fn Volume.reconcile(edit self, edit tape: Tape) fails Problem {
 
 fn Volume.change(edit self, path: Str, change: Change) fails Problem {
   claim if fails { identical(self, old self) } else { @has_changes }
+  claim if succeeds { @files.tree.is_changed_from(old @files.tree, path, change) }
 
   @files.tree.apply(@plan(path, change, 0))
   @has_changes = true
@@ -223,6 +302,12 @@ fn Volume.change_contents(edit self, edit tape: Tape, path: Str, change: Change,
   claim if (old self).is_on(old tape) { @is_on(tape) }
   claim chain.keeps_indexes(tape, old tape)
   claim if fails and not fails :interrupted { tape.is_same_as(old tape) }
+  claim if succeeds { @files.tree.is_changed_from(old @files.tree, path, change) }
+  claim if succeeds {
+    @files.store.holds(tape, (old self).span_for(bytes).addresses(), bytes)
+  }
+
+  claim if (old self).is_on(old tape) { @files.store.keeps_bytes(tape, old @files.store, old tape) }
 
   plan = @plan(path, change, bytes.size)
   @files.store.append(edit tape, bytes)
