@@ -1,11 +1,14 @@
 // Turns an index into bytes and back. Each index lists every file, so it can be read on its own.
+part listing, proofs/index
+
 import cursor { Cursor }
-import ./extents { Extents, Span }
+import ./extents { Extents, Span, addresses_in }
 import ./fields {
-  Malformed, number_at, put_number, put_sized, read_bytes, read_number, read_size, read_sized,
+  Malformed, number_at, number_bytes, sized_bytes, put_number, put_sized, read_bytes, read_number,
+  read_size, read_sized,
 }
 import ./tape { BlockCount }
-import ./tree { File, Folder, Tree, is_name, is_tree, names_once }
+import ./tree { File, Folder, Node, Tree, child, item_of, node_of, is_name, is_tree, names_once }
 
 const version = 1
 const header_size = 4 * 8
@@ -32,6 +35,8 @@ pub fn encode(header: Header, tree: Tree) -> List<u8> {
   claim number_of(result) == header.generation.number
     and link_of(result) == (header.previous else -1)
 
+  claim lists(result, tree)
+
   // Room was set aside for this many bytes.
   size = encoded_size(tree.usage.listing)
 
@@ -42,7 +47,8 @@ pub fn encode(header: Header, tree: Tree) -> List<u8> {
   put_number(edit out, header.generation.time.micros())
   put_number(edit out, header.previous else -1)
 
-  put_folders(edit out, tree)
+  listing = put_folders(edit out, tree)
+  prove out[32..] == listing.pages.flat_map(page_bytes)
   if out.size != size {
     panic("an index is the size that its changes were planned to make it")
   }
@@ -56,34 +62,78 @@ pub fn encode(header: Header, tree: Tree) -> List<u8> {
 }
 
 // Folders are written in the order in which they're named, so no entry needs to point at one.
-fn put_folders(edit out: List<u8>, tree: Tree) {
-  claim (old out).is_prefix_of(out)
+fn put_folders(edit out: List<u8>, tree: Tree) -> ProofOnly<Listing> {
+  claim out == old out + result.pages.flat_map(page_bytes)
+  claim is_listing_of(result.pages, result.numbers, tree.folders)
 
   var waiting = Deque<Size>(), spans = List<Span>()
+  spec var pages = List<Page>()
+  spec var numbers = List<Size>()
   waiting.push_back(0)
   while waiting.pop_front() is some(number) {
-    put_number(edit out, tree.folders[number].size)
-    for name, node in tree.folders[number] {
-      put_sized(edit out, name)
-      match node {
-        :file(file) => put_file(edit out, file, edit spans)
-        :folder(inner) => {
-          out.push(folder_kind)
-          waiting.push_back(inner)
-        }
-      }
-    }
+    invariant out == old out + pages.flat_map(page_bytes)
+      and are_pages_of(pages, numbers, tree.folders)
+    invariant numbers + waiting.items() == [0] + named_by(numbers, tree.folders)
+
+    page = put_folder(edit out, tree.folders[number], edit waiting, edit spans)
+    spec pages = pages + [page]
+    spec numbers = numbers + [number]
   }
+
+  proof_only(Listing { pages, numbers })
 }
 
 // `spans` is only scratch space, which saves an allocation for each file.
-fn put_file(edit out: List<u8>, file: File, edit spans: List<Span>) {
-  out.push(if file.is_pinned { pinned_kind } else { file_kind })
-  put_number(edit out, file.extents.count())
+fn put_folder(
+  edit out: List<u8>,
+  folder: Folder,
+  edit waiting: Deque<Size>,
+  edit spans: List<Span>,
+) -> ProofOnly<Page> {
+  claim out == old out + page_bytes(result) and are_lines_of(result.lines, folder.entry_list())
+  claim waiting.items() == (old waiting).items() + named_in(folder.entry_list())
+
+  put_number(edit out, folder.size)
+  spec var lines = List<Line>()
+  for name, node in folder {
+    invariant lines.size + _rest.size() == folder.size
+    invariant out == old out + number_bytes(folder.size) + lines.flat_map(line_bytes)
+    invariant are_lines_of(lines, folder.entry_list()[..lines.size])
+    invariant waiting.items() == (old waiting).items() + named_in(folder.entry_list()[..lines.size])
+
+    line = put_entry(edit out, name, node, edit spans)
+    spec lines = lines + [line]
+    if node is :folder(inner) { waiting.push_back(inner) }
+  }
+
+  proof_only(Page { lines })
+}
+
+fn put_entry(edit out: List<u8>, name: Str, node: Node, edit spans: List<Span>) -> ProofOnly<Line> {
+  claim out == old out + line_bytes(result) and is_line_of(result, name, node)
+
+  put_sized(edit out, name)
+  :file(file) = node else {
+    out.push(folder_kind)
+    return proof_only(Line { name, kind: folder_kind, spans: [] })
+  }
+
+  kind: u8 = if file.is_pinned { pinned_kind } else { file_kind }
+  out.push(kind)
   spans = file.extents.within(0, file.extents.size, replace(edit spans, []))
-  for extent in spans {
-    put_number(edit out, extent.address)
-    put_number(edit out, extent.size)
+  put_spans(edit out, spans)
+  proof_only(Line { name, kind, spans })
+}
+
+fn put_spans(edit out: List<u8>, spans: [Span]) {
+  claim out == old out + spans_bytes(spans)
+
+  put_number(edit out, spans.size)
+  for i, span in spans {
+    invariant out == old out + number_bytes(spans.size) + spans[..i].flat_map(span_bytes)
+
+    put_number(edit out, span.address)
+    put_number(edit out, span.size)
   }
 }
 
@@ -100,22 +150,48 @@ pub fn decode_header(bytes: [u8]) -> Header fails Malformed {
 pub fn decode(bytes: [u8], limit: Size) -> Index fails Malformed {
   claim if succeeds { result.header.generation.number == number_of(bytes) }
 
+  // Every path leads to the same item as it did in the tree that was encoded.
+  claim every tree: Tree {
+    if succeeds and lists(bytes, tree) { result.tree.is_like(tree) }
+  }
+
   var input = cursor.new(bytes)
   header = read_header(edit input)
 
   var spans = List<Span>()
   folders = read_folders(edit input, limit, edit spans)
   if overlap(spans) { fail Malformed {} }
-  Index { header, tree: Tree.of(folders) }
+  decoded = Tree.of(folders)
+  prove every tree: Tree {
+    if lists(bytes, tree) { decoded.is_like(tree) }
+  } by {
+    decodes_alike(decoded, tree, bytes)
+  }
+
+  Index { header, tree: decoded }
 }
 
 fn read_folders(edit input: Cursor, limit: Size, edit spans: List<Span>) -> List<Folder>
     fails Malformed {
   claim if succeeds { is_tree(result) }
+  claim if succeeds { all_named_in(result) == range_list(1, result.size) }
+  claim every listing: Listing {
+    if succeeds and old input.rest == listing.pages.flat_map(page_bytes) {
+      are_pages_in_order(listing.pages, result)
+    }
+  }
 
   var folders = List<Folder>(), named: Size = 1
   while folders.size < named {
     invariant folders.size <= named and named > 0 and names_once(folders, named)
+    invariant all_named_in(folders) == range_list(1, named)
+    invariant every listing: Listing {
+      if old input.rest == listing.pages.flat_map(page_bytes) {
+        folders.size <= listing.pages.size
+          and are_pages_in_order(listing.pages[..folders.size], folders)
+          and input.rest == listing.pages[folders.size..].flat_map(page_bytes)
+      }
+    }
 
     folders.push(read_folder(edit input, edit named, limit, edit spans))
   }
@@ -127,24 +203,60 @@ fn read_folders(edit input: Cursor, limit: Size, edit spans: List<Span>) -> List
 // `named` counts the folders that have been named so far, which is the number of the next one.
 fn read_folder(edit input: Cursor, edit named: Size, limit: Size, edit spans: List<Span>) -> Folder
     fails Malformed {
-  claim if succeeds { numbers_once(result, old named, named) }
+  claim if succeeds {
+    numbers_once(result, old named, named) and old input.rest.size >= 8
+  }
 
-  var folder = Folder()
-  for _ in 0..read_size(edit input) {
-    invariant numbers_once(folder, old named, named)
+  claim if succeeds {
+    named_in(result.entry_list()) == range_list(old named, named)
+  }
 
-    name = read_sized(edit input).utf8() else fail Malformed {}
-    if not is_name(name) or folder.has(name) { fail Malformed {} }
-    kind = read_bytes(edit input, 1)[0]
-    if kind == folder_kind {
-      folder[name] = :folder(named)
-      named += 1
-    } else {
-      folder[name] = :file(read_file(edit input, kind, limit, edit spans))
+  claim every page: Page {
+    if succeeds and (old input.rest).starts_with(page_bytes(page)) {
+      are_lines_of(page.lines, result.entry_list())
+        and old input.rest == page_bytes(page) + input.rest
     }
   }
 
+  var folder = Folder()
+  count = read_size(edit input)
+  for i in 0..count {
+    invariant numbers_once(folder, old named, named)
+    invariant named_in(folder.entry_list()) == range_list(old named, named)
+    invariant every page: Page {
+      if (old input.rest).starts_with(page_bytes(page)) {
+        count == page.lines.size
+          and are_lines_of(page.lines[..i], folder.entry_list())
+          and old input.rest
+            == number_bytes(count) + page.lines[..i].flat_map(line_bytes) + input.rest
+      }
+    }
+
+    (name, node) = read_entry(edit input, named, limit, edit spans)
+    if node is :folder(_) { named += 1 }
+    if folder.put(name, node) is not none { fail Malformed {} }
+  }
+
   folder
+}
+
+// If the entry is a folder, it gets that number.
+fn read_entry(edit input: Cursor, number: Size, limit: Size, edit spans: List<Span>) -> (Text, Node)
+    fails Malformed {
+  claim if succeeds and result.1 is :folder(inner) { inner == number }
+  claim every line: Line {
+    if succeeds and (old input.rest).starts_with(line_bytes(line)) {
+      is_line_of(line, result.0, result.1) and old input.rest == line_bytes(line) + input.rest
+    }
+  }
+
+  name = read_sized(edit input).utf8() else fail Malformed {}
+  if not is_name(name) { fail Malformed {} }
+  kind = read_bytes(edit input, 1)[0]
+  if kind == folder_kind { return (name, :folder(number)) }
+  if kind != file_kind and kind != pinned_kind { fail Malformed {} }
+  extents = read_extents(edit input, limit, edit spans)
+  (name, :file(File { extents, is_pinned: kind == pinned_kind }))
 }
 
 // Whether the folders inside this one have different numbers, all in from..to.
@@ -166,6 +278,10 @@ fn overlap(take spans: List<Span>) -> Bool {
 
 fn read_header(edit input: Cursor) -> Header fails Malformed {
   claim if succeeds {
+    old input.rest.size >= 32 and input.rest == (old input.rest)[32..]
+  }
+
+  claim if succeeds {
     result.generation.number == number_of(old input.rest)
       and (result.previous else -1) == link_of(old input.rest)
   }
@@ -180,18 +296,45 @@ fn read_header(edit input: Cursor) -> Header fails Malformed {
 }
 
 // Adds the file's extents to `spans` too.
-fn read_file(edit input: Cursor, kind: u8, limit: Size, edit spans: List<Span>) -> File
+fn read_extents(edit input: Cursor, limit: Size, edit spans: List<Span>) -> Extents
     fails Malformed {
-  if kind != file_kind and kind != pinned_kind { fail Malformed {} }
-
-  var extents = Extents.new()
-  for _ in 0..read_size(edit input) {
-    address = read_size(edit input)
-    size = read_size(edit input)
-    if size == 0 or address + size > limit or extents.size + size > limit { fail Malformed {} }
-    extents.push(size, address)
-    spans.push(Span { address, size })
+  claim every listed: List<Span> {
+    if succeeds and (old input.rest).starts_with(spans_bytes(listed)) {
+      result.addresses == addresses_in(listed)
+        and old input.rest == spans_bytes(listed) + input.rest
+    }
   }
 
-  File { extents, is_pinned: kind == pinned_kind }
+  var extents = Extents.new()
+  count = read_size(edit input)
+  for i in 0..count {
+    invariant every listed: List<Span> {
+      if (old input.rest).starts_with(spans_bytes(listed)) {
+        count == listed.size
+          and extents.addresses == addresses_in(listed[..i])
+          and old input.rest == number_bytes(count) + listed[..i].flat_map(span_bytes) + input.rest
+      }
+    }
+
+    span = read_span(edit input)
+    if span.size == 0 or span.address + span.size > limit or extents.size + span.size > limit {
+      fail Malformed {}
+    }
+
+    extents.push(span.size, span.address)
+    spans.push(span)
+  }
+
+  extents
+}
+
+fn read_span(edit input: Cursor) -> Span fails Malformed {
+  claim every span: Span {
+    if (old input.rest).starts_with(span_bytes(span)) {
+      succeeds and result == span and old input.rest == span_bytes(span) + input.rest
+    }
+  }
+
+  address = read_size(edit input)
+  Span { address, size: read_size(edit input) }
 }

@@ -1,0 +1,80 @@
+// The folders of an index, as FORMAT.txt describes them. Only claims use this.
+part of index
+
+// An entry's kind is `d`, `f` or `p`, and only a file has spans.
+data Line { name: Text, kind: u8, spans: List<Span> }
+data Page { lines: List<Line> }
+
+// An index has a page for each folder. `numbers` says which of a tree's folders each one is.
+spec data Listing { pages: List<Page>, numbers: List<Size> }
+
+// Whether an index with these bytes lists that tree.
+pub spec fn lists(bytes: [u8], tree: Tree) -> Bool {
+  opaque
+  bytes.size >= 32 and any listing: Listing {
+    bytes[32..] == listing.pages.flat_map(page_bytes)
+      and is_listing_of(listing.pages, listing.numbers, tree.folders)
+  }
+}
+
+spec fn span_bytes(span: Span) -> [u8] { number_bytes(span.address) + number_bytes(span.size) }
+
+spec fn spans_bytes(spans: [Span]) -> [u8] { number_bytes(spans.size) + spans.flat_map(span_bytes) }
+
+spec fn line_bytes(line: Line) -> [u8] {
+  sized_bytes(line.name) + [line.kind] + if line.kind == 'd' { [] } else { spans_bytes(line.spans) }
+}
+
+spec fn page_bytes(page: Page) -> [u8] {
+  number_bytes(page.lines.size) + page.lines.flat_map(line_bytes)
+}
+
+spec fn is_line_of(line: Line, name: Str, node: Node) -> Bool {
+  line.name == name and match node {
+    :folder(_) => line.kind == 'd'
+    :file(file) => line.kind == (if file.is_pinned { 'p' } else { 'f' })
+      and addresses_in(line.spans) == file.extents.addresses
+  }
+}
+
+spec fn are_lines_of(lines: [Line], entries: [MapEntry<Text, Node>]) -> Bool {
+  lines.size == entries.size
+    and every i in 0..lines.size { is_line_of(lines[i], entries[i].key, entries[i].value) }
+}
+
+spec fn are_pages_of(pages: [Page], numbers: [Size], folders: [Folder]) -> Bool {
+  pages.size == numbers.size and every i in 0..pages.size {
+    numbers[i] < folders.size and are_lines_of(pages[i].lines, folders[numbers[i]].entry_list())
+  }
+}
+
+// The top folder comes first, and then the others in the order that they're named.
+spec fn is_listing_of(pages: [Page], numbers: [Size], folders: [Folder]) -> Bool {
+  are_pages_of(pages, numbers, folders) and numbers == [0] + named_by(numbers, folders)
+}
+
+spec fn named_by(numbers: [Size], folders: [Folder]) -> [Size] {
+  numbers.flat_map(number => if number < folders.size {
+    named_in(folders[number].entry_list())
+  } else {
+    []
+  })
+}
+
+spec fn named_in(entries: [MapEntry<Text, Node>]) -> [Size] {
+  entries.flat_map(entry => named_at(entry.value))
+}
+
+spec fn named_at(node: Node) -> [Size] {
+  if node is :folder(number) { [number] } else { [] }
+}
+
+// These say the same of folders that are numbered in the order of their pages, as decoded ones are.
+spec fn are_pages_in_order(pages: [Page], folders: [Folder]) -> Bool {
+  pages.size == folders.size
+    and every i in 0..pages.size { are_lines_of(pages[i].lines, folders[i].entry_list()) }
+}
+
+spec fn all_named_in(folders: [Folder]) -> [Size] {
+  folders.flat_map(folder => named_in(folder.entry_list()))
+}
