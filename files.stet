@@ -51,21 +51,84 @@ pub proof fn Files.stay_on(self, tape: Tape, earlier: Tape) {
   @store.stays_on(tape, earlier)
 }
 
-// Whether these are the files of the index that has those bytes.
-pub spec fn Files.is_of(self, bytes: [u8]) -> Bool { @committed.number == index.number_of(bytes) }
+// Whether these are the files of the index that has those bytes, newly read from the tape.
+pub spec fn Files.is_of(self, tape: Tape, bytes: [u8]) -> Bool {
+  @store.end == tape.end(:data)
+    and @committed.number == index.number_of(bytes)
+    and every tree: Tree {
+      if index.lists(bytes, tree) { @tree.is_like(tree) }
+    }
+}
+
+// Whether a complete index lists these files, and all of their bytes are on the tape.
+pub spec fn Files.is_saved_on(self, tape: Tape) -> Bool {
+  @is_on(tape)
+    and @store.flushed_end() == @store.end
+    and any start in 0..tape.end(:data) { @is_saved_at(tape, start) }
+}
+
+pub spec fn Files.is_saved_at(self, tape: Tape, start: Int) -> Bool {
+  chain.index_at(tape, start) is some(bytes)
+    and index.number_of(bytes) == @committed.number
+    and index.lists(bytes, @tree)
+}
+
+// Whether these are exactly the earlier files: the same paths, pins and bytes.
+pub spec fn Files.shows(self, tape: Tape, earlier: Files, earlier_tape: Tape) -> Bool {
+  @tree.is_like(earlier.tree) and @keeps_files(tape, earlier, earlier_tape, [])
+}
+
+pub proof fn Files.shows_what_was_saved(self, tape: Tape, saved: Files, earlier: Tape, start: Int) {
+  about @shows(tape, saved, earlier), saved.is_saved_at(earlier, start)
+
+  require saved.is_saved_on(earlier),
+    saved.is_saved_at(earlier, start),
+    chain.keeps_indexes(tape, earlier)
+  require @is_on(tape), chain.index_at(tape, start) is some(bytes) and @is_of(tape, bytes)
+
+  claim @shows(tape, saved, earlier)
+
+  saved.store.stays_on(tape, earlier)
+  prove blocks.address_of(saved.store.end, tape.geometry)
+    <= blocks.address_of(@store.end, tape.geometry)
+  prove @store.keeps_bytes(tape, saved.store, earlier)
+}
+
+// The newest index is never older than one that was committed.
+pub proof fn Files.newest_loses_nothing(self, tape: Tape, saved: Files, earlier: Tape) {
+  about @is_newest_on(tape), saved.is_saved_on(earlier)
+
+  require saved.is_saved_on(earlier),
+    chain.keeps_indexes(tape, earlier),
+    @is_on(tape),
+    @is_newest_on(tape)
+
+  claim @committed.number > saved.committed.number or @shows(tape, saved, earlier)
+
+  if range_list(0, earlier.end(:data)).first_where(start => saved.is_saved_at(earlier, start))
+      is some(start) {
+    if @committed.number <= saved.committed.number {
+      @shows_what_was_saved(tape, saved, earlier, start)
+    }
+  }
+}
 
 // Whether these are the files of the newest complete index on the tape, in either partition.
 pub spec fn Files.is_newest_on(self, tape: Tape) -> Bool {
   any stored: Stored {
     chain.is_newest(tape, stored, tape.end(:data))
       and front.is_on_tape(tape, stored)
-      and @is_of(stored.bytes)
+      and @is_of(tape, stored.bytes)
   }
 }
 
 internal fn Files.of(stored: Stored, take store: Store) -> Files fails Problem {
   claim if succeeds {
-    result.is_of(stored.bytes) and identical(result.store, old store)
+    identical(result.store, old store)
+      and result.committed.number == index.number_of(stored.bytes)
+      and every tree: Tree {
+        if index.lists(stored.bytes, tree) { result.tree.is_like(tree) }
+      }
   }
 
   claim succeeds or fails :unreadable_index(_)

@@ -53,6 +53,19 @@ pub fn mount(edit tape: Tape) -> Volume fails Problem {
       and if succeeds { result.files.is_newest_on(old tape) and result.is_on(tape) }
   }
 
+  // Nothing that was committed is lost: a mount shows exactly those files, or else a later index.
+  claim every saved: Files {
+    every earlier: Tape {
+      if succeeds
+          and saved.is_saved_on(earlier)
+          and chain.keeps_indexes(old tape, earlier)
+          and front.is_consistent(old tape) {
+        result.files.generation().number > saved.generation().number
+          or result.files.shows(old tape, saved, earlier)
+      }
+    }
+  }
+
   volume.mount(edit tape)
 }
 
@@ -72,7 +85,20 @@ pub fn browse(edit tape: Tape, generation: Int? = none) -> Files fails Problem {
         and chain.index_at(tape, start) is some(bytes)
         and generation is some(number)
         and number == index.number_of(bytes) {
-      fails :unreadable_index(_) or (succeeds and result.is_of(bytes))
+      fails :unreadable_index(_) or (succeeds and result.is_of(tape, bytes))
+    }
+  }
+
+  // Each index shows exactly the files that were committed with it, whatever has been done since.
+  claim every saved: Files {
+    every earlier: Tape {
+      if saved.is_saved_on(earlier)
+          and chain.keeps_indexes(tape, earlier)
+          and front.is_consistent(tape)
+          and generation is some(number)
+          and number == saved.generation().number {
+        fails :unreadable_index(_) or (succeeds and result.shows(tape, saved, earlier))
+      }
     }
   }
 

@@ -239,6 +239,9 @@ pub fn Volume.commit(edit self, edit tape: Tape, now: Moment) fails Problem {
   claim identical(@files.tree, old @files.tree)
   claim if (old self).is_on(old tape) { @files.store.keeps_bytes(tape, old @files.store, old tape) }
   claim if (old self).is_on(old tape) { @files.keeps_files(tape, old @files, old tape, []) }
+  claim if succeeds and old @has_changes and (old self).is_on(old tape) {
+    @files.is_saved_on(tape) and @files.committed.number == old @files.committed.number + 1
+  }
 
   // It never fails for lack of room.
   claim succeeds or fails :interrupted or fails :wrong_tape or fails :stale
@@ -265,6 +268,9 @@ pub fn Volume.close(edit self, edit tape: Tape, now: Moment) fails Problem {
   claim identical(@files.tree, old @files.tree)
   claim if (old self).is_on(old tape) { @files.store.keeps_bytes(tape, old @files.store, old tape) }
   claim if (old self).is_on(old tape) { @files.keeps_files(tape, old @files, old tape, []) }
+  claim if succeeds and old @has_changes and (old self).is_on(old tape) {
+    @files.is_saved_on(tape) and @files.committed.number == old @files.committed.number + 1
+  }
 
   // It never fails for lack of room, in either partition.
   claim succeeds or fails :interrupted or fails :wrong_tape or fails :stale
@@ -364,6 +370,10 @@ fn append_index(edit tape: Tape, header: Header, tree: Tree) -> Stored fails Pro
   claim if succeeds {
     index.number_of(result.bytes) == header.generation.number
       and result.bytes.size == 32 + tree.usage.listing
+  }
+
+  claim if succeeds {
+    chain.index_at(tape, result.start) == some(result.bytes) and index.lists(result.bytes, tree)
   }
 
   stored = Stored { start: tape.end(:data), bytes: index.encode(header, tree) }
