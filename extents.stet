@@ -11,6 +11,8 @@ pub data Span { address: Size, size: Size }
 
 pub spec fn Span.addresses(self) -> [Int] { range_list(@address, @address + @size) }
 
+pub spec fn Span.has(self, address: Int) -> Bool { @address <= address < @address + @size }
+
 pub spec fn addresses_in(spans: [Span]) -> [Int] { spans.flat_map(span => span.addresses()) }
 
 type Shift = Int where -(1 << 56) <= it <= 1 << 56

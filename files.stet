@@ -125,6 +125,7 @@ pub spec fn Files.is_newest_on(self, tape: Tape) -> Bool {
 internal fn Files.of(stored: Stored, take store: Store) -> Files fails Problem {
   claim if succeeds {
     identical(result.store, old store)
+      and result.tree.is_within(blocks.address_of(stored.start, result.store.geometry))
       and result.committed.number == index.number_of(stored.bytes)
       and every tree: Tree {
         if index.lists(stored.bytes, tree) { result.tree.is_like(tree) }

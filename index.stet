@@ -2,13 +2,16 @@
 part listing, proofs/index
 
 import cursor { Cursor }
-import ./extents { Extents, Span, addresses_in }
+import ./extents { Extents, Span, addresses_in, counts_in_range }
 import ./fields {
   Malformed, number_at, number_bytes, sized_bytes, put_number, put_sized, read_bytes, read_number,
   read_size, read_sized,
 }
 import ./tape { BlockCount }
-import ./tree { File, Folder, Node, Tree, child, item_of, node_of, is_name, is_tree, names_once }
+import ./tree {
+  File, Folder, Node, Tree, has_good_names, is_good_name, uses_by, uses_in, uses_in_all, child,
+  item_of, node_of, is_name, is_tree, names_once,
+}
 
 const version = 1
 const header_size = 4 * 8
@@ -150,6 +153,8 @@ pub fn decode_header(bytes: [u8]) -> Header fails Malformed {
 pub fn decode(bytes: [u8], limit: Size) -> Index fails Malformed {
   claim if succeeds { result.header.generation.number == number_of(bytes) }
 
+  claim if succeeds { result.tree.is_within(limit) }
+
   // Every path leads to the same item as it did in the tree that was encoded.
   claim every tree: Tree {
     if succeeds and lists(bytes, tree) { result.tree.is_like(tree) }
@@ -173,7 +178,17 @@ pub fn decode(bytes: [u8], limit: Size) -> Index fails Malformed {
 
 fn read_folders(edit input: Cursor, limit: Size, edit spans: List<Span>) -> List<Folder>
     fails Malformed {
-  claim if succeeds { is_tree(result) }
+  proved require spans.is_empty()
+  claim if succeeds {
+    is_tree(result)
+      and are_below(spans, limit)
+      and every folder in result { has_good_names(folder) }
+  }
+
+  claim every address: Int {
+    if succeeds { uses_of(spans, address) == uses_in_all(result, address) }
+  }
+
   claim if succeeds { all_named_in(result) == range_list(1, result.size) }
   claim every listing: Listing {
     if succeeds and old input.rest == listing.pages.flat_map(page_bytes) {
@@ -184,6 +199,8 @@ fn read_folders(edit input: Cursor, limit: Size, edit spans: List<Span>) -> List
   var folders = List<Folder>(), named: Size = 1
   while folders.size < named {
     invariant folders.size <= named and named > 0 and names_once(folders, named)
+    invariant are_below(spans, limit) and every folder in folders { has_good_names(folder) }
+    invariant every address: Int { uses_of(spans, address) == uses_in_all(folders, address) }
     invariant all_named_in(folders) == range_list(1, named)
     invariant every listing: Listing {
       if old input.rest == listing.pages.flat_map(page_bytes) {
@@ -208,6 +225,16 @@ fn read_folder(edit input: Cursor, edit named: Size, limit: Size, edit spans: Li
   }
 
   claim if succeeds {
+    has_good_names(result) and if are_below(old spans, limit) { are_below(spans, limit) }
+  }
+
+  claim every address: Int {
+    if succeeds {
+      uses_of(spans, address) == uses_of(old spans, address) + uses_in(result, address)
+    }
+  }
+
+  claim if succeeds {
     named_in(result.entry_list()) == range_list(old named, named)
   }
 
@@ -222,6 +249,11 @@ fn read_folder(edit input: Cursor, edit named: Size, limit: Size, edit spans: Li
   count = read_size(edit input)
   for i in 0..count {
     invariant numbers_once(folder, old named, named)
+    invariant has_good_names(folder) and if are_below(old spans, limit) { are_below(spans, limit) }
+    invariant every address: Int {
+      uses_of(spans, address) == uses_of(old spans, address) + uses_in(folder, address)
+    }
+
     invariant named_in(folder.entry_list()) == range_list(old named, named)
     invariant every page: Page {
       if (old input.rest).starts_with(page_bytes(page)) {
@@ -244,6 +276,16 @@ fn read_folder(edit input: Cursor, edit named: Size, limit: Size, edit spans: Li
 fn read_entry(edit input: Cursor, number: Size, limit: Size, edit spans: List<Span>) -> (Text, Node)
     fails Malformed {
   claim if succeeds and result.1 is :folder(inner) { inner == number }
+  claim if succeeds {
+    is_good_name(result.0) and if are_below(old spans, limit) { are_below(spans, limit) }
+  }
+
+  claim every address: Int {
+    if succeeds {
+      uses_of(spans, address) == uses_of(old spans, address) + uses_by(result.1, address)
+    }
+  }
+
   claim every line: Line {
     if succeeds and (old input.rest).starts_with(line_bytes(line)) {
       is_line_of(line, result.0, result.1) and old input.rest == line_bytes(line) + input.rest
@@ -272,8 +314,26 @@ spec fn numbers_once(folder: Folder, from: Int, to: Int) -> Bool {
 
 // An index that listed the same bytes many times could fill the memory of whoever reads its files.
 fn overlap(take spans: List<Span>) -> Bool {
+  proved require every span in spans { span.size > 0 }
+  claim result == any address: Int { uses_of(old spans, address) > 1 }
+
+  spec unsorted = spans
   spans.sort_by_int(span => span.address)
-  any i in 1..spans.size { spans[i - 1].address + spans[i - 1].size > spans[i].address }
+  for i in 1..spans.size {
+    invariant every j in 1..i { spans[j - 1].address + spans[j - 1].size <= spans[j].address }
+
+    if spans[i - 1].address + spans[i - 1].size > spans[i].address {
+      prove uses_of(unsorted, spans[i].address) > 1 by { neighbors_share(spans, unsorted, i) }
+      return true
+    }
+  }
+
+  prove every address: Int { uses_of(unsorted, address) <= 1 } by {
+    apart_spans_share_nothing(spans, address)
+    permutation_sum(spans, unsorted, span => Int(span.has(address)))
+  }
+
+  false
 }
 
 fn read_header(edit input: Cursor) -> Header fails Malformed {
@@ -298,6 +358,13 @@ fn read_header(edit input: Cursor) -> Header fails Malformed {
 // Adds the file's extents to `spans` too.
 fn read_extents(edit input: Cursor, limit: Size, edit spans: List<Span>) -> Extents
     fails Malformed {
+  claim if are_below(old spans, limit) { are_below(spans, limit) }
+  claim every address: Int {
+    if succeeds {
+      uses_of(spans, address) == uses_of(old spans, address) + result.addresses.count_of(address)
+    }
+  }
+
   claim every listed: List<Span> {
     if succeeds and (old input.rest).starts_with(spans_bytes(listed)) {
       result.addresses == addresses_in(listed)
@@ -308,6 +375,11 @@ fn read_extents(edit input: Cursor, limit: Size, edit spans: List<Span>) -> Exte
   var extents = Extents.new()
   count = read_size(edit input)
   for i in 0..count {
+    invariant if are_below(old spans, limit) { are_below(spans, limit) }
+    invariant every address: Int {
+      uses_of(spans, address) == uses_of(old spans, address) + extents.addresses.count_of(address)
+    }
+
     invariant every listed: List<Span> {
       if (old input.rest).starts_with(spans_bytes(listed)) {
         count == listed.size
@@ -323,6 +395,9 @@ fn read_extents(edit input: Cursor, limit: Size, edit spans: List<Span>) -> Exte
 
     extents.push(span.size, span.address)
     spans.push(span)
+    prove every address: Int { span.addresses().count_of(address) == Int(span.has(address)) } by {
+      counts_in_range(span.address, span.address + span.size, address)
+    }
   }
 
   extents

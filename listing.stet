@@ -78,3 +78,9 @@ spec fn are_pages_in_order(pages: [Page], folders: [Folder]) -> Bool {
 spec fn all_named_in(folders: [Folder]) -> [Size] {
   folders.flat_map(folder => named_in(folder.entry_list()))
 }
+
+spec fn are_below(spans: [Span], limit: Int) -> Bool {
+  every span in spans { span.size > 0 and span.address + span.size <= limit }
+}
+
+spec fn uses_of(spans: [Span], address: Int) -> Int { spans.sum(span => Int(span.has(address))) }

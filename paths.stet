@@ -11,7 +11,7 @@ pub spec fn names_of(path: Str) -> [List<u8>] {
 }
 
 pub spec fn is_path(path: Str) -> Bool {
-  every name in names_of(path) { name != ['.'] and name != ['.', '.'] and not name.has(0) }
+  every name in names_of(path) { is_good_name(name) }
 }
 
 // The item that some names lead to, from the top folder.
@@ -141,4 +141,44 @@ spec fn leads_to(folders: [Folder], names: [List<u8>], place: Place) -> Bool {
     and names[names.size - 1] == place.name.bytes
     and node_of(folders, names[..names.size - 1]) is some(:folder(number))
     and number == place.folder
+}
+
+pub spec fn is_good_name(name: [u8]) -> Bool {
+  name.size > 0 and name != ['.'] and name != ['.', '.'] and not name.has('/') and not name.has(0)
+}
+
+pub spec fn has_good_names(folder: Folder) -> Bool {
+  every name, _ in folder { is_good_name(name) }
+}
+
+// Whether no two of the files' bytes have the same address, and all the addresses are below
+// `limit`.
+pub spec fn Tree.is_within(self, limit: Int) -> Bool {
+  every address: Int { uses_in_all(@folders, address) <= Int(0 <= address < limit) }
+}
+
+// These count the bytes that have an address.
+pub spec fn uses_in_all(folders: [Folder], address: Int) -> Int {
+  claim result >= 0
+
+  folders.sum(folder => uses_in(folder, address))
+}
+
+pub spec fn uses_in(folder: Folder, address: Int) -> Int {
+  claim result >= 0
+
+  folder.entry_list().sum(entry => uses_by(entry.value, address))
+}
+
+pub spec fn uses_by(node: Node, address: Int) -> Int {
+  claim result >= 0
+
+  if node is :file(file) { file.extents.addresses.count_of(address) } else { 0 }
+}
+
+pub spec fn adds_address(change: Change, address: Int) -> Bool {
+  match change {
+    :put(span) | :overwrite(_, span) => span.has(address)
+    else => false
+  }
 }

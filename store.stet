@@ -33,6 +33,9 @@ pub fn Store.end_after(self, size: Size) -> Int {
   @end + blocks.blocks_for(@waiting.size + size, @geometry)
 }
 
+// How many addresses have been used.
+pub spec fn Store.appended(self) -> Int { blocks.address_of(@end, @geometry) + @waiting.size }
+
 pub spec fn Store.flushed_end(self) -> Int {
   if @waiting.size > 0 { @end + 1 } else { @end }
 }
@@ -114,6 +117,8 @@ pub fn Store.append(edit self, edit tape: Tape, bytes: [u8]) fails Problem {
   claim if succeeds {
     every i in 0..bytes.size { @byte_at(tape, (old self).next_address() + i) == bytes[i] }
   }
+
+  claim if succeeds { @appended() == (old self).appended() + bytes.size }
 
   // Once it has begun to write, only an interruption stops it, if there's room.
   claim if fails

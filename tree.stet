@@ -19,6 +19,7 @@ const root = 0
 // Folders are numbered and not nested, so that no depth of them can overflow the stack.
 pub type Tree { pub readonly folders: List<Folder>, pub readonly usage: Usage }
   claim is_tree(@folders)
+  claim every folder in @folders { has_good_names(folder) }
   // The running counts are right.
   claim @usage.listing == 8 + @folders.sum(folder => listing_in(folder))
   claim @usage.copies == @folders.sum(folder => copies_in(folder))
@@ -83,7 +84,7 @@ type Place { folder: Size, name: Str }
 pub fn Tree.new() -> Tree { Tree.of([Folder()]) }
 
 pub fn Tree.of(take folders: List<Folder>) -> Tree {
-  proved require is_tree(folders)
+  proved require is_tree(folders), every folder in folders { has_good_names(folder) }
   claim identical(result.folders, old folders)
 
   var usage = Usage { listing: count_size }
@@ -99,6 +100,8 @@ pub fn Tree.of(take folders: List<Folder>) -> Tree {
 
 // A name that broke this rule could lead out of the folder that a tape is copied into.
 pub fn is_name(name: Str) -> Bool {
+  claim result == is_good_name(name)
+
   not name.is_empty() and name != "." and name != ".." and not name.has('/') and not name.has(0)
 }
 
@@ -202,6 +205,7 @@ pub fn Tree.plan(self, path: Str, change: Change) -> Plan fails Problem {
 // Whether a plan's places are where its paths lead, and it has the counts that its change leaves.
 pub spec fn Tree.can_apply(self, plan: Plan) -> Bool {
   @has_counts_for(plan)
+    and is_good_name(plan.target.name)
     and is_path(plan.path)
     and leads_to(@folders, names_of(plan.path), plan.place)
     and if plan.change is :move_to(new_path) {
@@ -277,16 +281,37 @@ pub fn Tree.apply(edit self, plan: Plan) {
   proved require @can_apply(plan)
   claim @usage == plan.usage
   claim @is_changed_from(old self, plan.path, plan.change)
+  claim every address: Int {
+    uses_in_all(@folders, address)
+      <= uses_in_all(old @folders, address) + Int(adds_address(plan.change, address))
+  }
 
   spec earlier = self
   @change_place(plan)
   proof @changes_one_path(earlier, plan)
+  prove every address: Int {
+    plan.change is :move_to(_)
+      or uses_at(@folders, plan.place, address)
+        <= uses_at(earlier.folders, plan.place, address) + Int(adds_address(plan.change, address))
+  } by {
+    adds_only_its_span(@folders, earlier.folders, plan, address)
+  }
 }
 
 fn Tree.change_place(edit self, plan: Plan) {
-  proved require @has_counts_for(plan)
+  proved require @has_counts_for(plan),
+    is_good_name(plan.place.name),
+    is_good_name(plan.target.name)
   claim @usage == plan.usage
   claim is_changed_at_place(@folders, old @folders, plan)
+  claim every address: Int {
+    uses_in_all(@folders, address) - uses_in_all(old @folders, address)
+      == if plan.change is :move_to(_) {
+        0
+      } else {
+        uses_at(@folders, plan.place, address) - uses_at(old @folders, plan.place, address)
+      }
+  }
 
   Place { folder, name } = plan.place
   match plan.change {

@@ -30,6 +30,8 @@ pub type Volume {
     or @is_reconciled
     or fits_at_front(@files.store.geometry, @latest.bytes.size, @files.tree.usage)
   claim @has_changes or @files.store.flushed_end() == @files.store.end
+  // No two bytes share an address, and each was appended.
+  claim @files.tree.is_within(@files.store.appended())
   // A call that fails leaves the volume as it was. But a close may have committed first.
   claim every pub method except [close] {
     if fails { identical(self, old self) }
@@ -295,6 +297,7 @@ fn Volume.reconcile(edit self, edit tape: Tape) fails Problem {
 }
 
 fn Volume.change(edit self, path: Str, change: Change) fails Problem {
+  proved require change is not :put(_) | :overwrite(_, _)
   claim if fails { identical(self, old self) } else { @has_changes }
   claim if succeeds { @files.tree.is_changed_from(old @files.tree, path, change) }
 
@@ -304,6 +307,7 @@ fn Volume.change(edit self, path: Str, change: Change) fails Problem {
 
 fn Volume.change_contents(edit self, edit tape: Tape, path: Str, change: Change, bytes: [u8])
     fails Problem {
+  proved require change is :put(span) | :overwrite(_, span) and span == @span_for(bytes)
   claim if fails { identical(self, old self) } else { @has_changes }
   claim if (old self).is_on(old tape) { @is_on(tape) }
   claim chain.keeps_indexes(tape, old tape)

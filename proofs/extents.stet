@@ -1,4 +1,4 @@
-// Counts the entries in a SortedMap's ranges.
+// Counts what's in ranges of keys and of addresses.
 part of extents
 
 proof fn counts_one_key(shifts: SortedMap<Int, Shift>, from: Int, key: Int) {
@@ -60,4 +60,14 @@ proof fn counts_rest(entries: [Entry<Int, Shift>], size: Int) {
 
   stays_ascending(entries, 1)
   counts_below(entries[1..], size)
+}
+
+pub proof fn counts_in_range(from: Int, to: Int, address: Int) {
+  claim range_list(from, to).count_of(address) == Int(from <= address < to)
+  decreases max(to - from, 0)
+
+  if from < to {
+    counts_in_range(from, to - 1, address)
+    prove range_list(from, to) == range_list(from, to - 1) + [to - 1]
+  }
 }

@@ -128,3 +128,22 @@ proof fn decodes_alike(decoded: Tree, tree: Tree, bytes: [u8]) {
 
   unfold lists(bytes, tree)
 }
+
+proof fn neighbors_share(spans: [Span], unsorted: [Span], i: Int) {
+  require is_permutation(spans, unsorted), 0 < i < spans.size
+  require spans[i].size > 0, spans[i - 1].has(spans[i].address)
+  claim uses_of(unsorted, spans[i].address) > 1
+
+  address = spans[i].address
+  permutation_sum(spans, unsorted, span => Int(span.has(address)))
+  prove spans == spans[..i - 1] + [spans[i - 1], spans[i]] + spans[i + 1..]
+}
+
+proof fn apart_spans_share_nothing(spans: [Span], address: Int) {
+  require every i in 1..spans.size { spans[i - 1].address + spans[i - 1].size <= spans[i].address }
+  claim uses_of(spans, address)
+    <= Int(spans.last() is some(last) and address < last.address + last.size)
+  decreases spans.size
+
+  if spans.size > 0 { apart_spans_share_nothing(spans[..spans.size - 1], address) }
+}

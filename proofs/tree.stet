@@ -156,3 +156,25 @@ proof fn Tree.moves_one_path(self, earlier: Tree, plan: Plan, new_path: Str) {
     moving(@folders, earlier.folders, names, plan.place, new_names, plan.target, other)
   }
 }
+
+spec fn uses_at(folders: [Folder], place: Place, address: Int) -> Int {
+  if child(folders, place.folder, place.name) is some(node) { uses_by(node, address) } else { 0 }
+}
+
+proof fn adds_only_its_span(folders: [Folder], earlier: [Folder], plan: Plan, address: Int) {
+  require is_changed_at_place(folders, earlier, plan)
+  claim plan.change is :move_to(_)
+    or uses_at(folders, plan.place, address)
+      <= uses_at(earlier, plan.place, address) + Int(adds_address(plan.change, address))
+
+  if plan.change is :put(span) | :overwrite(_, span) {
+    extents.counts_in_range(span.address, span.address + span.size, address)
+  }
+
+  if plan.change is :overwrite(offset, span)
+      and child(earlier, plan.place.folder, plan.place.name) is some(:file(file)) {
+    all = file.extents.addresses
+    end = min(offset + span.size, all.size)
+    prove all == all[..offset] + all[offset..end] + all[end..]
+  }
+}
