@@ -33,12 +33,20 @@ pub fn encoded_size(listing_size: Int) -> Int { header_size + listing_size }
 pub spec fn number_of(bytes: [u8]) -> Int { number_at(bytes, 8) }
 pub spec fn link_of(bytes: [u8]) -> Int { number_at(bytes, 24) }
 
+pub spec fn has_header(bytes: [u8]) -> Bool {
+  bytes.size >= 32
+    and number_at(bytes, 0) == 1
+    and 0 <= number_of(bytes) <= 1 << 56
+    and -(1 << 59) <= number_at(bytes, 16) <= 1 << 59
+    and -1 <= link_of(bytes) < 1 << 32
+}
+
 pub fn encode(header: Header, tree: Tree) -> List<u8> {
   claim result.size == encoded_size(tree.usage.listing)
   claim number_of(result) == header.generation.number
     and link_of(result) == (header.previous else -1)
 
-  claim lists(result, tree)
+  claim has_header(result) and lists(result, tree)
 
   // Room was set aside for this many bytes.
   size = encoded_size(tree.usage.listing)
@@ -57,6 +65,8 @@ pub fn encode(header: Header, tree: Tree) -> List<u8> {
   }
 
   proof {
+    fields.number_reads_back(out, 0, 1)
+    fields.number_reads_back(out, 16, header.generation.time.micros())
     fields.number_reads_back(out, 8, header.generation.number)
     fields.number_reads_back(out, 24, header.previous else -1)
   }
@@ -77,6 +87,7 @@ fn put_folders(edit out: List<u8>, tree: Tree) -> ProofOnly<Listing> {
     invariant out == old out + pages.flat_map(page_bytes)
       and are_pages_of(pages, numbers, tree.folders)
     invariant numbers + waiting.items() == [0] + named_by(numbers, tree.folders)
+    invariant are_named_first(numbers, tree.folders)
 
     page = put_folder(edit out, tree.folders[number], edit waiting, edit spans)
     spec pages = pages + [page]
@@ -141,6 +152,7 @@ fn put_spans(edit out: List<u8>, spans: [Span]) {
 }
 
 pub fn decode_header(bytes: [u8]) -> Header fails Malformed {
+  claim succeeds == has_header(bytes)
   claim if succeeds {
     result.generation.number == number_of(bytes) and (result.previous else -1) == link_of(bytes)
   }
@@ -154,6 +166,7 @@ pub fn decode(bytes: [u8], limit: Size) -> Index fails Malformed {
   claim if succeeds { result.header.generation.number == number_of(bytes) }
 
   claim if succeeds { result.tree.is_within(limit) }
+  claim if is_readable(bytes, limit) { succeeds }
 
   // Every path leads to the same item as it did in the tree that was encoded.
   claim every tree: Tree {
@@ -164,7 +177,14 @@ pub fn decode(bytes: [u8], limit: Size) -> Index fails Malformed {
   header = read_header(edit input)
 
   var spans = List<Span>()
+  proof if is_readable(bytes, limit) { has_good_pages(bytes, limit) }
   folders = read_folders(edit input, limit, edit spans)
+  prove every address: Int {
+    if is_readable(bytes, limit) { uses_in_all(folders, address) <= 1 }
+  } by {
+    if is_readable(bytes, limit) { shares_no_address(folders, bytes, limit, address) }
+  }
+
   if overlap(spans) { fail Malformed {} }
   decoded = Tree.of(folders)
   prove every tree: Tree {
@@ -196,6 +216,13 @@ fn read_folders(edit input: Cursor, limit: Size, edit spans: List<Span>) -> List
     }
   }
 
+  claim every listing: Listing {
+    if old input.rest == listing.pages.flat_map(page_bytes)
+        and are_good_pages(listing.pages, limit) {
+      succeeds
+    }
+  }
+
   var folders = List<Folder>(), named: Size = 1
   while folders.size < named {
     invariant folders.size <= named and named > 0 and names_once(folders, named)
@@ -205,6 +232,7 @@ fn read_folders(edit input: Cursor, limit: Size, edit spans: List<Span>) -> List
     invariant every listing: Listing {
       if old input.rest == listing.pages.flat_map(page_bytes) {
         folders.size <= listing.pages.size
+          and named == 1 + folder_count(listing.pages[..folders.size])
           and are_pages_in_order(listing.pages[..folders.size], folders)
           and input.rest == listing.pages[folders.size..].flat_map(page_bytes)
       }
@@ -241,8 +269,13 @@ fn read_folder(edit input: Cursor, edit named: Size, limit: Size, edit spans: Li
   claim every page: Page {
     if succeeds and (old input.rest).starts_with(page_bytes(page)) {
       are_lines_of(page.lines, result.entry_list())
+        and named == old named + page.lines.count(line => line.kind == 'd')
         and old input.rest == page_bytes(page) + input.rest
     }
+  }
+
+  claim every page: Page {
+    if (old input.rest).starts_with(page_bytes(page)) and is_good_page(page, limit) { succeeds }
   }
 
   var folder = Folder()
@@ -258,6 +291,7 @@ fn read_folder(edit input: Cursor, edit named: Size, limit: Size, edit spans: Li
     invariant every page: Page {
       if (old input.rest).starts_with(page_bytes(page)) {
         count == page.lines.size
+          and named == old named + page.lines[..i].count(line => line.kind == 'd')
           and are_lines_of(page.lines[..i], folder.entry_list())
           and old input.rest
             == number_bytes(count) + page.lines[..i].flat_map(line_bytes) + input.rest
@@ -290,6 +324,10 @@ fn read_entry(edit input: Cursor, number: Size, limit: Size, edit spans: List<Sp
     if succeeds and (old input.rest).starts_with(line_bytes(line)) {
       is_line_of(line, result.0, result.1) and old input.rest == line_bytes(line) + input.rest
     }
+  }
+
+  claim every line: Line {
+    if (old input.rest).starts_with(line_bytes(line)) and is_good_line(line, limit) { succeeds }
   }
 
   name = read_sized(edit input).utf8() else fail Malformed {}
@@ -337,6 +375,7 @@ fn overlap(take spans: List<Span>) -> Bool {
 }
 
 fn read_header(edit input: Cursor) -> Header fails Malformed {
+  claim succeeds == has_header(old input.rest)
   claim if succeeds {
     old input.rest.size >= 32 and input.rest == (old input.rest)[32..]
   }
@@ -372,6 +411,12 @@ fn read_extents(edit input: Cursor, limit: Size, edit spans: List<Span>) -> Exte
     }
   }
 
+  claim every listed: List<Span> {
+    if (old input.rest).starts_with(spans_bytes(listed)) and are_good_spans(listed, limit) {
+      succeeds
+    }
+  }
+
   var extents = Extents.new()
   count = read_size(edit input)
   for i in 0..count {
@@ -389,7 +434,9 @@ fn read_extents(edit input: Cursor, limit: Size, edit spans: List<Span>) -> Exte
     }
 
     span = read_span(edit input)
-    if span.size == 0 or span.address + span.size > limit or extents.size + span.size > limit {
+    if span.size == 0
+        or span.address + span.size > limit
+        or Size.of(extents.size + span.size) is none {
       fail Malformed {}
     }
 

@@ -2,7 +2,7 @@
 part of index
 
 // An entry's kind is `d`, `f` or `p`, and only a file has spans.
-data Line { name: Text, kind: u8, spans: List<Span> }
+data Line { name: Text, kind: u8, spans: List<Span> } where every span in spans { span.size > 0 }
 data Page { lines: List<Line> }
 
 // An index has a page for each folder. `numbers` says which of a tree's folders each one is.
@@ -15,6 +15,12 @@ pub spec fn lists(bytes: [u8], tree: Tree) -> Bool {
     bytes[32..] == listing.pages.flat_map(page_bytes)
       and is_listing_of(listing.pages, listing.numbers, tree.folders)
   }
+}
+
+// Whether these are an index of a tree whose addresses are all different, and below `limit`.
+pub spec fn is_readable(bytes: [u8], limit: Int) -> Bool {
+  opaque
+  has_header(bytes) and any tree: Tree { lists(bytes, tree) and tree.is_within(limit) }
 }
 
 spec fn span_bytes(span: Span) -> [u8] { number_bytes(span.address) + number_bytes(span.size) }
@@ -50,7 +56,13 @@ spec fn are_pages_of(pages: [Page], numbers: [Size], folders: [Folder]) -> Bool 
 
 // The top folder comes first, and then the others in the order that they're named.
 spec fn is_listing_of(pages: [Page], numbers: [Size], folders: [Folder]) -> Bool {
-  are_pages_of(pages, numbers, folders) and numbers == [0] + named_by(numbers, folders)
+  are_pages_of(pages, numbers, folders)
+    and numbers == [0] + named_by(numbers, folders)
+    and are_named_first(numbers, folders)
+}
+
+spec fn are_named_first(numbers: [Size], folders: [Folder]) -> Bool {
+  every i in 0..numbers.size { i <= named_by(numbers[..i], folders).size }
 }
 
 spec fn named_by(numbers: [Size], folders: [Folder]) -> [Size] {
@@ -84,3 +96,30 @@ spec fn are_below(spans: [Span], limit: Int) -> Bool {
 }
 
 spec fn uses_of(spans: [Span], address: Int) -> Int { spans.sum(span => Int(span.has(address))) }
+
+// These say what the decoder accepts.
+spec fn are_good_spans(spans: [Span], limit: Int) -> Bool {
+  are_below(spans, limit) and addresses_in(spans).size <= 1 << 56
+}
+
+spec fn is_good_line(line: Line, limit: Int) -> Bool {
+  is_good_name(line.name)
+    and (line.kind == 'd' or (line.kind is 'f' | 'p' and are_good_spans(line.spans, limit)))
+}
+
+spec fn is_good_page(page: Page, limit: Int) -> Bool {
+  every i in 0..page.lines.size {
+    is_good_line(page.lines[i], limit)
+      and every j in 0..i { page.lines[j].name != page.lines[i].name }
+  }
+}
+
+spec fn are_good_pages(pages: [Page], limit: Int) -> Bool {
+  pages.size == 1 + folder_count(pages) and every i in 0..pages.size {
+    is_good_page(pages[i], limit) and i <= folder_count(pages[..i])
+  }
+}
+
+spec fn folder_count(pages: [Page]) -> Int {
+  pages.sum(page => page.lines.count(line => line.kind == 'd'))
+}

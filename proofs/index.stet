@@ -147,3 +147,212 @@ proof fn apart_spans_share_nothing(spans: [Span], address: Int) {
 
   if spans.size > 0 { apart_spans_share_nothing(spans[..spans.size - 1], address) }
 }
+
+proof fn counts_named(lines: [Line], entries: [MapEntry<Text, Node>]) {
+  require are_lines_of(lines, entries)
+  claim named_in(entries).size == lines.count(line => line.kind == 'd')
+  decreases lines.size
+
+  if lines.size > 0 {
+    counts_named(lines[..lines.size - 1], entries[..lines.size - 1])
+  }
+}
+
+proof fn counts_folders(listing: Listing, folders: [Folder], count: Int) {
+  require are_pages_of(listing.pages, listing.numbers, folders), 0 <= count <= listing.pages.size
+  claim named_by(listing.numbers[..count], folders).size == folder_count(listing.pages[..count])
+  decreases count
+
+  if count > 0 {
+    counts_folders(listing, folders, count - 1)
+    counts_named(listing.pages[count - 1].lines, folders[listing.numbers[count - 1]].entry_list())
+  }
+}
+
+proof fn line_is_good(line: Line, tree: Tree, number: Int, at: Int, limit: Int) {
+  require tree.is_within(limit),
+    0 <= number < tree.folders.size,
+    0 <= at < tree.folders[number].size
+
+  spec entry = tree.folders[number].entry_list()[at]
+
+  require is_line_of(line, entry.key, entry.value)
+
+  claim is_good_line(line, limit)
+
+  if entry.value is :file(file) {
+    prove every span in line.spans { span.address + span.size <= limit } by {
+      last = span.address + span.size - 1
+      prove span.addresses()[span.size - 1] == last
+      prove file.extents.addresses.has(last)
+      prove uses_by(entry.value, last) > 0
+      prove uses_in(tree.folders[number], last) > 0
+      prove uses_in_all(tree.folders, last) > 0
+    }
+  }
+}
+
+proof fn pages_are_good(listing: Listing, tree: Tree, limit: Int) {
+  require is_listing_of(listing.pages, listing.numbers, tree.folders), tree.is_within(limit)
+  claim are_good_pages(listing.pages, limit)
+
+  counts_folders(listing, tree.folders, listing.pages.size)
+  prove every i in 0..listing.pages.size { i <= folder_count(listing.pages[..i]) } by {
+    counts_folders(listing, tree.folders, i)
+  }
+
+  prove every i in 0..listing.pages.size { is_good_page(listing.pages[i], limit) } by {
+    lines = listing.pages[i].lines
+    prove every at in 0..lines.size { is_good_line(lines[at], limit) } by {
+      line_is_good(lines[at], tree, listing.numbers[i], at, limit)
+    }
+  }
+}
+
+proof fn has_good_pages(bytes: [u8], limit: Int) {
+  require is_readable(bytes, limit)
+  claim has_header(bytes)
+  claim any listing: Listing {
+    bytes[32..] == listing.pages.flat_map(page_bytes) and are_good_pages(listing.pages, limit)
+  }
+
+  prove every tree: Tree {
+    every listing: Listing {
+      if is_listing_of(listing.pages, listing.numbers, tree.folders) and tree.is_within(limit) {
+        are_good_pages(listing.pages, limit)
+      }
+    }
+  } by {
+    pages_are_good(listing, tree, limit)
+  }
+}
+
+proof fn names_each_once(numbers: [Size], folders: [Folder], number: Size) {
+  require is_tree(folders), numbers.all_distinct(each => each)
+  claim named_by(numbers, folders).count_of(number) <= Int(number > 0)
+  decreases numbers.size
+
+  if numbers.last() is some(last) {
+    names_each_once(numbers[..numbers.size - 1], folders, number)
+    if last < folders.size {
+      entries = folders[last].entry_list()
+      folder_names_once(folders, last, entries.size, number)
+      if entries.first_where(entry => entry.value is :folder(inner) and inner == number)
+          is some(entry) {
+        prove folders[last].get(entry.key) is some(:folder(inner)) and inner == number
+        prove every other in numbers[..numbers.size - 1] {
+          other >= folders.size or not named_in(folders[other].entry_list()).has(number)
+        } by {
+          if other < folders.size {
+            folder_names_once(folders, other, folders[other].size, number)
+          }
+        }
+
+        prove not named_by(numbers[..numbers.size - 1], folders).has(number)
+      }
+    }
+  }
+}
+
+proof fn folder_names_once(folders: [Folder], parent: Int, count: Int, number: Size) {
+  require is_tree(folders), 0 <= parent < folders.size, 0 <= count <= folders[parent].size
+
+  spec entries = folders[parent].entry_list()
+  claim named_in(entries[..count]).count_of(number)
+    == Int(any i in 0..count { entries[i].value is :folder(inner) and inner == number })
+
+  decreases count
+
+  if count > 0 {
+    folder_names_once(folders, parent, count - 1, number)
+    prove every i in 0..count {
+      identical(folders[parent].get(entries[i].key), some(entries[i].value))
+    }
+  }
+}
+
+proof fn has_no_page_twice(listing: Listing, folders: [Folder], count: Int) {
+  require is_tree(folders),
+    is_listing_of(listing.pages, listing.numbers, folders),
+    0 <= count <= listing.numbers.size
+  claim listing.numbers[..count].all_distinct(each => each)
+  decreases count
+
+  if count > 0 {
+    has_no_page_twice(listing, folders, count - 1)
+    done = listing.numbers[..count - 1]
+    next = listing.numbers[count - 1]
+    names_each_once(done, folders, next)
+    known = [0] + named_by(done, folders)
+    prove listing.numbers == known + named_by(listing.numbers[count - 1..], folders)
+    prove known == done + [next] + known[count..]
+    prove done.count_of(next) == 0
+  }
+}
+
+proof fn part_is_at_most_whole(numbers: [Size], weights: [Int]) {
+  require numbers.all_distinct(each => each), every weight in weights { weight >= 0 }
+  claim numbers.sum(number => weights.get(number) else 0) <= weights.sum()
+  decreases numbers.size
+
+  if numbers.last() is some(last) {
+    rest = numbers[..numbers.size - 1]
+    others = if last < weights.size { weights.with_item_at(last, 0) } else { weights }
+    part_is_at_most_whole(rest, others)
+    prove rest.sum(number => others.get(number) else 0)
+      == rest.sum(number => weights.get(number) else 0)
+  }
+}
+
+proof fn same_pages_use_as_many(
+  decoded: [Folder],
+  listing: Listing,
+  folders: [Folder],
+  address: Int,
+  count: Int,
+) {
+  require is_decoding(decoded, listing, folders), 0 <= count <= decoded.size
+
+  spec weights = folders.map(folder => uses_in(folder, address))
+  claim uses_in_all(decoded[..count], address)
+    == listing.numbers[..count].sum(number => weights.get(number) else 0)
+
+  decreases count
+
+  if count > 0 {
+    same_pages_use_as_many(decoded, listing, folders, address, count - 1)
+    a = decoded[count - 1].entry_list()
+    b = folders[listing.numbers[count - 1]].entry_list()
+    prove a.map(entry => uses_by(entry.value, address))
+      == b.map(entry => uses_by(entry.value, address))
+    prove uses_in(decoded[count - 1], address)
+      == uses_in(folders[listing.numbers[count - 1]], address)
+  }
+}
+
+proof fn shares_no_address(decoded: [Folder], bytes: [u8], limit: Int, address: Int) {
+  require is_readable(bytes, limit),
+    all_named_in(decoded) == range_list(1, decoded.size),
+    -(1 << 63) <= address < 1 << 63
+  require every listing: Listing {
+    if bytes.size >= 32 and bytes[32..] == listing.pages.flat_map(page_bytes) {
+      are_pages_in_order(listing.pages, decoded)
+    }
+  }
+
+  claim uses_in_all(decoded, address) <= 1
+
+  prove every tree: Tree {
+    every listing: Listing {
+      if is_decoding(decoded, listing, tree.folders) {
+        uses_in_all(decoded, address) <= uses_in_all(tree.folders, address)
+      }
+    }
+  } by {
+    has_no_page_twice(listing, tree.folders, listing.numbers.size)
+    same_pages_use_as_many(decoded, listing, tree.folders, address, decoded.size)
+    part_is_at_most_whole(listing.numbers, tree.folders.map(folder => uses_in(folder, address)))
+  }
+
+  unfold is_readable(bytes, limit)
+}
