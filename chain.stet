@@ -47,14 +47,25 @@ pub spec fn keeps_indexes(tape: Tape, earlier: Tape) -> Bool {
     and every start in 0..earlier.end(:data) { index_at(tape, start) == index_at(earlier, start) }
 }
 
-// Whether an index with these bytes belongs at that block: its number is higher than that of every
-// complete index before it, and its link skips none of them.
-pub spec fn follows_on(tape: Tape, start: Int, bytes: [u8]) -> Bool {
-  every earlier in 0..start {
-    if index_at(tape, earlier) is some(found) {
-      earlier <= index.link_of(bytes) and index.number_of(found) < index.number_of(bytes)
-    }
+// Whether a complete index with that number starts at block `from` or later.
+pub spec fn has_number(tape: Tape, from: Int, number: Int) -> Bool {
+  any start in from..tape.end(:data) {
+    index_at(tape, start) is some(bytes) and index.number_of(bytes) == number
   }
+}
+
+// Whether an index with these bytes belongs at that block: it can be read, its number is higher
+// than that of every complete index before it, and its link skips none of them.
+pub spec fn follows_on(tape: Tape, start: Int, bytes: [u8]) -> Bool {
+  index.has_header(bytes)
+    and index.is_readable(bytes, blocks.address_of(start, tape.geometry))
+    and 1 <= index.number_of(bytes) <= start + 1
+    and index.link_of(bytes) < start
+    and every earlier in 0..start {
+      if index_at(tape, earlier) is some(found) {
+        earlier <= index.link_of(bytes) and index.number_of(found) < index.number_of(bytes)
+      }
+    }
 }
 
 pub spec fn is_in_order(tape: Tape) -> Bool {
@@ -132,8 +143,34 @@ pub fn append(edit tape: Tape, kind: blocks.Kind, bytes: [u8]) fails Problem {
 pub fn history(edit tape: Tape, take newest: Stored) -> List<Generation> fails Problem {
   claim tape.is_same_as(old tape)
 
+  // It lists every complete index once, and no other.
+  claim if is_in_order(tape) and is_newest(tape, old newest, tape.end(:data)) {
+    succeeds
+      and (every i in 1..result.size { result[i - 1].number < result[i].number })
+      and every number: Int {
+        result.any(listed => listed.number == number)
+          == (number == index.number_of(old newest.bytes) or has_number(tape, 0, number))
+      }
+  }
+
   var generations = List<Generation>(), stored = newest
   loop {
+    invariant tape.is_same_as(old tape)
+    invariant stored == old newest or index_at(old tape, stored.start) == some(stored.bytes)
+    invariant if is_in_order(old tape) and is_newest(old tape, old newest, (old tape).end(:data)) {
+      (every i in 1..generations.size { generations[i - 1].number > generations[i].number })
+        and (if generations.last() is some(last) {
+          last.number > index.number_of(stored.bytes)
+        } else {
+          stored == old newest
+        })
+        and every number: Int {
+          generations.any(listed => listed.number == number)
+            == ((generations.size > 0 and number == index.number_of(old newest.bytes))
+              or has_number(old tape, stored.start + 1, number))
+        }
+    }
+
     decreases stored.start
 
     generations.push(stored.header().generation)
@@ -156,9 +193,13 @@ pub fn find(edit tape: Tape, take newest: Stored, number: Int) -> Stored fails P
   claim if is_in_order(tape) and is_newest(tape, old newest, tape.end(:data)) {
     every start in 0..tape.end(:data) {
       if index_at(tape, start) is some(bytes) and index.number_of(bytes) == number {
-        fails :unreadable_index(_) or (succeeds and result.bytes == bytes)
+        succeeds and result.bytes == bytes
       }
     }
+  }
+
+  claim if is_in_order(tape) and is_newest(tape, old newest, tape.end(:data)) {
+    if succeeds { follows_on(tape, result.start, result.bytes) } else { fails :no_generation(_) }
   }
 
   var stored = newest
@@ -189,8 +230,9 @@ fn before(edit tape: Tape, stored: Stored) -> Stored? fails Problem {
     found.start < stored.start and index_at(tape, found.start) == some(found.bytes)
   }
 
-  claim if succeeds and follows_on(tape, stored.start, stored.bytes) {
-    has_no_index(tape, if result is some(found) { found.start + 1 } else { 0 }, stored.start)
+  claim if follows_on(tape, stored.start, stored.bytes) {
+    succeeds
+      and has_no_index(tape, if result is some(found) { found.start + 1 } else { 0 }, stored.start)
   }
 
   link = try stored.header().previous

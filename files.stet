@@ -133,6 +133,10 @@ internal fn Files.of(stored: Stored, take store: Store) -> Files fails Problem {
   }
 
   claim succeeds or fails :unreadable_index(_)
+  claim if index.is_readable(stored.bytes, blocks.address_of(stored.start, old store.geometry))
+      and 1 <= index.number_of(stored.bytes) <= stored.start + 1 {
+    succeeds
+  }
 
   decoded = stored.decode(blocks.payload_size(store.geometry))
   Files { committed: decoded.header.generation, tree: take decoded.tree, store }

@@ -50,6 +50,7 @@ pub fn mount(edit tape: Tape) -> Volume fails Problem {
   claim if front.is_consistent(old tape) {
     front.is_consistent(tape)
       and (fails :no_index) == (not front.has_any_index(old tape))
+      and (succeeds or fails :no_index or fails :interrupted or fails :no_room(:index))
       and if succeeds { result.files.is_newest_on(old tape) and result.is_on(tape) }
   }
 
@@ -73,7 +74,7 @@ pub fn mount(edit tape: Tape) -> Volume fails Problem {
 pub fn browse(edit tape: Tape, generation: Int? = none) -> Files fails Problem {
   claim tape.is_same_as(old tape)
   claim if generation is none and front.is_consistent(tape) and front.has_any_index(tape) {
-    fails :unreadable_index(_) or (succeeds and result.is_newest_on(tape))
+    succeeds and result.is_newest_on(tape)
   }
 
   claim if succeeds and front.is_consistent(tape) { result.is_on(tape) }
@@ -85,7 +86,7 @@ pub fn browse(edit tape: Tape, generation: Int? = none) -> Files fails Problem {
         and chain.index_at(tape, start) is some(bytes)
         and generation is some(number)
         and number == index.number_of(bytes) {
-      fails :unreadable_index(_) or (succeeds and result.is_of(tape, bytes))
+      succeeds and result.is_of(tape, bytes)
     }
   }
 
@@ -97,7 +98,7 @@ pub fn browse(edit tape: Tape, generation: Int? = none) -> Files fails Problem {
           and front.is_consistent(tape)
           and generation is some(number)
           and number == saved.generation().number {
-        fails :unreadable_index(_) or (succeeds and result.shows(tape, saved, earlier))
+        succeeds and result.shows(tape, saved, earlier)
       }
     }
   }
@@ -111,6 +112,13 @@ pub fn browse(edit tape: Tape, generation: Int? = none) -> Files fails Problem {
 // Lists the indexes that can be browsed, oldest first. It winds over the whole data partition.
 pub fn history(edit tape: Tape) -> List<Generation> fails Problem {
   claim tape.is_same_as(old tape)
+  claim if front.is_consistent(tape) and front.has_any_index(tape) {
+    succeeds
+      and (every i in 1..result.size { result[i - 1].number < result[i].number })
+      and every number: Int {
+        if chain.has_number(tape, 0, number) { result.any(listed => listed.number == number) }
+      }
+  }
 
   stored = front.survey(edit tape).latest
   chain.history(edit tape, stored)

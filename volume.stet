@@ -91,6 +91,7 @@ pub fn mount(edit tape: Tape) -> Volume fails Problem {
   claim if front.is_consistent(old tape) {
     front.is_consistent(tape)
       and (fails :no_index) == (not front.has_any_index(old tape))
+      and (succeeds or fails :no_index or fails :interrupted or fails :no_room(:index))
       and if succeeds { result.is_on(tape) and result.files.is_newest_on(old tape) }
   }
 
@@ -367,7 +368,9 @@ spec fn fits_at_front(geometry: Geometry, index_size: Int, usage: Usage) -> Bool
 
 fn append_index(edit tape: Tape, header: Header, tree: Tree) -> Stored fails Problem {
   claim chain.keeps_indexes(tape, old tape)
-  claim if front.is_consistent(old tape) and comes_next(old tape, header) {
+  claim if front.is_consistent(old tape)
+      and comes_next(old tape, header)
+      and tree.is_within(blocks.address_of((old tape).end(:data), tape.geometry)) {
     front.is_consistent(tape) and if succeeds { chain.is_newest(tape, result, tape.end(:data)) }
   }
 
@@ -381,14 +384,17 @@ fn append_index(edit tape: Tape, header: Header, tree: Tree) -> Stored fails Pro
   }
 
   stored = Stored { start: tape.end(:data), bytes: index.encode(header, tree) }
+  proof unfold index.is_readable(stored.bytes, blocks.address_of(stored.start, tape.geometry))
   chain.append(edit tape, :index, stored.bytes)
   stored
 }
 
 spec fn comes_next(tape: Tape, header: Header) -> Bool {
-  every start in 0..tape.end(:data) {
-    if chain.index_at(tape, start) is some(bytes) {
-      start <= (header.previous else -1) and index.number_of(bytes) < header.generation.number
+  1 <= header.generation.number <= tape.end(:data) + 1
+    and (header.previous else -1) < tape.end(:data)
+    and every start in 0..tape.end(:data) {
+      if chain.index_at(tape, start) is some(bytes) {
+        start <= (header.previous else -1) and index.number_of(bytes) < header.generation.number
+      }
     }
-  }
 }
