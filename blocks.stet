@@ -144,6 +144,7 @@ pub fn read_record(
   claim tape.is_same_as(old tape)
 
   claim result == record_at(tape.blocks(partition), start, kind)
+  claim if partition is :index and start == 0 { tape.stayed_at_front(old tape) }
 
   if start >= tape.end(partition) { return none }
   tape.wind_past(partition, start)
@@ -154,6 +155,10 @@ pub fn read_record(
   var record = copy tape.block(partition, start)[header_size..]
   for at in start + 1..last + 1 {
     invariant tape.is_same_as(old tape)
+    invariant if partition is :index and start == 0 and (old tape).position() == 0 {
+      tape.position() == at and tape.winding == (old tape).winding + at
+    }
+
     invariant record == payloads((old tape).blocks(partition)[start..at])
 
     tape.wind_past(partition, at)

@@ -11,6 +11,7 @@ pub data Stored { start: BlockCount, bytes: List<u8> }
 pub fn newest_within(edit tape: Tape, from: BlockCount, to: BlockCount) -> Stored? {
   claim tape.is_same_as(old tape)
 
+  claim if from >= to { identical(tape, old tape) }
   claim match result {
     some(found) => from <= found.start < to
       and index_at(tape, found.start) == some(found.bytes)
@@ -20,6 +21,7 @@ pub fn newest_within(edit tape: Tape, from: BlockCount, to: BlockCount) -> Store
 
   for start in reverse from..to {
     invariant tape.is_same_as(old tape) and has_no_index(old tape, start, to)
+    invariant if from >= to { identical(tape, old tape) }
 
     if blocks.read_record(edit tape, :data, start, :index) is some(bytes) {
       return Stored { start, bytes }

@@ -29,6 +29,15 @@ pub spec fn is_consistent(tape: Tape) -> Bool {
     }
 }
 
+// Whether the front's record is complete and up to date.
+pub spec fn is_closed(tape: Tape) -> Bool {
+  any front: Front {
+    record_of(tape) == some(front.bytes())
+      and front.is_true_of(tape)
+      and front.data_end == tape.end(:data)
+  }
+}
+
 pub spec fn record_of(tape: Tape) -> [u8]? { blocks.record_at(tape.blocks(:index), 0, :front) }
 
 pub spec fn Front.bytes(self) -> [u8] { front_bytes(@data_end, @latest, @copies.by_address) }
@@ -78,6 +87,12 @@ pub fn survey(edit tape: Tape) -> Survey fails Problem {
     }
   }
 
+  claim if is_closed(old tape) {
+    succeeds and result.is_reconciled and tape.stayed_at_front(old tape)
+  }
+
+  claim if is_consistent(tape) and succeeds and result.is_reconciled { is_closed(tape) }
+
   // With the front torn or damaged, the data partition decides.
   claim if not blocks.is_complete(tape.blocks(:index), 0, :front) {
     if succeeds {
@@ -118,7 +133,7 @@ pub fn write(edit tape: Tape, latest: Stored, copies: Copies) fails Problem {
   claim if is_consistent(old tape)
       and chain.is_newest(old tape, latest, (old tape).end(:data))
       and copies.are_true_of(old tape, (old tape).end(:data)) {
-    is_consistent(tape)
+    is_consistent(tape) and if succeeds { is_closed(tape) }
   }
 
   spec front = Front { data_end: tape.end(:data), latest, copies }
@@ -129,6 +144,7 @@ pub fn write(edit tape: Tape, latest: Stored, copies: Copies) fails Problem {
 // Returns none unless the record is complete, and all that it speaks of is still on the tape.
 fn read(edit tape: Tape) -> Front? {
   claim tape.is_same_as(old tape)
+  claim tape.stayed_at_front(old tape)
   claim if record_of(tape) is none { result is none }
   claim every front: Front {
     if record_of(tape) == some(front.bytes()) and front.is_true_of(tape) {

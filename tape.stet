@@ -74,6 +74,14 @@ pub spec fn Tape.keeps_data_of(self, earlier: Tape) -> Bool {
     and every at in 0..earlier.data.size { @data[at] == earlier.data[at] }
 }
 
+// How many blocks from the front of the tape the head is.
+pub spec fn Tape.position(self) -> Int { @head }
+
+// Whether a tape that was at its front has wound over no more than its index partition's blocks.
+pub spec fn Tape.stayed_at_front(self, earlier: Tape) -> Bool {
+  if earlier.head == 0 { @head <= @index.size and @winding == earlier.winding + @head }
+}
+
 // Returns how many blocks a partition holds. Like a real cartridge, which keeps this in a memory
 // chip, it answers without winding.
 pub fn Tape.end(self, partition: Partition) -> BlockCount {
@@ -101,6 +109,11 @@ pub fn Tape.size_of(self, partition: Partition, at: BlockCount) -> Size {
 // block, so asking for that again doesn't move the tape.
 pub fn Tape.wind_past(edit self, partition: Partition, at: BlockCount) {
   claim @is_same_as(old self) and @is_just_past(partition, at)
+
+  // Going on to the index partition's next block winds over just that one.
+  claim if partition is :index and at == (old self).position() {
+    @position() == at + 1 and @winding == old @winding + 1
+  }
 
   if @is_just_past(partition, at) { return }
   place = @place(partition, at)

@@ -32,7 +32,7 @@ pub type Generation = index.Generation
 // Writes a guide to the format and an empty index on a blank tape, and mounts it.
 pub fn format(edit tape: Tape, now: Moment) -> Volume fails Problem {
   claim chain.keeps_indexes(tape, old tape)
-  claim if succeeds { result.is_on(tape) }
+  claim if succeeds { result.is_on(tape) and front.is_closed(tape) }
 
   // A blank tape is consistent, even after its formatting is interrupted.
   claim if (old tape).end(:index) == 0 and (old tape).end(:data) == 0 { front.is_consistent(tape) }
@@ -53,6 +53,13 @@ pub fn mount(edit tape: Tape) -> Volume fails Problem {
       and (succeeds or fails :no_index or fails :interrupted or fails :no_room(:index))
       and if succeeds { result.files.is_newest_on(old tape) and result.is_on(tape) }
   }
+
+  // A closed tape is mounted from the front alone, and a mount leaves any tape closed.
+  claim if front.is_closed(old tape) {
+    tape.is_same_as(old tape) and tape.stayed_at_front(old tape)
+  }
+
+  claim if succeeds and front.is_consistent(old tape) { front.is_closed(tape) }
 
   // Nothing that was committed is lost: a mount shows exactly those files, or else a later index.
   claim every saved: Files {
@@ -78,6 +85,8 @@ pub fn browse(edit tape: Tape, generation: Int? = none) -> Files fails Problem {
   }
 
   claim if succeeds and front.is_consistent(tape) { result.is_on(tape) }
+
+  claim if generation is none and front.is_closed(old tape) { tape.stayed_at_front(old tape) }
 
   // Any complete index is found by its number.
   claim if succeeds and generation is some(number) { result.generation().number == number }

@@ -56,6 +56,9 @@ pub spec fn Volume.is_on(self, tape: Tape) -> Bool {
     and index.number_of(@latest.bytes) == @files.committed.number
 }
 
+// Whether it has changes, or an index, that it hasn't put at the front.
+pub spec fn Volume.needs_closing(self) -> Bool { @has_changes or not @is_reconciled }
+
 // What another volume does to the tape leaves this one on it.
 pub proof fn Volume.stays_on(self, tape: Tape, earlier: Tape) {
   require @is_on(earlier), chain.keeps_indexes(tape, earlier), front.is_consistent(tape)
@@ -70,7 +73,7 @@ pub data Recovery { abandoned_blocks: Int }
 pub fn format(edit tape: Tape, now: Moment) -> Volume fails Problem {
   claim chain.keeps_indexes(tape, old tape)
   claim if front.is_consistent(old tape) { front.is_consistent(tape) }
-  claim if succeeds { result.is_on(tape) }
+  claim if succeeds { result.is_on(tape) and front.is_closed(tape) }
 
   if tape.end(:index) > 0 or tape.end(:data) > 0 { fail :not_blank }
 
@@ -94,6 +97,12 @@ pub fn mount(edit tape: Tape) -> Volume fails Problem {
       and (succeeds or fails :no_index or fails :interrupted or fails :no_room(:index))
       and if succeeds { result.is_on(tape) and result.files.is_newest_on(old tape) }
   }
+
+  claim if front.is_closed(old tape) {
+    tape.is_same_as(old tape) and tape.stayed_at_front(old tape)
+  }
+
+  claim if succeeds and front.is_consistent(old tape) { front.is_closed(tape) }
 
   Survey { latest, copies, is_reconciled } = take front.survey(edit tape)
   files = Files.of(latest, Store.new(tape, copies))
@@ -248,7 +257,10 @@ pub fn Volume.commit(edit self, edit tape: Tape, now: Moment) fails Problem {
 
   // It never fails for lack of room.
   claim succeeds or fails :interrupted or fails :wrong_tape or fails :stale
-  claim if succeeds { not @has_changes }
+  claim if succeeds {
+    not @has_changes and @needs_closing() == (old self).needs_closing()
+  }
+
   claim if fails and not fails :interrupted { tape.is_same_as(old tape) }
 
   @files.store.check_current(tape)
@@ -277,7 +289,10 @@ pub fn Volume.close(edit self, edit tape: Tape, now: Moment) fails Problem {
 
   // It never fails for lack of room, in either partition.
   claim succeeds or fails :interrupted or fails :wrong_tape or fails :stale
-  claim if succeeds { not @has_changes }
+  claim if succeeds { not @needs_closing() }
+  claim if succeeds and (old self).needs_closing() and (old self).is_on(old tape) {
+    front.is_closed(tape)
+  }
 
   @commit(edit tape, now)
   if not @is_reconciled { @reconcile(edit tape) }
@@ -291,6 +306,7 @@ fn Volume.reconcile(edit self, edit tape: Tape) fails Problem {
   claim if (old self).is_on(old tape) { @is_on(tape) }
   claim identical(@files.tree, old @files.tree)
   claim if (old self).is_on(old tape) { @files.store.keeps_bytes(tape, old @files.store, old tape) }
+  claim if succeeds and (old self).is_on(old tape) { front.is_closed(tape) }
 
   @files.store.copies = @files.copy_pinned(edit tape)
   front.write(edit tape, @latest, @files.store.copies)
