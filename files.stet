@@ -8,7 +8,7 @@ import ./index { Generation }
 import ./problem { Problem }
 import ./store { Store }
 import ./tape { Tape }
-import ./tree { Entry, Tree, names_of, size_as_copies }
+import ./tree { Entry, Tree, describes, is_path, names_of, size_as_copies }
 
 pub type Files {
   // The index that these came from. A volume's files also show its changes since then.
@@ -145,10 +145,23 @@ internal fn Files.of(stored: Stored, take store: Store) -> Files fails Problem {
 pub fn Files.generation(self) -> Generation { @committed }
 
 // Returns a folder's entries in the order of their names' bytes. It doesn't need the tape.
-pub fn Files.list(self, path: Str) -> List<Entry> fails Problem { @tree.list(path) }
+pub fn Files.list(self, path: Str) -> List<Entry> fails Problem {
+  claim succeeds == (is_path(path) and @tree.item(names_of(path)) is some(:folder))
+  claim if succeeds { @tree.is_listed_by(result, names_of(path)) }
+
+  @tree.list(path)
+}
 
 // Returns none if nothing has that path. It doesn't need the tape.
-pub fn Files.find(self, path: Str) -> Entry? fails Problem { @tree.find(path) }
+pub fn Files.find(self, path: Str) -> Entry? fails Problem {
+  spec item = @tree.item(names_of(path))
+  claim succeeds == is_path(path)
+  claim if succeeds {
+    if result is some(entry) { describes(entry, item) } else { item is none }
+  }
+
+  @tree.find(path)
+}
 
 // Returns all of a file. For one that's too large for memory, use `read_at`.
 pub fn Files.read(self, edit tape: Tape, path: Str) -> List<u8> fails Problem {

@@ -21,6 +21,23 @@ pub spec fn Tree.file_of(self, path: Str) -> Listed? {
   if is_path(path) and @item(names_of(path)) is some(:file(listed)) { listed } else { none }
 }
 
+pub spec fn describes(entry: Entry, item: Item?) -> Bool {
+  match entry.kind {
+    :file(info) => item is some(:file(file))
+      and info.size == file.addresses.size
+      and info.is_pinned == file.is_pinned
+    :folder => item is some(:folder)
+  }
+}
+
+// Whether the entries are just what the folder at those names holds.
+pub spec fn Tree.is_listed_by(self, entries: [Entry], names: [List<u8>]) -> Bool {
+  (every entry in entries { describes(entry, @item(names + [entry.name.bytes])) })
+    and every name: Text {
+      if @item(names + [name.bytes]) is not none { entries.any(entry => entry.name == name) }
+    }
+}
+
 // Whether every path leads to the same item in both, however their folders are numbered.
 pub spec fn Tree.is_like(self, other: Tree) -> Bool {
   every names: List<List<u8>> { @item(names) == other.item(names) }

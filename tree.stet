@@ -107,12 +107,29 @@ pub fn is_name(name: Str) -> Bool {
 
 // Returns a folder's entries in the order of their names' bytes.
 pub fn Tree.list(self, path: Str) -> List<Entry> fails Problem {
+  claim succeeds == (is_path(path) and @item(names_of(path)) is some(:folder))
+  claim if succeeds { @is_listed_by(result, names_of(path)) }
+
   folder = @folder_at(names_in(path), path)
-  @folders[folder].map((name, node) => entry_of(name, node)).sorted_by(entry => entry.name[..])
+  entries = @folders[folder].map((name, node) => entry_of(name, node))
+  prove @is_listed_by(entries, names_of(path)) by {
+    @lists_children(entries, names_of(path), folder)
+  }
+
+  entries.sorted_by(entry => entry.name[..])
 }
 
 // Returns none if nothing has that path. The top folder's name is empty.
 pub fn Tree.find(self, path: Str) -> Entry? fails Problem {
+  claim succeeds == is_path(path)
+  claim if succeeds {
+    if result is some(entry) {
+      describes(entry, @item(names_of(path)))
+    } else {
+      @item(names_of(path)) is none
+    }
+  }
+
   if names_in(path).is_empty() { return Entry { name: "", kind: :folder } }
   place = @locate(path) catch :missing(_) | :not_a_folder(_) { return none }
   entry_of(place.name, try @folders[place.folder].get(place.name))
@@ -360,6 +377,12 @@ fn Tree.locate(self, path: Str) -> Place fails Problem {
     @file_of(path) is none
   }
 
+  claim if fails and is_path(path) and names_of(path).size > 0 {
+    (fails :missing(_) or fails :not_a_folder(_)) and @item(names_of(path)) is none
+  }
+
+  claim if not is_path(path) { fails :bad_path(_) }
+
   names = names_in(path)
   name = names.last() else fail :bad_path(path)
   Place { folder: @folder_at(names[..names.size - 1], path), name }
@@ -372,6 +395,8 @@ fn Tree.folder_at(self, names: [Str], path: Str) -> Size fails Problem {
   } else {
     fails
   }
+
+  claim succeeds or fails :missing(_) or fails :not_a_folder(_)
 
   var folder: Size = root
   for i, name in names {
@@ -392,7 +417,7 @@ fn Tree.folder_at(self, names: [Str], path: Str) -> Size fails Problem {
 }
 
 fn names_in(path: Str) -> List<Str> fails Problem {
-  claim succeeds == is_path(path)
+  claim if is_path(path) { succeeds } else { fails :bad_path(_) }
   claim if succeeds { result.map(name => name.bytes) == names_of(path) }
 
   names = path.split('/').filter(name => not name.is_empty())

@@ -178,3 +178,21 @@ proof fn adds_only_its_span(folders: [Folder], earlier: [Folder], plan: Plan, ad
     prove all == all[..offset] + all[offset..end] + all[end..]
   }
 }
+
+proof fn Tree.lists_children(self, entries: [Entry], names: [List<u8>], folder: Int) {
+  require 0 <= folder < @folders.size,
+    node_of(@folders, names) is some(:folder(number)) and number == folder
+
+  spec pairs = @folders[folder].entry_list()
+
+  require entries.size == pairs.size
+  require every i in 0..pairs.size {
+    entries[i].name == pairs[i].key and describes(entries[i], item_of(pairs[i].value))
+  }
+
+  claim @is_listed_by(entries, names)
+
+  prove every name: Text {
+    identical(node_of(@folders, names + [name.bytes]), @folders[folder].get(name))
+  }
+}
