@@ -2,6 +2,7 @@
 
 pub module
 
+import sorted
 import ./chain
 import ./files
 import ./front
@@ -79,6 +80,13 @@ pub fn mount(edit tape: Tape) -> Volume fails Problem {
 
 // Mounts the index with that number, or else the newest, for reading. It never writes to the tape.
 pub fn browse(edit tape: Tape, generation: Int? = none) -> Files fails Problem {
+  // Whatever is on the tape, it can only panic if a count of bytes, entries or winding overflows.
+  claim never panics except [
+    drive.Tape.wind_past,
+    tree.Usage.plus,
+    index.read_folder,
+    sorted.SortedMap.count_one_more,
+  ]
   claim tape.is_same_as(old tape)
   claim if generation is none and front.is_consistent(tape) and front.has_any_index(tape) {
     succeeds and result.is_newest_on(tape)
@@ -120,6 +128,7 @@ pub fn browse(edit tape: Tape, generation: Int? = none) -> Files fails Problem {
 
 // Lists the indexes that can be browsed, oldest first. It winds over the whole data partition.
 pub fn history(edit tape: Tape) -> List<Generation> fails Problem {
+  claim never panics except [drive.Tape.wind_past]
   claim tape.is_same_as(old tape)
   claim if front.is_consistent(tape) and front.has_any_index(tape) {
     succeeds

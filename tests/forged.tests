@@ -1,6 +1,8 @@
 // Images that are made by FORMAT.txt alone, with good checksums on indexes that lie.
 import crc
-import tapefs { Tape }
+import random
+import tapefs { Files, Geometry, Tape }
+import ./helpers { blocks_of, day }
 
 const payload = (1 << 24) - 13
 
@@ -70,4 +72,85 @@ test "so is one at the front that lists the same copy again and again" {
   front = concat([number(20_001), number(20_000), sized(index), number(0), sized(real)])
   var tape = hollow_tape([], index_of([]), [block("F", 0, front)])
   expect tapefs.mount(edit tape) fails :unreadable_index(20_000)
+}
+
+// Mostly returns `usual`, and otherwise a number that's at or just past some limit.
+fn twisted(edit rng: random.Rng, usual: Int) -> Int {
+  odd = [
+    -1,
+    0,
+    1,
+    usual - 1,
+    usual + 1,
+    1 << 24,
+    1 << 32,
+    1 << 56,
+    Int.max_value(),
+    Int.min_value(),
+  ]
+  if rng.below(25) == 0 { odd[rng.below(odd.size)] } else { usual }
+}
+
+// Each file's extents are in a block of their own, until they're twisted.
+fn forged_index(edit rng: random.Rng, generation: Int, link: Int) -> List<u8> {
+  var index = concat([number(1), number(twisted(edit rng, generation)), number(0)])
+  index += number(twisted(edit rng, link)) + number(twisted(edit rng, 4)) + sized("d") + "d".bytes
+  for at in 0..3 {
+    extents = List.filled_by(rng.below(3), n => {
+      (twisted(edit rng, at * payload + n * 8), twisted(edit rng, 1 + rng.below(8)))
+    })
+
+    index += file("{at}", if rng.below(2) == 0 { "f" } else { "p" }, extents)
+  }
+
+  index + number(0)
+}
+
+// It has four blocks of contents, some too short, and then two indexes.
+fn forged_tape(edit rng: random.Rng) -> Tape {
+  var tape = Tape.new("T1", Geometry { block_size: 1 << 24, index_blocks: 1, data_blocks: 20 })
+  for at in 0..4 {
+    tape.write(:data, at, block("D", at, "x".repeat(12 + rng.below(12))))
+  }
+
+  tape.write(:data, 4, block("I", 4, forged_index(edit rng, 1, -1)))
+  tape.write(:data, 5, block("I", 5, forged_index(edit rng, 2, 4)))
+  if rng.below(2) == 0 { return tape }
+
+  var front = number(twisted(edit rng, 5 + rng.below(2))) + number(twisted(edit rng, 4))
+  front += sized(forged_index(edit rng, 1, -1)) + number(twisted(edit rng, 0)) + sized("copy")
+  tape.write(:index, 0, block("F", 0, front))
+  tape
+}
+
+fn read_all(files: Files, edit tape: Tape) {
+  for entry in files.list("/") {
+    :file(info) = entry.kind else continue
+    bytes = files.read(edit tape, entry.name) catch :damaged(_) { continue }
+    expect bytes.size == info.size and bytes.size < 100
+  }
+}
+
+test "no forged numbers make a call panic, fill the memory or overwrite data" (seed: u32) {
+  var rng = random.new(seed)
+  for _ in 0..20 {
+    var tape = forged_tape(edit rng)
+    before = blocks_of(tape, :data)
+    _ = tapefs.history(edit tape) catch :unreadable_index(_) {}
+    for generation in 1..=2 {
+      files = tapefs.browse(edit tape, generation) catch :unreadable_index(_) | :no_generation(_) {
+        continue
+      }
+
+      read_all(files, edit tape)
+    }
+
+    var volume = tapefs.mount(edit tape) catch :unreadable_index(_) | :no_room(:index) { continue }
+    read_all(volume.files, edit tape)
+    _ = volume.append(edit tape, "/0", "y") catch :no_room(:index) {}
+    _ = volume.pin("/1") catch :no_room(:index) {}
+    volume.close(edit tape, day(1))
+    read_all(tapefs.mount(edit tape).files, edit tape)
+    expect blocks_of(tape, :data).starts_with(before)
+  }
 }
