@@ -232,3 +232,107 @@ test "a change is refused exactly when the tape couldn't be closed after it" (se
   volume.close(edit tape, day(1))
   expect contents(tapefs.browse(edit tape), edit tape) == model
 }
+
+// A volume, and what it should show.
+type User { volume: Volume, model: Model }
+
+// Takes one step. `committed` has the files of each index in turn.
+fn User.step(edit self, edit tape: Tape, edit rng: random.Rng, edit committed: List<Model>) {
+  if rng.below(4) > 0 {
+    change = draw_change(edit rng, @model)
+    next = changed(@model, change) else return
+    perform(edit @volume, edit tape, change)
+    @model = next
+    return
+  }
+
+  had_changes = @volume.has_changes
+  if rng.below(2) == 0 {
+    @volume.close(edit tape, day(1))
+  } else {
+    @volume.commit(edit tape, day(1))
+  }
+
+  if had_changes {
+    expect @volume.files.generation().number == committed.size + 1
+    committed.push(@model)
+  }
+}
+
+// Three volumes take turns at random on one tape. Returns the files of each index in turn.
+fn share(edit tape: Tape, edit rng: random.Rng) -> List<Model> {
+  volume = tapefs.format(edit tape, day(1))
+  var users = List.filled(3, User { volume, model: Model() }), committed: List<Model> = [Model()]
+  var turn = 0
+  for _ in 0..80 {
+    if rng.below(4) == 0 { turn = rng.below(3) }
+    before = blocks_of(tape, :data)
+    users[turn].step(edit tape, edit rng, edit committed) catch :stale {
+      expect blocks_of(tape, :data) == before
+      users[turn] = User { volume: tapefs.mount(edit tape), model: committed[committed.size - 1] }
+      continue
+    }
+
+    // A stale volume still reads its own files, though another has used their addresses since.
+    for user in users { expect contents(user.volume.files, edit tape) == user.model }
+  }
+
+  committed
+}
+
+test "volumes that share a tape never lose or mix up each other's files" (seed: u32) {
+  var rng = random.new(seed), tape = blank_tape(index_blocks: 100)
+  for at, model in share(edit tape, edit rng) {
+    files = tapefs.browse(edit tape, at + 1)
+    expect contents(files, edit tape) == model
+  }
+}
+
+// Expects the files to be the model's, apart from reads that fail at one of the damaged blocks.
+fn expect_no_wrong_bytes(files: Files, edit tape: Tape, model: Model, damaged: Set<Int>) {
+  for path, item in model {
+    expect files.find(path) is not none
+    if item.is_folder { continue }
+    bytes = files.read(edit tape, path) catch :damaged(block) {
+      expect damaged.has(block)
+      continue
+    }
+
+    expect bytes == item.bytes
+  }
+}
+
+test "damage anywhere costs only what's in those blocks, and never gives wrong bytes" (seed: u32) {
+  var rng = random.new(seed), tape = blank_tape(index_blocks: 100)
+  committed = share(edit tape, edit rng)
+  data = blocks_of(tape, :data)
+  var damaged = Set<Int>()
+  for _ in 0..=rng.below(10) { damaged.add(rng.below(data.size)) }
+  for at in damaged { tape.damage(:data, at, rng.below(data[at].size)) }
+  if rng.below(2) == 0 {
+    tape.damage(:index, rng.below(tape.end(:index)), rng.below(14))
+  }
+
+  var newest = 0
+  starts = List.filled_by(data.size, at => at).filter(at => data[at][4] == 'I')
+  for at, start in starts {
+    is_whole = not damaged.any(block => start <= block <= start + Int(data[start].load_le32(5)))
+    files = tapefs.browse(edit tape, at + 1) catch :no_generation(_) | :no_index {
+      expect not is_whole
+      continue
+    }
+
+    expect_no_wrong_bytes(files, edit tape, committed[at], damaged)
+    newest = at + 1
+  }
+
+  if newest == 0 { return }
+
+  // The first mount may rebuild the front from the damaged blocks, and the second then relies on
+  // it.
+  for _ in 0..2 {
+    files = tapefs.mount(edit tape).files
+    expect files.generation().number == newest
+    expect_no_wrong_bytes(files, edit tape, committed[newest - 1], damaged)
+  }
+}
