@@ -123,3 +123,14 @@ spec fn are_good_pages(pages: [Page], limit: Int) -> Bool {
 spec fn folder_count(pages: [Page]) -> Int {
   pages.sum(page => page.lines.count(line => line.kind == 'd'))
 }
+
+// Whether the folders inside this one have different numbers, all in from..to.
+spec fn numbers_once(folder: Folder, from: Int, to: Int) -> Bool {
+  from <= to and every name: Text {
+    if folder.get(name) is some(:folder(inner)) {
+      from <= inner < to and every other: Text {
+        if folder.get(other) is some(:folder(same)) and same == inner { other == name }
+      }
+    }
+  }
+}

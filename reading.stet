@@ -1,0 +1,259 @@
+// Reads file contents by their addresses, from the tape, the waiting bytes or the pinned copies.
+part of store
+
+// Part of a read: `size` bytes from `at` in a block's payload, which go to `to` in the result.
+data Piece { block: BlockCount, at: Size, size: Size, to: Size }
+
+// Returns a file's bytes in from..to. However it was overwritten, they're read in one pass forward.
+pub fn Store.read(self, edit tape: Tape, file: Extents, from: Size, to: Size) -> List<u8>
+    fails Problem {
+  require from <= to <= file.size
+  spec addresses = file.addresses[from..to]
+  claim tape.is_same_as(old tape)
+  claim if @is_for(tape) { succeeds or fails :damaged(_) } else { fails :wrong_tape }
+  claim if succeeds { result.size == to - from }
+  claim if succeeds {
+    every i in 0..result.size { @has_byte(old tape, addresses[i], result[i]) }
+  }
+
+  // It only fails if one of those bytes is lost.
+  claim if @is_for(old tape) and @has_all(old tape, addresses) { succeeds }
+
+  @check_tape(tape)
+  var (pieces, copied) = @locate(file.within(from, to))
+
+  // A forged index can state any size, so no memory is taken until the bytes are known to exist.
+  pieces.sort_by_int(piece => piece.block)
+  for piece in pieces {
+    if not @could_have(tape, piece) {
+      proof @piece_is_held(tape, addresses, piece)
+      fail :damaged(piece.block)
+    }
+  }
+
+  var out = List.filled(to - from, u8(0))
+  fill_copied(copied, edit out)
+  prove every i in 0..out.size {
+    if not covers(pieces, i) { @has_byte(tape, addresses[i], out[i]) }
+  }
+
+  @fill_pieces(edit tape, pieces, edit out, proof_only(addresses))
+  out
+}
+
+// Part of a read that a pinned file's copy has.
+data Found { bytes: [u8], to: Size }
+
+spec fn Found.covers(self, i: Int) -> Bool { @to <= i < @to + @bytes.size }
+
+spec fn Piece.covers(self, i: Int) -> Bool { @to <= i < @to + @size }
+
+spec fn covers(pieces: [Piece], i: Int) -> Bool {
+  any piece in pieces { piece.covers(i) }
+}
+
+// Whether a piece is in the place that those addresses give for its part of the result.
+spec fn Piece.is_part_of(self, addresses: [Int], geometry: Geometry) -> Bool {
+  @size > 0
+    and @at + @size <= geometry.block_size - 13
+    and @to + @size <= addresses.size
+    and every i in @to..@to + @size {
+      addresses[i] == blocks.address_of(@block, geometry) + @at + i - @to
+    }
+}
+
+spec fn Found.is_part_of(self, addresses: [Int], copies: Copies) -> Bool {
+  @to + @bytes.size <= addresses.size
+    and every i in @to..@to + @bytes.size { copies.has_byte(addresses[i], @bytes[i - @to]) }
+}
+
+// Says where each byte of a read comes from.
+fn Store.locate(self, spans: [Span]) -> (List<Piece>, List<Found>) {
+  from self
+  spec addresses = addresses_in(spans)
+  claim every piece in result.0 { piece.is_part_of(addresses, @geometry) }
+  claim every found in result.1 { found.is_part_of(addresses, @copies) }
+  claim every i in 0..addresses.size {
+    covers(result.0, i) or any found in result.1 { found.covers(i) }
+  }
+
+  var pieces = List<Piece>(), copied = List<Found>(), done: Size = 0
+  for n, span in spans {
+    invariant done == addresses_in(spans[..n]).size
+    invariant every piece in pieces { piece.is_part_of(addresses, @geometry) }
+    invariant every found in copied { found.is_part_of(addresses, @copies) }
+    invariant every i in 0..done {
+      covers(pieces, i) or any found in copied { found.covers(i) }
+    }
+
+    prove addresses == addresses_in(spans[..n]) + span.addresses() + addresses_in(spans[n + 1..])
+    prove every i in done..done + span.size { addresses[i] == span.address + i - done }
+    match @copies.get(span.address, span.size) {
+      some(bytes) => copied.push(Found { bytes, to: done })
+      none => @add_pieces(edit pieces, span, done, proof_only(addresses))
+    }
+
+    done += span.size
+  }
+
+  (pieces, copied)
+}
+
+// Cuts a span at the edges of blocks.
+fn Store.add_pieces(
+  self,
+  edit pieces: List<Piece>,
+  span: Span,
+  to: Size,
+  addresses: ProofOnly<List<Int>>,
+) {
+  proved require to + span.size <= addresses.size
+  proved require every i in to..to + span.size { addresses[i] == span.address + i - to }
+  proved require every piece in pieces { piece.is_part_of(addresses, @geometry) }
+  claim every piece in pieces { piece.is_part_of(addresses, @geometry) }
+  claim every i: Int {
+    if covers(old pieces, i) or to <= i < to + span.size { covers(pieces, i) }
+  }
+
+  payload_size = blocks.payload_size(@geometry)
+  var done = 0
+  while done < span.size {
+    invariant 0 <= done <= span.size
+    invariant every piece in pieces { piece.is_part_of(addresses, @geometry) }
+    invariant every i: Int {
+      if covers(old pieces, i) or to <= i < to + done { covers(pieces, i) }
+    }
+
+    block = (span.address + done) / payload_size
+    at = (span.address + done) % payload_size
+    part = min(span.size - done, payload_size - at)
+    prove blocks.address_of(block, @geometry) + at == span.address + done
+    pieces.push(Piece { block, at, size: part, to: to + done })
+    done += part
+  }
+}
+
+fn Store.could_have(self, tape: Tape, piece: Piece) -> Bool {
+  if piece.block == @end { return piece.at + piece.size <= @waiting.size }
+  piece.block < @end and blocks.could_hold(tape, piece.block, piece.at + piece.size)
+}
+
+fn fill_copied(copied: [Found], edit out: [u8]) {
+  claim every i in 0..out.size {
+    if any found in copied { found.covers(i) } {
+      any found in copied { found.covers(i) and out[i] == found.bytes[i - found.to] }
+    }
+  }
+
+  for n, found in copied {
+    invariant every i in 0..out.size {
+      if any done in copied[..n] { done.covers(i) } {
+        any done in copied { done.covers(i) and out[i] == done.bytes[i - done.to] }
+      }
+    }
+
+    out[found.to..found.to + found.bytes.size].copy_from(found.bytes)
+  }
+}
+
+// Reads each block once, for all the pieces in a row that are in it.
+fn Store.fill_pieces(
+  self,
+  edit tape: Tape,
+  pieces: [Piece],
+  edit out: [u8],
+  addresses: ProofOnly<List<Int>>,
+) fails Problem {
+  proved require @is_for(tape) and addresses.size == out.size
+  proved require every piece in pieces {
+    piece.is_part_of(addresses, @geometry) and @could_have(tape, piece)
+  }
+
+  claim tape.is_same_as(old tape)
+  claim succeeds or (fails :damaged(_) and not @has_all(old tape, addresses))
+  claim if succeeds {
+    every i in 0..out.size {
+      if covers(pieces, i) {
+        @has_byte(old tape, addresses[i], out[i])
+      } else {
+        out[i] == (old out)[i]
+      }
+    }
+  }
+
+  var next = 0
+  while next < pieces.size {
+    invariant 0 <= next <= pieces.size and tape.is_same_as(old tape)
+    invariant every i in 0..out.size {
+      if covers(pieces[..next], i) {
+        @has_byte(old tape, addresses[i], out[i])
+      } else {
+        out[i] == (old out)[i]
+      }
+    }
+
+    block = pieces[next].block
+    proof @piece_is_held(old tape, addresses, pieces[next])
+    if block != @end { tape.wind_past(:data, block) }
+    payload = @payload_of(tape, block)
+    while next < pieces.size and pieces[next].block == block {
+      invariant 0 <= next <= pieces.size
+      invariant every i in 0..out.size {
+        if covers(pieces[..next], i) {
+          @has_byte(old tape, addresses[i], out[i])
+        } else {
+          out[i] == (old out)[i]
+        }
+      }
+
+      Piece { at, size, to, .. } = pieces[next]
+      prove every i in to..to + size {
+        @has_byte(old tape, addresses[i], payload[at + i - to])
+      } by {
+        @byte_is_in_block(old tape, block, at + i - to)
+      }
+
+      out[to..to + size].copy_from(payload[at..at + size])
+      next += 1
+    }
+  }
+}
+
+fn Store.payload_of(self, tape: Tape, block: BlockCount) -> [u8] fails Problem {
+  from self, tape
+  claim if @payload_in(tape, block) is some(payload) {
+    succeeds and result == payload
+  } else {
+    fails :damaged(_)
+  }
+
+  if block == @end { return @waiting }
+  blocks.contents_of(tape.block(:data, block), block) else fail :damaged(block)
+}
+
+spec fn Store.payload_in(self, tape: Tape, block: Int) -> [u8]? {
+  if block == @end { return @waiting }
+  blocks.contents_in(try tape.blocks(:data).get(block), block)
+}
+
+proof fn Store.byte_is_in_block(self, tape: Tape, block: Int, at: Int) {
+  require @is_for(tape), 0 <= block, 0 <= at < @geometry.block_size - 13
+
+  spec address = blocks.address_of(block, @geometry) + at
+  claim @byte_at(tape, address)
+    == if block <= @end { @payload_in(tape, block)?.get(at) } else { none }
+  claim (block < @end) == (address < blocks.address_of(@end, @geometry))
+
+  if block < tape.end(:data) { blocks.byte_is_in_block(tape, block, at) }
+}
+
+proof fn Store.piece_is_held(self, tape: Tape, addresses: [Int], piece: Piece) {
+  require @is_for(tape), piece.is_part_of(addresses, @geometry)
+  claim if @has_all(tape, addresses) {
+    @could_have(tape, piece) and @payload_in(tape, piece.block) is not none
+  }
+
+  @byte_is_in_block(tape, piece.block, piece.at + piece.size - 1)
+  prove addresses[piece.to + piece.size - 1]
+    == blocks.address_of(piece.block, @geometry) + piece.at + piece.size - 1
+}
