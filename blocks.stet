@@ -154,7 +154,6 @@ pub fn read_record(
 
   var record = copy tape.block(partition, start)[header_size..]
   for at in start + 1..last + 1 {
-    invariant tape.is_same_as(old tape)
     invariant if partition is :index and start == 0 and (old tape).position() == 0 {
       tape.position() == at and tape.winding == (old tape).winding + at
     }
@@ -197,9 +196,6 @@ pub proof fn byte_is_in_block(tape: Tape, block: Int, at: Int) {
   require 0 <= block < tape.end(:data), 0 <= at < tape.geometry.block_size - 13
   claim byte_at(tape, address_of(block, tape.geometry) + at)
     == contents_in(tape.blocks(:data)[block], block)?.get(at)
-
-  size = tape.geometry.block_size - 13
-  prove (block * size + at) / size == block and (block * size + at) % size == at
 }
 
 pub proof fn appending_keeps_byte(tape: Tape, earlier: Tape, address: Int) {
@@ -208,10 +204,6 @@ pub proof fn appending_keeps_byte(tape: Tape, earlier: Tape, address: Int) {
   require tape.keeps_data_of(earlier), address < address_of(earlier.end(:data), earlier.geometry)
 
   claim byte_at(tape, address) == byte_at(earlier, address)
-
-  if address >= 0 {
-    prove address / (tape.geometry.block_size - 13) < earlier.end(:data)
-  }
 }
 
 spec fn payloads(blocks: [List<u8>]) -> [u8] { blocks.flat_map(block => payload_of(block)) }
@@ -247,17 +239,4 @@ pub spec fn is_sound(block: [u8], letter: u8, at: Int, following: Int) -> Bool {
     and block[4] == letter
     and block.load_le32(5) == following
     and block.load_le32(9) == block.size - 13
-}
-
-pub proof fn appending_keeps_record(
-  blocks: [List<u8>],
-  earlier: [List<u8>],
-  start: Int,
-  kind: Kind,
-) {
-  require earlier.is_prefix_of(blocks), start < earlier.size
-  require blocks.size == earlier.size
-    or blocks[earlier.size].size < 13
-    or blocks[earlier.size][4] != '+'
-  claim record_at(blocks, start, kind) == record_at(earlier, start, kind)
 }

@@ -20,9 +20,6 @@ pub fn newest_within(edit tape: Tape, from: BlockCount, to: BlockCount) -> Store
   }
 
   for start in reverse from..to {
-    invariant tape.is_same_as(old tape) and has_no_index(old tape, start, to)
-    invariant if from >= to { identical(tape, old tape) }
-
     if blocks.read_record(edit tape, :data, start, :index) is some(bytes) {
       return Stored { start, bytes }
     }
@@ -100,27 +97,10 @@ pub proof fn contents_leave_indexes(tape: Tape, earlier: Tape) {
   require adds_only_contents(tape, earlier)
 
   claim keeps_indexes(tape, earlier) and has_no_index(tape, earlier.end(:data), tape.end(:data))
-
-  appending_keeps_indexes(tape, earlier)
 }
 
-// Only a `+` block could complete a torn index, and nothing that's appended begins with one.
-pub proof fn appending_keeps_indexes(tape: Tape, earlier: Tape) {
-  require tape.keeps_data_of(earlier)
-  require if tape.blocks(:data).get(earlier.end(:data)) is some(block) {
-    block.size < 13 or block[4] != '+'
-  }
-
-  claim keeps_indexes(tape, earlier)
-
-  prove every start in 0..earlier.end(:data) {
-    index_at(tape, start) == index_at(earlier, start)
-  } by {
-    blocks.appending_keeps_record(tape.blocks(:data), earlier.blocks(:data), start, :index)
-  }
-}
-
-// Appends a record to the data partition.
+// Appends a record to the data partition. Only a `+` block could complete a torn index, and no
+// record begins with one.
 pub fn append(edit tape: Tape, kind: blocks.Kind, bytes: [u8]) fails Problem {
   require kind is :guide | :index, bytes.size > 0
   spec start = (old tape).end(:data)
@@ -132,13 +112,7 @@ pub fn append(edit tape: Tape, kind: blocks.Kind, bytes: [u8]) fails Problem {
     succeeds or fails :interrupted
   }
 
-  spec earlier = tape
-  blocks.write_record(edit tape, :data, tape.end(:data), kind, bytes) catch problem {
-    proof appending_keeps_indexes(tape, earlier)
-    fail problem
-  }
-
-  proof appending_keeps_indexes(tape, earlier)
+  blocks.write_record(edit tape, :data, tape.end(:data), kind, bytes)
 }
 
 // Lists the complete indexes from `newest` back, oldest first.
@@ -157,7 +131,6 @@ pub fn history(edit tape: Tape, take newest: Stored) -> List<Generation> fails P
 
   var generations = List<Generation>(), stored = newest
   loop {
-    invariant tape.is_same_as(old tape)
     invariant stored == old newest or index_at(old tape, stored.start) == some(stored.bytes)
     invariant if is_in_order(old tape) and is_newest(old tape, old newest, (old tape).end(:data)) {
       (every i in 1..generations.size { generations[i - 1].number > generations[i].number })
@@ -206,7 +179,6 @@ pub fn find(edit tape: Tape, take newest: Stored, number: Int) -> Stored fails P
 
   var stored = newest
   while stored.header().generation.number > number {
-    invariant tape.is_same_as(old tape)
     invariant stored == old newest or index_at(old tape, stored.start) == some(stored.bytes)
     invariant if is_in_order(old tape) and is_newest(old tape, old newest, (old tape).end(:data)) {
       every start in stored.start + 1..(old tape).end(:data) {

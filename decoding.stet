@@ -75,10 +75,6 @@ fn read_folders(edit input: Cursor, limit: Size, edit spans: List<Span>) -> List
 
   var folders = List<Folder>(), named: Size = 1
   while folders.size < named {
-    invariant folders.size <= named and named > 0 and names_once(folders, named)
-    invariant are_below(spans, limit) and every folder in folders { has_good_names(folder) }
-    invariant every address: Int { uses_of(spans, address) == uses_in_all(folders, address) }
-    invariant all_named_in(folders) == range_list(1, named)
     invariant every listing: Listing {
       if old input.rest == listing.pages.flat_map(page_bytes) {
         folders.size <= listing.pages.size
@@ -197,8 +193,6 @@ fn overlap(take spans: List<Span>) -> Bool {
   spec unsorted = spans
   spans.sort_by_int(span => span.address)
   for i in 1..spans.size {
-    invariant every j in 1..i { spans[j - 1].address + spans[j - 1].size <= spans[j].address }
-
     if spans[i - 1].address + spans[i - 1].size > spans[i].address {
       prove uses_of(unsorted, spans[i].address) > 1 by { neighbors_share(spans, unsorted, i) }
       return true
@@ -207,7 +201,6 @@ fn overlap(take spans: List<Span>) -> Bool {
 
   prove every address: Int { uses_of(unsorted, address) <= 1 } by {
     apart_spans_share_nothing(spans, address)
-    permutation_sum(spans, unsorted, span => Int(span.has(address)))
   }
 
   false

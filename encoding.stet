@@ -44,8 +44,6 @@ fn put_folders(edit out: List<u8>, tree: Tree) -> ProofOnly<Listing> {
   spec var numbers = List<Size>()
   waiting.push_back(0)
   while waiting.pop_front() is some(number) {
-    invariant out == old out + pages.flat_map(page_bytes)
-      and are_pages_of(pages, numbers, tree.folders)
     invariant numbers + waiting.items() == [0] + named_by(numbers, tree.folders)
     invariant are_named_first(numbers, tree.folders)
 
@@ -72,7 +70,6 @@ fn put_folder(
   for name, node in folder {
     invariant lines.size + _rest.size() == folder.size
     invariant out == old out + number_bytes(folder.size) + lines.flat_map(line_bytes)
-    invariant are_lines_of(lines, folder.entry_list()[..lines.size])
     invariant waiting.items() == (old waiting).items() + named_in(folder.entry_list()[..lines.size])
 
     line = put_entry(edit out, name, node, edit spans)

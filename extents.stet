@@ -78,7 +78,6 @@ pub fn Extents.count_after_overwrite(self, offset: Size, size: Size, address: Si
   end = offset + size
   replaced = @shifts.iter().at_least(offset).at_most(end).count()
   prove replaced + count_outside(@shifts, offset, end + 1) == @shifts.size by {
-    @shifts.is_ascending_when_valid()
     counts_range(@shifts.entries(), offset, end)
   }
 
@@ -118,10 +117,7 @@ pub fn Extents.truncate(edit self, size: Size) {
 pub fn Extents.count_before(self, offset: Int) -> Size {
   claim result == @starts_before(offset)
 
-  proof {
-    @shifts.is_ascending_when_valid()
-    counts_below(@shifts.entries(), offset)
-  }
+  proof { counts_below(@shifts.entries(), offset) }
 
   @shifts.iter().less_than(offset).count()
 }

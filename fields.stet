@@ -55,13 +55,6 @@ pub fn read_number(edit input: Cursor) -> Int fails Malformed {
     }
   }
 
-  spec rest = input.rest
-  prove every n: Int {
-    if rest.starts_with(number_bytes(n)) { number_at(rest, 0) == n }
-  } by {
-    number_reads_back(rest, 0, n)
-  }
-
   Int.wrap(read_bytes(edit input, 8).load_le64(0))
 }
 

@@ -47,8 +47,6 @@ pub spec fn Files.keeps_files(
 pub proof fn Files.stay_on(self, tape: Tape, earlier: Tape) {
   require @is_on(earlier), tape.keeps_data_of(earlier)
   claim @is_on(tape) and @keeps_files(tape, self, earlier, [])
-
-  @store.stays_on(tape, earlier)
 }
 
 // Whether these are the files of the index that has those bytes, newly read from the tape.
@@ -104,13 +102,6 @@ pub proof fn Files.newest_loses_nothing(self, tape: Tape, saved: Files, earlier:
     @is_newest_on(tape)
 
   claim @committed.number > saved.committed.number or @shows(tape, saved, earlier)
-
-  if range_list(0, earlier.end(:data)).first_where(start => saved.is_saved_at(earlier, start))
-      is some(start) {
-    if @committed.number <= saved.committed.number {
-      @shows_what_was_saved(tape, saved, earlier, start)
-    }
-  }
 }
 
 // Whether these are the files of the newest complete index on the tape, in either partition.

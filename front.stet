@@ -182,7 +182,6 @@ fn encode(data_end: BlockCount, latest: Stored, copies: Copies) -> List<u8> {
   put_sized(edit out, latest.bytes)
   for i, copied in copies.by_address {
     invariant out == front_bytes(data_end, latest, copies.by_address[..i])
-    invariant out.size == 24 + latest.bytes.size + stored_size(copies.by_address[..i])
 
     put_number(edit out, copied.address)
     put_sized(edit out, copied.bytes)

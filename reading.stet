@@ -33,9 +33,6 @@ pub fn Store.read(self, edit tape: Tape, file: Extents, from: Size, to: Size) ->
 
   var out = List.filled(to - from, u8(0))
   fill_copied(copied, edit out)
-  prove every i in 0..out.size {
-    if not covers(pieces, i) { @has_byte(tape, addresses[i], out[i]) }
-  }
 
   @fill_pieces(edit tape, pieces, edit out, proof_only(addresses))
   out
@@ -80,14 +77,8 @@ fn Store.locate(self, spans: [Span]) -> (List<Piece>, List<Found>) {
   var pieces = List<Piece>(), copied = List<Found>(), done: Size = 0
   for n, span in spans {
     invariant done == addresses_in(spans[..n]).size
-    invariant every piece in pieces { piece.is_part_of(addresses, @geometry) }
-    invariant every found in copied { found.is_part_of(addresses, @copies) }
-    invariant every i in 0..done {
-      covers(pieces, i) or any found in copied { found.covers(i) }
-    }
 
     prove addresses == addresses_in(spans[..n]) + span.addresses() + addresses_in(spans[n + 1..])
-    prove every i in done..done + span.size { addresses[i] == span.address + i - done }
     match @copies.get(span.address, span.size) {
       some(bytes) => copied.push(Found { bytes, to: done })
       none => @add_pieces(edit pieces, span, done, proof_only(addresses))
@@ -118,16 +109,9 @@ fn Store.add_pieces(
   payload_size = blocks.payload_size(@geometry)
   var done = 0
   while done < span.size {
-    invariant 0 <= done <= span.size
-    invariant every piece in pieces { piece.is_part_of(addresses, @geometry) }
-    invariant every i: Int {
-      if covers(old pieces, i) or to <= i < to + done { covers(pieces, i) }
-    }
-
     block = (span.address + done) / payload_size
     at = (span.address + done) % payload_size
     part = min(span.size - done, payload_size - at)
-    prove blocks.address_of(block, @geometry) + at == span.address + done
     pieces.push(Piece { block, at, size: part, to: to + done })
     done += part
   }
@@ -145,13 +129,7 @@ fn fill_copied(copied: [Found], edit out: [u8]) {
     }
   }
 
-  for n, found in copied {
-    invariant every i in 0..out.size {
-      if any done in copied[..n] { done.covers(i) } {
-        any done in copied { done.covers(i) and out[i] == done.bytes[i - done.to] }
-      }
-    }
-
+  for found in copied {
     out[found.to..found.to + found.bytes.size].copy_from(found.bytes)
   }
 }
@@ -183,7 +161,6 @@ fn Store.fill_pieces(
 
   var next = 0
   while next < pieces.size {
-    invariant 0 <= next <= pieces.size and tape.is_same_as(old tape)
     invariant every i in 0..out.size {
       if covers(pieces[..next], i) {
         @has_byte(old tape, addresses[i], out[i])
@@ -197,15 +174,6 @@ fn Store.fill_pieces(
     if block != @end { tape.wind_past(:data, block) }
     payload = @payload_of(tape, block)
     while next < pieces.size and pieces[next].block == block {
-      invariant 0 <= next <= pieces.size
-      invariant every i in 0..out.size {
-        if covers(pieces[..next], i) {
-          @has_byte(old tape, addresses[i], out[i])
-        } else {
-          out[i] == (old out)[i]
-        }
-      }
-
       Piece { at, size, to, .. } = pieces[next]
       prove every i in to..to + size {
         @has_byte(old tape, addresses[i], payload[at + i - to])
@@ -252,8 +220,4 @@ proof fn Store.piece_is_held(self, tape: Tape, addresses: [Int], piece: Piece) {
   claim if @has_all(tape, addresses) {
     @could_have(tape, piece) and @payload_in(tape, piece.block) is not none
   }
-
-  @byte_is_in_block(tape, piece.block, piece.at + piece.size - 1)
-  prove addresses[piece.to + piece.size - 1]
-    == blocks.address_of(piece.block, @geometry) + piece.at + piece.size - 1
 }

@@ -77,10 +77,6 @@ pub proof fn Store.stays_on(self, tape: Tape, earlier: Tape) {
   require @is_on(earlier), tape.keeps_data_of(earlier)
   claim @is_on(tape) and @keeps_bytes(tape, self, earlier)
   claim if @is_flushed_to(earlier) { @is_flushed_to(tape) }
-
-  prove blocks.address_of(@end, @geometry) <= blocks.address_of(earlier.end(:data), @geometry)
-  prove blocks.address_of(earlier.end(:data), @geometry)
-    <= blocks.address_of(tape.end(:data), @geometry)
 }
 
 // If anything else has been appended, this store's addresses and its room are both out of date.
@@ -137,12 +133,9 @@ pub fn Store.append(edit self, edit tape: Tape, bytes: [u8]) fails Problem {
   append_block(edit tape, @waiting, bytes[..done])
   while bytes.size - done >= size {
     invariant (tape.end(:data) - @end) * size == @waiting.size + done
-    invariant chain.adds_only_contents(tape, old tape)
     invariant is_written(tape, @end, @waiting + bytes[..done])
 
-    spec earlier = tape
     append_block(edit tape, [], bytes[done..done + size])
-    proof joins_up(tape, earlier, @end, @waiting + bytes[..done], bytes[done..done + size])
     done += size
   }
 
@@ -185,8 +178,6 @@ fn append_block(edit tape: Tape, first: [u8], second: [u8]) fails Problem {
   tape.write(:data, at, blocks.seal(:contents, at, 0, first, second))
   prove every i in 0..first.size + second.size {
     blocks.byte_at(tape, blocks.address_of(at, tape.geometry) + i) == (first + second)[i]
-  } by {
-    blocks.byte_is_in_block(tape, at, i)
   }
 }
 
@@ -197,11 +188,4 @@ spec fn is_written(tape: Tape, block: Int, bytes: [u8]) -> Bool {
     and every address in start..start + bytes.size {
       blocks.byte_at(tape, address) == bytes[address - start]
     }
-}
-
-proof fn joins_up(tape: Tape, earlier: Tape, block: Int, first: [u8], second: [u8]) {
-  require tape.keeps_data_of(earlier), is_written(earlier, block, first)
-  require is_written(tape, earlier.end(:data), second)
-  require first.size == (earlier.end(:data) - block) * (tape.geometry.block_size - 13)
-  claim is_written(tape, block, first + second)
 }

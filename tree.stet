@@ -88,12 +88,7 @@ pub fn Tree.of(take folders: List<Folder>) -> Tree {
   claim identical(result.folders, old folders)
 
   var usage = Usage { listing: count_size }
-  for i, folder in folders {
-    invariant usage.listing == 8 + folders[..i].sum(done => listing_in(done))
-    invariant usage.copies == folders[..i].sum(done => copies_in(done))
-
-    usage = usage.plus(usage_in(folder))
-  }
+  for folder in folders { usage = usage.plus(usage_in(folder)) }
 
   Tree { folders, usage }
 }

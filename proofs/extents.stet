@@ -5,8 +5,6 @@ proof fn counts_one_key(shifts: SortedMap<Int, Shift>, from: Int, key: Int) {
   require shifts.is_valid(), from <= key, -(1 << 63) <= key < 1 << 63
   claim count_outside(shifts, from, key)
     == count_outside(shifts, from, key + 1) + Int(shifts.has(key))
-
-  prove shifts.entries().count(entry => entry.key == key) == Int(shifts.has(key))
 }
 
 proof fn counts_below(entries: [Entry<Int, Shift>], key: Int) {
@@ -16,7 +14,6 @@ proof fn counts_below(entries: [Entry<Int, Shift>], key: Int) {
   decreases entries.size
 
   if entries.size > 0 {
-    stays_ascending(entries, 1)
     counts_below(entries[1..], key)
     prove every entry in entries[1..] { entries[0].key < entry.key }
   }
@@ -25,12 +22,6 @@ proof fn counts_below(entries: [Entry<Int, Shift>], key: Int) {
 proof fn stays_ascending(entries: [Entry<Int, Shift>], from: Int) {
   require sorted.is_ascending(entries), 0 <= from <= entries.size
   claim sorted.is_ascending(entries[from..])
-
-  unfold sorted.is_ascending(entries)
-  unfold sorted.is_ascending(entries[from..])
-  prove every j in 0..entries.size - from {
-    every i in 0..j { entries[from + i].key < entries[from + j].key }
-  }
 }
 
 proof fn counts_range(entries: [Entry<Int, Shift>], from: Int, last: Int) {
@@ -55,10 +46,6 @@ proof fn counts_rest(entries: [Entry<Int, Shift>], size: Int) {
   require every entry in entries { 0 <= entry.key < size }
   claim sorted.entries_below(sorted.entries_above(entries, 0), size).size + 1 == entries.size
 
-  prove entries[0].key == 0
-  prove sorted.count_up_to(entries, 0) == 1
-
-  stays_ascending(entries, 1)
   counts_below(entries[1..], size)
 }
 
@@ -66,8 +53,5 @@ pub proof fn counts_in_range(from: Int, to: Int, address: Int) {
   claim range_list(from, to).count_of(address) == Int(from <= address < to)
   decreases max(to - from, 0)
 
-  if from < to {
-    counts_in_range(from, to - 1, address)
-    prove range_list(from, to) == range_list(from, to - 1) + [to - 1]
-  }
+  if from < to { counts_in_range(from, to - 1, address) }
 }

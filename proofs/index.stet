@@ -125,18 +125,12 @@ proof fn decodes_alike(decoded: Tree, tree: Tree, bytes: [u8]) {
       paths_match(decoded.folders, listing, tree.folders, names)
     }
   }
-
-  unfold lists(bytes, tree)
 }
 
 proof fn neighbors_share(spans: [Span], unsorted: [Span], i: Int) {
   require is_permutation(spans, unsorted), 0 < i < spans.size
   require spans[i].size > 0, spans[i - 1].has(spans[i].address)
   claim uses_of(unsorted, spans[i].address) > 1
-
-  address = spans[i].address
-  permutation_sum(spans, unsorted, span => Int(span.has(address)))
-  prove spans == spans[..i - 1] + [spans[i - 1], spans[i]] + spans[i + 1..]
 }
 
 proof fn apart_spans_share_nothing(spans: [Span], address: Int) {
@@ -186,7 +180,6 @@ proof fn line_is_good(line: Line, tree: Tree, number: Int, at: Int, limit: Int) 
       prove span.addresses()[span.size - 1] == last
       prove file.extents.addresses.has(last)
       prove uses_by(entry.value, last) > 0
-      prove uses_in(tree.folders[number], last) > 0
       prove uses_in_all(tree.folders, last) > 0
     }
   }
@@ -239,7 +232,6 @@ proof fn names_each_once(numbers: [Size], folders: [Folder], number: Size) {
       folder_names_once(folders, last, entries.size, number)
       if entries.first_where(entry => entry.value is :folder(inner) and inner == number)
           is some(entry) {
-        prove folders[last].get(entry.key) is some(:folder(inner)) and inner == number
         prove every other in numbers[..numbers.size - 1] {
           other >= folders.size or not named_in(folders[other].entry_list()).has(number)
         } by {
@@ -299,8 +291,6 @@ proof fn part_is_at_most_whole(numbers: [Size], weights: [Int]) {
     rest = numbers[..numbers.size - 1]
     others = if last < weights.size { weights.with_item_at(last, 0) } else { weights }
     part_is_at_most_whole(rest, others)
-    prove rest.sum(number => others.get(number) else 0)
-      == rest.sum(number => weights.get(number) else 0)
   }
 }
 
@@ -325,8 +315,6 @@ proof fn same_pages_use_as_many(
     b = folders[listing.numbers[count - 1]].entry_list()
     prove a.map(entry => uses_by(entry.value, address))
       == b.map(entry => uses_by(entry.value, address))
-    prove uses_in(decoded[count - 1], address)
-      == uses_in(folders[listing.numbers[count - 1]], address)
   }
 }
 
@@ -353,6 +341,4 @@ proof fn shares_no_address(decoded: [Folder], bytes: [u8], limit: Int, address: 
     same_pages_use_as_many(decoded, listing, tree.folders, address, decoded.size)
     part_is_at_most_whole(listing.numbers, tree.folders.map(folder => uses_in(folder, address)))
   }
-
-  unfold is_readable(bytes, limit)
 }

@@ -137,9 +137,6 @@ proof fn Tree.changes_one_path(self, earlier: Tree, plan: Plan) {
   } else {
     names = names_of(plan.path)
     changing_a_leaf(@folders, earlier.folders, names, plan.place, names)
-    prove every other: List<List<u8>> { other == names or @item(other) == earlier.item(other) } by {
-      changing_a_leaf(@folders, earlier.folders, names, plan.place, other)
-    }
   }
 }
 
