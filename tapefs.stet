@@ -41,6 +41,8 @@ pub fn format(edit tape: Tape, now: Moment) -> Volume fails Problem {
     fails :not_blank and tape.is_same_as(old tape)
   }
 
+  claim if fails :no_room(_) { tape.is_same_as(old tape) }
+
   volume.format(edit tape, now)
 }
 

@@ -74,6 +74,7 @@ pub fn format(edit tape: Tape, now: Moment) -> Volume fails Problem {
   claim chain.keeps_indexes(tape, old tape)
   claim if front.is_consistent(old tape) { front.is_consistent(tape) }
   claim if succeeds { result.is_on(tape) and front.is_closed(tape) }
+  claim if fails :no_room(_) { tape.is_same_as(old tape) }
 
   if tape.end(:index) > 0 or tape.end(:data) > 0 { fail :not_blank }
 
@@ -188,6 +189,16 @@ pub fn Volume.append(edit self, edit tape: Tape, path: Str, bytes: [u8]) fails P
     }
   }
 
+  claim if succeeds {
+    (old @files).tree.file_of(path) is some(file)
+      and file.addresses.size <= 1 << 56
+      and @files.tree.is_changed_from(
+        old @files.tree,
+        path,
+        :overwrite(file.addresses.size, (old self).span_for(bytes)),
+      )
+  }
+
   size = @files.tree.file(path).extents.size
   @write_at(edit tape, path, size, bytes)
 }
@@ -289,6 +300,7 @@ pub fn Volume.close(edit self, edit tape: Tape, now: Moment) fails Problem {
 
   // It never fails for lack of room, in either partition.
   claim succeeds or fails :interrupted or fails :wrong_tape or fails :stale
+  claim if fails and not fails :interrupted { tape.is_same_as(old tape) }
   claim if succeeds { not @needs_closing() }
   claim if succeeds and (old self).needs_closing() and (old self).is_on(old tape) {
     front.is_closed(tape)
