@@ -20,6 +20,7 @@
 5. A file reads back as it was written, or the read fails. Damage never gives wrong bytes.
 6. Mounting and listing a closed tape, and reading its chosen small files, never wind past the index
    partition.
+7. No bytes on a tape make a call panic, or make a read take more memory than the tape holds.
 
 ## Other rules
 - A path's names are split at `/`, and extra slashes mean nothing. A name can't be `.` or `..`, or hold
@@ -42,4 +43,6 @@
   used.
 - Once anything else has been appended to a tape, a volume that was mounted earlier fails with `:stale`
   when it needs to write. Its files can still be read.
+- `close` leaves the front alone if this volume has already put its index there or found it there. If
+  the front is torn or damaged after that, the next mount mends it.
 - A tape is known by its barcode and geometry, so a volume can't tell its tape from a copy of it.

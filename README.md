@@ -56,27 +56,55 @@ takes 18 ms, and a mount takes 50 ms and winds 43 of the tape's 7,068 blocks. Ev
 file, so each commit costs about 33 bytes of tape for each file, plus its name.
 
 ## What's proved
-- No call of the file system changes or destroys a block of the data partition, even if it fails or is
-  interrupted. `browse`, `history` and reads change neither partition. `Tape.write` and `Tape.damage`
-  are the raw drive, and aren't covered.
-- While a volume has uncommitted changes, both partitions have room for the size that it has counted
-  for its closing index, and `commit` never fails for lack of room. That an index really has the counted
-  size is checked on every commit. That the front's pinned copies do is only tested.
-- A change that fails leaves the volume as it was, and one that's refused for lack of room writes
-  nothing to the tape.
-- A record is accepted exactly when it's complete by FORMAT.txt's rule, and the search of the data
-  partition finds the last complete index in the stretch that it's given. If the front's record is torn
-  or damaged, that's the newest on the tape. Using a good front to shorten the search is only tested.
-- No bytes can make `Tape.from_image` panic.
+These hold for any tape:
+- No call of the file system changes or destroys a block of the data partition, or completes an index
+  that was torn, even if it fails or is interrupted. `browse`, `history` and reads change neither
+  partition.
+- `commit` and `close` never fail for lack of room, in either partition. While a volume has changes, both
+  have room for its closing index, and its count of the pinned files' copies is right.
+- Any call on a volume but `close` that fails leaves the volume as it was. One that fails for any reason
+  but an interruption, `close` included, writes nothing to the tape.
+- A change that succeeds does just what was asked to the tree, and every other path is left as it was.
+  `list` and `find` show just what the tree holds.
+- Each byte that `read` returns is the one at its address, in a block with a good checksum, in a pinned
+  copy, or in a write that's still waiting in memory.
+- No bytes can make `Tape.from_image` panic. Nor can they make `browse` or `history` panic, unless a
+  count of bytes, entries or winding overflows.
+
+The rest hold for a *consistent* tape, which is one whose indexes are readable and in order, and whose
+front is either incomplete or true ([front.stet](front.stet)). It's proved that formatting a blank tape
+gives one, and that every call keeps it so, wherever it's interrupted and however many volumes share
+the tape. So does losing records or contents, as damage does when it breaks a checksum.
+- `mount` and `browse` choose the newest complete index in either partition, whether the front is
+  current, out of date or torn. A mount never shows an older index than a committed one that's intact.
+- `browse` finds any complete index by its number, and `history` lists them all in order. An index shows
+  exactly the paths, pins and bytes that were committed with it, whatever has been appended since.
+- After `write`, `write_at`, `append` or `truncate`, `read` and `read_at` return the bytes that those
+  calls describe, unless one of the file's blocks is damaged. No other file's bytes change, and `commit`
+  and `close` change none.
+- A `format`, a `mount`, or a `close` that has anything to write, leaves the front up to date. Mounting
+  such a tape once it's loaded, or browsing its newest index, winds only over the index partition.
+
+The proofs stop at `Tape.write` and `Tape.damage`, which are the raw drive, and at a volume that's used
+with a copy of its tape which has since been written differently. They assume that memory doesn't run
+out, and rely on the claims of Stet's own libraries. `stet prove --list-claims` prints the claims.
+
+## What's checked as it runs
+The count of each entry's size in an index is proved right. That the counts add up to the index that's
+written, which needs every entry to be reachable from the top folder, is checked on every commit. A
+wrong total would panic before the index was written.
 
 ## What's only tested
-- Files read back as they were written, each earlier index shows exactly its own files, and a mount after
-  an interruption shows the newest complete index. These are compared with a plain map of paths over
-  random changes and interruptions, and a close is interrupted at each of its writes.
-- A change is refused only if the tape really couldn't be closed after it.
-- How far each call winds.
-- Damage fails a read, and doesn't give wrong bytes. That rests on a CRC-32, which catches accidents and
-  not forgery.
-- Indexes with forged bytes don't make a call panic.
+- A change that makes sense is accepted, and is refused for room only if the tape really couldn't be
+  closed after it. `mount` doesn't refuse one of this package's tapes for lack of room at the front.
+- Reading a pinned file stays at the front, and how far the other calls wind.
+- Damage breaks a checksum, so that it fails a read and doesn't give wrong bytes. That rests on a
+  CRC-32, which catches accidents and not forgery.
+- A forged index doesn't make `mount`, a read or a change panic, or make a read take more memory than the
+  bytes that are really on the tape.
+- A listing is sorted and has no name twice, an index keeps its time, and an image keeps the whole tape.
 - FORMAT.txt is enough to read a tape: a Python script that shares no code with the package reads a
   saved one.
+
+The whole package is also compared with a plain map of paths, over random changes, interruptions, damage
+and volumes that share a tape.
