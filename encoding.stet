@@ -68,7 +68,6 @@ fn put_folder(
   put_number(edit out, folder.size)
   spec var lines = List<Line>()
   for name, node in folder {
-    invariant lines.size + _rest.size() == folder.size
     invariant out == old out + number_bytes(folder.size) + lines.flat_map(line_bytes)
     invariant waiting.items() == (old waiting).items() + named_in(folder.entry_list()[..lines.size])
 

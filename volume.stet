@@ -412,7 +412,6 @@ fn append_index(edit tape: Tape, header: Header, tree: Tree) -> Stored fails Pro
   }
 
   stored = Stored { start: tape.end(:data), bytes: index.encode(header, tree) }
-  proof unfold index.is_readable(stored.bytes, blocks.address_of(stored.start, tape.geometry))
   chain.append(edit tape, :index, stored.bytes)
   stored
 }

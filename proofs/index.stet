@@ -178,7 +178,6 @@ proof fn line_is_good(line: Line, tree: Tree, number: Int, at: Int, limit: Int) 
     prove every span in line.spans { span.address + span.size <= limit } by {
       last = span.address + span.size - 1
       prove span.addresses()[span.size - 1] == last
-      prove file.extents.addresses.has(last)
       prove uses_by(entry.value, last) > 0
       prove uses_in_all(tree.folders, last) > 0
     }
