@@ -1,11 +1,17 @@
 // Saves a tape as bytes, so that it can outlive the program.
 //
-// An image is "SIMTAPE1", the block size, the two capacities, the barcode, and then each partition
-// as a count and that many blocks. A number is 8 bytes, little-endian, and the barcode and each
-// block come after their size. It has no checksum, since it has to keep a damaged tape as it is.
+// An image is "SIMTAPE2", the block size, the two capacities, the barcode, the CRC-32 of all those,
+// and then each partition as a count and that many blocks. A number is 8 bytes, little-endian, and
+// the barcode and each block come after their size.
+//
+// The header has a checksum because a wrong block size would send every read to the wrong bytes.
+// The blocks get none here, since an image has to keep a damaged tape as it is.
 part of tape
 
-const magic = "SIMTAPE1"
+const magic = "SIMTAPE2"
+
+// The first kind of image, which is still read. It differs only in having no checksum.
+const unchecked_magic = "SIMTAPE1"
 
 pub fn Tape.to_image(self) -> List<u8> {
   var out = copy magic.bytes
@@ -13,6 +19,7 @@ pub fn Tape.to_image(self) -> List<u8> {
   out.put_le_i64(@geometry.index_blocks)
   out.put_le_i64(@geometry.data_blocks)
   put_sized(edit out, @barcode)
+  out.put_le_i64(crc.crc32(0, out))
   put_blocks(edit out, @index)
   put_blocks(edit out, @data)
   out
@@ -38,11 +45,16 @@ fn put_sized(edit out: List<u8>, bytes: [u8]) {
 data Invalid {}
 
 fn read_image(image: [u8]) -> Tape {
-  var input = cursor.new(image.strip_prefix(magic) else fail Invalid {})
+  var input = cursor.new(image)
+  kind = input.bytes(magic.size)
+  if kind != magic.bytes and kind != unchecked_magic.bytes { fail Invalid {} }
   block_size = BlockSize.of(input.le64()) else fail Invalid {}
   index_blocks = BlockCount.of(input.le64()) else fail Invalid {}
   data_blocks = BlockCount.of(input.le64()) else fail Invalid {}
   barcode = read_sized(edit input).utf8() else fail Invalid {}
+  header = image[..input.position()]
+  if kind == magic.bytes and input.le64() != crc.crc32(0, header) { fail Invalid {} }
+
   index = read_blocks(edit input, block_size)
   data = read_blocks(edit input, block_size)
   if index.size > index_blocks or data.size > data_blocks or not input.is_at_end() {

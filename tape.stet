@@ -4,6 +4,7 @@
 // run of blocks, and writing a block destroys all that follow it in that partition.
 part image
 
+import crc
 import cursor
 import ./problem { Problem }
 

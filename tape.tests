@@ -76,5 +76,6 @@ test "an image that holds more than its geometry allows is refused" {
   tape.write(:data, 0, List.filled(40, u8(1)))
   var image = tape.to_image()
   image[each(8, 16, 24)] -= 1
+  image.store_le32(42, crc.crc32(0, image[..42]))  // This mends the header's checksum.
   expect Tape.from_image(image) fails :bad_image
 }
