@@ -74,6 +74,23 @@ test "so is one at the front that lists the same copy again and again" {
   expect tapefs.mount(edit tape) fails :unreadable_index(20_000)
 }
 
+test "a copy at the front never stands in for a file that's written later" {
+  var tape = Tape.new("T1", Geometry { block_size: 1 << 24, index_blocks: 1, data_blocks: 20 })
+  index = index_of([])
+  tape.write(:data, 0, block("I", 0, index))
+
+  // The copy starts at the first address that hasn't been used, or else runs on into it.
+  planted = number(payload - each(0, 4)) + sized("99 m99 m")
+  tape.write(:index, 0, block("F", 0, concat([number(1), number(0), sized(index), planted])))
+
+  var volume = tapefs.mount(edit tape)
+  volume.write(edit tape, "/log", "41 m")
+  expect volume.files.read(edit tape, "/log") == "41 m".bytes
+  volume.pin("/log")
+  volume.close(edit tape, day(1))
+  expect tapefs.browse(edit tape).read(edit tape, "/log") == "41 m".bytes
+}
+
 // Mostly returns `usual`, and otherwise a number that's at or just past some limit.
 fn twisted(edit rng: random.Rng, usual: Int) -> Int {
   odd = [
