@@ -7,6 +7,10 @@ import ./tape { Tape }
 
 pub data Copied { address: Size, bytes: List<u8> }
 
+pub fn Copied.is_below(self, limit: Int) -> Bool {
+  @bytes.is_empty() or @address + @bytes.size <= limit
+}
+
 // Whether a byte is the one at an address before block `end`, as far as the tape can still tell.
 pub spec fn is_true_byte(tape: Tape, end: Int, address: Int, byte: u8) -> Bool {
   address < blocks.address_of(end, tape.geometry)
@@ -23,6 +27,17 @@ pub spec fn Copies.has_byte(self, address: Int, byte: u8) -> Bool {
 
 pub spec fn Copies.are_true_of(self, tape: Tape, end: Int) -> Bool {
   every copied in @by_address { copied.is_true_of(tape, end) }
+}
+
+// Whether every byte that's copied has an address below `limit`.
+pub spec fn Copies.are_below(self, limit: Int) -> Bool {
+  claim every address: Int {
+    every byte: u8 {
+      if result and @has_byte(address, byte) { address < limit }
+    }
+  }
+
+  every copied in @by_address { copied.is_below(limit) }
 }
 
 pub type Copies { pub readonly by_address: List<Copied> }

@@ -2,7 +2,7 @@
 import ./blocks
 import ./chain { Stored }
 import ./copies { Copied, Copies, stored_size }
-import ./extents { Extents }
+import ./extents { Extents, Span }
 import ./front
 import ./index { Generation }
 import ./problem { Problem }
@@ -200,6 +200,8 @@ internal fn Files.copy_pinned(self, edit tape: Tape) -> Copies fails Problem {
     result.are_true_of(old tape, @store.end)
   }
 
+  claim if succeeds and @store.copies_only_written() { result.are_below(@store.appended()) }
+
   var spans = @tree.pinned_spans(), copies = List<Copied>()
   spans.sort_by_int(span => span.address)
   for i, span in reverse spans {
@@ -208,14 +210,31 @@ internal fn Files.copy_pinned(self, edit tape: Tape) -> Copies fails Problem {
       every copied in copies { copied.is_true_of(old tape, @store.end) }
     }
 
-    var extents = Extents.new()
-    extents.push(span.size, span.address)
+    invariant if @store.copies_only_written() {
+      every copied in copies { copied.is_below(@store.appended()) }
+    }
 
     // A damaged file mustn't stop the tape from being mounted or closed. It gets no copy, so
     // whoever reads it is told of the damage.
-    bytes = @store.read(edit tape, extents, 0, span.size) catch :damaged(_) { continue }
-    copies.push(Copied { address: span.address, bytes })
+    copied = @copy_span(edit tape, span) catch :damaged(_) { continue }
+    copies.push(copied)
   }
 
   Copies.of(copies)
+}
+
+fn Files.copy_span(self, edit tape: Tape, span: Span) -> Copied fails Problem {
+  claim tape.is_same_as(old tape)
+  claim if @store.is_for(tape) { succeeds or fails :damaged(_) } else { fails :wrong_tape }
+  claim if succeeds { result.bytes.size == span.size }
+  claim if succeeds and @store.copies_only_written() { result.is_below(@store.appended()) }
+  claim if succeeds and @store.is_on(old tape) and @store.flushed_end() == @store.end {
+    result.is_true_of(old tape, @store.end)
+  }
+
+  var extents = Extents.new()
+  extents.push(span.size, span.address)
+  bytes = @store.read(edit tape, extents, 0, span.size)
+  prove @store.has_byte(old tape, span.address + span.size - 1, bytes[span.size - 1])
+  Copied { address: span.address, bytes }
 }

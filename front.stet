@@ -77,6 +77,10 @@ pub proof fn losing_records_is_harmless(tape: Tape, earlier: Tape) {
 // Finds the newest complete index in either partition.
 pub fn survey(edit tape: Tape) -> Survey fails Problem {
   claim tape.is_same_as(old tape)
+  claim if succeeds {
+    result.copies.are_below(blocks.address_of(tape.end(:data), tape.geometry))
+  }
+
   claim if is_consistent(tape) {
     if succeeds {
       chain.is_newest(tape, result.latest, tape.end(:data))

@@ -59,6 +59,11 @@ pub spec fn Store.has_byte(self, tape: Tape, address: Int, byte: u8) -> Bool {
   @byte_at(tape, address) == byte or @copies.has_byte(address, byte)
 }
 
+// Whether the copies are all of blocks that have been written.
+pub spec fn Store.copies_only_written(self) -> Bool {
+  @copies.are_below(blocks.address_of(@end, @geometry))
+}
+
 pub spec fn Store.is_on(self, tape: Tape) -> Bool {
   @is_for(tape) and @end <= tape.end(:data) and @copies.are_true_of(tape, @end)
 }

@@ -32,6 +32,8 @@ pub type Volume {
   claim @has_changes or @files.store.flushed_end() == @files.store.end
   // No two bytes share an address, and each was appended.
   claim @files.tree.is_within(@files.store.appended())
+  // Whatever tape was mounted, no copy can stand in for a byte that's yet to be written.
+  claim @files.store.copies_only_written()
   // A call that fails leaves the volume as it was. But a close may have committed first.
   claim every pub method except [close] {
     if fails { identical(self, old self) }
