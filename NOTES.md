@@ -39,6 +39,7 @@
 - An index with good checksums that can't be understood, such as one of a later version, fails the
   mount. It's never passed over for an older one.
 - So does an index whose extents overlap, which FORMAT.txt rules out.
+- A front that speaks of blocks which the data partition doesn't have, even in a copy, counts as torn.
 - Only a blank tape can be formatted. One whose formatting was cut off before its first index can't be
   used.
 - Once anything else has been appended to a tape, a volume that was mounted earlier fails with `:stale`

@@ -21,6 +21,15 @@ pub spec fn Copied.is_true_of(self, tape: Tape, end: Int) -> Bool {
   every i in 0..@bytes.size { is_true_byte(tape, end, @address + i, @bytes[i]) }
 }
 
+pub proof fn Copied.is_below_if_true(self, tape: Tape, end: Int) {
+  require @is_true_of(tape, end), 0 <= end < 1 << 32
+  claim @is_below(blocks.address_of(end, tape.geometry))
+
+  if @bytes.last() is some(byte) {
+    prove is_true_byte(tape, end, @address + @bytes.size - 1, byte)
+  }
+}
+
 pub spec fn Copies.has_byte(self, address: Int, byte: u8) -> Bool {
   any copied in @by_address { copied.bytes.get(address - copied.address) == byte }
 }

@@ -150,6 +150,10 @@ fn read(edit tape: Tape) -> Front? {
   claim tape.is_same_as(old tape)
   claim tape.stayed_at_front(old tape)
   claim if record_of(tape) is none { result is none }
+  claim if result is some(found) {
+    found.copies.are_below(blocks.address_of(tape.end(:data), tape.geometry))
+  }
+
   claim every front: Front {
     if record_of(tape) == some(front.bytes()) and front.is_true_of(tape) {
       result is some(found)
@@ -161,7 +165,17 @@ fn read(edit tape: Tape) -> Front? {
 
   bytes = try blocks.read_record(edit tape, :index, 0, :front)
   front = decode(bytes) catch _ { return none }
-  if front.latest.start < front.data_end <= tape.end(:data) { front } else { none }
+  if not (front.latest.start < front.data_end <= tape.end(:data)) { return none }
+
+  // A copy of bytes that hadn't been written would be read in place of a later file's.
+  limit = front.data_end * blocks.payload_size(tape.geometry)
+  prove every copied in front.copies.by_address {
+    if copied.is_true_of(tape, front.data_end) { copied.is_below(limit) }
+  } by {
+    copied.is_below_if_true(tape, front.data_end)
+  }
+
+  if front.copies.by_address.all(copied => copied.is_below(limit)) { front } else { none }
 }
 
 // The front's record, as FORMAT.txt describes it.
