@@ -86,6 +86,27 @@ test "a close that's interrupted at the front can be tried again" {
   expect_quick_mount(edit tape, "line tides")
 }
 
+test "a close mends a front that another volume's close has torn" {
+  var tape = closed_tape()
+  var first = tapefs.mount(edit tape)
+  first.make_folder("/tides")
+  first.commit(edit tape, day(3))
+  var second = tapefs.mount(edit tape)
+  tape.interrupt_after(0, :torn(3))
+  expect first.close(edit tape, day(3)) fails :interrupted
+
+  second.close(edit tape, day(3))
+  expect_quick_mount(edit tape, "line tides")
+}
+
+test "a close mends a front that has decayed since the mount" {
+  var tape = closed_tape()
+  var volume = tapefs.mount(edit tape)
+  tape.damage(:index, each(0..2), 14)
+  volume.close(edit tape, day(3))
+  expect_quick_mount(edit tape, "line")
+}
+
 test "either copy of the newest index is enough" {
   var tape = closed_tape()
   partition = each(tapefs.Partition.all)
