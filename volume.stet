@@ -304,9 +304,7 @@ pub fn Volume.close(edit self, edit tape: Tape, now: Moment) fails Problem {
   claim succeeds or fails :interrupted or fails :wrong_tape or fails :stale
   claim if fails and not fails :interrupted { tape.is_same_as(old tape) }
   claim if succeeds { not @needs_closing() }
-  claim if succeeds and (old self).needs_closing() and (old self).is_on(old tape) {
-    front.is_closed(tape)
-  }
+  claim if succeeds and (old self).is_on(old tape) { front.is_closed(tape) }
 
   @commit(edit tape, now)
   if not @is_reconciled { @reconcile(edit tape) }
