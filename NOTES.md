@@ -44,8 +44,8 @@
   used.
 - Once anything else has been appended to a tape, a volume that was mounted earlier fails with `:stale`
   when it needs to write. Its files can still be read.
-- `close` leaves the front alone if this volume has already put its index there or found it there. If
-  the front is torn or damaged after that, the next mount mends it.
+- A `close` with nothing new to put at the front reads it, and rewrites it only if it's torn or damaged.
+- Another program's tape whose pinned files wouldn't fit at the front can be browsed but not mounted.
 - An image whose barcode or geometry is damaged is refused. Images that begin `SIMTAPE1` are still
   read, but have no checksum to show that, until they're loaded and saved again.
 - A tape is known by its barcode and geometry, so a volume can't tell its tape from a copy of it.

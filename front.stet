@@ -122,6 +122,14 @@ pub fn survey(edit tape: Tape) -> Survey fails Problem {
   Survey { latest, copies, is_reconciled: data_end == end }
 }
 
+// Reads the front's record, to see whether it's complete and nothing has been appended since.
+pub fn is_up_to_date(edit tape: Tape) -> Bool {
+  claim tape.is_same_as(old tape)
+  claim if is_consistent(old tape) { is_consistent(tape) and result == is_closed(tape) }
+
+  read(edit tape) is some(front) and front.data_end == tape.end(:data)
+}
+
 pub fn encoded_size(index_size: Int, copies_size: Int) -> Int {
   header_size + index_size + copies_size
 }

@@ -19,16 +19,14 @@ pub type Volume {
   // This is set if the mount had to reconcile the partitions.
   pub readonly recovery: Recovery? = none,
   latest: Stored,
-  // Whether the index partition has `latest`.
+  // Whether the index partition had `latest` when this volume last saw it.
   is_reconciled: Bool = false,
 }
   // Whatever has been accepted can be closed.
   claim if @has_changes {
     has_room(@files.store.geometry, @files.store.flushed_end(), @files.tree.usage)
   }
-  claim @has_changes
-    or @is_reconciled
-    or fits_at_front(@files.store.geometry, @latest.bytes.size, @files.tree.usage)
+  claim @has_changes or fits_at_front(@files.store.geometry, @latest.bytes.size, @files.tree.usage)
   claim @has_changes or @files.store.flushed_end() == @files.store.end
   // No two bytes share an address, and each was appended.
   claim @files.tree.is_within(@files.store.appended())
@@ -57,9 +55,6 @@ pub spec fn Volume.is_on(self, tape: Tape) -> Bool {
     and @files.store.is_on(tape)
     and index.number_of(@latest.bytes) == @files.committed.number
 }
-
-// Whether it has changes, or an index, that it hasn't put at the front.
-pub spec fn Volume.needs_closing(self) -> Bool { @has_changes or not @is_reconciled }
 
 // What another volume does to the tape leaves this one on it.
 pub proof fn Volume.stays_on(self, tape: Tape, earlier: Tape) {
@@ -111,9 +106,7 @@ pub fn mount(edit tape: Tape) -> Volume fails Problem {
   files = Files.of(latest, Store.new(tape, copies))
 
   // Another program's index could pin more than would fit, even in memory.
-  if not is_reconciled {
-    check_front_room(tape.geometry, latest.bytes.size, files.tree.usage)
-  }
+  check_front_room(tape.geometry, latest.bytes.size, files.tree.usage)
 
   var volume = Volume { files, latest, is_reconciled }
   if not is_reconciled {
@@ -270,10 +263,7 @@ pub fn Volume.commit(edit self, edit tape: Tape, now: Moment) fails Problem {
 
   // It never fails for lack of room.
   claim succeeds or fails :interrupted or fails :wrong_tape or fails :stale
-  claim if succeeds {
-    not @has_changes and @needs_closing() == (old self).needs_closing()
-  }
-
+  claim if succeeds { not @has_changes }
   claim if fails and not fails :interrupted { tape.is_same_as(old tape) }
 
   @files.store.check_current(tape)
@@ -288,8 +278,8 @@ pub fn Volume.commit(edit self, edit tape: Tape, now: Moment) fails Problem {
   @is_reconciled = false
 }
 
-// Commits, and then winds back to copy the index to the front, so that the next mount is quick. The
-// volume can still be used afterward.
+// Commits, and then winds back to copy the index to the front unless it's there, so that the next
+// mount is quick. The volume can still be used afterward.
 pub fn Volume.close(edit self, edit tape: Tape, now: Moment) fails Problem {
   claim chain.keeps_indexes(tape, old tape)
   claim if (old self).is_on(old tape) { @is_on(tape) }
@@ -303,11 +293,21 @@ pub fn Volume.close(edit self, edit tape: Tape, now: Moment) fails Problem {
   // It never fails for lack of room, in either partition.
   claim succeeds or fails :interrupted or fails :wrong_tape or fails :stale
   claim if fails and not fails :interrupted { tape.is_same_as(old tape) }
-  claim if succeeds { not @needs_closing() }
+  claim if succeeds { not @has_changes }
   claim if succeeds and (old self).is_on(old tape) { front.is_closed(tape) }
 
   @commit(edit tape, now)
+  if @is_reconciled { @recheck_front(edit tape) }
   if not @is_reconciled { @reconcile(edit tape) }
+}
+
+// The front may have been torn or damaged since this volume saw it.
+fn Volume.recheck_front(edit self, edit tape: Tape) {
+  claim tape.is_same_as(old tape)
+  claim identical(self, Volume { ..old self, is_reconciled: @is_reconciled })
+  claim if (old self).is_on(old tape) { @is_on(tape) and @is_reconciled == front.is_closed(tape) }
+
+  @is_reconciled = front.is_up_to_date(edit tape)
 }
 
 fn Volume.reconcile(edit self, edit tape: Tape) fails Problem {

@@ -24,12 +24,13 @@ test "a closed tape is mounted and listed from the front alone" {
   expect names(tapefs.browse(edit tape)) == "line" and tape.winding == 2
 }
 
-test "closing an unchanged volume doesn't move the tape" {
+test "closing an unchanged volume only reads the front" {
   var tape = closed_tape()
   var volume = tapefs.mount(edit tape)
   tape.reload()
+  tape.interrupt_after(0, :untouched)  // Any write would fail.
   volume.close(edit tape, day(3))
-  expect tape.winding == 0
+  expect tape.winding == tape.end(:index)
 }
 
 test "a commit that never reached the front is found, and the front is mended" {
