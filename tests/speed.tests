@@ -21,3 +21,17 @@ test "many small pinned files in one large block are closed quickly" {
   expect tapefs.browse(edit tape).read(edit tape, "/41") == "41 m".bytes
   expect tape.winding == tape.end(:index)
 }
+
+test "small reads don't each pay for their whole block, whichever call makes them" {
+  var tape = wide_tape()
+  var volume = tapefs.format(edit tape, day(1))
+  volume.write(edit tape, "/log", "41 m")
+  volume.write(edit tape, "/line", "39 m".repeat(1 << 22))
+  volume.close(edit tape, day(2))
+
+  files = if each(true, false) { tapefs.browse(edit tape) } else { volume.files }
+  for n in 0..100_000 {
+    expect files.read(edit tape, "/log") == "41 m".bytes
+    expect files.read_at(edit tape, "/line", 4 * n, 4) == "39 m".bytes
+  }
+}
