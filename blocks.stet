@@ -4,7 +4,7 @@
 // index, such as a copy of another tape, is never mistaken for one.
 import crc
 import ./problem { Problem }
-import ./tape { BlockCount, Geometry, Partition, Tape }
+import ./tape { BlockCount, Geometry, Partition, Tape, checksum_of }
 
 // A checksum, the kind, how many more blocks the record has, and the payload's size.
 const header_size = 4 + 1 + 4 + 4
@@ -45,27 +45,32 @@ pub fn seal(
   block.put_le32(u32(first.size + second.size))
   block.extend(first)
   block.extend(second)
-  block.store_le32(0, checksum(block[4..], at))
+  block.store_le32(0, checksum_of(block, at))
   block
 }
 
-// Starting from the block's number makes a block that's in the wrong place look damaged.
-fn checksum(bytes: [u8], at: BlockCount) -> u32 { crc.crc32(u32(at), bytes) }
+// Whether a block is of that kind, and as long as its header says.
+fn is_whole(block: [u8], kind: Kind) -> Bool {
+  block.size >= header_size
+    and block[4] == kind.letter
+    and block.load_le32(9) == block.size - header_size
+}
 
 // Returns how many blocks of its record follow this one, or none unless it's a whole and undamaged
 // block of that kind.
 fn verify(block: [u8], kind: Kind, at: BlockCount) -> BlockCount? {
-  if block.size < header_size or block[4] != kind.letter { return none }
-  if block.load_le32(9) != block.size - header_size { return none }
-  if block.load_le32(0) != checksum(block[4..], at) { return none }
+  if not is_whole(block, kind) or block.load_le32(0) != checksum_of(block, at) { return none }
   Int(block.load_le32(5))
 }
 
-// Returns the payload of a block of file contents, or none if it isn't one or is damaged.
-pub fn contents_of(block: [u8], at: BlockCount) -> [u8]? {
-  claim result == contents_in(block, at)
+// Returns the payload of the block of file contents that has just passed the head, or none if it
+// isn't one or is damaged.
+pub fn contents_of(tape: Tape, at: BlockCount) -> [u8]? {
+  require at < tape.end(:data), tape.is_just_past(:data, at)
+  claim result == contents_in(tape.blocks(:data)[at], at)
 
-  _ = try verify(block, :contents, at)
+  block = tape.block(:data, at)
+  if not is_whole(block, :contents) or block.load_le32(0) != tape.checksum(at) { return none }
   block[header_size..]
 }
 

@@ -46,9 +46,27 @@ test "damage to any byte of a record is noticed" {
   expect read_record(edit tape, :data, 0, :index) is none
 }
 
+fn read_contents(edit tape: Tape, at: BlockCount) -> List<u8>? {
+  tape.wind_and_sum(at)
+  contents_of(tape, at)
+}
+
 test "contents are only accepted in their own place, and from a block of their own kind" {
-  block = seal(:contents, 5, 0, "deep")
-  expect contents_of(block, 5) == "deep".bytes
-  expect contents_of(block, 6) is none
-  expect contents_of(seal(:index, 5, 0, "deep"), 5) is none
+  var tape = blank_tape()
+  for at in 0..2 { tape.write(:data, at, seal(:contents, 0, 0, "deep")) }
+  tape.write(:data, 2, seal(:index, 2, 0, "deep"))
+  expect read_contents(edit tape, 0) == "deep".bytes
+  expect read_contents(edit tape, 1) is none
+  expect read_contents(edit tape, 2) is none
+}
+
+test "a block that has just been read is checked again once it's rewritten or damaged" {
+  var tape = blank_tape()
+  for depth in ["41 m", "39 m"] {
+    tape.write(:data, 0, seal(:contents, 0, 0, depth))
+    expect read_contents(edit tape, 0) == depth.bytes
+  }
+
+  tape.damage(:data, 0, each(0..17))
+  expect read_contents(edit tape, 0) is none
 }

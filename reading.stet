@@ -171,7 +171,7 @@ fn Store.fill_pieces(
 
     block = pieces[next].block
     proof @piece_is_held(old tape, addresses, pieces[next])
-    if block != @end { tape.wind_past(:data, block) }
+    if block != @end { tape.wind_and_sum(block) }
     payload = @payload_of(tape, block)
     while next < pieces.size and pieces[next].block == block {
       Piece { at, size, to, .. } = pieces[next]
@@ -196,7 +196,7 @@ fn Store.payload_of(self, tape: Tape, block: BlockCount) -> [u8] fails Problem {
   }
 
   if block == @end { return @waiting }
-  blocks.contents_of(tape.block(:data, block), block) else fail :damaged(block)
+  blocks.contents_of(tape, block) else fail :damaged(block)
 }
 
 spec fn Store.payload_in(self, tape: Tape, block: Int) -> [u8]? {

@@ -30,6 +30,9 @@ pub type Tear = untouched | torn(Size)
 
 type Interruption { writes_left: Size, tear: Tear }
 
+// A block of the data partition, and its checksum.
+type Summed { at: BlockCount, checksum: u32 }
+
 pub type Tape {
   pub readonly barcode: Text,
   pub readonly geometry: Geometry,
@@ -39,7 +42,18 @@ pub type Tape {
   // How many blocks have passed the head since the tape was loaded, in either direction.
   pub readonly winding: Int = 0,
   interruption: Interruption? = none,
+  summed: Summed? = none,
 } where index.size <= geometry.index_blocks and data.size <= geometry.data_blocks
+  // The checksum that the drive remembers is never out of date, so it can't hide damage.
+  claim if @summed is some(Summed { at, checksum }) {
+    at < @data.size and checksum == checksum_of(@data[at], at)
+  }
+
+// Returns the CRC-32 of all but a block's first four bytes, which are for holding it. Starting from
+// the block's number makes a block that's in the wrong place look damaged.
+pub fn checksum_of(block: [u8], at: BlockCount) -> u32 {
+  crc.crc32(u32(at), block[min(4, block.size)..])
+}
 
 // Returns a blank tape. A volume knows its tape by the barcode, so give each tape its own.
 pub fn Tape.new(barcode: Str, geometry: Geometry) -> Tape { Tape { barcode, geometry } }
@@ -133,6 +147,25 @@ pub fn Tape.block(self, partition: Partition, at: BlockCount) -> [u8] {
   }
 }
 
+// Winds past a block of the data partition, and remembers its checksum, so that many small reads of
+// one large block only work that out once.
+internal fn Tape.wind_and_sum(edit self, at: BlockCount) {
+  require at < @end(:data)
+  claim @is_same_as(old self) and @is_just_past(:data, at)
+
+  @wind_past(:data, at)
+  @summed = Summed { at, checksum: @checksum(at) }
+}
+
+// Returns the checksum of the data partition's block that has just passed the head.
+internal fn Tape.checksum(self, at: BlockCount) -> u32 {
+  require at < @end(:data), @is_just_past(:data, at)
+  claim result == checksum_of(@blocks(:data)[at], at)
+
+  if @summed is some(summed) and summed.at == at { return summed.checksum }
+  checksum_of(@data[at], at)
+}
+
 pub fn Tape.is_just_past(self, partition: Partition, at: BlockCount) -> Bool {
   @head == @place(partition, at) + 1
 }
@@ -162,6 +195,7 @@ pub fn Tape.write(edit self, partition: Partition, at: Int, take block: List<u8>
   if tear is some(:torn(size)) { block.truncate(size) }
 
   @wind_past(partition, at)
+  @summed = none
   match partition {
     :index => {
       @index.truncate(at)
@@ -190,6 +224,7 @@ pub fn Tape.interrupt_after(edit self, writes: Size, tear: Tear) {
 
 // Flips the bits of one byte, as decay would. The blocks after it stay.
 pub fn Tape.damage(edit self, partition: Partition, at: Int, byte: Int) {
+  @summed = none
   match partition {
     :index => @index[at][byte] ^= 0xff
     :data => @data[at][byte] ^= 0xff
