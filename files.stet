@@ -151,6 +151,10 @@ pub fn Files.find(self, path: Str) -> Entry? fails Problem {
     if result is some(entry) { describes(entry, item) } else { item is none }
   }
 
+  claim if succeeds and result is some(entry) {
+    entry.name.bytes == (names_of(path).last() else [])
+  }
+
   @tree.find(path)
 }
 
@@ -184,6 +188,15 @@ pub fn Files.read_at(self, edit tape: Tape, path: Str, offset: Size, size: Size)
         succeeds and result == bytes[offset..min(offset + size, bytes.size)]
       }
     }
+  }
+
+  // As with `read`, this holds even on a damaged tape.
+  claim if succeeds {
+    @tree.file_of(path) is some(file)
+      and result.size == min(size, file.addresses.size - offset)
+      and every i in 0..result.size {
+        @store.has_byte(old tape, file.addresses[offset + i], result[i])
+      }
   }
 
   extents = @tree.file(path).extents

@@ -140,6 +140,15 @@ pub fn history(edit tape: Tape) -> List<Generation> fails Problem {
       }
   }
 
+  // It lists nothing else, except that the newest may be complete only at the front.
+  claim if succeeds and front.is_consistent(tape) {
+    any newest: chain.Stored {
+      front.is_on_tape(tape, newest) and every listed in result {
+        chain.has_number(tape, 0, listed.number) or listed.number == index.number_of(newest.bytes)
+      }
+    }
+  }
+
   stored = front.survey(edit tape).latest
   chain.history(edit tape, stored)
 }

@@ -125,6 +125,10 @@ pub fn Tree.find(self, path: Str) -> Entry? fails Problem {
     }
   }
 
+  claim if succeeds and result is some(entry) {
+    entry.name.bytes == (names_of(path).last() else [])
+  }
+
   if names_in(path).is_empty() { return Entry { name: "", kind: :folder } }
   place = @locate(path) catch :missing(_) | :not_a_folder(_) { return none }
   entry_of(place.name, try @folders[place.folder].get(place.name))

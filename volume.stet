@@ -56,6 +56,11 @@ pub spec fn Volume.is_on(self, tape: Tape) -> Bool {
     and index.number_of(@latest.bytes) == @files.committed.number
 }
 
+// Whether it's this volume's tape, and nothing else has been appended to it.
+pub spec fn Volume.is_at_end_of(self, tape: Tape) -> Bool {
+  @files.store.is_for(tape) and @files.store.end == tape.end(:data)
+}
+
 // What another volume does to the tape leaves this one on it.
 pub proof fn Volume.stays_on(self, tape: Tape, earlier: Tape) {
   require @is_on(earlier), chain.keeps_indexes(tape, earlier), front.is_consistent(tape)
@@ -261,8 +266,10 @@ pub fn Volume.commit(edit self, edit tape: Tape, now: Moment) fails Problem {
     @files.is_saved_on(tape) and @files.committed.number == old @files.committed.number + 1
   }
 
-  // It never fails for lack of room.
+  // It never fails for lack of room, and only an interruption stops it on the tape that it left.
   claim succeeds or fails :interrupted or fails :wrong_tape or fails :stale
+  claim (succeeds or fails :interrupted) == (old self).is_at_end_of(old tape)
+  claim if not old @has_changes { tape.is_same_as(old tape) }
   claim if succeeds { not @has_changes }
   claim if fails and not fails :interrupted { tape.is_same_as(old tape) }
 
@@ -292,6 +299,7 @@ pub fn Volume.close(edit self, edit tape: Tape, now: Moment) fails Problem {
 
   // It never fails for lack of room, in either partition.
   claim succeeds or fails :interrupted or fails :wrong_tape or fails :stale
+  claim (succeeds or fails :interrupted) == (old self).is_at_end_of(old tape)
   claim if fails and not fails :interrupted { tape.is_same_as(old tape) }
   claim if succeeds { not @has_changes }
   claim if succeeds and (old self).is_on(old tape) { front.is_closed(tape) }
@@ -312,7 +320,7 @@ fn Volume.recheck_front(edit self, edit tape: Tape) {
 
 fn Volume.reconcile(edit self, edit tape: Tape) fails Problem {
   proved require not @has_changes and not @is_reconciled
-  proved require @files.store.is_for(tape) and @files.store.end == tape.end(:data)
+  proved require @is_at_end_of(tape)
   claim tape.is_same_beside(old tape, :index)
   claim succeeds or fails :interrupted
   claim if (old self).is_on(old tape) { @is_on(tape) }
