@@ -104,4 +104,9 @@ test "pinned files that could never fit at the front aren't read into memory" {
   tree.apply(tree.plan("/large", :set_pinned(true)))
   var tape = tape_with(numbered(1), tree)
   expect mount(edit tape) fails :no_room(:index)
+
+  // It's refused when it's closed too, since a close might have to write the front again.
+  latest = front.survey(edit tape).latest
+  front.write(edit tape, latest, Copies.of([]))
+  expect mount(edit tape) fails :no_room(:index)
 }
