@@ -1,6 +1,22 @@
 # Notes
 
 ## Open questions about the spec
+- **Should a tape record its own block size?** Addresses depend on it, but only the cartridge's geometry
+  has it. So a tape that's copied block by block to a cartridge with larger blocks mounts, and reads back
+  wrong bytes with no error. Copying the files is safe. Putting the size in each index would catch that,
+  and needs a second version of the format.
+- **Should what survives only at the front be saved before the front is rewritten?** The spec doesn't
+  speak of decay, and nothing is repaired. If the newest index is damaged in the data partition, the
+  front's copy serves only until the next commit. That copy, or a damaged pinned file's, is also lost if a
+  `close` or a recovering `mount` is interrupted at the front. To append them again would cost winding and
+  room, and a mount would write to the data partition.
+- **Should a volume tell its tape from a copy that has been written differently?** It knows a tape by its
+  barcode, geometry and length. Given such a copy, it reads the copy's bytes as its own files, and if the
+  lengths match it commits an index that points at them. Telling them apart needs a mark in the cartridge
+  that changes with each write.
+- **May a tape whose formatting was cut off be formatted again?** Only a blank tape can be formatted, so
+  one that was cut off before its first index can't be used. `format` could carry on after the leftovers,
+  but it would have to tell them from a tape whose indexes have all decayed.
 - **May the blocks that an interruption leaves behind be reused?** The spec protects only what's
   committed. But a torn index looks just like a committed one that has decayed, so they're left
   where they are, and their room is lost.
@@ -30,8 +46,9 @@
 - Every change needs a new index, so a full tape refuses even `remove`.
 - A file stays pinned when it's rewritten or renamed. "Small" means that the pinned files fit in the
   index partition with the index.
-- A pinned file's bytes that are damaged in both places are left out of the front. Reading them fails,
-  but mounting and closing don't.
+- One damaged block at the front loses all of its copies. An extent of a pinned file that has no copy and
+  is damaged anywhere is left out of the next front. Reading the damaged bytes fails, but mounting and
+  closing don't.
 - "Newest" means last written. An index's time is only a label.
 - A commit with no changes writes nothing.
 - A damaged index is left out of the history, and the others can still be mounted. If it's the newest
@@ -40,12 +57,10 @@
   mount. It's never passed over for an older one.
 - So does an index whose extents overlap, which FORMAT.txt rules out.
 - A front that speaks of blocks which the data partition doesn't have, even in a copy, counts as torn.
-- Only a blank tape can be formatted. One whose formatting was cut off before its first index can't be
-  used.
 - Once anything else has been appended to a tape, a volume that was mounted earlier fails with `:stale`
-  when it needs to write. Its files can still be read.
+  in every call that's given the tape, even a `close` with no changes. Its files can still be read. Other
+  changes are accepted, but can never be committed.
 - A `close` with nothing new to put at the front reads it, and rewrites it only if it's torn or damaged.
 - Another program's tape whose pinned files wouldn't fit at the front can be browsed but not mounted.
 - An image whose barcode or geometry is damaged is refused. Images that begin `SIMTAPE1` are still
   read, but have no checksum to show that, until they're loaded and saved again.
-- A tape is known by its barcode and geometry, so a volume can't tell its tape from a copy of it.

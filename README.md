@@ -61,13 +61,15 @@ These hold for any tape:
   that was torn, even if it fails or is interrupted. `browse`, `history` and reads change neither
   partition.
 - `commit` and `close` never fail for lack of room, in either partition. While a volume has changes, both
-  have room for its closing index, and its count of the pinned files' copies is right.
+  have room for its closing index, and its count of the pinned files' copies is right. If it's the
+  volume's tape and nothing else has been appended, they can only fail with `:interrupted`.
 - Any call on a volume but `close` that fails leaves the volume as it was. One that fails for any reason
   but an interruption, `close` included, writes nothing to the tape.
 - A change that succeeds does just what was asked to the tree, and every other path is left as it was.
   `list` and `find` show just what the tree holds.
-- Each byte that `read` returns is the one at its address, in a block with a good checksum, in a pinned
-  copy, or in a write that's still waiting in memory.
+- Each byte that `read` or `read_at` returns is the one at its address, in a block with a good checksum,
+  in a pinned copy, or in a write that's still waiting in memory. A volume never holds a copy for an
+  address that's yet to be written.
 - No bytes can make `Tape.from_image` panic. Nor can they make `browse` or `history` panic, unless a
   count of bytes, entries or winding overflows.
 
@@ -76,13 +78,15 @@ front is either incomplete or true ([front.stet](front.stet)). It's proved that 
 gives one, and that every call keeps it so, wherever it's interrupted and however many volumes share
 the tape. So does losing records or contents, as damage does when it breaks a checksum.
 - `mount` and `browse` choose the newest complete index in either partition, whether the front is
-  current, out of date or torn. A mount never shows an older index than a committed one that's intact.
-- `browse` finds any complete index by its number, and `history` lists them all in order. An index shows
-  exactly the paths, pins and bytes that were committed with it, whatever has been appended since.
+  current, out of date or torn. A mount never shows an older index than a committed one that's intact in
+  the data partition.
+- `browse` finds any index that's complete in the data partition by its number. `history` lists all of
+  those in order, and no other but the front's. An index shows exactly the paths, pins and bytes that were
+  committed with it, whatever has been appended since.
 - After `write`, `write_at`, `append` or `truncate`, `read` and `read_at` return the bytes that those
   calls describe, unless one of the file's blocks is damaged. No other file's bytes change, and `commit`
   and `close` change none.
-- A `format`, a `mount`, or a `close` that has anything to write, leaves the front up to date. Mounting
+- A `format`, a `mount` or a `close` that succeeds leaves the newest index at the front. Mounting
   such a tape once it's loaded, or browsing its newest index, winds only over the index partition.
 
 The proofs stop at `Tape.write` and `Tape.damage`, which are the raw drive, and at a volume that's used
@@ -97,14 +101,16 @@ wrong total would panic before the index was written.
 ## What's only tested
 - A change that makes sense is accepted, and is refused for room only if the tape really couldn't be
   closed after it. `mount` doesn't refuse one of this package's tapes for lack of room at the front.
-- Reading a pinned file stays at the front, and how far the other calls wind.
+  `format` accepts a blank tape that's large enough, and only an interruption gives `:interrupted`.
+- Pinned files are copied to the front, and reading one stays there. How far the other calls wind, and
+  that small reads in one block don't each work through all of it.
 - Damage breaks a checksum, so that it fails a read and doesn't give wrong bytes. That rests on a
-  CRC-32, which catches accidents and not forgery.
+  CRC-32, which catches accidents and not forgery. The same goes for damage to an image's header.
 - A forged index doesn't make `mount`, a read or a change panic, or make a read take more memory than the
   bytes that are really on the tape.
 - A listing is sorted and has no name twice, an index keeps its time, and an image keeps the whole tape.
-- FORMAT.txt is enough to read a tape: a Python script that shares no code with the package reads a
-  saved one.
+- FORMAT.txt and the block size are enough to read a tape: a Python script that shares no code with the
+  package reads a saved one.
 
 The whole package is also compared with a plain map of paths, over random changes, interruptions, damage
 and volumes that share a tape.
