@@ -24,10 +24,6 @@ pub spec fn Copied.is_true_of(self, tape: Tape, end: Int) -> Bool {
 pub proof fn Copied.is_below_if_true(self, tape: Tape, end: Int) {
   require @is_true_of(tape, end), 0 <= end < 1 << 32
   claim @is_below(blocks.address_of(end, tape.geometry))
-
-  if @bytes.last() is some(byte) {
-    prove is_true_byte(tape, end, @address + @bytes.size - 1, byte)
-  }
 }
 
 pub spec fn Copies.has_byte(self, address: Int, byte: u8) -> Bool {

@@ -69,6 +69,8 @@ fn put_folder(
   spec var lines = List<Line>()
   for name, node in folder {
     invariant out == old out + number_bytes(folder.size) + lines.flat_map(line_bytes)
+
+    // The folders that these lines name have joined the queue, in order.
     invariant waiting.items() == (old waiting).items() + named_in(folder.entry_list()[..lines.size])
 
     line = put_entry(edit out, name, node, edit spans)

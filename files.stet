@@ -248,6 +248,5 @@ fn Files.copy_span(self, edit tape: Tape, span: Span) -> Copied fails Problem {
   var extents = Extents.new()
   extents.push(span.size, span.address)
   bytes = @store.read(edit tape, extents, 0, span.size)
-  prove @store.has_byte(old tape, span.address + span.size - 1, bytes[span.size - 1])
   Copied { address: span.address, bytes }
 }

@@ -280,6 +280,9 @@ pub fn Volume.commit(edit self, edit tape: Tape, now: Moment) fails Problem {
   generation = Generation { number: @files.committed.number + 1, time: now }
   @latest = append_index(edit tape, Header { generation, previous: @latest.start }, @files.tree)
   @files.committed = generation
+
+  // Without this step, the proof needs the longer search.
+  proof if (old self).is_on(old tape) { @files.store.stays_on(tape, old tape) }
   @files.store.resume(tape)
   @has_changes = false
   @is_reconciled = false
