@@ -1,5 +1,5 @@
 // The one type that every call in the package fails with.
-import ./tape { BlockCount, Partition }
+import ./tape { BlockCount, BlockSize, Partition }
 
 // A case that holds a Text has the path, as it was given.
 pub type Problem =
@@ -16,6 +16,7 @@ pub type Problem =
   | no_index
   | no_generation(Int)
   | unreadable_index(BlockCount)
+  | wrong_block_size(written: BlockSize, cartridge: BlockSize)
   | damaged(BlockCount)
   | wrong_tape
   | stale
@@ -39,6 +40,8 @@ Problem is Shown {
       :no_index => "the tape has no complete index"
       :no_generation(number) => "the tape has no complete index numbered {number}"
       :unreadable_index(at) => "the index at block {at} isn't in a format that this version reads"
+      :wrong_block_size(written, cartridge) =>
+        "the tape was written with {written}-byte blocks, but this cartridge has {cartridge}"
       :damaged(at) => "block {at} of the data partition is damaged"
       :wrong_tape => "this isn't the tape that was mounted"
       :stale => "the tape has changed since this volume last wrote to it, so mount it again"

@@ -10,6 +10,10 @@ pub fn blank_tape(
   Tape.new("HYD001", Geometry { block_size: 64, index_blocks, data_blocks })
 }
 
+pub fn cartridge(block_size: tapefs.BlockSize = 256) -> Tape {
+  Tape.new("HYD001", Geometry { block_size, index_blocks: 8, data_blocks: 200 })
+}
+
 pub fn day(n: Int) -> Moment { Moment.from_seconds(n * 86_400) }
 
 pub fn names(files: Files, path: Str = "/") -> Text {
@@ -23,6 +27,20 @@ pub fn blocks_of(tape: Tape, partition: tapefs.Partition) -> List<List<u8>> {
     spare.wind_past(partition, at)
     copy spare.block(partition, at)
   })
+}
+
+// Copies partitions block by block to a blank tape, and loads it.
+pub fn copied_to(
+  take blank: Tape,
+  original: Tape,
+  partitions: [tapefs.Partition] = tapefs.Partition.all,
+) -> Tape {
+  for partition in partitions {
+    for at, block in blocks_of(original, partition) { blank.write(partition, at, block) }
+  }
+
+  blank.reload()
+  blank
 }
 
 // Bytes that differ from those of any other seed, and from their own neighbors.
