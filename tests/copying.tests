@@ -1,6 +1,7 @@
 // An archive outlives its cartridges, so its tapes are copied block by block to others.
+import random
 import tapefs { Geometry, Problem, Tape }
-import ./helpers { cartridge, copied_to, day }
+import ./helpers { blocks_of, cartridge, copied_to, day, soundings }
 
 fn closed_tape() -> Tape {
   var tape = cartridge()
@@ -43,4 +44,59 @@ test "a copy with the same block size is mounted from the front, whatever else d
   volume = tapefs.mount(edit tape)
   expect volume.recovery is none and tape.winding == tape.end(:index)
   expect volume.files.read(edit tape, "/a") == "hello".bytes
+}
+
+// Index n + 1 adds the file "/n". The last of them may be closed, committed or interrupted.
+fn used_tape(edit rng: random.Rng, block_size: tapefs.BlockSize) -> Tape {
+  var tape = cartridge(block_size)
+  var volume = tapefs.format(edit tape, day(1))
+  if rng.below(3) == 0 { tape.interrupt_after(rng.below(20), :torn(rng.below(300))) }
+  for n in 1..=rng.below(4) {
+    {
+      volume.write(edit tape, "/{n}", soundings(100 * n, n))
+      if rng.below(2) == 0 { volume.pin("/{n}") }
+      if rng.below(2) == 0 {
+        volume.close(edit tape, day(2))
+      } else {
+        volume.commit(edit tape, day(2))
+      }
+    } catch :interrupted {
+      break
+    }
+  }
+
+  tape
+}
+
+test "a copy gives its own files, or is refused for its block size, whatever it has lost" (
+  seed: u32,
+) {
+  var rng = random.new(seed)
+  for _ in 0..20 {
+    // With large blocks, none is full, so they fit a cartridge with smaller ones too.
+    written = if rng.below(2) == 0 { 200 + rng.below(200) } else { 5000 + rng.below(5000) }
+    var original = used_tape(edit rng, written), longest = 0
+    for partition in tapefs.Partition.all {
+      for at, block in blocks_of(original, partition) {
+        longest = max(longest, block.size)
+        if block.size > 0 and rng.below(4) == 0 {
+          original.damage(partition, at, rng.below(block.size))
+        }
+      }
+    }
+
+    other = longest + rng.below(3) * rng.below(written)
+    var same = copied_to(cartridge(written), original), tape = copied_to(cartridge(other), original)
+    files = tapefs.browse(edit same) catch :no_index {
+      expect tapefs.mount(edit tape) fails :no_index
+      continue
+    }
+
+    for n in 1..files.generation().number {
+      bytes = files.read(edit same, "/{n}") catch :damaged(_) { continue }
+      expect bytes == soundings(100 * n, n)
+    }
+
+    if other != written { expect_refused(edit tape, written) }
+  }
 }
