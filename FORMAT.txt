@@ -1,4 +1,4 @@
-TAPEFS, VERSION 1
+TAPEFS, VERSION 2
 
 This text is at the start of every data partition, so that the tape can be
 read without the program that wrote it.
@@ -10,7 +10,8 @@ numbered from 0. All numbers are little-endian. A block has:
   1 byte   its kind: G, D, I, F or +
   4 bytes  how many more blocks its record has
   4 bytes  the size of its payload, which follows
-P, the largest payload, is the tape's block size less 13.
+P, the largest payload, is 13 less than the block size that each index gives.
+That holds whatever cartridge the blocks have been copied to.
 
 RECORDS. A record is the payloads of one block and of the + blocks after it.
 It is complete if they are all there, count down to 0, and have the right
@@ -21,14 +22,15 @@ contents (D) and indexes (I). Byte n of the payload of D block b has the
 address b * P + n. The last complete index lists the current files. Blocks
 after it were left by an interruption.
 
-AN INDEX (I) lists every file that existed when it was written. It has four
-numbers: the version (1), its generation (from 1), its time (microseconds
-since 1970, UTC), and the first block of the index before it (or -1). Then
-come the folders: the top one, and the others in the order that they are
-named. A folder is a count, and that many entries. An entry is the size of
-a name, the name in UTF-8, and one byte: d for a folder, f for a file, or p
-for a pinned file. A file goes on with a count, and that many extents, each
-an address and a size. Its contents are those bytes, in that order.
+AN INDEX (I) lists every file that existed when it was written. It begins with
+the version (2) and the tape's block size, which have only 4 bytes each. Then
+it has three numbers: its generation (from 1), its time (microseconds since
+1970, UTC), and the first block of the index before it (or -1). Then come
+the folders: the top one, and the others in the order that they are named.
+A folder is a count, and that many entries. An entry is the size of a name,
+the name in UTF-8, and one byte: d for a folder, f for a file, or p for a
+pinned file. A file goes on with a count, and that many extents, each an
+address and a size. Its contents are those bytes, in that order.
 No two extents of an index overlap.
 
 THE INDEX PARTITION has one record (F), which only repeats what is in the

@@ -1,10 +1,6 @@
 # Notes
 
 ## Open questions about the spec
-- **Should a tape record its own block size?** Addresses depend on it, but only the cartridge's geometry
-  has it. So a tape that's copied block by block to a cartridge with larger blocks mounts, and reads back
-  wrong bytes with no error. Copying the files is safe. Putting the size in each index would catch that,
-  and needs a second version of the format.
 - **Should what survives only at the front be saved before the front is rewritten?** The spec doesn't
   speak of decay, and nothing is repaired. If the newest index is damaged in the data partition, the
   front's copy serves only until the next commit. That copy, or a damaged pinned file's, is also lost if a
@@ -33,10 +29,12 @@
 3. Mounting chooses the newest complete index, wherever an interruption fell.
 4. A change is refused if it would leave no room for a closing index, and a refused change changes
    nothing.
-5. A file reads back as it was written, or the read fails. Damage never gives wrong bytes.
+5. A file reads back as it was written, or the read fails. Damage never gives wrong bytes, and nor does
+   a copy on another cartridge, within README.md's limit for version 1.
 6. Mounting and listing a closed tape, and reading its chosen small files, never wind past the index
    partition.
 7. No bytes on a tape make a call panic, or make a read take more memory than the tape holds.
+8. A tape's own guide is true of all that's written to it, so a version 1 tape stays in version 1.
 
 ## Other rules
 - A path's names are split at `/`, and extra slashes mean nothing. A name can't be `.` or `..`, or hold

@@ -49,6 +49,16 @@ with `stet build demo/main.stet -o tmp/demo`, and run `tmp/demo`.
 Every call fails with a `Problem` ([problem.stet](problem.stet)). After `:interrupted`, mount the tape
 again. [NOTES.md](NOTES.md) has the smaller rules.
 
+## Copying a tape
+A tape can be copied block by block to any cartridge with the same block size. Every index records that
+size, so on a cartridge with another one, `mount`, `browse` and `history` fail with
+`:wrong_block_size(written, cartridge)` and write nothing. To change the block size, copy the files.
+
+**A version 1 tape isn't protected.** Its guide begins `TAPEFS, VERSION 1`. It can still be mounted,
+browsed and changed, but it stays in version 1, which doesn't record the block size. On a cartridge with
+another block size, it can give one file's bytes as another's, with no error. To protect its files, copy
+them to a newly formatted tape.
+
 ## Speed
 A tape is held in memory. [bench/main.stet](bench/main.stet) fills one of 2 GB. On one core, it appends
 about 3 GB a second, and a small file or an overwrite takes under 2 µs. With 200,000 files, a commit
@@ -70,6 +80,10 @@ These hold for any tape:
 - Each byte that `read` or `read_at` returns is the one at its address, in a block with a good checksum,
   in a pinned copy, or in a write that's still waiting in memory. A volume never holds a copy for an
   address that's yet to be written.
+- `format` records the cartridge's block size, and each commit records what the index before it did. No
+  index is used on a cartridge whose block size isn't the one that it records. If a tape's indexes all
+  record another, and its front is incomplete or speaks only of blocks that are there, `mount`, `browse`
+  and `history` fail with both sizes and write nothing.
 - No bytes can make `Tape.from_image` panic. Nor can they make `browse` or `history` panic, unless a
   count of bytes, entries or winding overflows.
 
@@ -109,8 +123,8 @@ wrong total would panic before the index was written.
 - A forged index doesn't make `mount`, a read or a change panic, or make a read take more memory than the
   bytes that are really on the tape.
 - A listing is sorted and has no name twice, an index keeps its time, and an image keeps the whole tape.
-- FORMAT.txt and the block size are enough to read a tape: a Python script that shares no code with the
-  package reads a saved one.
+- FORMAT.txt and the blocks are enough to read a tape: a Python script that shares no code with the
+  package reads a new one. Given the block size, it also reads a version 1 tape that has been changed.
 
 The whole package is also compared with a plain map of paths, over random changes, interruptions, damage
 and volumes that share a tape.

@@ -2,7 +2,7 @@
 import ./blocks
 import ./index { Generation, Header, Index }
 import ./problem { Problem }
-import ./tape { BlockCount, Tape }
+import ./tape { BlockCount, Geometry, Tape }
 
 // A complete index, and the block of the data partition at which it starts.
 pub data Stored { start: BlockCount, bytes: List<u8> }
@@ -53,10 +53,16 @@ pub spec fn has_number(tape: Tape, from: Int, number: Int) -> Bool {
   }
 }
 
+// Whether an index with these bytes records that geometry's block size, or else none.
+pub spec fn suits(bytes: [u8], geometry: Geometry) -> Bool {
+  (index.block_size_of(bytes) else geometry.block_size) == geometry.block_size
+}
+
 // Whether an index with these bytes belongs at that block: it can be read, its number is higher
 // than that of every complete index before it, and its link skips none of them.
 pub spec fn follows_on(tape: Tape, start: Int, bytes: [u8]) -> Bool {
   index.has_header(bytes)
+    and suits(bytes, tape.geometry)
     and index.is_readable(bytes, blocks.address_of(start, tape.geometry))
     and 1 <= index.number_of(bytes) <= start + 1
     and index.link_of(bytes) < start
@@ -164,6 +170,10 @@ pub fn find(edit tape: Tape, take newest: Stored, number: Int) -> Stored fails P
       and (result == old newest or index_at(tape, result.start) == some(result.bytes))
   }
 
+  claim if succeeds and suits(old newest.bytes, tape.geometry) {
+    suits(result.bytes, tape.geometry)
+  }
+
   // It passes over no complete index with that number.
   claim if is_in_order(tape) and is_newest(tape, old newest, tape.end(:data)) {
     every start in 0..tape.end(:data) {
@@ -199,19 +209,30 @@ pub fn find(edit tape: Tape, take newest: Stored, number: Int) -> Stored fails P
 // one bad block doesn't hide all that came before it.
 fn before(edit tape: Tape, stored: Stored) -> Stored? fails Problem {
   claim tape.is_same_as(old tape)
-  claim succeeds or fails :unreadable_index(_)
+  claim succeeds or fails :unreadable_index(_) or fails :wrong_block_size(_, _)
   claim if succeeds and result is some(found) {
-    found.start < stored.start and index_at(tape, found.start) == some(found.bytes)
+    found.start < stored.start
+      and index_at(tape, found.start) == some(found.bytes)
+      and suits(found.bytes, tape.geometry)
   }
 
-  claim if follows_on(tape, stored.start, stored.bytes) {
+  claim if is_in_order(tape) and follows_on(tape, stored.start, stored.bytes) {
     succeeds
       and has_no_index(tape, if result is some(found) { found.start + 1 } else { 0 }, stored.start)
   }
 
   link = try stored.header().previous
   if link >= stored.start { fail :unreadable_index(stored.start) }
-  newest_within(edit tape, 0, link + 1)
+  earlier = try newest_within(edit tape, 0, link + 1)
+  earlier.check_block_size(tape.geometry)
+  earlier
+}
+
+// With another block size, an index's addresses would lead to other files' bytes.
+pub fn Stored.check_block_size(self, geometry: Geometry) fails Problem {
+  if index.recorded_block_size(@bytes) is some(written) and written != geometry.block_size {
+    fail :wrong_block_size(written, geometry.block_size)
+  }
 }
 
 fn Stored.header(self) -> Header fails Problem {

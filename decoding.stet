@@ -217,13 +217,22 @@ fn read_header(edit input: Cursor) -> Header fails Malformed {
       and (result.previous else -1) == link_of(old input.rest)
   }
 
-  if read_number(edit input) != version { fail Malformed {} }
+  block_size = read_version(edit input)
   number = read_size(edit input)
   time = Moment.checked_from_micros(read_number(edit input)) else fail Malformed {}
   link = read_number(edit input)
   previous = BlockCount.of(link)
   if previous is none and link != -1 { fail Malformed {} }
-  Header { generation: Generation { number, time }, previous }
+  Header { generation: Generation { number, time }, previous, block_size }
+}
+
+// Returns the block size that comes with version 2, or none for version 1.
+fn read_version(edit input: Cursor) -> BlockSize? fails Malformed {
+  number = read_number(edit input)
+  if number == 1 { return none }
+  if number % (1 << 32) != 2 { fail Malformed {} }
+  block_size = BlockSize.of(number / (1 << 32)) else fail Malformed {}
+  block_size
 }
 
 // Adds the file's extents to `spans` too.

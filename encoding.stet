@@ -5,12 +5,14 @@ pub fn encode(header: Header, tree: Tree) -> List<u8> {
   claim result.size == encoded_size(tree.usage.listing)
   claim number_of(result) == header.generation.number
     and link_of(result) == (header.previous else -1)
+    and block_size_of(result) == header.block_size
 
   claim has_header(result) and lists(result, tree)
 
   // Room was set aside for this many bytes.
   size = encoded_size(tree.usage.listing)
 
+  version = if header.block_size is some(block_size) { 2 + block_size * (1 << 32) } else { 1 }
   var out = List<u8>()
   out.reserve_exact(size)
   put_number(edit out, version)
@@ -25,7 +27,7 @@ pub fn encode(header: Header, tree: Tree) -> List<u8> {
   }
 
   proof {
-    fields.number_reads_back(out, 0, 1)
+    fields.number_reads_back(out, 0, version)
     fields.number_reads_back(out, 16, header.generation.time.micros())
     fields.number_reads_back(out, 8, header.generation.number)
     fields.number_reads_back(out, 24, header.previous else -1)

@@ -114,6 +114,8 @@ pub spec fn Files.is_newest_on(self, tape: Tape) -> Bool {
 }
 
 internal fn Files.of(stored: Stored, take store: Store) -> Files fails Problem {
+  // No index's addresses are used with another block size than the one that it records.
+  proved require chain.suits(stored.bytes, store.geometry)
   claim if succeeds {
     identical(result.store, old store)
       and result.tree.is_within(blocks.address_of(stored.start, result.store.geometry))

@@ -8,8 +8,9 @@ import ./copies { Copied, Copies, stored_size }
 import ./fields {
   Malformed, number_bytes, put_number, put_sized, read_number, read_size, read_sized, sized_bytes,
 }
+import ./index
 import ./problem { Problem }
-import ./tape { BlockCount, Tape }
+import ./tape { BlockCount, BlockSize, Tape }
 
 const header_size = 3 * 8
 
@@ -53,8 +54,33 @@ pub spec fn is_on_tape(tape: Tape, stored: Stored) -> Bool {
   }
 }
 
+// Whether the front's record has that index, and was written when the data partition ended as now.
+pub spec fn has_copy_of(tape: Tape, stored: Stored) -> Bool {
+  any front: Front {
+    record_of(tape) == some(front.bytes())
+      and front.latest == stored
+      and front.data_end == tape.end(:data)
+  }
+}
+
 pub spec fn has_any_index(tape: Tape) -> Bool {
   record_of(tape) is not none or not chain.has_no_index(tape, 0, tape.end(:data))
+}
+
+// Whether a tape has an index, and every one in either partition records that block size. This
+// depends only on the blocks, and not on the cartridge that they're on.
+pub spec fn is_written_with(tape: Tape, block_size: BlockSize) -> Bool {
+  has_any_index(tape)
+    and (every start in 0..tape.end(:data) {
+      if chain.index_at(tape, start) is some(bytes) { index.block_size_of(bytes) == block_size }
+    })
+    and if record_of(tape) is some(bytes) {
+      any front: Front {
+        bytes == front.bytes()
+          and front.latest.start < front.data_end <= tape.end(:data)
+          and index.block_size_of(front.latest.bytes) == block_size
+      }
+    }
 }
 
 // A tape stays consistent if records are lost from it, as they are when damage breaks a checksum.
@@ -79,6 +105,13 @@ pub fn survey(edit tape: Tape) -> Survey fails Problem {
   claim tape.is_same_as(old tape)
   claim if succeeds {
     result.copies.are_below(blocks.address_of(tape.end(:data), tape.geometry))
+      and chain.suits(result.latest.bytes, tape.geometry)
+  }
+
+  claim every written: BlockSize {
+    if is_written_with(old tape, written) and written != tape.geometry.block_size {
+      fails :wrong_block_size(written, tape.geometry.block_size)
+    }
   }
 
   claim if is_consistent(tape) {
@@ -103,13 +136,14 @@ pub fn survey(edit tape: Tape) -> Survey fails Problem {
       chain.is_index(tape, result.latest.start)
         and chain.has_no_index(tape, result.latest.start + 1, tape.end(:data))
     } else {
-      chain.has_no_index(tape, 0, tape.end(:data))
+      chain.has_no_index(tape, 0, tape.end(:data)) or fails :wrong_block_size(_, _)
     }
   }
 
   end = tape.end(:data)
   front = read(edit tape)
   if chain.newest_within(edit tape, front?.data_end else 0, end) is some(latest) {
+    latest.check_block_size(tape.geometry)
     copies = match take front {
       some(outdated) => take outdated.copies
       none => Copies.of([])
@@ -127,7 +161,8 @@ pub fn is_up_to_date(edit tape: Tape) -> Bool {
   claim tape.is_same_as(old tape)
   claim if is_consistent(old tape) { is_consistent(tape) and result == is_closed(tape) }
 
-  read(edit tape) is some(front) and front.data_end == tape.end(:data)
+  front = read(edit tape) catch _ { return false }
+  front?.data_end == tape.end(:data)
 }
 
 pub fn encoded_size(index_size: Int, copies_size: Int) -> Int {
@@ -142,6 +177,7 @@ pub fn write(edit tape: Tape, latest: Stored, copies: Copies) fails Problem {
     succeeds or fails :interrupted
   }
 
+  claim if succeeds { has_copy_of(tape, latest) }
   claim if is_consistent(old tape)
       and chain.is_newest(old tape, latest, (old tape).end(:data))
       and copies.are_true_of(old tape, (old tape).end(:data)) {
@@ -153,18 +189,30 @@ pub fn write(edit tape: Tape, latest: Stored, copies: Copies) fails Problem {
   blocks.write_record(edit tape, :index, 0, :front, encode(tape.end(:data), latest, copies))
 }
 
-// Returns none unless the record is complete, and all that it speaks of is still on the tape.
-fn read(edit tape: Tape) -> Front? {
+// Returns none unless the record is complete, and all that it speaks of is still on the tape. It
+// only fails if the record's index was written with another block size.
+fn read(edit tape: Tape) -> Front? fails Problem {
   claim tape.is_same_as(old tape)
   claim tape.stayed_at_front(old tape)
-  claim if record_of(tape) is none { result is none }
-  claim if result is some(found) {
+  claim if record_of(tape) is none { succeeds and result is none }
+  claim if succeeds and result is some(found) {
     found.copies.are_below(blocks.address_of(tape.end(:data), tape.geometry))
+      and chain.suits(found.latest.bytes, tape.geometry)
+  }
+
+  claim every front: Front {
+    if record_of(tape) == some(front.bytes())
+        and front.latest.start < front.data_end <= tape.end(:data)
+        and index.block_size_of(front.latest.bytes) is some(written)
+        and written != tape.geometry.block_size {
+      fails :wrong_block_size(written, tape.geometry.block_size)
+    }
   }
 
   claim every front: Front {
     if record_of(tape) == some(front.bytes()) and front.is_true_of(tape) {
-      result is some(found)
+      succeeds
+        and result is some(found)
         and found.data_end == front.data_end
         and found.latest == front.latest
         and found.copies.are_true_of(tape, front.data_end)
@@ -174,6 +222,9 @@ fn read(edit tape: Tape) -> Front? {
   bytes = try blocks.read_record(edit tape, :index, 0, :front)
   front = decode(bytes) catch _ { return none }
   if not (front.latest.start < front.data_end <= tape.end(:data)) { return none }
+
+  // This comes first, since smaller blocks could make good copies seem to be past the end.
+  front.latest.check_block_size(tape.geometry)
 
   // A copy of bytes that hadn't been written would be read in place of a later file's.
   limit = front.data_end * blocks.payload_size(tape.geometry)

@@ -1,7 +1,11 @@
 import ./tree { Change }
 
 fn header() -> Header {
-  Header { generation: Generation { number: 2, time: Moment.from_seconds(3) }, previous: 4 }
+  Header {
+    generation: Generation { number: 2, time: Moment.from_seconds(3) },
+    previous: 4,
+    block_size: none,
+  }
 }
 
 fn tree_of(changes: [(Str, Change)]) -> Tree {
@@ -37,6 +41,22 @@ test "the format, worked by hand" {
   expect decoded.tree.list("/lines") == tree.list("/lines")
 }
 
+test "version 2 differs only in having the block size beside the version" {
+  block_size = each(32, 256, 1 << 24)
+  second = Header { ..header(), block_size }
+  bytes = concat([u32(2).le_bytes(), u32(block_size).le_bytes(), with_header([number(0)])[8..]])
+  expect encode(second, Tree.new()) == bytes
+  expect decode_header(bytes) == second and recorded_block_size(bytes) == block_size
+}
+
+test "a block size that no tape has, or that comes with another version, is refused" {
+  (version, block_size) =
+    each((2, 0), (2, 31), (2, (1 << 24) + 1), (2, 1 << 31), (1, 256), (3, 256))
+  bytes = concat([u32(version).le_bytes(), u32(block_size).le_bytes(), sample()[8..]])
+  expect decode(bytes, 100) fails Malformed {}
+  expect recorded_block_size(bytes) is none
+}
+
 test "folders keep their own entries after others are moved and removed" {
   tree = tree_of([
     ("/gone", :make_folder),
@@ -56,7 +76,7 @@ test "folders keep their own entries after others are moved and removed" {
 test "an index that's cut short, is too long or has another version is refused" {
   expect decode(sample()[..each(0..sample().size)], 100) fails Malformed {}
   expect decode(sample() + [0], 100) fails Malformed {}
-  expect decode(concat([number(2), sample()[8..]]), 100) fails Malformed {}
+  expect decode(concat([number(each(2, 3)), sample()[8..]]), 100) fails Malformed {}
 }
 
 test "an index can't refer to what comes after it" {

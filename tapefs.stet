@@ -34,6 +34,7 @@ pub type Generation = index.Generation
 pub fn format(edit tape: Tape, now: Moment) -> Volume fails Problem {
   claim chain.keeps_indexes(tape, old tape)
   claim if succeeds { result.is_on(tape) and front.is_closed(tape) }
+  claim if succeeds { front.is_written_with(tape, tape.geometry.block_size) }
 
   // A blank tape is consistent, even after its formatting is interrupted.
   claim if (old tape).end(:index) == 0 and (old tape).end(:data) == 0 { front.is_consistent(tape) }
@@ -55,6 +56,13 @@ pub fn mount(edit tape: Tape) -> Volume fails Problem {
       and (fails :no_index) == (not front.has_any_index(old tape))
       and (succeeds or fails :no_index or fails :interrupted or fails :no_room(:index))
       and if succeeds { result.files.is_newest_on(old tape) and result.is_on(tape) }
+  }
+
+  // A copy on a cartridge with another block size is refused.
+  claim every written: BlockSize {
+    if front.is_written_with(old tape, written) and written != tape.geometry.block_size {
+      fails :wrong_block_size(written, tape.geometry.block_size) and tape.is_same_as(old tape)
+    }
   }
 
   // A closed tape is mounted from the front alone, and a mount leaves any tape closed.
@@ -98,6 +106,12 @@ pub fn browse(edit tape: Tape, generation: Int? = none) -> Files fails Problem {
 
   claim if generation is none and front.is_closed(old tape) { tape.stayed_at_front(old tape) }
 
+  claim every written: BlockSize {
+    if front.is_written_with(old tape, written) and written != tape.geometry.block_size {
+      fails :wrong_block_size(written, tape.geometry.block_size)
+    }
+  }
+
   // Any complete index is found by its number.
   claim if succeeds and generation is some(number) { result.generation().number == number }
   claim every start in 0..tape.end(:data) {
@@ -138,6 +152,12 @@ pub fn history(edit tape: Tape) -> List<Generation> fails Problem {
       and every number: Int {
         if chain.has_number(tape, 0, number) { result.any(listed => listed.number == number) }
       }
+  }
+
+  claim every written: BlockSize {
+    if front.is_written_with(old tape, written) and written != tape.geometry.block_size {
+      fails :wrong_block_size(written, tape.geometry.block_size)
+    }
   }
 
   // It lists nothing else, except that the newest may be complete only at the front.

@@ -8,7 +8,7 @@ import ./front { Survey }
 import ./index { Generation, Header }
 import ./problem { Problem }
 import ./store { Store }
-import ./tape { Geometry, Tape }
+import ./tape { BlockSize, Geometry, Tape }
 import ./tree { Change, Plan, Tree, Usage, names_of }
 
 const guide: [u8] = embed "FORMAT.txt"
@@ -76,6 +76,7 @@ pub fn format(edit tape: Tape, now: Moment) -> Volume fails Problem {
   claim chain.keeps_indexes(tape, old tape)
   claim if front.is_consistent(old tape) { front.is_consistent(tape) }
   claim if succeeds { result.is_on(tape) and front.is_closed(tape) }
+  claim if succeeds { front.is_written_with(tape, tape.geometry.block_size) }
   claim if fails :no_room(_) { tape.is_same_as(old tape) }
 
   if tape.end(:index) > 0 or tape.end(:data) > 0 { fail :not_blank }
@@ -83,9 +84,10 @@ pub fn format(edit tape: Tape, now: Moment) -> Volume fails Problem {
   tree = Tree.new()
   check_room(tape.geometry, blocks.blocks_for(guide.size, tape.geometry), tree.usage)
   chain.append(edit tape, :guide, guide)
-  header = Header { generation: Generation { number: 1, time: now }, previous: none }
+  generation = Generation { number: 1, time: now }
+  header = Header { generation, previous: none, block_size: tape.geometry.block_size }
   latest = append_index(edit tape, header, tree)
-  files = Files { committed: header.generation, tree, store: Store.new(tape, Copies.of([])) }
+  files = Files { committed: generation, tree, store: Store.new(tape, Copies.of([])) }
   var volume = Volume { files, latest }
   volume.reconcile(edit tape)
   volume
@@ -107,6 +109,12 @@ pub fn mount(edit tape: Tape) -> Volume fails Problem {
 
   claim if succeeds and front.is_consistent(old tape) { front.is_closed(tape) }
 
+  claim every written: BlockSize {
+    if front.is_written_with(old tape, written) and written != tape.geometry.block_size {
+      fails :wrong_block_size(written, tape.geometry.block_size) and tape.is_same_as(old tape)
+    }
+  }
+
   Survey { latest, copies, is_reconciled } = take front.survey(edit tape)
   files = Files.of(latest, Store.new(tape, copies))
 
@@ -114,6 +122,7 @@ pub fn mount(edit tape: Tape) -> Volume fails Problem {
   check_front_room(tape.geometry, latest.bytes.size, files.tree.usage)
 
   var volume = Volume { files, latest, is_reconciled }
+  prove if front.is_consistent(old tape) { volume.is_on(tape) }
   if not is_reconciled {
     index_end = volume.latest.start + blocks.blocks_for(volume.latest.bytes.size, tape.geometry)
     volume.recovery = Recovery { abandoned_blocks: tape.end(:data) - index_end }
@@ -269,6 +278,7 @@ pub fn Volume.commit(edit self, edit tape: Tape, now: Moment) fails Problem {
   // It never fails for lack of room, and only an interruption stops it on the tape that it left.
   claim succeeds or fails :interrupted or fails :wrong_tape or fails :stale
   claim (succeeds or fails :interrupted) == (old self).is_at_end_of(old tape)
+  claim index.block_size_of(@latest.bytes) == index.block_size_of(old @latest.bytes)
   claim if not old @has_changes { tape.is_same_as(old tape) }
   claim if succeeds { not @has_changes }
   claim if fails and not fails :interrupted { tape.is_same_as(old tape) }
@@ -278,7 +288,11 @@ pub fn Volume.commit(edit self, edit tape: Tape, now: Moment) fails Problem {
 
   @files.store.flush(edit tape)
   generation = Generation { number: @files.committed.number + 1, time: now }
-  @latest = append_index(edit tape, Header { generation, previous: @latest.start }, @files.tree)
+
+  // A version 1 tape stays one, so that the guide on it stays true.
+  block_size = index.recorded_block_size(@latest.bytes)
+  header = Header { generation, previous: @latest.start, block_size }
+  @latest = append_index(edit tape, header, @files.tree)
   @files.committed = generation
 
   // Without this step, the proof needs the longer search.
@@ -330,6 +344,7 @@ fn Volume.reconcile(edit self, edit tape: Tape) fails Problem {
   claim identical(@files.tree, old @files.tree)
   claim if (old self).is_on(old tape) { @files.store.keeps_bytes(tape, old @files.store, old tape) }
   claim if succeeds and (old self).is_on(old tape) { front.is_closed(tape) }
+  claim if succeeds { front.has_copy_of(tape, @latest) }
 
   @files.store.copies = @files.copy_pinned(edit tape)
   front.write(edit tape, @latest, @files.store.copies)
@@ -415,6 +430,7 @@ fn append_index(edit tape: Tape, header: Header, tree: Tree) -> Stored fails Pro
 
   claim if succeeds {
     index.number_of(result.bytes) == header.generation.number
+      and index.block_size_of(result.bytes) == header.block_size
       and result.bytes.size == 32 + tree.usage.listing
   }
 
@@ -430,6 +446,7 @@ fn append_index(edit tape: Tape, header: Header, tree: Tree) -> Stored fails Pro
 spec fn comes_next(tape: Tape, header: Header) -> Bool {
   1 <= header.generation.number <= tape.end(:data) + 1
     and (header.previous else -1) < tape.end(:data)
+    and (header.block_size else tape.geometry.block_size) == tape.geometry.block_size
     and every start in 0..tape.end(:data) {
       if chain.index_at(tape, start) is some(bytes) {
         start <= (header.previous else -1) and index.number_of(bytes) < header.generation.number

@@ -66,7 +66,7 @@ test "no forged byte in an index makes a call panic or overwrite the data partit
 }
 
 test "an index of a later version is refused, and not passed over" {
-  var tape = forged(:data, newest_start(), 13, 2)
+  var tape = forged(:data, newest_start(), 13, each(2, 3))
   tape.damage(:index, 0, 0)
   expect mount(edit tape) fails :unreadable_index(newest_start())
 }
@@ -90,12 +90,23 @@ fn tape_with(header: Header, tree: Tree) -> Tape {
 }
 
 fn numbered(number: Size) -> Header {
-  Header { generation: Generation { number, time: Moment.epoch() }, previous: none }
+  Header {
+    generation: Generation { number, time: Moment.epoch() },
+    previous: none,
+    block_size: 128,
+  }
 }
 
 test "a generation that the tape is too short to have reached is refused" {
   var tape = tape_with(numbered(each(0, 12, 1 << 56)), Tree.new())
   expect mount(edit tape) fails :unreadable_index(10)
+}
+
+test "an earlier index's block size is checked too" {
+  var tape = tape_with(Header { ..numbered(1), block_size: 256 }, Tree.new())
+  newest = append_index(edit tape, Header { ..numbered(2), previous: 10 }, Tree.new())
+  expect chain.find(edit tape, newest, 1) fails :wrong_block_size(256, 128)
+  expect chain.history(edit tape, newest) fails :wrong_block_size(256, 128)
 }
 
 test "pinned files that could never fit at the front aren't read into memory" {

@@ -1,10 +1,11 @@
 #!/usr/bin/env python3
-"""Reads the sample tape as a stranger would, by FORMAT.txt alone, to show that the guide is enough.
+"""Reads tapes as a stranger would, each by its own guide alone, to show that the guide is enough.
 
-tests/archive.tests expects the package to find the same files on it.
+tests/archive.tests expects the package to find the same files on the sample.
 """
 import io
 import struct
+import subprocess
 import zlib
 
 
@@ -16,11 +17,13 @@ def sized(stream):
     return stream.read(number(stream))
 
 
-def load(path):
-    with open(path, "rb") as image:
-        assert image.read(8) == b"SIMTAPE1"
-        block_size, _, _, _ = number(image), number(image), number(image), sized(image)
-        return block_size, *([sized(image) for _ in range(number(image))] for _ in range(2))
+def load(saved):
+    """Returns the blocks of an image's two partitions, and nothing else about its cartridge."""
+    image = io.BytesIO(saved[32:])
+    sized(image)
+    if saved.startswith(b"SIMTAPE2"):
+        number(image)
+    return [[sized(image) for _ in range(number(image))] for _ in range(2)]
 
 
 def record(partition, start, kind):
@@ -40,19 +43,21 @@ def record(partition, start, kind):
         kind, expected = b"+", more - 1
 
 
-block_size, front, data = load("tests/version1.tape")
-
-
-def fetch(address, size):
+def fetch(data, block_size, address, size):
     places = (divmod(at, block_size - 13) for at in range(address, address + size))
     return bytes(record(data, block, b"D")[n] for block, n in places)
 
 
-def read_index(start):
+def read_index(data, start, block_size):
     """Returns an index's generation, its link, and each path's contents, or None for a folder."""
     index = io.BytesIO(record(data, start, b"I"))
-    version, generation, time, previous = (number(index) for _ in range(4))
-    assert (version, time) == (1, generation * 86_400_000_000)
+    if block_size is None:
+        version, block_size = struct.unpack("<ii", index.read(8))
+        assert version == 2
+    else:
+        assert number(index) == 1
+    generation, time, previous = (number(index) for _ in range(3))
+    assert time == generation * 86_400_000_000
     files, folders = {}, [""]
     for folder in folders:
         for _ in range(number(index)):
@@ -62,24 +67,40 @@ def read_index(start):
                 files[path] = None
             else:
                 extents = [(number(index), number(index)) for _ in range(number(index))]
-                files[path] = b"".join(fetch(*extent) for extent in extents)
+                files[path] = b"".join(fetch(data, block_size, *extent) for extent in extents)
     assert index.read() == b""
     return generation, previous, files
 
 
-assert record(data, 0, b"G").startswith(b"TAPEFS, VERSION 1")
-newest = max(at for at in range(len(data)) if record(data, at, b"I"))
-history, start = {}, newest
-while start != -1:
-    generation, start, history[generation] = read_index(start)
+def read_tape(saved, block_size=None):
+    """Returns each index's files, and the front's copies. Only version 1 is given a block size."""
+    front, data = load(saved)
+    guide = record(data, 0, b"G")
+    assert guide.startswith(b"TAPEFS, VERSION 1" if block_size else b"TAPEFS, VERSION 2")
+    newest = max(at for at in range(len(data)) if record(data, at, b"I"))
+    history, start = {}, newest
+    while start != -1:
+        generation, start, history[generation] = read_index(data, start, block_size)
+
+    whole = record(front, 0, b"F")
+    rest, copies = io.BytesIO(whole), []
+    assert (number(rest), number(rest)) == (len(data), newest)
+    assert sized(rest) == record(data, newest, b"I")
+    while rest.tell() < len(whole):
+        address, copy = number(rest), sized(rest)
+        assert fetch(data, block_size, address, len(copy)) == copy
+        copies.append(copy)
+    return history, copies
+
 
 line = b"41.5 " * 60
 second = {"/lines": None, "/lines/øst": None, "/lines/øst/1": line, "/about": b"North Sound"}
 third = {**second, "/lines/øst/1": b"41.5 39.0" + line[9:], "/about": b"North Sound, revised"}
-assert history == {1: {}, 2: second, 3: third}
+history, copies = {1: {}, 2: second, 3: third}, [b"North Sound", b", revised"]
+with open("tests/version1.tape", "rb") as sample:
+    assert read_tape(sample.read(), 128) == (history, copies)
 
-rest = io.BytesIO(record(front, 0, b"F"))
-assert (number(rest), number(rest), sized(rest)) == (len(data), newest, record(data, newest, b"I"))
-for expected in (b"North Sound", b", revised"):
-    assert fetch(number(rest), len(expected)) == sized(rest) == expected
-assert rest.read() == b""
+printed = subprocess.check_output(["stet", "run", "tests/print_tapes.stet"], text=True)
+changed, new = map(bytes.fromhex, printed.split())
+assert read_tape(changed, 128) == ({**history, 4: {**third, "/new": b"hello"}}, copies)
+assert read_tape(new) == ({1: {}, 2: {"/big": b"B" * 4860, "/a": b"hello"}}, [])

@@ -1,7 +1,7 @@
 // version1.tape was written by the first version of the package, with one commit interrupted. Every
 // later version has to read it, so never write it again.
 import tapefs { Tape }
-import ./helpers { day, names }
+import ./helpers { blocks_of, day, names }
 
 const sample: [u8] = embed "version1.tape"
 
@@ -17,4 +17,16 @@ test "a tape from the first version can still be read" {
   second = tapefs.browse(edit tape, 2)
   expect second.read(edit tape, "/about") == "North Sound".bytes
   expect second.read(edit tape, "/lines/øst/1") == "41.5 ".repeat(60).bytes
+}
+
+test "a tape from the first version takes changes, and stays in that version" {
+  var tape = Tape.from_image(sample)
+  var volume = tapefs.mount(edit tape)
+  volume.write(edit tape, "/new", "hello")
+  volume.close(edit tape, day(4))
+
+  expect tapefs.history(edit tape).map(generation => Int(generation.number)) == [1, 2, 3, 4]
+  expect tapefs.browse(edit tape, 2).read(edit tape, "/about") == "North Sound".bytes
+  expect tapefs.browse(edit tape).read(edit tape, "/new") == "hello".bytes
+  expect blocks_of(tape, :data).all(block => block.get(4) != 'I' or block.le64(13) == 1)
 }

@@ -46,6 +46,18 @@ test "a copy with the same block size is mounted from the front, whatever else d
   expect volume.files.read(edit tape, "/a") == "hello".bytes
 }
 
+test "a copy with smaller blocks is refused even if only its front has an index" {
+  var original = cartridge(1 << 20)
+  var volume = tapefs.format(edit original, day(1))
+  volume.write(edit original, "/a", "hello")
+  volume.pin("/a")
+  volume.close(edit original, day(2))
+  for at in [1, 3] { original.damage(:data, at, 14) }
+
+  var tape = copied_to(cartridge(4096), original)
+  expect_refused(edit tape, 1 << 20)
+}
+
 // Index n + 1 adds the file "/n". The last of them may be closed, committed or interrupted.
 fn used_tape(edit rng: random.Rng, block_size: tapefs.BlockSize) -> Tape {
   var tape = cartridge(block_size)

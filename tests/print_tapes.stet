@@ -1,0 +1,22 @@
+// Prints the images that test/read_by_the_guide.py reads, in hex, as the package writes them today.
+import codec
+import tapefs { Geometry, Tape }
+
+const version1: [u8] = embed "version1.tape"
+
+fn day(n: Int) -> Moment { Moment.from_seconds(n * 86_400) }
+
+fn main() {
+  var old_tape = Tape.from_image(version1)
+  var volume = tapefs.mount(edit old_tape)
+  volume.write(edit old_tape, "/new", "hello")
+  volume.close(edit old_tape, day(4))
+  Console.print(codec.hex(old_tape.to_image()))
+
+  var tape = Tape.new("HYD001", Geometry { block_size: 256, index_blocks: 8, data_blocks: 200 })
+  volume = tapefs.format(edit tape, day(1))
+  volume.write(edit tape, "/big", "B".repeat(4860))
+  volume.write(edit tape, "/a", "hello")
+  volume.close(edit tape, day(2))
+  Console.print(codec.hex(tape.to_image()))
+}
