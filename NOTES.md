@@ -6,10 +6,6 @@
   front's copy serves only until the next commit. That copy, or a damaged pinned file's, is also lost if a
   `close` or a recovering `mount` is interrupted at the front. To append them again would cost winding and
   room, and a mount would write to the data partition.
-- **Should a volume tell its tape from a copy that has been written differently?** It knows a tape by its
-  barcode, geometry and length. Given such a copy, it reads the copy's bytes as its own files, and if the
-  lengths match it commits an index that points at them. Telling them apart needs a mark in the cartridge
-  that changes with each write.
 - **May a tape whose formatting was cut off be formatted again?** Only a blank tape can be formatted, so
   one that was cut off before its first index can't be used. `format` could carry on after the leftovers,
   but it would have to tell them from a tape whose indexes have all decayed.
@@ -30,7 +26,7 @@
 4. A change is refused if it would leave no room for a closing index, and a refused change changes
    nothing.
 5. A file reads back as it was written, or the read fails. Damage never gives wrong bytes, and nor does
-   a copy on another cartridge, within README.md's limit for version 1.
+   a copied or mistaken cartridge, within README.md's limit for version 1.
 6. Mounting and listing a closed tape, and reading its chosen small files, never wind past the index
    partition.
 7. No bytes on a tape make a call panic, or make a read take more memory than the tape holds.
@@ -58,6 +54,9 @@
 - Once anything else has been appended to a tape, a volume that was mounted earlier fails with `:stale`
   in every call that's given the tape, even a `close` with no changes. Its files can still be read. Other
   changes are accepted, but can never be committed.
+- Browsed files know the whole data partition as it was when they were browsed, whichever index they
+  show. So they refuse an older, shorter copy of the tape.
+- A bad path, a place past a file's end or a lack of room is reported before `:wrong_tape` or `:stale`.
 - A `close` with nothing new to put at the front reads it, and rewrites it only if it's torn or damaged.
 - Another program's tape whose pinned files wouldn't fit at the front can be browsed but not mounted.
 - An image whose barcode or geometry is damaged is refused. Images that begin `SIMTAPE1` are still

@@ -59,6 +59,12 @@ browsed and changed, but it stays in version 1, which doesn't record the block s
 another block size, it can give one file's bytes as another's, with no error. To protect its files, copy
 them to a newly formatted tape.
 
+A volume, or browsed files, can be given their own tape or a true copy with the same barcode and geometry.
+It has to begin with the data blocks that they knew, as those were written, or the call fails with
+`:wrong_tape` and writes nothing. The cartridge keeps a fingerprint of its blocks, so that takes no
+winding, and works for version 1 too. Decay doesn't change the fingerprint, but an image doesn't keep it.
+So a copy of a damaged tape may be refused, and then has to be mounted afresh.
+
 ## Speed
 A tape is held in memory. [bench/main.stet](bench/main.stet) fills one of 2 GB. On one core, it appends
 about 3 GB a second, and a small file or an overwrite takes under 2 µs. With 200,000 files, a commit
@@ -84,6 +90,8 @@ These hold for any tape:
   index is used on a cartridge whose block size isn't the one that it records. If a tape's indexes all
   record another, and its front is incomplete or speaks only of blocks that are there, `mount`, `browse`
   and `history` fail with both sizes and write nothing.
+- A volume or browsed files that are given a tape with another barcode or geometry, or without the
+  fingerprint of the blocks that they knew, fail without winding it or writing to it.
 - No bytes can make `Tape.from_image` panic. Nor can they make `browse` or `history` panic, unless a
   count of bytes, entries or winding overflows.
 
@@ -103,9 +111,9 @@ the tape. So does losing records or contents, as damage does when it breaks a ch
 - A `format`, a `mount` or a `close` that succeeds leaves the newest index at the front. Mounting
   such a tape once it's loaded, or browsing its newest index, winds only over the index partition.
 
-The proofs stop at `Tape.write` and `Tape.damage`, which are the raw drive, and at a volume that's used
-with a copy of its tape which has since been written differently. They assume that memory doesn't run
-out, and rely on the claims of Stet's own libraries. `stet prove --list-claims` prints the claims.
+The proofs stop at `Tape.write` and `Tape.damage`, which are the raw drive. They assume that memory
+doesn't run out, and rely on the claims of Stet's own libraries. `stet prove --list-claims` prints the
+claims.
 
 ## What's checked as it runs
 The count of each entry's size in an index is proved right. That the counts add up to the index that's
@@ -120,6 +128,8 @@ wrong total would panic before the index was written.
   that small reads in one block don't each work through all of it.
 - Damage breaks a checksum, so that it fails a read and doesn't give wrong bytes. That rests on a
   CRC-32, which catches accidents and not forgery. The same goes for damage to an image's header.
+- A twin that was written differently has another fingerprint, and a true copy has the same one. That
+  rests on a CRC-64 of the blocks, which also catches accidents and not forgery.
 - A forged index doesn't make `mount`, a read or a change panic, or make a read take more memory than the
   bytes that are really on the tape.
 - A listing is sorted and has no name twice, an index keeps its time, and an image keeps the whole tape.

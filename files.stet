@@ -163,6 +163,7 @@ pub fn Files.find(self, path: Str) -> Entry? fails Problem {
 // Returns all of a file. For one that's too large for memory, use `read_at`.
 pub fn Files.read(self, edit tape: Tape, path: Str) -> List<u8> fails Problem {
   claim tape.is_same_as(old tape)
+  claim if not @store.is_for(old tape) { fails and identical(tape, old tape) }
   claim every bytes: List<u8> {
     if @is_on(old tape) and @holds(old tape, path, bytes) { succeeds and result == bytes }
   }
@@ -182,6 +183,7 @@ pub fn Files.read(self, edit tape: Tape, path: Str) -> List<u8> fails Problem {
 pub fn Files.read_at(self, edit tape: Tape, path: Str, offset: Size, size: Size) -> List<u8>
     fails Problem {
   claim tape.is_same_as(old tape)
+  claim if not @store.is_for(old tape) { fails and identical(tape, old tape) }
   claim every bytes: List<u8> {
     if @is_on(old tape) and @holds(old tape, path, bytes) {
       if offset > bytes.size {

@@ -61,7 +61,13 @@ fn read_image(image: [u8]) -> Tape {
     fail Invalid {}
   }
 
-  Tape { barcode, geometry: Geometry { block_size, index_blocks, data_blocks }, index, data }
+  var fingerprints = List<u64>()
+  for block in data {
+    fingerprints.push(fingerprint_with(fingerprints.last() else 0, block))
+  }
+
+  geometry = Geometry { block_size, index_blocks, data_blocks }
+  Tape { barcode, geometry, index, data, fingerprints }
 }
 
 fn read_blocks(edit input: cursor.Cursor, block_size: BlockSize) -> List<List<u8>> {

@@ -11,6 +11,7 @@ pub fn Store.read(self, edit tape: Tape, file: Extents, from: Size, to: Size) ->
   spec addresses = file.addresses[from..to]
   claim tape.is_same_as(old tape)
   claim if @is_for(tape) { succeeds or fails :damaged(_) } else { fails :wrong_tape }
+  claim if not @is_for(old tape) { identical(tape, old tape) }
   claim if succeeds { result.size == to - from }
   claim if succeeds {
     every i in 0..result.size { @has_byte(old tape, addresses[i], result[i]) }

@@ -16,12 +16,17 @@ pub type Store {
   pub readonly geometry: Geometry,
   // Where the data partition ended when this store last saw it, which is where `waiting` will go.
   pub readonly end: BlockCount,
+  // That of the blocks before `end`, which tells this tape from a twin that was written
+  // differently.
+  fingerprint: u64,
   waiting: List<u8> = [],
   pub copies: Copies,
 } where waiting.size < blocks.payload_size(geometry)
 
 pub fn Store.new(tape: Tape, take copies: Copies) -> Store {
-  Store { barcode: tape.barcode, geometry: tape.geometry, end: tape.end(:data), copies }
+  end = tape.end(:data)
+  fingerprint = tape.fingerprint(end)
+  Store { barcode: tape.barcode, geometry: tape.geometry, end, fingerprint, copies }
 }
 
 // Returns the address that the next byte to be appended will have.
@@ -65,7 +70,7 @@ pub spec fn Store.copies_only_written(self) -> Bool {
 }
 
 pub spec fn Store.is_on(self, tape: Tape) -> Bool {
-  @is_for(tape) and @end <= tape.end(:data) and @copies.are_true_of(tape, @end)
+  @is_for(tape) and @copies.are_true_of(tape, @end)
 }
 
 pub spec fn Store.is_flushed_to(self, tape: Tape) -> Bool { is_written(tape, @end, @waiting) }
@@ -90,12 +95,18 @@ pub fn Store.check_current(self, tape: Tape) fails Problem {
   if tape.end(:data) != @end { fail :stale }
 }
 
+// Whether it's this store's tape or a true copy, and still begins with the blocks that the store
+// knew.
 pub spec fn Store.is_for(self, tape: Tape) -> Bool {
-  tape.barcode == @barcode and tape.geometry == @geometry
+  tape.barcode == @barcode
+    and tape.geometry == @geometry
+    and @end <= tape.end(:data)
+    and tape.fingerprint(@end) == @fingerprint
 }
 
 fn Store.check_tape(self, tape: Tape) fails Problem {
   if tape.barcode != @barcode or tape.geometry != @geometry { fail :wrong_tape }
+  if tape.end(:data) < @end or tape.fingerprint(@end) != @fingerprint { fail :wrong_tape }
 }
 
 // If this fails, the store is as it was.
@@ -118,6 +129,7 @@ pub fn Store.append(edit self, edit tape: Tape, bytes: [u8]) fails Problem {
     every i in 0..bytes.size { @byte_at(tape, (old self).next_address() + i) == bytes[i] }
   }
 
+  claim if not (old self).is_for(old tape) { fails :wrong_tape and identical(tape, old tape) }
   claim if succeeds { @appended() == (old self).appended() + bytes.size }
 
   // Once it has begun to write, only an interruption stops it, if there's room.
@@ -147,6 +159,7 @@ pub fn Store.append(edit self, edit tape: Tape, bytes: [u8]) fails Problem {
   @waiting.clear()
   @waiting.extend(bytes[done..])
   @end = tape.end(:data)
+  @fingerprint = tape.fingerprint(@end)
 }
 
 // Writes the waiting bytes, so that an index can follow them. Once it has, call `resume`.
@@ -170,6 +183,7 @@ pub fn Store.resume(edit self, tape: Tape) {
 
   @waiting.clear()
   @end = tape.end(:data)
+  @fingerprint = tape.fingerprint(@end)
 }
 
 fn append_block(edit tape: Tape, first: [u8], second: [u8]) fails Problem {

@@ -38,12 +38,17 @@ pub type Tape {
   pub readonly geometry: Geometry,
   index: List<List<u8>> = [],
   data: List<List<u8>> = [],
+  // For each data block, the fingerprint of it and all before it, as they were written or loaded.
+  fingerprints: List<u64> = [],
   head: Size = 0,
   // How many blocks have passed the head since the tape was loaded, in either direction.
   pub readonly winding: Int = 0,
   interruption: Interruption? = none,
   summed: Summed? = none,
-} where index.size <= geometry.index_blocks and data.size <= geometry.data_blocks
+}
+  where index.size <= geometry.index_blocks
+    and data.size <= geometry.data_blocks
+    and fingerprints.size == data.size
   // The checksum that the drive remembers is never out of date, so it can't hide damage.
   claim if @summed is some(Summed { at, checksum }) {
     at < @data.size and checksum == checksum_of(@data[at], at)
@@ -55,7 +60,13 @@ pub fn checksum_of(block: [u8], at: BlockCount) -> u32 {
   crc.crc32(u32(at), block[min(4, block.size)..])
 }
 
-// Returns a blank tape. A volume knows its tape by the barcode, so give each tape its own.
+// Adds a block to the fingerprint of those before it. A block's own CRC-32 wouldn't do, since
+// that's the same for different contents that each end with their CRC-32.
+fn fingerprint_with(before: u64, block: [u8]) -> u64 {
+  crc.crc64(crc.crc64(before, u64(block.size).le_bytes()), block)
+}
+
+// Returns a blank tape.
 pub fn Tape.new(barcode: Str, geometry: Geometry) -> Tape { Tape { barcode, geometry } }
 
 // The blocks of a partition, for claims. Code has to wind to a block to see it.
@@ -72,13 +83,18 @@ pub spec fn Tape.is_same_as(self, other: Tape) -> Bool {
     and @geometry == other.geometry
     and @index == other.index
     and @data == other.data
+    and @fingerprints == other.fingerprints
 }
 
 // Whether they hold the same outside one partition.
 pub spec fn Tape.is_same_beside(self, other: Tape, partition: Partition) -> Bool {
   @barcode == other.barcode
     and @geometry == other.geometry
-    and if partition is :index { @data == other.data } else { @index == other.index }
+    and if partition is :index {
+      @data == other.data and @fingerprints == other.fingerprints
+    } else {
+      @index == other.index
+    }
 }
 
 // Whether this is the earlier tape, with every block of its data partition still in place.
@@ -86,7 +102,9 @@ pub spec fn Tape.keeps_data_of(self, earlier: Tape) -> Bool {
   @barcode == earlier.barcode
     and @geometry == earlier.geometry
     and @data.size >= earlier.data.size
-    and every at in 0..earlier.data.size { @data[at] == earlier.data[at] }
+    and every at in 0..earlier.data.size {
+      @data[at] == earlier.data[at] and @fingerprints[at] == earlier.fingerprints[at]
+    }
 }
 
 // How many blocks from the front of the tape the head is.
@@ -118,6 +136,14 @@ pub fn Tape.size_of(self, partition: Partition, at: BlockCount) -> Size {
     :index => @index[at].size
     :data => @data[at].size
   }
+}
+
+// Returns a fingerprint of the data partition's first `count` blocks as they were written, which
+// decay doesn't change. It's in the cartridge's memory chip too, so it takes no winding.
+internal fn Tape.fingerprint(self, count: BlockCount) -> u64 {
+  require count <= @end(:data)
+
+  if count == 0 { 0 } else { @fingerprints[count - 1] }
 }
 
 // Winds to a block and over it, so that `block` can return it. The drive remembers its latest
@@ -181,6 +207,11 @@ pub fn Tape.write(edit self, partition: Partition, at: Int, take block: List<u8>
   claim if partition is :index or at == (old self).end(:data) { @keeps_data_of(old self) }
   claim @is_same_beside(old self, partition)
 
+  // The fingerprint covers all that's on the tape of this block, even if it's torn.
+  claim if @blocks(:data) != (old self).blocks(:data) {
+    @fingerprint(at + 1) == fingerprint_with((old self).fingerprint(at), @blocks(:data)[at])
+  }
+
   // A write that fails leaves the partition as it was, or else ends it with the block's first
   // bytes.
   claim if fails and @blocks(partition) != (old self).blocks(partition) {
@@ -202,8 +233,11 @@ pub fn Tape.write(edit self, partition: Partition, at: Int, take block: List<u8>
       @index.push(block)
     }
     :data => {
+      fingerprint = fingerprint_with(@fingerprint(at), block)
       @data.truncate(at)
       @data.push(block)
+      @fingerprints.truncate(at)
+      @fingerprints.push(fingerprint)
     }
   }
 
@@ -224,6 +258,8 @@ pub fn Tape.interrupt_after(edit self, writes: Size, tear: Tear) {
 
 // Flips the bits of one byte, as decay would. The blocks after it stay.
 pub fn Tape.damage(edit self, partition: Partition, at: Int, byte: Int) {
+  claim @fingerprints == old @fingerprints
+
   @summed = none
   match partition {
     :index => @index[at][byte] ^= 0xff

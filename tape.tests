@@ -58,10 +58,23 @@ test "damage changes one byte" {
   expect tape.read(:data, 1) == [1, 7, 248] and tape.end(:data) == 4
 }
 
+test "a fingerprint follows the blocks as they're written again, and where each one ends" {
+  var tape = small_tape()
+  tape.write(:data, 2, [2, 7])
+  tape.write(:data, 3, [7, 3, 7, 7])
+  for count in 0..=4 {
+    expect (tape.fingerprint(count) == small_tape().fingerprint(count)) == (count <= 2)
+  }
+
+  for at in 2..4 { tape.write(:data, at, [u8(at), 7, 7]) }
+  expect tape.fingerprints == small_tape().fingerprints
+}
+
 test "an image keeps the whole tape" {
   tape = Tape.from_image(small_tape().to_image())
   expect tape.barcode == "T1" and tape.geometry == small_tape().geometry
   expect tape.index == small_tape().index and tape.data == small_tape().data
+  expect tape.fingerprints == small_tape().fingerprints
 }
 
 test "an image that's cut short or too long is refused" {

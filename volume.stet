@@ -56,9 +56,13 @@ pub spec fn Volume.is_on(self, tape: Tape) -> Bool {
     and index.number_of(@latest.bytes) == @files.committed.number
 }
 
+// Whether it has this volume's barcode and geometry, and the fingerprint of the blocks that it
+// knew.
+pub spec fn Volume.is_for(self, tape: Tape) -> Bool { @files.store.is_for(tape) }
+
 // Whether it's this volume's tape, and nothing else has been appended to it.
 pub spec fn Volume.is_at_end_of(self, tape: Tape) -> Bool {
-  @files.store.is_for(tape) and @files.store.end == tape.end(:data)
+  @is_for(tape) and @files.store.end == tape.end(:data)
 }
 
 // What another volume does to the tape leaves this one on it.
@@ -137,6 +141,7 @@ pub fn Volume.write(edit self, edit tape: Tape, path: Str, bytes: [u8]) fails Pr
   claim chain.keeps_indexes(tape, old tape)
   claim if (old self).is_on(old tape) { @is_on(tape) }
   claim if fails and not fails :interrupted { tape.is_same_as(old tape) }
+  claim if not (old self).is_for(old tape) { fails and identical(tape, old tape) }
   claim if succeeds {
     @files.tree.is_changed_from(old @files.tree, path, :put((old self).span_for(bytes)))
   }
@@ -157,6 +162,7 @@ pub fn Volume.write_at(edit self, edit tape: Tape, path: Str, offset: Size, byte
   claim chain.keeps_indexes(tape, old tape)
   claim if (old self).is_on(old tape) { @is_on(tape) }
   claim if fails and not fails :interrupted { tape.is_same_as(old tape) }
+  claim if not (old self).is_for(old tape) { fails and identical(tape, old tape) }
   claim if succeeds {
     @files.tree.is_changed_from(
       old @files.tree,
@@ -188,6 +194,7 @@ pub fn Volume.append(edit self, edit tape: Tape, path: Str, bytes: [u8]) fails P
   claim chain.keeps_indexes(tape, old tape)
   claim if (old self).is_on(old tape) { @is_on(tape) }
   claim if fails and not fails :interrupted { tape.is_same_as(old tape) }
+  claim if not (old self).is_for(old tape) { fails and identical(tape, old tape) }
   claim if succeeds and (old self).is_on(old tape) {
     @files.keeps_files(tape, old @files, old tape, names_of(path))
   }
@@ -282,6 +289,7 @@ pub fn Volume.commit(edit self, edit tape: Tape, now: Moment) fails Problem {
   claim if not old @has_changes { tape.is_same_as(old tape) }
   claim if succeeds { not @has_changes }
   claim if fails and not fails :interrupted { tape.is_same_as(old tape) }
+  claim if not (old self).is_for(old tape) { fails :wrong_tape and identical(tape, old tape) }
 
   @files.store.check_current(tape)
   if not @has_changes { return }
@@ -318,6 +326,7 @@ pub fn Volume.close(edit self, edit tape: Tape, now: Moment) fails Problem {
   claim succeeds or fails :interrupted or fails :wrong_tape or fails :stale
   claim (succeeds or fails :interrupted) == (old self).is_at_end_of(old tape)
   claim if fails and not fails :interrupted { tape.is_same_as(old tape) }
+  claim if not (old self).is_for(old tape) { fails :wrong_tape and identical(tape, old tape) }
   claim if succeeds { not @has_changes }
   claim if succeeds and (old self).is_on(old tape) { front.is_closed(tape) }
 
@@ -367,6 +376,7 @@ fn Volume.change_contents(edit self, edit tape: Tape, path: Str, change: Change,
   claim if (old self).is_on(old tape) { @is_on(tape) }
   claim chain.keeps_indexes(tape, old tape)
   claim if fails and not fails :interrupted { tape.is_same_as(old tape) }
+  claim if not (old self).is_for(old tape) { fails and identical(tape, old tape) }
   claim if succeeds { @files.tree.is_changed_from(old @files.tree, path, change) }
   claim if succeeds {
     @files.store.holds(tape, (old self).span_for(bytes).addresses(), bytes)

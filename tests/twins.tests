@@ -47,6 +47,19 @@ test "browsed files refuse a twin, and accept their own tape after it has grown"
   expect files.read(edit x, "/a") == "A".repeat(1000).bytes
 }
 
+test "a tape that decays in place is still its volume's, though a saved copy has to be mounted" {
+  var (x, volume) = twin("/a", "A".repeat(1000))
+  volume.commit(edit x, day(2))
+  x.damage(:data, 0, 14)
+  volume.write(edit x, "/b", "B".repeat(1000))
+  volume.close(edit x, day(3))
+  expect volume.files.read(edit x, "/a") == "A".repeat(1000).bytes
+
+  var saved = Tape.from_image(x.to_image())
+  expect volume.files.read(edit saved, "/a") fails :wrong_tape
+  expect tapefs.mount(edit saved).files.read(edit saved, "/a") == "A".repeat(1000).bytes
+}
+
 // Any two runs of one length that end with their own CRC have the same CRC, and survey data is
 // often made of those.
 test "twins are told apart even if their files hold their own checksums" {
