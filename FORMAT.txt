@@ -1,7 +1,8 @@
 TAPEFS, VERSION 2
 
-This text is at the start of every data partition, so that the tape can be
-read without the program that wrote it.
+This text comes before the first index of the data partition, so that the
+tape can be read without the program that wrote it. If formatting was cut off
+and done again, ignore all that comes before the last such text.
 
 BLOCKS. A tape has an index partition and a data partition, each with blocks
 numbered from 0. All numbers are little-endian. A block has:

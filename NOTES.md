@@ -6,9 +6,6 @@
   front's copy serves only until the next commit. That copy, or a damaged pinned file's, is also lost if a
   `close` or a recovering `mount` is interrupted at the front. To append them again would cost winding and
   room, and a mount would write to the data partition.
-- **May a tape whose formatting was cut off be formatted again?** Only a blank tape can be formatted, so
-  one that was cut off before its first index can't be used. `format` could carry on after the leftovers,
-  but it would have to tell them from a tape whose indexes have all decayed.
 - **May the blocks that an interruption leaves behind be reused?** The spec protects only what's
   committed. But a torn index looks just like a committed one that has decayed, so they're left
   where they are, and their room is lost.
@@ -31,6 +28,8 @@
    partition.
 7. No bytes on a tape make a call panic, or make a read take more memory than the tape holds.
 8. A tape's own guide is true of all that's written to it, so a version 1 tape stays in version 1.
+9. Wherever a format is interrupted, the tape can then be mounted or formatted, if it has the room.
+10. Formatting destroys nothing in the data partition, and never takes a tape that has a complete index.
 
 ## Other rules
 - A path's names are split at `/`, and extra slashes mean nothing. A name can't be `.` or `..`, or hold
@@ -44,6 +43,9 @@
   is damaged anywhere is left out of the next front. Reading the damaged bytes fails, but mounting and
   closing don't.
 - "Newest" means last written. An index's time is only a label.
+- `format` takes any tape with an empty index partition and no complete index, whatever else is on it,
+  and winds over the data partition to find that out. It always writes version 2, even after what's left
+  of a version 1 format.
 - A commit with no changes writes nothing.
 - A damaged index is left out of the history, and the others can still be mounted. If it's the newest
   and the front has no copy, it counts as torn, and the next commit takes its number.

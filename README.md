@@ -5,8 +5,8 @@ only appends to the data partition: the ranges that changed, and then an index t
 and links to the index before it. Any of those indexes can be mounted again.
 
 Closing a tape copies its newest index to the front, with the small files that you've pinned. Mounting
-it, listing it and reading those files then never wind past the index partition. Each tape begins with
-[FORMAT.txt](FORMAT.txt), which says in plain text how to read the rest.
+it, listing it and reading those files then never wind past the index partition. Formatting writes
+[FORMAT.txt](FORMAT.txt) on the tape, which says in plain text how to read the rest.
 
 Add the package with `stet add PATH/TO/THIS/FOLDER survey/tapefs`, and then:
 
@@ -34,7 +34,7 @@ with `stet build demo/main.stet -o tmp/demo`, and run `tmp/demo`.
 
 | Call | What it does |
 |-|-|
-| `format(edit tape, now)` | Prepares a blank tape, and returns its `Volume`. |
+| `format(edit tape, now)` | Prepares a blank tape, or one whose formatting was cut off, and returns its `Volume`. It writes after any blocks that were left. |
 | `mount(edit tape)` | Returns a `Volume` for the newest complete index. If the tape wasn't closed, it reconciles the partitions and sets `volume.recovery`. |
 | `browse(edit tape, generation)` | Returns the `Files` of an index, or of the newest if you give no number. It never writes. |
 | `history(edit tape)` | Lists the indexes' numbers and times. |
@@ -47,7 +47,8 @@ with `stet build demo/main.stet -o tmp/demo`, and run `tmp/demo`.
 | `Tape`: `winding`, `reload`, `interrupt_after`, `damage` | Count the blocks that passed the head, and simulate faults. |
 
 Every call fails with a `Problem` ([problem.stet](problem.stet)). After `:interrupted`, mount the tape
-again. [NOTES.md](NOTES.md) has the smaller rules.
+again. If it was being formatted and has no index yet, format it again. [NOTES.md](NOTES.md) has the
+smaller rules.
 
 ## Copying a tape
 A tape can be copied block by block to any cartridge with the same block size. Every index records that
@@ -92,11 +93,14 @@ These hold for any tape:
   and `history` fail with both sizes and write nothing.
 - A volume or browsed files that are given a tape with another barcode or geometry, or without the
   fingerprint of the blocks that they knew, fail without winding it or writing to it.
+- `format` fails with `:not_blank`, and writes nothing, just when the index partition has blocks or the
+  data partition has a complete index. Otherwise, wherever it's interrupted, it leaves a tape that has an
+  index or that it doesn't refuse in that way.
 - No bytes can make `Tape.from_image` panic. Nor can they make `browse` or `history` panic, unless a
   count of bytes, entries or winding overflows.
 
 The rest hold for a *consistent* tape, which is one whose indexes are readable and in order, and whose
-front is either incomplete or true ([front.stet](front.stet)). It's proved that formatting a blank tape
+front is either incomplete or true ([front.stet](front.stet)). It's proved that formatting a tape
 gives one, and that every call keeps it so, wherever it's interrupted and however many volumes share
 the tape. So does losing records or contents, as damage does when it breaks a checksum.
 - `mount` and `browse` choose the newest complete index in either partition, whether the front is
@@ -123,7 +127,7 @@ wrong total would panic before the index was written.
 ## What's only tested
 - A change that makes sense is accepted, and is refused for room only if the tape really couldn't be
   closed after it. `mount` doesn't refuse one of this package's tapes for lack of room at the front.
-  `format` accepts a blank tape that's large enough, and only an interruption gives `:interrupted`.
+  `format` accepts a blank or cut-off tape that has the room, and only an interruption gives `:interrupted`.
 - Pinned files are copied to the front, and reading one stays there. How far the other calls wind, and
   that small reads in one block don't each work through all of it.
 - Damage breaks a checksum, so that it fails a read and doesn't give wrong bytes. That rests on a

@@ -99,6 +99,7 @@ pub fn write_record(
   claim tape.is_same_beside(old tape, partition)
   claim if succeeds {
     record_at(tape.blocks(partition), start, kind) == some(bytes)
+      and tape.end(partition) == start + blocks_for(bytes.size, tape.geometry)
   }
 
   // However it's torn, what it leaves is never taken for a record with other bytes.

@@ -114,6 +114,10 @@ pub fn append(edit tape: Tape, kind: blocks.Kind, bytes: [u8]) fails Problem {
   claim has_no_index(tape, start + 1, tape.end(:data))
   claim if index_at(tape, start) is some(found) { kind is :index and found == bytes }
   claim if succeeds and kind is :index { is_index(tape, start) }
+  claim if succeeds {
+    tape.end(:data) == start + blocks.blocks_for(bytes.size, tape.geometry)
+  }
+
   claim if bytes.size <= (tape.geometry.data_blocks - start) * (tape.geometry.block_size - 13) {
     succeeds or fails :interrupted
   }

@@ -67,6 +67,11 @@ pub spec fn has_any_index(tape: Tape) -> Bool {
   record_of(tape) is not none or not chain.has_no_index(tape, 0, tape.end(:data))
 }
 
+// Whether the tape is blank, or has no more than an interrupted format can leave before its index.
+pub spec fn is_unformatted(tape: Tape) -> Bool {
+  tape.end(:index) == 0 and chain.has_no_index(tape, 0, tape.end(:data))
+}
+
 // Whether a tape has an index, and every one in either partition records that block size. This
 // depends only on the blocks, and not on the cartridge that they're on.
 pub spec fn is_written_with(tape: Tape, block_size: BlockSize) -> Bool {

@@ -36,7 +36,7 @@ Problem is Shown {
       :inside_itself(path) => "the folder {path} can't be moved into itself"
       :past_end(path) => "that place is past the end of {path}"
       :no_room(partition) => "the {partition.name} partition would have no room for a closing index"
-      :not_blank => "only a blank tape can be formatted"
+      :not_blank => "only a blank tape, or one whose formatting was cut off, can be formatted"
       :no_index => "the tape has no complete index"
       :no_generation(number) => "the tape has no complete index numbered {number}"
       :unreadable_index(at) => "the index at block {at} isn't in a format that this version reads"

@@ -30,18 +30,24 @@ pub type EntryKind = tree.EntryKind
 pub type FileInfo = tree.FileInfo
 pub type Generation = index.Generation
 
-// Writes a guide to the format and an empty index on a blank tape, and mounts it.
+// Writes a guide to the format and an empty index, and mounts the tape. It has to be blank, apart
+// from what an interrupted format has left, which stays where it is.
 pub fn format(edit tape: Tape, now: Moment) -> Volume fails Problem {
   claim chain.keeps_indexes(tape, old tape)
   claim if succeeds { result.is_on(tape) and front.is_closed(tape) }
   claim if succeeds { front.is_written_with(tape, tape.geometry.block_size) }
 
-  // A blank tape is consistent, even after its formatting is interrupted.
-  claim if (old tape).end(:index) == 0 and (old tape).end(:data) == 0 { front.is_consistent(tape) }
-  claim if (old tape).end(:index) > 0 or (old tape).end(:data) > 0 {
+  // Wherever it's interrupted, the tape is consistent, and has an index or can be formatted again.
+  claim if front.is_unformatted(old tape) {
+    (succeeds or fails :interrupted or fails :no_room(_))
+      and front.is_consistent(tape)
+      and (front.has_any_index(tape) or front.is_unformatted(tape))
+  } else {
     fails :not_blank and tape.is_same_as(old tape)
   }
 
+  // It never takes a tape that has a complete index, in either partition.
+  claim if front.has_any_index(old tape) { fails :not_blank }
   claim if fails :no_room(_) { tape.is_same_as(old tape) }
 
   volume.format(edit tape, now)

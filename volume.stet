@@ -75,24 +75,35 @@ pub proof fn Volume.stays_on(self, tape: Tape, earlier: Tape) {
 // were never committed, or their index has been damaged.
 pub data Recovery { abandoned_blocks: Int }
 
-// Writes a guide to the format and an empty index on a blank tape, and mounts it.
+// Writes a guide to the format and an empty index, and mounts the tape. It has to be blank, apart
+// from what an interrupted format has left, which stays where it is.
 pub fn format(edit tape: Tape, now: Moment) -> Volume fails Problem {
   claim chain.keeps_indexes(tape, old tape)
   claim if front.is_consistent(old tape) { front.is_consistent(tape) }
   claim if succeeds { result.is_on(tape) and front.is_closed(tape) }
   claim if succeeds { front.is_written_with(tape, tape.geometry.block_size) }
   claim if fails :no_room(_) { tape.is_same_as(old tape) }
+  claim if front.is_unformatted(old tape) {
+    (succeeds or fails :interrupted or fails :no_room(_))
+      and (front.has_any_index(tape) or front.is_unformatted(tape))
+  } else {
+    fails :not_blank and tape.is_same_as(old tape)
+  }
 
-  if tape.end(:index) > 0 or tape.end(:data) > 0 { fail :not_blank }
+  // The front is written last, so a tape that has any of one was formatted, whatever has decayed.
+  end = tape.end(:data)
+  if tape.end(:index) > 0 or chain.newest_within(edit tape, 0, end) is not none { fail :not_blank }
 
   tree = Tree.new()
-  check_room(tape.geometry, blocks.blocks_for(guide.size, tape.geometry), tree.usage)
+  check_room(tape.geometry, end + blocks.blocks_for(guide.size, tape.geometry), tree.usage)
   chain.append(edit tape, :guide, guide)
+  prove front.is_unformatted(tape) and front.is_consistent(tape)
   generation = Generation { number: 1, time: now }
   header = Header { generation, previous: none, block_size: tape.geometry.block_size }
   latest = append_index(edit tape, header, tree)
   files = Files { committed: generation, tree, store: Store.new(tape, Copies.of([])) }
   var volume = Volume { files, latest }
+  prove volume.is_on(tape)
   volume.reconcile(edit tape)
   volume
 }
@@ -431,11 +442,16 @@ spec fn fits_at_front(geometry: Geometry, index_size: Int, usage: Usage) -> Bool
 }
 
 fn append_index(edit tape: Tape, header: Header, tree: Tree) -> Stored fails Problem {
-  claim chain.keeps_indexes(tape, old tape)
+  claim chain.keeps_indexes(tape, old tape) and tape.is_same_beside(old tape, :data)
   claim if front.is_consistent(old tape)
       and comes_next(old tape, header)
       and tree.is_within(blocks.address_of((old tape).end(:data), tape.geometry)) {
     front.is_consistent(tape) and if succeeds { chain.is_newest(tape, result, tape.end(:data)) }
+  }
+
+  claim if 32 + tree.usage.listing
+      <= (tape.geometry.data_blocks - (old tape).end(:data)) * (tape.geometry.block_size - 13) {
+    succeeds or fails :interrupted
   }
 
   claim if succeeds {

@@ -43,6 +43,10 @@ def record(partition, start, kind):
         kind, expected = b"+", more - 1
 
 
+def last_start(partition, kind):
+    return max(at for at in range(len(partition)) if record(partition, at, kind))
+
+
 def fetch(data, block_size, address, size):
     places = (divmod(at, block_size - 13) for at in range(address, address + size))
     return bytes(record(data, block, b"D")[n] for block, n in places)
@@ -75,9 +79,9 @@ def read_index(data, start, block_size):
 def read_tape(saved, block_size=None):
     """Returns each index's files, and the front's copies. Only version 1 is given a block size."""
     front, data = load(saved)
-    guide = record(data, 0, b"G")
+    guide = record(data, last_start(data, b"G"), b"G")
     assert guide.startswith(b"TAPEFS, VERSION 1" if block_size else b"TAPEFS, VERSION 2")
-    newest = max(at for at in range(len(data)) if record(data, at, b"I"))
+    newest = last_start(data, b"I")
     history, start = {}, newest
     while start != -1:
         generation, start, history[generation] = read_index(data, start, block_size)
@@ -101,6 +105,6 @@ with open("tests/version1.tape", "rb") as sample:
     assert read_tape(sample.read(), 128) == (history, copies)
 
 printed = subprocess.check_output(["stet", "run", "tests/print_tapes.stet"], text=True)
-changed, new = map(bytes.fromhex, printed.split())
+changed, new, cut_off = map(bytes.fromhex, printed.split())
 assert read_tape(changed, 128) == ({**history, 4: {**third, "/new": b"hello"}}, copies)
-assert read_tape(new) == ({1: {}, 2: {"/big": b"B" * 4860, "/a": b"hello"}}, [])
+assert read_tape(new) == read_tape(cut_off) == ({1: {}, 2: {"/big": b"B" * 4860, "/a": b"hello"}}, [])

@@ -52,12 +52,19 @@ test "the newest index is the last one written, whatever the clock said" {
   expect names(tapefs.mount(edit tape).files) == "lines"
 }
 
-test "only a blank tape is formatted, and only a formatted one is mounted" {
+test "a stray block stops a format only at the front, and only a formatted tape is mounted" {
   var tape = blank_tape()
   expect tapefs.mount(edit tape) fails :no_index
-  tape.write(each(tapefs.Partition.all), 0, [1])
-  expect tapefs.format(edit tape, day(1)) fails :not_blank
+  partition = each(tapefs.Partition.all)
+  tape.write(partition, 0, [1])
   expect tapefs.mount(edit tape) fails :no_index
+  if partition is :index {
+    expect tapefs.format(edit tape, day(1)) fails :not_blank
+    expect tapefs.mount(edit tape) fails :no_index
+  } else {
+    expect tapefs.format(edit tape, day(1)) succeeds
+    expect blocks_of(tape, :data)[0] == [1]
+  }
 }
 
 test "a tape that's too small to format is left blank" {

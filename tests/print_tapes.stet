@@ -13,10 +13,17 @@ fn main() {
   volume.close(edit old_tape, day(4))
   Console.print(codec.hex(old_tape.to_image()))
 
-  var tape = Tape.new("HYD001", Geometry { block_size: 256, index_blocks: 8, data_blocks: 200 })
-  volume = tapefs.format(edit tape, day(1))
-  volume.write(edit tape, "/big", "B".repeat(4860))
-  volume.write(edit tape, "/a", "hello")
-  volume.close(edit tape, day(2))
-  Console.print(codec.hex(tape.to_image()))
+  for is_cut_off in [false, true] {
+    var tape = Tape.new("HYD001", Geometry { block_size: 256, index_blocks: 8, data_blocks: 200 })
+    if is_cut_off {
+      tape.interrupt_after(3, :torn(5))
+      _ = tapefs.format(edit tape, day(1)) catch :interrupted {}
+    }
+
+    volume = tapefs.format(edit tape, day(1))
+    volume.write(edit tape, "/big", "B".repeat(4860))
+    volume.write(edit tape, "/a", "hello")
+    volume.close(edit tape, day(2))
+    Console.print(codec.hex(tape.to_image()))
+  }
 }
