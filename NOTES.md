@@ -1,21 +1,5 @@
 # Notes
 
-## Open questions about the spec
-- **Should what survives only at the front be saved before the front is rewritten?** The spec doesn't
-  speak of decay, and nothing is repaired. If the newest index is damaged in the data partition, the
-  front's copy serves only until the next commit. That copy, or a damaged pinned file's, is also lost if a
-  `close` or a recovering `mount` is interrupted at the front. To append them again would cost winding and
-  room, and a mount would write to the data partition.
-- **May the blocks that an interruption leaves behind be reused?** The spec protects only what's
-  committed. But a torn index looks just like a committed one that has decayed, so they're left
-  where they are, and their room is lost.
-- **May a drive know where each partition ends without winding there?** A real cartridge keeps that
-  in a memory chip, so the simulated one does too. It's how a mount knows that the front index is
-  current. It knows each block's length too, which lets a read refuse a forged size before it takes
-  memory.
-- **Does the closing index have to fit in the index partition too?** Taken as yes, since a tape whose
-  index didn't fit there could never be mounted quickly.
-
 ## Rules that must always hold
 1. Nothing that's committed to the data partition is ever overwritten.
 2. Each earlier index still shows exactly its own files.
@@ -34,6 +18,11 @@
 ## Other rules
 - A path's names are split at `/`, and extra slashes mean nothing. A name can't be `.` or `..`, or hold
   a zero byte. Names are compared and sorted by their bytes.
+- A closing index has to fit at the front too.
+- The blocks that an interruption leaves are never reused, so their room is lost.
+- The drive knows where each partition ends, and each block's length, without winding.
+- The front is a quick copy and no backup. `mount`, `commit` and `close` don't save what survives only
+  there, and README.md says what can be lost.
 - A file has no holes, so a write, a read or a truncation can't start past its end.
 - `rename` never replaces what's there, and `remove` takes a folder only if it's empty.
 - Every change needs a new index, so a full tape refuses even `remove`.

@@ -50,6 +50,17 @@ Every call fails with a `Problem` ([problem.stet](problem.stet)). After `:interr
 again. If it was being formatted and has no index yet, format it again. [NOTES.md](NOTES.md) has the
 smaller rules.
 
+## The front is no backup
+It's only a quick copy. If something decays in the data partition, the front's copy may still serve, but
+`mount`, `commit` and `close` never write it back. So these can be lost for good:
+- **The newest index, if it survives only at the front.** After the next commit, it can't be browsed. If a
+  `close` or a recovering `mount` is interrupted at the front before then, the tape goes back to an older
+  index, or has none, and the changes since that one are lost.
+- **A pinned file's bytes, if they survive only at the front.** The same interruption loses them. So does
+  the next front after they're unpinned, overwritten or removed, even for the earlier indexes.
+
+If a tape shows any damage, `browse` it, which never writes, and copy its files to another.
+
 ## Copying a tape
 A tape can be copied block by block to any cartridge with the same block size. Every index records that
 size, so on a cartridge with another one, `mount`, `browse` and `history` fail with

@@ -1,6 +1,6 @@
 // The index partition holds one record, with a copy of the newest index and of the pinned files, so
 // that a mount needn't wind to the end of the tape. Everything in it is in the data partition too,
-// so it's safe to overwrite, unless that has been damaged (see NOTES.md).
+// so it's safe to overwrite, unless that has been damaged (see README.md).
 import cursor
 import ./blocks
 import ./chain { Stored }
