@@ -166,6 +166,7 @@ pub fn is_up_to_date(edit tape: Tape) -> Bool {
   claim tape.is_same_as(old tape)
   claim if is_consistent(old tape) { is_consistent(tape) and result == is_closed(tape) }
 
+  // A front with another block size isn't a copy of this tape's index, so it's out of date too.
   front = read(edit tape) catch _ { return false }
   front?.data_end == tape.end(:data)
 }

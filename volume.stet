@@ -339,6 +339,7 @@ pub fn Volume.close(edit self, edit tape: Tape, now: Moment) fails Problem {
   claim if fails and not fails :interrupted { tape.is_same_as(old tape) }
   claim if not (old self).is_for(old tape) { fails :wrong_tape and identical(tape, old tape) }
   claim if succeeds { not @has_changes }
+  claim index.block_size_of(@latest.bytes) == index.block_size_of(old @latest.bytes)
   claim if succeeds and (old self).is_on(old tape) { front.is_closed(tape) }
 
   @commit(edit tape, now)
