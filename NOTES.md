@@ -1,5 +1,13 @@
 # Notes
 
+## Open questions about the spec
+- **Should a mount notice that the two partitions come from different tapes?** If one tape's data
+  partition is copied over a used cartridge's, and the old front is left, that front can be believed, and
+  its files read as the other tape's bytes with no error. Only `Tape.write` can make such a cartridge, and
+  it's taken to be no copy of either tape. The front could hold the data's fingerprint, but a damaged
+  tape's image would fail that check too. It would then no longer mount from the front, and would lose
+  what survives only there.
+
 ## Rules that must always hold
 1. Nothing that's committed to the data partition is ever overwritten.
 2. Each earlier index still shows exactly its own files.
@@ -7,7 +15,7 @@
 4. A change is refused if it would leave no room for a closing index, and a refused change changes
    nothing.
 5. A file reads back as it was written, or the read fails. Damage never gives wrong bytes, and nor does
-   a copied or mistaken cartridge, within README.md's limit for version 1.
+   a copied or mistaken cartridge, within README.md's limits.
 6. Mounting and listing a closed tape, and reading its chosen small files, never wind past the index
    partition.
 7. No bytes on a tape make a call panic, or make a read take more memory than the tape holds.

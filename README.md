@@ -5,8 +5,8 @@ only appends to the data partition: the ranges that changed, and then an index t
 and links to the index before it. Any of those indexes can be mounted again.
 
 Closing a tape copies its newest index to the front, with the small files that you've pinned. Mounting
-it, listing it and reading those files then never wind past the index partition. Formatting writes
-[FORMAT.txt](FORMAT.txt) on the tape, which says in plain text how to read the rest.
+it, listing it and reading those files then never wind past the index partition. Formatting puts
+[FORMAT.txt](FORMAT.txt) on the tape, to say in plain text how to read the rest.
 
 Add the package with `stet add PATH/TO/THIS/FOLDER survey/tapefs`, and then:
 
@@ -66,6 +66,9 @@ A tape can be copied block by block to any cartridge with the same block size. E
 size, so on a cartridge with another one, `mount`, `browse` and `history` fail with
 `:wrong_block_size(written, cartridge)` and write nothing. To change the block size, copy the files.
 
+Copy both partitions, or else copy to a blank cartridge. A front that's left over from another tape isn't
+noticed, and can give wrong bytes.
+
 **A version 1 tape isn't protected.** Its guide begins `TAPEFS, VERSION 1`. It can still be mounted,
 browsed and changed, but it stays in version 1, which doesn't record the block size. On a cartridge with
 another block size, it can give one file's bytes as another's, with no error. To protect its files, copy
@@ -99,9 +102,9 @@ These hold for any tape:
   in a pinned copy, or in a write that's still waiting in memory. A volume never holds a copy for an
   address that's yet to be written.
 - `format` records the cartridge's block size, and each commit records what the index before it did. No
-  index is used on a cartridge whose block size isn't the one that it records. If a tape's indexes all
-  record another, and its front is incomplete or speaks only of blocks that are there, `mount`, `browse`
-  and `history` fail with both sizes and write nothing.
+  index that records a block size is mounted or browsed on a cartridge with another. If a tape's indexes
+  all record that size, and its front is incomplete or speaks only of blocks that are there, `mount`,
+  `browse` and `history` fail there with both sizes, and write nothing.
 - A volume or browsed files that are given a tape with another barcode or geometry, or without the
   fingerprint of the blocks that they knew, fail without winding it or writing to it.
 - `format` fails with `:not_blank`, and writes nothing, just when the index partition has blocks or the
@@ -138,7 +141,8 @@ wrong total would panic before the index was written.
 ## What's only tested
 - A change that makes sense is accepted, and is refused for room only if the tape really couldn't be
   closed after it. `mount` doesn't refuse one of this package's tapes for lack of room at the front.
-  `format` accepts a blank or cut-off tape that has the room, and only an interruption gives `:interrupted`.
+  `format` accepts a blank or cut-off tape that has the room, and only an interruption gives
+  `:interrupted`.
 - Pinned files are copied to the front, and reading one stays there. How far the other calls wind, and
   that small reads in one block don't each work through all of it.
 - Damage breaks a checksum, so that it fails a read and doesn't give wrong bytes. That rests on a
