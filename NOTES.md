@@ -1,12 +1,9 @@
 # Notes
 
 ## Open questions about the spec
-- **Should a mount notice that the two partitions come from different tapes?** If one tape's data
-  partition is copied over a used cartridge's, and the old front is left, that front can be believed, and
-  its files read as the other tape's bytes with no error. Only `Tape.write` can make such a cartridge, and
-  it's taken to be no copy of either tape. The front could hold the data's fingerprint, but a damaged
-  tape's image would fail that check too. It would then no longer mount from the front, and would lose
-  what survives only there.
+- **Should a copy be refused if an earlier index wouldn't fit at the cartridge's front?** The ticket asks
+  only that the newest fits, so it isn't. But if that copy is interrupted just after such an index, what it
+  holds can be browsed, checked and copied, while `mount` fails with `:no_room(:index)`.
 
 ## Rules that must always hold
 1. Nothing that's committed to the data partition is ever overwritten.
@@ -22,6 +19,15 @@
 8. A tape's own guide is true of all that's written to it, so a version 1 tape stays in version 1.
 9. Wherever a format is interrupted, the tape can then be mounted or formatted, if it has the room.
 10. Formatting destroys nothing in the data partition, and never takes a tape that has a complete index.
+    The same goes for the cartridge that a copy is made on.
+11. A check names every lost byte, and no other. A byte is lost if reading it alone fails.
+12. In every index, a copy shows just the original's files. Each byte that can be read on the original
+    reads the same on the copy, and each lost byte stays lost.
+13. Neither a check nor a copy changes the original, and a refused copy leaves the cartridge as it was.
+14. An interrupted copy holds none of the indexes, or the first few, each whole. It never looks closed
+    before it has them all.
+15. From a fresh load, a check or a copy winds the original at most eight times its used length. Neither
+    holds file contents in memory, beyond a few blocks and the pinned files.
 
 ## Other rules
 - A path's names are split at `/`, and extra slashes mean nothing. A name can't be `.` or `..`, or hold
@@ -57,6 +63,17 @@
   show. So they refuse an older, shorter copy of the tape.
 - A bad path, a place past a file's end or a lack of room is reported before `:wrong_tape` or `:stale`.
 - A `close` with nothing new to put at the front reads it, and rewrites it only if it's torn or damaged.
-- Another program's tape whose pinned files wouldn't fit at the front can be browsed but not mounted.
+- A tape whose newest index and pinned files wouldn't fit at the front can be browsed but not mounted.
+  Only another program or an interrupted copy makes one.
 - An image whose barcode or geometry is damaged is refused. Images that begin `SIMTAPE1` are still
   read, but have no checksum to show that, until they're loaded and saved again.
+- A cartridge that mixes two tapes' partitions is no copy of either, and nothing need notice it.
+- A block is bad if its own size or checksum is wrong. The other blocks of its record aren't, and nor is
+  one that was never written.
+- If several of a tape's indexes can't be browsed, a check or a copy fails as any one of them does.
+- A copy's lost bytes have addresses at which nothing is stored. Reading one fails with `:damaged` and the
+  number of a block that isn't bad.
+- What's lost can still take room on a copy, as empty blocks. No index starts before there's an address
+  for each of its lost bytes, or before there's a block for each lower number.
+- On a copy, each lost range is an extent of its own, so a damaged file's entry can be larger. A pinned
+  file's lost bytes count toward the room that it needs at the front.
