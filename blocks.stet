@@ -63,6 +63,13 @@ fn verify(block: [u8], kind: Kind, at: BlockCount) -> BlockCount? {
   Int(block.load_le32(5))
 }
 
+// Whether a block of any kind is torn or damaged.
+pub fn is_bad(block: [u8], at: BlockCount) -> Bool {
+  block.size < header_size
+    or block.load_le32(9) != block.size - header_size
+    or block.load_le32(0) != checksum_of(block, at)
+}
+
 // Returns the payload of the block of file contents that has just passed the head, or none if it
 // isn't one or is damaged.
 pub fn contents_of(tape: Tape, at: BlockCount) -> [u8]? {

@@ -225,11 +225,53 @@ fn before(edit tape: Tape, stored: Stored) -> Stored? fails Problem {
       and has_no_index(tape, if result is some(found) { found.start + 1 } else { 0 }, stored.start)
   }
 
-  link = try stored.header().previous
-  if link >= stored.start { fail :unreadable_index(stored.start) }
+  link = try stored.link()
   earlier = try newest_within(edit tape, 0, link + 1)
   earlier.check_block_size(tape.geometry)
   earlier
+}
+
+// Returns the indexes that `find` would find from `newest`, oldest first, given all the complete
+// ones in the tape's order. It fails as `history` would, or as `find` would for a listed number.
+pub fn browsable(
+  take newest: Stored,
+  take complete: List<Stored>,
+  geometry: Geometry,
+) -> List<Stored> fails Problem {
+  var link = newest.link(), lowest = newest.header().generation.number
+  var found: List<Stored> = [newest], numbers = Set.of([lowest]), hidden: Size? = none
+  while link is some(last) and complete.pop() is some(stored) {
+    if stored.start > last { continue }
+    stored.check_block_size(geometry)
+    link = stored.link()
+
+    // `find` stops at the first number that's low enough, so it never reaches one that's out of
+    // order.
+    number = stored.header().generation.number
+    if number < lowest {
+      lowest = number
+      numbers.add(number)
+      found.push(stored)
+    } else if not numbers.has(number) {
+      hidden = number
+    }
+  }
+
+  if hidden is some(number) { fail :no_generation(number) }
+  found.reverse()
+  found
+}
+
+// Returns the block at which the index before this one starts.
+fn Stored.link(self) -> BlockCount? fails Problem {
+  link = try @header().previous
+  if link >= @start { fail :unreadable_index(@start) }
+  link
+}
+
+// Returns the block after this index's last.
+pub fn Stored.end(self, geometry: Geometry) -> Int {
+  @start + blocks.blocks_for(@bytes.size, geometry)
 }
 
 // With another block size, an index's addresses would lead to other files' bytes.

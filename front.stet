@@ -197,7 +197,7 @@ pub fn write(edit tape: Tape, latest: Stored, copies: Copies) fails Problem {
 
 // Returns none unless the record is complete, and all that it speaks of is still on the tape. It
 // only fails if the record's index was written with another block size.
-fn read(edit tape: Tape) -> Front? fails Problem {
+pub fn read(edit tape: Tape) -> Front? fails Problem {
   claim tape.is_same_as(old tape)
   claim tape.stayed_at_front(old tape)
   claim if record_of(tape) is none { succeeds and result is none }

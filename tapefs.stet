@@ -4,10 +4,12 @@ pub module
 
 import sorted
 import ./chain
+import ./checking
 import ./files
 import ./front
 import ./index
 import ./problem
+import ./scanning
 import ./store { Store }
 import ./tape as drive
 import ./tree
@@ -29,6 +31,8 @@ pub type Entry = tree.Entry
 pub type EntryKind = tree.EntryKind
 pub type FileInfo = tree.FileInfo
 pub type Generation = index.Generation
+
+pub type Report = checking.Report
 
 // Writes a guide to the format and an empty index, and mounts the tape. It has to be blank, apart
 // from what an interrupted format has left, which stays where it is.
@@ -177,4 +181,12 @@ pub fn history(edit tape: Tape) -> List<Generation> fails Problem {
 
   stored = front.survey(edit tape).latest
   chain.history(edit tape, stored)
+}
+
+// Reads the whole tape, and reports what has decayed. It never writes. It fails if `history` would,
+// or if `browse` would for one of the indexes that it lists.
+pub fn check(edit tape: Tape) -> Report fails Problem {
+  claim tape.is_same_as(old tape)
+
+  checking.report(scanning.scan(edit tape))
 }

@@ -139,8 +139,8 @@ pub fn mount(edit tape: Tape) -> Volume fails Problem {
   var volume = Volume { files, latest, is_reconciled }
   prove if front.is_consistent(old tape) { volume.is_on(tape) }
   if not is_reconciled {
-    index_end = volume.latest.start + blocks.blocks_for(volume.latest.bytes.size, tape.geometry)
-    volume.recovery = Recovery { abandoned_blocks: tape.end(:data) - index_end }
+    abandoned_blocks = tape.end(:data) - volume.latest.end(tape.geometry)
+    volume.recovery = Recovery { abandoned_blocks }
     volume.reconcile(edit tape)
   }
 

@@ -1,0 +1,77 @@
+// Reads a whole tape in one pass forward, and keeps all that a check or a copy needs to know of it.
+//
+// Following the chain of indexes back, as `history` does, would wind each block up to five times,
+// and leave too little winding for a copy. So the indexes' bytes are kept as they go by.
+import ./blocks
+import ./chain { Stored }
+import ./front
+import ./problem { Problem }
+import ./tape { BlockCount, Geometry, Tape }
+
+pub data Scan {
+  geometry: Geometry,
+  data_end: BlockCount,
+  bad_index_blocks: List<Int>,
+  bad_data_blocks: List<Int>,
+  // Those that can be browsed, oldest first, unless they turn out not to decode.
+  indexes: List<Stored>,
+  is_newest_only_at_front: Bool,
+}
+
+pub fn scan(edit tape: Tape) -> Scan fails Problem {
+  claim tape.is_same_as(old tape)
+
+  record = front.read(edit tape)
+  bad_index_blocks = scan_index_partition(edit tape)
+  DataPartition { bad_blocks, complete } = take scan_data_partition(edit tape)
+
+  // This is the choice that `front.survey` makes.
+  newest = if complete.last() is some(last) and last.start >= (record?.data_end else 0) {
+    last
+  } else {
+    record?.latest else fail :no_index
+  }
+
+  newest.check_block_size(tape.geometry)
+  is_newest_only_at_front = not complete.has(newest)
+  Scan {
+    geometry: tape.geometry,
+    data_end: tape.end(:data),
+    bad_index_blocks,
+    bad_data_blocks: bad_blocks,
+    indexes: chain.browsable(newest, complete, tape.geometry),
+    is_newest_only_at_front,
+  }
+}
+
+// Returns its bad blocks.
+fn scan_index_partition(edit tape: Tape) -> List<Int> {
+  claim tape.is_same_as(old tape)
+
+  var bad_blocks = List<Int>()
+  for at in 0..tape.end(:index) {
+    tape.wind_past(:index, at)
+    if blocks.is_bad(tape.block(:index, at), at) { bad_blocks.push(at) }
+  }
+
+  bad_blocks
+}
+
+data DataPartition { bad_blocks: List<Int>, complete: List<Stored> }
+
+// An index's blocks pass the head three times, since each is looked at again after it's read.
+fn scan_data_partition(edit tape: Tape) -> DataPartition {
+  claim tape.is_same_as(old tape)
+
+  var bad_blocks = List<Int>(), complete = List<Stored>()
+  for at in 0..tape.end(:data) {
+    tape.wind_past(:data, at)
+    if blocks.is_bad(tape.block(:data, at), at) {
+      bad_blocks.push(at)
+    } else if blocks.read_record(edit tape, :data, at, :index) is some(bytes) {
+      complete.push(Stored { start: at, bytes })
+    }
+  }
+
+  DataPartition { bad_blocks, complete }
+}
