@@ -1,9 +1,13 @@
 // Works out what decay has cost a tape, from a scan of it.
+import ./addresses { AddressSet }
 import ./blocks
+import ./extents { Extents }
 import ./problem { Problem }
 import ./scanning { Scan }
+import ./tree { Tree }
 
-// What a check found. Every list ascends. A tape with nothing to report gives `Report {}`.
+// What a check found. Every list ascends, and files go by index and then by their paths' bytes. A
+// tape with nothing to report gives `Report {}`.
 pub data Report {
   // The blocks of each partition that are damaged or torn, even if they hurt no file.
   bad_index_blocks: List<Int> = [],
@@ -12,8 +16,16 @@ pub data Report {
   lost_indexes: List<Int> = [],
   // These may be work that was never committed.
   blocks_after_newest: Int = 0,
+  damaged_files: List<DamagedFile> = [],
   is_newest_only_at_front: Bool = false,
+  // The files that have bytes which survive only at the front.
+  files_only_at_front: List<FileInIndex> = [],
 }
+
+// A byte is lost if reading it alone fails. No two of the ranges touch.
+pub data DamagedFile { generation: Int, path: Text, lost: List<ByteRange> }
+pub data ByteRange { offset: Size, size: Size }
+pub data FileInIndex { generation: Int, path: Text }
 
 pub fn report(scan: Scan) -> Report fails Problem {
   var report = Report {
@@ -28,10 +40,42 @@ pub fn report(scan: Scan) -> Report fails Problem {
     number = decoded.header.generation.number
     for lost in previous + 1..number { report.lost_indexes.push(lost) }
     previous = number
+    report.add_files(scan, number, decoded.tree)
   }
 
   // A forged front can have an index that's too long for the place that it gives. None follow that.
   newest = scan.indexes[scan.indexes.size - 1]
   report.blocks_after_newest = max(scan.data_end - newest.end(scan.geometry), 0)
   report
+}
+
+fn Report.add_files(edit self, scan: Scan, generation: Int, tree: Tree) {
+  var damaged = List<DamagedFile>(), at_front = List<FileInIndex>()
+  tree.each_file((path, file) => {
+    decayed = ranges_outside(scan.intact, file.extents)
+    if decayed.is_empty() { return }
+    lost = ranges_outside(scan.readable, file.extents)
+    if lost != decayed { at_front.push(FileInIndex { generation, path }) }
+    if not lost.is_empty() { damaged.push(DamagedFile { generation, path, lost }) }
+  })
+
+  damaged.sort_by(file => file.path[..])
+  at_front.sort_by(file => file.path[..])
+  @damaged_files.append(damaged)
+  @files_only_at_front.append(at_front)
+}
+
+// Returns the ranges of a file whose addresses aren't in the set.
+fn ranges_outside(set: AddressSet, file: Extents) -> List<ByteRange> {
+  var ranges = List<ByteRange>()
+  for part in set.split(file.within(0, file.size)) {
+    if part.is_in_set { continue }
+    if ranges.last() is some(last) and last.offset + last.size == part.offset {
+      ranges[ranges.size - 1].size += part.span.size
+    } else {
+      ranges.push(ByteRange { offset: part.offset, size: part.span.size })
+    }
+  }
+
+  ranges
 }

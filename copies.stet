@@ -3,6 +3,7 @@
 // A copy is known by its address in the data partition, and not by a file's name. What's at an
 // address never changes, so a copy can't go out of date, and it serves earlier indexes too.
 import ./blocks
+import ./extents { Span }
 import ./tape { Tape }
 
 pub data Copied { address: Size, bytes: List<u8> }
@@ -67,6 +68,19 @@ pub fn Copies.get(self, address: Size, size: Size) -> [u8]? {
   copied = try @by_address.get(@by_address.partition_point(copied => copied.address <= address) - 1)
   at = address - copied.address
   copied.bytes.slice(at, at + size)
+}
+
+// Returns the addresses for which `get` finds a byte, in order, with a span for each copy. Where
+// forged copies overlap, `get` only looks in the later one.
+pub fn Copies.spans(self) -> List<Span> {
+  var spans = List<Span>()
+  for i, copied in @by_address {
+    var size = copied.bytes.size
+    if @by_address.get(i + 1) is some(next) { size = min(size, next.address - copied.address) }
+    spans.push(Span { address: copied.address, size })
+  }
+
+  spans
 }
 
 // What's at an address never changes, so copies stay true as the tape grows.

@@ -9,6 +9,8 @@ import sorted { Entry, SortedMap }
 // Bytes that are next to each other on the tape.
 pub data Span { address: Size, size: Size }
 
+pub fn Span.end(self) -> Int { @address + @size }
+
 pub spec fn Span.addresses(self) -> [Int] { range_list(@address, @address + @size) }
 
 pub spec fn Span.has(self, address: Int) -> Bool { @address <= address < @address + @size }

@@ -2,8 +2,11 @@
 //
 // Following the chain of indexes back, as `history` does, would wind each block up to five times,
 // and leave too little winding for a copy. So the indexes' bytes are kept as they go by.
+import ./addresses { AddressSet }
 import ./blocks
 import ./chain { Stored }
+import ./copies { Copies }
+import ./extents { Span }
 import ./front
 import ./problem { Problem }
 import ./tape { BlockCount, Geometry, Tape }
@@ -16,6 +19,9 @@ pub data Scan {
   // Those that can be browsed, oldest first, unless they turn out not to decode.
   indexes: List<Stored>,
   is_newest_only_at_front: Bool,
+  // The addresses that can be read from the data partition, and those from either partition.
+  intact: AddressSet,
+  readable: AddressSet,
 }
 
 pub fn scan(edit tape: Tape) -> Scan fails Problem {
@@ -23,7 +29,7 @@ pub fn scan(edit tape: Tape) -> Scan fails Problem {
 
   record = front.read(edit tape)
   bad_index_blocks = scan_index_partition(edit tape)
-  DataPartition { bad_blocks, complete } = take scan_data_partition(edit tape)
+  DataPartition { bad_blocks, complete, intact } = take scan_data_partition(edit tape)
 
   // This is the choice that `front.survey` makes.
   newest = if complete.last() is some(last) and last.start >= (record?.data_end else 0) {
@@ -34,6 +40,7 @@ pub fn scan(edit tape: Tape) -> Scan fails Problem {
 
   newest.check_block_size(tape.geometry)
   is_newest_only_at_front = not complete.has(newest)
+  copies = record?.copies else Copies.of([])
   Scan {
     geometry: tape.geometry,
     data_end: tape.end(:data),
@@ -41,6 +48,8 @@ pub fn scan(edit tape: Tape) -> Scan fails Problem {
     bad_data_blocks: bad_blocks,
     indexes: chain.browsable(newest, complete, tape.geometry),
     is_newest_only_at_front,
+    intact: AddressSet.of(intact),
+    readable: AddressSet.of(intact + copies.spans()),
   }
 }
 
@@ -57,21 +66,23 @@ fn scan_index_partition(edit tape: Tape) -> List<Int> {
   bad_blocks
 }
 
-data DataPartition { bad_blocks: List<Int>, complete: List<Stored> }
+data DataPartition { bad_blocks: List<Int>, complete: List<Stored>, intact: List<Span> }
 
 // An index's blocks pass the head three times, since each is looked at again after it's read.
 fn scan_data_partition(edit tape: Tape) -> DataPartition {
   claim tape.is_same_as(old tape)
 
-  var bad_blocks = List<Int>(), complete = List<Stored>()
+  var bad_blocks = List<Int>(), complete = List<Stored>(), intact = List<Span>()
   for at in 0..tape.end(:data) {
     tape.wind_past(:data, at)
-    if blocks.is_bad(tape.block(:data, at), at) {
+    if blocks.contents_of(tape, at) is some(payload) {
+      intact.push(Span { address: at * blocks.payload_size(tape.geometry), size: payload.size })
+    } else if blocks.is_bad(tape.block(:data, at), at) {
       bad_blocks.push(at)
     } else if blocks.read_record(edit tape, :data, at, :index) is some(bytes) {
       complete.push(Stored { start: at, bytes })
     }
   }
 
-  DataPartition { bad_blocks, complete }
+  DataPartition { bad_blocks, complete, intact }
 }

@@ -33,6 +33,9 @@ pub type FileInfo = tree.FileInfo
 pub type Generation = index.Generation
 
 pub type Report = checking.Report
+pub type DamagedFile = checking.DamagedFile
+pub type ByteRange = checking.ByteRange
+pub type FileInIndex = checking.FileInIndex
 
 // Writes a guide to the format and an empty index, and mounts the tape. It has to be blank, apart
 // from what an interrupted format has left, which stays where it is.

@@ -144,6 +144,28 @@ pub fn Tree.file(self, path: Str) -> read File fails Problem {
   @file_at(@locate(path), path)
 }
 
+// Visits every file with its whole path, in no useful order. They all share one buffer, since the
+// paths of deep folders could add up to far more than their index.
+pub fn Tree.each_file(self, visit: fn(Str, File)) {
+  // A folder waits with its name, and the size of its parent's path.
+  var path = "", waiting: List<(Size, Str, Size)> = [(root, "", 0)]
+  while waiting.pop() is some((folder, folder_name, parent_size)) {
+    path.truncate(parent_size)
+    path.add("{folder_name}/")
+    size = path.size
+    for name, node in @folders[folder] {
+      match node {
+        :folder(inner) => waiting.push((inner, name, size))
+        :file(file) => {
+          path.add(name)
+          visit(path, file)
+          path.truncate(size)
+        }
+      }
+    }
+  }
+}
+
 // Returns where the pinned files' contents are in the data partition.
 pub fn Tree.pinned_spans(self) -> List<Span> {
   claim size_as_copies(result) == @usage.copies
