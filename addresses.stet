@@ -4,8 +4,9 @@ import ./extents { Span }
 // The runs ascend, and no two of them touch.
 pub type AddressSet { pub readonly runs: List<Span> }
 
-// Bytes of a file that are next to each other on the tape, and are all in a set or all outside it.
-pub data Part { offset: Size, span: Span, is_in_set: Bool }
+// Bytes of a file that are next to each other on the tape, and are all in one of a set's runs, or
+// else all outside the set.
+pub data Part { offset: Size, span: Span, run: Size? }
 
 // The spans can come in any order, and can overlap.
 pub fn AddressSet.of(take spans: List<Span>) -> AddressSet {
@@ -48,7 +49,7 @@ fn AddressSet.first_part(self, offset: Size, span: Span) -> Part {
   next = @runs.partition_point(run => run.address <= address)
   if @runs.get(next - 1) is some(run) and address < run.end() {
     size = min(span.size, run.end() - address)
-    return Part { offset, span: Span { address, size }, is_in_set: true }
+    return Part { offset, span: Span { address, size }, run: next - 1 }
   }
 
   size = if @runs.get(next) is some(run) {
@@ -57,5 +58,5 @@ fn AddressSet.first_part(self, offset: Size, span: Span) -> Part {
     span.size
   }
 
-  Part { offset, span: Span { address, size }, is_in_set: false }
+  Part { offset, span: Span { address, size }, run: none }
 }

@@ -22,7 +22,7 @@ test "a file's parts say which of its bytes are in the set" (
   var offset = 0
   for part in parts {
     expect part.offset == offset
-    expect listed([part.span]).all(address => members.has(address) == part.is_in_set)
+    expect listed([part.span]).all(address => members.has(address) == (part.run is not none))
     offset += part.span.size
   }
 }

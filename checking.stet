@@ -69,7 +69,7 @@ fn Report.add_files(edit self, scan: Scan, generation: Int, tree: Tree) {
 fn ranges_outside(set: AddressSet, file: Extents) -> List<ByteRange> {
   var ranges = List<ByteRange>()
   for part in set.split(file.within(0, file.size)) {
-    if part.is_in_set { continue }
+    if part.run is not none { continue }
     if ranges.last() is some(last) and last.offset + last.size == part.offset {
       ranges[ranges.size - 1].size += part.span.size
     } else {
