@@ -1,6 +1,5 @@
 // Works out what decay has cost a tape, from a scan of it.
 import ./addresses { AddressSet }
-import ./blocks
 import ./extents { Extents }
 import ./problem { Problem }
 import ./scanning { Scan }
@@ -36,7 +35,7 @@ pub fn report(scan: Scan) -> Report fails Problem {
 
   var previous = 0
   for stored in scan.indexes {
-    decoded = stored.decode(blocks.payload_size(scan.geometry))
+    decoded = scan.decode(stored)
     number = decoded.header.generation.number
     for lost in previous + 1..number { report.lost_indexes.push(lost) }
     previous = number
@@ -45,7 +44,7 @@ pub fn report(scan: Scan) -> Report fails Problem {
 
   // A forged front can have an index that's too long for the place that it gives. None follow that.
   newest = scan.indexes[scan.indexes.size - 1]
-  report.blocks_after_newest = max(scan.data_end - newest.end(scan.geometry), 0)
+  report.blocks_after_newest = max(scan.store.end - newest.end(scan.store.geometry), 0)
   report
 }
 

@@ -83,6 +83,18 @@ pub fn Copies.spans(self) -> List<Span> {
   spans
 }
 
+// Returns how many of `limit` bytes from an address on are all in one copy, or all in none.
+pub fn Copies.size_to_edge(self, address: Size, limit: Size) -> Size {
+  next = @by_address.partition_point(copied => copied.address <= address)
+  var size = limit
+  if @by_address.get(next) is some(later) { size = min(size, later.address - address) }
+  if @by_address.get(next - 1) is some(copied) and address < copied.address + copied.bytes.size {
+    size = min(size, copied.address + copied.bytes.size - address)
+  }
+
+  size
+}
+
 // What's at an address never changes, so copies stay true as the tape grows.
 pub proof fn Copies.stay_true(self, tape: Tape, end: Int, earlier: Tape, earlier_end: Int) {
   about @are_true_of(tape, end), @are_true_of(earlier, earlier_end)

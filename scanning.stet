@@ -8,12 +8,14 @@ import ./chain { Stored }
 import ./copies { Copies }
 import ./extents { Span }
 import ./front
+import ./index { Index }
 import ./problem { Problem }
-import ./tape { BlockCount, Geometry, Tape }
+import ./store { Store }
+import ./tape { Tape }
 
 pub data Scan {
-  geometry: Geometry,
-  data_end: BlockCount,
+  // It reads contents as any browsed index would.
+  store: Store,
   bad_index_blocks: List<Int>,
   bad_data_blocks: List<Int>,
   // Those that can be browsed, oldest first, unless they turn out not to decode.
@@ -42,8 +44,7 @@ pub fn scan(edit tape: Tape) -> Scan fails Problem {
   is_newest_only_at_front = not complete.has(newest)
   copies = record?.copies else Copies.of([])
   Scan {
-    geometry: tape.geometry,
-    data_end: tape.end(:data),
+    store: Store.new(tape, copies),
     bad_index_blocks,
     bad_data_blocks: bad_blocks,
     indexes: chain.browsable(newest, complete, tape.geometry),
@@ -51,6 +52,11 @@ pub fn scan(edit tape: Tape) -> Scan fails Problem {
     intact: AddressSet.of(intact),
     readable: AddressSet.of(intact + copies.spans()),
   }
+}
+
+// Indexes are decoded one at a time, since a tree takes many times the memory of its bytes.
+pub fn Scan.decode(self, stored: Stored) -> Index fails Problem {
+  stored.decode(blocks.payload_size(@store.geometry))
 }
 
 // Returns its bad blocks.

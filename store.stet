@@ -186,7 +186,7 @@ pub fn Store.resume(edit self, tape: Tape) {
   @fingerprint = tape.fingerprint(@end)
 }
 
-fn append_block(edit tape: Tape, first: [u8], second: [u8]) fails Problem {
+pub fn append_block(edit tape: Tape, first: [u8], second: [u8]) fails Problem {
   claim chain.adds_only_contents(tape, old tape)
   claim if succeeds {
     tape.end(:data) == (old tape).end(:data) + 1

@@ -5,6 +5,7 @@ pub module
 import sorted
 import ./chain
 import ./checking
+import ./copying
 import ./files
 import ./front
 import ./index
@@ -192,4 +193,12 @@ pub fn check(edit tape: Tape) -> Report fails Problem {
   claim tape.is_same_as(old tape)
 
   checking.report(scanning.scan(edit tape))
+}
+
+// Copies every index that can be browsed, and every byte of them that can be read, to a cartridge
+// that `format` would take. Returns what `check` would for the original, which it never writes to.
+pub fn copy_tape(edit original: Tape, edit cartridge: Tape) -> Report fails Problem {
+  claim original.is_same_as(old original)
+
+  copying.copy_tape(edit original, edit cartridge)
 }

@@ -11,7 +11,7 @@ import ./store { Store }
 import ./tape { BlockSize, Geometry, Tape }
 import ./tree { Change, Plan, Tree, Usage, names_of }
 
-const guide: [u8] = embed "FORMAT.txt"
+pub const guide: [u8] = embed "FORMAT.txt"
 
 pub type Volume {
   pub readonly files: Files,
@@ -90,10 +90,8 @@ pub fn format(edit tape: Tape, now: Moment) -> Volume fails Problem {
     fails :not_blank and tape.is_same_as(old tape)
   }
 
-  // The front is written last, so a tape that has any of one was formatted, whatever has decayed.
+  check_blank(edit tape)
   end = tape.end(:data)
-  if tape.end(:index) > 0 or chain.newest_within(edit tape, 0, end) is not none { fail :not_blank }
-
   tree = Tree.new()
   check_room(tape.geometry, end + blocks.blocks_for(guide.size, tape.geometry), tree.usage)
   chain.append(edit tape, :guide, guide)
@@ -106,6 +104,16 @@ pub fn format(edit tape: Tape, now: Moment) -> Volume fails Problem {
   prove volume.is_on(tape)
   volume.reconcile(edit tape)
   volume
+}
+
+// Fails unless the tape has no more than an interrupted format or copy can leave before an index.
+pub fn check_blank(edit tape: Tape) fails Problem {
+  claim tape.is_same_as(old tape)
+  claim if front.is_unformatted(old tape) { succeeds } else { fails :not_blank }
+
+  // The front is written last, so a tape that has any of one was formatted, whatever has decayed.
+  end = tape.end(:data)
+  if tape.end(:index) > 0 or chain.newest_within(edit tape, 0, end) is not none { fail :not_blank }
 }
 
 // Mounts the newest complete index, and reconciles the partitions if they disagree.
@@ -425,7 +433,7 @@ fn check_room(geometry: Geometry, blocks_used: Int, usage: Usage) fails Problem 
   check_front_room(geometry, index.encoded_size(usage.listing), usage)
 }
 
-fn check_front_room(geometry: Geometry, index_size: Int, usage: Usage) fails Problem {
+pub fn check_front_room(geometry: Geometry, index_size: Int, usage: Usage) fails Problem {
   size = front.encoded_size(index_size, usage.copies)
   if blocks.blocks_for(size, geometry) > geometry.index_blocks { fail :no_room(:index) }
 }

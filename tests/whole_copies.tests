@@ -1,0 +1,115 @@
+import tapefs { Geometry, Report, Tape }
+import ./helpers { blocks_of, cartridge, copied_to, day, names }
+import ./samples {
+  expect_little_winding, places_of, sample_saved_by_its_front, sample_tape, sample_without,
+  shuffled_survey, survey_geometry, tape_with_lost_indexes, unclosed_tape,
+}
+
+const version1: [u8] = embed "version1.tape"
+
+fn fresh(
+  block_size: tapefs.BlockSize = 256,
+  index_blocks: tapefs.BlockCount = 8,
+  data_blocks: tapefs.BlockCount = 200,
+) -> Tape {
+  Tape.new("HYD002", Geometry { block_size, index_blocks, data_blocks })
+}
+
+// Copies a tape from a fresh load, and returns the copy, newly loaded.
+fn copy_of(take original: Tape, take blank: Tape) -> Tape {
+  before = original.to_image()
+  original.reload()
+  report = tapefs.copy_tape(edit original, edit blank)
+  expect original.to_image() == before
+  expect_little_winding(original)
+  expect report == tapefs.check(edit original)
+  blank.reload()
+  blank
+}
+
+fn numbers(edit tape: Tape) -> List<Int> {
+  tapefs.history(edit tape).map(generation => Int(generation.number))
+}
+
+fn text(edit tape: Tape, generation: Int, path: Str) -> Text {
+  files = tapefs.browse(edit tape, generation)
+  files.read(edit tape, path).utf8_lossy()
+}
+
+fn expect_next_commit(edit tape: Tape, number: Int) {
+  var volume = tapefs.mount(edit tape)
+  expect volume.recovery is none
+  volume.write(edit tape, "/new", "tides")
+  volume.commit(edit tape, day(number))
+  expect text(edit tape, number, "/new") == "tides"
+}
+
+test "a copy has every index, and is an ordinary closed tape" {
+  var tape = copy_of(sample_tape(), fresh(100))
+  volume = tapefs.mount(edit tape)
+  expect volume.files.read(edit tape, "/about") == "North Sound".bytes
+  expect tape.winding == tape.end(:index)
+
+  expect tapefs.history(edit tape)
+    == List.filled_by(4, i => tapefs.Generation { number: i + 1, time: day(i + 1) })
+  expect text(edit tape, 2, "/lines/a") == "A".repeat(729)
+  expect text(edit tape, 4, "/lines/a") == "A".repeat(243) + "B".repeat(243) + "A".repeat(243)
+  expect text(edit tape, 3, "/b") == "hello"
+  expect tapefs.browse(edit tape, 4).find("/b") is none
+  expect_next_commit(edit tape, 5)
+}
+
+test "a damaged file keeps its good bytes, and its lost ones stay lost on every later copy" {
+  var original = sample_without([1, 2])
+  expected = Report { damaged_files: tapefs.check(edit original).damaged_files }
+  var tape = copy_of(original, fresh(1000))
+  if each(false, true) { tape = copy_of(tape, fresh(256)) }
+
+  files = tapefs.browse(edit tape, 4)
+  expect files.find("/lines/a")?.kind == :file(tapefs.FileInfo { size: 729, is_pinned: false })
+  expect files.read_at(edit tape, "/lines/a", 0, 486) == concat(["A".repeat(243), "B".repeat(243)])
+  expect files.read_at(edit tape, "/lines/a", 486, 1) fails :damaged(_)
+  expect tapefs.check(edit tape) == expected
+
+  // Nothing that's written later takes their addresses.
+  expect_next_commit(edit tape, 5)
+  expect tapefs.browse(edit tape).read_at(edit tape, "/lines/a", 486, 1) fails :damaged(_)
+}
+
+test "what survived only at the front is in the copy's data partition" {
+  var tape = copy_of(sample_saved_by_its_front(), fresh())
+  expect tapefs.check(edit tape) == Report {}
+  tape.damage(:index, 0, 14)
+  for generation in [2, 4] {
+    expect text(edit tape, generation, "/about") == "North Sound"
+  }
+}
+
+test "lost numbers stay unused" {
+  var tape = copy_of(tape_with_lost_indexes(), fresh(4096))
+  expect numbers(edit tape) == [1, 41] and text(edit tape, 41, "/n") == "41"
+  expect_next_commit(edit tape, 42)
+}
+
+test "shared bytes are stored once, and uncommitted ones are left behind" {
+  var tape = copy_of(unclosed_tape(), fresh(data_blocks: 130))
+  expect numbers(edit tape) == List.filled_by(12, i => i + 1)
+  expect names(tapefs.browse(edit tape)) == "big"
+  data = blocks_of(tape, :data)
+  expect places_of(tape, 'D').sum(at => data[at].size - 13) == 20_010
+}
+
+test "a survey that's listed in another order than it was written takes little winding" {
+  var tape = copy_of(shuffled_survey(), Tape.new("HYD002", survey_geometry))
+  files = tapefs.browse(edit tape)
+  for n in 0..1000 {
+    expect files.read(edit tape, "/{n}") == n.zero_pad(4).repeat(250).bytes
+  }
+}
+
+test "the copy of a version 1 tape is in version 2" {
+  var tape = copy_of(Tape.from_image(version1), fresh())
+  expect numbers(edit tape) == [1, 2, 3] and text(edit tape, 2, "/about") == "North Sound"
+  var moved = copied_to(cartridge(300), tape)
+  expect tapefs.mount(edit moved) fails :wrong_block_size(256, 300)
+}
