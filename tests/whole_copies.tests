@@ -1,4 +1,4 @@
-import tapefs { Geometry, Report, Tape }
+import tapefs { Geometry, Problem, Report, Tape, Tear }
 import ./helpers { blocks_of, cartridge, copied_to, day, names }
 import ./samples {
   expect_little_winding, places_of, sample_saved_by_its_front, sample_tape, sample_without,
@@ -112,4 +112,107 @@ test "the copy of a version 1 tape is in version 2" {
   expect numbers(edit tape) == [1, 2, 3] and text(edit tape, 2, "/about") == "North Sound"
   var moved = copied_to(cartridge(300), tape)
   expect tapefs.mount(edit moved) fails :wrong_block_size(256, 300)
+}
+
+fn expect_refused(take original: Tape, take target: Tape, problem: Problem) {
+  before = (original.to_image(), target.to_image())
+  expect tapefs.copy_tape(edit original, edit target) fails problem
+  expect (original.to_image(), target.to_image()) == before
+}
+
+fn formatted() -> Tape {
+  var tape = fresh()
+  _ = tapefs.format(edit tape, day(1))
+  tape
+}
+
+test "a copy is refused for the original, then for a used cartridge, and then for room" {
+  expect_refused(cartridge(), formatted(), :no_index)
+  moved = copied_to(cartridge(300), sample_tape())
+  expect_refused(moved, each(fresh(), formatted()), :wrong_block_size(256, 300))
+
+  expect_refused(sample_tape(), formatted(), :not_blank)
+  expect_refused(unclosed_tape(), copied_to(fresh(256, 0, 80), formatted(), [:data]), :not_blank)
+  expect_refused(unclosed_tape(), fresh(256, each(8, 0), 80), :no_room(:data))
+  expect_refused(sample_tape(), fresh(100, 2), :no_room(:index))
+}
+
+test "a copy is refused for room only if it wouldn't fit" {
+  original = each(sample_tape(), sample_without([1, 2]), tape_with_lost_indexes())
+  block_size = each(32, 100, 4096)
+  roomy = copy_of(original, fresh(block_size, 1000, 1000))
+  (front, data) = (roomy.end(:index), roomy.end(:data))
+  var tight = copy_of(original, fresh(block_size, front, data))
+  expect tapefs.mount(edit tight).recovery is none
+  expect_refused(original, fresh(block_size, front, data - 1), :no_room(:data))
+  expect_refused(original, fresh(block_size, front - 1, data), :no_room(:index))
+}
+
+test "a cartridge whose format was torn takes a copy, and keeps its blocks" {
+  var torn = fresh()
+  torn.interrupt_after(3, :torn(5))
+  expect tapefs.format(edit torn, day(1)) fails :interrupted
+  var tape = copy_of(sample_tape(), torn)
+  expect torn.end(:data) == 4 and blocks_of(tape, :data).starts_with(blocks_of(torn, :data))
+  expect text(edit tape, 3, "/b") == "hello"
+  expect tapefs.check(edit tape) == Report { bad_data_blocks: [3] }
+}
+
+// Lists an index of the sample, with each file's pin and bytes.
+fn shown(edit tape: Tape, generation: Int) -> Text {
+  files = tapefs.browse(edit tape, generation)
+  var out = "{files.generation()}"
+  for folder in ["", "/lines"] {
+    if files.find(folder) is none { continue }
+    for entry in files.list(folder) {
+      out.add("{entry}")
+      if entry.kind is :file(_) {
+        out.add(text(edit tape, generation, "{folder}/{entry.name}"))
+      }
+    }
+  }
+
+  out
+}
+
+test "an interrupted copy has no index or the first few, and isn't closed" {
+  var original = sample_tape(), counts = Set<Int>()
+  block_size = each(100, 256)
+  tear = each(Tear.untouched, :torn(5))
+  whole = copy_of(original, fresh(block_size))
+  for writes in 0..whole.end(:data) + whole.end(:index) {
+    var tape = fresh(block_size)
+    tape.interrupt_after(writes, tear)
+    expect tapefs.copy_tape(edit original, edit tape) fails :interrupted
+    found = numbers(edit tape) catch :no_index { [] }
+    counts.add(found.size)
+    expect found == List.filled_by(found.size, i => i + 1)
+    if found.is_empty() { tape = copy_of(original, tape) }
+    for number in numbers(edit tape) {
+      expect shown(edit tape, number) == shown(edit original, number)
+    }
+
+    expect (tapefs.mount(edit tape).recovery is none) == found.is_empty()
+  }
+
+  expect counts.size == 5 and original.to_image() == sample_tape().to_image()
+}
+
+test "only the newest index has to fit at the front" {
+  var original = cartridge()
+  var volume = tapefs.format(edit original, day(1))
+  volume.write(edit original, "/a", "A".repeat(1000))
+  volume.pin("/a")
+  volume.commit(edit original, day(2))
+  volume.unpin("/a")
+  volume.close(edit original, day(3))
+  var whole = copy_of(original, fresh(index_blocks: 1))
+  expect tapefs.mount(edit whole).recovery is none
+
+  // If the copy stops at the index that doesn't fit, that can still be browsed.
+  var tape = fresh(index_blocks: 1)
+  tape.interrupt_after(whole.end(:data) - 1, :untouched)
+  expect tapefs.copy_tape(edit original, edit tape) fails :interrupted
+  expect tapefs.mount(edit tape) fails :no_room(:index)
+  expect text(edit tape, 2, "/a") == "A".repeat(1000)
 }
