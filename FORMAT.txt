@@ -1,8 +1,8 @@
 TAPEFS, VERSION 2
 
-This text comes before the first index of the data partition, so that the
-tape can be read without the program that wrote it. If formatting was cut off
-and done again, ignore all that comes before the last such text.
+This text comes before the first index, so that the tape can be read without
+the program that wrote it. If a format or a copy was cut off, ignore all that
+comes before the last such text.
 
 BLOCKS. A tape has an index partition and a data partition, each with blocks
 numbered from 0. All numbers are little-endian. A block has:
@@ -20,8 +20,8 @@ sizes and CRCs. Numbers inside a record are signed, and have 8 bytes.
 
 THE DATA PARTITION is only appended to. It has this text (G), and then file
 contents (D) and indexes (I). Byte n of the payload of D block b has the
-address b * P + n. The last complete index lists the current files. Blocks
-after it were left by an interruption.
+address b * P + n. A byte is lost if no D block has its address. The last
+complete index lists the current files. Later blocks were abandoned.
 
 AN INDEX (I) lists every file that existed when it was written. It begins with
 the version (2) and the tape's block size, which have only 4 bytes each. Then

@@ -48,8 +48,9 @@ def last_start(partition, kind):
 
 
 def fetch(data, block_size, address, size):
+    """Gives a ? for each lost byte. No file on these tapes has one of its own."""
     places = (divmod(at, block_size - 13) for at in range(address, address + size))
-    return bytes(record(data, block, b"D")[n] for block, n in places)
+    return b"".join((record(data, block, b"D") or b"")[n : n + 1] or b"?" for block, n in places)
 
 
 def read_index(data, start, block_size):
@@ -90,6 +91,7 @@ def read_tape(saved, block_size=None):
     rest, copies = io.BytesIO(whole), []
     assert (number(rest), number(rest)) == (len(data), newest)
     assert sized(rest) == record(data, newest, b"I")
+    block_size = block_size or struct.unpack("<ii", record(data, newest, b"I")[:8])[1]
     while rest.tell() < len(whole):
         address, copy = number(rest), sized(rest)
         assert fetch(data, block_size, address, len(copy)) == copy
@@ -105,6 +107,14 @@ with open("tests/version1.tape", "rb") as sample:
     assert read_tape(sample.read(), 128) == (history, copies)
 
 printed = subprocess.check_output(["stet", "run", "tests/print_tapes.stet"], text=True)
-changed, new, cut_off = map(bytes.fromhex, printed.split())
+changed, new, cut_off, copied, damaged = map(bytes.fromhex, printed.split())
 assert read_tape(changed, 128) == ({**history, 4: {**third, "/new": b"hello"}}, copies)
 assert read_tape(new) == read_tape(cut_off) == ({1: {}, 2: {"/big": b"B" * 4860, "/a": b"hello"}}, [])
+
+a, b, lost = b"A" * 243, b"B" * 243, b"?" * 243
+second = {"/lines": None, "/lines/a": a * 3, "/about": b"North Sound"}
+fourth = {**second, "/lines/a": a + b + a}
+history = {1: {}, 2: second, 3: {**fourth, "/b": b"hello"}, 4: fourth}
+assert read_tape(copied) == (history, [b"North Sound"])
+history = {1: {}, 2: {**second, "/lines/a": a + lost * 2}, 4: {**fourth, "/lines/a": a + b + lost}}
+assert read_tape(damaged) == (history, [b"North Sound"])
