@@ -1,7 +1,8 @@
 // Images that are made by FORMAT.txt alone, with good checksums on indexes that lie.
 import crc
 import random
-import tapefs { Files, Geometry, Tape }
+import tapefs { ByteRange, DamagedFile, Files, Geometry, Problem, Tape }
+import ./decay { damaged_among, everything_on }
 import ./helpers { blocks_of, day }
 
 const payload = (1 << 24) - 13
@@ -170,4 +171,84 @@ test "no forged numbers make a call panic, fill the memory or overwrite data" (s
     read_all(tapefs.mount(edit tape).files, edit tape)
     expect blocks_of(tape, :data).starts_with(before)
   }
+}
+
+// Returns each way in which listing the indexes, or browsing one of them, fails.
+fn problems_of(edit tape: Tape) -> List<Problem> {
+  var problems = List<Problem>()
+  for listed in tapefs.history(edit tape) catch problem { return [problem] } {
+    _ = tapefs.browse(edit tape, listed.number) catch problem { problems.push(problem) }
+  }
+
+  problems
+}
+
+// Returns what a file has lost before an offset, if anything.
+fn lost_before(end: Size, damaged: DamagedFile) -> DamagedFile? {
+  lost = damaged.lost
+    .filter(range => range.offset < end)
+    .map(range => ByteRange { ..range, size: min(range.size, end - range.offset) })
+  if lost.is_empty() { none } else { DamagedFile { ..damaged, lost } }
+}
+
+test "a forged tape is checked and copied just as it's browsed, or fails as that does" (seed: u32) {
+  var rng = random.new(seed)
+  for _ in 0..20 {
+    // This front has room for whatever those blocks could pin.
+    var tape = forged_tape(edit rng)
+    var next = Tape.new("T2", Geometry { ..tape.geometry, index_blocks: 10 })
+    problems = problems_of(edit tape)
+    report = tapefs.copy_tape(edit tape, edit next) catch problem {
+      expect problems.has(problem) and next.end(:data) == 0
+      expect tapefs.check(edit tape) fails problem
+      continue
+    }
+
+    // A twisted size can be millions, which is too many bytes to read one at a time.
+    seen = everything_on(tape, 100)
+    expect problems.is_empty() and everything_on(next, 100) == seen
+    expect report.damaged_files.filter_map(damaged => lost_before(100, damaged))
+      == damaged_among(seen)
+    expect tapefs.check(edit next).damaged_files == report.damaged_files
+  }
+}
+
+test "indexes that are out of order or share a number are checked as they're browsed" {
+  var tape = Tape.new("T1", Geometry { block_size: 256, index_blocks: 1, data_blocks: 20 })
+  for at in 0..4 {
+    index = concat([number(1), number(each(0..4)), number(at), number(at - 1), number(0)])
+    tape.write(:data, at, block("I", at, index))
+  }
+
+  var next = Tape.new("T2", tape.geometry)
+  problems = problems_of(edit tape)
+  _ = tapefs.copy_tape(edit tape, edit next) catch problem {
+    expect problems.has(problem)
+    return
+  }
+
+  expect problems.is_empty() and everything_on(next) == everything_on(tape)
+}
+
+test "copies at the front that overlap or disagree are copied as each byte reads alone" {
+  var tape = Tape.new("T1", Geometry { block_size: 256, index_blocks: 1, data_blocks: 20 })
+  index = concat([number(1), number(1), number(0), number(-1), number(1), file("a", "p", [(0, 9)])])
+  tape.write(:data, 0, block("D", 0, "dddd"))
+  tape.write(:data, 1, block("I", 1, index))
+  var front = concat([number(2), number(1), sized(index)])
+  front += number(each(0..4)) + sized("xxxxx") + number(each(0..8)) + sized("y".repeat(each(0..3)))
+  tape.write(:index, 0, block("F", 0, front))
+
+  var next = Tape.new("T2", tape.geometry)
+  seen = everything_on(tape)
+  expect tapefs.copy_tape(edit tape, edit next).damaged_files == damaged_among(seen)
+  expect everything_on(next) == seen
+}
+
+test "a huge file in blocks that are empty is checked without filling the memory" {
+  var tape = hollow_tape([], index_of([file("a", each("f", "p"), [(0, 20_000 * payload)])]))
+  report = tapefs.check(edit tape)
+  expect report.damaged_files[0].lost == [ByteRange { offset: 0, size: 20_000 * payload }]
+  var next = Tape.new("T2", Geometry { block_size: 32, index_blocks: 8, data_blocks: 1 << 30 })
+  expect tapefs.copy_tape(edit tape, edit next) fails :no_room(:data)
 }

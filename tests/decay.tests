@@ -1,0 +1,233 @@
+// Compares checks and copies of random decayed tapes with what `history`, `browse` and reads of one
+// byte at a time find there.
+import crc
+import random
+import tapefs { ByteRange, DamagedFile, FileInIndex, Files, Geometry, Report, Tape, Tear, Volume }
+import ./helpers { blank_tape, blocks_of, copied_to, day, soundings }
+import ./samples { expect_little_winding, places_of }
+
+// A lost byte is none.
+pub data Seen { generation: tapefs.Generation, path: Text, entry: tapefs.Entry, bytes: List<u8?> }
+
+fn read_alone(files: Files, edit tape: Tape, path: Str, offset: Size) -> u8? {
+  bytes = files.read_at(edit tape, path, offset, 1) catch :damaged(_) { return none }
+  bytes[0]
+}
+
+// Returns every folder and file of every index, in a report's order, with a file's first bytes.
+pub fn everything_on(take tape: Tape, most_bytes: Size = 1 << 56) -> List<Seen> {
+  var seen = List<Seen>()
+  for listed in tapefs.history(edit tape) {
+    files = tapefs.browse(edit tape, listed.number)
+    var waiting: List<Text> = [""]
+    while waiting.pop() is some(path) {
+      entry = files.find(path) else panic("it was listed")
+      var bytes = List<u8?>()
+      match entry.kind {
+        :folder => waiting.append(files.list(path).map(inner => "{path}/{inner.name}"))
+        :file(info) => bytes =
+          List.filled_by(min(info.size, most_bytes), at => read_alone(files, edit tape, path, at))
+      }
+
+      seen.push(Seen { generation: files.generation(), path, entry, bytes })
+    }
+  }
+
+  seen.sort_by(item => (item.generation.number, item.path[..]))
+  seen.dedup()
+  seen
+}
+
+pub fn damaged_among(seen: [Seen]) -> List<DamagedFile> {
+  seen.filter(item => item.bytes.has(none)).map(item => {
+    var lost = List<ByteRange>()
+    for offset, byte in item.bytes {
+      if byte is not none { continue }
+      if offset == 0 or item.bytes[offset - 1] is not none {
+        lost.push(ByteRange { offset, size: 0 })
+      }
+
+      lost[lost.size - 1].size += 1
+    }
+
+    DamagedFile { generation: item.generation.number, path: item.path, lost }
+  })
+}
+
+const paths: List<Text> = ["/a", "/b", "/d", "/d.a", "/d/a", "/d/d", "/d/d/a"]
+
+fn take_step(edit volume: Volume, edit tape: Tape, edit rng: random.Rng) {
+  path = paths[rng.below(paths.size)]
+  bytes = soundings(rng.below(if rng.below(3) == 0 { 150 } else { 12 }), rng.below(256))
+  place = if volume.files.find(path)?.kind is some(:file(info)) {
+    rng.below(info.size + 1)
+  } else {
+    0
+  }
+
+  match rng.below(17) {
+    0..=2 => volume.write(edit tape, path, bytes)
+    3..=6 => volume.write_at(edit tape, path, place, bytes)
+    7 => volume.truncate(path, place)
+    8..=10 => volume.pin(path)
+    11 => volume.make_folder(if rng.below(2) == 0 { "/d" } else { "/d/d" })
+    12 => volume.rename(path, paths[rng.below(paths.size)])
+    13 => volume.remove(path)
+    14 => volume.commit(edit tape, day(rng.below(100)))
+    else => volume.close(edit tape, day(rng.below(100)))
+  }
+}
+
+// Changes a tape at random, through interruptions. It may be left open.
+fn use(edit tape: Tape, edit rng: random.Rng) {
+  var volume = tapefs.mount(edit tape)
+  for _ in 0..rng.below(80) {
+    if rng.below(20) == 0 {
+      tear: Tear = if rng.below(3) == 0 { :untouched } else { :torn(rng.below(70)) }
+      tape.interrupt_after(rng.below(10), tear)
+    }
+
+    take_step(edit volume, edit tape, edit rng) catch problem {
+      if problem is not :interrupted { continue }
+      if rng.below(4) == 0 { break }
+      volume = tapefs.mount(edit tape)
+    }
+  }
+
+  tape.reload()
+}
+
+// Damages some blocks after the guide, and sometimes the front.
+fn decay(edit tape: Tape, edit rng: random.Rng) {
+  odds = 2 + rng.below(20)
+  first_index = places_of(tape, 'I')[0]
+  for partition in tapefs.Partition.all {
+    for at, block in blocks_of(tape, partition) {
+      is_spared = if partition is :index { rng.below(4) > 0 } else { at < first_index - 20 }
+      if block.size > 0 and not is_spared and rng.below(odds) == 0 {
+        tape.damage(partition, at, rng.below(block.size))
+      }
+    }
+  }
+}
+
+fn without_front(tape: Tape) -> Tape { copied_to(Tape.new("T", tape.geometry), tape, [:data]) }
+
+// A byte survives only at the front if it's lost once the front's copies are. So this gives the
+// tape a front that has the same index and no copies.
+fn without_copies(tape: Tape) -> Tape {
+  var bare = without_front(tape), record = List<u8>()
+  front = blocks_of(tape, :index)
+  if front.is_empty() or not bad_blocks(tape, :index).is_empty() { return tape }
+  if front[front.size - 1].load_le32(5) != 0 { return tape }
+  for block in front { record.extend(block[13..]) }
+  record.truncate(24 + Int(record.load_le64(16)))
+  payloads = record.chunks(tape.geometry.block_size - 13).list()
+  for at, payload in payloads {
+    kind = if at == 0 { "F" } else { "+" }
+    rest =
+      concat([kind, u32(payloads.size - 1 - at).le_bytes(), u32(payload.size).le_bytes(), payload])
+    bare.write(:index, at, concat([crc.crc32(u32(at), rest).le_bytes(), rest]))
+  }
+
+  bare
+}
+
+fn bad_blocks(tape: Tape, partition: tapefs.Partition) -> List<Int> {
+  var bad = List<Int>()
+  for at, block in blocks_of(tape, partition) {
+    if block.size < 13 or block.load_le32(0) != crc.crc32(u32(at), block[4..]) { bad.push(at) }
+  }
+
+  bad
+}
+
+// Works out a report slowly, by other calls.
+fn report_on(take tape: Tape, seen: [Seen]) -> Report {
+  numbers = tapefs.history(edit tape).map(generation => Int(generation.number))
+  newest = numbers[numbers.size - 1]
+  var bare = without_front(tape), files_only_at_front = List<FileInIndex>()
+  newest_in_data = tapefs.browse(edit bare).generation().number catch :no_index { 0 }
+  for i, item in everything_on(without_copies(tape)) {
+    if item.bytes != seen[i].bytes {
+      files_only_at_front.push(FileInIndex { generation: item.generation.number, path: item.path })
+    }
+  }
+
+  // A mount counts the blocks after the newest index, if there's one that the front hasn't seen.
+  var longer = copy tape
+  longer.write(:data, longer.end(:data), [])
+  recovery = tapefs.mount(edit longer).recovery else panic("the tape isn't closed")
+  Report {
+    bad_index_blocks: bad_blocks(tape, :index),
+    bad_data_blocks: bad_blocks(tape, :data),
+    lost_indexes: List.filled_by(newest, i => i + 1).filter(number => not numbers.has(number)),
+    blocks_after_newest: recovery.abandoned_blocks - 1,
+    damaged_files: damaged_among(seen),
+    is_newest_only_at_front: newest_in_data != newest,
+    files_only_at_front,
+  }
+}
+
+// Expects a closed tape, on which all that's left of the pinned files is read from the front.
+fn expect_closed(take tape: Tape, seen: [Seen]) {
+  tape.reload()
+  volume = tapefs.mount(edit tape)
+  expect volume.recovery is none
+  for item in seen {
+    if item.generation != volume.files.generation() { continue }
+    if item.entry.kind is not :file(tapefs.FileInfo { is_pinned: true, .. }) { continue }
+    for offset, byte in item.bytes {
+      if byte is not none {
+        expect read_alone(volume.files, edit tape, item.path, offset) == byte
+      }
+    }
+  }
+
+  expect tape.winding == tape.end(:index)
+}
+
+test "checks and copies agree with reads, as a tape is used, decays and is copied again" (
+  seed: u32,
+) {
+  var rng = random.new(seed), tape = blank_tape(data_blocks: 5000, index_blocks: 300)
+  _ = tapefs.format(edit tape, day(1))
+  for _ in 0..3 {
+    use(edit tape, edit rng)
+    decay(edit tape, edit rng)
+    block_size = 32 + rng.below(if rng.below(3) == 0 { 1000 } else { 60 })
+    var next = Tape.new("HYD002", Geometry { ..tape.geometry, block_size })
+    seen = everything_on(tape) catch :no_index {
+      expect tapefs.copy_tape(edit tape, edit next) fails :no_index
+      return
+    }
+
+    before = tape.to_image()
+    report = tapefs.copy_tape(edit tape, edit next)
+    expect report == report_on(tape, seen) and tape.to_image() == before
+    expect everything_on(next) == seen
+    expect tapefs.check(edit next)
+      == Report { lost_indexes: report.lost_indexes, damaged_files: report.damaged_files }
+    expect_closed(next, seen)
+    expect_little_winding(tape)
+    tape = next
+  }
+}
+
+test "a tape that's nearly all long indexes takes little winding, even if they're damaged" {
+  var tape = blank_tape(data_blocks: 5000, index_blocks: 50), next = copy tape
+  var volume = tapefs.format(edit tape, day(1))
+  volume.make_folder("x".repeat(2000))
+  for n in 0..100 {
+    volume.write(edit tape, "/{n % 2}", "{n}")
+    volume.commit(edit tape, day(2))
+  }
+
+  // Each is damaged in its last block, so that all of it is read before that's found.
+  starts = places_of(tape, 'I')
+  for start in starts[2..2 + each(0, 50, 98)] { tape.damage(:data, start - 2, 14) }
+  if each(true, false) { tape.damage(:index, 0, 14) }
+  tape.reload()
+  _ = tapefs.copy_tape(edit tape, edit next)
+  expect_little_winding(tape)
+}
