@@ -1,4 +1,4 @@
-// Times each job on a tape of 2 GB, with 200,000 files. It needs about 3 GB of memory.
+// Times each job on a tape of 2 GB, with 200,000 files. It needs about 5 GB of memory.
 import random
 import tapefs { Geometry, Tape }
 
@@ -66,4 +66,12 @@ fn main() {
 
   Console.print("Those two wound {tape.winding} blocks, of {tape.end(:data)} in use.")
   timed("list the history", () => { _ = tapefs.history(edit tape) })
+
+  tape.reload()
+  timed("check", () => { _ = tapefs.check(edit tape) })
+  Console.print("That wound {tape.winding} blocks.")
+  tape.reload()
+  var cartridge = Tape.new("BENCH2", geometry)
+  timed("copy", () => { _ = tapefs.copy_tape(edit tape, edit cartridge) })
+  Console.print("That wound {tape.winding} blocks, and wrote {cartridge.end(:data)}.")
 }
