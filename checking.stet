@@ -1,5 +1,5 @@
 // Works out what decay has cost a tape, from a scan of it.
-import ./addresses { AddressSet }
+import ./addresses { AddressSet, size_before }
 import ./extents { Extents }
 import ./problem { Problem }
 import ./scanning { Scan }
@@ -66,8 +66,22 @@ fn Report.add_files(edit self, scan: Scan, generation: Int, tree: Tree) {
 
 // Returns the ranges of a file whose addresses aren't in the set.
 fn ranges_outside(set: AddressSet, file: Extents) -> List<ByteRange> {
+  claim every offset: Int {
+    names(result, offset) == (0 <= offset < file.size and not set.has(file.addresses[offset]))
+  }
+
+  claim are_apart(result)
+
   var ranges = List<ByteRange>()
-  for part in set.split(file.within(0, file.size)) {
+  parts = set.split(file.within(0, file.size))
+  for n, part in parts {
+    invariant size_before(parts, n) <= file.size and are_apart(ranges)
+    invariant every range in ranges { range.offset + range.size <= size_before(parts, n) }
+    invariant every offset: Int {
+      names(ranges, offset)
+        == (0 <= offset < size_before(parts, n) and not set.has(file.addresses[offset]))
+    }
+
     if part.run is not none { continue }
     if ranges.last() is some(last) and last.offset + last.size == part.offset {
       ranges[ranges.size - 1].size += part.span.size
@@ -77,4 +91,15 @@ fn ranges_outside(set: AddressSet, file: Extents) -> List<ByteRange> {
   }
 
   ranges
+}
+
+spec fn names(ranges: [ByteRange], offset: Int) -> Bool {
+  any range in ranges { range.offset <= offset < range.offset + range.size }
+}
+
+// Whether the ranges ascend, and no two of them touch.
+spec fn are_apart(ranges: [ByteRange]) -> Bool {
+  every j in 0..ranges.size {
+    ranges[j].size > 0 and every i in 0..j { ranges[i].offset + ranges[i].size < ranges[j].offset }
+  }
 }

@@ -51,19 +51,19 @@ pub fn copy_tape(edit original: Tape, edit cartridge: Tape) -> Report fails Prob
 // Plans a copy whose contents begin at block `start`, or fails if it wouldn't fit.
 fn plan(scan: Scan, geometry: Geometry, start: Size) -> Plan fails Problem {
   relocation = Relocation.new(kept_addresses(scan), start * blocks.payload_size(geometry))
-  var indexes = List<Stored>(), newest: Index? = none
+  var indexes = List<Stored>(), newest: Index? = none, end: Int = start
   for stored in scan.indexes {
     Index { header: Header { generation, .. }, tree } = take scan.decode(stored)
     Relocated { tree: moved, limit } = take relocation.move_tree(tree)
-    previous = indexes.last()
 
     // An index is only believed if it comes after all of its addresses, and after a block for each
     // lower number. Empty blocks make up for the bytes and indexes that were lost.
     earliest = max(blocks.blocks_for(limit, geometry), generation.number - 1)
-    at = BlockCount.of(max(earliest, previous?.end(geometry) else 0)) else fail :no_room(:data)
-    header = Header { generation, previous: previous?.start, block_size: geometry.block_size }
+    at = BlockCount.of(max(earliest, end)) else fail :no_room(:data)
+    header = Header { generation, previous: indexes.last()?.start, block_size: geometry.block_size }
     placed = Stored { start: at, bytes: index.encode(header, moved) }
-    if placed.end(geometry) > geometry.data_blocks { fail :no_room(:data) }
+    end = placed.end(geometry)
+    if end > geometry.data_blocks { fail :no_room(:data) }
     indexes.push(placed)
     newest = Index { header, tree: moved }
   }

@@ -3,23 +3,67 @@
 // The bytes that are kept are packed end to end in their old order, so what indexes shared is still
 // shared. A lost byte gets an address after all of those. A copy stores nothing there, so reading
 // it fails as it did on the original, with no bad block and nothing new in the format.
-import ./addresses { AddressSet }
-import ./extents { Extents, Span }
-import ./tree { File, Folder, Tree }
+import ./addresses { AddressSet, size_before }
+import ./extents { Extents, Span, counts_in_range }
+import ./tree { File, Folder, Item, Node, Tree, item_of, node_of, uses_in, uses_in_all }
 
 pub type Relocation {
   pub readonly kept: AddressSet,
   // The new address of each of its runs, and the one after the last.
-  targets: List<Size>,
+  pub readonly targets: List<Size>,
   pub readonly end: Size,
+}
+  claim are_packed(@kept.runs, @targets, @end)
+
+spec fn are_packed(runs: [Span], targets: [Size], end: Int) -> Bool {
+  targets.size == runs.size and every i in 0..runs.size {
+    targets[i] + runs[i].size == (targets.get(i + 1) else end)
+      and targets[i] + runs[i].size <= end
+      and every j in i + 1..runs.size { targets[i] + runs[i].size <= targets[j] }
+  }
+}
+
+// Whether the original's byte at `from` is kept, and goes to `to`.
+pub spec fn Relocation.moves(self, from: Int, to: Int) -> Bool {
+  any i in 0..@targets.size {
+    @kept.runs[i].has(from) and to - @targets[i] == from - @kept.runs[i].address
+  }
+}
+
+// Whether each kept byte of a file has its new address, and each other byte has one that's unused.
+pub spec fn Relocation.moves_all(self, from: [Int], to: [Int]) -> Bool {
+  from.size == to.size and every i in 0..from.size {
+    if @kept.has(from[i]) { @moves(from[i], to[i]) } else { to[i] >= @end }
+  }
+}
+
+pub spec fn Relocation.moves_item(self, from: Item?, to: Item?) -> Bool {
+  if from is some(:file(was)) and to is some(:file(now)) {
+    now.is_pinned == was.is_pinned and @moves_all(was.addresses, now.addresses)
+  } else {
+    from == to
+  }
+}
+
+spec fn Relocation.moves_node(self, from: Node?, to: Node?) -> Bool {
+  @moves_item(item_of(from), item_of(to))
+    and if from is some(:folder(was)) and to is some(:folder(now)) { now == was }
+}
+
+spec fn Relocation.moves_folder(self, from: Folder, to: Folder) -> Bool {
+  every name: Text { @moves_node(from.get(name), to.get(name)) }
 }
 
 // All of the tree's addresses, lost ones included, are below `limit`.
 pub data Relocated { tree: Tree, limit: Size }
 
 pub fn Relocation.new(take kept: AddressSet, start: Size) -> Relocation {
+  claim identical(result.kept, old kept) and (result.targets.first() else result.end) == start
+
   var targets = List<Size>(), end = start
-  for run in kept.runs {
+  for i, run in kept.runs {
+    invariant are_packed(kept.runs[..i], targets, end) and (targets.first() else end) == start
+
     targets.push(end)
     end += run.size
   }
@@ -29,14 +73,50 @@ pub fn Relocation.new(take kept: AddressSet, start: Size) -> Relocation {
 
 // Each index uses the same addresses for its lost bytes, so only the worst one's loss takes room.
 pub fn Relocation.move_tree(self, tree: Tree) -> Relocated {
+  // Every path leads to the same folder, or to a file with the same size, pin and bytes.
+  claim every names: List<List<u8>> { @moves_item(tree.item(names), result.tree.item(names)) }
+  claim result.limit >= @end
+
   var folders = List<Folder>(), limit = @end
-  for folder in tree.folders { folders.push(@move_folder(folder, edit limit)) }
+  for i, folder in tree.folders {
+    invariant folders.size == i and limit >= @end
+    invariant every n in 0..i { @moves_folder(tree.folders[n], folders[n]) }
+
+    folders.push(@move_folder(folder, edit limit))
+  }
+
+  prove every names: List<List<u8>> {
+    @moves_node(node_of(tree.folders, names), node_of(folders, names))
+  } by {
+    @moves_path(tree.folders, folders, names)
+  }
+
   Relocated { tree: Tree.of(folders), limit }
 }
 
+proof fn Relocation.moves_path(self, from: [Folder], to: [Folder], names: [List<u8>]) {
+  require from.size == to.size, every n in 0..from.size { @moves_folder(from[n], to[n]) }
+  claim @moves_node(node_of(from, names), node_of(to, names))
+  decreases names.size
+
+  if names.size > 0 { @moves_path(from, to, names[..names.size - 1]) }
+}
+
 fn Relocation.move_folder(self, folder: Folder, edit limit: Size) -> Folder {
+  proved require limit >= @end
+  claim limit >= old limit and @moves_folder(folder, result)
+
   var moved = Folder()
   for name, node in folder {
+    invariant limit >= old limit
+    invariant every other: Text {
+      if _rest.has(other) {
+        not moved.has(other)
+      } else {
+        @moves_node(folder.get(other), moved.get(other))
+      }
+    }
+
     moved[name] = match node {
       :file(File { extents, is_pinned }) =>
         :file(File { extents: @move_file(extents, edit limit), is_pinned })
@@ -50,8 +130,15 @@ fn Relocation.move_folder(self, folder: Folder, edit limit: Size) -> Folder {
 // Good and lost bytes never share an extent, so the front can have all that's left of a pinned
 // file.
 fn Relocation.move_file(self, file: Extents, edit limit: Size) -> Extents {
+  proved require limit >= @end
+  claim limit >= old limit and @moves_all(file.addresses, result.addresses)
+
   var moved = Extents.new()
-  for part in @kept.split(file.within(0, file.size)) {
+  parts = @kept.split(file.within(0, file.size))
+  for n, part in parts {
+    invariant limit >= old limit and moved.size == size_before(parts, n) <= file.size
+    invariant @moves_all(file.addresses[..moved.size], moved.addresses)
+
     Span { address, size } = part.span
     if part.run is some(run) {
       moved.push(size, @targets[run] + address - @kept.runs[run].address)
