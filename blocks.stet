@@ -65,6 +65,8 @@ fn verify(block: [u8], kind: Kind, at: BlockCount) -> BlockCount? {
 
 // Whether a block of any kind is torn or damaged.
 pub fn is_bad(block: [u8], at: BlockCount) -> Bool {
+  claim result == not is_good(block, at)
+
   block.size < header_size
     or block.load_le32(9) != block.size - header_size
     or block.load_le32(0) != checksum_of(block, at)
@@ -243,6 +245,11 @@ pub spec fn is_complete(blocks: [List<u8>], start: Int, kind: Kind) -> Bool {
     and last < 1 << 32
     and is_sound(blocks[start], kind.letter, start, last - start)
     and every at in start + 1..last + 1 { is_sound(blocks[at], '+', at, last - at) }
+}
+
+// Whether a block has the size and the checksum that its header gives.
+pub spec fn is_good(block: [u8], at: Int) -> Bool {
+  block.size >= 13 and is_sound(block, block[4], at, block.load_le32(5))
 }
 
 pub spec fn is_sound(block: [u8], letter: u8, at: Int, following: Int) -> Bool {

@@ -238,9 +238,18 @@ pub fn browsable(
   take complete: List<Stored>,
   geometry: Geometry,
 ) -> List<Stored> fails Problem {
+  claim if succeeds { result.size > 0 and numbers_ascend(result) }
+
   var link = newest.link(), lowest = newest.header().generation.number
   var found: List<Stored> = [newest], numbers = Set.of([lowest]), hidden: Size? = none
   while link is some(last) and complete.pop() is some(stored) {
+    invariant found.size > 0 and lowest == index.number_of(found[found.size - 1].bytes)
+    invariant every j in 0..found.size {
+      every i in 0..j {
+        index.number_of(found[i].bytes) > index.number_of(found[j].bytes)
+      }
+    }
+
     if stored.start > last { continue }
     stored.check_block_size(geometry)
     link = stored.link()
@@ -260,6 +269,14 @@ pub fn browsable(
   if hidden is some(number) { fail :no_generation(number) }
   found.reverse()
   found
+}
+
+pub spec fn numbers_ascend(indexes: [Stored]) -> Bool {
+  every j in 0..indexes.size {
+    every i in 0..j {
+      index.number_of(indexes[i].bytes) < index.number_of(indexes[j].bytes)
+    }
+  }
 }
 
 // Returns the block at which the index before this one starts.

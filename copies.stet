@@ -2,6 +2,7 @@
 //
 // A copy is known by its address in the data partition, and not by a file's name. What's at an
 // address never changes, so a copy can't go out of date, and it serves earlier indexes too.
+import ./addresses { covers }
 import ./blocks
 import ./extents { Span }
 import ./tape { Tape }
@@ -47,6 +48,9 @@ pub spec fn Copies.are_below(self, limit: Int) -> Bool {
 }
 
 pub type Copies { pub readonly by_address: List<Copied> }
+  claim every j in 0..@by_address.size {
+    every i in 0..j { @by_address[i].address <= @by_address[j].address }
+  }
 
 // What copies take in the front's record, where each has an address and a size before its bytes.
 pub spec fn stored_size(copies: [Copied]) -> Int { copies.sum(copied => 16 + copied.bytes.size) }
@@ -73,18 +77,22 @@ pub fn Copies.get(self, address: Size, size: Size) -> [u8]? {
 // Returns the addresses for which `get` finds a byte, in order, with a span for each copy. Where
 // forged copies overlap, `get` only looks in the later one.
 pub fn Copies.spans(self) -> List<Span> {
-  var spans = List<Span>()
-  for i, copied in @by_address {
-    var size = copied.bytes.size
-    if @by_address.get(i + 1) is some(next) { size = min(size, next.address - copied.address) }
-    spans.push(Span { address: copied.address, size })
-  }
+  claim every address: Size { covers(result, address) == (@get(address, 1) is not none) }
 
-  spans
+  List.filled_by(@by_address.size, i => @span_of(i))
+}
+
+fn Copies.span_of(self, i: Size) -> Span {
+  copied = @by_address[i]
+  var size = copied.bytes.size
+  if @by_address.get(i + 1) is some(next) { size = min(size, next.address - copied.address) }
+  Span { address: copied.address, size }
 }
 
 // Returns how many of `limit` bytes from an address on are all in one copy, or all in none.
 pub fn Copies.size_to_edge(self, address: Size, limit: Size) -> Size {
+  claim result <= limit and if limit > 0 { result > 0 }
+
   next = @by_address.partition_point(copied => copied.address <= address)
   var size = limit
   if @by_address.get(next) is some(later) { size = min(size, later.address - address) }

@@ -5,7 +5,7 @@
 // it fails as it did on the original, with no bad block and nothing new in the format.
 import ./addresses { AddressSet, size_before }
 import ./extents { Extents, Span, counts_in_range }
-import ./tree { File, Folder, Item, Node, Tree, item_of, node_of, uses_in, uses_in_all }
+import ./tree { File, Folder, Item, Node, Tree, item_of, node_of, uses_by, uses_in, uses_in_all }
 
 pub type Relocation {
   pub readonly kept: AddressSet,
@@ -54,6 +54,25 @@ spec fn Relocation.moves_folder(self, from: Folder, to: Folder) -> Bool {
   every name: Text { @moves_node(from.get(name), to.get(name)) }
 }
 
+// The original's address of the byte that goes to `to`, or else -1.
+spec fn Relocation.source(self, to: Int) -> Int {
+  opaque
+
+  claim every i in 0..@targets.size {
+    if @targets[i] <= to < @targets[i] + @kept.runs[i].size {
+      result == @kept.runs[i].address + to - @targets[i]
+    }
+  }
+
+  next = @targets.partition_point(target => target <= to)
+  if next == 0 { -1 } else { @kept.runs[next - 1].address + to - @targets[next - 1] }
+}
+
+// How many bytes can have a new address, if `uses` had its source, and lost ones got first..limit.
+spec fn Relocation.uses_of(self, to: Int, uses: Int, first: Int, limit: Int) -> Int {
+  if 0 <= to < @end { uses } else { Int(first <= to < limit) }
+}
+
 // All of the tree's addresses, lost ones included, are below `limit`.
 pub data Relocated { tree: Tree, limit: Size }
 
@@ -76,11 +95,16 @@ pub fn Relocation.move_tree(self, tree: Tree) -> Relocated {
   // Every path leads to the same folder, or to a file with the same size, pin and bytes.
   claim every names: List<List<u8>> { @moves_item(tree.item(names), result.tree.item(names)) }
   claim result.limit >= @end
+  claim if tree.is_within(1 << 56) { result.tree.is_within(result.limit) }
 
   var folders = List<Folder>(), limit = @end
   for i, folder in tree.folders {
     invariant folders.size == i and limit >= @end
     invariant every n in 0..i { @moves_folder(tree.folders[n], folders[n]) }
+    invariant every to: Int {
+      uses_in_all(folders, to)
+        <= @uses_of(to, uses_in_all(tree.folders[..i], @source(to)), @end, limit)
+    }
 
     folders.push(@move_folder(folder, edit limit))
   }
@@ -105,10 +129,13 @@ proof fn Relocation.moves_path(self, from: [Folder], to: [Folder], names: [List<
 fn Relocation.move_folder(self, folder: Folder, edit limit: Size) -> Folder {
   proved require limit >= @end
   claim limit >= old limit and @moves_folder(folder, result)
+  claim every to: Int {
+    uses_in(result, to) <= @uses_of(to, uses_in(folder, @source(to)), old limit, limit)
+  }
 
   var moved = Folder()
   for name, node in folder {
-    invariant limit >= old limit
+    invariant limit >= old limit and moved.size + _rest.size() == folder.size
     invariant every other: Text {
       if _rest.has(other) {
         not moved.has(other)
@@ -117,14 +144,30 @@ fn Relocation.move_folder(self, folder: Folder, edit limit: Size) -> Folder {
       }
     }
 
-    moved[name] = match node {
-      :file(File { extents, is_pinned }) =>
-        :file(File { extents: @move_file(extents, edit limit), is_pinned })
-      :folder(number) => :folder(number)
+    invariant every to: Int {
+      uses_in(moved, to) <= @uses_of(
+        to,
+        folder.entry_list()[..moved.size].sum(entry => uses_by(entry.value, @source(to))),
+        old limit,
+        limit,
+      )
     }
+
+    moved[name] = @move_node(node, edit limit)
   }
 
   moved
+}
+
+fn Relocation.move_node(self, node: Node, edit limit: Size) -> Node {
+  proved require limit >= @end
+  claim limit >= old limit and @moves_node(node, result)
+  claim every to: Int {
+    uses_by(result, to) <= @uses_of(to, uses_by(node, @source(to)), old limit, limit)
+  }
+
+  :file(File { extents, is_pinned }) = node else return node
+  :file(File { extents: @move_file(extents, edit limit), is_pinned })
 }
 
 // Good and lost bytes never share an extent, so the front can have all that's left of a pinned
@@ -132,20 +175,44 @@ fn Relocation.move_folder(self, folder: Folder, edit limit: Size) -> Folder {
 fn Relocation.move_file(self, file: Extents, edit limit: Size) -> Extents {
   proved require limit >= @end
   claim limit >= old limit and @moves_all(file.addresses, result.addresses)
+  claim every to: Int {
+    result.addresses.count_of(to)
+      <= @uses_of(to, file.addresses.count_of(@source(to)), old limit, limit)
+  }
 
   var moved = Extents.new()
   parts = @kept.split(file.within(0, file.size))
   for n, part in parts {
     invariant limit >= old limit and moved.size == size_before(parts, n) <= file.size
     invariant @moves_all(file.addresses[..moved.size], moved.addresses)
+    invariant every to: Int {
+      moved.addresses.count_of(to)
+        <= @uses_of(to, file.addresses[..moved.size].count_of(@source(to)), old limit, limit)
+    }
 
     Span { address, size } = part.span
-    if part.run is some(run) {
-      moved.push(size, @targets[run] + address - @kept.runs[run].address)
-    } else {
-      moved.push(size, limit)
-      limit += size
+    prove file.addresses[..moved.size + size]
+      == file.addresses[..moved.size] + part.span.addresses()
+    prove every to: Int {
+      part.span.addresses().count_of(@source(to)) == Int(part.span.has(@source(to)))
+    } by {
+      counts_in_range(address, address + size, @source(to))
     }
+
+    target = if part.run is some(run) {
+      @targets[run] + address - @kept.runs[run].address
+    } else {
+      limit
+    }
+
+    prove every to: Int {
+      range_list(target, target + size).count_of(to) == Int(target <= to < target + size)
+    } by {
+      counts_in_range(target, target + size, to)
+    }
+
+    moved.push(size, target)
+    if part.run is none { limit += size }
   }
 
   moved

@@ -2,7 +2,7 @@
 //
 // Following the chain of indexes back, as `history` does, would wind each block up to five times,
 // and leave too little winding for a copy. So the indexes' bytes are kept as they go by.
-import ./addresses { AddressSet }
+import ./addresses { AddressSet, covers }
 import ./blocks
 import ./chain { Stored }
 import ./copies { Copies }
@@ -11,7 +11,7 @@ import ./front
 import ./index { Index }
 import ./problem { Problem }
 import ./store { Store }
-import ./tape { Tape }
+import ./tape { Partition, Tape }
 
 pub data Scan {
   // It reads contents as any browsed index would.
@@ -26,8 +26,37 @@ pub data Scan {
   readable: AddressSet,
 }
 
+// Whether these are just the partition's damaged or torn blocks before `end`, in order.
+pub spec fn are_bad_blocks(listed: [Int], tape: Tape, partition: Partition, end: Int) -> Bool {
+  (every i in 1..listed.size { listed[i - 1] < listed[i] }) and every at: Int {
+    listed.has(at)
+      == (0 <= at < end
+        and tape.blocks(partition).get(at) is some(block)
+        and not blocks.is_good(block, at))
+  }
+}
+
 pub fn scan(edit tape: Tape) -> Scan fails Problem {
   claim tape.is_same_as(old tape)
+  claim if succeeds {
+    are_bad_blocks(result.bad_index_blocks, old tape, :index, tape.end(:index))
+      and are_bad_blocks(result.bad_data_blocks, old tape, :data, tape.end(:data))
+  }
+
+  claim every address: Size {
+    if succeeds {
+      result.intact.has(address) == (blocks.byte_at(old tape, address) is not none)
+        and result.readable.has(address)
+          == (result.intact.has(address) or result.store.copies.get(address, 1) is not none)
+    }
+  }
+
+  claim if succeeds {
+    result.store.is_for(tape)
+      and result.store.end == tape.end(:data)
+      and result.indexes.size > 0
+      and chain.numbers_ascend(result.indexes)
+  }
 
   record = front.read(edit tape)
   bad_index_blocks = scan_index_partition(edit tape)
@@ -61,10 +90,12 @@ pub fn Scan.decode(self, stored: Stored) -> Index fails Problem {
 
 // Returns its bad blocks.
 fn scan_index_partition(edit tape: Tape) -> List<Int> {
-  claim tape.is_same_as(old tape)
+  claim tape.is_same_as(old tape) and are_bad_blocks(result, old tape, :index, tape.end(:index))
 
   var bad_blocks = List<Int>()
   for at in 0..tape.end(:index) {
+    invariant tape.is_same_as(old tape) and are_bad_blocks(bad_blocks, old tape, :index, at)
+
     tape.wind_past(:index, at)
     if blocks.is_bad(tape.block(:index, at), at) { bad_blocks.push(at) }
   }
@@ -77,9 +108,29 @@ data DataPartition { bad_blocks: List<Int>, complete: List<Stored>, intact: List
 // An index's blocks pass the head three times, since each is looked at again after it's read.
 fn scan_data_partition(edit tape: Tape) -> DataPartition {
   claim tape.is_same_as(old tape)
+  claim are_bad_blocks(result.bad_blocks, old tape, :data, tape.end(:data))
+  claim every address: Int {
+    covers(result.intact, address) == (blocks.byte_at(old tape, address) is not none)
+  }
 
   var bad_blocks = List<Int>(), complete = List<Stored>(), intact = List<Span>()
   for at in 0..tape.end(:data) {
+    invariant tape.is_same_as(old tape) and are_bad_blocks(bad_blocks, old tape, :data, at)
+    invariant every address: Int {
+      covers(intact, address)
+        == (address < blocks.address_of(at, tape.geometry)
+          and blocks.byte_at(old tape, address) is not none)
+    }
+
+    spec first = blocks.address_of(at, tape.geometry)
+    prove blocks.address_of(at + 1, tape.geometry) == first + tape.geometry.block_size - 13
+    prove every address in first..blocks.address_of(at + 1, tape.geometry) {
+      blocks.byte_at(old tape, address)
+        == blocks.contents_in((old tape).blocks(:data)[at], at)?.get(address - first)
+    } by {
+      blocks.byte_is_in_block(old tape, at, address - first)
+    }
+
     tape.wind_past(:data, at)
     if blocks.contents_of(tape, at) is some(payload) {
       intact.push(Span { address: at * blocks.payload_size(tape.geometry), size: payload.size })

@@ -49,6 +49,7 @@ pub type Tape {
   where index.size <= geometry.index_blocks
     and data.size <= geometry.data_blocks
     and fingerprints.size == data.size
+  claim every block in @data { block.size <= @geometry.block_size }
   // The checksum that the drive remembers is never out of date, so it can't hide damage.
   claim if @summed is some(Summed { at, checksum }) {
     at < @data.size and checksum == checksum_of(@data[at], at)

@@ -191,6 +191,10 @@ pub fn history(edit tape: Tape) -> List<Generation> fails Problem {
 // or if `browse` would for one of the indexes that it lists.
 pub fn check(edit tape: Tape) -> Report fails Problem {
   claim tape.is_same_as(old tape)
+  claim if succeeds {
+    scanning.are_bad_blocks(result.bad_index_blocks, old tape, :index, tape.end(:index))
+      and scanning.are_bad_blocks(result.bad_data_blocks, old tape, :data, tape.end(:data))
+  }
 
   checking.report(scanning.scan(edit tape))
 }
