@@ -23,6 +23,8 @@ spec fn are_packed(runs: [Span], targets: [Size], end: Int) -> Bool {
   }
 }
 
+pub spec fn Relocation.start(self) -> Int { @targets.first() else @end }
+
 // Whether the original's byte at `from` is kept, and goes to `to`.
 pub spec fn Relocation.moves(self, from: Int, to: Int) -> Bool {
   any i in 0..@targets.size {
@@ -77,7 +79,7 @@ spec fn Relocation.uses_of(self, to: Int, uses: Int, first: Int, limit: Int) -> 
 pub data Relocated { tree: Tree, limit: Size }
 
 pub fn Relocation.new(take kept: AddressSet, start: Size) -> Relocation {
-  claim identical(result.kept, old kept) and (result.targets.first() else result.end) == start
+  claim identical(result.kept, old kept) and result.start() == start
 
   var targets = List<Size>(), end = start
   for i, run in kept.runs {
