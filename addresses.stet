@@ -78,6 +78,45 @@ fn add_span(edit runs: List<Span>, span: Span) {
   }
 }
 
+pub fn AddressSet.intersection(self, other: AddressSet) -> AddressSet {
+  claim every address: Int {
+    result.has(address) == (@has(address) and other.has(address))
+  }
+
+  var shared = List<Span>()
+  parts = @split(other.runs)
+  spec addresses = addresses_in(other.runs)
+  for n, part in parts {
+    invariant size_before(parts, n) <= addresses.size
+    invariant every address: Int {
+      covers(shared, address) == (@has(address) and addresses[..size_before(parts, n)].has(address))
+    }
+
+    prove addresses[..size_before(parts, n + 1)]
+      == addresses[..size_before(parts, n)] + part.span.addresses()
+    if part.run is not none { shared.push(part.span) }
+  }
+
+  prove every address: Int { addresses.has(address) == other.has(address) } by {
+    covers_its_addresses(other.runs, address)
+  }
+
+  AddressSet.of(shared)
+}
+
+pub proof fn covers_its_addresses(spans: [Span], address: Int) {
+  claim addresses_in(spans).has(address) == covers(spans, address)
+  decreases spans.size
+
+  if spans.last() is some(last) {
+    earlier = spans[..spans.size - 1]
+    covers_its_addresses(earlier, address)
+    prove addresses_in(spans) == addresses_in(earlier) + last.addresses()
+    prove if last.has(address) { last.addresses()[address - last.address] == address }
+    prove covers(spans, address) == (covers(earlier, address) or last.has(address))
+  }
+}
+
 // Cuts a file's spans wherever they enter or leave the set.
 pub fn AddressSet.split(self, spans: [Span]) -> List<Part> {
   claim are_parts_of(result, addresses_in(spans))

@@ -204,6 +204,18 @@ pub spec fn byte_at(tape: Tape, address: Int) -> u8? {
   payload.get(address % size)
 }
 
+// Whether no byte can be read at that address or a later one.
+pub spec fn has_no_bytes_from(tape: Tape, first: Int) -> Bool {
+  every address: Int { address < first or byte_at(tape, address) is none }
+}
+
+// Whether none of the blocks that have been appended holds any of a file.
+pub spec fn adds_no_bytes(tape: Tape, earlier: Tape) -> Bool {
+  every at in earlier.end(:data)..tape.end(:data) {
+    (contents_in(tape.blocks(:data)[at], at)?.size else 0) == 0
+  }
+}
+
 // The address that a block's first byte has.
 pub spec fn address_of(block: Int, geometry: Geometry) -> Int { block * (geometry.block_size - 13) }
 

@@ -114,6 +114,10 @@ pub fn append(edit tape: Tape, kind: blocks.Kind, bytes: [u8]) fails Problem {
   claim has_no_index(tape, start + 1, tape.end(:data))
   claim if index_at(tape, start) is some(found) { kind is :index and found == bytes }
   claim if succeeds and kind is :index { is_index(tape, start) }
+  claim every at in start..tape.end(:data) {
+    blocks.contents_in(tape.blocks(:data)[at], at) is none
+  }
+
   claim if succeeds {
     tape.end(:data) == start + blocks.blocks_for(bytes.size, tape.geometry)
   }

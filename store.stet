@@ -169,7 +169,9 @@ pub fn Store.flush(self, edit tape: Tape) fails Problem {
     tape.end(:data) == @flushed_end() and tape.geometry == @geometry
   }
 
-  claim if succeeds { @is_flushed_to(tape) }
+  claim if succeeds {
+    @is_flushed_to(tape) and blocks.has_no_bytes_from(tape, @appended())
+  }
 
   @check_current(tape)
   if not @waiting.is_empty() { append_block(edit tape, @waiting, []) }
@@ -191,6 +193,8 @@ pub fn append_block(edit tape: Tape, first: [u8], second: [u8]) fails Problem {
   claim if succeeds {
     tape.end(:data) == (old tape).end(:data) + 1
       and is_written(tape, (old tape).end(:data), first + second)
+      and blocks.contents_in(tape.blocks(:data)[(old tape).end(:data)], (old tape).end(:data))
+        == some(first + second)
   }
 
   at = tape.end(:data)

@@ -202,7 +202,15 @@ pub fn check(edit tape: Tape) -> Report fails Problem {
 // Copies every index that can be browsed, and every byte of them that can be read, to a cartridge
 // that `format` would take. Returns what `check` would for the original, which it never writes to.
 pub fn copy_tape(edit original: Tape, edit cartridge: Tape) -> Report fails Problem {
-  claim original.is_same_as(old original)
+  claim original.is_same_as(old original) and chain.keeps_indexes(cartridge, old cartridge)
+
+  // A copy that's refused writes nothing, and only a cartridge that's blank enough is written to.
+  claim if fails and not fails :interrupted { cartridge.is_same_as(old cartridge) }
+  claim if front.is_unformatted(old cartridge) {
+    front.is_consistent(cartridge) and if succeeds { front.is_closed(cartridge) }
+  } else {
+    fails and cartridge.is_same_as(old cartridge)
+  }
 
   copying.copy_tape(edit original, edit cartridge)
 }

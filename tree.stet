@@ -4,6 +4,7 @@
 // index would then need, so that nothing has changed if there turns out to be no room.
 part paths, proofs/tree
 
+import ./addresses { covers, covers_its_addresses }
 import ./extents { Extents, Span }
 import ./problem { Problem }
 
@@ -163,6 +164,49 @@ pub fn Tree.each_file(self, visit: fn(Str, File)) {
         }
       }
     }
+  }
+}
+
+// Returns where all of the files' contents are in the data partition.
+pub fn Tree.spans(self) -> List<Span> {
+  claim every names: List<List<u8>> {
+    if @item(names) is some(:file(file)) {
+      every address in file.addresses { covers(result, address) }
+    }
+  }
+
+  var spans = List<Span>()
+  for i, folder in @folders {
+    invariant every done in @folders[..i] { has_spans_of(spans, done) }
+
+    add_spans(edit spans, folder)
+  }
+
+  spans
+}
+
+spec fn has_spans_of(spans: [Span], folder: Folder) -> Bool {
+  every _, node in folder {
+    if node is :file(file) {
+      every address in file.extents.addresses { covers(spans, address) }
+    }
+  }
+}
+
+fn add_spans(edit spans: List<Span>, folder: Folder) {
+  claim has_spans_of(spans, folder)
+  claim every address: Int {
+    if covers(old spans, address) { covers(spans, address) }
+  }
+
+  for _, node in folder {
+    :file(File { extents, .. }) = node else continue
+    found = extents.within(0, extents.size)
+    prove every address in extents.addresses { covers(found, address) } by {
+      covers_its_addresses(found, address)
+    }
+
+    spans.append(found)
   }
 }
 
