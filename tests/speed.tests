@@ -35,3 +35,31 @@ test "small reads don't each pay for their whole block, whichever call makes the
     expect files.read_at(edit tape, "/line", 4 * n, 4) == "39 m".bytes
   }
 }
+
+test "nor do they in a copy, when there are unused bytes between them" {
+  var tape = wide_tape(), next = wide_tape()
+  var volume = tapefs.format(edit tape, day(1))
+  for n in 0..50_000 {
+    volume.write(edit tape, "/{n}", "{n} m")
+    volume.write(edit tape, "/scratch", "x".repeat(300))
+  }
+
+  volume.close(edit tape, day(2))
+  expect tapefs.copy_tape(edit tape, edit next) == tapefs.Report {}
+  expect tapefs.browse(edit next).read(edit next, "/41") == "41 m".bytes
+}
+
+test "a check doesn't build the path of every folder above a deep file" {
+  var tape = wide_tape()
+  var volume = tapefs.format(edit tape, day(1))
+  volume.write(edit tape, "/d", "41 m")
+  for _ in 0..100_000 {
+    volume.make_folder("/e")
+    volume.rename("/d", "/e/d")
+    volume.rename("/e", "/d")
+  }
+
+  volume.close(edit tape, day(2))
+  tape.damage(:data, 2, 14)
+  expect tapefs.check(edit tape).damaged_files.map(file => file.path) == ["/d".repeat(100_001)]
+}
