@@ -38,6 +38,8 @@ with `stet build demo/main.stet -o tmp/demo`, and run `tmp/demo`.
 | `mount(edit tape)` | Returns a `Volume` for the newest complete index. If the tape wasn't closed, it reconciles the partitions and sets `volume.recovery`. |
 | `browse(edit tape, generation)` | Returns the `Files` of an index, or of the newest if you give no number. It never writes. |
 | `history(edit tape)` | Lists the indexes' numbers and times. |
+| `check(edit tape)` | Reads the whole tape, and returns a `Report` of what has decayed. It never writes. |
+| `copy_tape(edit original, edit cartridge)` | Copies every index and all that can be read to a fresh cartridge, and returns the original's `Report`. |
 | `Files`: `list`, `find`, `read`, `read_at`, `generation` | Look at files. `volume.files` shows a volume's own, with its uncommitted changes. |
 | `Volume`: `write`, `write_at`, `append`, `truncate` | Change a file. Only `write` creates one. |
 | `Volume`: `make_folder`, `rename`, `remove` | Change the tree. |
@@ -47,8 +49,8 @@ with `stet build demo/main.stet -o tmp/demo`, and run `tmp/demo`.
 | `Tape`: `winding`, `reload`, `interrupt_after`, `damage` | Count the blocks that passed the head, and simulate faults. |
 
 Every call fails with a `Problem` ([problem.stet](problem.stet)). After `:interrupted`, mount the tape
-again. If it was being formatted and has no index yet, format it again. [NOTES.md](NOTES.md) has the
-smaller rules.
+again. If it was being formatted and has no index yet, format it again. An interrupted copy has to be
+made again. [NOTES.md](NOTES.md) has the smaller rules.
 
 ## The front is no backup
 It's only a quick copy. If something decays in the data partition, the front's copy may still serve, but
@@ -59,20 +61,58 @@ It's only a quick copy. If something decays in the data partition, the front's c
 - **A pinned file's bytes, if they survive only at the front.** The same interruption loses them. So does
   the next front after they're unpinned, overwritten or removed, even for the earlier indexes.
 
-If a tape shows any damage, `browse` it, which never writes, and copy its files to another.
+If a tape shows any damage, use `copy_tape`, which saves both of those, before you mount it.
 
-## Copying a tape
-A tape can be copied block by block to any cartridge with the same block size. Every index records that
+## Checking and copying a tape
+```stet
+var fresh = Tape.new("HYD002", Geometry { block_size: 65536, index_blocks: 4, data_blocks: 4000 })
+report = tapefs.copy_tape(edit tape, edit fresh)  // tapefs.check(edit tape) gives the same report.
+for file in report.damaged_files {
+  Console.print("In index {file.generation}, {file.path} has lost {file.lost}.")
+}
+```
+| A `Report`'s field | What it has |
+|-|-|
+| `bad_index_blocks`, `bad_data_blocks` | Each partition's damaged or torn blocks, even if they hurt no file. |
+| `lost_indexes` | The numbers below the newest that can't be browsed. |
+| `blocks_after_newest` | How many blocks follow the newest index. They may be work that was never committed. |
+| `damaged_files` | For each index, each file with lost bytes, and the offset and size of each lost range. A byte is lost if reading it alone fails. |
+| `is_newest_only_at_front`, `files_only_at_front` | Whether the newest index survives only at the front, and each index's files that have such bytes. |
+
+Every list ascends, and files go by index and then by their paths' bytes. A tape with nothing to report
+gives `Report {}`.
+
+The copy is an ordinary closed tape in version 2, whatever its barcode and geometry. It has each index that
+can be browsed, with the same number, time and files, and lost numbers stay unused. Bytes that indexes
+share are stored once, and those that none uses are left behind. A damaged file keeps its size and its good
+bytes, and its lost bytes still fail with `:damaged`. The copy has no bad block for them, so new decay
+stands out.
+
+Neither call writes to the original. From a fresh load, each winds it at most eight times its used length,
+which is the index partition's capacity plus the data blocks written. They hold the indexes in memory, but
+no contents beyond a few blocks and the pinned files.
+
+These failures write nothing, and are tried in this order:
+1. Both calls fail as `history` would on the original, or as `browse` would for one of its indexes.
+2. `:not_blank`, if `format` would refuse the cartridge in that way. Anything else that's on it stays.
+3. `:no_room(:data)`, and then `:no_room(:index)` if the newest index and its pinned files wouldn't fit.
+
+An interrupted copy has none of the indexes, or the first few, each whole. Its front is written last, so
+its first mount reports a recovery. That mount closes it, so don't take it for the whole copy afterward. If
+it has no index, the same cartridge can take a new copy.
+
+## Copying block by block
+A tape can also be copied block by block to any cartridge with the same block size. Every index records that
 size, so on a cartridge with another one, `mount`, `browse` and `history` fail with
-`:wrong_block_size(written, cartridge)` and write nothing. To change the block size, copy the files.
+`:wrong_block_size(written, cartridge)` and write nothing. To change the block size, use `copy_tape`.
 
-Copy both partitions, or else copy to a blank cartridge. A front that's left over from another tape isn't
-noticed, and can give wrong bytes.
+Copy both partitions, or else copy to a blank cartridge. A cartridge that mixes two tapes' partitions is
+no copy of either. It isn't noticed, and can give wrong bytes.
 
 **A version 1 tape isn't protected.** Its guide begins `TAPEFS, VERSION 1`. It can still be mounted,
 browsed and changed, but it stays in version 1, which doesn't record the block size. On a cartridge with
 another block size, it can give one file's bytes as another's, with no error. To protect its files, copy
-them to a newly formatted tape.
+it with `copy_tape`, from a cartridge with the block size that it was written with.
 
 A volume, or browsed files, can be given their own tape or a true copy with the same barcode and geometry.
 It has to begin with the data blocks that they knew, as those were written, or the call fails with
@@ -84,13 +124,14 @@ So a copy of a damaged tape may be refused, and then has to be mounted afresh.
 A tape is held in memory. [bench/main.stet](bench/main.stet) fills one of 2 GB. On one core, it appends
 about 3 GB a second, and a small file or an overwrite takes under 2 µs. With 200,000 files, a commit
 takes 18 ms, and a mount takes 50 ms and winds 43 of the tape's 7,068 blocks. Every index lists every
-file, so each commit costs about 33 bytes of tape for each file, plus its name.
+file, so each commit costs about 33 bytes of tape for each file, plus its name. Checking that tape, with its
+50 such indexes, takes about 2 s, and copying it about 8 s.
 
 ## What's proved
 These hold for any tape:
 - No call of the file system changes or destroys a block of the data partition, or completes an index
-  that was torn, even if it fails or is interrupted. `browse`, `history` and reads change neither
-  partition.
+  that was torn, even if it fails or is interrupted. `browse`, `history`, `check` and reads change
+  neither partition, and nor does `copy_tape` on the original.
 - `commit` and `close` never fail for lack of room, in either partition. While a volume has changes, both
   have room for its closing index, and its count of the pinned files' copies is right. If it's the
   volume's tape and nothing else has been appended, they can only fail with `:interrupted`.
@@ -110,12 +151,20 @@ These hold for any tape:
 - `format` fails with `:not_blank`, and writes nothing, just when the index partition has blocks or the
   data partition has a complete index. Otherwise, wherever it's interrupted, it leaves a tape that has an
   index or that it doesn't refuse in that way.
+- `check` lists just the blocks whose size or checksum is wrong, in order. The ranges that it works out for
+  a file ascend, don't touch, and have just the bytes that neither a good block nor the front supplies.
+  That it does so for every file, under the right path, is only tested.
+- `copy_tape` writes nothing if it fails for any reason but an interruption, and never writes to a
+  cartridge that `format` would refuse as not blank. A copy that succeeds is closed.
+- A copy that succeeds has an index for each one that it found on the original, and no other, with the same
+  number, paths, sizes and pins. Each byte that a good block or the front supplies is the same in the
+  copy's data partition, and each other byte is missing there. Finding the indexes is only tested.
 - No bytes can make `Tape.from_image` panic. Nor can they make `browse` or `history` panic, unless a
   count of bytes, entries or winding overflows.
 
 The rest hold for a *consistent* tape, which is one whose indexes are readable and in order, and whose
 front is either incomplete or true ([front.stet](front.stet)). It's proved that formatting a tape
-gives one, and that every call keeps it so, wherever it's interrupted and however many volumes share
+or copying to it gives one, and that every call keeps it so, wherever it's interrupted and however many volumes share
 the tape. So does losing records or contents, as damage does when it breaks a checksum.
 - `mount` and `browse` choose the newest complete index in either partition, whether the front is
   current, out of date or torn. A mount never shows an older index than a committed one that's intact in
@@ -138,9 +187,12 @@ The count of each entry's size in an index is proved right. That the counts add 
 written, which needs every entry to be reachable from the top folder, is checked on every commit. A
 wrong total would panic before the index was written.
 
+A copy checks that each byte which it found to be readable can still be read, and would panic if not.
+
 ## What's only tested
 - A change that makes sense is accepted, and is refused for room only if the tape really couldn't be
-  closed after it. `mount` doesn't refuse one of this package's tapes for lack of room at the front.
+  closed after it. `mount` doesn't refuse one of this package's tapes for lack of room at the front,
+  unless it's an interrupted copy that stops at an earlier index which doesn't fit there.
   `format` accepts a blank or cut-off tape that has the room, and only an interruption gives
   `:interrupted`.
 - Pinned files are copied to the front, and reading one stays there. How far the other calls wind, and
@@ -151,9 +203,16 @@ wrong total would panic before the index was written.
   rests on a CRC-64 of the blocks, which also catches accidents and not forgery.
 - A forged index doesn't make `mount`, a read or a change panic, or make a read take more memory than the
   bytes that are really on the tape.
+- `check` and `copy_tape` find just the indexes that `browse` does, and fail as it does. A byte that they
+  count as lost is one that `read_at` fails on. The rest of a report, how far they wind, and that no forged
+  tape makes them panic. Their memory was measured by hand.
+- A copy is refused for room only if it wouldn't fit. It keeps its indexes' times, stores shared bytes once
+  and writes no bad block. If it's interrupted, the indexes that it has show the original's files, and it
+  isn't closed.
 - A listing is sorted and has no name twice, an index keeps its time, and an image keeps the whole tape.
 - FORMAT.txt and the blocks are enough to read a tape: a Python script that shares no code with the
-  package reads a new one. Given the block size, it also reads a version 1 tape that has been changed.
+  package reads a new one, and copies with and without lost bytes. Given the block size, it also reads a version 1 tape that has been changed.
 
 The whole package is also compared with a plain map of paths, over random changes, interruptions, damage
-and volumes that share a tape.
+and volumes that share a tape. Checks and copies of random decayed tapes are compared with reading every
+byte of every index alone.
