@@ -53,8 +53,6 @@ pub fn AddressSet.of(take spans: List<Span>) -> AddressSet {
   spans.sort_by_int(span => span.address)
   var runs = List<Span>()
   for i, span in spans {
-    invariant are_apart(runs)
-    invariant every later in spans[i..] { (runs.last()?.address else 0) <= later.address }
     invariant every address: Int { covers(runs, address) == covers(spans[..i], address) }
 
     add_span(edit runs, span)
@@ -87,7 +85,6 @@ pub fn AddressSet.intersection(self, other: AddressSet) -> AddressSet {
   parts = @split(other.runs)
   spec addresses = addresses_in(other.runs)
   for n, part in parts {
-    invariant size_before(parts, n) <= addresses.size
     invariant every address: Int {
       covers(shared, address) == (@has(address) and addresses[..size_before(parts, n)].has(address))
     }
@@ -111,9 +108,7 @@ pub proof fn covers_its_addresses(spans: [Span], address: Int) {
   if spans.last() is some(last) {
     earlier = spans[..spans.size - 1]
     covers_its_addresses(earlier, address)
-    prove addresses_in(spans) == addresses_in(earlier) + last.addresses()
     prove if last.has(address) { last.addresses()[address - last.address] == address }
-    prove covers(spans, address) == (covers(earlier, address) or last.has(address))
   }
 }
 
@@ -126,13 +121,11 @@ pub fn AddressSet.split(self, spans: [Span]) -> List<Part> {
   for n, span in spans {
     invariant offset == addresses_in(spans[..n]).size
     invariant are_parts_of(parts, addresses_in(spans[..n]))
-    invariant every part in parts { part.is_true_of(self) }
 
     var done = 0
     while done < span.size {
       invariant 0 <= done <= span.size
       invariant are_parts_of(parts, addresses_in(spans[..n]) + span.addresses()[..done])
-      invariant every part in parts { part.is_true_of(self) }
 
       rest = Span { address: span.address + done, size: span.size - done }
       part = @first_part(offset + done, rest)

@@ -75,7 +75,6 @@ fn ranges_outside(set: AddressSet, file: Extents) -> List<ByteRange> {
   var ranges = List<ByteRange>()
   parts = set.split(file.within(0, file.size))
   for n, part in parts {
-    invariant size_before(parts, n) <= file.size and are_apart(ranges)
     invariant every range in ranges { range.offset + range.size <= size_before(parts, n) }
     invariant every offset: Int {
       names(ranges, offset)

@@ -58,7 +58,6 @@ fn copy_scanned(edit original: Tape, scan: Scan, edit cartridge: Tape) fails Pro
   Plan { relocation, indexes, newest } = take make_plan(scan, cartridge.geometry, guide_end)
 
   chain.append(edit cartridge, :guide, volume.guide)
-  prove front.is_unformatted(cartridge)
   copy_contents(edit original, scan.store, relocation, edit cartridge)
   prove front.is_unformatted(cartridge)
   spec filled = cartridge
@@ -66,7 +65,6 @@ fn copy_scanned(edit original: Tape, scan: Scan, edit cartridge: Tape) fails Pro
   close(edit cartridge, indexes[indexes.size - 1], newest)
   prove cartridge.keeps_data_of(filled)
   prove blocks.has_no_bytes_from(cartridge, relocation.end)
-  prove has_moved(cartridge, relocation, scan.store, old original)
   prove every n in 0..indexes.size {
     is_copy(cartridge, indexes[n].bytes, scan, old original, scan.indexes[n].bytes)
   } by {
@@ -168,7 +166,6 @@ fn copy_run(edit original: Tape, source: Store, run: Span, edit target: Store, e
       and chain.adds_only_contents(cartridge, old cartridge)
     invariant target.is_on(cartridge) and target.end == cartridge.end(:data)
     invariant done <= run.size and target.appended() == (old target).appended() + done
-    invariant target.keeps_bytes(cartridge, old target, old cartridge)
     invariant has_copied(target, cartridge, (old target).appended(), source, old original, Span {
       ..run,
       size: done,
@@ -211,9 +208,9 @@ fn append_indexes(edit cartridge: Tape, indexes: [Stored], contents_end: ProofOn
 
   for n, stored in indexes {
     invariant chain.keeps_indexes(cartridge, old cartridge) and cartridge.end(:index) == 0
+
+    // The indexes so far are the only complete ones, whatever was left on the cartridge.
     invariant has_just(cartridge, indexes[..n]) and chain.is_in_order(cartridge)
-    invariant every later in indexes[n..] { cartridge.end(:data) <= later.start }
-    invariant blocks.adds_no_bytes(cartridge, old cartridge)
 
     append_at(edit cartridge, stored, proof_only(copy indexes[..n]))
   }

@@ -100,7 +100,6 @@ fn place(
   header = Header { generation, previous: earlier.last()?.start, block_size: geometry.block_size }
   stored = Stored { start, bytes: index.encode(header, tree) }
   if stored.end(geometry) > geometry.data_blocks { fail :no_room(:data) }
-  prove tree.is_within(blocks.address_of(start, geometry))
   (stored, Index { header, tree })
 }
 

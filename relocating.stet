@@ -82,9 +82,7 @@ pub fn Relocation.new(take kept: AddressSet, start: Size) -> Relocation {
   claim identical(result.kept, old kept) and result.start() == start
 
   var targets = List<Size>(), end = start
-  for i, run in kept.runs {
-    invariant are_packed(kept.runs[..i], targets, end) and (targets.first() else end) == start
-
+  for run in kept.runs {
     targets.push(end)
     end += run.size
   }

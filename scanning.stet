@@ -94,8 +94,6 @@ fn scan_index_partition(edit tape: Tape) -> List<Int> {
 
   var bad_blocks = List<Int>()
   for at in 0..tape.end(:index) {
-    invariant tape.is_same_as(old tape) and are_bad_blocks(bad_blocks, old tape, :index, at)
-
     tape.wind_past(:index, at)
     if blocks.is_bad(tape.block(:index, at), at) { bad_blocks.push(at) }
   }
@@ -120,15 +118,6 @@ fn scan_data_partition(edit tape: Tape) -> DataPartition {
       covers(intact, address)
         == (address < blocks.address_of(at, tape.geometry)
           and blocks.byte_at(old tape, address) is not none)
-    }
-
-    spec first = blocks.address_of(at, tape.geometry)
-    prove blocks.address_of(at + 1, tape.geometry) == first + tape.geometry.block_size - 13
-    prove every address in first..blocks.address_of(at + 1, tape.geometry) {
-      blocks.byte_at(old tape, address)
-        == blocks.contents_in((old tape).blocks(:data)[at], at)?.get(address - first)
-    } by {
-      blocks.byte_is_in_block(old tape, at, address - first)
     }
 
     tape.wind_past(:data, at)

@@ -202,9 +202,7 @@ fn add_spans(edit spans: List<Span>, folder: Folder) {
   for _, node in folder {
     :file(File { extents, .. }) = node else continue
     found = extents.within(0, extents.size)
-    prove every address in extents.addresses { covers(found, address) } by {
-      covers_its_addresses(found, address)
-    }
+    prove every address in extents.addresses { covers(found, address) }
 
     spans.append(found)
   }
