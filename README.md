@@ -98,8 +98,8 @@ These failures write nothing, and are tried in this order:
 3. `:no_room(:data)`, and then `:no_room(:index)` if the newest index and its pinned files wouldn't fit.
 
 An interrupted copy has none of the indexes, or the first few, each whole. Its front is written last, so
-its first mount reports a recovery. That mount closes it, so don't take it for the whole copy afterward. If
-it has no index, the same cartridge can take a new copy.
+it never looks closed before it has them all, and its first mount reports a recovery. That mount closes it,
+so don't take it for the whole copy afterward. If it has no index, the same cartridge can take a new copy.
 
 ## Copying block by block
 A tape can also be copied block by block to any cartridge with the same block size. Every index records that
@@ -153,7 +153,7 @@ These hold for any tape:
   index or that it doesn't refuse in that way.
 - `check` lists just the blocks whose size or checksum is wrong, in order. The ranges that it works out for
   a file ascend, don't touch, and have just the bytes that neither a good block nor the front supplies.
-  That it does so for every file, under the right path, is only tested.
+  That the report has those for every file, under the right path, is only tested.
 - `copy_tape` writes nothing if it fails for any reason but an interruption, and never writes to a
   cartridge that `format` would refuse as not blank. A copy that succeeds is closed.
 - A copy that succeeds has an index for each one that it found on the original, and no other, with the same
@@ -164,8 +164,8 @@ These hold for any tape:
 
 The rest hold for a *consistent* tape, which is one whose indexes are readable and in order, and whose
 front is either incomplete or true ([front.stet](front.stet)). It's proved that formatting a tape
-or copying to it gives one, and that every call keeps it so, wherever it's interrupted and however many volumes share
-the tape. So does losing records or contents, as damage does when it breaks a checksum.
+or copying to it gives one, and that every call keeps it so, wherever it's interrupted and however many
+volumes share the tape. So does losing records or contents, as damage does when it breaks a checksum.
 - `mount` and `browse` choose the newest complete index in either partition, whether the front is
   current, out of date or torn. A mount never shows an older index than a committed one that's intact in
   the data partition.
@@ -208,10 +208,11 @@ A copy checks that each byte which it found to be readable can still be read, an
   tape makes them panic. Their memory was measured by hand.
 - A copy is refused for room only if it wouldn't fit. It keeps its indexes' times, stores shared bytes once
   and writes no bad block. If it's interrupted, the indexes that it has show the original's files, and it
-  isn't closed.
+  isn't closed before it has them all.
 - A listing is sorted and has no name twice, an index keeps its time, and an image keeps the whole tape.
 - FORMAT.txt and the blocks are enough to read a tape: a Python script that shares no code with the
-  package reads a new one, and copies with and without lost bytes. Given the block size, it also reads a version 1 tape that has been changed.
+  package reads a new one, and copies with and without lost bytes. Given the block size, it also reads a
+  version 1 tape that has been changed.
 
 The whole package is also compared with a plain map of paths, over random changes, interruptions, damage
 and volumes that share a tape. Checks and copies of random decayed tapes are compared with reading every
