@@ -1,9 +1,7 @@
 # Notes
 
 ## Open questions about the spec
-- **Should a copy be refused if an earlier index wouldn't fit at the cartridge's front?** The ticket asks
-  only that the newest fits, so it isn't. But if that copy is interrupted just after such an index, what it
-  holds can be browsed, checked and copied, while `mount` fails with `:no_room(:index)`.
+None.
 
 ## Rules that must always hold
 1. Nothing that's committed to the data partition is ever overwritten.
@@ -28,6 +26,8 @@
     before it has them all.
 15. From a fresh load, a check or a copy winds the original at most eight times its used length. Neither
     holds file contents in memory, beyond a few blocks and the pinned files.
+16. A restored file never reads differently from the one that it came from, until it's changed.
+17. A restore changes no other file, and one that's refused, or fails as damaged, changes nothing.
 
 ## Other rules
 - A path's names are split at `/`, and extra slashes mean nothing. A name can't be `.` or `..`, or hold
@@ -61,7 +61,8 @@
   changes are accepted, but can never be committed.
 - Browsed files know the whole data partition as it was when they were browsed, whichever index they
   show. So they refuse an older, shorter copy of the tape.
-- A bad path, a place past a file's end or a lack of room is reported before `:wrong_tape` or `:stale`.
+- A bad path, a place past a file's end or a lack of room is reported before `:wrong_tape` or `:stale`,
+  except by `restore`, which reports those two first.
 - A `close` with nothing new to put at the front reads it, and rewrites it only if it's torn or damaged.
 - A tape whose newest index and pinned files wouldn't fit at the front can be browsed but not mounted.
   Only another program or an interrupted copy makes one.
@@ -77,3 +78,8 @@
   for each of its lost bytes, or before there's a block for each lower number.
 - On a copy, each lost range is an extent of its own, so a damaged file's entry can be larger. A pinned
   file's lost bytes count toward the room that it needs at the front.
+- A copy needs room at the front only for its newest index, since an interrupted copy has to be made again.
+- A restore shares the old file's bytes, but writes again those that another file has now, since an index's
+  extents can't overlap. It doesn't look for the same contents at other addresses.
+- A restore is a change even if the destination has those bytes already, as a write is.
+- A restore that has to write a lost byte again fails with `:damaged`, but only if it has the room.
