@@ -87,6 +87,10 @@ pub spec fn is_changed_item(item: Item?, earlier: Item?, change: Change) -> Bool
       and item is some(:file(now))
       and now.addresses == span.addresses()
       and now.is_pinned == (earlier is some(:file(was)) and was.is_pinned)
+    :put_extents(extents) => earlier is not some(:folder)
+      and item is some(:file(now))
+      and now.addresses == extents.addresses
+      and now.is_pinned == (earlier is some(:file(was)) and was.is_pinned)
     :overwrite(offset, span) => earlier is some(:file(was))
       and item is some(:file(now))
       and offset <= was.addresses.size
@@ -193,9 +197,10 @@ pub spec fn uses_by(node: Node, address: Int) -> Int {
   if node is :file(file) { file.extents.addresses.count_of(address) } else { 0 }
 }
 
-pub spec fn adds_address(change: Change, address: Int) -> Bool {
+pub spec fn uses_added(change: Change, address: Int) -> Int {
   match change {
-    :put(span) | :overwrite(_, span) => span.has(address)
-    else => false
+    :put(span) | :overwrite(_, span) => Int(span.has(address))
+    :put_extents(extents) => extents.addresses.count_of(address)
+    else => 0
   }
 }

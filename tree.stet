@@ -63,6 +63,7 @@ pub data FileInfo { size: Size, is_pinned: Bool }
 pub type Change =
   | make_folder
   | put(Span)
+  | put_extents(read Extents)
   | overwrite(Size, Span)
   | truncate(Size)
   | set_pinned(Bool)
@@ -185,6 +186,17 @@ pub fn Tree.spans(self) -> List<Span> {
   spans
 }
 
+// Returns the same for all but the file at that path, if there is one. Its folder has to exist.
+pub fn Tree.spans_beside(self, path: Str) -> List<Span> fails Problem {
+  place = @locate(path)
+  var spans = List<Span>()
+  for i, folder in @folders {
+    add_spans(edit spans, folder, if i == place.folder { place.name } else { none })
+  }
+
+  spans
+}
+
 spec fn has_spans_of(spans: [Span], folder: Folder) -> Bool {
   every _, node in folder {
     if node is :file(file) {
@@ -193,13 +205,14 @@ spec fn has_spans_of(spans: [Span], folder: Folder) -> Bool {
   }
 }
 
-fn add_spans(edit spans: List<Span>, folder: Folder) {
-  claim has_spans_of(spans, folder)
+fn add_spans(edit spans: List<Span>, folder: Folder, skipped: Str? = none) {
+  claim if skipped is none { has_spans_of(spans, folder) }
   claim every address: Int {
     if covers(old spans, address) { covers(spans, address) }
   }
 
-  for _, node in folder {
+  for name, node in folder {
+    if skipped == name { continue }
     :file(File { extents, .. }) = node else continue
     found = extents.within(0, extents.size)
     prove every address in extents.addresses { covers(found, address) }
@@ -244,11 +257,8 @@ pub fn Tree.plan(self, path: Str, change: Change) -> Plan fails Problem {
   before = @folders[place.folder].get(name)
   after = match change {
     :make_folder => if before is none { folder_usage(name) } else { fail :exists(path) }
-    :put(span) => {
-      if before is some(:folder(_)) { fail :not_a_file(path) }
-      is_pinned = before is some(:file(file)) and file.is_pinned
-      file_usage(name, Int(span.size > 0), span.size, is_pinned)
-    }
+    :put(span) => file_usage(name, Int(span.size > 0), span.size, @pin_at(place, path))
+    :put_extents(extents) => file_usage(name, extents.count(), extents.size, @pin_at(place, path))
     :overwrite(offset, span) => {
       File { extents, is_pinned } = @file_at(place, path)
       if offset > extents.size { fail :past_end(path) }
@@ -316,6 +326,15 @@ spec fn Tree.has_counts_for(self, plan: Plan) -> Bool {
         span.size,
         before is some(:file(file)) and file.is_pinned,
       )
+    :put_extents(extents) => before is not some(:folder(_))
+      and is_file_usage(
+        listing,
+        copies,
+        name,
+        extents.count(),
+        extents.size,
+        before is some(:file(file)) and file.is_pinned,
+      )
     :overwrite(offset, span) => before is some(:file(file))
       and offset <= file.extents.size
       and is_file_usage(
@@ -363,7 +382,7 @@ pub fn Tree.apply(edit self, plan: Plan) {
   claim @is_changed_from(old self, plan.path, plan.change)
   claim every address: Int {
     uses_in_all(@folders, address)
-      <= uses_in_all(old @folders, address) + Int(adds_address(plan.change, address))
+      <= uses_in_all(old @folders, address) + uses_added(plan.change, address)
   }
 
   spec earlier = self
@@ -372,7 +391,7 @@ pub fn Tree.apply(edit self, plan: Plan) {
   prove every address: Int {
     plan.change is :move_to(_)
       or uses_at(@folders, plan.place, address)
-        <= uses_at(earlier.folders, plan.place, address) + Int(adds_address(plan.change, address))
+        <= uses_at(earlier.folders, plan.place, address) + uses_added(plan.change, address)
   } by {
     adds_only_its_span(@folders, earlier.folders, plan, address)
   }
@@ -405,6 +424,11 @@ fn Tree.change_place(edit self, plan: Plan) {
       file.extents.truncate(0)
       if span.size > 0 { file.extents.push(span.size, span.address) }
     }
+    :put_extents(extents) => {
+      edit node = @folders[folder].get_or_insert(name, :file(File { extents: Extents.new() }))
+      :file(file) = edit node else stale_plan()
+      file.extents = extents
+    }
     :overwrite(offset, span) =>
       @planned_file(plan.place).extents.overwrite(offset, span.size, span.address)
     :truncate(size) => @planned_file(plan.place).extents.truncate(size)
@@ -430,6 +454,13 @@ fn Tree.file_at(self, place: Place, path: Str) -> read File fails Problem {
   node = @folders[place.folder].get(place.name) else fail :missing(path)
   :file(file) = node else fail :not_a_file(path)
   file
+}
+
+// Whether a file that's put in that place is pinned. A folder can't be replaced.
+fn Tree.pin_at(self, place: Place, path: Str) -> Bool fails Problem {
+  node = @folders[place.folder].get(place.name) else return false
+  :file(file) = node else fail :not_a_file(path)
+  file.is_pinned
 }
 
 fn Tree.locate(self, path: Str) -> Place fails Problem {

@@ -43,6 +43,25 @@ test "a file grows, shrinks and is replaced" {
   expect tree.describe("/lines") == "a=9 b=2 old/"
 }
 
+test "a file is given whole extents, and keeps its pin" {
+  var tree = survey(), extents = Extents.new()
+  extents.push(2, 70)
+  extents.push(4, 30)
+  tree.change("/lines/b", :set_pinned(true))
+  tree.change("/lines/b", :put_extents(extents))
+  tree.change("/lines/c", :put_extents(Extents.new()))
+  expect tree.describe("/lines") == "a=0 b=6 c=0 old/"
+  expect tree.pinned_spans() == extents.within(0, 6)
+  expect tree.plan("/lines", :put_extents(extents)) fails :not_a_file("/lines")
+}
+
+test "the spans beside a path leave out just that file, and not its namesake" {
+  var tree = survey()
+  tree.change("/b", :put(span(3)))
+  expect tree.spans_beside("/b") == [span(5)] and tree.spans_beside("lines//b") == [span(3)]
+  expect tree.spans_beside("/c") == [span(3), span(5)]
+}
+
 test "a folder moves with all that it holds" {
   var tree = survey()
   tree.change("/lines/old", :remove)

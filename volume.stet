@@ -381,7 +381,7 @@ fn Volume.reconcile(edit self, edit tape: Tape) fails Problem {
 }
 
 fn Volume.change(edit self, path: Str, change: Change) fails Problem {
-  proved require change is not :put(_) | :overwrite(_, _)
+  proved require change is not :put(_) | :put_extents(_) | :overwrite(_, _)
   claim if fails { identical(self, old self) } else { @has_changes }
   claim if succeeds { @files.tree.is_changed_from(old @files.tree, path, change) }
 

@@ -162,7 +162,7 @@ proof fn adds_only_its_span(folders: [Folder], earlier: [Folder], plan: Plan, ad
   require is_changed_at_place(folders, earlier, plan)
   claim plan.change is :move_to(_)
     or uses_at(folders, plan.place, address)
-      <= uses_at(earlier, plan.place, address) + Int(adds_address(plan.change, address))
+      <= uses_at(earlier, plan.place, address) + uses_added(plan.change, address)
 
   if plan.change is :put(span) | :overwrite(_, span) {
     extents.counts_in_range(span.address, span.address + span.size, address)
