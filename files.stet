@@ -113,6 +113,14 @@ pub spec fn Files.is_newest_on(self, tape: Tape) -> Bool {
   }
 }
 
+// Reads the index with that number, or else the newest.
+internal fn browse(edit tape: Tape, generation: Int?) -> Files fails Problem {
+  front.Survey { latest, copies, .. } = take front.survey(edit tape)
+  var stored = latest
+  if generation is some(number) { stored = chain.find(edit tape, stored, number) }
+  Files.of(stored, Store.new(tape, copies))
+}
+
 internal fn Files.of(stored: Stored, take store: Store) -> Files fails Problem {
   // No index's addresses are used with another block size than the one that it records.
   proved require chain.suits(stored.bytes, store.geometry)

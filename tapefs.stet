@@ -11,7 +11,6 @@ import ./front
 import ./index
 import ./problem
 import ./scanning
-import ./store { Store }
 import ./tape as drive
 import ./tree
 import ./volume
@@ -150,10 +149,7 @@ pub fn browse(edit tape: Tape, generation: Int? = none) -> Files fails Problem {
     }
   }
 
-  front.Survey { latest, copies, .. } = take front.survey(edit tape)
-  var stored = latest
-  if generation is some(number) { stored = chain.find(edit tape, stored, number) }
-  Files.of(stored, Store.new(tape, copies))
+  files.browse(edit tape, generation)
 }
 
 // Lists the indexes that can be browsed, oldest first. It winds over the whole data partition.

@@ -1,12 +1,14 @@
 // A tape that's mounted for writing. Changes are kept once an index for them has been committed.
+import ./addresses { AddressSet }
 import ./blocks
 import ./chain { Stored }
 import ./copies { Copies }
 import ./extents { Span }
-import ./files { Files }
+import ./files { Files, browse }
 import ./front { Survey }
 import ./index { Generation, Header }
 import ./problem { Problem }
+import ./restoring { Layout }
 import ./store { Store }
 import ./tape { BlockSize, Geometry, Tape }
 import ./tree { Change, Plan, Tree, Usage, names_of }
@@ -37,7 +39,7 @@ pub type Volume {
     if fails { identical(self, old self) }
   }
   // Those that aren't given the tape move no bytes, and keep the volume on the tape.
-  claim every pub method except [write, write_at, append, commit, close] {
+  claim every pub method except [write, write_at, append, restore, commit, close] {
     identical(@files.store, old @files.store) and every tape: Tape {
       if (old self).is_on(tape) { @is_on(tape) }
     }
@@ -236,6 +238,25 @@ pub fn Volume.append(edit self, edit tape: Tape, path: Str, bytes: [u8]) fails P
 
   size = @files.tree.file(path).extents.size
   @write_at(edit tape, path, size, bytes)
+}
+
+// Creates the file at `new_path`, or replaces its contents, with the bytes that `path` had in the
+// index with that number. It shares them with that index, and doesn't write them again, unless
+// another file has them now.
+pub fn Volume.restore(edit self, edit tape: Tape, generation: Int, path: Str, new_path: Str)
+    fails Problem {
+  @files.store.check_current(tape)
+  earlier = browse(edit tape, generation)
+  source = earlier.tree.file(path).extents
+  taken = AddressSet.of(@files.tree.spans_beside(new_path))
+  Layout { extents, rewritten } = take restoring.lay_out(source, taken, @files.store.next_address())
+  plan = @plan(new_path, :put_extents(extents), rewritten.size)
+
+  // It's all read before any is written, so that damage can't stop the restore halfway.
+  bytes = earlier.store.read(edit tape, rewritten, 0, rewritten.size)
+  @files.store.append(edit tape, bytes)
+  @files.tree.apply(plan)
+  @has_changes = true
 }
 
 // Keeps a file's first `size` bytes.

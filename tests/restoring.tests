@@ -1,0 +1,173 @@
+import tapefs { FileInfo, Problem, Report, Tape, Volume }
+import ./helpers { cartridge, day, names, soundings }
+import ./samples { sample_tape }
+
+fn mounted(take tape: Tape) -> (Tape, Volume) {
+  volume = tapefs.mount(edit tape)
+  (tape, volume)
+}
+
+fn formatted() -> (Tape, Volume) {
+  var tape = cartridge()
+  volume = tapefs.format(edit tape, day(1))
+  (tape, volume)
+}
+
+fn text(edit tape: Tape, generation: Int, path: Str) -> Text {
+  files = tapefs.browse(edit tape, generation)
+  files.read(edit tape, path).utf8_lossy()
+}
+
+fn is_pinned(volume: Volume, path: Str) -> Bool {
+  volume.files.find(path)?.kind is some(:file(FileInfo { is_pinned: true, .. }))
+}
+
+// Expects a restore to fail in that way, and to change neither the tape nor the volume.
+fn expect_refused(
+  take volume: Volume,
+  take tape: Tape,
+  generation: Int,
+  path: Str,
+  new_path: Str,
+  problem: Problem,
+) {
+  before = (tape.to_image(), volume.files.list("/"), volume.has_changes)
+  expect volume.restore(edit tape, generation, path, new_path) fails problem
+  expect (tape.to_image(), volume.files.list("/"), volume.has_changes) == before
+}
+
+test "a removed file comes back, and costs only an index" {
+  var (tape, volume) = mounted(sample_tape())
+  end = tape.end(:data)
+  volume.restore(edit tape, 3, "/b", "/b")
+  expect volume.files.read(edit tape, "/b") == "hello".bytes
+  volume.close(edit tape, day(5))
+  expect tape.end(:data) == end + 1
+
+  tape.reload()
+  files = tapefs.mount(edit tape).files
+  expect files.generation().number == 5 and files.read(edit tape, "/b") == "hello".bytes
+  expect tapefs.check(edit tape) == Report {}
+  expect tapefs.browse(edit tape, 4).find("/b") is none
+}
+
+test "an overwritten file comes back, and is then a file like any other" {
+  var (tape, volume) = mounted(sample_tape())
+  end = tape.end(:data)
+  volume.restore(edit tape, 2, "/lines/a", "/lines/a")
+  volume.commit(edit tape, day(5))
+  expect tape.end(:data) == end + 1
+
+  volume.write_at(edit tape, "/lines/a", 0, "C")
+  volume.commit(edit tape, day(6))
+  expect text(edit tape, 6, "/lines/a") == "C" + "A".repeat(728)
+  expect text(edit tape, each(2, 5), "/lines/a") == "A".repeat(729)
+  expect text(edit tape, 4, "/lines/a") == "A".repeat(243) + "B".repeat(243) + "A".repeat(243)
+}
+
+test "a replaced file keeps its pin, and is read from the front" {
+  var (tape, volume) = mounted(sample_tape())
+  volume.restore(edit tape, 3, "/b", "/about")
+  volume.close(edit tape, day(5))
+  tape.reload()
+  volume = tapefs.mount(edit tape)
+  expect is_pinned(volume, "/about") and volume.files.read(edit tape, "/about") == "hello".bytes
+  expect tape.winding == tape.end(:index)
+  expect volume.files.find("/b") is none and text(edit tape, 4, "/about") == "North Sound"
+}
+
+test "a new file isn't pinned, and doesn't last unless it's committed" {
+  var (tape, volume) = mounted(sample_tape())
+  volume.remove("/about")
+  volume.restore(edit tape, 4, "/about", "/lines/about")
+  expect volume.files.read(edit tape, "/lines/about") == "North Sound".bytes
+  expect not is_pinned(volume, "/lines/about")
+
+  volume = tapefs.mount(edit tape)
+  expect is_pinned(volume, "/about") and volume.files.find("/lines/about") is none
+}
+
+test "a restore is refused for its index, then for its source, and then for its destination" {
+  var (tape, volume) = mounted(sample_tape())
+  before = tape.to_image()
+  expect volume.restore(edit tape, 9, "/b", "/none/b") fails :no_generation(9)
+  expect volume.restore(edit tape, 4, "/b", "/none/b") fails :missing("/b")
+  expect volume.restore(edit tape, 3, "/b", "/none/b") fails :missing("/none/b")
+  expect volume.restore(edit tape, 2, "/lines", "/c") fails :not_a_file("/lines")
+  expect volume.restore(edit tape, 3, "/b", "/lines") fails :not_a_file("/lines")
+  volume.commit(edit tape, day(5))
+  expect tape.to_image() == before
+
+  expect_refused(volume, tape, -1, "/..", "/..", :no_generation(-1))
+  expect_refused(volume, tape, 3, "/", "/..", :bad_path("/"))
+  expect_refused(volume, tape, 3, "/b", "/", :bad_path("/"))
+  expect_refused(volume, tape, 3, "/b", "/about/b", :not_a_folder("/about/b"))
+}
+
+test "a wrong tape or a stale volume comes before all of those" {
+  var (tape, volume) = mounted(sample_tape())
+  expect_refused(volume, formatted().0, 9, "/..", "/..", :wrong_tape)
+
+  var other = tapefs.mount(edit tape)
+  other.make_folder("/tides")
+  other.commit(edit tape, day(5))
+  expect_refused(volume, tape, each(3, 9), each("/b", "/.."), each("/b", "/.."), :stale)
+}
+
+test "a file comes back on a tape that has no room to write it again" {
+  var (tape, volume) = formatted()
+  volume.write(edit tape, "/big", soundings(40_000))
+  volume.commit(edit tape, day(2))
+  volume.remove("/big")
+  volume.commit(edit tape, day(3))
+  expect volume.write(edit tape, "/big", soundings(40_000)) fails :no_room(:data)
+  volume.restore(edit tape, 2, "/big", "/big")
+  volume.close(edit tape, day(4))
+  tape.reload()
+  expect tapefs.mount(edit tape).files.read(edit tape, "/big") == soundings(40_000)
+
+  // A second one can't share its bytes.
+  expect_refused(volume, tape, 2, "/big", "/again", :no_room(:data))
+}
+
+test "a pinned destination needs room at the front" {
+  var (tape, volume) = formatted()
+  volume.write(edit tape, "/p", soundings(3000))
+  volume.commit(edit tape, day(2))
+  volume.write(edit tape, "/p", "x")
+  volume.pin("/p")
+  volume.commit(edit tape, day(3))
+  expect volume.restore(edit tape, 2, "/p", "/p") fails :no_room(:index)
+  expect volume.files.read(edit tape, "/p") == "x".bytes
+  volume.unpin("/p")
+  volume.restore(edit tape, 2, "/p", "/p")
+  expect volume.files.read(edit tape, "/p") == soundings(3000)
+}
+
+test "just the bytes that another file still has are written again" {
+  var (tape, volume) = formatted()
+  volume.write(edit tape, "/big", soundings(40_000))
+  volume.commit(edit tape, day(2))
+  volume.truncate("/big", 2 * 243)
+  volume.rename("/big", "/start")
+  if each(true, false) { volume.commit(edit tape, day(3)) }
+
+  end = tape.end(:data)
+  volume.restore(edit tape, 2, "/big", "/big")
+  volume.close(edit tape, day(4))
+  expect tape.end(:data) == end + 2 + 1
+  files = tapefs.mount(edit tape).files
+  expect files.read(edit tape, "/big") == soundings(40_000)
+  expect files.read(edit tape, "/start") == soundings(2 * 243)
+  expect tapefs.check(edit tape) == Report {}
+}
+
+test "a file can be restored twice, and the newest index doesn't show later changes" {
+  var (tape, volume) = mounted(sample_tape())
+  volume.write_at(edit tape, "/about", 0, "South")
+  for path in ["/c", "/d"] { volume.restore(edit tape, 4, "/about", path) }
+  volume.close(edit tape, day(5))
+  expect names(tapefs.mount(edit tape).files) == "about c d lines"
+  expect text(edit tape, 5, each("/c", "/d")) == "North Sound"
+  expect text(edit tape, 5, "/about") == "South Sound"
+}
