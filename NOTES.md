@@ -81,5 +81,8 @@ None.
 - A copy needs room at the front only for its newest index, since an interrupted copy has to be made again.
 - A restore shares the old file's bytes, but writes again those that another file has now, since an index's
   extents can't overlap. It doesn't look for the same contents at other addresses.
+- Each extent takes room in the index and at the front, so a restore may write short runs again too. It weighs
+  a few layouts, from sharing all that it can to a single extent, and takes the one that fits in the fewest
+  blocks with a closing index. If none fits, it's refused as the one with the fewest blocks is.
 - A restore is a change even if the destination has those bytes already, as a write is.
 - A restore that has to write a lost byte again fails with `:damaged`, but only if it has the room.

@@ -531,7 +531,7 @@ fn entry_of(name: Str, node: Node) -> Entry {
 
 // These sizes follow the encodings in index.stet and front.stet.
 const count_size = 8
-const span_size = 16
+pub const span_size = 16
 const no_usage = Usage { listing: 0 }
 
 fn usage_in(folder: Folder) -> Usage {

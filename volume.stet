@@ -249,7 +249,10 @@ pub fn Volume.restore(edit self, edit tape: Tape, generation: Int, path: Str, ne
   earlier = browse(edit tape, generation)
   source = earlier.tree.file(path).extents
   taken = AddressSet.of(@files.tree.spans_beside(new_path))
-  Layout { extents, rewritten } = take restoring.lay_out(source, taken, @files.store.next_address())
+  layouts = restoring.layouts(source, taken, @files.store.next_address())
+  costs = layouts.map(layout => @cost_of(layout, new_path))
+  cheapest = costs.find_min_by(cost => cost) else panic("a restore has a layout")
+  Layout { extents, rewritten } = layouts[cheapest]
   plan = @plan(new_path, :put_extents(extents), rewritten.size)
 
   // It's all read before any is written, so that damage can't stop the restore halfway.
@@ -438,6 +441,17 @@ fn Volume.plan(self, path: Str, change: Change, size: Size) -> Plan fails Proble
   plan = @files.tree.plan(path, change)
   check_room(@files.store.geometry, @files.store.end_after(size), plan.usage)
   plan
+}
+
+// Returns whether a restore to that path would be refused for room, and where the data partition
+// would end after a closing index. So the least is the shortest of those that fit, if any does.
+fn Volume.cost_of(self, layout: Layout, path: Str) -> (Bool, Int) fails Problem {
+  geometry = @files.store.geometry
+  usage = @files.tree.plan(path, :put_extents(layout.extents)).usage
+  used = @files.store.end_after(layout.rewritten.size)
+  end = used + blocks.blocks_for(index.encoded_size(usage.listing), geometry)
+  check_room(geometry, used, usage) catch _ { return (true, end) }
+  (false, end)
 }
 
 fn Volume.span_for(self, bytes: [u8]) -> Span {

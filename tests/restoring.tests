@@ -171,3 +171,48 @@ test "a file can be restored twice, and the newest index doesn't show later chan
   expect text(edit tape, 5, each("/c", "/d")) == "North Sound"
   expect text(edit tape, 5, "/about") == "South Sound"
 }
+
+// Index 2 has /a whole. Since then, one byte in every `step` of its first `size` has been changed.
+fn patched(whole: Size, size: Size, step: Int) -> (Tape, Volume) {
+  var (tape, volume) = formatted()
+  volume.write(edit tape, "/a", soundings(whole))
+  volume.commit(edit tape, day(2))
+  for at in 0..size by step { volume.write_at(edit tape, "/a", at, "x") }
+  volume.commit(edit tape, day(3))
+  (tape, volume)
+}
+
+test "short runs are written again if pointing at them would take more, but long ones aren't" {
+  var (tape, volume) = patched(20_000, 40 * 6, 6)
+  volume.truncate("/a", 243)
+  end = tape.end(:data)
+  volume.restore(edit tape, 2, "/a", "/b")
+  volume.close(edit tape, day(4))
+
+  // One block has the first 243 bytes. The index has 80 extents for /a, and only two for /b.
+  expect tape.end(:data) == end + 1 + (32 + 8 + 2 * 18 + 82 * 16).ceil_div(243)
+  expect tapefs.browse(edit tape).read(edit tape, "/b") == soundings(20_000)
+}
+
+test "they aren't if that would take a block of its own" {
+  var (tape, volume) = patched(4, 4, 2)
+  volume.remove("/a")
+  end = tape.end(:data)
+  volume.restore(edit tape, 3, "/a", "/a")
+  volume.close(edit tape, day(4))
+  expect tape.end(:data) == end + 1
+}
+
+test "longer runs are written again if the front has no room for their extents" {
+  var (tape, volume) = patched(30_000, 4000, 100)
+  volume.write(edit tape, "/a", soundings(3 * 243))
+  volume.pin("/a")
+  end = tape.end(:data)
+  volume.restore(edit tape, 3, "/a", "/b")
+  volume.close(edit tape, day(4))
+
+  // The run after the last changed byte is still shared.
+  expect tape.end(:data) == end + 3901.ceil_div(243) + 1
+  expect tapefs.browse(edit tape).read(edit tape, "/b")
+    == tapefs.browse(edit tape, 3).read(edit tape, "/a")
+}
