@@ -30,3 +30,12 @@ test "a tape from the first version takes changes, and stays in that version" {
   expect tapefs.browse(edit tape).read(edit tape, "/new") == "hello".bytes
   expect blocks_of(tape, :data).all(block => block.get(4) != 'I' or block.le64(13) == 1)
 }
+
+test "a file is restored on a tape from the first version, which stays in that version" {
+  var tape = Tape.from_image(sample)
+  var volume = tapefs.mount(edit tape)
+  volume.restore(edit tape, 2, "/lines/øst/1", "/first")
+  volume.close(edit tape, day(4))
+  expect tapefs.browse(edit tape).read(edit tape, "/first") == "41.5 ".repeat(60).bytes
+  expect blocks_of(tape, :data).all(block => block.get(4) != 'I' or block.le64(13) == 1)
+}

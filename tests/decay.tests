@@ -65,7 +65,7 @@ fn take_step(edit volume: Volume, edit tape: Tape, edit rng: random.Rng) {
     0
   }
 
-  match rng.below(17) {
+  match rng.below(19) {
     0..=2 => volume.write(edit tape, path, bytes)
     3..=6 => volume.write_at(edit tape, path, place, bytes)
     7 => volume.truncate(path, place)
@@ -74,6 +74,10 @@ fn take_step(edit volume: Volume, edit tape: Tape, edit rng: random.Rng) {
     12 => volume.rename(path, paths[rng.below(paths.size)])
     13 => volume.remove(path)
     14 => volume.commit(edit tape, day(rng.below(100)))
+    15 | 16 => {
+      generation = 1 + rng.below(volume.files.generation().number)
+      volume.restore(edit tape, generation, path, paths[rng.below(paths.size)])
+    }
     else => volume.close(edit tape, day(rng.below(100)))
   }
 }
@@ -211,6 +215,44 @@ test "checks and copies agree with reads, as a tape is used, decays and is copie
     expect_closed(next, seen)
     expect_little_winding(tape)
     tape = next
+  }
+}
+
+// Restores a file, and expects it to read as it did, both at once and after a commit.
+fn expect_restored(take tape: Tape, source: Seen, path: Str) {
+  var volume = tapefs.mount(edit tape)
+  before = tape.to_image()
+  volume.restore(edit tape, source.generation.number, source.path, path) catch :damaged(_) {
+    expect source.bytes.has(none) and tape.to_image() == before and not volume.has_changes
+    return
+  }
+
+  expect volume.files.find(path)?.kind is some(:file(info)) and info.size == source.bytes.size
+  for offset, byte in source.bytes {
+    expect read_alone(volume.files, edit tape, path, offset) == byte
+  }
+
+  volume.commit(edit tape, day(1))
+  files = tapefs.browse(edit tape)
+  for offset, byte in source.bytes { expect read_alone(files, edit tape, path, offset) == byte }
+}
+
+test "a file that's restored on a decayed tape or its copy reads as it did, or is refused" (
+  seed: u32,
+) {
+  var rng = random.new(seed), tape = blank_tape(data_blocks: 5000, index_blocks: 300)
+  var next = copy tape
+  _ = tapefs.format(edit tape, day(1))
+  use(edit tape, edit rng)
+  decay(edit tape, edit rng)
+  _ = tapefs.copy_tape(edit tape, edit next) catch :no_index { return }
+  if rng.below(2) == 0 { tape = next }
+  newest = tapefs.mount(edit tape).files.generation()
+  sources = everything_on(tape).filter(item => item.entry.kind is :file(_))
+  var targets = sources.filter(item => item.generation == newest).map(item => item.path)
+  targets.push("/new")
+  for source in sources {
+    expect_restored(tape, source, targets[rng.below(targets.size)])
   }
 }
 

@@ -45,6 +45,13 @@ test "a huge file in blocks that are empty fails its reads, and doesn't stop a m
   expect files.read_at(edit tape, "/a", payload, 1 << 56) fails :damaged(1)
 }
 
+test "a huge file in blocks that are empty is restored without filling the memory" {
+  var tape = hollow_tape([], index_of([file("a", "f", [(0, 20_000 * payload)])]))
+  var volume = tapefs.mount(edit tape)
+  volume.restore(edit tape, 1, "/a", "/a")
+  expect volume.restore(edit tape, 1, "/a", "/b") fails :damaged(0)
+}
+
 test "a huge file that begins with a real byte fails its reads too" {
   extents = [(0, 1), (payload, 19_999 * payload)]
   var tape = hollow_tape(block("D", 0, "x"), index_of([file("a", each("f", "p"), extents)]))
@@ -167,6 +174,11 @@ test "no forged numbers make a call panic, fill the memory or overwrite data" (s
     read_all(volume.files, edit tape)
     _ = volume.append(edit tape, "/0", "y") catch :no_room(:index) {}
     _ = volume.pin("/1") catch :no_room(:index) {}
+    (number, path) = (1 + rng.below(2), "/{rng.below(3)}")
+    _ = volume.restore(edit tape, number, path, "/{rng.below(4)}") catch problem {
+      expect problem is :unreadable_index(_) | :no_generation(_) | :no_room(_) | :damaged(_)
+    }
+
     volume.close(edit tape, day(1))
     read_all(tapefs.mount(edit tape).files, edit tape)
     expect blocks_of(tape, :data).starts_with(before)

@@ -11,6 +11,10 @@ type Change =
   | make_folder(Text)
   | remove(Text)
   | rename(Text, Text)
+  | restore(Source, Text)
+
+// `bytes` are what the model says that the file had in that index, if it was one.
+data Source { generation: Int, path: Text, bytes: List<u8>? }
 
 data Item { is_folder: Bool = false, is_pinned: Bool = false, bytes: List<u8> = [] }
 type Model = Map<Text, Item>
@@ -36,6 +40,21 @@ fn draw_change(edit rng: random.Rng, model: Model) -> Change {
   }
 }
 
+// `committed` has the files of each index in turn. Most restores name a file of one of those.
+fn draw_restore(edit rng: random.Rng, committed: [Model]) -> Change {
+  generation = 1 + rng.below(committed.size + 1)
+  earlier = committed.get(generation - 1) else Model()
+  other = paths[rng.below(paths.size)]
+  used = earlier.keys()
+  path = if used.is_empty() or rng.below(8) == 0 { other } else { used[rng.below(used.size)] }
+  source = Source { generation, path, bytes: file_in(earlier, path)?.bytes }
+  :restore(source, if rng.below(2) == 0 { path } else { other })
+}
+
+fn draw_any(edit rng: random.Rng, model: Model, committed: [Model]) -> Change {
+  if rng.below(6) == 0 { draw_restore(edit rng, committed) } else { draw_change(edit rng, model) }
+}
+
 fn perform(edit volume: Volume, edit tape: Tape, change: Change) {
   match change {
     :write(path, bytes) => volume.write(edit tape, path, bytes)
@@ -46,6 +65,7 @@ fn perform(edit volume: Volume, edit tape: Tape, change: Change) {
     :make_folder(path) => volume.make_folder(path)
     :remove(path) => volume.remove(path)
     :rename(path, new_path) => volume.rename(path, new_path)
+    :restore(source, path) => volume.restore(edit tape, source.generation, source.path, path)
   }
 }
 
@@ -57,6 +77,7 @@ fn changed(before: Model, change: Change) -> Model? {
       item = if is_free(before, path) { Item {} } else { try file_in(before, path) }
       model[path] = Item { ..item, bytes }
     }
+    :restore(source, path) => return changed(before, :write(path, try source.bytes))
     :write_at(path, offset, bytes) => {
       item = try file_in(before, path)
       rest = item.bytes[min(offset + bytes.size, item.bytes.size)..]
@@ -188,7 +209,7 @@ test "a tape agrees with the model, through interruptions and until it's full" (
         tear: Tear = if rng.below(4) == 0 { :untouched } else { :torn(rng.below(80)) }
         run.tape.interrupt_after(rng.below(12), tear)
       }
-      else => run.change(draw_change(edit rng, run.model))
+      else => run.change(draw_any(edit rng, run.model, run.committed))
     }
 
     expect blocks_of(run.tape, :data).starts_with(before)
@@ -233,13 +254,39 @@ test "a change is refused exactly when the tape couldn't be closed after it" (se
   expect contents(tapefs.browse(edit tape), edit tape) == model
 }
 
+// Returns where the data partition would end after a change and a close, or none if there's no
+// room.
+fn end_after(take volume: Volume, take tape: Tape, change: Change) -> Int? {
+  perform(edit volume, edit tape, change) catch :no_room(_) { return none }
+  volume.close(edit tape, day(1))
+  tape.end(:data)
+}
+
+test "a restore fits wherever a write of its bytes would, and takes no more tape" (seed: u32) {
+  var rng = random.new(seed)
+  var tape = blank_tape(data_blocks: 80 + rng.below(200), index_blocks: 3 + rng.below(14))
+  volume = tapefs.format(edit tape, day(1))
+  var run = Run { tape, volume, model: Model(), committed: [Model()] }
+  for _ in 0..150 {
+    if rng.below(8) == 0 { run.commit(closes: rng.below(2) == 0) }
+    change = draw_any(edit rng, run.model, run.committed)
+    if change is :restore(Source { bytes: some(bytes), .. }, path)
+        and changed(run.model, change) is not none
+        and end_after(run.volume, run.tape, :write(path, bytes)) is some(written) {
+      expect end_after(run.volume, run.tape, change) is some(restored) and restored <= written
+    }
+
+    run.change(change)
+  }
+}
+
 // A volume, and what it should show.
 type User { volume: Volume, model: Model }
 
 // Takes one step. `committed` has the files of each index in turn.
 fn User.step(edit self, edit tape: Tape, edit rng: random.Rng, edit committed: List<Model>) {
   if rng.below(4) > 0 {
-    change = draw_change(edit rng, @model)
+    change = draw_any(edit rng, @model, committed)
     next = changed(@model, change) else return
     perform(edit @volume, edit tape, change)
     @model = next

@@ -1,6 +1,6 @@
 import tapefs { FileInfo, Problem, Report, Tape, Volume }
 import ./helpers { cartridge, day, names, soundings }
-import ./samples { sample_tape }
+import ./samples { sample_saved_by_its_front, sample_tape, sample_without }
 
 fn mounted(take tape: Tape) -> (Tape, Volume) {
   volume = tapefs.mount(edit tape)
@@ -215,4 +215,31 @@ test "longer runs are written again if the front has no room for their extents" 
   expect tape.end(:data) == end + 3901.ceil_div(243) + 1
   expect tapefs.browse(edit tape).read(edit tape, "/b")
     == tapefs.browse(edit tape, 3).read(edit tape, "/a")
+}
+
+test "lost bytes stay lost if they're shared, and stop a restore that has to write them again" {
+  var (tape, volume) = mounted(sample_without([2]))
+  expect volume.restore(edit tape, 2, "/lines/a", "/c") fails :damaged(_)
+  expect tape.end(:data) == sample_tape().end(:data) and not volume.has_changes
+
+  volume.restore(edit tape, 2, "/lines/a", "/lines/a")
+  expect volume.files.read_at(edit tape, "/lines/a", 0, 486) == "A".repeat(486).bytes
+  expect volume.files.read_at(edit tape, "/lines/a", 486, 1) fails :damaged(_)
+}
+
+test "an index and a file that survive only at the front will do" {
+  var (tape, volume) = mounted(sample_saved_by_its_front())
+  path = each("/about", "/c")
+  volume.restore(edit tape, 4, "/about", path)
+  volume.close(edit tape, day(5))
+  expect text(edit tape, 5, path) == "North Sound"
+}
+
+test "an index that has decayed since the mount fails as browsing it does" {
+  var (tape, volume) = mounted(sample_tape())
+  volume.make_folder("/tides")
+  volume.commit(edit tape, day(5))
+  tape.damage(:data, tape.end(:data) - 1, 14)
+  expect tapefs.browse(edit tape, 5) fails :no_generation(5)
+  expect_refused(volume, tape, 5, "/about", "/c", :no_generation(5))
 }
