@@ -74,4 +74,13 @@ fn main() {
   var cartridge = Tape.new("BENCH2", geometry)
   timed("copy", () => { _ = tapefs.copy_tape(edit tape, edit cartridge) })
   Console.print("That wound {tape.winding} blocks, and wrote {cartridge.end(:data)}.")
+
+  newest = volume.files.generation().number
+  timed("restore a small file from the newest index", () => {
+    volume.restore(edit tape, newest, "/0/0.xyz", "/again.xyz")
+  })
+
+  timed("restore the long one from 49 indexes back", () => {
+    volume.restore(edit tape, 2, "/line", "/line")
+  })
 }
