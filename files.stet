@@ -115,6 +115,23 @@ pub spec fn Files.is_newest_on(self, tape: Tape) -> Bool {
 
 // Reads the index with that number, or else the newest.
 internal fn browse(edit tape: Tape, generation: Int?) -> Files fails Problem {
+  claim if succeeds {
+    result.tree.is_within(blocks.address_of(tape.end(:data), tape.geometry))
+  }
+
+  claim if succeeds and front.is_consistent(tape) { result.is_on(tape) }
+  claim every saved: Files {
+    every earlier: Tape {
+      if saved.is_saved_on(earlier)
+          and chain.keeps_indexes(tape, earlier)
+          and front.is_consistent(tape)
+          and generation is some(number)
+          and number == saved.generation().number {
+        succeeds and result.shows(tape, saved, earlier)
+      }
+    }
+  }
+
   front.Survey { latest, copies, .. } = take front.survey(edit tape)
   var stored = latest
   if generation is some(number) { stored = chain.find(edit tape, stored, number) }

@@ -197,6 +197,10 @@ pub spec fn uses_by(node: Node, address: Int) -> Int {
   if node is :file(file) { file.extents.addresses.count_of(address) } else { 0 }
 }
 
+pub spec fn Tree.uses_at_path(self, path: Str, address: Int) -> Int {
+  if @file_of(path) is some(file) { file.addresses.count_of(address) } else { 0 }
+}
+
 pub spec fn uses_added(change: Change, address: Int) -> Int {
   match change {
     :put(span) | :overwrite(_, span) => Int(span.has(address))

@@ -3,32 +3,68 @@
 // What's at an address never changes, so the file can point at its old bytes. But no two extents of
 // an index may overlap, so any that another file has now are written again. And each extent takes
 // room in the index, so it can be cheaper to write a short run again than to point at it.
-import ./addresses { AddressSet, Part }
-import ./extents { Extents, Span }
+import ./addresses { AddressSet, Part, are_parts_of, size_before }
+import ./extents { Extents, Span, counts_in_range }
 import ./tree { span_size }
 
 // `extents` are the restored file's. The bytes at `rewritten` have to be appended, in that order.
 pub data Layout { extents: Extents, rewritten: Extents }
+
+// Whether each byte is at its old address, or else is appended from there. No address is used twice
+// unless the source did that, and none is one that's taken.
+pub spec fn Layout.restores(self, source: [Int], taken: AddressSet, next: Int) -> Bool {
+  @has_bytes_of(source, next) and every address: Int {
+    @extents.addresses.count_of(address)
+      <= uses_allowed(source, taken, next, @rewritten.size, address)
+  }
+}
+
+pub spec fn Layout.has_bytes_of(self, source: [Int], next: Int) -> Bool {
+  leads_to(@extents.addresses, source, @rewritten.addresses, next)
+}
+
+spec fn leads_to(addresses: [Int], source: [Int], rewritten: [Int], next: Int) -> Bool {
+  addresses.size == source.size
+    and (every i in 0..source.size {
+      addresses[i] == source[i] or rewritten.get(addresses[i] - next) == source[i]
+    })
+}
+
+spec fn uses_allowed(source: [Int], taken: AddressSet, next: Int, added: Int, address: Int) -> Int {
+  Int(next <= address < next + added)
+    + if taken.has(address) { 0 } else { source.count_of(address) }
+}
 
 // Returns the layouts to choose from. The first takes the fewest bytes, but contents and indexes
 // each fill whole blocks, and the front is small. So the others trade one for the other, from the
 // fewest bytes of contents to a single extent.
 // `taken` has the other files' addresses, and `next` is that of the next byte to be appended.
 pub fn layouts(source: Extents, taken: AddressSet, next: Size) -> List<Layout> {
+  claim every layout in result { layout.restores(source.addresses, taken, next) }
+
   parts = taken.split(source.within(0, source.size))
   var price = span_size, choices: List<List<Bool>> = [worth_sharing(parts, price)]
   choices.push_unique(worth_sharing(parts, 0))
   while price <= source.size {
+    invariant every shared in choices { shares_nothing_taken(shared, parts) }
+
     price *= 2
     choices.push_unique(worth_sharing(parts, price))
   }
 
-  choices.map(shared => lay_out(parts, shared, next))
+  set: ProofOnly<AddressSet> = proof_only(taken)
+  choices.map(shared => lay_out(parts, shared, next, source.addresses, set))
+}
+
+spec fn shares_nothing_taken(shared: [Bool], parts: [Part]) -> Bool {
+  shared.size == parts.size and every n in 0..parts.size { parts[n].run is none or not shared[n] }
 }
 
 // Says which parts to share, for the least cost if each extent costs `price` bytes. Parts that are
 // written again one after another make a single extent.
 fn worth_sharing(parts: [Part], price: Int) -> List<Bool> {
+  claim shares_nothing_taken(result, parts)
+
   // How much less the parts from each one on cost if the part before them is written again.
   var savings = List.filled(parts.size + 1, 0)
   for n, part in reverse parts {
@@ -38,6 +74,8 @@ fn worth_sharing(parts: [Part], price: Int) -> List<Bool> {
 
   var shared = List<Bool>()
   for n, part in parts {
+    invariant shares_nothing_taken(shared, parts[..n])
+
     new_extent = if shared.last() == false { 0 } else { price }
     shared.push(part.run is none and price + savings[n + 1] <= new_extent + part.span.size)
   }
@@ -45,15 +83,40 @@ fn worth_sharing(parts: [Part], price: Int) -> List<Bool> {
   shared
 }
 
-fn lay_out(parts: [Part], shared: [Bool], next: Size) -> Layout {
+fn lay_out(
+  parts: [Part],
+  shared: [Bool],
+  next: Size,
+  source: ProofOnly<List<Int>>,
+  taken: ProofOnly<AddressSet>,
+) -> Layout {
+  proved require are_parts_of(parts, source) and every part in parts { part.is_true_of(taken) }
+  proved require shares_nothing_taken(shared, parts)
+  claim result.restores(source, taken, next)
+
   var extents = Extents.new(), rewritten = Extents.new()
   for n, part in parts {
+    invariant extents.size == size_before(parts, n) <= source.size
+    invariant leads_to(extents.addresses, source[..extents.size], rewritten.addresses, next)
+    invariant every used: Int {
+      extents.addresses.count_of(used)
+        <= uses_allowed(source[..extents.size], taken, next, rewritten.size, used)
+    }
+
     Span { address, size } = part.span
+    target = if shared[n] { address } else { next + rewritten.size }
+    prove source[..extents.size + size] == source[..extents.size] + part.span.addresses()
+    prove every used: Int {
+      range_list(target, target + size).count_of(used) == Int(target <= used < target + size)
+    } by {
+      counts_in_range(target, target + size, used)
+    }
+
     if shared[n] {
       // Old extents aren't joined, since a read only uses a copy at the front that has a whole one.
-      extents.push(size, address)
+      extents.push(size, target)
     } else {
-      extents.overwrite(extents.size, size, next + rewritten.size)
+      extents.overwrite(extents.size, size, target)
       rewritten.push(size, address)
     }
   }

@@ -1,20 +1,24 @@
-fn cost(layout: Layout, price: Int) -> Int {
-  layout.rewritten.size + price * layout.extents.count()
-}
-
-test "no other choice of parts to share costs less" (drawn: List<(u8, Bool)>, price: u8) {
-  var parts = List<Part>(), offset: Size = 0
-  for (number, is_taken) in drawn.first_items(7) {
-    span = Span { address: 2 * offset, size: 1 + number % 50 }
-    parts.push(Part { offset, span, run: if is_taken { 0 } else { none } })
-    offset += span.size
+test "no other choice of parts to share costs less" (drawn: List<(u8, Bool)>, number: u8) {
+  price = Int(number % 40)
+  var source = Extents.new(), spans = List<Span>()
+  for (size, is_taken) in drawn.first_items(7) {
+    span = Span { address: 2 * source.size, size: 1 + size % 50 }
+    source.push(span.size, span.address)
+    if is_taken { spans.push(span) }
   }
 
-  shared = worth_sharing(parts, price % 40)
-  for n, part in parts { expect part.run is none or not shared[n] }
-  least = cost(lay_out(parts, shared, 1000), price % 40)
+  taken = AddressSet.of(spans)
+  parts = taken.split(source.within(0, source.size))
+  least = cost(source, taken, worth_sharing(parts, price), price)
   for bits in 0..1 << parts.size {
     other = List.filled_by(parts.size, n => parts[n].run is none and (bits >> n) % 2 == 1)
-    expect least <= cost(lay_out(parts, other, 1000), price % 40)
+    expect least <= cost(source, taken, other, price)
   }
+}
+
+fn cost(source: Extents, taken: AddressSet, shared: [Bool], price: Int) -> Int {
+  parts = taken.split(source.within(0, source.size))
+  for n, part in parts { expect part.run is none or not shared[n] }
+  layout = lay_out(parts, shared, 1000, source.addresses, proof_only(taken))
+  layout.rewritten.size + price * layout.extents.count()
 }

@@ -188,9 +188,21 @@ pub fn Tree.spans(self) -> List<Span> {
 
 // Returns the same for all but the file at that path, if there is one. Its folder has to exist.
 pub fn Tree.spans_beside(self, path: Str) -> List<Span> fails Problem {
+  claim every address: Int {
+    if succeeds and not covers(result, address) {
+      uses_in_all(@folders, address) == @uses_at_path(path, address)
+    }
+  }
+
   place = @locate(path)
   var spans = List<Span>()
   for i, folder in @folders {
+    invariant every address: Int {
+      covers(spans, address)
+        or uses_in_all(@folders[..i], address)
+          == if i > place.folder { uses_at(@folders, place, address) } else { 0 }
+    }
+
     add_spans(edit spans, folder, if i == place.folder { place.name } else { none })
   }
 
@@ -208,10 +220,31 @@ spec fn has_spans_of(spans: [Span], folder: Folder) -> Bool {
 fn add_spans(edit spans: List<Span>, folder: Folder, skipped: Str? = none) {
   claim if skipped is none { has_spans_of(spans, folder) }
   claim every address: Int {
+    covers(spans, address)
+      or uses_in(folder, address)
+        == if skipped is some(name) and folder.get(name) is some(node) {
+          uses_by(node, address)
+        } else {
+          0
+        }
+  }
+
+  claim every address: Int {
     if covers(old spans, address) { covers(spans, address) }
   }
 
   for name, node in folder {
+    invariant every address: Int {
+      covers(spans, address)
+        or folder.entry_list()[..folder.size - _rest.size()]
+            .sum(entry => uses_by(entry.value, address))
+          == if skipped is some(left) and not _rest.has(left) and folder.get(left) is some(found) {
+            uses_by(found, address)
+          } else {
+            0
+          }
+    }
+
     if skipped == name { continue }
     :file(File { extents, .. }) = node else continue
     found = extents.within(0, extents.size)
@@ -382,7 +415,13 @@ pub fn Tree.apply(edit self, plan: Plan) {
   claim @is_changed_from(old self, plan.path, plan.change)
   claim every address: Int {
     uses_in_all(@folders, address)
-      <= uses_in_all(old @folders, address) + uses_added(plan.change, address)
+      <= uses_in_all(old @folders, address)
+        + uses_added(plan.change, address)
+        - if plan.change is :put_extents(_) {
+          (old self).uses_at_path(plan.path, address)
+        } else {
+          0
+        }
   }
 
   spec earlier = self

@@ -3,7 +3,7 @@ import ./addresses { AddressSet }
 import ./blocks
 import ./chain { Stored }
 import ./copies { Copies }
-import ./extents { Span }
+import ./extents { Extents, Span }
 import ./files { Files, browse }
 import ./front { Survey }
 import ./index { Generation, Header }
@@ -11,7 +11,7 @@ import ./problem { Problem }
 import ./restoring { Layout }
 import ./store { Store }
 import ./tape { BlockSize, Geometry, Tape }
-import ./tree { Change, Plan, Tree, Usage, names_of }
+import ./tree { Change, Plan, Tree, Usage, names_of, uses_in_all }
 
 pub const guide: [u8] = embed "FORMAT.txt"
 
@@ -71,6 +71,16 @@ pub spec fn Volume.is_at_end_of(self, tape: Tape) -> Bool {
 pub proof fn Volume.stays_on(self, tape: Tape, earlier: Tape) {
   require @is_on(earlier), chain.keeps_indexes(tape, earlier), front.is_consistent(tape)
   claim @is_on(tape)
+}
+
+// So does winding it.
+proof fn Volume.stays_wound(self, tape: Tape, earlier: Tape) {
+  require tape.is_same_as(earlier)
+  claim if @is_on(earlier) {
+    @is_on(tape) and @files.store.keeps_bytes(tape, @files.store, earlier)
+  }
+
+  if @is_on(earlier) { front.losing_records_is_harmless(tape, earlier) }
 }
 
 // `abandoned_blocks` counts the blocks after the index that was mounted. If it isn't 0, changes
@@ -245,21 +255,43 @@ pub fn Volume.append(edit self, edit tape: Tape, path: Str, bytes: [u8]) fails P
 // another file has them now.
 pub fn Volume.restore(edit self, edit tape: Tape, generation: Int, path: Str, new_path: Str)
     fails Problem {
+  claim chain.keeps_indexes(tape, old tape)
+  claim if (old self).is_on(old tape) { @is_on(tape) }
+  claim if fails and not fails :interrupted { tape.is_same_as(old tape) }
+  claim if not (old self).is_for(old tape) { fails :wrong_tape and identical(tape, old tape) }
+  claim if (old self).is_for(old tape) and not (old self).is_at_end_of(old tape) { fails :stale }
+
+  // Only that path changes, and it keeps its pin if it had one.
+  claim if succeeds {
+    any extents: Extents {
+      @files.tree.is_changed_from(old @files.tree, new_path, :put_extents(extents))
+    }
+  }
+
+  claim if succeeds and (old self).is_on(old tape) {
+    @files.keeps_files(tape, old @files, old tape, names_of(new_path))
+  }
+
+  // It has just the bytes that were committed with that index, whatever has been done since.
+  claim every saved: Files {
+    every then: Tape {
+      every bytes: List<u8> {
+        if succeeds
+            and (old self).is_on(old tape)
+            and saved.is_saved_on(then)
+            and chain.keeps_indexes(old tape, then)
+            and saved.generation().number == generation
+            and saved.holds(then, path, bytes) {
+          @files.holds(tape, new_path, bytes)
+        }
+      }
+    }
+  }
+
   @files.store.check_current(tape)
   earlier = browse(edit tape, generation)
-  source = earlier.tree.file(path).extents
-  taken = AddressSet.of(@files.tree.spans_beside(new_path))
-  layouts = restoring.layouts(source, taken, @files.store.next_address())
-  costs = layouts.map(layout => @cost_of(layout, new_path))
-  cheapest = costs.find_min_by(cost => cost) else panic("a restore has a layout")
-  Layout { extents, rewritten } = layouts[cheapest]
-  plan = @plan(new_path, :put_extents(extents), rewritten.size)
-
-  // It's all read before any is written, so that damage can't stop the restore halfway.
-  bytes = earlier.store.read(edit tape, rewritten, 0, rewritten.size)
-  @files.store.append(edit tape, bytes)
-  @files.tree.apply(plan)
-  @has_changes = true
+  proof @stays_wound(tape, old tape)
+  @restore_from(edit tape, earlier, path, new_path)
 }
 
 // Keeps a file's first `size` bytes.
@@ -434,6 +466,67 @@ fn Volume.change_contents(edit self, edit tape: Tape, path: Str, change: Change,
   @has_changes = true
 }
 
+fn Volume.restore_from(edit self, edit tape: Tape, earlier: Files, path: Str, new_path: Str)
+    fails Problem {
+  proved require earlier.store.end == @files.store.end
+    and earlier.store.flushed_end() == earlier.store.end
+  proved require @is_at_end_of(tape) and earlier.tree.is_within(@files.store.appended())
+  claim if fails { identical(self, old self) } else { @has_changes }
+  claim if (old self).is_on(old tape) { @is_on(tape) }
+  claim chain.keeps_indexes(tape, old tape)
+  claim if fails and not fails :interrupted { tape.is_same_as(old tape) }
+  claim if (old self).is_on(old tape) { @files.store.keeps_bytes(tape, old @files.store, old tape) }
+  claim if succeeds {
+    any extents: Extents {
+      @files.tree.is_changed_from(old @files.tree, new_path, :put_extents(extents))
+    }
+  }
+
+  // Even on a damaged tape, each byte has its old address, or else is what was read from there.
+  claim if succeeds {
+    earlier.tree.file_of(path) is some(was)
+      and @files.tree.file_of(new_path) is some(now)
+      and now.addresses.size == was.addresses.size
+      and every i in 0..now.addresses.size {
+        now.addresses[i] == was.addresses[i]
+          or (@files.store.byte_at(tape, now.addresses[i]) is some(byte)
+            and earlier.store.has_byte(old tape, was.addresses[i], byte))
+      }
+  }
+
+  claim every bytes: List<u8> {
+    if succeeds
+        and (old self).is_on(old tape)
+        and earlier.is_on(old tape)
+        and earlier.holds(old tape, path, bytes) {
+      @files.holds(tape, new_path, bytes)
+    }
+  }
+
+  source = earlier.tree.file(path).extents
+  prove every address: Int {
+    source.addresses.count_of(address) <= uses_in_all(earlier.tree.folders, address)
+  } by {
+    earlier.tree.has_uses_of(path, address)
+  }
+
+  Layout { extents, rewritten } = take @cheapest_layout(source, new_path)
+  plan = @plan(new_path, :put_extents(extents), rewritten.size)
+
+  // It's all read before any is written, so that damage can't stop the restore halfway.
+  contents = earlier.store.read(edit tape, rewritten, 0, rewritten.size)
+  proof @stays_wound(tape, old tape)
+  prove every i in 0..extents.size {
+    extents.addresses[i] == source.addresses[i]
+      or (contents.get(extents.addresses[i] - @files.store.appended()) is some(byte)
+        and earlier.store.has_byte(old tape, source.addresses[i], byte))
+  }
+
+  @files.store.append(edit tape, contents)
+  @files.tree.apply(plan)
+  @has_changes = true
+}
+
 // Plans a change that appends `size` bytes of contents, if there's room for it.
 fn Volume.plan(self, path: Str, change: Change, size: Size) -> Plan fails Problem {
   from path, change
@@ -441,6 +534,30 @@ fn Volume.plan(self, path: Str, change: Change, size: Size) -> Plan fails Proble
   plan = @files.tree.plan(path, change)
   check_room(@files.store.geometry, @files.store.end_after(size), plan.usage)
   plan
+}
+
+fn Volume.cheapest_layout(self, source: Extents, path: Str) -> Layout fails Problem {
+  spec next = @files.store.appended()
+  proved require every address: Int {
+    source.addresses.count_of(address) <= Int(0 <= address < next)
+  }
+
+  claim if succeeds { result.has_bytes_of(source.addresses, next) }
+
+  // With it in place of the file at that path, no two bytes would share an address.
+  claim every address: Int {
+    if succeeds {
+      uses_in_all(@files.tree.folders, address)
+          - @files.tree.uses_at_path(path, address)
+          + result.extents.addresses.count_of(address)
+        <= Int(0 <= address < next + result.rewritten.size)
+    }
+  }
+
+  taken = AddressSet.of(@files.tree.spans_beside(path))
+  var layouts = restoring.layouts(source, taken, @files.store.next_address())
+  costs = layouts.map(layout => @cost_of(layout, path))
+  layouts.swap_remove(costs.find_min_by(cost => cost) else panic("a restore has a layout"))
 }
 
 // Returns whether a restore to that path would be refused for room, and where the data partition

@@ -193,3 +193,7 @@ proof fn Tree.lists_children(self, entries: [Entry], names: [List<u8>], folder: 
     identical(node_of(@folders, names + [name.bytes]), @folders[folder].get(name))
   }
 }
+
+pub proof fn Tree.has_uses_of(self, path: Str, address: Int) {
+  claim @uses_at_path(path, address) <= uses_in_all(@folders, address)
+}
