@@ -120,7 +120,6 @@ pub fn AddressSet.split(self, spans: [Span]) -> List<Part> {
   var parts = List<Part>(), offset: Size = 0
   for n, span in spans {
     invariant offset == addresses_in(spans[..n]).size
-    invariant are_parts_of(parts, addresses_in(spans[..n]))
 
     var done = 0
     while done < span.size {

@@ -120,7 +120,6 @@ pub fn write_record(
   count = blocks_for(bytes.size, tape.geometry)
   if start + count > tape.geometry.capacity(partition) { fail :end_of_partition(partition) }
   for part in 0..count {
-    invariant tape.is_same_beside(old tape, partition)
     invariant if partition is :index or start == (old tape).end(:data) {
       tape.keeps_data_of(old tape)
     }

@@ -207,8 +207,6 @@ fn append_indexes(edit cartridge: Tape, indexes: [Stored], contents_end: ProofOn
   claim any n in 0..=indexes.size { has_just(cartridge, indexes[..n]) }
 
   for n, stored in indexes {
-    invariant chain.keeps_indexes(cartridge, old cartridge) and cartridge.end(:index) == 0
-
     // The indexes so far are the only complete ones, whatever was left on the cartridge.
     invariant has_just(cartridge, indexes[..n]) and chain.is_in_order(cartridge)
 

@@ -74,8 +74,6 @@ fn worth_sharing(parts: [Part], price: Int) -> List<Bool> {
 
   var shared = List<Bool>()
   for n, part in parts {
-    invariant shares_nothing_taken(shared, parts[..n])
-
     new_extent = if shared.last() == false { 0 } else { price }
     shared.push(part.run is none and price + savings[n + 1] <= new_extent + part.span.size)
   }

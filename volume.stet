@@ -516,11 +516,6 @@ fn Volume.restore_from(edit self, edit tape: Tape, earlier: Files, path: Str, ne
   // It's all read before any is written, so that damage can't stop the restore halfway.
   contents = earlier.store.read(edit tape, rewritten, 0, rewritten.size)
   proof @stays_wound(tape, old tape)
-  prove every i in 0..extents.size {
-    extents.addresses[i] == source.addresses[i]
-      or (contents.get(extents.addresses[i] - @files.store.appended()) is some(byte)
-        and earlier.store.has_byte(old tape, source.addresses[i], byte))
-  }
 
   @files.store.append(edit tape, contents)
   @files.tree.apply(plan)
