@@ -41,7 +41,8 @@ with `stet build demo/main.stet -o tmp/demo`, and run `tmp/demo`.
 | `check(edit tape)` | Reads the whole tape, and returns a `Report` of what has decayed. It never writes. |
 | `copy_tape(edit original, edit cartridge)` | Copies every index and all that can be read to a fresh cartridge, and returns the original's `Report`. |
 | `Files`: `list`, `find`, `read`, `read_at`, `generation` | Look at files. `volume.files` shows a volume's own, with its uncommitted changes. |
-| `Volume`: `write`, `write_at`, `append`, `truncate` | Change a file. Only `write` creates one. |
+| `Volume`: `write`, `write_at`, `append`, `truncate` | Change a file. Of these, only `write` creates one. |
+| `Volume`: `restore(edit tape, generation, path, new_path)` | Brings a file back from an index, to the same path or another. |
 | `Volume`: `make_folder`, `rename`, `remove` | Change the tree. |
 | `Volume`: `pin`, `unpin` | Choose the files that are kept at the front too. |
 | `Volume`: `commit`, `close` | `commit` appends an index. `close` does that, and also winds back to update the front. |
@@ -52,6 +53,29 @@ Every call fails with a `Problem` ([problem.stet](problem.stet)). After `:interr
 again. If it was being formatted and has no index yet, format it again. An interrupted copy has to be
 made again. [NOTES.md](NOTES.md) has the smaller rules.
 
+## Restoring a file
+```stet
+volume.restore(edit tape, 2, "/lines/north.xyz", "/lines/north.xyz")  // It reads "depth 41 m" again.
+volume.commit(edit tape, Clock.now())
+```
+The destination gets the bytes that the file had in that index, which can be any that `browse` finds. As with
+`write`, it's created or replaced, its folder has to exist, and only a file that was pinned is pinned afterward.
+
+The file points at its old bytes, so it usually costs only its entry in the next index. But no two files of one
+index can share a byte, so any that another file still has are written again. To bring back an old version
+beside the current one costs the parts that they have in common. Short runs are written again too, where that
+takes less tape than listing them, or where the front has no room to list them. A restore never takes more
+blocks than a write would. It holds the bytes that it writes again in memory, and winds as `browse` does before
+it reads them.
+
+These failures change nothing, and are tried in this order:
+1. `:wrong_tape` or `:stale`.
+2. It fails as `browse` would for that index, then as `read` would for the source's path, and then as `write`
+   would for the destination's.
+3. `:no_room`, as for any change.
+4. `:damaged`, if it can't read the bytes that it has to write again. It doesn't look at the others, so a
+   restored file can have lost bytes, and reading those fails.
+
 ## The front is no backup
 It's only a quick copy. If something decays in the data partition, the front's copy may still serve, but
 `mount`, `commit` and `close` never write it back. So these can be lost for good:
@@ -59,7 +83,8 @@ It's only a quick copy. If something decays in the data partition, the front's c
   `close` or a recovering `mount` is interrupted at the front before then, the tape goes back to an older
   index, or has none, and the changes since that one are lost.
 - **A pinned file's bytes, if they survive only at the front.** The same interruption loses them. So does
-  the next front after they're unpinned, overwritten or removed, even for the earlier indexes.
+  the next front after they're unpinned, overwritten or removed, even for the earlier indexes, and for
+  an unpinned file that was restored from one.
 
 If a tape shows any damage, use `copy_tape`, which saves both of those, before you mount it.
 
@@ -125,7 +150,8 @@ A tape is held in memory. [bench/main.stet](bench/main.stet) fills one of 2 GB. 
 about 3 GB a second, and a small file or an overwrite takes under 2 µs. With 200,000 files, a commit
 takes 18 ms, and a mount takes 50 ms and winds 43 of the tape's 7,068 blocks. Every index lists every
 file, so each commit costs about 33 bytes of tape for each file, plus its name. Checking that tape, with its
-50 such indexes, takes about 2 s, and copying it about 8 s.
+50 such indexes, takes about 2 s, and copying it about 8 s. A restore reads a whole index and looks at
+every current file, so it takes about 30 ms there, and longer for an index that's far back.
 
 ## What's proved
 These hold for any tape:
@@ -142,6 +168,9 @@ These hold for any tape:
 - Each byte that `read` or `read_at` returns is the one at its address, in a block with a good checksum,
   in a pinned copy, or in a write that's still waiting in memory. A volume never holds a copy for an
   address that's yet to be written.
+- A restore that succeeds changes only its destination, which keeps its pin or else has none. Each of its
+  bytes has the address that it had in the index that was read, or else is what was read from there. No two
+  bytes of a volume's files ever share an address.
 - `format` records the cartridge's block size, and each commit records what the index before it did. No
   index that records a block size is mounted or browsed on a cartridge with another. If a tape's indexes
   all record that size, and its front is incomplete or speaks only of blocks that are there, `mount`,
@@ -175,6 +204,9 @@ volumes share the tape. So does losing records or contents, as damage does when 
 - After `write`, `write_at`, `append` or `truncate`, `read` and `read_at` return the bytes that those
   calls describe, unless one of the file's blocks is damaged. No other file's bytes change, and `commit`
   and `close` change none.
+- After a `restore` that succeeds, the destination reads as the source did when its index was committed, if
+  that index is complete in the data partition and none of the file's blocks is damaged. No other file's
+  bytes change.
 - A `format`, a `mount` or a `close` that succeeds leaves the newest index at the front. Mounting
   such a tape once it's loaded, or browsing its newest index, winds only over the index partition.
 
@@ -195,6 +227,9 @@ A copy checks that each byte which it found to be readable can still be read, an
   unless it's an interrupted copy that stops at an earlier index which doesn't fit there.
   `format` accepts a blank or cut-off tape that has the room, and only an interruption gives
   `:interrupted`.
+- A restore that makes sense is accepted if one of the layouts that it weighs has room, and always if a write
+  of its bytes would be. How much tape it takes, the order of its failures after the first, and that it finds
+  an index which survives only at the front. On a decayed tape, each restored byte reads as the source's did.
 - Pinned files are copied to the front, and reading one stays there. How far the other calls wind, and
   that small reads in one block don't each work through all of it.
 - Damage breaks a checksum, so that it fails a read and doesn't give wrong bytes. That rests on a
@@ -214,6 +249,6 @@ A copy checks that each byte which it found to be readable can still be read, an
   package reads a new one, and copies with and without lost bytes. Given the block size, it also reads a
   version 1 tape that has been changed.
 
-The whole package is also compared with a plain map of paths, over random changes, interruptions, damage
-and volumes that share a tape. Checks and copies of random decayed tapes are compared with reading every
-byte of every index alone.
+The whole package is also compared with a plain map of paths, over random changes, restores, interruptions,
+damage and volumes that share a tape. Checks and copies of random decayed tapes are compared with reading
+every byte of every index alone.
