@@ -251,8 +251,8 @@ pub fn Volume.append(edit self, edit tape: Tape, path: Str, bytes: [u8]) fails P
 }
 
 // Creates the file at `new_path`, or replaces its contents, with the bytes that `path` had in the
-// index with that number. It shares them with that index, and doesn't write them again, unless
-// another file has them now.
+// index with that number. It shares them with that index, and only writes again those that another
+// file has now, or that would take more room to list.
 pub fn Volume.restore(edit self, edit tape: Tape, generation: Int, path: Str, new_path: Str)
     fails Problem {
   claim chain.keeps_indexes(tape, old tape)
@@ -516,7 +516,6 @@ fn Volume.restore_from(edit self, edit tape: Tape, earlier: Files, path: Str, ne
   // It's all read before any is written, so that damage can't stop the restore halfway.
   contents = earlier.store.read(edit tape, rewritten, 0, rewritten.size)
   proof @stays_wound(tape, old tape)
-
   @files.store.append(edit tape, contents)
   @files.tree.apply(plan)
   @has_changes = true
@@ -531,6 +530,7 @@ fn Volume.plan(self, path: Str, change: Change, size: Size) -> Plan fails Proble
   plan
 }
 
+// Chooses how a file with the source's bytes would be stored at that path.
 fn Volume.cheapest_layout(self, source: Extents, path: Str) -> Layout fails Problem {
   spec next = @files.store.appended()
   proved require every address: Int {
