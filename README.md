@@ -154,27 +154,25 @@ file, so each commit costs about 33 bytes of tape for each file, plus its name. 
 every current file, so it takes about 30 ms there, and longer for an index that's far back.
 
 ## What's proved
-These hold for any tape:
+A byte's *address* is its place in the data partition. These hold for any tape:
 - No call of the file system changes or destroys a block of the data partition, or completes an index
   that was torn, even if it fails or is interrupted. `browse`, `history`, `check` and reads change
   neither partition, and nor does `copy_tape` on the original.
-- `commit` and `close` never fail for lack of room, in either partition. While a volume has changes, both
-  have room for its closing index, and its count of the pinned files' copies is right. If it's the
-  volume's tape and nothing else has been appended, they can only fail with `:interrupted`.
-- Any call on a volume but `close` that fails leaves the volume as it was. One that fails for any reason
-  but an interruption, `close` included, writes nothing to the tape.
+- `commit` and `close` never fail for lack of room, for the index or for the pinned files. If they're given
+  the volume's own tape and nothing else has been appended, they can only fail with `:interrupted`.
+- A call on a volume that fails leaves the volume as it was, though a `close` may have committed first.
+  Unless it was interrupted, it has written nothing to the tape.
 - A change that succeeds does just what was asked to the tree, and every other path is left as it was.
   `list` and `find` show just what the tree holds.
 - Each byte that `read` or `read_at` returns is the one at its address, in a block with a good checksum,
   in a pinned copy, or in a write that's still waiting in memory. A volume never holds a copy for an
   address that's yet to be written.
-- A restore that succeeds changes only its destination, which keeps its pin or else has none. Each of its
-  bytes has the address that it had in the index that was read, or else is what was read from there. No two
-  bytes of a volume's files ever share an address.
-- `format` records the cartridge's block size, and each commit records what the index before it did. No
-  index that records a block size is mounted or browsed on a cartridge with another. If a tape's indexes
-  all record that size, and its front is incomplete or speaks only of blocks that are there, `mount`,
-  `browse` and `history` fail there with both sizes, and write nothing.
+- A restore that succeeds changes only its destination, which is pinned just if it was before. Each of its
+  bytes either points at the source's byte, or is a new copy of what was read there.
+- No two bytes of a volume's files ever share an address.
+- `format` records the cartridge's block size, and commits keep it. An index that records a block size is
+  never mounted or browsed on a cartridge with another. There, `mount`, `browse` and `history` fail with both
+  sizes and write nothing, if every index records that size and the front refers to no missing block.
 - A volume or browsed files that are given a tape with another barcode or geometry, or without the
   fingerprint of the blocks that they knew, fail without winding it or writing to it.
 - `format` fails with `:not_blank`, and writes nothing, just when the index partition has blocks or the
@@ -191,10 +189,10 @@ These hold for any tape:
 - No bytes can make `Tape.from_image` panic. Nor can they make `browse` or `history` panic, unless a
   count of bytes, entries or winding overflows.
 
-The rest hold for a *consistent* tape, which is one whose indexes are readable and in order, and whose
-front is either incomplete or true ([front.stet](front.stet)). It's proved that formatting a tape
-or copying to it gives one, and that every call keeps it so, wherever it's interrupted and however many
-volumes share the tape. So does losing records or contents, as damage does when it breaks a checksum.
+The rest hold for a *consistent* tape: its complete indexes are readable and in order, and its front is
+either incomplete or agrees with the data partition ([front.stet](front.stet)). It's proved that formatting
+a tape or copying to it gives one, and that every call keeps it so, wherever it's interrupted and however
+many volumes share the tape. It also stays consistent if decay breaks some of its checksums.
 - `mount` and `browse` choose the newest complete index in either partition, whether the front is
   current, out of date or torn. A mount never shows an older index than a committed one that's intact in
   the data partition.
@@ -202,13 +200,18 @@ volumes share the tape. So does losing records or contents, as damage does when 
   those in order, and no other but the front's. An index shows exactly the paths, pins and bytes that were
   committed with it, whatever has been appended since.
 - After `write`, `write_at`, `append` or `truncate`, `read` and `read_at` return the bytes that those
-  calls describe, unless one of the file's blocks is damaged. No other file's bytes change, and `commit`
-  and `close` change none.
+  calls describe. No other file's bytes change, and `commit` and `close` change none.
 - After a `restore` that succeeds, the destination reads as the source did when its index was committed, if
-  that index is complete in the data partition and none of the file's blocks is damaged. No other file's
-  bytes change.
+  that index is complete in the data partition. No other file's bytes change.
 - A `format`, a `mount` or a `close` that succeeds leaves the newest index at the front. Mounting
-  such a tape once it's loaded, or browsing its newest index, winds only over the index partition.
+  such a tape once it's loaded, or browsing it with no index number, winds only over the index partition.
+
+Decay leaves two gaps in those five rules:
+- **They say nothing of the bytes of a file that has a damaged block,** even if the front's copy still lets you
+  read it. A `close` can lose bytes that survive only at the front. After a restore, it can do so even if their
+  file is still pinned ([REVIEWS.md](REVIEWS.md), bug 1).
+- **They compare a tape with its earlier self only if nothing has decayed in between.** After decay, it's only
+  tested that undamaged files still have their committed bytes, and that a volume mounted before it still works.
 
 The proofs stop at `Tape.write` and `Tape.damage`, which are the raw drive. They assume that memory
 doesn't run out, and rely on the claims of Stet's own libraries. `stet prove --list-claims` prints the
