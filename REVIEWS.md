@@ -59,3 +59,67 @@ README.md or NOTES.md names each of these gaps. I tried them, and they could hur
 
 Two more gaps still give wrong bytes with no error, and the owner has already accepted both: a version 1 tape on a
 cartridge with another block size, and a cartridge that mixes two tapes' partitions.
+
+## 2027-01-09, at e97ffc0
+I looked where the review above didn't, from programs that add the package with `stet add` and aren't committed.
+No code has changed since then, so its bugs stand. The numbers carry on from it, and the tape is the same.
+- 100,000 random runs against a model, with up to three volumes on one tape, and work that carried on on copies,
+  on copies of copies and on the version 1 tape. No read gave a wrong byte, nothing panicked, and no restore took
+  more blocks than a write. Of the 20,000 with both several volumes and decay, 18 replaced an index that could be
+  browsed (see bug 3), and 7 lost a pinned file's bytes (see bug 4).
+- The Python reader that follows the guide, on 3,000 random undamaged tapes with restores and copies. It agreed on
+  all 28,155 indexes.
+- Each bit of an image flipped in turn, the earliest and latest times, the demo and README.md's examples. All were
+  right.
+- Long loops of calls. Only those in questions 9 and 10 took minutes.
+
+### Bug 3: a second volume can silently replace a closed index, and drop its files
+**Input.** Format a tape, which gives the volume `one`. Write "hello" to `/a`, and commit (index 2). Damage that
+index, with `tape.damage(:data, 12, 20)`. Mount the tape again as `two`, which gets index 1. Close `one`. The tape
+is now closed at index 2, which the front has, and `/a` reads "hello". With `two`, write "x" to `/b`, and close.
+
+**Right answer.** `two` is refused, as with `:stale`, or else `/a` is kept. `one`'s close succeeded, and nothing was
+interrupted or decayed after it. SPEC.md says that "each earlier index still shows exactly its own files", and
+NOTES.md lets a damaged index's number be taken only if "the front has no copy". If `two` is mounted after the
+close instead, it writes index 3, with both files.
+
+**What it did.** Every call succeeds. The tape has another index 2, with only `/b`, and `/a` is in no index. The
+next mount reports no recovery, and a check gives bad block 12, but no lost index and no lost byte.
+
+A close can also succeed and keep nothing. Write `/a` with `one`, and close. Damage both index 2 and the front,
+mount the tape again, and close `one` again. The tape is left at index 1, with no `/a`. Without that mount, the
+same close brings index 2 back.
+
+### Bug 4: after another mount, a close can destroy a pinned file's only good copy
+**Input.** Format a tape, which gives the volume `one`. Write "North Sound" to `/p`, pin it, and commit. Mount the
+tape again, as someone might just to look at it, and drop that volume. That puts `/p` at the front. Damage its data
+block, with `tape.damage(:data, 11, 20)`. Browsed, `/p` still reads "North Sound", and a check finds no lost byte.
+Close `one`.
+
+**Right answer.** `/p` still reads "North Sound", as it does if a newly mounted volume closes the tape instead. It
+was pinned throughout, and nothing was interrupted, overwritten or removed, so it's none of the losses that "The
+front is no backup" lists. Unlike bug 1, it takes no restore.
+
+**What it did.** The close succeeds, with no changes to commit. Then `/p` fails with `:damaged(11)` for good, and a
+check lists all 11 bytes as lost. README.md's "What's proved" admits that a close can lose such bytes, but its only
+case for a file that's still pinned is bug 1.
+
+### For the owner to decide
+I tried these gaps too. README.md or NOTES.md names the first four, at least in part.
+
+5. **One bad byte in the newest index of an unclosed tape drops a whole commit.** Write `/a`, commit, damage that
+   index, and mount. It's reported just as an interruption is, as 2 abandoned blocks. After the next close, index 2
+   has other files, and a check gives one bad block and no loss. Should a mount tell damage from a tear?
+6. **A decayed tape may not fit a cartridge just like it.** Write 1,820 bytes to `/p`, pin it, commit, damage block
+   13, and close. The close leaves all of `/p` out of the front, with no warning, and a copy to the same geometry
+   fails with `:no_room(:index)`. Should a pinned file's lost bytes need room there?
+7. **An interrupted copy can spoil its cartridge.** README.md says that one with no index "can take a new copy".
+   Cut off a copy of 136 blocks after 100, and the next fails with `:no_room(:data)`. Should it start from block 0?
+8. **Restoring beside the current file costs a whole file, each time.** Change one byte of 30,000, and restoring the
+   old version to `/old` is refused, with 62 blocks free. Restoring an unchanged file of 10,000 bytes to `/old`
+   takes 43 blocks, and 43 more at each repeat. Should two files of an index be able to share bytes?
+9. **Looking through every index takes minutes.** That's how to find the one to restore from, and the demo does it.
+   With 30,000 commits of 100 small files on 4,096-byte blocks, browsing each took 190 s and wound 4.5 billion
+   blocks, of 60,002 in use. A check reads them all in 0.4 s. Should there be a way to browse them in turn?
+10. **Reading small files in listed order is slow on large blocks.** 200,000 files of 1 KiB with random names took
+    92 s on 16 MiB blocks, and 2 s on 256 KiB ones. Should there be a way to read files in the tape's order?
