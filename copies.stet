@@ -32,6 +32,11 @@ pub spec fn Copies.has_byte(self, address: Int, byte: u8) -> Bool {
   any copied in @by_address { copied.bytes.get(address - copied.address) == byte }
 }
 
+// Whether a read of just that address finds its byte here.
+pub spec fn Copies.has(self, address: Int) -> Bool {
+  0 <= address <= 1 << 56 and @get(address, 1) is not none
+}
+
 pub spec fn Copies.are_true_of(self, tape: Tape, end: Int) -> Bool {
   every copied in @by_address { copied.is_true_of(tape, end) }
 }

@@ -200,6 +200,11 @@ pub fn Files.read(self, edit tape: Tape, path: Str) -> List<u8> fails Problem {
       and every i in 0..result.size { @store.has_byte(old tape, file.addresses[i], result[i]) }
   }
 
+  // It fails as damaged just if one of its bytes is lost.
+  claim if @store.is_for(old tape) and @tree.file_of(path) is some(file) {
+    if @store.has_all(old tape, file.addresses) { succeeds } else { fails :damaged(_) }
+  }
+
   extents = @tree.file(path).extents
   @store.read(edit tape, extents, 0, extents.size)
 }
@@ -219,7 +224,17 @@ pub fn Files.read_at(self, edit tape: Tape, path: Str, offset: Size, size: Size)
     }
   }
 
-  // As with `read`, this holds even on a damaged tape.
+  // As with `read`, these hold even on a damaged tape.
+  claim if @store.is_for(old tape)
+      and @tree.file_of(path) is some(file)
+      and offset <= file.addresses.size {
+    if @store.has_all(old tape, file.addresses[offset..min(offset + size, file.addresses.size)]) {
+      succeeds
+    } else {
+      fails :damaged(_)
+    }
+  }
+
   claim if succeeds {
     @tree.file_of(path) is some(file)
       and result.size == min(size, file.addresses.size - offset)

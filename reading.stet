@@ -17,8 +17,8 @@ pub fn Store.read(self, edit tape: Tape, file: Extents, from: Size, to: Size) ->
     every i in 0..result.size { @has_byte(old tape, addresses[i], result[i]) }
   }
 
-  // It only fails if one of those bytes is lost.
-  claim if @is_for(old tape) and @has_all(old tape, addresses) { succeeds }
+  // It fails just if one of those bytes is lost, however many are read together.
+  claim if @is_for(old tape) { succeeds == @has_all(old tape, addresses) }
 
   @check_tape(tape)
   var (pieces, copied) = @locate(file.within(from, to))

@@ -55,8 +55,13 @@ pub spec fn Store.holds(self, tape: Tape, addresses: [Int], bytes: [u8]) -> Bool
     and every i in 0..bytes.size { @byte_at(tape, addresses[i]) == bytes[i] }
 }
 
+// Whether an undamaged block or a pinned file's copy has the byte at an address.
+pub spec fn Store.can_read(self, tape: Tape, address: Int) -> Bool {
+  @byte_at(tape, address) is not none or @copies.has(address)
+}
+
 pub spec fn Store.has_all(self, tape: Tape, addresses: [Int]) -> Bool {
-  every address in addresses { @byte_at(tape, address) is not none }
+  every address in addresses { @can_read(tape, address) }
 }
 
 // Whether a byte is the one at an address, in an undamaged block or in a pinned file's copy.
