@@ -28,6 +28,7 @@ None.
     holds file contents in memory, beyond a few blocks and the pinned files.
 16. A restored file never reads differently from the one that it came from, until it's changed.
 17. A restore changes no other file, and one that's refused, or fails as damaged, changes nothing.
+18. A read fails as damaged only if one of its bytes fails when it's read alone.
 
 ## Other rules
 - A path's names are split at `/`, and extra slashes mean nothing. A name can't be `.` or `..`, or hold

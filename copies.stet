@@ -97,6 +97,9 @@ fn Copies.span_of(self, i: Size) -> Span {
 // Returns how many of `limit` bytes from an address on are all in one copy, or all in none.
 pub fn Copies.size_to_edge(self, address: Size, limit: Size) -> Size {
   claim result <= limit and if limit > 0 { result > 0 }
+  claim every other in address..min(address + result, (1 << 56) + 1) {
+    @has(other) == (@get(address, result) is not none)
+  }
 
   next = @by_address.partition_point(copied => copied.address <= address)
   var size = limit

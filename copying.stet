@@ -177,14 +177,13 @@ fn copy_run(edit original: Tape, source: Store, run: Span, edit target: Store, e
   }
 }
 
-// Reads at most `limit` bytes, stopping at the edge of a block or of a copy at the front. So they
-// come from just where they would if each were read alone.
+// Reads at most `limit` bytes, stopping at the edge of a block.
 fn read_some(edit original: Tape, source: Store, address: Size, limit: Size) -> List<u8> {
   claim original.is_same_as(old original) and result.size <= limit
   claim every i in 0..result.size { source.has_byte(old original, address + i, result[i]) }
 
   payload_size = blocks.payload_size(source.geometry)
-  size = source.copies.size_to_edge(address, min(limit, payload_size - address % payload_size))
+  size = min(limit, payload_size - address % payload_size)
   var extents = Extents.new()
   extents.push(size, address)
   source.read(edit original, extents, 0, size) catch _ {

@@ -50,26 +50,29 @@ spec fn covers(pieces: [Piece], i: Int) -> Bool {
   any piece in pieces { piece.covers(i) }
 }
 
-// Whether a piece is in the place that those addresses give for its part of the result.
-spec fn Piece.is_part_of(self, addresses: [Int], geometry: Geometry) -> Bool {
+// Whether a piece is in the place that those addresses give for its part of the result, and no copy
+// has any of it.
+spec fn Piece.is_part_of(self, addresses: [Int], store: Store) -> Bool {
   @size > 0
-    and @at + @size <= geometry.block_size - 13
+    and @at + @size <= store.geometry.block_size - 13
     and @to + @size <= addresses.size
     and every i in @to..@to + @size {
-      addresses[i] == blocks.address_of(@block, geometry) + @at + i - @to
+      addresses[i] == blocks.address_of(@block, store.geometry) + @at + i - @to
+        and not store.copies.has(addresses[i])
     }
 }
 
 spec fn Found.is_part_of(self, addresses: [Int], copies: Copies) -> Bool {
-  @to + @bytes.size <= addresses.size
-    and every i in @to..@to + @bytes.size { copies.has_byte(addresses[i], @bytes[i - @to]) }
+  @to + @bytes.size <= addresses.size and every i in @to..@to + @bytes.size {
+    copies.has(addresses[i]) and copies.has_byte(addresses[i], @bytes[i - @to])
+  }
 }
 
-// Says where each byte of a read comes from.
+// Says where each byte of a read comes from, which is just where it would if it were read alone.
 fn Store.locate(self, spans: [Span]) -> (List<Piece>, List<Found>) {
   from self
   spec addresses = addresses_in(spans)
-  claim every piece in result.0 { piece.is_part_of(addresses, @geometry) }
+  claim every piece in result.0 { piece.is_part_of(addresses, self) }
   claim every found in result.1 { found.is_part_of(addresses, @copies) }
   claim every i in 0..addresses.size {
     covers(result.0, i) or any found in result.1 { found.covers(i) }
@@ -78,14 +81,28 @@ fn Store.locate(self, spans: [Span]) -> (List<Piece>, List<Found>) {
   var pieces = List<Piece>(), copied = List<Found>(), done: Size = 0
   for n, span in spans {
     invariant done == addresses_in(spans[..n]).size
-
-    prove addresses == addresses_in(spans[..n]) + span.addresses() + addresses_in(spans[n + 1..])
-    match @copies.get(span.address, span.size) {
-      some(bytes) => copied.push(Found { bytes, to: done })
-      none => @add_pieces(edit pieces, span, done, proof_only(addresses))
+    invariant every i in 0..done {
+      covers(pieces, i) or any found in copied { found.covers(i) }
     }
 
-    done += span.size
+    prove addresses == addresses_in(spans[..n]) + span.addresses() + addresses_in(spans[n + 1..])
+    var rest = span
+    while rest.size > 0 {
+      invariant done + rest.size == addresses_in(spans[..n]).size + span.size
+      invariant rest.end() == span.end() and rest.size <= span.size
+      invariant every i in 0..done {
+        covers(pieces, i) or any found in copied { found.covers(i) }
+      }
+
+      part = Span { ..rest, size: @copies.size_to_edge(rest.address, rest.size) }
+      match @copies.get(part.address, part.size) {
+        some(bytes) => copied.push(Found { bytes, to: done })
+        none => @add_pieces(edit pieces, part, done, proof_only(addresses))
+      }
+
+      rest = Span { address: part.end(), size: rest.size - part.size }
+      done += part.size
+    }
   }
 
   (pieces, copied)
@@ -100,9 +117,12 @@ fn Store.add_pieces(
   addresses: ProofOnly<List<Int>>,
 ) {
   proved require to + span.size <= addresses.size
-  proved require every i in to..to + span.size { addresses[i] == span.address + i - to }
-  proved require every piece in pieces { piece.is_part_of(addresses, @geometry) }
-  claim every piece in pieces { piece.is_part_of(addresses, @geometry) }
+  proved require every i in to..to + span.size {
+    addresses[i] == span.address + i - to and not @copies.has(addresses[i])
+  }
+
+  proved require every piece in pieces { piece.is_part_of(addresses, self) }
+  claim every piece in pieces { piece.is_part_of(addresses, self) }
   claim every i: Int {
     if covers(old pieces, i) or to <= i < to + span.size { covers(pieces, i) }
   }
@@ -145,7 +165,7 @@ fn Store.fill_pieces(
 ) fails Problem {
   proved require @is_for(tape) and addresses.size == out.size
   proved require every piece in pieces {
-    piece.is_part_of(addresses, @geometry) and @could_have(tape, piece)
+    piece.is_part_of(addresses, self) and @could_have(tape, piece)
   }
 
   claim tape.is_same_as(old tape)
@@ -153,7 +173,7 @@ fn Store.fill_pieces(
   claim if succeeds {
     every i in 0..out.size {
       if covers(pieces, i) {
-        @has_byte(old tape, addresses[i], out[i])
+        @byte_at(old tape, addresses[i]) == out[i]
       } else {
         out[i] == (old out)[i]
       }
@@ -164,7 +184,7 @@ fn Store.fill_pieces(
   while next < pieces.size {
     invariant every i in 0..out.size {
       if covers(pieces[..next], i) {
-        @has_byte(old tape, addresses[i], out[i])
+        @byte_at(old tape, addresses[i]) == out[i]
       } else {
         out[i] == (old out)[i]
       }
@@ -177,7 +197,7 @@ fn Store.fill_pieces(
     while next < pieces.size and pieces[next].block == block {
       Piece { at, size, to, .. } = pieces[next]
       prove every i in to..to + size {
-        @has_byte(old tape, addresses[i], payload[at + i - to])
+        @byte_at(old tape, addresses[i]) == payload[at + i - to]
       } by {
         @byte_is_in_block(old tape, block, at + i - to)
       }
@@ -217,7 +237,7 @@ proof fn Store.byte_is_in_block(self, tape: Tape, block: Int, at: Int) {
 }
 
 proof fn Store.piece_is_held(self, tape: Tape, addresses: [Int], piece: Piece) {
-  require @is_for(tape), piece.is_part_of(addresses, @geometry)
+  require @is_for(tape), piece.is_part_of(addresses, self)
   claim if @has_all(tape, addresses) {
     @could_have(tape, piece) and @payload_in(tape, piece.block) is not none
   }
