@@ -1,5 +1,5 @@
 // What can still be read on a decayed tape has to stay readable.
-import tapefs { Tape }
+import tapefs { ByteRange, DamagedFile, Tape, Volume }
 import ./helpers { cartridge, day }
 import ./samples { places_of }
 
@@ -31,4 +31,58 @@ test "one read takes some bytes from the front, and others from the data partiti
   damage_contents(edit tape, 0)
   tape.reload()
   expect read_in(edit tape, 2, "/p") == all_a
+}
+
+fn remount(edit tape: Tape) -> Volume {
+  tape.reload()
+  tapefs.mount(edit tape)
+}
+
+test "a pinned file that's restored over itself loses nothing at the close" {
+  var tape = overwritten()
+  damage_contents(edit tape, 0)
+  var volume = remount(edit tape)
+  for path in ["/p", "/q"] { volume.restore(edit tape, 2, "/p", path) }
+  for path in ["/p", "/q"] { expect volume.files.read(edit tape, path) == all_a }
+
+  volume.close(edit tape, day(4))
+  volume = remount(edit tape)
+  for path in ["/p", "/q"] { expect volume.files.read(edit tape, path) == all_a }
+  expect read_in(edit tape, 3, "/p") == concat([all_a[..500], "x", all_a[501..]])
+  report = tapefs.check(edit tape)
+  expect report.bad_data_blocks == [11] and report.damaged_files.is_empty()
+}
+
+test "nor does one that decays between the restore and the close" {
+  var tape = cartridge()
+  var volume = tapefs.format(edit tape, day(1))
+  volume.write(edit tape, "/p", all_a[..300])
+  volume.pin("/p")
+  volume.close(edit tape, day(2))
+  volume.truncate("/p", 250)
+  volume.close(edit tape, day(3))
+
+  volume = remount(edit tape)
+  volume.restore(edit tape, 2, "/p", "/p")
+  damage_contents(edit tape, 0)
+  volume.close(edit tape, day(4))
+  expect remount(edit tape).files.read(edit tape, "/p") == all_a[..300]
+  expect tapefs.check(edit tape).damaged_files.is_empty()
+}
+
+test "one lost byte doesn't cost a pinned file the rest of its extent" {
+  var tape = overwritten()
+  for n in [0, 2] { damage_contents(edit tape, n) }
+  tape.reload()
+  expect tapefs.check(edit tape).damaged_files
+    == [DamagedFile { generation: 2, path: "/p", lost: [ByteRange { offset: 500, size: 1 }] }]
+
+  var volume = remount(edit tape)
+  volume.restore(edit tape, 2, "/p", "/p")
+  volume.close(edit tape, day(4))
+  for generation in 2..=4 {
+    files = tapefs.browse(edit tape, generation)
+    expect files.read_at(edit tape, "/p", 0, 500) == all_a[..500]
+    expect files.read_at(edit tape, "/p", 501, 228) == all_a[501..]
+  }
 }
