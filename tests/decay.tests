@@ -9,7 +9,7 @@ import ./samples { expect_little_winding, places_of }
 // A lost byte is none.
 pub data Seen { generation: tapefs.Generation, path: Text, entry: tapefs.Entry, bytes: List<u8?> }
 
-fn read_alone(files: Files, edit tape: Tape, path: Str, offset: Size) -> u8? {
+pub fn read_alone(files: Files, edit tape: Tape, path: Str, offset: Size) -> u8? {
   bytes = files.read_at(edit tape, path, offset, 1) catch :damaged(_) { return none }
   bytes[0]
 }
@@ -137,7 +137,7 @@ fn without_copies(tape: Tape) -> Tape {
   bare
 }
 
-fn bad_blocks(tape: Tape, partition: tapefs.Partition) -> List<Int> {
+pub fn bad_blocks(tape: Tape, partition: tapefs.Partition) -> List<Int> {
   var bad = List<Int>()
   for at, block in blocks_of(tape, partition) {
     if block.size < 13 or block.load_le32(0) != crc.crc32(u32(at), block[4..]) { bad.push(at) }

@@ -1,0 +1,141 @@
+// Uses a tape at random as it decays, and reads one byte at a time to see what each call has lost.
+import random
+import tapefs { FileInfo, Files, Tape, Volume }
+import ./decay { bad_blocks, read_alone }
+import ./helpers { blank_tape, blocks_of, day, payload, soundings }
+
+const paths: List<Text> = ["/a", "/b", "/c"]
+
+// A lost byte is none.
+data Reading { path: Text, bytes: List<u8?> }
+
+fn info_of(files: Files, path: Str) -> FileInfo? {
+  if files.find(path)?.kind is some(:file(info)) { info } else { none }
+}
+
+fn reading_of(files: Files, edit tape: Tape, path: Str) -> Reading {
+  size = info_of(files, path)?.size else 0
+  Reading { path, bytes: List.filled_by(size, at => read_alone(files, edit tape, path, at)) }
+}
+
+fn read_pinned(files: Files, edit tape: Tape) -> List<Reading> {
+  paths
+    .filter(path => info_of(files, path)?.is_pinned == true)
+    .map(path => reading_of(files, edit tape, path))
+}
+
+// Expects the newest index to have each byte that could be read. Returns how far it had to wind.
+fn expect_kept(edit tape: Tape, readings: [Reading]) -> Int {
+  tape.reload()
+  files = tapefs.browse(edit tape)
+  for Reading { path, bytes } in readings {
+    for at, byte in bytes {
+      if byte is not none { expect read_alone(files, edit tape, path, at) == byte }
+    }
+  }
+
+  tape.winding
+}
+
+fn mount(edit tape: Tape) -> Volume {
+  pinned = read_pinned(tapefs.browse(edit tape), edit tape)
+  volume = tapefs.mount(edit tape)
+  expect expect_kept(edit tape, pinned) == tape.end(:index)
+  volume
+}
+
+fn close(edit volume: Volume, edit tape: Tape) {
+  pinned = read_pinned(volume.files, edit tape)
+  volume.close(edit tape, day(1))
+  expect expect_kept(edit tape, pinned) == tape.end(:index)
+}
+
+// Damages one of the last few good blocks whose letter is in `letters`.
+fn decay(edit tape: Tape, edit rng: random.Rng, partition: tapefs.Partition, letters: Str) {
+  blocks = blocks_of(tape, partition)
+  bad = bad_blocks(tape, partition)
+  good = List
+    .filled_by(blocks.size, at => at)
+    .filter(at => not bad.has(at) and letters.has(blocks[at][4]))
+  if rng.choice(good.last_items(1 + rng.below(8))) is some(at) { tape.damage(partition, at, 0) }
+}
+
+fn take_step(edit volume: Volume, edit tape: Tape, edit rng: random.Rng) {
+  path = paths[rng.below(paths.size)]
+  place = rng.below((info_of(volume.files, path)?.size else 0) + 1)
+  match rng.below(20) {
+    0 | 1 => volume.write(edit tape, path, soundings(rng.below(3 * payload), rng.below(256)))
+    2..=4 => volume.write_at(edit tape, path, place, soundings(1 + rng.below(4), rng.below(256)))
+    5 => volume.truncate(path, place)
+    6..=8 => volume.pin(path)
+    9 => if rng.below(2) == 0 { volume.unpin(path) } else { volume.remove(path) }
+    10..=12 => {
+      generation = volume.files.generation().number - rng.below(3)
+      source = if rng.below(4) > 0 { copy path } else { paths[rng.below(paths.size)] }
+      volume.restore(edit tape, generation, source, path)
+    }
+    13 => volume.commit(edit tape, day(1))
+    14..=16 => close(edit volume, edit tape)
+    17 => volume = mount(edit tape)
+    else => decay(edit tape, edit rng, :data, "D")
+  }
+}
+
+test "no close or mount loses a byte of a pinned file that could be read" (seed: u32) {
+  var rng = random.new(seed), tape = blank_tape(data_blocks: 5000, index_blocks: 100)
+  var volume = tapefs.format(edit tape, day(1))
+  for _ in 0..150 {
+    if rng.below(30) == 0 { decay(edit tape, edit rng, :index, "F+") }
+    take_step(edit volume, edit tape, edit rng) catch :missing(_)
+      | :no_generation(_)
+      | :damaged(_) {}
+  }
+}
+
+// Returns a tape whose pinned /a is one extent, with lost bytes wherever index 3 had overwritten
+// it. Its first few blocks are damaged. The pinned /b, which isn't, leaves `spare` bytes at the
+// front if /a is counted as whole.
+fn split_by_losses(edit rng: random.Rng, spare: Size) -> (Tape, Volume) {
+  var tape = blank_tape(index_blocks: 40)
+  var volume = tapefs.format(edit tape, day(1))
+  start = tape.end(:data)
+  size = 8 * payload
+  volume.write(edit tape, "/a", soundings(size))
+  volume.pin("/a")
+  volume.commit(edit tape, day(2))
+  for _ in 0..rng.below(20) { volume.write_at(edit tape, "/a", rng.below(size), "x") }
+  volume.close(edit tape, day(3))
+  for at in start..=start + rng.below(8) { tape.damage(:data, at, 0) }
+
+  volume.restore(edit tape, 2, "/a", "/a")
+  taken = 24 + 32 + 8 + 2 * (18 + 16) + 2 * 16 + size
+  volume.write(edit tape, "/b", soundings(40 * payload - taken - spare))
+  volume.pin("/b")
+  (tape, volume)
+}
+
+test "a front that can't hold all the pieces keeps as many only copies as it can" (seed: u32) {
+  var rng = random.new(seed)
+  spare = rng.below(100)
+  var (tape, volume) = split_by_losses(edit rng, spare)
+  [a, b] = read_pinned(volume.files, edit tape) else panic("both are pinned")
+
+  // The bytes that survive only at the front, as runs between the lost ones.
+  decayed = a.bytes[..bad_blocks(tape, :data).size * payload]
+  runs = decayed.split_where(byte => byte is none).map(run => run.size).sorted()
+  var room = 16 + a.bytes.size + spare, must_lose = 0
+  for size in reverse runs {
+    fits = min(size, max(room - 16, 0))
+    room -= 16 + fits
+    must_lose += size - fits
+  }
+
+  if rng.below(2) == 0 { volume.commit(edit tape, day(4)) } else { volume.close(edit tape, day(4)) }
+  files = tapefs.mount(edit tape).files
+  now = reading_of(files, edit tape, "/a").bytes
+  for at, byte in now { expect byte is none or byte == a.bytes[at] }
+  expect now.count(byte => byte is none) == a.bytes.count(byte => byte is none) + must_lose
+
+  // An undamaged file never gives up its place.
+  expect expect_kept(edit tape, [b]) == tape.end(:index)
+}
