@@ -29,6 +29,8 @@ None.
 16. A restored file never reads differently from the one that it came from, until it's changed.
 17. A restore changes no other file, and one that's refused, or fails as damaged, changes nothing.
 18. A read fails as damaged only if one of its bytes fails when it's read alone.
+19. Unless it's interrupted, a close or a mount loses no readable byte of a pinned file, as far as the front
+    can hold the pieces.
 
 ## Other rules
 - A path's names are split at `/`, and extra slashes mean nothing. A name can't be `.` or `..`, or hold
@@ -43,9 +45,10 @@ None.
 - Every change needs a new index, so a full tape refuses even `remove`.
 - A file stays pinned when it's rewritten or renamed. "Small" means that the pinned files fit in the
   index partition with the index.
-- One damaged block at the front loses all of its copies. An extent of a pinned file that has no copy and
-  is damaged anywhere is left out of the next front. Reading the damaged bytes fails, but mounting and
-  closing don't.
+- One damaged block at the front loses all of its copies. Reading a pinned file's lost bytes fails, but
+  mounting and closing don't.
+- If the pieces of damaged pinned files don't all fit at the front, extents that can be read whole keep their
+  places, for rule 6. Then come the bytes that survive only there, longest piece first, and then the others.
 - "Newest" means last written. An index's time is only a label.
 - `format` takes any tape with an empty index partition and no complete index, whatever else is on it,
   and winds over the data partition to find that out. It always writes version 2, even after what's left

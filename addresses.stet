@@ -101,6 +101,10 @@ pub fn AddressSet.intersection(self, other: AddressSet) -> AddressSet {
   AddressSet.of(shared)
 }
 
+pub fn AddressSet.difference(self, other: AddressSet) -> AddressSet {
+  AddressSet.of(other.split(@runs).filter(part => part.run is none).map(part => part.span))
+}
+
 pub proof fn covers_its_addresses(spans: [Span], address: Int) {
   claim addresses_in(spans).has(address) == covers(spans, address)
   decreases spans.size

@@ -2,7 +2,7 @@
 //
 // A copy is known by its address in the data partition, and not by a file's name. What's at an
 // address never changes, so a copy can't go out of date, and it serves earlier indexes too.
-import ./addresses { covers }
+import ./addresses { AddressSet, covers }
 import ./blocks
 import ./extents { Span }
 import ./tape { Tape }
@@ -86,6 +86,8 @@ pub fn Copies.spans(self) -> List<Span> {
 
   List.filled_by(@by_address.size, i => @span_of(i))
 }
+
+pub fn Copies.addresses(self) -> AddressSet { AddressSet.of(@spans()) }
 
 fn Copies.span_of(self, i: Size) -> Span {
   copied = @by_address[i]

@@ -258,6 +258,7 @@ fn close(edit cartridge: Tape, latest: Stored, take newest: Index) fails Problem
     store: Store.new(cartridge, Copies.of([])),
   }
 
-  pinned = files.copy_pinned(edit cartridge)
+  spare = front.spare_room(cartridge.geometry, latest.bytes.size, files.tree.usage.copies)
+  pinned = files.copy_pinned(edit cartridge, spare)
   front.write(edit cartridge, latest, pinned)
 }

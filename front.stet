@@ -10,7 +10,7 @@ import ./fields {
 }
 import ./index
 import ./problem { Problem }
-import ./tape { BlockCount, BlockSize, Tape }
+import ./tape { BlockCount, BlockSize, Geometry, Tape }
 
 const header_size = 3 * 8
 
@@ -173,6 +173,11 @@ pub fn is_up_to_date(edit tape: Tape) -> Bool {
 
 pub fn encoded_size(index_size: Int, copies_size: Int) -> Int {
   header_size + index_size + copies_size
+}
+
+// Returns how many bytes of the index partition a record with those would leave unused.
+pub fn spare_room(geometry: Geometry, index_size: Int, copies_size: Int) -> Int {
+  geometry.index_blocks * blocks.payload_size(geometry) - encoded_size(index_size, copies_size)
 }
 
 // Replaces the index partition's record. `latest` has to be the tape's newest complete index.

@@ -39,6 +39,30 @@ pub fn Store.read(self, edit tape: Tape, file: Extents, from: Size, to: Size) ->
   out
 }
 
+// Which of some addresses are in undamaged blocks, and which survive only in pinned files' copies.
+pub data Condition { intact: AddressSet, only_copied: AddressSet }
+
+// Winds forward over the blocks that have those addresses, to see what has decayed.
+pub fn Store.examine(self, edit tape: Tape, wanted: AddressSet) -> Condition {
+  proved require @is_for(tape)
+  claim tape.is_same_as(old tape)
+
+  size = blocks.payload_size(@geometry)
+  var good = List<Span>(), next = 0
+  for run in wanted.runs {
+    first = max(next, run.address / size)
+    next = run.end().ceil_div(size)
+    for block in first..next {
+      tape.wind_and_sum(block)
+      payload = blocks.contents_of(tape, block) else continue
+      good.push(Span { address: block * size, size: payload.size })
+    }
+  }
+
+  intact = wanted.intersection(AddressSet.of(good))
+  Condition { intact, only_copied: wanted.difference(intact).intersection(@copies.addresses()) }
+}
+
 // Part of a read that a pinned file's copy has.
 data Found { bytes: [u8], to: Size }
 

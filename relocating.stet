@@ -170,7 +170,7 @@ fn Relocation.move_node(self, node: Node, edit limit: Size) -> Node {
   :file(File { extents: @move_file(extents, edit limit), is_pinned })
 }
 
-// Good and lost bytes never share an extent, so the front can have all that's left of a pinned
+// Good and lost bytes never share an extent, so the front has room for all that's left of a pinned
 // file.
 fn Relocation.move_file(self, file: Extents, edit limit: Size) -> Extents {
   proved require limit >= @end

@@ -111,7 +111,6 @@ fn lay_out(
     }
 
     if shared[n] {
-      // Old extents aren't joined, since a read only uses a copy at the front that has a whole one.
       extents.push(size, target)
     } else {
       extents.overwrite(extents.size, size, target)

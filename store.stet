@@ -4,6 +4,7 @@
 // waits in memory until it's full or an index is committed.
 part reading
 
+import ./addresses { AddressSet }
 import ./blocks
 import ./chain
 import ./copies { Copies }

@@ -431,7 +431,8 @@ fn Volume.reconcile(edit self, edit tape: Tape) fails Problem {
   claim if succeeds and (old self).is_on(old tape) { front.is_closed(tape) }
   claim if succeeds { front.has_copy_of(tape, @latest) }
 
-  @files.store.copies = @files.copy_pinned(edit tape)
+  spare = front.spare_room(tape.geometry, @latest.bytes.size, @files.tree.usage.copies)
+  @files.store.copies = @files.copy_pinned(edit tape, spare)
   front.write(edit tape, @latest, @files.store.copies)
   @is_reconciled = true
 }
