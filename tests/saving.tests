@@ -86,3 +86,33 @@ test "one lost byte doesn't cost a pinned file the rest of its extent" {
     expect files.read_at(edit tape, "/p", 501, 228) == all_a[501..]
   }
 }
+
+// Returns a tape that has a pinned /p in index 2, and the volume that committed it.
+fn committed_pin() -> (Tape, Volume) {
+  var tape = cartridge()
+  var volume = tapefs.format(edit tape, day(1))
+  volume.write(edit tape, "/p", "North Sound")
+  volume.pin("/p")
+  volume.commit(edit tape, day(2))
+  (tape, volume)
+}
+
+test "a close keeps a copy that another mount put at the front" {
+  var (tape, volume) = committed_pin()
+  _ = tapefs.mount(edit tape)
+  damage_contents(edit tape, 0)
+  if each(false, true) { volume.make_folder("/tides") }
+  volume.close(edit tape, day(3))
+  expect remount(edit tape).files.read(edit tape, "/p") == "North Sound".bytes
+  expect tapefs.check(edit tape).damaged_files.is_empty()
+}
+
+test "a close puts back a copy that another mount had to leave out" {
+  var (tape, volume) = committed_pin()
+  volume.close(edit tape, day(2))
+  damage_contents(edit tape, 0)
+  tape.damage(:index, 0, 14)
+  _ = tapefs.mount(edit tape)
+  volume.close(edit tape, day(3))
+  expect remount(edit tape).files.read(edit tape, "/p") == "North Sound".bytes
+}
