@@ -45,7 +45,12 @@ fn mount(edit tape: Tape) -> Volume {
 }
 
 fn close(edit volume: Volume, edit tape: Tape) {
-  pinned = read_pinned(volume.files, edit tape)
+  // The volume can have bytes that the tape has lost, and the tape can have some that it hasn't
+  // seen.
+  var committed = copy tape, rehearsed = copy volume
+  rehearsed.commit(edit committed, day(1))
+  on_tape = read_pinned(tapefs.browse(edit committed), edit committed)
+  pinned = on_tape + read_pinned(volume.files, edit tape)
   volume.close(edit tape, day(1))
   expect expect_kept(edit tape, pinned) == tape.end(:index)
 }
@@ -81,14 +86,17 @@ fn take_step(edit volume: Volume, edit tape: Tape, edit rng: random.Rng) {
   }
 }
 
-test "no close or mount loses a byte of a pinned file that could be read" (seed: u32) {
+test "volumes that share a decaying tape lose nothing that could be read" (seed: u32) {
   var rng = random.new(seed), tape = blank_tape(data_blocks: 5000, index_blocks: 100)
-  var volume = tapefs.format(edit tape, day(1))
+  var volumes = List.filled(1 + rng.below(3), tapefs.format(edit tape, day(1))), turn = 0
   for _ in 0..150 {
     if rng.below(30) == 0 { decay(edit tape, edit rng, :index, "F+") }
-    take_step(edit volume, edit tape, edit rng) catch :missing(_)
-      | :no_generation(_)
-      | :damaged(_) {}
+    if rng.below(8) == 0 { _ = mount(edit tape) }
+    if rng.below(6) == 0 { turn = rng.below(volumes.size) }
+    take_step(edit volumes[turn], edit tape, edit rng) catch problem {
+      expect problem is :missing(_) | :no_generation(_) | :damaged(_) | :stale
+      if problem is :stale { volumes[turn] = mount(edit tape) }
+    }
   }
 }
 
