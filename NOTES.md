@@ -30,7 +30,7 @@ None.
 17. A restore changes no other file, and one that's refused, or fails as damaged, changes nothing.
 18. A read fails as damaged only if one of its bytes fails when it's read alone.
 19. Unless it's interrupted, a close or a mount loses no readable byte of a pinned file, as far as the front
-    can hold the pieces.
+    can hold the pieces. That holds whichever volume put the byte at the front.
 
 ## Other rules
 - A path's names are split at `/`, and extra slashes mean nothing. A name can't be `.` or `..`, or hold
@@ -67,7 +67,8 @@ None.
   show. So they refuse an older, shorter copy of the tape.
 - A bad path, a place past a file's end or a lack of room is reported before `:wrong_tape` or `:stale`,
   except by `restore`, which reports those two first.
-- A `close` with nothing new to put at the front reads it, and rewrites it only if it's torn or damaged.
+- A `close` with nothing new to put at the front reads it, and rewrites it only if it's torn or damaged, or
+  lacks a copy that the volume has.
 - A tape whose newest index and pinned files wouldn't fit at the front can be browsed but not mounted.
   Only another program or an interrupted copy makes one.
 - An image whose barcode or geometry is damaged is refused. Images that begin `SIMTAPE1` are still

@@ -89,6 +89,53 @@ pub fn Copies.spans(self) -> List<Span> {
 
 pub fn Copies.addresses(self) -> AddressSet { AddressSet.of(@spans()) }
 
+pub fn Copies.has_all(self, spans: [Span]) -> Bool {
+  @addresses().split(spans).all(part => part.run is not none)
+}
+
+// Returns these copies, and the parts of the others that these lack.
+pub fn Copies.joined(take self, others: Copies) -> Copies {
+  claim every limit: Int {
+    if (old self).are_below(limit) and others.are_below(limit) { result.are_below(limit) }
+  }
+
+  claim every tape: Tape {
+    every end: Int {
+      if (old self).are_true_of(tape, end) and others.are_true_of(tape, end) {
+        result.are_true_of(tape, end)
+      }
+    }
+  }
+
+  var added = List<Copied>()
+  for part in @addresses().split(others.spans()) {
+    invariant every copied in added { copied.is_part_of(others) }
+
+    if part.run is not none { continue }
+    Span { address, size } = part.span
+    bytes = others.get(address, size) else panic("each span is within one copy")
+    added.push(Copied { address, bytes })
+  }
+
+  prove every limit: Int {
+    every copied in added {
+      if others.are_below(limit) { copied.is_below(limit) }
+    }
+  } by {
+    prove copied.bytes.is_empty()
+      or others.has_byte(
+        copied.address + copied.bytes.size - 1,
+        copied.bytes[copied.bytes.size - 1],
+      )
+  }
+
+  Copies.of(@by_address + added)
+}
+
+spec fn Copied.is_part_of(self, copies: Copies) -> Bool {
+  every i in 0..@bytes.size { copies.has_byte(@address + i, @bytes[i]) }
+}
+
 fn Copies.span_of(self, i: Size) -> Span {
   copied = @by_address[i]
   var size = copied.bytes.size

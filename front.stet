@@ -161,14 +161,23 @@ pub fn survey(edit tape: Tape) -> Survey fails Problem {
   Survey { latest, copies, is_reconciled: data_end == end }
 }
 
-// Reads the front's record, to see whether it's complete and nothing has been appended since.
-pub fn is_up_to_date(edit tape: Tape) -> Bool {
+// Reads the front's record as a volume that's about to replace it does. One with another block size
+// isn't a copy of anything on this tape, so it counts as torn.
+pub fn read_own(edit tape: Tape) -> Front? {
   claim tape.is_same_as(old tape)
-  claim if is_consistent(old tape) { is_consistent(tape) and result == is_closed(tape) }
+  claim if result is some(found) {
+    found.copies.are_below(blocks.address_of(tape.end(:data), tape.geometry))
+  }
 
-  // A front with another block size isn't a copy of this tape's index, so it's out of date too.
-  front = read(edit tape) catch _ { return false }
-  front?.data_end == tape.end(:data)
+  claim if is_consistent(old tape) {
+    is_consistent(tape) and (result?.data_end == tape.end(:data)) == is_closed(tape)
+  }
+
+  claim if is_consistent(old tape) and result is some(found) {
+    found.copies.are_true_of(tape, tape.end(:data))
+  }
+
+  read(edit tape) catch _ { none }
 }
 
 pub fn encoded_size(index_size: Int, copies_size: Int) -> Int {

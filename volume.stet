@@ -411,13 +411,17 @@ pub fn Volume.close(edit self, edit tape: Tape, now: Moment) fails Problem {
   if not @is_reconciled { @reconcile(edit tape) }
 }
 
-// The front may have been torn or damaged since this volume saw it.
+// Since this volume saw the front, it may have been torn, damaged or written again by another.
 fn Volume.recheck_front(edit self, edit tape: Tape) {
   claim tape.is_same_as(old tape)
   claim identical(self, Volume { ..old self, is_reconciled: @is_reconciled })
-  claim if (old self).is_on(old tape) { @is_on(tape) and @is_reconciled == front.is_closed(tape) }
+  claim if (old self).is_on(old tape) {
+    @is_on(tape) and if @is_reconciled { front.is_closed(tape) }
+  }
 
-  @is_reconciled = front.is_up_to_date(edit tape)
+  @is_reconciled = front.read_own(edit tape) is some(found)
+    and found.data_end == tape.end(:data)
+    and found.copies.has_all(@files.store.copies.spans())
 }
 
 fn Volume.reconcile(edit self, edit tape: Tape) fails Problem {
@@ -432,7 +436,18 @@ fn Volume.reconcile(edit self, edit tape: Tape) fails Problem {
   claim if succeeds { front.has_copy_of(tape, @latest) }
 
   spare = front.spare_room(tape.geometry, @latest.bytes.size, @files.tree.usage.copies)
-  @files.store.copies = @files.copy_pinned(edit tape, spare)
+  var pinned = @files.copy_pinned(edit tape, spare)
+
+  // Another volume may have put the only good copy at the front. To look there first would cost
+  // every close a trip along the tape and back.
+  if not pinned.has_all(@files.tree.pinned_spans())
+      and front.read_own(edit tape) is some(found)
+      and not @files.store.copies.has_all(found.copies.spans()) {
+    @files.store.copies = @files.store.copies.joined(found.copies)
+    pinned = @files.copy_pinned(edit tape, spare)
+  }
+
+  @files.store.copies = pinned
   front.write(edit tape, @latest, @files.store.copies)
   @is_reconciled = true
 }
