@@ -404,7 +404,9 @@ pub fn Volume.close(edit self, edit tape: Tape, now: Moment) fails Problem {
   claim if not (old self).is_for(old tape) { fails :wrong_tape and identical(tape, old tape) }
   claim if succeeds { not @has_changes }
   claim index.block_size_of(@latest.bytes) == index.block_size_of(old @latest.bytes)
-  claim if succeeds and (old self).is_on(old tape) { front.is_closed(tape) }
+  claim if succeeds and (old self).is_on(old tape) {
+    front.is_closed(tape) and front.has_copy_of(tape, @latest)
+  }
 
   @commit(edit tape, now)
   if @is_reconciled { @recheck_front(edit tape) }

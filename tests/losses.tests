@@ -49,19 +49,30 @@ fn close(edit volume: Volume, edit tape: Tape) {
   // seen.
   var committed = copy tape, rehearsed = copy volume
   rehearsed.commit(edit committed, day(1))
-  on_tape = read_pinned(tapefs.browse(edit committed), edit committed)
-  pinned = on_tape + read_pinned(volume.files, edit tape)
+  newest = tapefs.browse(edit committed)
+  var pinned = read_pinned(volume.files, edit tape)
+  if newest.generation() == rehearsed.files.generation() {
+    pinned += read_pinned(newest, edit committed)
+  }
+
   volume.close(edit tape, day(1))
+  expect tapefs.browse(edit tape).generation() == volume.files.generation()
   expect expect_kept(edit tape, pinned) == tape.end(:index)
 }
 
-// Damages one of the last few good blocks whose letter is in `letters`.
-fn decay(edit tape: Tape, edit rng: random.Rng, partition: tapefs.Partition, letters: Str) {
+// Damages one of the last few good blocks whose letter is in `letters`, from block `first` on.
+fn decay(
+  edit tape: Tape,
+  edit rng: random.Rng,
+  partition: tapefs.Partition,
+  letters: Str,
+  first: Int = 0,
+) {
   blocks = blocks_of(tape, partition)
   bad = bad_blocks(tape, partition)
   good = List
     .filled_by(blocks.size, at => at)
-    .filter(at => not bad.has(at) and letters.has(blocks[at][4]))
+    .filter(at => at >= first and not bad.has(at) and letters.has(blocks[at][4]))
   if rng.choice(good.last_items(1 + rng.below(8))) is some(at) { tape.damage(partition, at, 0) }
 }
 
@@ -86,17 +97,42 @@ fn take_step(edit volume: Volume, edit tape: Tape, edit rng: random.Rng) {
   }
 }
 
+// A volume, and where the data partition ended when it last used the tape.
+type User { volume: Volume, end: Int }
+
+fn User.mount(edit tape: Tape) -> User { User { volume: mount(edit tape), end: tape.end(:data) } }
+
+// Takes a step, in which only a volume that's up to date can write, and only another is stale.
+fn User.step(edit self, edit tape: Tape, edit rng: random.Rng) {
+  is_behind = tape.end(:data) > @end
+    or tapefs.browse(edit tape).generation().number > @volume.files.generation().number
+  if is_behind {
+    before = tape.to_image()
+    expect @volume.write(edit tape, "/a", soundings(payload)) fails :stale
+    expect @volume.commit(edit tape, day(1)) fails :stale
+    expect @volume.close(edit tape, day(1)) fails :stale
+    expect tape.to_image() == before
+    self = User.mount(edit tape)
+  }
+
+  take_step(edit @volume, edit tape, edit rng) catch :missing(_)
+    | :no_generation(_)
+    | :damaged(_) {}
+  @end = tape.end(:data)
+}
+
 test "volumes that share a decaying tape lose nothing that could be read" (seed: u32) {
   var rng = random.new(seed), tape = blank_tape(data_blocks: 5000, index_blocks: 100)
-  var volumes = List.filled(1 + rng.below(3), tapefs.format(edit tape, day(1))), turn = 0
+  _ = tapefs.format(edit tape, day(1))
+  formatted = tape.end(:data)
+  var users = List.filled(1 + rng.below(3), User.mount(edit tape)), turn = 0
   for _ in 0..150 {
-    if rng.below(30) == 0 { decay(edit tape, edit rng, :index, "F+") }
-    if rng.below(8) == 0 { _ = mount(edit tape) }
-    if rng.below(6) == 0 { turn = rng.below(volumes.size) }
-    take_step(edit volumes[turn], edit tape, edit rng) catch problem {
-      expect problem is :missing(_) | :no_generation(_) | :damaged(_) | :stale
-      if problem is :stale { volumes[turn] = mount(edit tape) }
-    }
+    if rng.below(20) == 0 { decay(edit tape, edit rng, :index, "F+") }
+    if rng.below(10) == 0 { decay(edit tape, edit rng, :data, "I", formatted) }
+    if rng.below(12) == 0 { _ = mount(edit tape) }
+    if rng.below(12) == 0 { users[rng.below(users.size)] = User.mount(edit tape) }
+    if rng.below(6) == 0 { turn = rng.below(users.size) }
+    users[turn].step(edit tape, edit rng)
   }
 }
 
