@@ -31,13 +31,16 @@ None.
 18. A read fails as damaged only if one of its bytes fails when it's read alone.
 19. Unless it's interrupted, a close or a mount loses no readable byte of a pinned file, as far as the front
     can hold the pieces. That holds whichever volume put the byte at the front.
+20. A close that succeeds leaves the tape at that volume's index, and no volume that's behind can replace
+    that index.
 
 ## Other rules
 - A path's names are split at `/`, and extra slashes mean nothing. A name can't be `.` or `..`, or hold
   a zero byte. Names are compared and sorted by their bytes.
 - A closing index has to fit at the front too.
 - The blocks that an interruption leaves are never reused, so their room is lost.
-- The drive knows where each partition ends, and each block's length, without winding.
+- The drive knows where each partition ends, each block's length, and whether the front has been changed,
+  without winding.
 - The front is a quick copy and no backup. `mount`, `commit` and `close` don't save what survives only
   there, and README.md says what can be lost.
 - A file has no holes, so a write, a read or a truncation can't start past its end.
@@ -63,12 +66,15 @@ None.
 - Once anything else has been appended to a tape, a volume that was mounted earlier fails with `:stale`
   in every call that's given the tape, even a `close` with no changes. Its files can still be read. Other
   changes are accepted, but can never be committed.
+- A volume is also stale while the tape has a newer index than its own, as when another volume's close has
+  brought back a damaged one. A write that only waits in memory doesn't notice that. If the volume at the
+  older index appends first, it's the other that's stale.
 - Browsed files know the whole data partition as it was when they were browsed, whichever index they
   show. So they refuse an older, shorter copy of the tape.
 - A bad path, a place past a file's end or a lack of room is reported before `:wrong_tape` or `:stale`,
   except by `restore`, which reports those two first.
-- A `close` with nothing new to put at the front reads it, and rewrites it only if it's torn or damaged, or
-  lacks a copy that the volume has.
+- A `close` with nothing new to put at the front reads it, and rewrites it only if it's torn or damaged, has
+  an older index, or lacks a copy that the volume has.
 - A tape whose newest index and pinned files wouldn't fit at the front can be browsed but not mounted.
   Only another program or an interrupted copy makes one.
 - An image whose barcode or geometry is damaged is refused. Images that begin `SIMTAPE1` are still

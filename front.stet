@@ -6,7 +6,8 @@ import ./blocks
 import ./chain { Stored }
 import ./copies { Copied, Copies, stored_size }
 import ./fields {
-  Malformed, number_bytes, put_number, put_sized, read_number, read_size, read_sized, sized_bytes,
+  Malformed, number_at, number_bytes, put_number, put_sized, read_number, read_size, read_sized,
+  sized_bytes,
 }
 import ./index
 import ./problem { Problem }
@@ -62,6 +63,14 @@ pub spec fn has_copy_of(tape: Tape, stored: Stored) -> Bool {
       and front.data_end == tape.end(:data)
   }
 }
+
+// Whether either partition has a complete index that starts after that block.
+pub spec fn has_index_after(tape: Tape, start: Int) -> Bool {
+  not chain.has_no_index(tape, start + 1, tape.end(:data)) or (newest_start(tape) else -1) > start
+}
+
+// The first block of the front's index, where FORMAT.txt puts it.
+spec fn newest_start(tape: Tape) -> Int? { number_at(try record_of(tape), 8) }
 
 pub spec fn has_any_index(tape: Tape) -> Bool {
   record_of(tape) is not none or not chain.has_no_index(tape, 0, tape.end(:data))
@@ -135,6 +144,10 @@ pub fn survey(edit tape: Tape) -> Survey fails Problem {
 
   claim if is_consistent(tape) and succeeds and result.is_reconciled { is_closed(tape) }
 
+  claim if succeeds {
+    chain.is_index(tape, result.latest.start) or newest_start(tape) == result.latest.start
+  }
+
   // With the front torn or damaged, the data partition decides.
   claim if not blocks.is_complete(tape.blocks(:index), 0, :front) {
     if succeeds {
@@ -161,6 +174,15 @@ pub fn survey(edit tape: Tape) -> Survey fails Problem {
   Survey { latest, copies, is_reconciled: data_end == end }
 }
 
+// Whether a mount would now find an index that starts after that block.
+pub fn finds_index_after(edit tape: Tape, start: BlockCount) -> Bool {
+  claim tape.is_same_as(old tape)
+  claim if result { has_index_after(old tape, start) }
+
+  found = survey(edit tape) catch _ { return false }
+  found.latest.start > start
+}
+
 // Reads the front's record as a volume that's about to replace it does. One with another block size
 // isn't a copy of anything on this tape, so it counts as torn.
 pub fn read_own(edit tape: Tape) -> Front? {
@@ -175,6 +197,7 @@ pub fn read_own(edit tape: Tape) -> Front? {
 
   claim if is_consistent(old tape) and result is some(found) {
     found.copies.are_true_of(tape, tape.end(:data))
+      and if found.data_end == tape.end(:data) { has_copy_of(tape, found.latest) }
   }
 
   read(edit tape) catch _ { none }
@@ -218,6 +241,7 @@ pub fn read(edit tape: Tape) -> Front? fails Problem {
   claim if succeeds and result is some(found) {
     found.copies.are_below(blocks.address_of(tape.end(:data), tape.geometry))
       and chain.suits(found.latest.bytes, tape.geometry)
+      and newest_start(tape) == found.latest.start
   }
 
   claim every front: Front {
@@ -288,6 +312,7 @@ fn encode(data_end: BlockCount, latest: Stored, copies: Copies) -> List<u8> {
 }
 
 fn decode(bytes: [u8]) -> Front fails Malformed {
+  claim if succeeds { result.latest.start == number_at(bytes, 8) }
   claim every front: Front {
     if bytes == front_bytes(front.data_end, front.latest, front.copies.by_address) {
       succeeds

@@ -66,8 +66,13 @@ fn read_image(image: [u8]) -> Tape {
     fingerprints.push(fingerprint_with(fingerprints.last() else 0, block))
   }
 
+  var front_fingerprint: u64 = 0
+  for block in index {
+    front_fingerprint = fingerprint_with(front_fingerprint, block)
+  }
+
   geometry = Geometry { block_size, index_blocks, data_blocks }
-  Tape { barcode, geometry, index, data, fingerprints }
+  Tape { barcode, geometry, index, data, fingerprints, front_fingerprint }
 }
 
 fn read_blocks(edit input: cursor.Cursor, block_size: BlockSize) -> List<List<u8>> {

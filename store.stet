@@ -38,6 +38,11 @@ pub fn Store.end_after(self, size: Size) -> Int {
   @end + blocks.blocks_for(@waiting.size + size, @geometry)
 }
 
+// Whether appending that many bytes would write to the tape.
+pub fn Store.fills_block(self, size: Size) -> Bool {
+  @waiting.size + size >= blocks.payload_size(@geometry)
+}
+
 // How many addresses have been used.
 pub spec fn Store.appended(self) -> Int { blocks.address_of(@end, @geometry) + @waiting.size }
 
@@ -148,7 +153,7 @@ pub fn Store.append(edit self, edit tape: Tape, bytes: [u8]) fails Problem {
   @check_current(tape)
   size = blocks.payload_size(@geometry)
   var done = size - @waiting.size
-  if bytes.size < done {
+  if not @fills_block(bytes.size) {
     @waiting.extend(bytes)
     return
   }

@@ -40,6 +40,9 @@ pub type Tape {
   data: List<List<u8>> = [],
   // For each data block, the fingerprint of it and all before it, as they were written or loaded.
   fingerprints: List<u64> = [],
+  // That of the index partition's blocks. The cartridge's memory chip has it too, so a volume can
+  // tell without winding that the front hasn't been changed.
+  internal readonly front_fingerprint: u64 = 0,
   head: Size = 0,
   // How many blocks have passed the head since the tape was loaded, in either direction.
   pub readonly winding: Int = 0,
@@ -230,6 +233,7 @@ pub fn Tape.write(edit self, partition: Partition, at: Int, take block: List<u8>
   @summed = none
   match partition {
     :index => {
+      @front_fingerprint = fingerprint_with(if at == 0 { 0 } else { @front_fingerprint }, block)
       @index.truncate(at)
       @index.push(block)
     }

@@ -75,6 +75,7 @@ test "an image keeps the whole tape" {
   expect tape.barcode == "T1" and tape.geometry == small_tape().geometry
   expect tape.index == small_tape().index and tape.data == small_tape().data
   expect tape.fingerprints == small_tape().fingerprints
+  expect tape.front_fingerprint == small_tape().front_fingerprint
 }
 
 test "an image that's cut short or too long is refused" {

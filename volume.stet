@@ -10,7 +10,7 @@ import ./index { Generation, Header }
 import ./problem { Problem }
 import ./restoring { Layout }
 import ./store { Store }
-import ./tape { BlockSize, Geometry, Tape }
+import ./tape { BlockCount, BlockSize, Geometry, Tape }
 import ./tree { Change, Plan, Tree, Usage, names_of, uses_in_all }
 
 pub const guide: [u8] = embed "FORMAT.txt"
@@ -23,6 +23,10 @@ pub type Volume {
   latest: Stored,
   // Whether the index partition had `latest` when this volume last saw it.
   is_reconciled: Bool = false,
+  // Where the data partition ended at the mount, and the fingerprint of the front that this volume
+  // mounted or last wrote. They say when to look for a newer index than `latest`.
+  mounted_end: BlockCount,
+  front_fingerprint: u64 = 0,
 }
   // Whatever has been accepted can be closed.
   claim if @has_changes {
@@ -65,6 +69,11 @@ pub spec fn Volume.is_for(self, tape: Tape) -> Bool { @files.store.is_for(tape) 
 // Whether it's this volume's tape, and nothing else has been appended to it.
 pub spec fn Volume.is_at_end_of(self, tape: Tape) -> Bool {
   @is_for(tape) and @files.store.end == tape.end(:data)
+}
+
+// Whether it's at the end of its tape, which has no index that's newer than its own.
+pub spec fn Volume.is_current(self, tape: Tape) -> Bool {
+  @is_at_end_of(tape) and not front.has_index_after(tape, @latest.start)
 }
 
 // What another volume does to the tape leaves this one on it.
@@ -112,7 +121,7 @@ pub fn format(edit tape: Tape, now: Moment) -> Volume fails Problem {
   header = Header { generation, previous: none, block_size: tape.geometry.block_size }
   latest = append_index(edit tape, header, tree)
   files = Files { committed: generation, tree, store: Store.new(tape, Copies.of([])) }
-  var volume = Volume { files, latest }
+  var volume = Volume { files, latest, mounted_end: tape.end(:data) }
   prove volume.is_on(tape)
   volume.reconcile(edit tape)
   volume
@@ -156,7 +165,14 @@ pub fn mount(edit tape: Tape) -> Volume fails Problem {
   // Another program's index could pin more than would fit, even in memory.
   check_front_room(tape.geometry, latest.bytes.size, files.tree.usage)
 
-  var volume = Volume { files, latest, is_reconciled }
+  var volume = Volume {
+    files,
+    latest,
+    is_reconciled,
+    mounted_end: tape.end(:data),
+    front_fingerprint: tape.front_fingerprint,
+  }
+
   prove if front.is_consistent(old tape) { volume.is_on(tape) }
   if not is_reconciled {
     abandoned_blocks = tape.end(:data) - volume.latest.end(tape.geometry)
@@ -288,7 +304,7 @@ pub fn Volume.restore(edit self, edit tape: Tape, generation: Int, path: Str, ne
     }
   }
 
-  @files.store.check_current(tape)
+  @check_current(edit tape)
   earlier = browse(edit tape, generation)
   proof @stays_wound(tape, old tape)
   @restore_from(edit tape, earlier, path, new_path)
@@ -359,14 +375,15 @@ pub fn Volume.commit(edit self, edit tape: Tape, now: Moment) fails Problem {
 
   // It never fails for lack of room, and only an interruption stops it on the tape that it left.
   claim succeeds or fails :interrupted or fails :wrong_tape or fails :stale
-  claim (succeeds or fails :interrupted) == (old self).is_at_end_of(old tape)
+  claim if (old self).is_current(old tape) { succeeds or fails :interrupted }
+  claim if succeeds or fails :interrupted { (old self).is_at_end_of(old tape) }
   claim index.block_size_of(@latest.bytes) == index.block_size_of(old @latest.bytes)
   claim if not old @has_changes { tape.is_same_as(old tape) }
   claim if succeeds { not @has_changes }
   claim if fails and not fails :interrupted { tape.is_same_as(old tape) }
   claim if not (old self).is_for(old tape) { fails :wrong_tape and identical(tape, old tape) }
 
-  @files.store.check_current(tape)
+  @check_current(edit tape)
   if not @has_changes { return }
 
   @files.store.flush(edit tape)
@@ -399,7 +416,8 @@ pub fn Volume.close(edit self, edit tape: Tape, now: Moment) fails Problem {
 
   // It never fails for lack of room, in either partition.
   claim succeeds or fails :interrupted or fails :wrong_tape or fails :stale
-  claim (succeeds or fails :interrupted) == (old self).is_at_end_of(old tape)
+  claim if (old self).is_current(old tape) { succeeds or fails :interrupted }
+  claim if succeeds or fails :interrupted { (old self).is_at_end_of(old tape) }
   claim if fails and not fails :interrupted { tape.is_same_as(old tape) }
   claim if not (old self).is_for(old tape) { fails :wrong_tape and identical(tape, old tape) }
   claim if succeeds { not @has_changes }
@@ -413,16 +431,42 @@ pub fn Volume.close(edit self, edit tape: Tape, now: Moment) fails Problem {
   if not @is_reconciled { @reconcile(edit tape) }
 }
 
+// Fails unless it's this volume's tape, with nothing else appended and no newer index.
+fn Volume.check_current(self, edit tape: Tape) fails Problem {
+  claim tape.is_same_as(old tape)
+  claim if @is_for(old tape) {
+    succeeds or fails :stale
+  } else {
+    fails :wrong_tape and identical(tape, old tape)
+  }
+
+  claim if @is_current(old tape) { succeeds }
+  claim if succeeds { @is_at_end_of(tape) }
+  claim if @is_on(old tape) { @is_on(tape) }
+
+  @files.store.check_current(tape)
+
+  // The blocks that a mount passed over may be a damaged index, which the volume that wrote it can
+  // bring back at the front. It can't once this one has appended, as it's then stale itself.
+  if @latest.end(tape.geometry) < tape.end(:data) == @mounted_end
+      and tape.front_fingerprint != @front_fingerprint
+      and front.finds_index_after(edit tape, @latest.start) {
+    fail :stale
+  }
+}
+
 // Since this volume saw the front, it may have been torn, damaged or written again by another.
 fn Volume.recheck_front(edit self, edit tape: Tape) {
   claim tape.is_same_as(old tape)
   claim identical(self, Volume { ..old self, is_reconciled: @is_reconciled })
   claim if (old self).is_on(old tape) {
-    @is_on(tape) and if @is_reconciled { front.is_closed(tape) }
+    @is_on(tape)
+      and if @is_reconciled { front.is_closed(tape) and front.has_copy_of(tape, @latest) }
   }
 
   @is_reconciled = front.read_own(edit tape) is some(found)
     and found.data_end == tape.end(:data)
+    and found.latest == @latest
     and found.copies.has_all(@files.store.copies.spans())
 }
 
@@ -452,6 +496,7 @@ fn Volume.reconcile(edit self, edit tape: Tape) fails Problem {
   @files.store.copies = pinned
   front.write(edit tape, @latest, @files.store.copies)
   @is_reconciled = true
+  @front_fingerprint = tape.front_fingerprint
 }
 
 fn Volume.change(edit self, path: Str, change: Change) fails Problem {
@@ -479,6 +524,9 @@ fn Volume.change_contents(edit self, edit tape: Tape, path: Str, change: Change,
   claim if (old self).is_on(old tape) { @files.store.keeps_bytes(tape, old @files.store, old tape) }
 
   plan = @plan(path, change, bytes.size)
+
+  // That check may wind, so small writes leave it to the one that reaches the tape.
+  if @files.store.fills_block(bytes.size) { @check_current(edit tape) }
   @files.store.append(edit tape, bytes)
   @files.tree.apply(plan)
   @has_changes = true

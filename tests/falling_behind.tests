@@ -35,11 +35,21 @@ test "a volume that's behind can't replace the index that another has closed" {
   first.close(edit tape, day(3))
 
   closed = tape.to_image()
-  expect second.write(edit tape, "/b", soundings(each(1, 1000))) fails :stale
+  expect second.write(edit tape, "/b", soundings(each(243, 1000))) fails :stale
   expect second.restore(edit tape, 2, "/a", "/b") fails :stale
   expect second.commit(edit tape, day(4)) fails :stale
   expect second.close(edit tape, day(4)) fails :stale
   expect tape.to_image() == closed
+  expect_at_index_2(edit tape)
+}
+
+test "it's behind again if that front decays, and is then written just as before" {
+  var (tape, first, second) = split_by_decay(was_closed: false)
+  first.close(edit tape, day(3))
+  tape.damage(:index, 0, 14)
+  second.write(edit tape, "/b", "x")
+  first.close(edit tape, day(3))
+  expect second.close(edit tape, day(4)) fails :stale
   expect_at_index_2(edit tape)
 }
 
