@@ -1,5 +1,5 @@
 // What can still be read on a decayed tape has to stay readable.
-import tapefs { ByteRange, DamagedFile, Tape, Volume }
+import tapefs { ByteRange, DamagedFile, FileInfo, Tape, Volume }
 import ./helpers { cartridge, day }
 import ./samples { places_of }
 
@@ -115,4 +115,54 @@ test "a close puts back a copy that another mount had to leave out" {
   _ = tapefs.mount(edit tape)
   volume.close(edit tape, day(3))
   expect remount(edit tape).files.read(edit tape, "/p") == "North Sound".bytes
+}
+
+test "a restore writes again what survives only at the front, unless it's pinned" {
+  var tape = cartridge()
+  var volume = tapefs.format(edit tape, day(1))
+  volume.write(edit tape, "/p", "hello")
+  volume.pin("/p")
+  volume.close(edit tape, day(2))
+  is_damaged = each(true, false)
+  if is_damaged { damage_contents(edit tape, 0) }
+
+  volume = remount(edit tape)
+  is_pinned = each(false, true)
+  if is_pinned { volume.truncate("/p", 0) } else { volume.remove("/p") }
+  volume.commit(edit tape, day(3))
+  end = tape.end(:data)
+  volume.restore(edit tape, 2, "/p", "/p")
+  volume.close(edit tape, day(4))
+  expect tape.end(:data) == end + if is_damaged and not is_pinned { 2 } else { 1 }
+
+  files = remount(edit tape).files
+  expect files.read(edit tape, "/p") == "hello".bytes
+  expect files.find("/p")?.kind == :file(FileInfo { size: 5, is_pinned })
+}
+
+test "a restore uses a copy that only the front has, or only its volume" {
+  var (tape, volume) = committed_pin()
+  is_in_volume = each(false, true)
+  if is_in_volume { volume.close(edit tape, day(2)) } else { _ = tapefs.mount(edit tape) }
+  damage_contents(edit tape, 0)
+  volume.truncate("/p", 0)
+  volume.commit(edit tape, day(3))
+  if is_in_volume { _ = tapefs.mount(edit tape) }
+
+  path = each("/p", "/q")
+  volume.restore(edit tape, 2, "/p", path)
+  expect volume.files.read(edit tape, path) == "North Sound".bytes
+  volume.close(edit tape, day(4))
+  expect remount(edit tape).files.read(edit tape, path) == "North Sound".bytes
+}
+
+test "a restore doesn't write a lost byte again along with those around it" {
+  var tape = overwritten()
+  for n in [0, 2] { damage_contents(edit tape, n) }
+  var volume = remount(edit tape)
+  volume.remove("/p")
+  volume.restore(edit tape, 2, "/p", "/q")
+  volume.close(edit tape, day(4))
+  expect tapefs.check(edit tape).damaged_files.last()
+    == DamagedFile { generation: 4, path: "/q", lost: [ByteRange { offset: 500, size: 1 }] }
 }
