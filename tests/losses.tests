@@ -60,6 +60,26 @@ fn close(edit volume: Volume, edit tape: Tape) {
   expect expect_kept(edit tape, pinned) == tape.end(:index)
 }
 
+fn restore(edit volume: Volume, edit tape: Tape, generation: Int, source: Str, path: Str) {
+  was = reading_of(tapefs.browse(edit tape, generation), edit tape, source)
+  volume.restore(edit tape, generation, source, path) catch :damaged(_) {
+    expect was.bytes.has(none)
+    return
+  }
+
+  restored = reading_of(volume.files, edit tape, path)
+  for at, byte in was.bytes { expect byte is none or restored.bytes[at] == byte }
+
+  // It has to outlast a close, even if no other file keeps anything at the front.
+  var closed = copy tape, rehearsed = copy volume
+  for other in paths {
+    if other != path and info_of(volume.files, other) is not none { rehearsed.remove(other) }
+  }
+
+  rehearsed.close(edit closed, day(1))
+  _ = expect_kept(edit closed, [restored])
+}
+
 // Damages one of the last few good blocks whose letter is in `letters`, from block `first` on.
 fn decay(
   edit tape: Tape,
@@ -88,7 +108,7 @@ fn take_step(edit volume: Volume, edit tape: Tape, edit rng: random.Rng) {
     10..=12 => {
       generation = volume.files.generation().number - rng.below(3)
       source = if rng.below(4) > 0 { copy path } else { paths[rng.below(paths.size)] }
-      volume.restore(edit tape, generation, source, path)
+      restore(edit volume, edit tape, generation, source, path)
     }
     13 => volume.commit(edit tape, day(1))
     14..=16 => close(edit volume, edit tape)
@@ -115,9 +135,7 @@ fn User.step(edit self, edit tape: Tape, edit rng: random.Rng) {
     self = User.mount(edit tape)
   }
 
-  take_step(edit @volume, edit tape, edit rng) catch :missing(_)
-    | :no_generation(_)
-    | :damaged(_) {}
+  take_step(edit @volume, edit tape, edit rng) catch :missing(_) | :no_generation(_) {}
   @end = tape.end(:data)
 }
 
