@@ -26,13 +26,16 @@ None.
     before it has them all.
 15. From a fresh load, a check or a copy winds the original at most eight times its used length. Neither
     holds file contents in memory, beyond a few blocks and the pinned files.
-16. A restored file never reads differently from the one that it came from, until it's changed.
+16. A restored file never reads differently from the one that it came from, until it's changed. But it may keep
+    a byte that its source loses.
 17. A restore changes no other file, and one that's refused, or fails as damaged, changes nothing.
 18. A read fails as damaged only if one of its bytes fails when it's read alone.
 19. Unless it's interrupted, a close or a mount loses no readable byte of a pinned file, as far as the front
     can hold the pieces. That holds whichever volume put the byte at the front.
 20. A close that succeeds leaves the tape at that volume's index, and no volume that's behind can replace
     that index.
+21. What can be read of a restored file outlasts the close, pinned or not, unless more decays or the close is
+    interrupted. Rule 19's limit applies to a pinned one.
 
 ## Other rules
 - A path's names are split at `/`, and extra slashes mean nothing. A name can't be `.` or `..`, or hold
@@ -96,4 +99,6 @@ None.
   a few layouts, from sharing all that it can to a single extent, and takes the one that fits in the fewest
   blocks with a closing index. If none fits, it's refused as the one with the fewest blocks is.
 - A restore is a change even if the destination has those bytes already, as a write is.
-- A restore that has to write a lost byte again fails with `:damaged`, but only if it has the room.
+- A restore fails with `:damaged` only if some layout has room, and each that does would write a lost byte again.
+- A restore can use a copy that its volume still has from an earlier front, so it may save bytes that
+  browsing the source can't read.

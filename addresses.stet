@@ -105,6 +105,10 @@ pub fn AddressSet.difference(self, other: AddressSet) -> AddressSet {
   AddressSet.of(other.split(@runs).filter(part => part.run is none).map(part => part.span))
 }
 
+pub fn AddressSet.has_any(self, spans: [Span]) -> Bool {
+  @split(spans).any(part => part.run is not none)
+}
+
 pub proof fn covers_its_addresses(spans: [Span], address: Int) {
   claim addresses_in(spans).has(address) == covers(spans, address)
   decreases spans.size

@@ -118,6 +118,7 @@ pub spec fn Files.is_newest_on(self, tape: Tape) -> Bool {
 internal fn browse(edit tape: Tape, generation: Int?) -> Files fails Problem {
   claim if succeeds {
     result.tree.is_within(blocks.address_of(tape.end(:data), tape.geometry))
+      and result.store.copies_only_written()
   }
 
   claim if succeeds and front.is_consistent(tape) { result.is_on(tape) }
@@ -281,7 +282,7 @@ internal fn Files.copy_pinned(self, edit tape: Tape, spare: Size) -> Copies {
 fn pieces_to_keep(condition: Condition, room: Size) -> List<Span> {
   claim size_as_copies(result) <= room
 
-  Condition { intact, only_copied } = condition
+  Condition { intact, only_copied, .. } = condition
   readable = AddressSet.of(only_copied.runs + intact.runs).runs
   if room_for(readable) <= room { return readable }
 

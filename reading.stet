@@ -39,8 +39,9 @@ pub fn Store.read(self, edit tape: Tape, file: Extents, from: Size, to: Size) ->
   out
 }
 
-// Which of some addresses are in undamaged blocks, and which survive only in pinned files' copies.
-pub data Condition { intact: AddressSet, only_copied: AddressSet }
+// Which of some addresses are in undamaged blocks, which survive only in pinned files' copies, and
+// which are in neither.
+pub data Condition { intact: AddressSet, only_copied: AddressSet, lost: AddressSet }
 
 // Winds forward over the blocks that have those addresses, to see what has decayed.
 pub fn Store.examine(self, edit tape: Tape, wanted: AddressSet) -> Condition {
@@ -60,7 +61,9 @@ pub fn Store.examine(self, edit tape: Tape, wanted: AddressSet) -> Condition {
   }
 
   intact = wanted.intersection(AddressSet.of(good))
-  Condition { intact, only_copied: wanted.difference(intact).intersection(@copies.addresses()) }
+  decayed = wanted.difference(intact)
+  lost = decayed.difference(@copies.addresses())
+  Condition { intact, only_copied: decayed.difference(lost), lost }
 }
 
 // Part of a read that a pinned file's copy has.

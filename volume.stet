@@ -11,7 +11,7 @@ import ./problem { Problem }
 import ./restoring { Layout }
 import ./store { Store }
 import ./tape { BlockCount, BlockSize, Geometry, Tape }
-import ./tree { Change, Plan, Tree, Usage, names_of, uses_in_all }
+import ./tree { Change, FileInfo, Plan, Tree, Usage, names_of, uses_in_all }
 
 pub const guide: [u8] = embed "FORMAT.txt"
 
@@ -268,7 +268,7 @@ pub fn Volume.append(edit self, edit tape: Tape, path: Str, bytes: [u8]) fails P
 
 // Creates the file at `new_path`, or replaces its contents, with the bytes that `path` had in the
 // index with that number. It shares them with that index, and only writes again those that another
-// file has now, or that would take more room to list.
+// file has now, that the close would lose, or that would take more room to list.
 pub fn Volume.restore(edit self, edit tape: Tape, generation: Int, path: Str, new_path: Str)
     fails Problem {
   claim chain.keeps_indexes(tape, old tape)
@@ -305,7 +305,7 @@ pub fn Volume.restore(edit self, edit tape: Tape, generation: Int, path: Str, ne
   }
 
   @check_current(edit tape)
-  earlier = browse(edit tape, generation)
+  earlier = @browse_with_copies(edit tape, generation)
   proof @stays_wound(tape, old tape)
   @restore_from(edit tape, earlier, path, new_path)
 }
@@ -532,11 +532,44 @@ fn Volume.change_contents(edit self, edit tape: Tape, path: Str, change: Change,
   @has_changes = true
 }
 
+// Browses an index with this volume's copies as well as the front's. If another volume has written
+// the front, each may have some that the other lacks.
+fn Volume.browse_with_copies(self, edit tape: Tape, generation: Int) -> Files fails Problem {
+  proved require @is_at_end_of(tape)
+  claim tape.is_same_as(old tape)
+  claim if succeeds {
+    result.store.is_for(tape)
+      and result.store.flushed_end() == result.store.end == tape.end(:data)
+      and result.store.copies_only_written()
+      and result.tree.is_within(blocks.address_of(tape.end(:data), tape.geometry))
+      and if @is_on(old tape) { result.is_on(tape) }
+  }
+
+  claim every saved: Files {
+    every then: Tape {
+      if succeeds
+          and @is_on(old tape)
+          and saved.is_saved_on(then)
+          and chain.keeps_indexes(old tape, then)
+          and saved.generation().number == generation {
+        result.keeps_files(tape, saved, then, [])
+      }
+    }
+  }
+
+  var earlier = browse(edit tape, generation)
+  proof @stays_wound(tape, old tape)
+  earlier.store.copies = earlier.store.copies.joined(@files.store.copies)
+  earlier
+}
+
 fn Volume.restore_from(edit self, edit tape: Tape, earlier: Files, path: Str, new_path: Str)
     fails Problem {
   proved require earlier.store.end == @files.store.end
     and earlier.store.flushed_end() == earlier.store.end
   proved require @is_at_end_of(tape) and earlier.tree.is_within(@files.store.appended())
+  proved require earlier.store.is_for(tape) and earlier.store.copies_only_written()
+  proved require if @is_on(tape) { earlier.is_on(tape) }
   claim if fails { identical(self, old self) } else { @has_changes }
   claim if (old self).is_on(old tape) { @is_on(tape) }
   claim chain.keeps_indexes(tape, old tape)
@@ -561,10 +594,7 @@ fn Volume.restore_from(edit self, edit tape: Tape, earlier: Files, path: Str, ne
   }
 
   claim every bytes: List<u8> {
-    if succeeds
-        and (old self).is_on(old tape)
-        and earlier.is_on(old tape)
-        and earlier.holds(old tape, path, bytes) {
+    if succeeds and (old self).is_on(old tape) and earlier.holds(old tape, path, bytes) {
       @files.holds(tape, new_path, bytes)
     }
   }
@@ -576,15 +606,71 @@ fn Volume.restore_from(edit self, edit tape: Tape, earlier: Files, path: Str, ne
     earlier.tree.has_uses_of(path, address)
   }
 
-  Layout { extents, rewritten } = take @cheapest_layout(source, new_path)
-  plan = @plan(new_path, :put_extents(extents), rewritten.size)
-
   // It's all read before any is written, so that damage can't stop the restore halfway.
-  contents = earlier.store.read(edit tape, rewritten, 0, rewritten.size)
+  (layout, contents) = @prepare_restore(edit tape, earlier.store, source, new_path)
+  plan = @plan(new_path, :put_extents(layout.extents), contents.size)
   proof @stays_wound(tape, old tape)
   @files.store.append(edit tape, contents)
+  @files.store.copies = earlier.store.copies
   @files.tree.apply(plan)
   @has_changes = true
+}
+
+// Chooses how a file with the source's bytes will be stored at that path, and reads those that have
+// to be written again.
+fn Volume.prepare_restore(
+  self,
+  edit tape: Tape,
+  store: Store,
+  source: Extents,
+  path: Str,
+) -> (Layout, List<u8>) fails Problem {
+  proved require store.is_for(tape) and @could_list(source)
+  claim tape.is_same_as(old tape)
+  claim if succeeds {
+    @can_hold(result.0, source, path)
+      and result.1.size == result.0.rewritten.size
+      and every i in 0..result.1.size {
+        store.has_byte(old tape, result.0.rewritten.addresses[i], result.1[i])
+      }
+  }
+
+  // The next front only has pinned files, so no other file can rely on what survives only there.
+  var unshared = @files.tree.spans_beside(path)
+  addresses = AddressSet.of(source.within(0, source.size))
+  if @files.find(path)?.kind is not some(:file(FileInfo { is_pinned: true, .. })) {
+    copied = addresses.intersection(store.copies.addresses())
+    unshared.extend(store.examine(edit tape, copied).only_copied.runs)
+  }
+
+  // It takes winding to find the lost bytes, so that waits until a read has met one.
+  taken = AddressSet.of(unshared)
+  var layout = @cheapest_layout(source, path, taken, lost: AddressSet.of([]))
+  contents = store.read(edit tape, layout.rewritten, 0, layout.rewritten.size) catch :damaged(_) {
+    layout = @cheapest_layout(source, path, taken, store.examine(edit tape, addresses).lost)
+    store.read(edit tape, layout.rewritten, 0, layout.rewritten.size)
+  }
+
+  (layout, contents)
+}
+
+// Whether no two of a file's bytes share an address, and each has been appended.
+spec fn Volume.could_list(self, file: Extents) -> Bool {
+  every address: Int {
+    file.addresses.count_of(address) <= Int(0 <= address < @files.store.appended())
+  }
+}
+
+// Whether a layout has the source's bytes, and with it in place of the file at that path, no two
+// bytes would share an address.
+spec fn Volume.can_hold(self, layout: Layout, source: Extents, path: Str) -> Bool {
+  next = @files.store.appended()
+  layout.has_bytes_of(source.addresses, next) and every address: Int {
+    uses_in_all(@files.tree.folders, address)
+        - @files.tree.uses_at_path(path, address)
+        + layout.extents.addresses.count_of(address)
+      <= Int(0 <= address < next + layout.rewritten.size)
+  }
 }
 
 // Plans a change that appends `size` bytes of contents, if there's room for it.
@@ -596,29 +682,31 @@ fn Volume.plan(self, path: Str, change: Change, size: Size) -> Plan fails Proble
   plan
 }
 
-// Chooses how a file with the source's bytes would be stored at that path.
-fn Volume.cheapest_layout(self, source: Extents, path: Str) -> Layout fails Problem {
-  spec next = @files.store.appended()
-  proved require every address: Int {
-    source.addresses.count_of(address) <= Int(0 <= address < next)
+// Chooses among the layouts that share nothing that's taken, or fails if none has room. It only
+// chooses one that writes a lost byte again if no other fits.
+fn Volume.cheapest_layout(
+  self,
+  source: Extents,
+  path: Str,
+  taken: AddressSet,
+  lost: AddressSet,
+) -> Layout fails Problem {
+  proved require @could_list(source) and every address: Int {
+    taken.has(address)
+      or uses_in_all(@files.tree.folders, address) == @files.tree.uses_at_path(path, address)
   }
 
-  claim if succeeds { result.has_bytes_of(source.addresses, next) }
+  claim if succeeds { @can_hold(result, source, path) }
 
-  // With it in place of the file at that path, no two bytes would share an address.
-  claim every address: Int {
-    if succeeds {
-      uses_in_all(@files.tree.folders, address)
-          - @files.tree.uses_at_path(path, address)
-          + result.extents.addresses.count_of(address)
-        <= Int(0 <= address < next + result.rewritten.size)
-    }
-  }
-
-  taken = AddressSet.of(@files.tree.spans_beside(path))
   var layouts = restoring.layouts(source, taken, @files.store.next_address())
-  costs = layouts.map(layout => @cost_of(layout, path))
-  layouts.swap_remove(costs.find_min_by(cost => cost) else panic("a restore has a layout"))
+  costs = layouts.map(layout => {
+    (is_refused, end) = @cost_of(layout, path)
+    (is_refused, lost.has_any(layout.rewritten.within(0, layout.rewritten.size)), end)
+  })
+
+  best = layouts.swap_remove(costs.find_min_by(cost => cost) else panic("a restore has a layout"))
+  _ = @plan(path, :put_extents(best.extents), best.rewritten.size)
+  best
 }
 
 // Returns whether a restore to that path would be refused for room, and where the data partition
