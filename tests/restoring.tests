@@ -217,6 +217,44 @@ test "longer runs are written again if the front has no room for their extents" 
     == tapefs.browse(edit tape, 3).read(edit tape, "/a")
 }
 
+// Returns how many blocks it takes to restore and close /a, which grew in turn with /b.
+fn cost_of_restoring_log(geometry: tapefs.Geometry, appends: Int, size: Size) -> Int {
+  var tape = Tape.new("HYD001", geometry)
+  var volume = tapefs.format(edit tape, day(1))
+  chunk = soundings(size + 256)
+  for path in ["/a", "/b"] { volume.write(edit tape, path, "") }
+  for n in 0..2 * appends {
+    volume.append(edit tape, if n % 2 == 0 { "/a" } else { "/b" }, chunk[n % 256..][..size])
+  }
+
+  volume.commit(edit tape, day(2))
+  volume.remove("/a")
+  for path in ["/n0", "/n1"] { volume.write(edit tape, path, "x") }
+  volume.commit(edit tape, day(3))
+
+  end = tape.end(:data)
+  volume.restore(edit tape, 2, "/a", "/a")
+  volume.close(edit tape, day(4))
+  files = tapefs.mount(edit tape).files
+  expect files.find("/a")?.kind == :file(FileInfo { size: appends * size, is_pinned: false })
+  for n in 0..appends {
+    expect files.read_at(edit tape, "/a", n * size, size) == chunk[2 * n % 256..][..size]
+  }
+
+  tape.end(:data) - end
+}
+
+test "a log with a few too many extents for the front only has its start written again" {
+  geometry = tapefs.Geometry { block_size: 256, index_blocks: 8, data_blocks: each(180, 200) }
+  expect cost_of_restoring_log(geometry, 56, 243) == 11
+}
+
+test "so does a long one" {
+  set_time_limit(120s)
+  geometry = tapefs.Geometry { block_size: 4096, index_blocks: 16, data_blocks: 80_000 }
+  expect cost_of_restoring_log(geometry, 2038, 65_536) == 97
+}
+
 test "lost bytes stay lost if they're shared, and stop a restore that has to write them again" {
   var (tape, volume) = mounted(sample_without([2]))
   expect volume.restore(edit tape, 2, "/lines/a", "/c") fails :damaged(_)
