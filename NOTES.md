@@ -96,8 +96,9 @@ None.
 - A restore shares the old file's bytes, but writes again those that another file has now, since an index's
   extents can't overlap. It doesn't look for the same contents at other addresses.
 - Each extent takes room in the index and at the front, so a restore may write short runs again too. It weighs
-  a few layouts, from sharing all that it can to a single extent, and takes the one that fits in the fewest
-  blocks with a closing index. If none fits, it's refused as the one with the fewest blocks is.
+  a few layouts, and every one that writes a first part again and shares all that it can of the rest. It takes
+  the one that fits in the fewest blocks with a closing index. If none fits, it's refused as the one with the
+  fewest blocks is.
 - A restore is a change even if the destination has those bytes already, as a write is.
 - A restore fails with `:damaged` only if some layout has room, and each that does would write a lost byte again.
 - A restore can use a copy that its volume still has from an earlier front, so it may save bytes that

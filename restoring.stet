@@ -35,11 +35,25 @@ spec fn uses_allowed(source: [Int], taken: AddressSet, next: Int, added: Int, ad
     + if taken.has(address) { 0 } else { source.count_of(address) }
 }
 
+// Whether a restore would be refused for room, and where the data partition would end after a
+// closing index. So the least is the shortest of those that fit, if any does.
+pub type Cost = (Bool, Int)
+
 // Returns the layouts to choose from. The first takes the fewest bytes, but contents and indexes
 // each fill whole blocks, and the front is small. So the others trade one for the other, from the
-// fewest bytes of contents to a single extent.
-// `taken` has the other files' addresses, and `next` is that of the next byte to be appended.
-pub fn layouts(source: Extents, taken: AddressSet, next: Size) -> List<Layout> {
+// fewest bytes of contents to a single extent. Those treat parts of one size alike, so the last
+// writes just enough of the file's start again.
+//
+// `taken` has the addresses that can't be shared, `lost` has any that are known to be unreadable,
+// and `next` is that of the next byte to be appended. `cost` is given a count of extents, and one
+// of the bytes that are written again.
+pub fn layouts(
+  source: Extents,
+  taken: AddressSet,
+  lost: AddressSet,
+  next: Size,
+  cost: fn(Size, Size) -> Cost,
+) -> List<Layout> {
   claim every layout in result { layout.restores(source.addresses, taken, next) }
 
   parts = taken.split(source.within(0, source.size))
@@ -51,6 +65,9 @@ pub fn layouts(source: Extents, taken: AddressSet, next: Size) -> List<Layout> {
     price *= 2
     choices.push_unique(worth_sharing(parts, price))
   }
+
+  start = cheapest_start(parts, lost, cost)
+  choices.push_unique(List.filled_by(parts.size, n => n >= start and parts[n].run is none))
 
   set: ProofOnly<AddressSet> = proof_only(taken)
   choices.map(shared => lay_out(parts, shared, next, source.addresses, set))
@@ -79,6 +96,34 @@ fn worth_sharing(parts: [Part], price: Int) -> List<Bool> {
   }
 
   shared
+}
+
+// Returns how many of the first parts to write again, if all that can be of the rest are shared. To
+// stop within a part would save no extent.
+fn cheapest_start(parts: [Part], lost: AddressSet, cost: fn(Size, Size) -> Cost) -> Size {
+  // Whether each part would begin an extent, if all were shared that can be.
+  begins = List.filled_by(parts.size, n => n == 0 or not carries_on(parts[n - 1], parts[n]))
+  var later = begins.count(is_new => is_new)
+  var rewritten = parts.sum(part => if part.run is none { 0 } else { part.span.size })
+  var costs: List<Cost> = [cost(later, rewritten)]
+  for n, part in parts {
+    if lost.has_any([part.span]) { break }
+    if part.run is none { rewritten += part.span.size }
+    later -= Int(begins[n])
+
+    // The start is one extent. The next part joins that, and not this part, if it's taken.
+    var count = 1 + later
+    if parts.get(n + 1) is some(next) { count += Int(next.run is none) - Int(begins[n + 1]) }
+    costs.push(cost(count, rewritten))
+  }
+
+  costs.find_min_by(each => each) else panic("the first cost is always there")
+}
+
+// Whether two parts in a row make one extent, if each is shared unless it's taken.
+fn carries_on(part: Part, next: Part) -> Bool {
+  if part.run is not none { return next.run is not none }
+  next.run is none and next.span.address == part.span.end()
 }
 
 fn lay_out(
@@ -110,12 +155,9 @@ fn lay_out(
       counts_in_range(target, target + size, used)
     }
 
-    if shared[n] {
-      extents.push(size, target)
-    } else {
-      extents.overwrite(extents.size, size, target)
-      rewritten.push(size, address)
-    }
+    // Unlike `push`, this joins extents that touch.
+    extents.overwrite(extents.size, size, target)
+    if not shared[n] { rewritten.push(size, address) }
   }
 
   Layout { extents, rewritten }

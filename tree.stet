@@ -146,6 +146,9 @@ pub fn Tree.file(self, path: Str) -> read File fails Problem {
   @file_at(@locate(path), path)
 }
 
+// Whether a file that's put at that path would be pinned.
+pub fn Tree.is_pinned(self, path: Str) -> Bool fails Problem { @pin_at(@locate(path), path) }
+
 // Visits every file with its whole path, in no useful order. They all share one buffer, since the
 // paths of deep folders could add up to far more than their index.
 pub fn Tree.each_file(self, visit: fn(Str, File)) {
@@ -598,6 +601,12 @@ fn folder_usage(name: Str) -> Usage { Usage { listing: entry_size(name) } }
 fn file_usage(name: Str, extent_count: Size, size: Int, is_pinned: Bool) -> Usage {
   spans = extent_count * span_size
   Usage { listing: entry_size(name) + spans, copies: if is_pinned { spans + size } else { 0 } }
+}
+
+// Returns the usage if a file had that many more extents, or fewer, for the same bytes.
+pub fn Usage.with_extents(self, added: Int, is_pinned: Bool) -> Usage {
+  spans = added * span_size
+  Usage { listing: @listing + spans, copies: @copies + if is_pinned { spans } else { 0 } }
 }
 
 fn Usage.plus(self, other: Usage) -> Usage {

@@ -8,10 +8,10 @@ import ./files { Files, browse }
 import ./front { Survey }
 import ./index { Generation, Header }
 import ./problem { Problem }
-import ./restoring { Layout }
+import ./restoring { Cost, Layout }
 import ./store { Store }
 import ./tape { BlockCount, BlockSize, Geometry, Tape }
-import ./tree { Change, FileInfo, Plan, Tree, Usage, names_of, uses_in_all }
+import ./tree { Change, Plan, Tree, Usage, names_of, uses_in_all }
 
 pub const guide: [u8] = embed "FORMAT.txt"
 
@@ -638,7 +638,7 @@ fn Volume.prepare_restore(
   // The next front only has pinned files, so no other file can rely on what survives only there.
   var unshared = @files.tree.spans_beside(path)
   addresses = AddressSet.of(source.within(0, source.size))
-  if @files.find(path)?.kind is not some(:file(FileInfo { is_pinned: true, .. })) {
+  if not @files.tree.is_pinned(path) {
     copied = addresses.intersection(store.copies.addresses())
     unshared.extend(store.examine(edit tape, copied).only_copied.runs)
   }
@@ -698,9 +698,21 @@ fn Volume.cheapest_layout(
 
   claim if succeeds { @can_hold(result, source, path) }
 
-  var layouts = restoring.layouts(source, taken, @files.store.next_address())
+  usage = @files.tree.plan(path, :put_extents(source)).usage
+  is_pinned = @files.tree.is_pinned(path)
+  var layouts = restoring.layouts(
+    source,
+    taken,
+    lost,
+    @files.store.next_address(),
+    (count, size) => {
+      @cost_of(usage.with_extents(count - source.count(), is_pinned), size)
+    },
+  )
+
   costs = layouts.map(layout => {
-    (is_refused, end) = @cost_of(layout, path)
+    planned = @files.tree.plan(path, :put_extents(layout.extents))
+    (is_refused, end) = @cost_of(planned.usage, layout.rewritten.size)
     (is_refused, lost.has_any(layout.rewritten.within(0, layout.rewritten.size)), end)
   })
 
@@ -709,12 +721,10 @@ fn Volume.cheapest_layout(
   best
 }
 
-// Returns whether a restore to that path would be refused for room, and where the data partition
-// would end after a closing index. So the least is the shortest of those that fit, if any does.
-fn Volume.cost_of(self, layout: Layout, path: Str) -> (Bool, Int) fails Problem {
+// Returns the cost of a change that appends `size` bytes of contents, and leaves that usage.
+fn Volume.cost_of(self, usage: Usage, size: Size) -> Cost {
   geometry = @files.store.geometry
-  usage = @files.tree.plan(path, :put_extents(layout.extents)).usage
-  used = @files.store.end_after(layout.rewritten.size)
+  used = @files.store.end_after(size)
   end = used + blocks.blocks_for(index.encoded_size(usage.listing), geometry)
   check_room(geometry, used, usage) catch _ { return (true, end) }
   (false, end)

@@ -211,8 +211,8 @@ test "longer runs are written again if the front has no room for their extents" 
   volume.restore(edit tape, 3, "/a", "/b")
   volume.close(edit tape, day(4))
 
-  // The run after the last changed byte is still shared.
-  expect tape.end(:data) == end + 3901.ceil_div(243) + 1
+  // The front has room for 67 of its 80 extents, so the first 14 become one of 700 bytes.
+  expect tape.end(:data) == end + 700.ceil_div(243) + (32 + 8 + 2 * 18 + 68 * 16).ceil_div(243)
   expect tapefs.browse(edit tape).read(edit tape, "/b")
     == tapefs.browse(edit tape, 3).read(edit tape, "/a")
 }
