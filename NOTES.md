@@ -1,7 +1,9 @@
 # Notes
 
 ## Open questions about the spec
-None.
+1. Should a restored file outlast the close if it's unpinned in between? A restore to a pinned file shares the
+   bytes that survive only at the front, since that keeps them for the earlier indexes too. `unpin` has no tape
+   to write them to, so the next front drops them, as for any file that's unpinned. README.md says so.
 
 ## Rules that must always hold
 1. Nothing that's committed to the data partition is ever overwritten.
@@ -35,7 +37,9 @@ None.
 20. A close that succeeds leaves the tape at that volume's index, and no volume that's behind can replace
     that index.
 21. What can be read of a restored file outlasts the close, pinned or not, unless more decays or the close is
-    interrupted. Rule 19's limit applies to a pinned one.
+    interrupted. Rule 19's limit applies to a pinned one, and see question 1.
+22. A restore takes no more blocks than it would by writing some first part of the file again, and sharing all
+    that it can of the rest. It isn't refused if that would fit.
 
 ## Other rules
 - A path's names are split at `/`, and extra slashes mean nothing. A name can't be `.` or `..`, or hold
@@ -53,6 +57,7 @@ None.
   index partition with the index.
 - One damaged block at the front loses all of its copies. Reading a pinned file's lost bytes fails, but
   mounting and closing don't.
+- A copy at the front can be just the readable part of an extent. It's stored as FORMAT.txt gives any copy.
 - If the pieces of damaged pinned files don't all fit at the front, extents that can be read whole keep their
   places, for rule 6. Then come the bytes that survive only there, longest piece first, and then the others.
 - "Newest" means last written. An index's time is only a label.

@@ -63,30 +63,44 @@ The destination gets the bytes that the file had in that index, which can be any
 
 The file points at its old bytes, so it usually costs only its entry in the next index. But no two files of one
 index can share a byte, so any that another file still has are written again. To bring back an old version
-beside the current one costs the parts that they have in common. Short runs are written again too, where that
-takes less tape than listing them, or where the front has no room to list them. A restore never takes more
-blocks than a write would. It holds the bytes that it writes again in memory, and winds as `browse` does before
-it reads them.
+beside the current one costs the parts that they have in common, each time. Bytes that survive only at the
+front are written again too, unless the destination is pinned, so what can be read of the file outlasts the
+close. So are short runs, where that takes less tape than listing them, or the front has no room to list them.
+
+A restore needn't find the very best way. But it never takes more blocks than it would by writing again some
+first part of the file, and sharing all that it can of the rest, and it isn't refused if that would fit. So it
+never takes more than a write would. It holds the bytes that it writes again in memory. It winds as `browse`
+does, and then to read those, and to check the blocks of any that the front has a copy of.
 
 These failures change nothing, and are tried in this order:
 1. `:wrong_tape` or `:stale`.
 2. It fails as `browse` would for that index, then as `read` would for the source's path, and then as `write`
    would for the destination's.
 3. `:no_room`, as for any change.
-4. `:damaged`, if it can't read the bytes that it has to write again. It doesn't look at the others, so a
-   restored file can have lost bytes, and reading those fails.
+4. `:damaged`, if it can't read the bytes that it has to write again. It shares lost bytes where it can, so a
+   restored file can have some, and reading those fails.
 
 ## The front is no backup
-It's only a quick copy. If something decays in the data partition, the front's copy may still serve, but
-`mount`, `commit` and `close` never write it back. So these can be lost for good:
-- **The newest index, if it survives only at the front.** After the next commit, it can't be browsed. If a
-  `close` or a recovering `mount` is interrupted at the front before then, the tape goes back to an older
-  index, or has none, and the changes since that one are lost.
+It's only a quick copy. If something decays in the data partition, the front's copy may still serve, and a read
+fails as damaged only if one of its bytes is in neither place. A `close` or a `mount` carries all that can be
+read of the pinned files over to the next front, whichever volume put it there. But they and `commit` never
+write it back to the data partition. So these can be lost for good:
+- **The newest index, if it survives only at the front.** After the next commit, it can't be browsed, so no
+  file can be restored from it. If a `close` or a recovering `mount` is interrupted at the front before then,
+  the tape goes back to an older index, or has none, and the changes since that one are lost.
 - **A pinned file's bytes, if they survive only at the front.** The same interruption loses them. So does
-  the next front after they're unpinned, overwritten or removed, even for the earlier indexes, and for
-  an unpinned file that was restored from one.
+  the next front after they're unpinned, overwritten or removed, even for the earlier indexes, and even if
+  their file has just been restored. If a restore has written them again, only the restored file keeps them.
+- **Pieces of a pinned file that the front can't hold.** Lost bytes split a file into pieces, and each takes 16
+  bytes at the front besides its own. Room is only set aside for whole extents, so gaps of under 16 bytes can
+  make the pieces too many. Then the front keeps what fits, with no warning, starting with the longest pieces
+  that survive only there. They never take the place of an extent that can be read whole.
+- **The newest index, if it's damaged and the front has no copy,** as on a tape that wasn't closed. That looks
+  like an interruption, so a mount shows the index before it, and the next commit takes its number. Until
+  something is appended, the volume that wrote it can bring it back with a `close`. A volume that was mounted
+  in between is then `:stale`, and finds that out before it writes to the tape.
 
-If a tape shows any damage, use `copy_tape`, which saves both of those, before you mount it.
+If a tape shows any damage, use `copy_tape`, which saves all that it can read, before you mount it.
 
 ## Checking and copying a tape
 ```stet
@@ -120,11 +134,13 @@ no contents beyond a few blocks and the pinned files.
 These failures write nothing, and are tried in this order:
 1. Both calls fail as `history` would on the original, or as `browse` would for one of its indexes.
 2. `:not_blank`, if `format` would refuse the cartridge in that way. Anything else that's on it stays.
-3. `:no_room(:data)`, and then `:no_room(:index)` if the newest index and its pinned files wouldn't fit.
+3. `:no_room(:data)`, and then `:no_room(:index)` if the newest index and its pinned files wouldn't fit. Lost
+   ranges take room too, so a decayed tape may need a larger cartridge than its own.
 
 An interrupted copy has none of the indexes, or the first few, each whole. Its front is written last, so
 it never looks closed before it has them all, and its first mount reports a recovery. That mount closes it,
-so don't take it for the whole copy afterward. If it has no index, the same cartridge can take a new copy.
+so don't take it for the whole copy afterward. A check doesn't tell it from a whole one. If it has no index,
+the same cartridge can take a new copy, but only if it still has the room after the blocks that were left.
 
 ## Copying block by block
 A tape can also be copied block by block to any cartridge with the same block size. Every index records that
@@ -153,13 +169,20 @@ file, so each commit costs about 33 bytes of tape for each file, plus its name. 
 50 such indexes, takes about 2 s, and copying it about 8 s. A restore reads a whole index and looks at
 every current file, so it takes about 30 ms there, and longer for an index that's far back.
 
+Three jobs can take minutes:
+- Restoring thousands of files, since each restore does all of that. To browse once and write them is quick,
+  but takes tape.
+- Browsing each of thousands of indexes, since each `browse` starts from the newest.
+- Reading many small files on very large blocks in another order than they were written, since each read then
+  checks a whole block.
+
 ## What's proved
 A byte's *address* is its place in the data partition. These hold for any tape:
 - No call of the file system changes or destroys a block of the data partition, or completes an index
   that was torn, even if it fails or is interrupted. `browse`, `history`, `check` and reads change
   neither partition, and nor does `copy_tape` on the original.
 - `commit` and `close` never fail for lack of room, for the index or for the pinned files. If they're given
-  the volume's own tape and nothing else has been appended, they can only fail with `:interrupted`.
+  the volume's own tape, with nothing else appended and no newer index, they can only fail with `:interrupted`.
 - A call on a volume that fails leaves the volume as it was, though a `close` may have committed first.
   Unless it was interrupted, it has written nothing to the tape.
 - A change that succeeds does just what was asked to the tree, and every other path is left as it was.
@@ -167,6 +190,7 @@ A byte's *address* is its place in the data partition. These hold for any tape:
 - Each byte that `read` or `read_at` returns is the one at its address, in a block with a good checksum,
   in a pinned copy, or in a write that's still waiting in memory. A volume never holds a copy for an
   address that's yet to be written.
+- A read fails as damaged just if one of its bytes would when it's read alone.
 - A restore that succeeds changes only its destination, which is pinned just if it was before. Each of its
   bytes either points at the source's byte, or is a new copy of what was read there.
 - No two bytes of a volume's files ever share an address.
@@ -203,13 +227,13 @@ many volumes share the tape. It also stays consistent if decay breaks some of it
   calls describe. No other file's bytes change, and `commit` and `close` change none.
 - After a `restore` that succeeds, the destination reads as the source did when its index was committed, if
   that index is complete in the data partition. No other file's bytes change.
-- A `format`, a `mount` or a `close` that succeeds leaves the newest index at the front. Mounting
-  such a tape once it's loaded, or browsing it with no index number, winds only over the index partition.
+- A `format`, a `mount` or a `close` that succeeds leaves the newest index at the front, and for a `close`
+  that's its volume's own. Mounting such a tape once it's loaded, or browsing it with no index number, winds
+  only over the index partition.
 
 Decay leaves two gaps in those five rules:
 - **They say nothing of the bytes of a file that has a damaged block,** even if the front's copy still lets you
-  read it. A `close` can lose bytes that survive only at the front. After a restore, it can do so even if their
-  file is still pinned ([REVIEWS.md](REVIEWS.md), bug 1).
+  read it. What a `close`, a `mount` or a restore keeps of such a file is only tested.
 - **They compare a tape with its earlier self only if nothing has decayed in between.** After decay, it's only
   tested that undamaged files still have their committed bytes, and that a volume mounted before it still works.
 
@@ -222,7 +246,8 @@ The count of each entry's size in an index is proved right. That the counts add 
 written, which needs every entry to be reachable from the top folder, is checked on every commit. A
 wrong total would panic before the index was written.
 
-A copy checks that each byte which it found to be readable can still be read, and would panic if not.
+A copy checks that each byte which it found to be readable can still be read, and would panic if not. So do
+`close` and `mount`, for the pieces of a damaged pinned file.
 
 ## What's only tested
 - A change that makes sense is accepted, and is refused for room only if the tape really couldn't be
@@ -232,7 +257,11 @@ A copy checks that each byte which it found to be readable can still be read, an
   `:interrupted`.
 - A restore that makes sense is accepted if one of the layouts that it weighs has room, and always if a write
   of its bytes would be. How much tape it takes, the order of its failures after the first, and that it finds
-  an index which survives only at the front. On a decayed tape, each restored byte reads as the source's did.
+  an index which survives only at the front. On a decayed tape, each byte that could be read of the source reads
+  the same when it's restored, and after the close.
+- A `close` or a `mount` loses no readable byte of a pinned file, within the front's limit.
+- A volume that's behind an index at the front is stale. It only looks if the front's fingerprint has changed,
+  which is a CRC-64 in the cartridge's memory chip.
 - Pinned files are copied to the front, and reading one stays there. How far the other calls wind, and
   that small reads in one block don't each work through all of it.
 - Damage breaks a checksum, so that it fails a read and doesn't give wrong bytes. That rests on a
@@ -254,4 +283,5 @@ A copy checks that each byte which it found to be readable can still be read, an
 
 The whole package is also compared with a plain map of paths, over random changes, restores, interruptions,
 damage and volumes that share a tape. Checks and copies of random decayed tapes are compared with reading
-every byte of every index alone.
+every byte of every index alone. Closes, mounts and restores are compared with such reads too, while several
+volumes share a tape that's decaying.

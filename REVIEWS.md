@@ -1,4 +1,6 @@
 # Reviews
+Bugs 1 to 4 and question 1 below have since been fixed. The owner settled questions 2 to 10 as limits, which
+README.md gives.
 
 ## 2027-01-09, at 96d99d9
 I read the code, and called the built package from programs that aren't committed.
