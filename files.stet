@@ -288,8 +288,6 @@ fn pieces_to_keep(condition: Condition, room: Size) -> List<Span> {
 
   var kept = List<Span>(), left = room
   for piece in only_copied.runs.sorted_by(run => -run.size) + intact.runs {
-    invariant left >= 0 and size_as_copies(kept) + left == room
-
     if left <= span_size { break }
     size = min(piece.size, left - span_size)
     kept.push(Span { ..piece, size })

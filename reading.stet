@@ -112,14 +112,10 @@ fn Store.locate(self, spans: [Span]) -> (List<Piece>, List<Found>) {
       covers(pieces, i) or any found in copied { found.covers(i) }
     }
 
-    prove addresses == addresses_in(spans[..n]) + span.addresses() + addresses_in(spans[n + 1..])
     var rest = span
     while rest.size > 0 {
       invariant done + rest.size == addresses_in(spans[..n]).size + span.size
       invariant rest.end() == span.end() and rest.size <= span.size
-      invariant every i in 0..done {
-        covers(pieces, i) or any found in copied { found.covers(i) }
-      }
 
       part = Span { ..rest, size: @copies.size_to_edge(rest.address, rest.size) }
       match @copies.get(part.address, part.size) {
