@@ -173,7 +173,11 @@ pub fn mount(edit tape: Tape) -> Volume fails Problem {
     front_fingerprint: tape.front_fingerprint,
   }
 
-  prove if front.is_consistent(old tape) { volume.is_on(tape) }
+  // Without the second part of this step, the proof needs the longer search.
+  prove if front.is_consistent(old tape) {
+    volume.is_on(tape) and volume.files.is_newest_on(old tape)
+  }
+
   if not is_reconciled {
     abandoned_blocks = tape.end(:data) - volume.latest.end(tape.geometry)
     volume.recovery = Recovery { abandoned_blocks }
@@ -387,6 +391,9 @@ pub fn Volume.commit(edit self, edit tape: Tape, now: Moment) fails Problem {
   if not @has_changes { return }
 
   @files.store.flush(edit tape)
+
+  // Without this step, the proof needs the longer search.
+  prove if (old self).is_on(old tape) { @is_on(tape) }
   generation = Generation { number: @files.committed.number + 1, time: now }
 
   // A version 1 tape stays one, so that the guide on it stays true.
@@ -527,6 +534,9 @@ fn Volume.change_contents(edit self, edit tape: Tape, path: Str, change: Change,
 
   // That check may wind, so small writes leave it to the one that reaches the tape.
   if @files.store.fills_block(bytes.size) { @check_current(edit tape) }
+
+  // Without this step, the proof needs the longer search.
+  prove if (old self).is_on(old tape) { @is_on(tape) }
   @files.store.append(edit tape, bytes)
   @files.tree.apply(plan)
   @has_changes = true
