@@ -1,5 +1,5 @@
 import tapefs { Tape }
-import ./helpers { blank_tape, blocks_of, day, names, payload }
+import ./helpers { blank_tape, blocks_of, cartridge, day, names, payload }
 
 const guide: [u8] = embed "../FORMAT.txt"
 const guide_blocks = guide.size.ceil_div(payload)
@@ -105,6 +105,26 @@ test "of two volumes on one tape, only the first to write can commit" {
   second.commit(edit tape, day(2))
   expect first.commit(edit tape, day(2)) fails :stale
   expect names(tapefs.mount(edit tape).files) == "second"
+}
+
+test "a stale volume reports a bad change first, and accepts one that it can never commit" {
+  var tape = cartridge()
+  var first = tapefs.format(edit tape, day(1))
+  first.write(edit tape, "/a", "hello")
+  first.commit(edit tape, day(2))
+  var second = tapefs.mount(edit tape)
+  second.make_folder("/d")
+  second.commit(edit tape, day(3))
+
+  before = tape.to_image()
+  expect first.write(edit tape, "/..", "x") fails :bad_path("/..")
+  expect first.write_at(edit tape, "/a", 6, "x") fails :past_end("/a")
+  expect first.write(edit tape, "/b", "x".repeat(50_000)) fails :no_room(:data)
+  expect first.write(edit tape, "/b", "x") fails :stale
+  first.rename("/a", "/c")
+  expect first.files.read(edit tape, "/c") == "hello".bytes
+  expect first.commit(edit tape, day(4)) fails :stale
+  expect tape.to_image() == before
 }
 
 test "a volume won't write to another tape" {

@@ -1,5 +1,5 @@
 import tapefs { Recovery, Tape, Tear }
-import ./helpers { blank_tape, blocks_of, day, names, payload, soundings }
+import ./helpers { blank_tape, blocks_of, cartridge, day, names, payload, soundings }
 
 fn closed_tape() -> Tape {
   var tape = blank_tape()
@@ -114,6 +114,27 @@ test "either copy of the newest index is enough" {
   tape.damage(partition, tape.end(partition) - 1, 14)
   expect tapefs.mount(edit tape).files.read(edit tape, "/line") == soundings(500 * payload)
   expect_quick_mount(edit tape, "line")
+}
+
+test "a recovery that tears the front loses an index that survived only there" {
+  var tape = cartridge()
+  var volume = tapefs.format(edit tape, day(1))
+  volume.write(edit tape, "/a", "hello")
+  volume.close(edit tape, day(2))
+  tape.damage(:data, 12, 14)
+  volume.write(edit tape, "/b", "A".repeat(243))
+
+  tape.reload()
+  tear = each(Tear.torn(5), :untouched)
+  tape.interrupt_after(0, tear)
+  expect tapefs.mount(edit tape) fails :interrupted
+  tape.reload()
+  files = tapefs.mount(edit tape).files
+  if tear is :untouched {
+    expect files.generation().number == 2 and names(files) == "a"
+  } else {
+    expect files.generation().number == 1 and names(files) == ""
+  }
 }
 
 test "a front that speaks of destroyed blocks isn't believed" {

@@ -172,6 +172,20 @@ test "a file can be restored twice, and the newest index doesn't show later chan
   expect text(edit tape, 5, "/about") == "South Sound"
 }
 
+test "a restore beside a file costs its bytes each time, and one over it costs only an index" {
+  var (tape, volume) = formatted()
+  volume.write(edit tape, "/f", "A".repeat(10_000))
+  volume.commit(edit tape, day(2))
+  for (path, blocks) in [("/old", 43), ("/old", 43), ("/f", 1)] {
+    end = tape.end(:data)
+    volume.restore(edit tape, 2, "/f", path)
+    volume.commit(edit tape, day(3))
+    expect tape.end(:data) == end + blocks
+  }
+
+  expect tapefs.browse(edit tape).generation().number == 5
+}
+
 // Index 2 has /a whole. Since then, one byte in every `step` of its first `size` has been changed.
 fn patched(whole: Size, size: Size, step: Int) -> (Tape, Volume) {
   var (tape, volume) = formatted()

@@ -88,10 +88,10 @@ test "one lost byte doesn't cost a pinned file the rest of its extent" {
 }
 
 // Returns a tape that has a pinned /p in index 2, and the volume that committed it.
-fn committed_pin() -> (Tape, Volume) {
+fn committed_pin(contents: Str = "North Sound") -> (Tape, Volume) {
   var tape = cartridge()
   var volume = tapefs.format(edit tape, day(1))
-  volume.write(edit tape, "/p", "North Sound")
+  volume.write(edit tape, "/p", contents)
   volume.pin("/p")
   volume.commit(edit tape, day(2))
   (tape, volume)
@@ -165,4 +165,27 @@ test "a restore doesn't write a lost byte again along with those around it" {
   volume.close(edit tape, day(4))
   expect tapefs.check(edit tape).damaged_files.last()
     == DamagedFile { generation: 4, path: "/q", lost: [ByteRange { offset: 500, size: 1 }] }
+}
+
+test "a restored file that's unpinned before the close loses what survives only at the front" {
+  var (tape, volume) = committed_pin("hello")
+  volume.close(edit tape, day(2))
+  tape.damage(:data, 11, 14)
+  volume = remount(edit tape)
+  volume.restore(edit tape, 2, "/p", "/p")
+  is_unpinned = each(true, false)
+  if is_unpinned { volume.unpin("/p") }
+  expect volume.files.read(edit tape, "/p") == "hello".bytes
+
+  volume.close(edit tape, day(3))
+  files = remount(edit tape).files
+  if is_unpinned {
+    expect files.read(edit tape, "/p") fails :damaged(11)
+    lost: List<ByteRange> = [ByteRange { offset: 0, size: 5 }]
+    expect tapefs.check(edit tape).damaged_files
+      == [2, 3].map(generation => DamagedFile { generation, path: "/p", lost })
+  } else {
+    expect files.read(edit tape, "/p") == "hello".bytes
+    expect tapefs.check(edit tape).damaged_files.is_empty()
+  }
 }

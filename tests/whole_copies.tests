@@ -1,4 +1,4 @@
-import tapefs { Geometry, Problem, Report, Tape, Tear }
+import tapefs { ByteRange, DamagedFile, Geometry, Problem, Report, Tape, Tear }
 import ./helpers { blocks_of, cartridge, copied_to, day, names }
 import ./samples {
   expect_little_winding, places_of, sample_saved_by_its_front, sample_tape, sample_without,
@@ -215,4 +215,47 @@ test "only the newest index has to fit at the front" {
   expect tapefs.copy_tape(edit original, edit tape) fails :interrupted
   expect tapefs.mount(edit tape) fails :no_room(:index)
   expect text(edit tape, 2, "/a") == "A".repeat(1000)
+}
+
+test "a cartridge takes a second copy only if it has room after the interrupted one's blocks" {
+  var original = cartridge()
+  var volume = tapefs.format(edit original, day(1))
+  volume.write(edit original, "/big", "A".repeat(30_000))
+  volume.close(edit original, day(2))
+
+  data_blocks = each(235, 236)
+  var tape = fresh(data_blocks: data_blocks)
+  tape.interrupt_after(100, :untouched)
+  expect tapefs.copy_tape(edit original, edit tape) fails :interrupted
+  if data_blocks == 235 {
+    expect tapefs.copy_tape(edit original, edit tape) fails :no_room(:data)
+    expect tape.end(:data) == 100
+  } else {
+    tape = copy_of(original, tape)
+    expect tape.end(:data) == 236 and text(edit tape, 2, "/big") == "A".repeat(30_000)
+  }
+}
+
+test "a pinned file's lost bytes need room at a copy's front, though not at the original's" {
+  var original = cartridge()
+  var volume = tapefs.format(edit original, day(1))
+  volume.write(edit original, "/p", "A".repeat(1820))
+  volume.pin("/p")
+  volume.commit(edit original, day(2))
+  original.damage(:data, 13, 14)
+  volume.close(edit original, day(2))
+
+  original.reload()
+  files = tapefs.mount(edit original).files
+  expect files.read_at(edit original, "/p", 0, 486) == "A".repeat(486).bytes
+  expect files.read_at(edit original, "/p", 729, 1091) == "A".repeat(1091).bytes
+  expect original.winding == 8
+
+  expect_refused(original, fresh(), :no_room(:index))
+  var tape = copy_of(original, fresh(index_blocks: 9))
+  expect tapefs.check(edit tape) == Report {
+    damaged_files: [
+      DamagedFile { generation: 2, path: "/p", lost: [ByteRange { offset: 486, size: 243 }] },
+    ],
+  }
 }
