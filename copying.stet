@@ -15,6 +15,7 @@ import ./front
 import ./index { Header, Index }
 import ./problem { Problem }
 import ./relocating { Relocated, Relocation }
+import ./room
 import ./scanning { Scan }
 import ./store { Store }
 import ./tape { BlockCount, Geometry, Tape }
@@ -258,7 +259,7 @@ fn close(edit cartridge: Tape, latest: Stored, take newest: Index) fails Problem
     store: Store.new(cartridge, Copies.of([])),
   }
 
-  spare = front.spare_room(cartridge.geometry, latest.bytes.size, files.tree.usage.copies)
+  spare = room.spare_at_front(cartridge.geometry, latest.bytes.size, files.tree.usage)
   pinned = files.copy_pinned(edit cartridge, spare)
   front.write(edit cartridge, latest, pinned)
 }

@@ -207,11 +207,6 @@ pub fn encoded_size(index_size: Int, copies_size: Int) -> Int {
   header_size + index_size + copies_size
 }
 
-// Returns how many bytes of the index partition a record with those would leave unused.
-pub fn spare_room(geometry: Geometry, index_size: Int, copies_size: Int) -> Int {
-  geometry.index_blocks * blocks.payload_size(geometry) - encoded_size(index_size, copies_size)
-}
-
 // Replaces the index partition's record. `latest` has to be the tape's newest complete index.
 pub fn write(edit tape: Tape, latest: Stored, copies: Copies) fails Problem {
   claim tape.is_same_beside(old tape, :index)

@@ -63,7 +63,7 @@ fn make_plan(scan: Scan, geometry: Geometry, start: Size) -> Plan fails Problem 
   }
 
   last = take newest else panic("a scan finds an index or fails")
-  volume.check_front_room(geometry, index.encoded_size(last.tree.usage.listing), last.tree.usage)
+  room.check_front(geometry, index.encoded_size(last.tree.usage.listing), last.tree.usage)
   Plan { relocation, indexes, newest: last }
 }
 

@@ -9,6 +9,7 @@ import ./front { Survey }
 import ./index { Generation, Header }
 import ./problem { Problem }
 import ./restoring { Cost, Layout }
+import ./room { fits_at_front, has_room }
 import ./store { Store }
 import ./tape { BlockCount, BlockSize, Geometry, Tape }
 import ./tree { Change, Plan, Tree, Usage, names_of, uses_in_all }
@@ -114,7 +115,7 @@ pub fn format(edit tape: Tape, now: Moment) -> Volume fails Problem {
   check_blank(edit tape)
   end = tape.end(:data)
   tree = Tree.new()
-  check_room(tape.geometry, end + blocks.blocks_for(guide.size, tape.geometry), tree.usage)
+  room.check(tape.geometry, end + blocks.blocks_for(guide.size, tape.geometry), tree.usage)
   chain.append(edit tape, :guide, guide)
   prove front.is_unformatted(tape) and front.is_consistent(tape)
   generation = Generation { number: 1, time: now }
@@ -163,7 +164,7 @@ pub fn mount(edit tape: Tape) -> Volume fails Problem {
   files = Files.of(latest, Store.new(tape, copies))
 
   // Another program's index could pin more than would fit, even in memory.
-  check_front_room(tape.geometry, latest.bytes.size, files.tree.usage)
+  room.check_front(tape.geometry, latest.bytes.size, files.tree.usage)
 
   var volume = Volume {
     files,
@@ -488,7 +489,7 @@ fn Volume.reconcile(edit self, edit tape: Tape) fails Problem {
   claim if succeeds and (old self).is_on(old tape) { front.is_closed(tape) }
   claim if succeeds { front.has_copy_of(tape, @latest) }
 
-  spare = front.spare_room(tape.geometry, @latest.bytes.size, @files.tree.usage.copies)
+  spare = room.spare_at_front(tape.geometry, @latest.bytes.size, @files.tree.usage)
   var pinned = @files.copy_pinned(edit tape, spare)
 
   // Another volume may have put the only good copy at the front. To look there first would cost
@@ -688,7 +689,7 @@ fn Volume.plan(self, path: Str, change: Change, size: Size) -> Plan fails Proble
   from path, change
 
   plan = @files.tree.plan(path, change)
-  check_room(@files.store.geometry, @files.store.end_after(size), plan.usage)
+  room.check(@files.store.geometry, @files.store.end_after(size), plan.usage)
   plan
 }
 
@@ -735,40 +736,13 @@ fn Volume.cheapest_layout(
 fn Volume.cost_of(self, usage: Usage, size: Size) -> Cost {
   geometry = @files.store.geometry
   used = @files.store.end_after(size)
-  end = used + blocks.blocks_for(index.encoded_size(usage.listing), geometry)
-  check_room(geometry, used, usage) catch _ { return (true, end) }
+  end = room.closing_end(geometry, used, usage)
+  room.check(geometry, used, usage) catch _ { return (true, end) }
   (false, end)
 }
 
 fn Volume.span_for(self, bytes: [u8]) -> Span {
   Span { address: @files.store.next_address(), size: bytes.size }
-}
-
-// Fails unless a closing index would fit after that many blocks of the data partition, and also at
-// the front.
-fn check_room(geometry: Geometry, blocks_used: Int, usage: Usage) fails Problem {
-  claim fails == (not has_room(geometry, blocks_used, usage))
-
-  index_blocks = blocks.blocks_for(index.encoded_size(usage.listing), geometry)
-  if blocks_used + index_blocks > geometry.data_blocks { fail :no_room(:data) }
-  check_front_room(geometry, index.encoded_size(usage.listing), usage)
-}
-
-pub fn check_front_room(geometry: Geometry, index_size: Int, usage: Usage) fails Problem {
-  size = front.encoded_size(index_size, usage.copies)
-  if blocks.blocks_for(size, geometry) > geometry.index_blocks { fail :no_room(:index) }
-}
-
-// The sizes are FORMAT.txt's: 13 bytes for a block's header, 32 for an index's and 24 for the
-// front's.
-spec fn has_room(geometry: Geometry, blocks_used: Int, usage: Usage) -> Bool {
-  payload = geometry.block_size - 13
-  32 + usage.listing <= (geometry.data_blocks - blocks_used) * payload
-    and fits_at_front(geometry, 32 + usage.listing, usage)
-}
-
-spec fn fits_at_front(geometry: Geometry, index_size: Int, usage: Usage) -> Bool {
-  24 + index_size + usage.copies <= geometry.index_blocks * (geometry.block_size - 13)
 }
 
 fn append_index(edit tape: Tape, header: Header, tree: Tree) -> Stored fails Problem {

@@ -160,7 +160,7 @@ fn logged(edit rng: random.Rng) -> (Tape, Volume) {
   }
 
   usage = volume.files.tree.usage
-  spare = front.spare_room(tape.geometry, 32 + usage.listing, usage.copies)
+  spare = room.spare_at_front(tape.geometry, 32 + usage.listing, usage)
   wanted = rng.below(300) + if usage.copies > 0 { size + 32 - usage.copies } else { 0 }
   if spare - wanted > 17 and wanted >= 0 { volume.make_folder("x".repeat(spare - wanted - 17)) }
   (tape, volume)
