@@ -5,6 +5,7 @@
 part planning, likeness
 
 import ./addresses { AddressSet, covers }
+import ./blank
 import ./blocks
 import ./chain { Stored }
 import ./checking { Report }
@@ -20,7 +21,6 @@ import ./scanning { Scan }
 import ./store { Store }
 import ./tape { BlockCount, Geometry, Tape }
 import ./tree { Item, Tree }
-import ./volume
 
 pub fn copy_tape(edit original: Tape, edit cartridge: Tape) -> Report fails Problem {
   claim original.is_same_as(old original) and chain.keeps_indexes(cartridge, old cartridge)
@@ -54,11 +54,11 @@ fn copy_scanned(edit original: Tape, scan: Scan, edit cartridge: Tape) fails Pro
     }
   }
 
-  volume.check_blank(edit cartridge)
-  guide_end = cartridge.end(:data) + blocks.blocks_for(volume.guide.size, cartridge.geometry)
+  blank.check(edit cartridge)
+  guide_end = blank.guide_end(cartridge)
   Plan { relocation, indexes, newest } = take make_plan(scan, cartridge.geometry, guide_end)
 
-  chain.append(edit cartridge, :guide, volume.guide)
+  chain.append(edit cartridge, :guide, blank.guide)
   copy_contents(edit original, scan.store, relocation, edit cartridge)
   prove front.is_unformatted(cartridge)
   spec filled = cartridge

@@ -1,5 +1,8 @@
 // A tape that's mounted for writing. Changes are kept once an index for them has been committed.
+part formatting
+
 import ./addresses { AddressSet }
+import ./blank
 import ./blocks
 import ./chain { Stored }
 import ./copies { Copies }
@@ -13,8 +16,6 @@ import ./room { fits_at_front, has_room }
 import ./store { Store }
 import ./tape { BlockCount, BlockSize, Geometry, Tape }
 import ./tree { Change, Plan, Tree, Usage, names_of, uses_in_all }
-
-pub const guide: [u8] = embed "FORMAT.txt"
 
 pub type Volume {
   pub readonly files: Files,
@@ -96,47 +97,6 @@ proof fn Volume.stays_wound(self, tape: Tape, earlier: Tape) {
 // `abandoned_blocks` counts the blocks after the index that was mounted. If it isn't 0, changes
 // were never committed, or their index has been damaged.
 pub data Recovery { abandoned_blocks: Int }
-
-// Writes a guide to the format and an empty index, and mounts the tape. It has to be blank, apart
-// from what an interrupted format has left, which stays where it is.
-pub fn format(edit tape: Tape, now: Moment) -> Volume fails Problem {
-  claim chain.keeps_indexes(tape, old tape)
-  claim if front.is_consistent(old tape) { front.is_consistent(tape) }
-  claim if succeeds { result.is_on(tape) and front.is_closed(tape) }
-  claim if succeeds { front.is_written_with(tape, tape.geometry.block_size) }
-  claim if fails :no_room(_) { tape.is_same_as(old tape) }
-  claim if front.is_unformatted(old tape) {
-    (succeeds or fails :interrupted or fails :no_room(_))
-      and (front.has_any_index(tape) or front.is_unformatted(tape))
-  } else {
-    fails :not_blank and tape.is_same_as(old tape)
-  }
-
-  check_blank(edit tape)
-  end = tape.end(:data)
-  tree = Tree.new()
-  room.check(tape.geometry, end + blocks.blocks_for(guide.size, tape.geometry), tree.usage)
-  chain.append(edit tape, :guide, guide)
-  prove front.is_unformatted(tape) and front.is_consistent(tape)
-  generation = Generation { number: 1, time: now }
-  header = Header { generation, previous: none, block_size: tape.geometry.block_size }
-  latest = append_index(edit tape, header, tree)
-  files = Files { committed: generation, tree, store: Store.new(tape, Copies.of([])) }
-  var volume = Volume { files, latest, mounted_end: tape.end(:data) }
-  prove volume.is_on(tape)
-  volume.reconcile(edit tape)
-  volume
-}
-
-// Fails unless the tape has no more than an interrupted format or copy can leave before an index.
-pub fn check_blank(edit tape: Tape) fails Problem {
-  claim tape.is_same_as(old tape)
-  claim if front.is_unformatted(old tape) { succeeds } else { fails :not_blank }
-
-  // The front is written last, so a tape that has any of one was formatted, whatever has decayed.
-  end = tape.end(:data)
-  if tape.end(:index) > 0 or chain.newest_within(edit tape, 0, end) is not none { fail :not_blank }
-}
 
 // Mounts the newest complete index, and reconciles the partitions if they disagree.
 pub fn mount(edit tape: Tape) -> Volume fails Problem {
