@@ -1,7 +1,6 @@
 // A tape that's mounted for writing. Changes are kept once an index for them has been committed.
 part formatting
 
-import ./addresses { AddressSet }
 import ./blank
 import ./blocks
 import ./chain { Stored }
@@ -10,8 +9,8 @@ import ./extents { Extents, Span }
 import ./files { Files, browse }
 import ./front { Survey }
 import ./index { Generation, Header }
+import ./layouts
 import ./problem { Problem }
-import ./restoring { Cost, Layout }
 import ./room { fits_at_front, has_room }
 import ./store { Store }
 import ./tape { BlockCount, BlockSize, Geometry, Tape }
@@ -578,70 +577,13 @@ fn Volume.restore_from(edit self, edit tape: Tape, earlier: Files, path: Str, ne
   }
 
   // It's all read before any is written, so that damage can't stop the restore halfway.
-  (layout, contents) = @prepare_restore(edit tape, earlier.store, source, new_path)
+  (layout, contents) = layouts.prepare(@files, edit tape, earlier.store, source, new_path)
   plan = @plan(new_path, :put_extents(layout.extents), contents.size)
   proof @stays_wound(tape, old tape)
   @files.store.append(edit tape, contents)
   @files.store.copies = earlier.store.copies
   @files.tree.apply(plan)
   @has_changes = true
-}
-
-// Chooses how a file with the source's bytes will be stored at that path, and reads those that have
-// to be written again.
-fn Volume.prepare_restore(
-  self,
-  edit tape: Tape,
-  store: Store,
-  source: Extents,
-  path: Str,
-) -> (Layout, List<u8>) fails Problem {
-  proved require store.is_for(tape) and @could_list(source)
-  claim tape.is_same_as(old tape)
-  claim if succeeds {
-    @can_hold(result.0, source, path)
-      and result.1.size == result.0.rewritten.size
-      and every i in 0..result.1.size {
-        store.has_byte(old tape, result.0.rewritten.addresses[i], result.1[i])
-      }
-  }
-
-  // The next front only has pinned files, so no other file can rely on what survives only there.
-  var unshared = @files.tree.spans_beside(path)
-  addresses = AddressSet.of(source.within(0, source.size))
-  if not @files.tree.is_pinned(path) {
-    copied = addresses.intersection(store.copies.addresses())
-    unshared.extend(store.examine(edit tape, copied).only_copied.runs)
-  }
-
-  // It takes winding to find the lost bytes, so that waits until a read has met one.
-  taken = AddressSet.of(unshared)
-  var layout = @cheapest_layout(source, path, taken, lost: AddressSet.of([]))
-  contents = store.read(edit tape, layout.rewritten, 0, layout.rewritten.size) catch :damaged(_) {
-    layout = @cheapest_layout(source, path, taken, store.examine(edit tape, addresses).lost)
-    store.read(edit tape, layout.rewritten, 0, layout.rewritten.size)
-  }
-
-  (layout, contents)
-}
-
-// Whether no two of a file's bytes share an address, and each has been appended.
-spec fn Volume.could_list(self, file: Extents) -> Bool {
-  every address: Int {
-    file.addresses.count_of(address) <= Int(0 <= address < @files.store.appended())
-  }
-}
-
-// Whether a layout has the source's bytes, and with it in place of the file at that path, no two
-// bytes would share an address.
-spec fn Volume.can_hold(self, layout: Layout, source: Extents, path: Str) -> Bool {
-  next = @files.store.appended()
-  layout.has_bytes_of(source.addresses, next) and every address: Int {
-    uses_in_all(@files.tree.folders, address)
-        - @files.tree.uses_at_path(path, address)
-        + layout.extents.addresses.count_of(address)
-      <= Int(0 <= address < next + layout.rewritten.size)
-  }
 }
 
 // Plans a change that appends `size` bytes of contents, if there's room for it.
@@ -651,54 +593,6 @@ fn Volume.plan(self, path: Str, change: Change, size: Size) -> Plan fails Proble
   plan = @files.tree.plan(path, change)
   room.check(@files.store.geometry, @files.store.end_after(size), plan.usage)
   plan
-}
-
-// Chooses among the layouts that share nothing that's taken, or fails if none has room. It only
-// chooses one that writes a lost byte again if no other fits.
-fn Volume.cheapest_layout(
-  self,
-  source: Extents,
-  path: Str,
-  taken: AddressSet,
-  lost: AddressSet,
-) -> Layout fails Problem {
-  proved require @could_list(source) and every address: Int {
-    taken.has(address)
-      or uses_in_all(@files.tree.folders, address) == @files.tree.uses_at_path(path, address)
-  }
-
-  claim if succeeds { @can_hold(result, source, path) }
-
-  usage = @files.tree.plan(path, :put_extents(source)).usage
-  is_pinned = @files.tree.is_pinned(path)
-  var layouts = restoring.layouts(
-    source,
-    taken,
-    lost,
-    @files.store.next_address(),
-    (count, size) => {
-      @cost_of(usage.with_extents(count - source.count(), is_pinned), size)
-    },
-  )
-
-  costs = layouts.map(layout => {
-    planned = @files.tree.plan(path, :put_extents(layout.extents))
-    (is_refused, end) = @cost_of(planned.usage, layout.rewritten.size)
-    (is_refused, lost.has_any(layout.rewritten.within(0, layout.rewritten.size)), end)
-  })
-
-  best = layouts.swap_remove(costs.find_min_by(cost => cost) else panic("a restore has a layout"))
-  _ = @plan(path, :put_extents(best.extents), best.rewritten.size)
-  best
-}
-
-// Returns the cost of a change that appends `size` bytes of contents, and leaves that usage.
-fn Volume.cost_of(self, usage: Usage, size: Size) -> Cost {
-  geometry = @files.store.geometry
-  used = @files.store.end_after(size)
-  end = room.closing_end(geometry, used, usage)
-  room.check(geometry, used, usage) catch _ { return (true, end) }
-  (false, end)
 }
 
 fn Volume.span_for(self, bytes: [u8]) -> Span {
