@@ -2,7 +2,7 @@
 import ./addresses { AddressSet }
 import ./blocks
 import ./chain { Stored }
-import ./copies { Copied, Copies, stored_size }
+import ./front_copies { FrontCopy, FrontCopies, stored_size }
 import ./extents { Extents, Span }
 import ./front
 import ./index { Generation }
@@ -252,7 +252,7 @@ pub fn Files.read_at(self, edit tape: Tape, path: Str, offset: Size, size: Size)
 
 // Fetches all that can be read of the pinned files, for a front that has `spare` bytes left over if
 // they're whole. It reads from the far end, as the tape is on its way back.
-internal fn Files.copy_pinned(self, edit tape: Tape, spare: Size) -> Copies {
+internal fn Files.copy_pinned(self, edit tape: Tape, spare: Size) -> FrontCopies {
   proved require @store.is_for(tape)
   claim tape.is_same_as(old tape)
   claim stored_size(result.by_address) <= @tree.usage.copies + spare
@@ -264,7 +264,7 @@ internal fn Files.copy_pinned(self, edit tape: Tape, spare: Size) -> Copies {
 
   // A damaged file mustn't stop the tape from being mounted or closed, or take another's place at
   // the front. What's left of its extents has the room that they would have had, and what's spare.
-  var copies = List<Copied>()
+  var copies = List<FrontCopy>()
   damaged = @copy_spans(edit tape, @tree.pinned_spans(), edit copies)
   if not damaged.is_empty() {
     condition = @store.examine(edit tape, AddressSet.of(damaged))
@@ -274,7 +274,7 @@ internal fn Files.copy_pinned(self, edit tape: Tape, spare: Size) -> Copies {
     }
   }
 
-  Copies.of(copies)
+  FrontCopies.of(copies)
 }
 
 // Chooses what to copy of some damaged extents. Each piece needs an address and a size, so they may
@@ -308,7 +308,7 @@ fn Files.copy_spans(
   self,
   edit tape: Tape,
   take spans: List<Span>,
-  edit copies: List<Copied>,
+  edit copies: List<FrontCopy>,
 ) -> List<Span> {
   proved require @store.is_for(tape)
   claim tape.is_same_as(old tape)
@@ -336,7 +336,7 @@ fn Files.copy_spans(
 }
 
 // Whether these copies are as true as the store's own.
-spec fn Files.are_sound(self, copies: [Copied], tape: Tape) -> Bool {
+spec fn Files.are_sound(self, copies: [FrontCopy], tape: Tape) -> Bool {
   every copied in copies {
     (if @store.copies_only_written() { copied.is_below(@store.appended()) })
       and if @store.is_on(tape) and @store.flushed_end() == @store.end {
@@ -345,7 +345,7 @@ spec fn Files.are_sound(self, copies: [Copied], tape: Tape) -> Bool {
   }
 }
 
-fn Files.copy_span(self, edit tape: Tape, span: Span) -> Copied fails Problem {
+fn Files.copy_span(self, edit tape: Tape, span: Span) -> FrontCopy fails Problem {
   claim tape.is_same_as(old tape)
   claim if @store.is_for(tape) { succeeds or fails :damaged(_) } else { fails :wrong_tape }
   claim if succeeds { result.bytes.size == span.size }
@@ -357,5 +357,5 @@ fn Files.copy_span(self, edit tape: Tape, span: Span) -> Copied fails Problem {
   var extents = Extents.new()
   extents.push(span.size, span.address)
   bytes = @store.read(edit tape, extents, 0, span.size)
-  Copied { address: span.address, bytes }
+  FrontCopy { address: span.address, bytes }
 }

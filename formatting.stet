@@ -24,7 +24,7 @@ pub fn format(edit tape: Tape, now: Moment) -> Volume fails Problem {
   generation = Generation { number: 1, time: now }
   header = Header { generation, previous: none, block_size: tape.geometry.block_size }
   latest = append_index(edit tape, header, tree)
-  files = Files { committed: generation, tree, store: Store.new(tape, Copies.of([])) }
+  files = Files { committed: generation, tree, store: Store.new(tape, FrontCopies.of([])) }
   var volume = Volume { files, latest, mounted_end: tape.end(:data) }
   prove volume.is_on(tape)
   volume.reconcile(edit tape)

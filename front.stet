@@ -4,7 +4,7 @@
 import cursor
 import ./blocks
 import ./chain { Stored }
-import ./copies { Copied, Copies, stored_size }
+import ./front_copies { FrontCopy, FrontCopies, stored_size }
 import ./fields {
   Malformed, number_at, number_bytes, put_number, put_sized, read_number, read_size, read_sized,
   sized_bytes,
@@ -17,10 +17,10 @@ const header_size = 3 * 8
 
 // `data_end` is where the data partition ended when this was written. That partition only grows, so
 // if it still ends there, no index is newer than `latest`.
-pub data Front { data_end: BlockCount, latest: Stored, copies: Copies }
+pub data Front { data_end: BlockCount, latest: Stored, copies: FrontCopies }
 
 // The newest complete index on a tape, and whether the index partition is up to date.
-pub data Survey { latest: Stored, copies: Copies, is_reconciled: Bool }
+pub data Survey { latest: Stored, copies: FrontCopies, is_reconciled: Bool }
 
 // Whether the tape is as the file system leaves one, even if it's interrupted: its indexes are in
 // order, and the front's record is either incomplete or true.
@@ -164,7 +164,7 @@ pub fn survey(edit tape: Tape) -> Survey fails Problem {
     latest.check_block_size(tape.geometry)
     copies = match take front {
       some(outdated) => take outdated.copies
-      none => Copies.of([])
+      none => FrontCopies.of([])
     }
 
     return Survey { latest, copies, is_reconciled: false }
@@ -208,7 +208,7 @@ pub fn encoded_size(index_size: Int, copies_size: Int) -> Int {
 }
 
 // Replaces the index partition's record. `latest` has to be the tape's newest complete index.
-pub fn write(edit tape: Tape, latest: Stored, copies: Copies) fails Problem {
+pub fn write(edit tape: Tape, latest: Stored, copies: FrontCopies) fails Problem {
   claim tape.is_same_beside(old tape, :index)
   claim if 24 + latest.bytes.size + stored_size(copies.by_address)
       <= tape.geometry.index_blocks * (tape.geometry.block_size - 13) {
@@ -277,18 +277,18 @@ pub fn read(edit tape: Tape) -> Front? fails Problem {
 }
 
 // The front's record, as FORMAT.txt describes it.
-pub spec fn front_bytes(data_end: Int, latest: Stored, copies: [Copied]) -> [u8] {
+pub spec fn front_bytes(data_end: Int, latest: Stored, copies: [FrontCopy]) -> [u8] {
   number_bytes(data_end)
     + number_bytes(latest.start)
     + sized_bytes(latest.bytes)
     + copies.flat_map(copy_bytes)
 }
 
-spec fn copy_bytes(copied: Copied) -> [u8] {
+spec fn copy_bytes(copied: FrontCopy) -> [u8] {
   number_bytes(copied.address) + sized_bytes(copied.bytes)
 }
 
-fn encode(data_end: BlockCount, latest: Stored, copies: Copies) -> List<u8> {
+fn encode(data_end: BlockCount, latest: Stored, copies: FrontCopies) -> List<u8> {
   claim result == front_bytes(data_end, latest, copies.by_address)
   claim result.size == 24 + latest.bytes.size + stored_size(copies.by_address)
 
@@ -321,17 +321,17 @@ fn decode(bytes: [u8]) -> Front fails Malformed {
   data_end = BlockCount.of(read_number(edit input)) else fail Malformed {}
   start = BlockCount.of(read_number(edit input)) else fail Malformed {}
   latest = Stored { start, bytes: read_sized(edit input) }
-  Front { data_end, latest, copies: Copies.of(read_copies(edit input)) }
+  Front { data_end, latest, copies: FrontCopies.of(read_copies(edit input)) }
 }
 
-fn read_copies(edit input: cursor.Cursor) -> List<Copied> fails Malformed {
-  claim every copies: List<Copied> {
+fn read_copies(edit input: cursor.Cursor) -> List<FrontCopy> fails Malformed {
+  claim every copies: List<FrontCopy> {
     if old input.rest == copies.flat_map(copy_bytes) { succeeds and result == copies }
   }
 
-  var found = List<Copied>()
+  var found = List<FrontCopy>()
   while not input.is_at_end() {
-    invariant every copies: List<Copied> {
+    invariant every copies: List<FrontCopy> {
       if old input.rest == copies.flat_map(copy_bytes) {
         found.size <= copies.size
           and found == copies[..found.size]
@@ -345,13 +345,13 @@ fn read_copies(edit input: cursor.Cursor) -> List<Copied> fails Malformed {
   found
 }
 
-fn read_copy(edit input: cursor.Cursor) -> Copied fails Malformed {
-  claim every copied: Copied {
+fn read_copy(edit input: cursor.Cursor) -> FrontCopy fails Malformed {
+  claim every copied: FrontCopy {
     if (old input.rest).starts_with(copy_bytes(copied)) {
       succeeds and result == copied and old input.rest == copy_bytes(copied) + input.rest
     }
   }
 
   address = read_size(edit input)
-  Copied { address, bytes: read_sized(edit input) }
+  FrontCopy { address, bytes: read_sized(edit input) }
 }

@@ -1,5 +1,5 @@
 import random
-import ./copying
+import ./tape_copying
 import ./files { browse }
 import ./tape { Geometry }
 import ./volume { Volume, format, mount }
@@ -59,7 +59,7 @@ fn logged(edit rng: random.Rng) -> (Tape, Volume) {
   if rng.below(3) == 0 {
     volume.commit(edit tape, Moment.epoch())
     var next = Tape.new("T2", Geometry { ..tape.geometry, data_blocks: 1000 })
-    _ = copying.copy_tape(edit tape, edit next)
+    _ = tape_copying.copy_tape(edit tape, edit next)
     tape = next
     volume = mount(edit tape)
   }

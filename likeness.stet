@@ -1,5 +1,5 @@
 // What it means for a cartridge to hold a copy of a scanned tape. Only claims use this.
-part of copying
+part of tape_copying
 
 // Whether these are the data partition's complete indexes, and it has no other.
 spec fn has_just(tape: Tape, indexes: [Stored]) -> Bool {

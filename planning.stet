@@ -1,5 +1,5 @@
 // Works out all that a copy will hold, and whether it fits, without touching either tape.
-part of copying
+part of tape_copying
 
 // `indexes` are the copy's, and `newest` is the last of them.
 data Plan { relocation: Relocation, indexes: List<Stored>, newest: Index }

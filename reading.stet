@@ -89,7 +89,7 @@ spec fn Piece.is_part_of(self, addresses: [Int], store: Store) -> Bool {
     }
 }
 
-spec fn Found.is_part_of(self, addresses: [Int], copies: Copies) -> Bool {
+spec fn Found.is_part_of(self, addresses: [Int], copies: FrontCopies) -> Bool {
   @to + @bytes.size <= addresses.size and every i in @to..@to + @bytes.size {
     copies.has(addresses[i]) and copies.has_byte(addresses[i], @bytes[i - @to])
   }

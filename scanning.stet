@@ -5,7 +5,7 @@
 import ./addresses { AddressSet, covers }
 import ./blocks
 import ./chain { Stored }
-import ./copies { Copies }
+import ./front_copies { FrontCopies }
 import ./extents { Span }
 import ./front
 import ./index { Index }
@@ -71,7 +71,7 @@ pub fn scan(edit tape: Tape) -> Scan fails Problem {
 
   newest.check_block_size(tape.geometry)
   is_newest_only_at_front = not complete.has(newest)
-  copies = record?.copies else Copies.of([])
+  copies = record?.copies else FrontCopies.of([])
   Scan {
     store: Store.new(tape, copies),
     bad_index_blocks,

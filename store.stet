@@ -7,7 +7,7 @@ part reading
 import ./addresses { AddressSet }
 import ./blocks
 import ./chain
-import ./copies { Copies }
+import ./front_copies { FrontCopies }
 import ./extents { Extents, Span, addresses_in }
 import ./problem { Problem }
 import ./tape { BlockCount, Geometry, Tape }
@@ -21,10 +21,10 @@ pub type Store {
   // differently.
   fingerprint: u64,
   waiting: List<u8> = [],
-  pub copies: Copies,
+  pub copies: FrontCopies,
 } where waiting.size < blocks.payload_size(geometry)
 
-pub fn Store.new(tape: Tape, take copies: Copies) -> Store {
+pub fn Store.new(tape: Tape, take copies: FrontCopies) -> Store {
   end = tape.end(:data)
   fingerprint = tape.fingerprint(end)
   Store { barcode: tape.barcode, geometry: tape.geometry, end, fingerprint, copies }

@@ -5,7 +5,7 @@ pub module
 import sorted
 import ./chain
 import ./checking
-import ./copying
+import ./tape_copying
 import ./files
 import ./front
 import ./index
@@ -208,5 +208,5 @@ pub fn copy_tape(edit original: Tape, edit cartridge: Tape) -> Report fails Prob
     fails and cartridge.is_same_as(old cartridge)
   }
 
-  copying.copy_tape(edit original, edit cartridge)
+  tape_copying.copy_tape(edit original, edit cartridge)
 }

@@ -4,7 +4,7 @@ part formatting, restoring
 import ./blank
 import ./blocks
 import ./chain { Stored }
-import ./copies { Copies }
+import ./front_copies { FrontCopies }
 import ./extents { Extents, Span }
 import ./files { Files, browse }
 import ./front { Survey }

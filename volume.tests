@@ -118,6 +118,6 @@ test "pinned files that could never fit at the front aren't read into memory" {
 
   // It's refused when it's closed too, since a close might have to write the front again.
   latest = front.survey(edit tape).latest
-  front.write(edit tape, latest, Copies.of([]))
+  front.write(edit tape, latest, FrontCopies.of([]))
   expect mount(edit tape) fails :no_room(:index)
 }

@@ -9,7 +9,7 @@ import ./blank
 import ./blocks
 import ./chain { Stored }
 import ./checking { Report }
-import ./copies { Copies }
+import ./front_copies { FrontCopies }
 import ./extents { Extents, Span }
 import ./files { Files }
 import ./front
@@ -97,7 +97,7 @@ fn copy_contents(edit original: Tape, source: Store, relocation: Relocation, edi
 
   claim if succeeds { has_moved(cartridge, relocation, source, old original) }
 
-  var target = Store.new(cartridge, Copies.of([]))
+  var target = Store.new(cartridge, FrontCopies.of([]))
   for i, run in relocation.kept.runs {
     invariant original.is_same_as(old original)
       and chain.adds_only_contents(cartridge, old cartridge)
@@ -256,7 +256,7 @@ fn close(edit cartridge: Tape, latest: Stored, take newest: Index) fails Problem
   files = Files {
     committed: newest.header.generation,
     tree: take newest.tree,
-    store: Store.new(cartridge, Copies.of([])),
+    store: Store.new(cartridge, FrontCopies.of([])),
   }
 
   spare = room.spare_at_front(cartridge.geometry, latest.bytes.size, files.tree.usage)
