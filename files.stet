@@ -3,7 +3,7 @@ import ./addresses { AddressSet }
 import ./blocks
 import ./chain { Stored }
 import ./front_copies { FrontCopy, FrontCopies, stored_size }
-import ./extents { Extents, Span }
+import ./extents { Span }
 import ./front
 import ./index { Generation }
 import ./problem { Problem }
@@ -346,16 +346,14 @@ spec fn Files.are_sound(self, copies: [FrontCopy], tape: Tape) -> Bool {
 }
 
 fn Files.copy_span(self, edit tape: Tape, span: Span) -> FrontCopy fails Problem {
+  proved require @store.is_for(tape)
   claim tape.is_same_as(old tape)
-  claim if @store.is_for(tape) { succeeds or fails :damaged(_) } else { fails :wrong_tape }
+  claim succeeds or fails :damaged(_)
   claim if succeeds { result.bytes.size == span.size }
   claim if succeeds and @store.copies_only_written() { result.is_below(@store.appended()) }
   claim if succeeds and @store.is_on(old tape) and @store.flushed_end() == @store.end {
     result.is_true_of(old tape, @store.end)
   }
 
-  var extents = Extents.new()
-  extents.push(span.size, span.address)
-  bytes = @store.read(edit tape, extents, 0, span.size)
-  FrontCopy { address: span.address, bytes }
+  FrontCopy { address: span.address, bytes: @store.read_span(edit tape, span) }
 }

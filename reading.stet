@@ -8,11 +8,21 @@ data Piece { block: BlockCount, at: Size, size: Size, to: Size }
 pub fn Store.read(self, edit tape: Tape, file: Extents, from: Size, to: Size) -> List<u8>
     fails Problem {
   require from <= to <= file.size
-  spec addresses = file.addresses[from..to]
+
+  @read_spans(edit tape, file.within(from, to), to - from)
+}
+
+pub fn Store.read_span(self, edit tape: Tape, span: Span) -> List<u8> fails Problem {
+  @read_spans(edit tape, [span], span.size)
+}
+
+fn Store.read_spans(self, edit tape: Tape, spans: [Span], size: Size) -> List<u8> fails Problem {
+  spec addresses = addresses_in(spans)
+  proved require size == addresses.size
   claim tape.is_same_as(old tape)
   claim if @is_for(tape) { succeeds or fails :damaged(_) } else { fails :wrong_tape }
   claim if not @is_for(old tape) { identical(tape, old tape) }
-  claim if succeeds { result.size == to - from }
+  claim if succeeds { result.size == size }
   claim if succeeds {
     every i in 0..result.size { @has_byte(old tape, addresses[i], result[i]) }
   }
@@ -21,7 +31,7 @@ pub fn Store.read(self, edit tape: Tape, file: Extents, from: Size, to: Size) ->
   claim if @is_for(old tape) { succeeds == @has_all(old tape, addresses) }
 
   @check_tape(tape)
-  var (pieces, copied) = @locate(file.within(from, to))
+  var (pieces, copied) = @locate(spans)
 
   // A forged index can state any size, so no memory is taken until the bytes are known to exist.
   pieces.sort_by_int(piece => piece.block)
@@ -32,7 +42,7 @@ pub fn Store.read(self, edit tape: Tape, file: Extents, from: Size, to: Size) ->
     }
   }
 
-  var out = List.filled(to - from, u8(0))
+  var out = List.filled(size, u8(0))
   fill_copied(copied, edit out)
 
   @fill_pieces(edit tape, pieces, edit out, proof_only(addresses))

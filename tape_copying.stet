@@ -10,7 +10,7 @@ import ./blocks
 import ./chain { Stored }
 import ./checking { Report }
 import ./front_copies { FrontCopies }
-import ./extents { Extents, Span }
+import ./extents { Span }
 import ./files { Files }
 import ./front
 import ./index { Header, Index }
@@ -185,9 +185,7 @@ fn read_some(edit original: Tape, source: Store, address: Size, limit: Size) -> 
 
   payload_size = blocks.payload_size(source.geometry)
   size = min(limit, payload_size - address % payload_size)
-  var extents = Extents.new()
-  extents.push(size, address)
-  source.read(edit original, extents, 0, size) catch _ {
+  source.read_span(edit original, Span { address, size }) catch _ {
     panic("the scan found that these bytes can be read")
   }
 }
