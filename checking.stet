@@ -73,7 +73,7 @@ fn ranges_outside(set: AddressSet, file: Extents) -> List<ByteRange> {
   claim are_apart(result)
 
   var ranges = List<ByteRange>()
-  parts = set.split(file.within(0, file.size))
+  parts = set.split(file.spans())
   for n, part in parts {
     invariant every range in ranges { range.offset + range.size <= size_before(parts, n) }
     invariant every offset: Int {

@@ -94,7 +94,7 @@ fn put_entry(edit out: List<u8>, name: Str, node: Node, edit spans: List<Span>) 
 
   kind: u8 = if file.is_pinned { pinned_kind } else { file_kind }
   out.push(kind)
-  spans = file.extents.within(0, file.extents.size, replace(edit spans, []))
+  spans = file.extents.spans(replace(edit spans, []))
   put_spans(edit out, spans)
   proof_only(Line { name, kind, spans })
 }

@@ -130,6 +130,9 @@ pub spec fn Extents.starts_before(self, offset: Int) -> Int {
   @shifts.entries().count(entry => entry.key < offset)
 }
 
+// Returns where all of the bytes are, in order. It reuses the memory of `spans`.
+pub fn Extents.spans(self, take spans: List<Span> = []) -> List<Span> { @within(0, @size, spans) }
+
 // Returns where the bytes in from..to are, in order. It reuses the memory of `spans`.
 pub fn Extents.within(self, from: Size, to: Size, take spans: List<Span> = []) -> List<Span> {
   require from <= to <= @size

@@ -45,7 +45,7 @@ test "it agrees with a list of every byte's address" (steps: List<Step>) {
       }
     }
 
-    expect listed(file.within(0, file.size)) == addresses
+    expect listed(file.spans()) == addresses
 
     // The index holds no more extents than it needs.
     var breaks = 0

@@ -110,7 +110,7 @@ pub fn prepare(
 
   // The next front only has pinned files, so no other file can rely on what survives only there.
   var unshared = files.tree.spans_beside(path)
-  addresses = AddressSet.of(source.within(0, source.size))
+  addresses = AddressSet.of(source.spans())
   if not files.tree.is_pinned(path) {
     copied = addresses.intersection(store.copies.addresses())
     unshared.extend(store.examine(edit tape, copied).only_copied.runs)
@@ -148,7 +148,7 @@ fn cheapest(files: Files, source: Extents, path: Str, taken: AddressSet, lost: A
   var layouts = candidates(source, taken, lost, files.store.next_address(), pricing)
   costs = layouts.map(layout => Cost {
     ..pricing.cost(layout.extents.count(), layout.rewritten.size),
-    rewrites_lost_byte: lost.has_any(layout.rewritten.within(0, layout.rewritten.size)),
+    rewrites_lost_byte: lost.has_any(layout.rewritten.spans()),
   })
 
   best = layouts.swap_remove(costs.find_min_by(cost => cost) else panic("a restore has a layout"))
@@ -171,7 +171,7 @@ fn candidates(
 ) -> List<Layout> {
   claim every layout in result { layout.restores(source.addresses, taken, next) }
 
-  parts = taken.split(source.within(0, source.size))
+  parts = taken.split(source.spans())
   var price = span_size, choices: List<List<Bool>> = [worth_sharing(parts, price)]
   choices.push_unique(worth_sharing(parts, 0))
   while price <= source.size {

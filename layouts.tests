@@ -14,7 +14,7 @@ test "no other choice of parts to share costs less" (drawn: List<(u8, Bool)>, nu
   }
 
   taken = AddressSet.of(spans)
-  parts = taken.split(source.within(0, source.size))
+  parts = taken.split(source.spans())
   least = cost(source, taken, worth_sharing(parts, price), price)
   for bits in 0..1 << parts.size {
     other = List.filled_by(parts.size, n => parts[n].run is none and (bits >> n) % 2 == 1)
@@ -23,7 +23,7 @@ test "no other choice of parts to share costs less" (drawn: List<(u8, Bool)>, nu
 }
 
 fn cost(source: Extents, taken: AddressSet, shared: [Bool], price: Int) -> Int {
-  parts = taken.split(source.within(0, source.size))
+  parts = taken.split(source.spans())
   for n, part in parts { expect part.run is none or not shared[n] }
   layout = lay_out(parts, shared, 1000, source.addresses, proof_only(taken))
   layout.rewritten.size + price * layout.extents.count()
@@ -79,7 +79,7 @@ fn addresses_of(spans: [Span]) -> List<Int> {
 // first part of it again. It's none if no such way fits at the front.
 fn least_end(edit tape: Tape, volume: Volume) -> Int? {
   source = browse(edit tape, 2).tree.file("/a").extents
-  addresses = addresses_of(source.within(0, source.size))
+  addresses = addresses_of(source.spans())
   taken = Set.of(addresses_of(volume.files.tree.spans_beside("/a")))
   emptied = volume.files.tree.plan("/a", :put(Span { address: 0, size: 0 })).usage
   is_pinned = volume.files.find("/a")?.kind is some(:file(info)) and info.is_pinned

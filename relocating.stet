@@ -181,7 +181,7 @@ fn Relocation.move_file(self, file: Extents, edit limit: Size) -> Extents {
   }
 
   var moved = Extents.new()
-  parts = @kept.split(file.within(0, file.size))
+  parts = @kept.split(file.spans())
   for n, part in parts {
     invariant limit >= old limit and moved.size == size_before(parts, n) <= file.size
     invariant @moves_all(file.addresses[..moved.size], moved.addresses)

@@ -1,9 +1,6 @@
 fn span(address: Size, size: Size) -> Span { Span { address, size } }
 
-fn spans_of(tree: Tree, path: Str) -> List<Span> {
-  extents = tree.file(path).extents
-  extents.within(0, extents.size)
-}
+fn spans_of(tree: Tree, path: Str) -> List<Span> { tree.file(path).extents.spans() }
 
 fn sample() -> Tree {
   var tree = Tree.new()

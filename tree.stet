@@ -250,7 +250,7 @@ fn add_spans(edit spans: List<Span>, folder: Folder, skipped: Str? = none) {
 
     if skipped == name { continue }
     :file(File { extents, .. }) = node else continue
-    found = extents.within(0, extents.size)
+    found = extents.spans()
     prove every address in extents.addresses { covers(found, address) }
 
     spans.append(found)
@@ -275,9 +275,7 @@ fn add_pinned(edit spans: List<Span>, folder: Folder) {
   claim size_as_copies(spans) == size_as_copies(old spans) + copies_in(folder)
 
   for _, node in folder {
-    if node is :file(File { extents, is_pinned: true }) {
-      spans.append(extents.within(0, extents.size))
-    }
+    if node is :file(File { extents, is_pinned: true }) { spans.append(extents.spans()) }
   }
 }
 
