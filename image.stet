@@ -37,28 +37,21 @@ fn put_blocks(edit out: List<u8>, blocks: [List<u8>]) {
   for block in blocks { put_sized(edit out, block) }
 }
 
-fn put_sized(edit out: List<u8>, bytes: [u8]) {
-  out.put_le_i64(bytes.size)
-  out.extend(bytes)
-}
-
-data Invalid {}
-
 fn read_image(image: [u8]) -> Tape {
   var input = cursor.new(image)
   kind = input.bytes(magic.size)
-  if kind != magic.bytes and kind != unchecked_magic.bytes { fail Invalid {} }
-  block_size = BlockSize.of(input.le64()) else fail Invalid {}
-  index_blocks = BlockCount.of(input.le64()) else fail Invalid {}
-  data_blocks = BlockCount.of(input.le64()) else fail Invalid {}
-  barcode = read_sized(edit input).utf8() else fail Invalid {}
+  if kind != magic.bytes and kind != unchecked_magic.bytes { fail Malformed {} }
+  block_size = BlockSize.of(input.le64()) else fail Malformed {}
+  index_blocks = BlockCount.of(input.le64()) else fail Malformed {}
+  data_blocks = BlockCount.of(input.le64()) else fail Malformed {}
+  barcode = read_sized(edit input).utf8() else fail Malformed {}
   header = image[..input.position()]
-  if kind == magic.bytes and input.le64() != crc.crc32(0, header) { fail Invalid {} }
+  if kind == magic.bytes and input.le64() != crc.crc32(0, header) { fail Malformed {} }
 
   index = read_blocks(edit input, block_size)
   data = read_blocks(edit input, block_size)
   if index.size > index_blocks or data.size > data_blocks or not input.is_at_end() {
-    fail Invalid {}
+    fail Malformed {}
   }
 
   var fingerprints = List<u64>()
@@ -77,17 +70,12 @@ fn read_image(image: [u8]) -> Tape {
 
 fn read_blocks(edit input: cursor.Cursor, block_size: BlockSize) -> List<List<u8>> {
   var blocks = List<List<u8>>()
-  count = BlockCount.of(input.le64()) else fail Invalid {}
+  count = BlockCount.of(input.le64()) else fail Malformed {}
   for _ in 0..count {
     block = read_sized(edit input)
-    if block.size > block_size { fail Invalid {} }
+    if block.size > block_size { fail Malformed {} }
     blocks.push(block)
   }
 
   blocks
-}
-
-fn read_sized(edit input: cursor.Cursor) -> [u8] {
-  size = Size.of(input.le64()) else fail Invalid {}
-  input.bytes(size)
 }

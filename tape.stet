@@ -6,6 +6,7 @@ part image
 
 import crc
 import cursor
+import ./fields { Malformed, put_sized, read_sized }
 import ./problem { Problem }
 
 pub type Partition = index | data
