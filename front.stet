@@ -183,9 +183,9 @@ pub fn finds_index_after(edit tape: Tape, start: BlockCount) -> Bool {
   found.latest.start > start
 }
 
-// Reads the front's record as a volume that's about to replace it does. One with another block size
-// isn't a copy of anything on this tape, so it counts as torn.
-pub fn read_own(edit tape: Tape) -> Front? {
+// Reads the front's record, whichever volume wrote it. Unlike `read`, it takes one with another
+// block size for torn, since that isn't a copy of anything on this tape.
+pub fn read_usable(edit tape: Tape) -> Front? {
   claim tape.is_same_as(old tape)
   claim if result is some(found) {
     found.copies.are_below(blocks.address_of(tape.end(:data), tape.geometry))

@@ -101,7 +101,7 @@ pub proof fn Store.stays_on(self, tape: Tape, earlier: Tape) {
 }
 
 // If anything else has been appended, this store's addresses and its room are both out of date.
-pub fn Store.check_current(self, tape: Tape) fails Problem {
+pub fn Store.check_at_end(self, tape: Tape) fails Problem {
   @check_tape(tape)
   if tape.end(:data) != @end { fail :stale }
 }
@@ -150,7 +150,7 @@ pub fn Store.append(edit self, edit tape: Tape, bytes: [u8]) fails Problem {
     tape.is_same_as(old tape)
   }
 
-  @check_current(tape)
+  @check_at_end(tape)
   size = blocks.payload_size(@geometry)
   var done = size - @waiting.size
   if not @fills_block(bytes.size) {
@@ -184,7 +184,7 @@ pub fn Store.flush(self, edit tape: Tape) fails Problem {
     @is_flushed_to(tape) and blocks.has_no_bytes_from(tape, @appended())
   }
 
-  @check_current(tape)
+  @check_at_end(tape)
   if not @waiting.is_empty() { append_block(edit tape, @waiting, []) }
 }
 

@@ -367,15 +367,19 @@ fn Volume.check_current(self, edit tape: Tape) fails Problem {
   claim if succeeds { @is_at_end_of(tape) }
   claim if @is_on(old tape) { @is_on(tape) }
 
-  @files.store.check_current(tape)
+  @files.store.check_at_end(tape)
 
-  // The blocks that a mount passed over may be a damaged index, which the volume that wrote it can
-  // bring back at the front. It can't once this one has appended, as it's then stale itself.
-  if @latest.end(tape.geometry) < tape.end(:data) == @mounted_end
-      and tape.front_fingerprint != @front_fingerprint
-      and front.finds_index_after(edit tape, @latest.start) {
-    fail :stale
-  }
+  if @may_be_behind(tape) and front.finds_index_after(edit tape, @latest.start) { fail :stale }
+}
+
+// Whether it's worth winding to look for a newer index. The blocks that a mount passed over may be
+// a damaged one, which the volume that wrote it can bring back at the front. It can't once this one
+// has appended, as it's then stale itself.
+fn Volume.may_be_behind(self, tape: Tape) -> Bool {
+  passed_over_blocks = @latest.end(tape.geometry) < @mounted_end
+  has_appended = tape.end(:data) != @mounted_end
+  has_front_changed = tape.front_fingerprint != @front_fingerprint
+  passed_over_blocks and not has_appended and has_front_changed
 }
 
 // Since this volume saw the front, it may have been torn, damaged or written again by another.
@@ -387,7 +391,7 @@ fn Volume.recheck_front(edit self, edit tape: Tape) {
       and if @is_reconciled { front.is_closed(tape) and front.has_copy_of(tape, @latest) }
   }
 
-  @is_reconciled = front.read_own(edit tape) is some(found)
+  @is_reconciled = front.read_usable(edit tape) is some(found)
     and found.data_end == tape.end(:data)
     and found.latest == @latest
     and found.copies.has_all(@files.store.copies.spans())
@@ -410,7 +414,7 @@ fn Volume.reconcile(edit self, edit tape: Tape) fails Problem {
   // Another volume may have put the only good copy at the front. To look there first would cost
   // every close a trip along the tape and back.
   if not pinned.has_all(@files.tree.pinned_spans())
-      and front.read_own(edit tape) is some(found)
+      and front.read_usable(edit tape) is some(found)
       and not @files.store.copies.has_all(found.copies.spans()) {
     @files.store.copies = @files.store.copies.joined(found.copies)
     pinned = @files.copy_pinned(edit tape, spare)
