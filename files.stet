@@ -1,15 +1,12 @@
 // The files and folders of one index, to list and read.
-import ./addresses { AddressSet }
 import ./blocks
 import ./chain { Stored }
-import ./front_copies { FrontCopy, FrontCopies, stored_size }
-import ./extents { Span }
 import ./front
 import ./index { Generation }
 import ./problem { Problem }
-import ./store { Condition, Store }
+import ./store { Store }
 import ./tape { Tape }
-import ./tree { Entry, Tree, describes, is_path, names_of, size_as_copies, span_size }
+import ./tree { Entry, Tree, describes, is_path, names_of }
 
 pub type Files {
   // The index that these came from. A volume's files also show its changes since then.
@@ -248,112 +245,4 @@ pub fn Files.read_at(self, edit tape: Tape, path: Str, offset: Size, size: Size)
   extents = @tree.file(path).extents
   if offset > extents.size { fail :past_end(path) }
   @store.read(edit tape, extents, offset, min(offset + size, extents.size))
-}
-
-// Fetches all that can be read of the pinned files, for a front that has `spare` bytes left over if
-// they're whole. It reads from the far end, as the tape is on its way back.
-internal fn Files.copy_pinned(self, edit tape: Tape, spare: Size) -> FrontCopies {
-  proved require @store.is_for(tape)
-  claim tape.is_same_as(old tape)
-  claim stored_size(result.by_address) <= @tree.usage.copies + spare
-  claim if @store.is_on(old tape) and @store.flushed_end() == @store.end {
-    result.are_true_of(old tape, @store.end)
-  }
-
-  claim if @store.copies_only_written() { result.are_below(@store.appended()) }
-
-  // A damaged file mustn't stop the tape from being mounted or closed, or take another's place at
-  // the front. What's left of its extents has the room that they would have had, and what's spare.
-  var copies = List<FrontCopy>()
-  damaged = @copy_spans(edit tape, @tree.pinned_spans(), edit copies)
-  if not damaged.is_empty() {
-    condition = @store.examine(edit tape, AddressSet.of(damaged))
-    pieces = pieces_to_keep(condition, room_for(damaged) + spare)
-    if not @copy_spans(edit tape, pieces, edit copies).is_empty() {
-      panic("these pieces were found to be readable")
-    }
-  }
-
-  FrontCopies.of(copies)
-}
-
-// Chooses what to copy of some damaged extents. Each piece needs an address and a size, so they may
-// not all fit. Then the bytes that have no other copy come first, in the longest pieces.
-fn pieces_to_keep(condition: Condition, room: Size) -> List<Span> {
-  claim size_as_copies(result) <= room
-
-  Condition { intact, only_copied, .. } = condition
-  readable = AddressSet.of(only_copied.runs + intact.runs).runs
-  if room_for(readable) <= room { return readable }
-
-  var kept = List<Span>(), left = room
-  for piece in only_copied.runs.sorted_by(run => -run.size) + intact.runs {
-    if left <= span_size { break }
-    size = min(piece.size, left - span_size)
-    kept.push(Span { ..piece, size })
-    left -= span_size + size
-  }
-
-  kept
-}
-
-fn room_for(spans: [Span]) -> Int {
-  claim result == size_as_copies(spans)
-
-  spans.sum(span => span_size + span.size)
-}
-
-// Adds a copy of each span that can be read whole, and returns the others.
-fn Files.copy_spans(
-  self,
-  edit tape: Tape,
-  take spans: List<Span>,
-  edit copies: List<FrontCopy>,
-) -> List<Span> {
-  proved require @store.is_for(tape)
-  claim tape.is_same_as(old tape)
-  claim stored_size(copies) + size_as_copies(result)
-    == stored_size(old copies) + size_as_copies(old spans)
-  claim if @are_sound(old copies, old tape) { @are_sound(copies, old tape) }
-
-  var damaged = List<Span>()
-  spans.sort_by_int(span => span.address)
-  for i, span in reverse spans {
-    invariant tape.is_same_as(old tape)
-    invariant stored_size(copies) + size_as_copies(damaged)
-      == stored_size(old copies) + size_as_copies(spans[i..])
-    invariant if @are_sound(old copies, old tape) { @are_sound(copies, old tape) }
-
-    copied = @copy_span(edit tape, span) catch _ {
-      damaged.push(span)
-      continue
-    }
-
-    copies.push(copied)
-  }
-
-  damaged
-}
-
-// Whether these copies are as true as the store's own.
-spec fn Files.are_sound(self, copies: [FrontCopy], tape: Tape) -> Bool {
-  every copied in copies {
-    (if @store.copies_only_written() { copied.is_below(@store.appended()) })
-      and if @store.is_on(tape) and @store.flushed_end() == @store.end {
-        copied.is_true_of(tape, @store.end)
-      }
-  }
-}
-
-fn Files.copy_span(self, edit tape: Tape, span: Span) -> FrontCopy fails Problem {
-  proved require @store.is_for(tape)
-  claim tape.is_same_as(old tape)
-  claim succeeds or fails :damaged(_)
-  claim if succeeds { result.bytes.size == span.size }
-  claim if succeeds and @store.copies_only_written() { result.is_below(@store.appended()) }
-  claim if succeeds and @store.is_on(old tape) and @store.flushed_end() == @store.end {
-    result.is_true_of(old tape, @store.end)
-  }
-
-  FrontCopy { address: span.address, bytes: @store.read_span(edit tape, span) }
 }

@@ -4,14 +4,14 @@
 import cursor
 import ./blocks
 import ./chain { Stored }
-import ./front_copies { FrontCopy, FrontCopies, stored_size }
 import ./fields {
   Malformed, number_at, number_bytes, put_number, put_sized, read_number, read_size, read_sized,
   sized_bytes,
 }
+import ./front_copies { FrontCopies, FrontCopy, stored_size }
 import ./index
 import ./problem { Problem }
-import ./tape { BlockCount, BlockSize, Geometry, Tape }
+import ./tape { BlockCount, BlockSize, Tape }
 
 const header_size = 3 * 8
 

@@ -1,7 +1,7 @@
 import random
-import ./tape_copying
 import ./files { browse }
 import ./tape { Geometry }
+import ./tape_copying
 import ./volume { Volume, format, mount }
 
 test "no other choice of parts to share costs less" (drawn: List<(u8, Bool)>, number: u8) {

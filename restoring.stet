@@ -73,7 +73,7 @@ fn Volume.browse_with_copies(self, edit tape: Tape, generation: Int) -> Files fa
 
   var earlier = browse(edit tape, generation)
   proof @stays_wound(tape, old tape)
-  earlier.store.copies = earlier.store.copies.joined(@files.store.copies)
+  earlier.store.add_copies(@files.store.copies)
   earlier
 }
 
@@ -125,7 +125,7 @@ fn Volume.restore_from(edit self, edit tape: Tape, earlier: Files, path: Str, ne
   plan = @plan(new_path, :put_extents(layout.extents), contents.size)
   proof @stays_wound(tape, old tape)
   @files.store.append(edit tape, contents)
-  @files.store.copies = earlier.store.copies
+  @files.store.adopt_copies(earlier.store)
   @files.tree.apply(plan)
   @has_changes = true
 }

@@ -5,9 +5,9 @@
 import ./addresses { AddressSet, covers }
 import ./blocks
 import ./chain { Stored }
-import ./front_copies { FrontCopies }
 import ./extents { Span }
 import ./front
+import ./front_copies { FrontCopies }
 import ./index { Index }
 import ./problem { Problem }
 import ./store { Store }

@@ -2,15 +2,18 @@
 //
 // Contents are packed end to end, so many small writes share a block. The last, partly filled block
 // waits in memory until it's full or an index is committed.
-part reading
+part reading, front_keeping
 
 import ./addresses { AddressSet }
 import ./blocks
-import ./chain
-import ./front_copies { FrontCopies }
+import ./chain { Stored }
 import ./extents { Extents, Span, addresses_in }
+import ./front
+import ./front_copies { FrontCopies, FrontCopy, stored_size }
 import ./problem { Problem }
+import ./room
 import ./tape { BlockCount, Geometry, Tape }
+import ./tree { Tree, size_as_copies, span_size }
 
 pub type Store {
   barcode: Text,
@@ -21,7 +24,8 @@ pub type Store {
   // differently.
   fingerprint: u64,
   waiting: List<u8> = [],
-  pub copies: FrontCopies,
+  // The pinned files' bytes, which a read prefers to the tape. front_keeping.stet says which.
+  pub readonly copies: FrontCopies,
 } where waiting.size < blocks.payload_size(geometry)
 
 pub fn Store.new(tape: Tape, take copies: FrontCopies) -> Store {

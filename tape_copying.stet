@@ -9,10 +9,9 @@ import ./blank
 import ./blocks
 import ./chain { Stored }
 import ./checking { Report }
-import ./front_copies { FrontCopies }
 import ./extents { Span }
-import ./files { Files }
 import ./front
+import ./front_copies { FrontCopies }
 import ./index { Header, Index }
 import ./problem { Problem }
 import ./relocating { Relocated, Relocation }
@@ -63,7 +62,7 @@ fn copy_scanned(edit original: Tape, scan: Scan, edit cartridge: Tape) fails Pro
   prove front.is_unformatted(cartridge)
   spec filled = cartridge
   append_indexes(edit cartridge, indexes, proof_only(relocation.end))
-  close(edit cartridge, indexes[indexes.size - 1], newest)
+  close(edit cartridge, indexes[indexes.size - 1], newest.tree)
   prove cartridge.keeps_data_of(filled)
   prove blocks.has_no_bytes_from(cartridge, relocation.end)
   prove every n in 0..indexes.size {
@@ -243,21 +242,13 @@ fn pad(edit cartridge: Tape, end: BlockCount) fails Problem {
 }
 
 // Writes the front, with the pinned files as the copy's own data partition has them.
-fn close(edit cartridge: Tape, latest: Stored, take newest: Index) fails Problem {
+fn close(edit cartridge: Tape, latest: Stored, tree: Tree) fails Problem {
   proved require front.is_consistent(cartridge)
     and chain.is_newest(cartridge, latest, cartridge.end(:data))
-  proved require 24 + latest.bytes.size + newest.tree.usage.copies
-    <= cartridge.geometry.index_blocks * (cartridge.geometry.block_size - 13)
+  proved require room.fits_at_front(cartridge.geometry, latest.bytes.size, tree.usage)
   claim cartridge.is_same_beside(old cartridge, :index) and front.is_consistent(cartridge)
   claim if succeeds { front.is_closed(cartridge) } else { fails :interrupted }
 
-  files = Files {
-    committed: newest.header.generation,
-    tree: take newest.tree,
-    store: Store.new(cartridge, FrontCopies.of([])),
-  }
-
-  spare = room.spare_at_front(cartridge.geometry, latest.bytes.size, files.tree.usage)
-  pinned = files.copy_pinned(edit cartridge, spare)
-  front.write(edit cartridge, latest, pinned)
+  var written = Store.new(cartridge, FrontCopies.of([]))
+  written.rewrite_front(edit cartridge, latest, tree)
 }

@@ -5,13 +5,13 @@ pub module
 import sorted
 import ./chain
 import ./checking
-import ./tape_copying
 import ./files
 import ./front
 import ./index
 import ./problem
 import ./scanning
 import ./tape as drive
+import ./tape_copying
 import ./tree
 import ./volume
 

@@ -4,17 +4,17 @@ part formatting, restoring
 import ./blank
 import ./blocks
 import ./chain { Stored }
-import ./front_copies { FrontCopies }
 import ./extents { Extents, Span }
 import ./files { Files, browse }
 import ./front { Survey }
+import ./front_copies { FrontCopies }
 import ./index { Generation, Header }
 import ./layouts
 import ./problem { Problem }
 import ./room { fits_at_front, has_room }
 import ./store { Store }
 import ./tape { BlockCount, BlockSize, Geometry, Tape }
-import ./tree { Change, Plan, Tree, Usage, names_of, uses_in_all }
+import ./tree { Change, Plan, Tree, names_of, uses_in_all }
 
 pub type Volume {
   pub readonly files: Files,
@@ -350,7 +350,10 @@ pub fn Volume.close(edit self, edit tape: Tape, now: Moment) fails Problem {
   }
 
   @commit(edit tape, now)
-  if @is_reconciled { @recheck_front(edit tape) }
+  if @is_reconciled {
+    @is_reconciled = @files.store.is_front_current(edit tape, @latest)
+  }
+
   if not @is_reconciled { @reconcile(edit tape) }
 }
 
@@ -382,21 +385,6 @@ fn Volume.may_be_behind(self, tape: Tape) -> Bool {
   passed_over_blocks and not has_appended and has_front_changed
 }
 
-// Since this volume saw the front, it may have been torn, damaged or written again by another.
-fn Volume.recheck_front(edit self, edit tape: Tape) {
-  claim tape.is_same_as(old tape)
-  claim identical(self, Volume { ..old self, is_reconciled: @is_reconciled })
-  claim if (old self).is_on(old tape) {
-    @is_on(tape)
-      and if @is_reconciled { front.is_closed(tape) and front.has_copy_of(tape, @latest) }
-  }
-
-  @is_reconciled = front.read_usable(edit tape) is some(found)
-    and found.data_end == tape.end(:data)
-    and found.latest == @latest
-    and found.copies.has_all(@files.store.copies.spans())
-}
-
 fn Volume.reconcile(edit self, edit tape: Tape) fails Problem {
   proved require not @has_changes and not @is_reconciled
   proved require @is_at_end_of(tape)
@@ -408,20 +396,7 @@ fn Volume.reconcile(edit self, edit tape: Tape) fails Problem {
   claim if succeeds and (old self).is_on(old tape) { front.is_closed(tape) }
   claim if succeeds { front.has_copy_of(tape, @latest) }
 
-  spare = room.spare_at_front(tape.geometry, @latest.bytes.size, @files.tree.usage)
-  var pinned = @files.copy_pinned(edit tape, spare)
-
-  // Another volume may have put the only good copy at the front. To look there first would cost
-  // every close a trip along the tape and back.
-  if not pinned.has_all(@files.tree.pinned_spans())
-      and front.read_usable(edit tape) is some(found)
-      and not @files.store.copies.has_all(found.copies.spans()) {
-    @files.store.copies = @files.store.copies.joined(found.copies)
-    pinned = @files.copy_pinned(edit tape, spare)
-  }
-
-  @files.store.copies = pinned
-  front.write(edit tape, @latest, @files.store.copies)
+  @files.store.rewrite_front(edit tape, @latest, @files.tree)
   @is_reconciled = true
   @front_fingerprint = tape.front_fingerprint
 }
