@@ -51,9 +51,9 @@ pub fn report(scan: Scan) -> Report fails Problem {
 fn Report.add_files(edit self, scan: Scan, generation: Int, tree: Tree) {
   var damaged = List<DamagedFile>(), at_front = List<FileInIndex>()
   tree.each_file((path, file) => {
-    decayed = ranges_outside(scan.intact, file.extents)
+    decayed = ranges_outside(scan.condition.intact, file.extents)
     if decayed.is_empty() { return }
-    lost = ranges_outside(scan.readable, file.extents)
+    lost = ranges_outside(scan.condition.readable, file.extents)
     if lost != decayed { at_front.push(FileInIndex { generation, path }) }
     if not lost.is_empty() { damaged.push(DamagedFile { generation, path, lost }) }
   })

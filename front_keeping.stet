@@ -91,12 +91,11 @@ fn Store.copy_pinned(self, edit tape: Tape, tree: Tree, spare: Size) -> Pinned {
 fn pieces_to_keep(condition: Condition, limit: Size) -> List<Span> {
   claim size_as_copies(result) <= limit
 
-  Condition { intact, only_copied, .. } = condition
-  readable = AddressSet.of(only_copied.runs + intact.runs).runs
-  if room_for(readable) <= limit { return readable }
+  Condition { intact, readable } = condition
+  if room_for(readable.runs) <= limit { return readable.runs }
 
   var kept = List<Span>(), left = limit
-  for piece in only_copied.runs.sorted_by(run => -run.size) + intact.runs {
+  for piece in condition.only_at_front().runs.sorted_by(run => -run.size) + intact.runs {
     if left <= span_size { break }
     size = min(piece.size, left - span_size)
     kept.push(Span { ..piece, size })

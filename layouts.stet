@@ -113,14 +113,15 @@ pub fn prepare(
   addresses = AddressSet.of(source.spans())
   if not files.tree.is_pinned(path) {
     copied = addresses.intersection(store.copies.addresses())
-    unshared.extend(store.examine(edit tape, copied).only_copied.runs)
+    unshared.extend(store.examine(edit tape, copied).only_at_front().runs)
   }
 
   // It takes winding to find the lost bytes, so that waits until a read has met one.
   taken = AddressSet.of(unshared)
   var layout = cheapest(files, source, path, taken, lost: AddressSet.of([]))
   contents = store.read(edit tape, layout.rewritten, 0, layout.rewritten.size) catch :damaged(_) {
-    layout = cheapest(files, source, path, taken, store.examine(edit tape, addresses).lost)
+    lost = addresses.difference(store.examine(edit tape, addresses).readable)
+    layout = cheapest(files, source, path, taken, lost)
     store.read(edit tape, layout.rewritten, 0, layout.rewritten.size)
   }
 

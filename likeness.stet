@@ -36,10 +36,10 @@ spec fn is_same_item(cartridge: Tape, to: Item?, scan: Scan, original: Tape, fro
       and now.addresses.size == was.addresses.size
       and every i in 0..was.addresses.size {
         if blocks.byte_at(cartridge, now.addresses[i]) is some(byte) {
-          scan.readable.has(was.addresses[i])
+          scan.condition.readable.has(was.addresses[i])
             and scan.store.has_byte(original, was.addresses[i], byte)
         } else {
-          not scan.readable.has(was.addresses[i])
+          not scan.condition.readable.has(was.addresses[i])
         }
       }
   } else {
@@ -55,7 +55,8 @@ proof fn moving_copies(
   from: [u8],
   relocation: Relocation,
 ) {
-  require moves_index(relocation, from, to), keeps_readable(relocation.kept, scan.readable, from)
+  require moves_index(relocation, from, to),
+    keeps_readable(relocation.kept, scan.condition.readable, from)
   require has_moved(cartridge, relocation, scan.store, original)
   require blocks.has_no_bytes_from(cartridge, relocation.end)
   claim is_copy(cartridge, to, scan, original, from)

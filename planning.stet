@@ -39,7 +39,7 @@ fn make_plan(scan: Scan, geometry: Geometry, start: Size) -> Plan fails Problem 
   claim if succeeds { result.fits(geometry, start) }
   claim if succeeds {
     result.indexes.size == scan.indexes.size and every n in 0..scan.indexes.size {
-      keeps_readable(result.relocation.kept, scan.readable, scan.indexes[n].bytes)
+      keeps_readable(result.relocation.kept, scan.condition.readable, scan.indexes[n].bytes)
         and moves_index(result.relocation, scan.indexes[n].bytes, result.indexes[n].bytes)
     }
   }
@@ -106,7 +106,9 @@ fn place(
 // Returns the addresses that some index uses and that can be read.
 fn kept_addresses(scan: Scan) -> AddressSet fails Problem {
   claim if succeeds {
-    every stored in scan.indexes { keeps_readable(result, scan.readable, stored.bytes) }
+    every stored in scan.indexes {
+      keeps_readable(result, scan.condition.readable, stored.bytes)
+    }
   }
 
   var used = List<Span>()
@@ -116,7 +118,7 @@ fn kept_addresses(scan: Scan) -> AddressSet fails Problem {
     used.extend(AddressSet.of(scan.decode(stored).tree.spans()).runs)
   }
 
-  scan.readable.intersection(AddressSet.of(used))
+  scan.condition.readable.intersection(AddressSet.of(used))
 }
 
 spec fn has_addresses_of(spans: [Span], bytes: [u8]) -> Bool {

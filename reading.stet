@@ -49,10 +49,6 @@ fn Store.read_spans(self, edit tape: Tape, spans: [Span], size: Size) -> List<u8
   out
 }
 
-// Which of some addresses are in undamaged blocks, which survive only in pinned files' copies, and
-// which are in neither.
-pub data Condition { intact: AddressSet, only_copied: AddressSet, lost: AddressSet }
-
 // Winds forward over the blocks that have those addresses, to see what has decayed.
 pub fn Store.examine(self, edit tape: Tape, wanted: AddressSet) -> Condition {
   proved require @is_for(tape)
@@ -70,10 +66,7 @@ pub fn Store.examine(self, edit tape: Tape, wanted: AddressSet) -> Condition {
     }
   }
 
-  intact = wanted.intersection(AddressSet.of(good))
-  decayed = wanted.difference(intact)
-  lost = decayed.difference(@copies.addresses())
-  Condition { intact, only_copied: decayed.difference(lost), lost }
+  Condition.of(good, @copies).within(wanted)
 }
 
 // Part of a read that a pinned file's copy has.

@@ -2,9 +2,10 @@
 //
 // Following the chain of indexes back, as `history` does, would wind each block up to five times,
 // and leave too little winding for a copy. So the indexes' bytes are kept as they go by.
-import ./addresses { AddressSet, covers }
+import ./addresses { covers }
 import ./blocks
 import ./chain { Stored }
+import ./condition { Condition }
 import ./extents { Span }
 import ./front
 import ./front_copies { FrontCopies }
@@ -21,9 +22,7 @@ pub data Scan {
   // Those that can be browsed, oldest first, unless they turn out not to decode.
   indexes: List<Stored>,
   is_newest_only_at_front: Bool,
-  // The addresses that can be read from the data partition, and those from either partition.
-  intact: AddressSet,
-  readable: AddressSet,
+  condition: Condition,
 }
 
 // Whether these are just the partition's damaged or torn blocks before `end`, in order.
@@ -45,9 +44,10 @@ pub fn scan(edit tape: Tape) -> Scan fails Problem {
 
   claim every address: Size {
     if succeeds {
-      result.intact.has(address) == (blocks.byte_at(old tape, address) is not none)
-        and result.readable.has(address)
-          == (result.intact.has(address) or result.store.copies.get(address, 1) is not none)
+      result.condition.intact.has(address) == (blocks.byte_at(old tape, address) is not none)
+        and result.condition.readable.has(address)
+          == (result.condition.intact.has(address)
+            or result.store.copies.get(address, 1) is not none)
     }
   }
 
@@ -72,14 +72,14 @@ pub fn scan(edit tape: Tape) -> Scan fails Problem {
   newest.check_block_size(tape.geometry)
   is_newest_only_at_front = not complete.has(newest)
   copies = record?.copies else FrontCopies.of([])
+  condition = Condition.of(intact, copies)
   Scan {
     store: Store.new(tape, copies),
     bad_index_blocks,
     bad_data_blocks: bad_blocks,
     indexes: chain.browsable(newest, complete, tape.geometry),
     is_newest_only_at_front,
-    intact: AddressSet.of(intact),
-    readable: AddressSet.of(intact + copies.spans()),
+    condition,
   }
 }
 

@@ -7,6 +7,7 @@ part reading, front_keeping
 import ./addresses { AddressSet }
 import ./blocks
 import ./chain { Stored }
+import ./condition { Condition }
 import ./extents { Extents, Span, addresses_in }
 import ./front
 import ./front_copies { FrontCopies, FrontCopy, stored_size }
