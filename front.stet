@@ -158,9 +158,16 @@ pub fn survey(edit tape: Tape) -> Survey fails Problem {
     }
   }
 
-  end = tape.end(:data)
   front = read(edit tape)
-  if chain.newest_within(edit tape, front?.data_end else 0, end) is some(latest) {
+  last = chain.newest_within(edit tape, first_unseen(front), tape.end(:data))
+  Survey.of(front, last, tape)
+}
+
+// Chooses between the front's index and `last`, which is the data partition's last complete one.
+// A caller needn't look for it before `first_unseen`, since the front's index is as new as any
+// there.
+pub fn Survey.of(take front: Front?, take last: Stored?, tape: Tape) -> Survey fails Problem {
+  if take last is some(latest) and latest.start >= first_unseen(front) {
     latest.check_block_size(tape.geometry)
     copies = match take front {
       some(outdated) => take outdated.copies
@@ -171,8 +178,11 @@ pub fn survey(edit tape: Tape) -> Survey fails Problem {
   }
 
   Front { data_end, latest, copies } = take front else fail :no_index
-  Survey { latest, copies, is_reconciled: data_end == end }
+  Survey { latest, copies, is_reconciled: data_end == tape.end(:data) }
 }
+
+// Returns the first block of the data partition that was written after the front.
+fn first_unseen(front: Front?) -> BlockCount { front?.data_end else 0 }
 
 // Whether a mount would now find an index that starts after that block.
 pub fn finds_index_after(edit tape: Tape, start: BlockCount) -> Bool {

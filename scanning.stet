@@ -7,8 +7,7 @@ import ./blocks
 import ./chain { Stored }
 import ./condition { Condition }
 import ./extents { Span }
-import ./front
-import ./front_copies { FrontCopies }
+import ./front { Survey }
 import ./index { Index }
 import ./problem { Problem }
 import ./store { Store }
@@ -61,23 +60,14 @@ pub fn scan(edit tape: Tape) -> Scan fails Problem {
   record = front.read(edit tape)
   bad_index_blocks = scan_index_partition(edit tape)
   DataPartition { bad_blocks, complete, intact } = take scan_data_partition(edit tape)
-
-  // This is the choice that `front.survey` makes.
-  newest = if complete.last() is some(last) and last.start >= (record?.data_end else 0) {
-    last
-  } else {
-    record?.latest else fail :no_index
-  }
-
-  newest.check_block_size(tape.geometry)
-  is_newest_only_at_front = not complete.has(newest)
-  copies = record?.copies else FrontCopies.of([])
+  Survey { latest, copies, .. } = take Survey.of(record, complete.last(), tape)
+  is_newest_only_at_front = not complete.has(latest)
   condition = Condition.of(intact, copies)
   Scan {
     store: Store.new(tape, copies),
     bad_index_blocks,
     bad_data_blocks: bad_blocks,
-    indexes: chain.browsable(newest, complete, tape.geometry),
+    indexes: chain.browsable(latest, complete, tape.geometry),
     is_newest_only_at_front,
     condition,
   }
