@@ -1,12 +1,12 @@
 // Tapes that this package wouldn't write, with good checksums on bad contents.
 import crc
 import ./tape { BlockCount, Partition }
+import ./tests/helpers { blocks_of }
+import ./tests/samples { version1_tape }
 
-const sample: [u8] = embed "tests/version1.tape"
-
-// Returns the sample with one byte changed and its block's checksum mended.
+// Returns the version 1 tape with one byte changed and its block's checksum mended.
 fn forged(partition: Partition, at: BlockCount, byte: Int, value: u8) -> Tape {
-  var original = Tape.from_image(sample), tape = Tape.from_image(sample)
+  var original = version1_tape(), tape = version1_tape()
   for number in at..original.end(partition) {
     original.wind_past(partition, number)
     var block = copy original.block(partition, number)
@@ -22,13 +22,13 @@ fn forged(partition: Partition, at: BlockCount, byte: Int, value: u8) -> Tape {
 }
 
 fn newest_start() -> BlockCount {
-  var tape = Tape.from_image(sample)
+  var tape = version1_tape()
   mount(edit tape).latest.start
 }
 
 // Uses all that's on a tape. Any call may fail, but none may panic or go on forever.
 fn explore(edit tape: Tape) {
-  before = data_of(tape)
+  before = blocks_of(tape, :data)
   var volume = mount(edit tape) catch _ { return }
   _ = chain.history(edit tape, volume.latest) catch _ {}
   for path in ["/about", "/lines/øst/1"] {
@@ -37,18 +37,11 @@ fn explore(edit tape: Tape) {
   }
 
   _ = volume.close(edit tape, Moment.epoch()) catch _ {}
-  expect data_of(tape).starts_with(before)
-}
-
-fn data_of(take tape: Tape) -> List<List<u8>> {
-  List.filled_by(tape.end(:data), at => {
-    tape.wind_past(:data, at)
-    copy tape.block(:data, at)
-  })
+  expect blocks_of(tape, :data).starts_with(before)
 }
 
 test "no forged byte in an index makes a call panic or overwrite the data partition" {
-  front_blocks = Tape.from_image(sample).end(:index)
+  front_blocks = version1_tape().end(:index)
   for byte in 4..128 {
     for value in [u8(0), 1, 0x7f, 0xff] {
       for at in 0..front_blocks {
@@ -56,7 +49,7 @@ test "no forged byte in an index makes a call panic or overwrite the data partit
         explore(edit tape)
       }
 
-      for at in newest_start()..Tape.from_image(sample).end(:data) {
+      for at in newest_start()..version1_tape().end(:data) {
         var tape = forged(:data, at, byte, value)
         tape.damage(:index, 0, 0)
         explore(edit tape)

@@ -1,8 +1,8 @@
 import tapefs { ByteRange, DamagedFile, FileInIndex, Report, Tape }
-import ./helpers { cartridge, copied_to, day }
+import ./helpers { cartridge, copied_to, damage_contents, day, places_of }
 import ./samples {
-  expect_little_winding, places_of, sample_saved_by_its_front, sample_tape, sample_without,
-  shuffled_survey, tape_with_lost_indexes, unclosed_tape,
+  expect_little_winding, sample_saved_by_its_front, sample_tape, sample_without, shuffled_survey,
+  tape_with_lost_indexes, unclosed_tape,
 }
 
 // Checks a tape from a fresh load, and expects that to change nothing.
@@ -78,7 +78,7 @@ test "files go by the bytes of their whole paths, and not folder by folder" {
   paths = ["/B", "/a b/c", "/a.b", "/a/b/c", "/a/c", "/a0", "/é"]
   for path in reverse paths { volume.write(edit tape, path, "x") }
   volume.close(edit tape, day(2))
-  tape.damage(:data, places_of(tape, 'D')[0], 14)
+  damage_contents(edit tape, 0)
   expect checked(tape).damaged_files == paths.map(path => damaged(2, path, [(0, 1)]))
 }
 
@@ -99,7 +99,7 @@ test "the front's copy saves only its own part of an earlier file" {
   volume.commit(edit tape, day(2))
   volume.write_at(edit tape, "/about", 2, "RT")
   volume.close(edit tape, day(3))
-  tape.damage(:data, places_of(tape, 'D')[0], 14)
+  damage_contents(edit tape, 0)
 
   report = checked(tape)
   expect report.damaged_files == [damaged(2, "/about", [(2, 2)])]

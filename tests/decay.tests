@@ -3,8 +3,10 @@
 import crc
 import random
 import tapefs { ByteRange, DamagedFile, FileInIndex, Files, Geometry, Report, Tape, Tear, Volume }
-import ./helpers { blank_tape, blocks_of, copied_to, day, soundings }
-import ./samples { expect_little_winding, places_of }
+import ./helpers {
+  blank_tape, blocks_of, copied_to, day, index_numbers, info_of, places_of, remount, soundings,
+}
+import ./samples { expect_little_winding }
 
 // A lost byte is none.
 pub data Seen { generation: tapefs.Generation, path: Text, entry: tapefs.Entry, bytes: List<u8?> }
@@ -59,12 +61,7 @@ const paths: List<Text> = ["/a", "/b", "/d", "/d.a", "/d/a", "/d/d", "/d/d/a"]
 fn take_step(edit volume: Volume, edit tape: Tape, edit rng: random.Rng) {
   path = paths[rng.below(paths.size)]
   bytes = soundings(rng.below(if rng.below(3) == 0 { 150 } else { 12 }), rng.below(256))
-  place = if volume.files.find(path)?.kind is some(:file(info)) {
-    rng.below(info.size + 1)
-  } else {
-    0
-  }
-
+  place = if info_of(volume.files, path) is some(info) { rng.below(info.size + 1) } else { 0 }
   match rng.below(19) {
     0..=2 => volume.write(edit tape, path, bytes)
     3..=6 => volume.write_at(edit tape, path, place, bytes)
@@ -148,7 +145,7 @@ pub fn bad_blocks(tape: Tape, partition: tapefs.Partition) -> List<Int> {
 
 // Works out a report slowly, by other calls.
 fn report_on(take tape: Tape, seen: [Seen]) -> Report {
-  numbers = tapefs.history(edit tape).map(generation => Int(generation.number))
+  numbers = index_numbers(edit tape)
   newest = numbers[numbers.size - 1]
   var bare = without_front(tape), files_only_at_front = List<FileInIndex>()
   newest_in_data = tapefs.browse(edit bare).generation().number catch :no_index { 0 }
@@ -175,8 +172,7 @@ fn report_on(take tape: Tape, seen: [Seen]) -> Report {
 
 // Expects a closed tape, on which all that's left of the pinned files is read from the front.
 fn expect_closed(take tape: Tape, seen: [Seen]) {
-  tape.reload()
-  volume = tapefs.mount(edit tape)
+  volume = remount(edit tape)
   expect volume.recovery is none
   for item in seen {
     if item.generation != volume.files.generation() { continue }
@@ -227,7 +223,7 @@ fn expect_restored(take tape: Tape, source: Seen, path: Str) {
     return
   }
 
-  expect volume.files.find(path)?.kind is some(:file(info)) and info.size == source.bytes.size
+  expect info_of(volume.files, path)?.size == source.bytes.size
   for offset, byte in source.bytes {
     expect read_alone(volume.files, edit tape, path, offset) == byte
   }

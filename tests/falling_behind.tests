@@ -1,7 +1,7 @@
 // A volume that was mounted while the newest index was damaged falls behind if another one brings
 // that index back.
 import tapefs { Tape, Volume }
-import ./helpers { cartridge, day, names, soundings }
+import ./helpers { cartridge, day, names, remount, soundings }
 
 // Returns a tape with /a in index 2, which is damaged, the volume that committed it, and one that
 // was mounted afterward.
@@ -22,8 +22,7 @@ fn split_by_decay(was_closed: Bool) -> (Tape, Volume, Volume) {
 }
 
 fn expect_at_index_2(edit tape: Tape) {
-  tape.reload()
-  files = tapefs.mount(edit tape).files
+  files = remount(edit tape).files
   expect files.generation().number == 2 and names(files) == "a"
   expect files.read(edit tape, "/a") == "hello".bytes
 }

@@ -1,10 +1,7 @@
 // A format can be cut off anywhere, and mustn't cost the cartridge, or anything that's on it.
 import random
 import tapefs { Tape, Tear }
-import ./helpers { blank_tape, blocks_of, cartridge, copied_to, day, payload }
-
-const guide: [u8] = embed "../FORMAT.txt"
-const guide_blocks = guide.size.ceil_div(payload)
+import ./helpers { blank_tape, blocks_of, cartridge, copied_to, day, guide, guide_blocks, remount }
 
 test "a format that was cut off is finished by another" {
   var tape = cartridge()
@@ -19,8 +16,7 @@ test "a format that was cut off is finished by another" {
   expect tapefs.history(edit tape) == [tapefs.Generation { number: 1, time: day(2) }]
   volume.write(edit tape, "/a", "hello")
   volume.close(edit tape, day(3))
-  tape.reload()
-  expect tapefs.mount(edit tape).files.read(edit tape, "/a") == "hello".bytes
+  expect remount(edit tape).files.read(edit tape, "/a") == "hello".bytes
 }
 
 test "a tape whose indexes have all decayed isn't formatted" {

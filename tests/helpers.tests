@@ -1,23 +1,54 @@
-import tapefs { Files, Geometry, Tape }
+// Small helpers for any test. samples.tests has ready-made tapes.
+import tapefs { BlockCount, BlockSize, FileInfo, Files, Geometry, Tape, Volume }
 
-// Each block holds 51 bytes after its header, so small files and indexes span several.
-pub const payload = 51
-
-pub fn blank_tape(
-  data_blocks: tapefs.BlockCount = 1000,
-  index_blocks: tapefs.BlockCount = 20,
+pub fn cartridge(
+  block_size: BlockSize = 256,
+  index_blocks: BlockCount = 8,
+  data_blocks: BlockCount = 200,
+  barcode: Str = "HYD001",
 ) -> Tape {
-  Tape.new("HYD001", Geometry { block_size: 64, index_blocks, data_blocks })
+  Tape.new(barcode, Geometry { block_size, index_blocks, data_blocks })
 }
 
-pub fn cartridge(block_size: tapefs.BlockSize = 256) -> Tape {
-  Tape.new("HYD001", Geometry { block_size, index_blocks: 8, data_blocks: 200 })
+// Each of its blocks holds `payload` bytes, so small files and indexes span several.
+pub fn blank_tape(data_blocks: BlockCount = 1000, index_blocks: BlockCount = 20) -> Tape {
+  cartridge(64, index_blocks, data_blocks)
+}
+
+pub const payload = 51
+pub const guide: [u8] = embed "../FORMAT.txt"
+pub const guide_blocks = guide.size.ceil_div(payload)
+
+pub fn formatted(take tape: Tape) -> (Tape, Volume) {
+  volume = tapefs.format(edit tape, day(1))
+  (tape, volume)
+}
+
+// Mounts a tape from a fresh load.
+pub fn remount(edit tape: Tape) -> Volume {
+  tape.reload()
+  tapefs.mount(edit tape)
 }
 
 pub fn day(n: Int) -> Moment { Moment.from_seconds(n * 86_400) }
 
 pub fn names(files: Files, path: Str = "/") -> Text {
   files.list(path).map(entry => entry.name).join(" ")
+}
+
+// Returns none unless there's a file at that path.
+pub fn info_of(files: Files, path: Str) -> FileInfo? {
+  if files.find(path)?.kind is some(:file(info)) { info } else { none }
+}
+
+// Reads a file of the index with that number.
+pub fn text(edit tape: Tape, generation: Int, path: Str) -> Text {
+  files = tapefs.browse(edit tape, generation)
+  files.read(edit tape, path).utf8_lossy()
+}
+
+pub fn index_numbers(edit tape: Tape) -> List<Int> {
+  tapefs.history(edit tape).map(generation => Int(generation.number))
 }
 
 // Returns a partition's blocks, without moving the tape.
@@ -28,6 +59,15 @@ pub fn blocks_of(tape: Tape, partition: tapefs.Partition) -> List<List<u8>> {
     copy spare.block(partition, at)
   })
 }
+
+// Returns where the data partition's blocks with that letter are.
+pub fn places_of(tape: Tape, letter: u8) -> List<Int> {
+  data = blocks_of(tape, :data)
+  List.filled_by(data.size, at => at).filter(at => data[at].get(4) == letter)
+}
+
+// Damages the nth block of contents.
+pub fn damage_contents(edit tape: Tape, n: Int) { tape.damage(:data, places_of(tape, 'D')[n], 14) }
 
 // Copies partitions block by block to a blank tape, and loads it.
 pub fn copied_to(

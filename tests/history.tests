@@ -1,5 +1,5 @@
 import tapefs { Tape }
-import ./helpers { blank_tape, day, names }
+import ./helpers { blank_tape, day, index_numbers, names }
 
 // Returns a tape with four indexes, and the last block of each.
 fn revised_tape() -> (Tape, List<Int>) {
@@ -54,7 +54,7 @@ test "a damaged index hides no other" {
   tape.damage(:data, last_blocks[lost - 1], 14)
 
   others = [1, 2, 3, 4].filter(number => number != lost)
-  expect tapefs.history(edit tape).map(generation => Int(generation.number)) == others
+  expect index_numbers(edit tape) == others
   expect tapefs.browse(edit tape, lost) fails :no_generation(lost)
   for number in others {
     expect tapefs.browse(edit tape, number).generation().number == number

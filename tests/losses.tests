@@ -1,17 +1,13 @@
 // Uses a tape at random as it decays, and reads one byte at a time to see what each call has lost.
 import random
-import tapefs { FileInfo, Files, Tape, Volume }
+import tapefs { Files, Tape, Volume }
 import ./decay { bad_blocks, read_alone }
-import ./helpers { blank_tape, blocks_of, day, payload, soundings }
+import ./helpers { blank_tape, blocks_of, day, info_of, payload, soundings }
 
 const paths: List<Text> = ["/a", "/b", "/c"]
 
 // A lost byte is none.
 data Reading { path: Text, bytes: List<u8?> }
-
-fn info_of(files: Files, path: Str) -> FileInfo? {
-  if files.find(path)?.kind is some(:file(info)) { info } else { none }
-}
 
 fn reading_of(files: Files, edit tape: Tape, path: Str) -> Reading {
   size = info_of(files, path)?.size else 0

@@ -1,7 +1,7 @@
 // Runs the same changes on a tape and on a plain map of paths, which shares no code with it.
 import random
 import tapefs { Files, Tape, Tear, Volume }
-import ./helpers { blank_tape, blocks_of, day, soundings }
+import ./helpers { blank_tape, blocks_of, day, places_of, soundings }
 
 type Change =
   | write(Text, List<u8>)
@@ -353,6 +353,7 @@ test "damage anywhere costs only what's in those blocks, and never gives wrong b
   var rng = random.new(seed), tape = blank_tape(index_blocks: 100)
   committed = share(edit tape, edit rng)
   data = blocks_of(tape, :data)
+  starts = places_of(tape, 'I')
   var damaged = Set<Int>()
   for _ in 0..=rng.below(10) { damaged.add(rng.below(data.size)) }
   for at in damaged { tape.damage(:data, at, rng.below(data[at].size)) }
@@ -361,7 +362,6 @@ test "damage anywhere costs only what's in those blocks, and never gives wrong b
   }
 
   var newest = 0
-  starts = List.filled_by(data.size, at => at).filter(at => data[at][4] == 'I')
   for at, start in starts {
     is_whole = not damaged.any(block => start <= block <= start + Int(data[start].load_le32(5)))
     files = tapefs.browse(edit tape, at + 1) catch :no_generation(_) | :no_index {

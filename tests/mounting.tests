@@ -1,8 +1,5 @@
 import tapefs { Tape }
-import ./helpers { blank_tape, blocks_of, cartridge, day, names, payload }
-
-const guide: [u8] = embed "../FORMAT.txt"
-const guide_blocks = guide.size.ceil_div(payload)
+import ./helpers { blank_tape, blocks_of, cartridge, day, guide, guide_blocks, names }
 
 test "a tape begins by saying how to read it" {
   var tape = blank_tape()

@@ -1,5 +1,5 @@
 import tapefs { FileInfo, Tape }
-import ./helpers { blank_tape, day, payload, soundings }
+import ./helpers { blank_tape, day, payload, remount, soundings }
 
 // Returns a closed tape with a pinned file after a long one, and the block that holds the pinned
 // one.
@@ -15,8 +15,7 @@ fn pinned_tape() -> (Tape, Int) {
 }
 
 fn expect_read_from_front(edit tape: Tape, path: Str, expected: [u8]) {
-  tape.reload()
-  files = tapefs.mount(edit tape).files
+  files = remount(edit tape).files
   expect files.read(edit tape, path) == expected
   expect files.read_at(edit tape, path, 1, 2) == expected[1..3]
   expect files.find(path)?.kind == :file(FileInfo { size: expected.size, is_pinned: true })

@@ -1,5 +1,5 @@
 import tapefs { Recovery, Tape, Tear }
-import ./helpers { blank_tape, blocks_of, cartridge, day, names, payload, soundings }
+import ./helpers { blank_tape, blocks_of, cartridge, day, names, payload, remount, soundings }
 
 fn closed_tape() -> Tape {
   var tape = blank_tape()
@@ -11,8 +11,7 @@ fn closed_tape() -> Tape {
 
 // Expects a mount to find these names, with nothing to reconcile and no winding past the front.
 fn expect_quick_mount(edit tape: Tape, expected: Str) {
-  tape.reload()
-  volume = tapefs.mount(edit tape)
+  volume = remount(edit tape)
   expect names(volume.files) == expected and volume.recovery is none
   expect tape.winding == tape.end(:index)
 }
@@ -70,8 +69,7 @@ test "a close is all or nothing, wherever it's interrupted and however often rec
     _ = tapefs.mount(edit tape) catch :interrupted { continue }
   }
 
-  tape.reload()
-  _ = tapefs.mount(edit tape)
+  _ = remount(edit tape)
   is_committed = writes > 3 or (writes == 3 and tear == :torn(64))
   expect_quick_mount(edit tape, if is_committed { "line tides" } else { "line" })
 }
@@ -128,8 +126,7 @@ test "a recovery that tears the front loses an index that survived only there" {
   tear = each(Tear.torn(5), :untouched)
   tape.interrupt_after(0, tear)
   expect tapefs.mount(edit tape) fails :interrupted
-  tape.reload()
-  files = tapefs.mount(edit tape).files
+  files = remount(edit tape).files
   if tear is :untouched {
     expect files.generation().number == 2 and names(files) == "a"
   } else {

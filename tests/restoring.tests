@@ -1,26 +1,6 @@
 import tapefs { FileInfo, Problem, Report, Tape, Volume }
-import ./helpers { cartridge, day, names, soundings }
-import ./samples { sample_saved_by_its_front, sample_tape, sample_without }
-
-fn mounted(take tape: Tape) -> (Tape, Volume) {
-  volume = tapefs.mount(edit tape)
-  (tape, volume)
-}
-
-fn formatted() -> (Tape, Volume) {
-  var tape = cartridge()
-  volume = tapefs.format(edit tape, day(1))
-  (tape, volume)
-}
-
-fn text(edit tape: Tape, generation: Int, path: Str) -> Text {
-  files = tapefs.browse(edit tape, generation)
-  files.read(edit tape, path).utf8_lossy()
-}
-
-fn is_pinned(volume: Volume, path: Str) -> Bool {
-  volume.files.find(path)?.kind is some(:file(FileInfo { is_pinned: true, .. }))
-}
+import ./helpers { cartridge, day, formatted, info_of, names, remount, soundings, text }
+import ./samples { new_sample, sample_saved_by_its_front, sample_tape, sample_without }
 
 // Expects a restore to fail in that way, and to change neither the tape nor the volume.
 fn expect_refused(
@@ -37,22 +17,21 @@ fn expect_refused(
 }
 
 test "a removed file comes back, and costs only an index" {
-  var (tape, volume) = mounted(sample_tape())
+  var tape = sample_tape(), volume = remount(edit tape)
   end = tape.end(:data)
   volume.restore(edit tape, 3, "/b", "/b")
   expect volume.files.read(edit tape, "/b") == "hello".bytes
   volume.close(edit tape, day(5))
   expect tape.end(:data) == end + 1
 
-  tape.reload()
-  files = tapefs.mount(edit tape).files
+  files = remount(edit tape).files
   expect files.generation().number == 5 and files.read(edit tape, "/b") == "hello".bytes
   expect tapefs.check(edit tape) == Report {}
   expect tapefs.browse(edit tape, 4).find("/b") is none
 }
 
 test "an overwritten file comes back, and is then a file like any other" {
-  var (tape, volume) = mounted(sample_tape())
+  var tape = sample_tape(), volume = remount(edit tape)
   end = tape.end(:data)
   volume.restore(edit tape, 2, "/lines/a", "/lines/a")
   volume.commit(edit tape, day(5))
@@ -66,29 +45,30 @@ test "an overwritten file comes back, and is then a file like any other" {
 }
 
 test "a replaced file keeps its pin, and is read from the front" {
-  var (tape, volume) = mounted(sample_tape())
+  var tape = sample_tape(), volume = remount(edit tape)
   volume.restore(edit tape, 3, "/b", "/about")
   volume.close(edit tape, day(5))
-  tape.reload()
-  volume = tapefs.mount(edit tape)
-  expect is_pinned(volume, "/about") and volume.files.read(edit tape, "/about") == "hello".bytes
+  volume = remount(edit tape)
+  expect info_of(volume.files, "/about")?.is_pinned == true
+  expect volume.files.read(edit tape, "/about") == "hello".bytes
   expect tape.winding == tape.end(:index)
   expect volume.files.find("/b") is none and text(edit tape, 4, "/about") == "North Sound"
 }
 
 test "a new file isn't pinned, and doesn't last unless it's committed" {
-  var (tape, volume) = mounted(sample_tape())
+  var tape = sample_tape(), volume = remount(edit tape)
   volume.remove("/about")
   volume.restore(edit tape, 4, "/about", "/lines/about")
   expect volume.files.read(edit tape, "/lines/about") == "North Sound".bytes
-  expect not is_pinned(volume, "/lines/about")
+  expect info_of(volume.files, "/lines/about")?.is_pinned == false
 
   volume = tapefs.mount(edit tape)
-  expect is_pinned(volume, "/about") and volume.files.find("/lines/about") is none
+  expect info_of(volume.files, "/about")?.is_pinned == true
+  expect volume.files.find("/lines/about") is none
 }
 
 test "a restore is refused for its index, then for its source, and then for its destination" {
-  var (tape, volume) = mounted(sample_tape())
+  var tape = sample_tape(), volume = remount(edit tape)
   before = tape.to_image()
   expect volume.restore(edit tape, 9, "/b", "/none/b") fails :no_generation(9)
   expect volume.restore(edit tape, 4, "/b", "/none/b") fails :missing("/b")
@@ -105,8 +85,8 @@ test "a restore is refused for its index, then for its source, and then for its 
 }
 
 test "a wrong tape or a stale volume comes before all of those" {
-  var (tape, volume) = mounted(sample_tape())
-  expect_refused(volume, formatted().0, 9, "/..", "/..", :wrong_tape)
+  var tape = sample_tape(), volume = remount(edit tape)
+  expect_refused(volume, new_sample().0, 9, "/..", "/..", :wrong_tape)
 
   var other = tapefs.mount(edit tape)
   other.make_folder("/tides")
@@ -115,7 +95,7 @@ test "a wrong tape or a stale volume comes before all of those" {
 }
 
 test "a file comes back on a tape that has no room to write it again" {
-  var (tape, volume) = formatted()
+  var (tape, volume) = formatted(cartridge())
   volume.write(edit tape, "/big", soundings(40_000))
   volume.commit(edit tape, day(2))
   volume.remove("/big")
@@ -123,15 +103,14 @@ test "a file comes back on a tape that has no room to write it again" {
   expect volume.write(edit tape, "/big", soundings(40_000)) fails :no_room(:data)
   volume.restore(edit tape, 2, "/big", "/big")
   volume.close(edit tape, day(4))
-  tape.reload()
-  expect tapefs.mount(edit tape).files.read(edit tape, "/big") == soundings(40_000)
+  expect remount(edit tape).files.read(edit tape, "/big") == soundings(40_000)
 
   // A second one can't share its bytes.
   expect_refused(volume, tape, 2, "/big", "/again", :no_room(:data))
 }
 
 test "a pinned destination needs room at the front" {
-  var (tape, volume) = formatted()
+  var (tape, volume) = formatted(cartridge())
   volume.write(edit tape, "/p", soundings(3000))
   volume.commit(edit tape, day(2))
   volume.write(edit tape, "/p", "x")
@@ -145,7 +124,7 @@ test "a pinned destination needs room at the front" {
 }
 
 test "just the bytes that another file still has are written again" {
-  var (tape, volume) = formatted()
+  var (tape, volume) = formatted(cartridge())
   volume.write(edit tape, "/big", soundings(40_000))
   volume.commit(edit tape, day(2))
   volume.truncate("/big", 2 * 243)
@@ -163,7 +142,7 @@ test "just the bytes that another file still has are written again" {
 }
 
 test "a file can be restored twice, and the newest index doesn't show later changes" {
-  var (tape, volume) = mounted(sample_tape())
+  var tape = sample_tape(), volume = remount(edit tape)
   volume.write_at(edit tape, "/about", 0, "South")
   for path in ["/c", "/d"] { volume.restore(edit tape, 4, "/about", path) }
   volume.close(edit tape, day(5))
@@ -173,7 +152,7 @@ test "a file can be restored twice, and the newest index doesn't show later chan
 }
 
 test "a restore beside a file costs its bytes each time, and one over it costs only an index" {
-  var (tape, volume) = formatted()
+  var (tape, volume) = formatted(cartridge())
   volume.write(edit tape, "/f", "A".repeat(10_000))
   volume.commit(edit tape, day(2))
   for (path, blocks) in [("/old", 43), ("/old", 43), ("/f", 1)] {
@@ -188,7 +167,7 @@ test "a restore beside a file costs its bytes each time, and one over it costs o
 
 // Index 2 has /a whole. Since then, one byte in every `step` of its first `size` has been changed.
 fn patched(whole: Size, size: Size, step: Int) -> (Tape, Volume) {
-  var (tape, volume) = formatted()
+  var (tape, volume) = formatted(cartridge())
   volume.write(edit tape, "/a", soundings(whole))
   volume.commit(edit tape, day(2))
   for at in 0..size by step { volume.write_at(edit tape, "/a", at, "x") }
@@ -270,7 +249,7 @@ test "so does a long one" {
 }
 
 test "lost bytes stay lost if they're shared, and stop a restore that has to write them again" {
-  var (tape, volume) = mounted(sample_without([2]))
+  var tape = sample_without([2]), volume = remount(edit tape)
   expect volume.restore(edit tape, 2, "/lines/a", "/c") fails :damaged(_)
   expect tape.end(:data) == sample_tape().end(:data) and not volume.has_changes
 
@@ -280,7 +259,7 @@ test "lost bytes stay lost if they're shared, and stop a restore that has to wri
 }
 
 test "an index and a file that survive only at the front will do" {
-  var (tape, volume) = mounted(sample_saved_by_its_front())
+  var tape = sample_saved_by_its_front(), volume = remount(edit tape)
   path = each("/about", "/c")
   volume.restore(edit tape, 4, "/about", path)
   volume.close(edit tape, day(5))
@@ -288,7 +267,7 @@ test "an index and a file that survive only at the front will do" {
 }
 
 test "an index that has decayed since the mount fails as browsing it does" {
-  var (tape, volume) = mounted(sample_tape())
+  var tape = sample_tape(), volume = remount(edit tape)
   volume.make_folder("/tides")
   volume.commit(edit tape, day(5))
   tape.damage(:data, tape.end(:data) - 1, 14)

@@ -1,18 +1,14 @@
-// The tapes that checks and copies are tried on. Index n of each was written on day n.
+// Ready-made tapes, to check, copy and restore from. Index n of each was written on day n.
 import random
-import tapefs { Geometry, Tape }
-import ./helpers { blocks_of, cartridge, day }
+import tapefs { Geometry, Tape, Volume }
+import ./helpers { cartridge, damage_contents, day, formatted, places_of }
 
-// Returns where the data partition's blocks with that letter are.
-pub fn places_of(tape: Tape, letter: u8) -> List<Int> {
-  data = blocks_of(tape, :data)
-  List.filled_by(data.size, at => at).filter(at => data[at].get(4) == letter)
-}
+// The samples have a barcode of their own, so that a copy to a `cartridge` is to another.
+pub fn new_sample() -> (Tape, Volume) { formatted(cartridge(barcode: "SAMPLE")) }
 
 // Its first three blocks of contents have the A's, and the fourth has /about.
 pub fn sample_tape() -> Tape {
-  var tape = cartridge()
-  var volume = tapefs.format(edit tape, day(1))
+  var (tape, volume) = new_sample()
   volume.make_folder("/lines")
   volume.write(edit tape, "/lines/a", "A".repeat(729))
   volume.write(edit tape, "/about", "North Sound")
@@ -29,8 +25,7 @@ pub fn sample_tape() -> Tape {
 // The sample, with its nth blocks of contents damaged.
 pub fn sample_without(contents: [Int]) -> Tape {
   var tape = sample_tape()
-  places = places_of(tape, 'D')
-  for n in contents { tape.damage(:data, places[n], 14) }
+  for n in contents { damage_contents(edit tape, n) }
   tape
 }
 
@@ -43,8 +38,7 @@ pub fn sample_saved_by_its_front() -> Tape {
 
 // It had 41 indexes, and has lost all but the first and the last.
 pub fn tape_with_lost_indexes() -> Tape {
-  var tape = cartridge()
-  var volume = tapefs.format(edit tape, day(1))
+  var (tape, volume) = new_sample()
   for n in 2..=41 {
     volume.write(edit tape, "/n", "{n}")
     volume.close(edit tape, day(n))
@@ -56,8 +50,7 @@ pub fn tape_with_lost_indexes() -> Tape {
 
 // Eleven indexes share most of /big, and /late was never committed.
 pub fn unclosed_tape() -> Tape {
-  var tape = cartridge()
-  var volume = tapefs.format(edit tape, day(1))
+  var (tape, volume) = new_sample()
   volume.write(edit tape, "/big", "B".repeat(20_000))
   volume.commit(edit tape, day(2))
   for n in 0..10 {
@@ -68,6 +61,11 @@ pub fn unclosed_tape() -> Tape {
   volume.write(edit tape, "/late", "L".repeat(10_000))
   tape
 }
+
+const version1: [u8] = embed "version1.tape"
+
+// archive.tests says what's on it.
+pub fn version1_tape() -> Tape { Tape.from_image(version1) }
 
 pub const survey_geometry = Geometry { block_size: 4096, index_blocks: 16, data_blocks: 2000 }
 

@@ -1,7 +1,6 @@
 // What can still be read on a decayed tape has to stay readable.
 import tapefs { ByteRange, DamagedFile, FileInfo, Tape, Volume }
-import ./helpers { cartridge, day }
-import ./samples { places_of }
+import ./helpers { cartridge, damage_contents, day, remount, text }
 
 const all_a: List<u8> = List.filled(729, u8('A'))
 
@@ -18,24 +17,11 @@ fn overwritten() -> Tape {
   tape
 }
 
-// Damages the nth block of contents.
-fn damage_contents(edit tape: Tape, n: Int) { tape.damage(:data, places_of(tape, 'D')[n], 14) }
-
-fn read_in(edit tape: Tape, generation: Int, path: Str) -> List<u8> {
-  files = tapefs.browse(edit tape, generation)
-  files.read(edit tape, path)
-}
-
 test "one read takes some bytes from the front, and others from the data partition" {
   var tape = overwritten()
   damage_contents(edit tape, 0)
   tape.reload()
-  expect read_in(edit tape, 2, "/p") == all_a
-}
-
-fn remount(edit tape: Tape) -> Volume {
-  tape.reload()
-  tapefs.mount(edit tape)
+  expect text(edit tape, 2, "/p").bytes == all_a
 }
 
 test "a pinned file that's restored over itself loses nothing at the close" {
@@ -48,7 +34,7 @@ test "a pinned file that's restored over itself loses nothing at the close" {
   volume.close(edit tape, day(4))
   volume = remount(edit tape)
   for path in ["/p", "/q"] { expect volume.files.read(edit tape, path) == all_a }
-  expect read_in(edit tape, 3, "/p") == concat([all_a[..500], "x", all_a[501..]])
+  expect text(edit tape, 3, "/p").bytes == concat([all_a[..500], "x", all_a[501..]])
   report = tapefs.check(edit tape)
   expect report.bad_data_blocks == [11] and report.damaged_files.is_empty()
 }

@@ -1,18 +1,10 @@
-import tapefs { ByteRange, DamagedFile, Geometry, Problem, Report, Tape, Tear }
-import ./helpers { blocks_of, cartridge, copied_to, day, names }
-import ./samples {
-  expect_little_winding, places_of, sample_saved_by_its_front, sample_tape, sample_without,
-  shuffled_survey, survey_geometry, tape_with_lost_indexes, unclosed_tape,
+import tapefs { ByteRange, DamagedFile, Problem, Report, Tape, Tear }
+import ./helpers {
+  blocks_of, cartridge, copied_to, day, formatted, index_numbers, names, places_of, remount, text,
 }
-
-const version1: [u8] = embed "version1.tape"
-
-fn fresh(
-  block_size: tapefs.BlockSize = 256,
-  index_blocks: tapefs.BlockCount = 8,
-  data_blocks: tapefs.BlockCount = 200,
-) -> Tape {
-  Tape.new("HYD002", Geometry { block_size, index_blocks, data_blocks })
+import ./samples {
+  expect_little_winding, new_sample, sample_saved_by_its_front, sample_tape, sample_without,
+  shuffled_survey, survey_geometry, tape_with_lost_indexes, unclosed_tape, version1_tape,
 }
 
 // Copies a tape from a fresh load, and returns the copy, newly loaded.
@@ -27,15 +19,6 @@ fn copy_of(take original: Tape, take blank: Tape) -> Tape {
   blank
 }
 
-fn numbers(edit tape: Tape) -> List<Int> {
-  tapefs.history(edit tape).map(generation => Int(generation.number))
-}
-
-fn text(edit tape: Tape, generation: Int, path: Str) -> Text {
-  files = tapefs.browse(edit tape, generation)
-  files.read(edit tape, path).utf8_lossy()
-}
-
 fn expect_next_commit(edit tape: Tape, number: Int) {
   var volume = tapefs.mount(edit tape)
   expect volume.recovery is none
@@ -45,7 +28,7 @@ fn expect_next_commit(edit tape: Tape, number: Int) {
 }
 
 test "a copy has every index, and is an ordinary closed tape" {
-  var tape = copy_of(sample_tape(), fresh(100))
+  var tape = copy_of(sample_tape(), cartridge(100))
   volume = tapefs.mount(edit tape)
   expect volume.files.read(edit tape, "/about") == "North Sound".bytes
   expect tape.winding == tape.end(:index)
@@ -62,8 +45,8 @@ test "a copy has every index, and is an ordinary closed tape" {
 test "a damaged file keeps its good bytes, and its lost ones stay lost on every later copy" {
   var original = sample_without([1, 2])
   expected = Report { damaged_files: tapefs.check(edit original).damaged_files }
-  var tape = copy_of(original, fresh(1000))
-  if each(false, true) { tape = copy_of(tape, fresh(256)) }
+  var tape = copy_of(original, cartridge(1000))
+  if each(false, true) { tape = copy_of(tape, cartridge(256)) }
 
   files = tapefs.browse(edit tape, 4)
   expect files.find("/lines/a")?.kind == :file(tapefs.FileInfo { size: 729, is_pinned: false })
@@ -77,7 +60,7 @@ test "a damaged file keeps its good bytes, and its lost ones stay lost on every 
 }
 
 test "what survived only at the front is in the copy's data partition" {
-  var tape = copy_of(sample_saved_by_its_front(), fresh())
+  var tape = copy_of(sample_saved_by_its_front(), cartridge())
   expect tapefs.check(edit tape) == Report {}
   tape.damage(:index, 0, 14)
   for generation in [2, 4] {
@@ -86,14 +69,14 @@ test "what survived only at the front is in the copy's data partition" {
 }
 
 test "lost numbers stay unused" {
-  var tape = copy_of(tape_with_lost_indexes(), fresh(4096))
-  expect numbers(edit tape) == [1, 41] and text(edit tape, 41, "/n") == "41"
+  var tape = copy_of(tape_with_lost_indexes(), cartridge(4096))
+  expect index_numbers(edit tape) == [1, 41] and text(edit tape, 41, "/n") == "41"
   expect_next_commit(edit tape, 42)
 }
 
 test "shared bytes are stored once, and uncommitted ones are left behind" {
-  var tape = copy_of(unclosed_tape(), fresh(data_blocks: 130))
-  expect numbers(edit tape) == List.filled_by(12, i => i + 1)
+  var tape = copy_of(unclosed_tape(), cartridge(data_blocks: 130))
+  expect index_numbers(edit tape) == List.filled_by(12, i => i + 1)
   expect names(tapefs.browse(edit tape)) == "big"
   data = blocks_of(tape, :data)
   expect places_of(tape, 'D').sum(at => data[at].size - 13) == 20_010
@@ -108,8 +91,8 @@ test "a survey that's listed in another order than it was written takes little w
 }
 
 test "the copy of a version 1 tape is in version 2" {
-  var tape = copy_of(Tape.from_image(version1), fresh())
-  expect numbers(edit tape) == [1, 2, 3] and text(edit tape, 2, "/about") == "North Sound"
+  var tape = copy_of(version1_tape(), cartridge(barcode: "HYD002"))
+  expect index_numbers(edit tape) == [1, 2, 3] and text(edit tape, 2, "/about") == "North Sound"
   var moved = copied_to(cartridge(300), tape)
   expect tapefs.mount(edit moved) fails :wrong_block_size(256, 300)
 }
@@ -120,36 +103,31 @@ fn expect_refused(take original: Tape, take target: Tape, problem: Problem) {
   expect (original.to_image(), target.to_image()) == before
 }
 
-fn formatted() -> Tape {
-  var tape = fresh()
-  _ = tapefs.format(edit tape, day(1))
-  tape
-}
-
 test "a copy is refused for the original, then for a used cartridge, and then for room" {
-  expect_refused(cartridge(), formatted(), :no_index)
+  used = formatted(cartridge()).0
+  expect_refused(cartridge(), used, :no_index)
   moved = copied_to(cartridge(300), sample_tape())
-  expect_refused(moved, each(fresh(), formatted()), :wrong_block_size(256, 300))
+  expect_refused(moved, each(cartridge(), used), :wrong_block_size(256, 300))
 
-  expect_refused(sample_tape(), formatted(), :not_blank)
-  expect_refused(unclosed_tape(), copied_to(fresh(256, 0, 80), formatted(), [:data]), :not_blank)
-  expect_refused(unclosed_tape(), fresh(256, each(8, 0), 80), :no_room(:data))
-  expect_refused(sample_tape(), fresh(100, 2), :no_room(:index))
+  expect_refused(sample_tape(), used, :not_blank)
+  expect_refused(unclosed_tape(), copied_to(cartridge(256, 0, 80), used, [:data]), :not_blank)
+  expect_refused(unclosed_tape(), cartridge(256, each(8, 0), 80), :no_room(:data))
+  expect_refused(sample_tape(), cartridge(100, 2), :no_room(:index))
 }
 
 test "a copy is refused for room only if it wouldn't fit" {
   original = each(sample_tape(), sample_without([1, 2]), tape_with_lost_indexes())
   block_size = each(32, 100, 4096)
-  roomy = copy_of(original, fresh(block_size, 1000, 1000))
+  roomy = copy_of(original, cartridge(block_size, 1000, 1000))
   (front, data) = (roomy.end(:index), roomy.end(:data))
-  var tight = copy_of(original, fresh(block_size, front, data))
+  var tight = copy_of(original, cartridge(block_size, front, data))
   expect tapefs.mount(edit tight).recovery is none
-  expect_refused(original, fresh(block_size, front, data - 1), :no_room(:data))
-  expect_refused(original, fresh(block_size, front - 1, data), :no_room(:index))
+  expect_refused(original, cartridge(block_size, front, data - 1), :no_room(:data))
+  expect_refused(original, cartridge(block_size, front - 1, data), :no_room(:index))
 }
 
 test "a cartridge whose format was torn takes a copy, and keeps its blocks" {
-  var torn = fresh()
+  var torn = cartridge()
   torn.interrupt_after(3, :torn(5))
   expect tapefs.format(edit torn, day(1)) fails :interrupted
   var tape = copy_of(sample_tape(), torn)
@@ -179,16 +157,16 @@ test "an interrupted copy has no index or the first few, and isn't closed" {
   var original = sample_tape(), counts = Set<Int>()
   block_size = each(100, 256)
   tear = each(Tear.untouched, :torn(5))
-  whole = copy_of(original, fresh(block_size))
+  whole = copy_of(original, cartridge(block_size))
   for writes in 0..whole.end(:data) + whole.end(:index) {
-    var tape = fresh(block_size)
+    var tape = cartridge(block_size)
     tape.interrupt_after(writes, tear)
     expect tapefs.copy_tape(edit original, edit tape) fails :interrupted
-    found = numbers(edit tape) catch :no_index { [] }
+    found = index_numbers(edit tape) catch :no_index { [] }
     counts.add(found.size)
     expect found == List.filled_by(found.size, i => i + 1)
     if found.is_empty() { tape = copy_of(original, tape) }
-    for number in numbers(edit tape) {
+    for number in index_numbers(edit tape) {
       expect shown(edit tape, number) == shown(edit original, number)
     }
 
@@ -199,18 +177,17 @@ test "an interrupted copy has no index or the first few, and isn't closed" {
 }
 
 test "only the newest index has to fit at the front" {
-  var original = cartridge()
-  var volume = tapefs.format(edit original, day(1))
+  var (original, volume) = new_sample()
   volume.write(edit original, "/a", "A".repeat(1000))
   volume.pin("/a")
   volume.commit(edit original, day(2))
   volume.unpin("/a")
   volume.close(edit original, day(3))
-  var whole = copy_of(original, fresh(index_blocks: 1))
+  var whole = copy_of(original, cartridge(index_blocks: 1))
   expect tapefs.mount(edit whole).recovery is none
 
   // If the copy stops at the index that doesn't fit, that can still be browsed.
-  var tape = fresh(index_blocks: 1)
+  var tape = cartridge(index_blocks: 1)
   tape.interrupt_after(whole.end(:data) - 1, :untouched)
   expect tapefs.copy_tape(edit original, edit tape) fails :interrupted
   expect tapefs.mount(edit tape) fails :no_room(:index)
@@ -218,13 +195,12 @@ test "only the newest index has to fit at the front" {
 }
 
 test "a cartridge takes a second copy only if it has room after the interrupted one's blocks" {
-  var original = cartridge()
-  var volume = tapefs.format(edit original, day(1))
+  var (original, volume) = new_sample()
   volume.write(edit original, "/big", "A".repeat(30_000))
   volume.close(edit original, day(2))
 
   data_blocks = each(235, 236)
-  var tape = fresh(data_blocks: data_blocks)
+  var tape = cartridge(data_blocks: data_blocks)
   tape.interrupt_after(100, :untouched)
   expect tapefs.copy_tape(edit original, edit tape) fails :interrupted
   if data_blocks == 235 {
@@ -237,22 +213,20 @@ test "a cartridge takes a second copy only if it has room after the interrupted 
 }
 
 test "a pinned file's lost bytes need room at a copy's front, though not at the original's" {
-  var original = cartridge()
-  var volume = tapefs.format(edit original, day(1))
+  var (original, volume) = new_sample()
   volume.write(edit original, "/p", "A".repeat(1820))
   volume.pin("/p")
   volume.commit(edit original, day(2))
   original.damage(:data, 13, 14)
   volume.close(edit original, day(2))
 
-  original.reload()
-  files = tapefs.mount(edit original).files
+  files = remount(edit original).files
   expect files.read_at(edit original, "/p", 0, 486) == "A".repeat(486).bytes
   expect files.read_at(edit original, "/p", 729, 1091) == "A".repeat(1091).bytes
   expect original.winding == 8
 
-  expect_refused(original, fresh(), :no_room(:index))
-  var tape = copy_of(original, fresh(index_blocks: 9))
+  expect_refused(original, cartridge(), :no_room(:index))
+  var tape = copy_of(original, cartridge(index_blocks: 9))
   expect tapefs.check(edit tape) == Report {
     damaged_files: [
       DamagedFile { generation: 2, path: "/p", lost: [ByteRange { offset: 486, size: 243 }] },

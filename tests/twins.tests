@@ -1,18 +1,12 @@
 // Twins are tapes that were loaded from one image, so they have the same barcode and geometry.
 import crc
 import random
-import tapefs { Files, Tape, Volume }
-import ./helpers { blocks_of, cartridge, copied_to, day, soundings }
-
-fn formatted_image() -> List<u8> {
-  var tape = cartridge()
-  _ = tapefs.format(edit tape, day(1))
-  tape.to_image()
-}
+import tapefs { Tape, Volume }
+import ./helpers { blocks_of, cartridge, copied_to, day, formatted, soundings }
 
 // Loads and mounts a twin, and writes a file on it.
 fn twin(path: Str, bytes: [u8]) -> (Tape, Volume) {
-  var tape = Tape.from_image(formatted_image())
+  var tape = Tape.from_image(formatted(cartridge()).0.to_image())
   var volume = tapefs.mount(edit tape)
   volume.write(edit tape, path, bytes)
   (tape, volume)
