@@ -3,7 +3,7 @@ import random
 import tapefs { Geometry, Problem, Tape }
 import ./helpers { blocks_of, cartridge, copied_to, day, soundings }
 
-fn closed_tape() -> Tape {
+fn closed_with_two_files() -> Tape {
   var tape = cartridge()
   var volume = tapefs.format(edit tape, day(1))
   volume.write(edit tape, "/big", "B".repeat(4860))
@@ -12,7 +12,7 @@ fn closed_tape() -> Tape {
   tape
 }
 
-fn expect_refused(edit tape: Tape, written: tapefs.BlockSize) {
+fn expect_wrong_block_size(edit tape: Tape, written: tapefs.BlockSize) {
   before = tape.to_image()
   problem = Problem.wrong_block_size(written, tape.geometry.block_size)
   expect tapefs.mount(edit tape) fails problem
@@ -23,24 +23,24 @@ fn expect_refused(edit tape: Tape, written: tapefs.BlockSize) {
 }
 
 test "a copy on a cartridge with another block size is refused" {
-  var tape = copied_to(cartridge(each(257, 300, 512)), closed_tape())
-  expect_refused(edit tape, 256)
+  var tape = copied_to(cartridge(each(257, 300, 512)), closed_with_two_files())
+  expect_wrong_block_size(edit tape, 256)
 }
 
 expect "{Problem.wrong_block_size(256, 300)}"
   == "the tape was written with 256-byte blocks, but this cartridge has 300"
 
 test "so is a copy of the data partition alone, even if its guide is damaged" {
-  var tape = copied_to(cartridge(300), closed_tape(), [:data])
-  expect_refused(edit tape, 256)
+  var tape = copied_to(cartridge(300), closed_with_two_files(), [:data])
+  expect_wrong_block_size(edit tape, 256)
   tape.damage(:data, 0, 14)
-  expect_refused(edit tape, 256)
+  expect_wrong_block_size(edit tape, 256)
   expect tape.end(:index) == 0
 }
 
 test "a copy with the same block size is mounted from the front, whatever else differs" {
   geometry = Geometry { block_size: 256, index_blocks: 16, data_blocks: 400 }
-  var tape = copied_to(Tape.new("HYD002", geometry), closed_tape())
+  var tape = copied_to(Tape.new("HYD002", geometry), closed_with_two_files())
   volume = tapefs.mount(edit tape)
   expect volume.recovery is none and tape.winding == tape.end(:index)
   expect volume.files.read(edit tape, "/a") == "hello".bytes
@@ -55,7 +55,7 @@ test "a copy with smaller blocks is refused even if only its front has an index"
   for at in [1, 3] { original.damage(:data, at, 14) }
 
   var tape = copied_to(cartridge(4096), original)
-  expect_refused(edit tape, 1 << 20)
+  expect_wrong_block_size(edit tape, 1 << 20)
 }
 
 // Index n + 1 adds the file "/n". The last of them may be closed, committed or interrupted.
@@ -109,6 +109,6 @@ test "a copy gives its own files, or is refused for its block size, whatever it 
       expect bytes == soundings(100 * n, n)
     }
 
-    if other != written { expect_refused(edit tape, written) }
+    if other != written { expect_wrong_block_size(edit tape, written) }
   }
 }

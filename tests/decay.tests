@@ -2,59 +2,12 @@
 // byte at a time find there.
 import crc
 import random
-import tapefs { ByteRange, DamagedFile, FileInIndex, Files, Geometry, Report, Tape, Tear, Volume }
+import tapefs { FileInIndex, Geometry, Report, Tape, Tear, Volume }
 import ./helpers {
   blank_tape, blocks_of, copied_to, day, index_numbers, info_of, places_of, remount, soundings,
 }
 import ./samples { expect_little_winding }
-
-// A lost byte is none.
-pub data Seen { generation: tapefs.Generation, path: Text, entry: tapefs.Entry, bytes: List<u8?> }
-
-pub fn read_alone(files: Files, edit tape: Tape, path: Str, offset: Size) -> u8? {
-  bytes = files.read_at(edit tape, path, offset, 1) catch :damaged(_) { return none }
-  bytes[0]
-}
-
-// Returns every folder and file of every index, in a report's order, with a file's first bytes.
-pub fn everything_on(take tape: Tape, most_bytes: Size = 1 << 56) -> List<Seen> {
-  var seen = List<Seen>()
-  for listed in tapefs.history(edit tape) {
-    files = tapefs.browse(edit tape, listed.number)
-    var waiting: List<Text> = [""]
-    while waiting.pop() is some(path) {
-      entry = files.find(path) else panic("it was listed")
-      var bytes = List<u8?>()
-      match entry.kind {
-        :folder => waiting.append(files.list(path).map(inner => "{path}/{inner.name}"))
-        :file(info) => bytes =
-          List.filled_by(min(info.size, most_bytes), at => read_alone(files, edit tape, path, at))
-      }
-
-      seen.push(Seen { generation: files.generation(), path, entry, bytes })
-    }
-  }
-
-  seen.sort_by(item => (item.generation.number, item.path[..]))
-  seen.dedup()
-  seen
-}
-
-pub fn damaged_among(seen: [Seen]) -> List<DamagedFile> {
-  seen.filter(item => item.bytes.has(none)).map(item => {
-    var lost = List<ByteRange>()
-    for offset, byte in item.bytes {
-      if byte is not none { continue }
-      if offset == 0 or item.bytes[offset - 1] is not none {
-        lost.push(ByteRange { offset, size: 0 })
-      }
-
-      lost[lost.size - 1].size += 1
-    }
-
-    DamagedFile { generation: item.generation.number, path: item.path, lost }
-  })
-}
+import ./slow_reads { Seen, bad_blocks, damaged_among, everything_on, read_alone }
 
 const paths: List<Text> = ["/a", "/b", "/d", "/d.a", "/d/a", "/d/d", "/d/d/a"]
 
@@ -99,7 +52,7 @@ fn use(edit tape: Tape, edit rng: random.Rng) {
 }
 
 // Damages some blocks after the guide, and sometimes the front.
-fn decay(edit tape: Tape, edit rng: random.Rng) {
+fn damage_at_random(edit tape: Tape, edit rng: random.Rng) {
   odds = 2 + rng.below(20)
   first_index = places_of(tape, 'I')[0]
   for partition in tapefs.Partition.all {
@@ -132,15 +85,6 @@ fn without_copies(tape: Tape) -> Tape {
   }
 
   bare
-}
-
-pub fn bad_blocks(tape: Tape, partition: tapefs.Partition) -> List<Int> {
-  var bad = List<Int>()
-  for at, block in blocks_of(tape, partition) {
-    if block.size < 13 or block.load_le32(0) != crc.crc32(u32(at), block[4..]) { bad.push(at) }
-  }
-
-  bad
 }
 
 // Works out a report slowly, by other calls.
@@ -194,7 +138,7 @@ test "checks and copies agree with reads, as a tape is used, decays and is copie
   _ = tapefs.format(edit tape, day(1))
   for _ in 0..3 {
     use(edit tape, edit rng)
-    decay(edit tape, edit rng)
+    damage_at_random(edit tape, edit rng)
     block_size = 32 + rng.below(if rng.below(3) == 0 { 1000 } else { 60 })
     var next = Tape.new("HYD002", Geometry { ..tape.geometry, block_size })
     seen = everything_on(tape) catch :no_index {
@@ -240,7 +184,7 @@ test "a file that's restored on a decayed tape or its copy reads as it did, or i
   var next = copy tape
   _ = tapefs.format(edit tape, day(1))
   use(edit tape, edit rng)
-  decay(edit tape, edit rng)
+  damage_at_random(edit tape, edit rng)
   _ = tapefs.copy_tape(edit tape, edit next) catch :no_index { return }
   if rng.below(2) == 0 { tape = next }
   newest = tapefs.mount(edit tape).files.generation()
@@ -250,22 +194,4 @@ test "a file that's restored on a decayed tape or its copy reads as it did, or i
   for source in sources {
     expect_restored(tape, source, targets[rng.below(targets.size)])
   }
-}
-
-test "a tape that's nearly all long indexes takes little winding, even if they're damaged" {
-  var tape = blank_tape(data_blocks: 5000, index_blocks: 50), next = copy tape
-  var volume = tapefs.format(edit tape, day(1))
-  volume.make_folder("x".repeat(2000))
-  for n in 0..100 {
-    volume.write(edit tape, "/{n % 2}", "{n}")
-    volume.commit(edit tape, day(2))
-  }
-
-  // Each is damaged in its last block, so that all of it is read before that's found.
-  starts = places_of(tape, 'I')
-  for start in starts[2..2 + each(0, 50, 98)] { tape.damage(:data, start - 2, 14) }
-  if each(true, false) { tape.damage(:index, 0, 14) }
-  tape.reload()
-  _ = tapefs.copy_tape(edit tape, edit next)
-  expect_little_winding(tape)
 }

@@ -2,8 +2,8 @@
 import crc
 import random
 import tapefs { ByteRange, DamagedFile, Files, Geometry, Problem, Tape }
-import ./decay { damaged_among, everything_on }
 import ./helpers { blocks_of, day }
+import ./slow_reads { damaged_among, everything_on }
 
 const payload = (1 << 24) - 13
 

@@ -1,4 +1,5 @@
-// Small helpers for any test. samples.tests has ready-made tapes.
+// Small helpers for any test. samples.tests has ready-made tapes, and slow_reads.tests reads a
+// tape one byte at a time.
 import tapefs { BlockCount, BlockSize, FileInfo, Files, Geometry, Tape, Volume }
 
 pub fn cartridge(

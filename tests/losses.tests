@@ -1,8 +1,8 @@
 // Uses a tape at random as it decays, and reads one byte at a time to see what each call has lost.
 import random
 import tapefs { Files, Tape, Volume }
-import ./decay { bad_blocks, read_alone }
 import ./helpers { blank_tape, blocks_of, day, info_of, payload, soundings }
+import ./slow_reads { bad_blocks, read_alone }
 
 const paths: List<Text> = ["/a", "/b", "/c"]
 
@@ -77,7 +77,7 @@ fn restore(edit volume: Volume, edit tape: Tape, generation: Int, source: Str, p
 }
 
 // Damages one of the last few good blocks whose letter is in `letters`, from block `first` on.
-fn decay(
+fn damage_recent_block(
   edit tape: Tape,
   edit rng: random.Rng,
   partition: tapefs.Partition,
@@ -109,7 +109,7 @@ fn take_step(edit volume: Volume, edit tape: Tape, edit rng: random.Rng) {
     13 => volume.commit(edit tape, day(1))
     14..=16 => close(edit volume, edit tape)
     17 => volume = mount(edit tape)
-    else => decay(edit tape, edit rng, :data, "D")
+    else => damage_recent_block(edit tape, edit rng, :data, "D")
   }
 }
 
@@ -141,8 +141,11 @@ test "volumes that share a decaying tape lose nothing that could be read" (seed:
   formatted = tape.end(:data)
   var users = List.filled(1 + rng.below(3), User.mount(edit tape)), turn = 0
   for _ in 0..150 {
-    if rng.below(20) == 0 { decay(edit tape, edit rng, :index, "F+") }
-    if rng.below(10) == 0 { decay(edit tape, edit rng, :data, "I", formatted) }
+    if rng.below(20) == 0 { damage_recent_block(edit tape, edit rng, :index, "F+") }
+    if rng.below(10) == 0 {
+      damage_recent_block(edit tape, edit rng, :data, "I", formatted)
+    }
+
     if rng.below(12) == 0 { _ = mount(edit tape) }
     if rng.below(12) == 0 { users[rng.below(users.size)] = User.mount(edit tape) }
     if rng.below(6) == 0 { turn = rng.below(users.size) }

@@ -1,7 +1,7 @@
 import tapefs { Recovery, Tape, Tear }
 import ./helpers { blank_tape, blocks_of, cartridge, day, names, payload, remount, soundings }
 
-fn closed_tape() -> Tape {
+fn closed_with_long_line() -> Tape {
   var tape = blank_tape()
   var volume = tapefs.format(edit tape, day(1))
   volume.write(edit tape, "/line", soundings(500 * payload))
@@ -17,14 +17,14 @@ fn expect_quick_mount(edit tape: Tape, expected: Str) {
 }
 
 test "a closed tape is mounted and listed from the front alone" {
-  var tape = closed_tape()
+  var tape = closed_with_long_line()
   expect_quick_mount(edit tape, "line")
   tape.reload()
   expect names(tapefs.browse(edit tape)) == "line" and tape.winding == 2
 }
 
 test "closing an unchanged volume only reads the front" {
-  var tape = closed_tape()
+  var tape = closed_with_long_line()
   var volume = tapefs.mount(edit tape)
   tape.reload()
   tape.interrupt_after(0, :untouched)  // Any write would fail.
@@ -33,7 +33,7 @@ test "closing an unchanged volume only reads the front" {
 }
 
 test "a commit that never reached the front is found, and the front is mended" {
-  var tape = closed_tape()
+  var tape = closed_with_long_line()
   var volume = tapefs.mount(edit tape)
   volume.make_folder("/tides")
   volume.commit(edit tape, day(3))
@@ -45,7 +45,7 @@ test "a commit that never reached the front is found, and the front is mended" {
 }
 
 test "contents that were never committed are reported once, and left in place" {
-  var tape = closed_tape()
+  var tape = closed_with_long_line()
   var volume = tapefs.mount(edit tape)
   volume.write(edit tape, "/lost", soundings(7 * payload))
   before = blocks_of(tape, :data)
@@ -55,7 +55,7 @@ test "contents that were never committed are reported once, and left in place" {
 }
 
 test "a close is all or nothing, wherever it's interrupted and however often recovery is" {
-  var tape = closed_tape()
+  var tape = closed_with_long_line()
   var volume = tapefs.mount(edit tape)
   volume.write(edit tape, "/tides", "high at noon")
 
@@ -75,7 +75,7 @@ test "a close is all or nothing, wherever it's interrupted and however often rec
 }
 
 test "a close that's interrupted at the front can be tried again" {
-  var tape = closed_tape()
+  var tape = closed_with_long_line()
   var volume = tapefs.mount(edit tape)
   volume.make_folder("/tides")
   volume.commit(edit tape, day(3))
@@ -86,7 +86,7 @@ test "a close that's interrupted at the front can be tried again" {
 }
 
 test "a close mends a front that another volume's close has torn" {
-  var tape = closed_tape()
+  var tape = closed_with_long_line()
   var first = tapefs.mount(edit tape)
   first.make_folder("/tides")
   first.commit(edit tape, day(3))
@@ -99,7 +99,7 @@ test "a close mends a front that another volume's close has torn" {
 }
 
 test "a close mends a front that has decayed since the mount" {
-  var tape = closed_tape()
+  var tape = closed_with_long_line()
   var volume = tapefs.mount(edit tape)
   tape.damage(:index, each(0..2), 14)
   volume.close(edit tape, day(3))
@@ -107,7 +107,7 @@ test "a close mends a front that has decayed since the mount" {
 }
 
 test "either copy of the newest index is enough" {
-  var tape = closed_tape()
+  var tape = closed_with_long_line()
   partition = each(tapefs.Partition.all)
   tape.damage(partition, tape.end(partition) - 1, 14)
   expect tapefs.mount(edit tape).files.read(edit tape, "/line") == soundings(500 * payload)
@@ -135,7 +135,7 @@ test "a recovery that tears the front loses an index that survived only there" {
 }
 
 test "a front that speaks of destroyed blocks isn't believed" {
-  var tape = closed_tape()
+  var tape = closed_with_long_line()
   tape.write(:data, 300, [0])
   expect tapefs.mount(edit tape).files.generation().number == 1
 }

@@ -3,7 +3,7 @@ import ./helpers { cartridge, day, formatted, info_of, names, remount, soundings
 import ./samples { new_sample, sample_saved_by_its_front, sample_tape, sample_without }
 
 // Expects a restore to fail in that way, and to change neither the tape nor the volume.
-fn expect_refused(
+fn expect_restore_refused(
   take volume: Volume,
   take tape: Tape,
   generation: Int,
@@ -78,20 +78,20 @@ test "a restore is refused for its index, then for its source, and then for its 
   volume.commit(edit tape, day(5))
   expect tape.to_image() == before
 
-  expect_refused(volume, tape, -1, "/..", "/..", :no_generation(-1))
-  expect_refused(volume, tape, 3, "/", "/..", :bad_path("/"))
-  expect_refused(volume, tape, 3, "/b", "/", :bad_path("/"))
-  expect_refused(volume, tape, 3, "/b", "/about/b", :not_a_folder("/about/b"))
+  expect_restore_refused(volume, tape, -1, "/..", "/..", :no_generation(-1))
+  expect_restore_refused(volume, tape, 3, "/", "/..", :bad_path("/"))
+  expect_restore_refused(volume, tape, 3, "/b", "/", :bad_path("/"))
+  expect_restore_refused(volume, tape, 3, "/b", "/about/b", :not_a_folder("/about/b"))
 }
 
 test "a wrong tape or a stale volume comes before all of those" {
   var tape = sample_tape(), volume = remount(edit tape)
-  expect_refused(volume, new_sample().0, 9, "/..", "/..", :wrong_tape)
+  expect_restore_refused(volume, new_sample().0, 9, "/..", "/..", :wrong_tape)
 
   var other = tapefs.mount(edit tape)
   other.make_folder("/tides")
   other.commit(edit tape, day(5))
-  expect_refused(volume, tape, each(3, 9), each("/b", "/.."), each("/b", "/.."), :stale)
+  expect_restore_refused(volume, tape, each(3, 9), each("/b", "/.."), each("/b", "/.."), :stale)
 }
 
 test "a file comes back on a tape that has no room to write it again" {
@@ -106,7 +106,7 @@ test "a file comes back on a tape that has no room to write it again" {
   expect remount(edit tape).files.read(edit tape, "/big") == soundings(40_000)
 
   // A second one can't share its bytes.
-  expect_refused(volume, tape, 2, "/big", "/again", :no_room(:data))
+  expect_restore_refused(volume, tape, 2, "/big", "/again", :no_room(:data))
 }
 
 test "a pinned destination needs room at the front" {
@@ -272,5 +272,5 @@ test "an index that has decayed since the mount fails as browsing it does" {
   volume.commit(edit tape, day(5))
   tape.damage(:data, tape.end(:data) - 1, 14)
   expect tapefs.browse(edit tape, 5) fails :no_generation(5)
-  expect_refused(volume, tape, 5, "/about", "/c", :no_generation(5))
+  expect_restore_refused(volume, tape, 5, "/about", "/c", :no_generation(5))
 }

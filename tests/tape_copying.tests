@@ -1,6 +1,7 @@
 import tapefs { ByteRange, DamagedFile, Problem, Report, Tape, Tear }
 import ./helpers {
-  blocks_of, cartridge, copied_to, day, formatted, index_numbers, names, places_of, remount, text,
+  blank_tape, blocks_of, cartridge, copied_to, day, formatted, index_numbers, names, places_of,
+  remount, text,
 }
 import ./samples {
   expect_little_winding, new_sample, sample_saved_by_its_front, sample_tape, sample_without,
@@ -97,7 +98,7 @@ test "the copy of a version 1 tape is in version 2" {
   expect tapefs.mount(edit moved) fails :wrong_block_size(256, 300)
 }
 
-fn expect_refused(take original: Tape, take target: Tape, problem: Problem) {
+fn expect_copy_refused(take original: Tape, take target: Tape, problem: Problem) {
   before = (original.to_image(), target.to_image())
   expect tapefs.copy_tape(edit original, edit target) fails problem
   expect (original.to_image(), target.to_image()) == before
@@ -105,14 +106,14 @@ fn expect_refused(take original: Tape, take target: Tape, problem: Problem) {
 
 test "a copy is refused for the original, then for a used cartridge, and then for room" {
   used = formatted(cartridge()).0
-  expect_refused(cartridge(), used, :no_index)
+  expect_copy_refused(cartridge(), used, :no_index)
   moved = copied_to(cartridge(300), sample_tape())
-  expect_refused(moved, each(cartridge(), used), :wrong_block_size(256, 300))
+  expect_copy_refused(moved, each(cartridge(), used), :wrong_block_size(256, 300))
 
-  expect_refused(sample_tape(), used, :not_blank)
-  expect_refused(unclosed_tape(), copied_to(cartridge(256, 0, 80), used, [:data]), :not_blank)
-  expect_refused(unclosed_tape(), cartridge(256, each(8, 0), 80), :no_room(:data))
-  expect_refused(sample_tape(), cartridge(100, 2), :no_room(:index))
+  expect_copy_refused(sample_tape(), used, :not_blank)
+  expect_copy_refused(unclosed_tape(), copied_to(cartridge(256, 0, 80), used, [:data]), :not_blank)
+  expect_copy_refused(unclosed_tape(), cartridge(256, each(8, 0), 80), :no_room(:data))
+  expect_copy_refused(sample_tape(), cartridge(100, 2), :no_room(:index))
 }
 
 test "a copy is refused for room only if it wouldn't fit" {
@@ -122,8 +123,8 @@ test "a copy is refused for room only if it wouldn't fit" {
   (front, data) = (roomy.end(:index), roomy.end(:data))
   var tight = copy_of(original, cartridge(block_size, front, data))
   expect tapefs.mount(edit tight).recovery is none
-  expect_refused(original, cartridge(block_size, front, data - 1), :no_room(:data))
-  expect_refused(original, cartridge(block_size, front - 1, data), :no_room(:index))
+  expect_copy_refused(original, cartridge(block_size, front, data - 1), :no_room(:data))
+  expect_copy_refused(original, cartridge(block_size, front - 1, data), :no_room(:index))
 }
 
 test "a cartridge whose format was torn takes a copy, and keeps its blocks" {
@@ -225,11 +226,29 @@ test "a pinned file's lost bytes need room at a copy's front, though not at the 
   expect files.read_at(edit original, "/p", 729, 1091) == "A".repeat(1091).bytes
   expect original.winding == 8
 
-  expect_refused(original, cartridge(), :no_room(:index))
+  expect_copy_refused(original, cartridge(), :no_room(:index))
   var tape = copy_of(original, cartridge(index_blocks: 9))
   expect tapefs.check(edit tape) == Report {
     damaged_files: [
       DamagedFile { generation: 2, path: "/p", lost: [ByteRange { offset: 486, size: 243 }] },
     ],
   }
+}
+
+test "a tape that's nearly all long indexes takes little winding, even if they're damaged" {
+  var tape = blank_tape(data_blocks: 5000, index_blocks: 50), next = copy tape
+  var volume = tapefs.format(edit tape, day(1))
+  volume.make_folder("x".repeat(2000))
+  for n in 0..100 {
+    volume.write(edit tape, "/{n % 2}", "{n}")
+    volume.commit(edit tape, day(2))
+  }
+
+  // Each is damaged in its last block, so that all of it is read before that's found.
+  starts = places_of(tape, 'I')
+  for start in starts[2..2 + each(0, 50, 98)] { tape.damage(:data, start - 2, 14) }
+  if each(true, false) { tape.damage(:index, 0, 14) }
+  tape.reload()
+  _ = tapefs.copy_tape(edit tape, edit next)
+  expect_little_winding(tape)
 }
