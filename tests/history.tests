@@ -37,14 +37,14 @@ test "a number that no index has is refused" {
   expect tapefs.browse(edit tape, number) fails :no_generation(number)
 }
 
-test "an earlier file can be restored while the tape is mounted" {
+test "an earlier index can be browsed, and its file written again, while the tape is mounted" {
   var tape = revised_tape().0
   var volume = tapefs.mount(edit tape)
   earlier = tapefs.browse(edit tape, 2)
   bytes = earlier.read(edit tape, "/log")
-  volume.write(edit tape, "/restored", bytes)
+  volume.write(edit tape, "/again", bytes)
   volume.commit(edit tape, day(5))
-  expect tapefs.browse(edit tape).read(edit tape, "/restored") == earlier.read(edit tape, "/log")
+  expect tapefs.browse(edit tape).read(edit tape, "/again") == earlier.read(edit tape, "/log")
 }
 
 test "a damaged index hides no other" {

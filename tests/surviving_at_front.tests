@@ -1,4 +1,5 @@
-// What can still be read on a decayed tape has to stay readable.
+// Examples of what reads, closes and restores keep of a pinned file whose bytes survive only at the
+// front.
 import tapefs { ByteRange, DamagedFile, FileInfo, Tape, Volume }
 import ./helpers { cartridge, damage_contents, day, remount, text }
 

@@ -1,5 +1,5 @@
-// Compares checks and copies of random decayed tapes with what `history`, `browse` and reads of one
-// byte at a time find there.
+// Lets a random tape decay while no volume has it. Then checks, copies and restores are compared
+// with what `history`, `browse` and reads of one byte at a time find there.
 import crc
 import random
 import tapefs { FileInIndex, Geometry, Report, Tape, Tear, Volume }
