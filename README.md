@@ -1,15 +1,21 @@
 # tapefs
-A self-describing file system for simulated tape. A tape has a small index partition at the front and
-a large data partition, and writing a block destroys whatever follows it in that partition. So tapefs
-only appends to the data partition: the ranges that changed, and then an index that lists every file
-and links to the index before it. Any of those indexes can be mounted again.
+tapefs is a file system for simulated tape, as a package for Stet programs. It's for people who write archiving
+software, such as a hydrographic office whose survey tapes have to be browsed decades later with no outside
+catalog. Each tape lists its own files and folders, keeps every version that was committed, and carries a
+description of its own format in plain text ([FORMAT.txt](FORMAT.txt)). The package doesn't drive real hardware.
+A tape is held in memory, and you can save it as bytes and load it again.
 
-Closing a tape copies its newest index to the front, with the small files that you've pinned. Mounting
-it, listing it and reading those files then never wind past the index partition. Formatting puts
-[FORMAT.txt](FORMAT.txt) on the tape, to say in plain text how to read the rest.
+Before you trust it with anything, read [Ways to lose data](#ways-to-lose-data) and [Other limits](#other-limits).
+[What's proved](#whats-proved) and [What's only tested](#whats-only-tested) say how sure its promises are.
 
-Add the package with `stet add PATH/TO/THIS/FOLDER survey/tapefs`, and then:
-
+## A first tape
+Make a program, and add this package to it.
+```sh
+stet new survey tool empty
+cd survey
+stet add PATH/TO/THIS/FOLDER survey/tapefs
+```
+Put this in src/main.stet. It formats a tape, writes a file, corrects it, and reads both versions.
 ```stet
 import survey/tapefs { Geometry, Tape }
 
@@ -25,13 +31,35 @@ fn main() {
 
   for generation in [2, 3] {
     files = tapefs.browse(edit tape, generation)
-    Console.print(files.read(edit tape, "/lines/north.xyz").utf8_lossy())  // 41 m, and then 39 m
+    Console.print(files.read(edit tape, "/lines/north.xyz").utf8_lossy())
   }
 }
 ```
-[demo/main.stet](demo/main.stet) goes on to pinned files, an interruption and a saved tape. Build it
-with `stet build demo/main.stet -o tmp/demo`, and run `tmp/demo`.
+Then `stet run` prints these lines.
+```text
+depth 41 m
+depth 39 m
+```
+The other examples here are whole programs too, and run in the same way. [demo/main.stet](demo/main.stet) goes on
+to pinned files, an interruption and a saved tape. To see it, run `stet run demo/main.stet` in this folder.
 
+## How a tape is kept
+A tape has a small *index partition*, which is also called the *front*, and a large *data partition*. Writing a
+block destroys whatever follows it in that partition, so tapefs only ever appends to the data partition.
+
+A *volume* is a tape that's mounted for writing. It appends the bytes that you change, and a *commit* then appends
+an *index*, which lists every file and links to the index before it. Each index has a number, its *generation*, by
+which you can browse it later.
+
+A byte's *address* is its place in the data partition. An *extent* is a run of a file's bytes that lie next to each
+other there, and an index lists each file as its extents. So overwriting the middle of a file appends just the new
+bytes, and turns one extent into three.
+
+Moving along the tape is called *winding*, and on a real drive it's slow. So *closing* a volume commits, and then
+copies the newest index to the front, along with any small files that you've *pinned*. Mounting that tape, listing
+it and reading those files never wind past the front. You can pin as much as fits there beside the index.
+
+## The calls
 | Call | What it does |
 |-|-|
 | `format(edit tape, now)` | Prepares a blank tape, or one whose formatting was cut off, and returns its `Volume`. It writes after any blocks that were left. |
@@ -54,18 +82,33 @@ again. If it was being formatted and has no index yet, format it again. An inter
 made again. [NOTES.md](NOTES.md) has the smaller rules.
 
 ## Restoring a file
+This program undoes an overwrite, by bringing the file back from index 2.
 ```stet
-volume.restore(edit tape, 2, "/lines/north.xyz", "/lines/north.xyz")  // It reads "depth 41 m" again.
-volume.commit(edit tape, Clock.now())
+import survey/tapefs { Geometry, Tape }
+
+fn main() {
+  var tape = Tape.new("HYD001", Geometry { block_size: 4096, index_blocks: 16, data_blocks: 4000 })
+  var volume = tapefs.format(edit tape, Clock.now())
+  volume.write(edit tape, "/north.xyz", "depth 41 m")
+  volume.commit(edit tape, Clock.now())
+  volume.write(edit tape, "/north.xyz", "a mistake")
+  volume.commit(edit tape, Clock.now())
+
+  volume.restore(edit tape, 2, "/north.xyz", "/north.xyz")
+  volume.close(edit tape, Clock.now())
+  Console.print(volume.files.read(edit tape, "/north.xyz").utf8_lossy())
+}
+```
+```text
+depth 41 m
 ```
 The destination gets the bytes that the file had in that index, which can be any that `browse` finds. As with
 `write`, it's created or replaced, its folder has to exist, and only a file that was pinned is pinned afterward.
 
 The file points at its old bytes, so it usually costs only its entry in the next index. But no two files of one
-index can share a byte, so any that another file still has are written again. To bring back an old version
-beside the current one costs the parts that they have in common, each time. Bytes that survive only at the
+index can share a byte, so any that another file still has are written again. Bytes that survive only at the
 front are written again too, unless the destination is pinned, so what can be read of the file outlasts the
-close. So are short runs, where that takes less tape than listing them, or the front has no room to list them.
+close. So are short extents, where that takes less tape than listing them, or the front has no room to list them.
 
 A restore needn't find the very best way. But it never takes more blocks than it would by writing again some
 first part of the file, and sharing all that it can of the rest, and it isn't refused if that would fit. So it
@@ -80,35 +123,29 @@ These failures change nothing, and are tried in this order:
 4. `:damaged`, if it can't read the bytes that it has to write again. It shares lost bytes where it can, so a
    restored file can have some, and reading those fails.
 
-## The front is no backup
-It's only a quick copy. If something decays in the data partition, the front's copy may still serve, and a read
-fails as damaged only if one of its bytes is in neither place. A `close` or a `mount` carries all that can be
-read of the pinned files over to the next front, whichever volume put it there. But they and `commit` never
-write it back to the data partition. So these can be lost for good:
-- **The newest index, if it survives only at the front.** After the next commit, it can't be browsed, so no
-  file can be restored from it. If a `close` or a recovering `mount` is interrupted at the front before then,
-  the tape goes back to an older index, or has none, and the changes since that one are lost.
-- **A pinned file's bytes, if they survive only at the front.** The same interruption loses them. So does
-  the next front after they're unpinned, overwritten or removed, even for the earlier indexes, and even if
-  their file has just been restored. If a restore has written them again, only the restored file keeps them.
-- **Pieces of a pinned file that the front can't hold.** Lost bytes split a file into pieces, and each takes 16
-  bytes at the front besides its own. Room is only set aside for whole extents, so gaps of under 16 bytes can
-  make the pieces too many. Then the front keeps what fits, with no warning, starting with the longest pieces
-  that survive only there. They never take the place of an extent that can be read whole.
-- **The newest index, if it's damaged and the front has no copy,** as on a tape that wasn't closed. That looks
-  like an interruption, so a mount shows the index before it, and the next commit takes its number. Until
-  something is appended, the volume that wrote it can bring it back with a `close`. A volume that was mounted
-  in between is then `:stale`, and finds that out before it writes to the tape.
-
-If a tape shows any damage, use `copy_tape`, which saves all that it can read, before you mount it.
-
 ## Checking and copying a tape
+This program damages a tape as decay would, and then saves what's left of it on a cartridge with larger blocks.
 ```stet
-var fresh = Tape.new("HYD002", Geometry { block_size: 65536, index_blocks: 4, data_blocks: 4000 })
-report = tapefs.copy_tape(edit tape, edit fresh)  // tapefs.check(edit tape) gives the same report.
-for file in report.damaged_files {
-  Console.print("In index {file.generation}, {file.path} has lost {file.lost}.")
+import survey/tapefs { Geometry, Tape }
+
+fn main() {
+  var tape = Tape.new("HYD001", Geometry { block_size: 4096, index_blocks: 16, data_blocks: 4000 })
+  var volume = tapefs.format(edit tape, Clock.now())
+  volume.write(edit tape, "/north.xyz", "41.5 ".repeat(2000))
+  volume.close(edit tape, Clock.now())
+  tape.damage(:data, 3, 100)  // This spoils a byte of block 3, which has the middle of the file.
+
+  var fresh = Tape.new("HYD002", Geometry { block_size: 65536, index_blocks: 4, data_blocks: 4000 })
+  report = tapefs.copy_tape(edit tape, edit fresh)  // tapefs.check(edit tape) gives the same report.
+  for file in report.damaged_files {
+    for lost in file.lost {
+      Console.print("In index {file.generation}, {file.path} lost {lost.size} bytes at {lost.offset}.")
+    }
+  }
 }
+```
+```text
+In index 2, /north.xyz lost 4083 bytes at 4083.
 ```
 | A `Report`'s field | What it has |
 |-|-|
@@ -134,26 +171,12 @@ no contents beyond a few blocks and the pinned files.
 These failures write nothing, and are tried in this order:
 1. Both calls fail as `history` would on the original, or as `browse` would for one of its indexes.
 2. `:not_blank`, if `format` would refuse the cartridge in that way. Anything else that's on it stays.
-3. `:no_room(:data)`, and then `:no_room(:index)` if the newest index and its pinned files wouldn't fit. Lost
-   ranges take room too, so a decayed tape may need a larger cartridge than its own.
-
-An interrupted copy has none of the indexes, or the first few, each whole. Its front is written last, so
-it never looks closed before it has them all, and its first mount reports a recovery. That mount closes it,
-so don't take it for the whole copy afterward. A check doesn't tell it from a whole one. If it has no index,
-the same cartridge can take a new copy, but only if it still has the room after the blocks that were left.
+3. `:no_room(:data)`, and then `:no_room(:index)` if the newest index and its pinned files wouldn't fit.
 
 ## Copying block by block
 A tape can also be copied block by block to any cartridge with the same block size. Every index records that
 size, so on a cartridge with another one, `mount`, `browse` and `history` fail with
 `:wrong_block_size(written, cartridge)` and write nothing. To change the block size, use `copy_tape`.
-
-Copy both partitions, or else copy to a blank cartridge. A cartridge that mixes two tapes' partitions is
-no copy of either. It isn't noticed, and can give wrong bytes.
-
-**A version 1 tape isn't protected.** Its guide begins `TAPEFS, VERSION 1`. It can still be mounted,
-browsed and changed, but it stays in version 1, which doesn't record the block size. On a cartridge with
-another block size, it can give one file's bytes as another's, with no error. To protect its files, copy
-it with `copy_tape`, from a cartridge with the block size that it was written with.
 
 A volume, or browsed files, can be given their own tape or a true copy with the same barcode and geometry.
 It has to begin with the data blocks that they knew, as those were written, or the call fails with
@@ -161,23 +184,69 @@ It has to begin with the data blocks that they knew, as those were written, or t
 winding, and works for version 1 too. Decay doesn't change the fingerprint, but an image doesn't keep it.
 So a copy of a damaged tape may be refused, and then has to be mounted afresh.
 
-## Speed
-A tape is held in memory. [bench/main.stet](bench/main.stet) fills one of 2 GB. On one core, it appends
-about 3 GB a second, and a small file or an overwrite takes under 2 µs. With 200,000 files, a commit
-takes 18 ms, and a mount takes 50 ms and winds 43 of the tape's 7,068 blocks. Every index lists every
-file, so each commit costs about 33 bytes of tape for each file, plus its name. Checking that tape, with its
-50 such indexes, takes about 2 s, and copying it about 8 s. A restore reads a whole index and looks at
-every current file, so it takes about 30 ms there, and longer for an index that's far back.
+## Ways to lose data
+If a tape shows any damage, use `copy_tape`, which saves all that it can read, before you mount it.
+
+### The front is no backup
+The front is only a quick copy. If something decays in the data partition, the front's copy may still serve, and
+a read fails as damaged only if one of its bytes is in neither place. A `close` or a `mount` carries all that can
+be read of the pinned files over to the next front, whichever volume put it there. But they and `commit` never
+write it back to the data partition. So these can be lost for good:
+- **The newest index, if it survives only at the front.** After the next commit, it can't be browsed, so no
+  file can be restored from it. If a `close` or a recovering `mount` is interrupted at the front before then,
+  the tape goes back to an older index, or has none, and the changes since that one are lost.
+- **A pinned file's bytes, if they survive only at the front.** The same interruption loses them. So does
+  the next front after they're unpinned, overwritten or removed, even for the earlier indexes, and even if
+  their file has just been restored. If a restore has written them again, only the restored file keeps them.
+- **Pieces of a pinned file that the front can't hold.** Lost bytes split a file into pieces, and each takes 16
+  bytes at the front besides its own. Room is only set aside for whole extents, so gaps of under 16 bytes can
+  make the pieces too many. Then the front keeps what fits, with no warning, starting with the longest pieces
+  that survive only there. They never take the place of an extent that can be read whole.
+- **The newest index, if it's damaged and the front has no copy,** as on a tape that wasn't closed. That looks
+  like an interruption, so a mount shows the index before it, and the next commit takes its number. Until
+  something is appended, the volume that wrote it can bring it back with a `close`. A volume that was mounted
+  in between is then `:stale`, and finds that out before it writes to the tape.
+
+### An interrupted copy can pass for a whole one
+An interrupted copy has none of the indexes, or the first few, each whole. Its front is written last, so
+it never looks closed before it has them all, and its first mount reports a recovery. That mount closes it,
+so don't take it for the whole copy afterward. A check doesn't tell it from a whole one. If it has no index,
+the same cartridge can take a new copy, but only if it still has the room after the blocks that were left.
+
+### Two kinds of block-by-block copy give wrong bytes
+**A cartridge that mixes two tapes' partitions is no copy of either.** It isn't noticed, and can give wrong bytes.
+So copy both partitions, or else copy to a blank cartridge.
+
+**A version 1 tape isn't protected.** Its guide begins `TAPEFS, VERSION 1`. It can still be mounted,
+browsed and changed, but it stays in version 1, which doesn't record the block size. On a cartridge with
+another block size, it can give one file's bytes as another's, with no error. To protect its files, copy
+it with `copy_tape`, from a cartridge with the block size that it was written with.
+
+## Other limits
+- A tape only fills up. Removing a file frees no room, since the earlier indexes still have it. A change is refused
+  with `:no_room` if there wouldn't be room to close the tape after it.
+- Every index lists every file, so each commit costs about 33 bytes of tape for each file, plus its name.
+- No two files of one index can share a byte. So restoring an old version beside the current one costs the parts
+  that they have in common, each time.
+- A decayed tape may not fit a cartridge just like its own, since lost ranges take room on a copy.
+- Checksums catch accidents, and not forgery.
 
 Three jobs can take minutes:
-- Restoring thousands of files, since each restore does all of that. To browse once and write them is quick,
-  but takes tape.
-- Browsing each of thousands of indexes, since each `browse` starts from the newest.
-- Reading many small files on very large blocks in another order than they were written, since each read then
-  checks a whole block.
+- Restoring thousands of files is slow, since each restore reads a whole index and looks at every current file. To
+  browse once and write them is quick, but takes tape.
+- Browsing each of thousands of indexes is slow, since each `browse` starts from the newest.
+- Reading many small files on very large blocks is slow if they're read in another order than they were written,
+  since each read then checks a whole block.
+
+## Speed
+[bench/main.stet](bench/main.stet) fills a tape of 2 GB. On one core, it appends about 3 GB a second, and a small
+file or an overwrite takes under 2 µs. With 200,000 files, a commit takes 18 ms, and a mount takes 50 ms and winds
+43 of the tape's 7,068 blocks. Checking that tape, with its 50 such indexes, takes about 2 s, and copying it about
+8 s. A restore takes about 30 ms there, and longer for an index that's far back.
 
 ## What's proved
-A byte's *address* is its place in the data partition. These hold for any tape:
+Stet's prover has shown that the rules in this section hold for every input, and not just for those that a test
+tries. The first ones hold for any tape, however it's been damaged.
 - No call of the file system changes or destroys a block of the data partition, or completes an index
   that was torn, even if it fails or is interrupted. `browse`, `history`, `check` and reads change
   neither partition, and nor does `copy_tape` on the original.
@@ -250,20 +319,21 @@ A copy checks that each byte which it found to be readable can still be read, an
 `close` and `mount`, for the pieces of a damaged pinned file.
 
 ## What's only tested
+These rules have held in every test, but they aren't proved.
 - A change that makes sense is accepted, and is refused for room only if the tape really couldn't be
   closed after it. `mount` doesn't refuse one of this package's tapes for lack of room at the front,
   unless it's an interrupted copy that stops at an earlier index which doesn't fit there.
   `format` accepts a blank or cut-off tape that has the room, and only an interruption gives
   `:interrupted`.
-- A restore that makes sense is accepted if one of the layouts that it weighs has room, and always if a write
-  of its bytes would be. How much tape it takes, the order of its failures after the first, and that it finds
-  an index which survives only at the front. On a decayed tape, each byte that could be read of the source reads
-  the same when it's restored, and after the close.
+- A restore that makes sense is accepted if one of the ways to store it that it weighs has room, and always if a
+  write of its bytes would be. It takes no more tape than is said above, its failures after the first come in that
+  order, and it finds an index which survives only at the front. On a decayed tape, each byte that could be read of
+  the source reads the same when it's restored, and after the close.
 - A `close` or a `mount` loses no readable byte of a pinned file, within the front's limit.
 - A volume that's behind an index at the front is stale. It only looks if the front's fingerprint has changed,
   which is a CRC-64 in the cartridge's memory chip.
-- Pinned files are copied to the front, and reading one stays there. How far the other calls wind, and
-  that small reads in one block don't each work through all of it.
+- Pinned files are copied to the front, and reading one stays there. The other calls wind no further than they
+  should, and small reads in one block don't each work through all of it.
 - Damage breaks a checksum, so that it fails a read and doesn't give wrong bytes. That rests on a
   CRC-32, which catches accidents and not forgery. The same goes for damage to an image's header.
 - A twin that was written differently has another fingerprint, and a true copy has the same one. That
@@ -271,8 +341,8 @@ A copy checks that each byte which it found to be readable can still be read, an
 - A forged index doesn't make `mount`, a read or a change panic, or make a read take more memory than the
   bytes that are really on the tape.
 - `check` and `copy_tape` find just the indexes that `browse` does, and fail as it does. A byte that they
-  count as lost is one that `read_at` fails on. The rest of a report, how far they wind, and that no forged
-  tape makes them panic. Their memory was measured by hand.
+  count as lost is one that `read_at` fails on. The rest of a report is right, they wind no further than is
+  said above, and no forged tape makes them panic. Their memory was measured by hand.
 - A copy is refused for room only if it wouldn't fit. It keeps its indexes' times, stores shared bytes once
   and writes no bad block. If it's interrupted, the indexes that it has show the original's files, and it
   isn't closed before it has them all.
@@ -280,8 +350,25 @@ A copy checks that each byte which it found to be readable can still be read, an
 - FORMAT.txt and the blocks are enough to read a tape: a Python script that shares no code with the
   package reads a new one, and copies with and without lost bytes. Given the block size, it also reads a
   version 1 tape that has been changed.
+- The programs on this page print what's shown.
 
 The whole package is also compared with a plain map of paths, over random changes, restores, interruptions,
 damage and volumes that share a tape. Checks and copies of random decayed tapes are compared with reading
 every byte of every index alone. Closes, mounts and restores are compared with such reads too, while several
 volumes share a tape that's decaying.
+
+## Working on the package
+Run `stet test --scripts` for the tests, and `stet prove` for the proofs, which take a few minutes.
+[AGENTS.md](AGENTS.md) says where tests go, and [NOTES.md](NOTES.md) has the rules that a change has to keep.
+
+| To change | Start in |
+|-|-|
+| The public names | tapefs.stet |
+| Mounting, changing, committing and closing | volume.stet, and formatting.stet for a new tape |
+| Whether a change has room | room.stet |
+| Restoring | restoring.stet, and layouts.stet for which bytes are written again |
+| Listing and reading | files.stet, tree.stet and store.stet |
+| The front | front.stet for its record, and front_keeping.stet for what it keeps |
+| Checking and copying | scanning.stet, checking.stet and tape_copying.stet |
+| The bytes of an index or a block | index.stet, chain.stet and blocks.stet |
+| The simulated drive | tape.stet |
