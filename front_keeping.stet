@@ -29,6 +29,7 @@ pub fn Store.rewrite_front(edit self, edit tape: Tape, latest: Stored, tree: Tre
       and front.read_usable(edit tape) is some(found)
       and not @copies.has_all(found.copies.spans()) {
     @add_copies(found.copies)
+    prove if (old self).is_on(old tape) and front.is_consistent(old tape) { @is_on(tape) }
     pinned = @copy_pinned(edit tape, tree, spare)
   }
 
@@ -52,7 +53,13 @@ pub fn Store.is_front_current(self, edit tape: Tape, latest: Stored) -> Bool {
 }
 
 // Adds the parts of those copies that the store lacks.
-pub fn Store.add_copies(edit self, others: FrontCopies) { @copies = @copies.joined(others) }
+pub fn Store.add_copies(edit self, others: FrontCopies) {
+  claim every tape: Tape {
+    if (old self).is_on(tape) and others.are_true_of(tape, @end) { @is_on(tape) }
+  }
+
+  @copies = @copies.joined(others)
+}
 
 // Takes on the copies of a store that a restore read from, which was given this one's too. The
 // restored file may share bytes that survive only in those.

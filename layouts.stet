@@ -98,6 +98,7 @@ pub fn prepare(
   source: Extents,
   path: Str,
 ) -> (Layout, List<u8>) fails Problem {
+  proved require files.tree.is_within(files.store.appended())
   proved require store.is_for(tape) and could_list(files, source)
   claim tape.is_same_as(old tape)
   claim if succeeds {
@@ -132,6 +133,7 @@ pub fn prepare(
 // any addresses that are known to be unreadable.
 fn cheapest(files: Files, source: Extents, path: Str, taken: AddressSet, lost: AddressSet) -> Layout
     fails Problem {
+  proved require files.tree.is_within(files.store.appended())
   proved require could_list(files, source) and every address: Int {
     taken.has(address)
       or uses_in_all(files.tree.folders, address) == files.tree.uses_at_path(path, address)

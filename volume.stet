@@ -354,6 +354,9 @@ pub fn Volume.close(edit self, edit tape: Tape, now: Moment) fails Problem {
     @is_reconciled = @files.store.is_front_current(edit tape, @latest)
   }
 
+
+  // Without this step, the proof needs the longer search.
+  prove if (old self).is_on(old tape) { @is_on(tape) }
   if not @is_reconciled { @reconcile(edit tape) }
 }
 
