@@ -5,11 +5,12 @@
 // volume has put there since.
 part of store
 
-// Replaces the front's record with `latest`, and all that can be read of its tree's pinned files.
+// Replaces the front's record with `latest`, and all that can be read of its pinned files' spans.
 // The store holds the new copies even if the write is interrupted, so that it can be tried again.
-pub fn Store.rewrite_front(edit self, edit tape: Tape, latest: Stored, tree: Tree) fails Problem {
+pub fn Store.rewrite_front(edit self, edit tape: Tape, latest: Stored, spans: [Span])
+    fails Problem {
   proved require @is_for(tape) and @flushed_end() == @end and @end == tape.end(:data)
-  proved require room.fits_at_front(tape.geometry, latest.bytes.size, tree.usage)
+  proved require room.fits_at_front(tape.geometry, latest.bytes.size, size_as_copies(spans))
   claim tape.is_same_beside(old tape, :index)
   claim identical(self, Store { ..old self, copies: @copies })
   claim if succeeds { front.has_copy_of(tape, latest) } else { fails :interrupted }
@@ -20,8 +21,8 @@ pub fn Store.rewrite_front(edit self, edit tape: Tape, latest: Stored, tree: Tre
     @is_on(tape) and front.is_consistent(tape) and if succeeds { front.is_closed(tape) }
   }
 
-  spare = room.spare_at_front(tape.geometry, latest.bytes.size, tree.usage)
-  var pinned = @copy_pinned(edit tape, tree, spare)
+  spare = room.spare_at_front(tape.geometry, latest.bytes.size, room_for(spans))
+  var pinned = @copy_pinned(edit tape, spans, spare)
 
   // Another volume may have put the only good copy at the front. To look there first would cost
   // every close a trip along the tape and back.
@@ -30,7 +31,7 @@ pub fn Store.rewrite_front(edit self, edit tape: Tape, latest: Stored, tree: Tre
       and not @copies.has_all(found.copies.spans()) {
     @add_copies(found.copies)
     prove if (old self).is_on(old tape) and front.is_consistent(old tape) { @is_on(tape) }
-    pinned = @copy_pinned(edit tape, tree, spare)
+    pinned = @copy_pinned(edit tape, spans, spare)
   }
 
   @copies = take pinned.copies
@@ -70,10 +71,10 @@ data Pinned { copies: FrontCopies, is_whole: Bool }
 
 // Fetches all that can be read of the pinned files, for a front that has `spare` bytes left over if
 // they're whole. It reads from the far end, as the tape is on its way back.
-fn Store.copy_pinned(self, edit tape: Tape, tree: Tree, spare: Size) -> Pinned {
+fn Store.copy_pinned(self, edit tape: Tape, spans: [Span], spare: Size) -> Pinned {
   proved require @is_for(tape)
   claim tape.is_same_as(old tape)
-  claim stored_size(result.copies.by_address) <= tree.usage.copies + spare
+  claim stored_size(result.copies.by_address) <= size_as_copies(spans) + spare
   claim if @is_on(old tape) and @flushed_end() == @end { result.copies.are_true_of(old tape, @end) }
 
   claim if @copies_only_written() { result.copies.are_below(@appended()) }
@@ -81,7 +82,7 @@ fn Store.copy_pinned(self, edit tape: Tape, tree: Tree, spare: Size) -> Pinned {
   // A damaged file mustn't stop the tape from being mounted or closed, or take another's place at
   // the front. What's left of its extents has the room that they would have had, and what's spare.
   var copies = List<FrontCopy>()
-  damaged = @copy_spans(edit tape, tree.pinned_spans(), edit copies)
+  damaged = @copy_spans(edit tape, spans, edit copies)
   if not damaged.is_empty() {
     condition = @examine(edit tape, AddressSet.of(damaged))
     pieces = pieces_to_keep(condition, room_for(damaged) + spare)

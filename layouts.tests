@@ -65,7 +65,7 @@ fn logged(edit rng: random.Rng) -> (Tape, Volume) {
   }
 
   usage = volume.files.tree.usage
-  spare = room.spare_at_front(tape.geometry, 32 + usage.listing, usage)
+  spare = room.spare_at_front(tape.geometry, 32 + usage.listing, usage.copies)
   wanted = rng.below(300) + if usage.copies > 0 { size + 32 - usage.copies } else { 0 }
   if spare - wanted > 17 and wanted >= 0 { volume.make_folder("x".repeat(spare - wanted - 17)) }
   (tape, volume)

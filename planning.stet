@@ -1,15 +1,15 @@
 // Works out all that a copy will hold, and whether it fits, without touching either tape.
 part of tape_copying
 
-// `indexes` are the copy's, and `newest` is the last of them.
-data Plan { relocation: Relocation, indexes: List<Stored>, newest: Index }
+// `indexes` are the copy's, and `pinned` has the spans of the last one's pinned files.
+data Plan { relocation: Relocation, indexes: List<Stored>, pinned: List<Span> }
 
 // Whether it all fits on a cartridge with that geometry, with its contents from block `start` on.
 spec fn Plan.fits(self, geometry: Geometry, start: Int) -> Bool {
   @relocation.start() == blocks.address_of(start, geometry)
     and are_placed(@indexes, geometry, @relocation.end)
     and @indexes.last() is some(last)
-    and 24 + last.bytes.size + @newest.tree.usage.copies
+    and 24 + last.bytes.size + size_as_copies(@pinned)
       <= geometry.index_blocks * (geometry.block_size - 13)
 }
 
@@ -63,8 +63,9 @@ fn make_plan(scan: Scan, geometry: Geometry, start: Size) -> Plan fails Problem 
   }
 
   last = take newest else panic("a scan finds an index or fails")
-  room.check_front(geometry, index.encoded_size(last.tree.usage.listing), last.tree.usage)
-  Plan { relocation, indexes, newest: last }
+  usage = last.tree.usage
+  room.check_front(geometry, index.encoded_size(usage.listing), usage.copies)
+  Plan { relocation, indexes, pinned: last.tree.pinned_spans() }
 }
 
 // Returns an index as the copy will have it after the earlier ones, both encoded and not.

@@ -14,7 +14,7 @@ import ./front_copies { FrontCopies, FrontCopy, stored_size }
 import ./problem { Problem }
 import ./room
 import ./tape { BlockCount, Geometry, Tape }
-import ./tree { Tree, size_as_copies, span_size }
+import ./tree { size_as_copies, span_size }
 
 pub type Store {
   barcode: Text,

@@ -19,7 +19,7 @@ import ./room
 import ./scanning { Scan }
 import ./store { Store }
 import ./tape { BlockCount, Geometry, Tape }
-import ./tree { Item, Tree }
+import ./tree { Item, Tree, size_as_copies }
 
 pub fn copy_tape(edit original: Tape, edit cartridge: Tape) -> Report fails Problem {
   claim original.is_same_as(old original) and chain.keeps_indexes(cartridge, old cartridge)
@@ -55,14 +55,14 @@ fn copy_scanned(edit original: Tape, scan: Scan, edit cartridge: Tape) fails Pro
 
   blank.check(edit cartridge)
   guide_end = blank.guide_end(cartridge)
-  Plan { relocation, indexes, newest } = take make_plan(scan, cartridge.geometry, guide_end)
+  Plan { relocation, indexes, pinned } = take make_plan(scan, cartridge.geometry, guide_end)
 
   chain.append(edit cartridge, :guide, blank.guide)
   copy_contents(edit original, scan.store, relocation, edit cartridge)
   prove front.is_unformatted(cartridge)
   spec filled = cartridge
   append_indexes(edit cartridge, indexes, proof_only(relocation.end))
-  close(edit cartridge, indexes[indexes.size - 1], newest.tree)
+  close(edit cartridge, indexes[indexes.size - 1], pinned)
   prove cartridge.keeps_data_of(filled)
   prove blocks.has_no_bytes_from(cartridge, relocation.end)
   prove every n in 0..indexes.size {
@@ -242,13 +242,13 @@ fn pad(edit cartridge: Tape, end: BlockCount) fails Problem {
 }
 
 // Writes the front, with the pinned files as the copy's own data partition has them.
-fn close(edit cartridge: Tape, latest: Stored, tree: Tree) fails Problem {
+fn close(edit cartridge: Tape, latest: Stored, pinned: [Span]) fails Problem {
   proved require front.is_consistent(cartridge)
     and chain.is_newest(cartridge, latest, cartridge.end(:data))
-  proved require room.fits_at_front(cartridge.geometry, latest.bytes.size, tree.usage)
+  proved require room.fits_at_front(cartridge.geometry, latest.bytes.size, size_as_copies(pinned))
   claim cartridge.is_same_beside(old cartridge, :index) and front.is_consistent(cartridge)
   claim if succeeds { front.is_closed(cartridge) } else { fails :interrupted }
 
   var written = Store.new(cartridge, FrontCopies.of([]))
-  written.rewrite_front(edit cartridge, latest, tree)
+  written.rewrite_front(edit cartridge, latest, pinned)
 }

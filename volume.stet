@@ -33,7 +33,8 @@ pub type Volume {
   claim if @has_changes {
     has_room(@files.store.geometry, @files.store.flushed_end(), @files.tree.usage)
   }
-  claim @has_changes or fits_at_front(@files.store.geometry, @latest.bytes.size, @files.tree.usage)
+  claim @has_changes
+    or fits_at_front(@files.store.geometry, @latest.bytes.size, @files.tree.usage.copies)
   claim @has_changes or @files.store.flushed_end() == @files.store.end
   // No two bytes share an address, and each was appended.
   claim @files.tree.is_within(@files.store.appended())
@@ -123,7 +124,7 @@ pub fn mount(edit tape: Tape) -> Volume fails Problem {
   files = Files.of(latest, Store.new(tape, copies))
 
   // Another program's index could pin more than would fit, even in memory.
-  room.check_front(tape.geometry, latest.bytes.size, files.tree.usage)
+  room.check_front(tape.geometry, latest.bytes.size, files.tree.usage.copies)
 
   var volume = Volume {
     files,
@@ -354,7 +355,6 @@ pub fn Volume.close(edit self, edit tape: Tape, now: Moment) fails Problem {
     @is_reconciled = @files.store.is_front_current(edit tape, @latest)
   }
 
-
   // Without this step, the proof needs the longer search.
   prove if (old self).is_on(old tape) { @is_on(tape) }
   if not @is_reconciled { @reconcile(edit tape) }
@@ -399,7 +399,7 @@ fn Volume.reconcile(edit self, edit tape: Tape) fails Problem {
   claim if succeeds and (old self).is_on(old tape) { front.is_closed(tape) }
   claim if succeeds { front.has_copy_of(tape, @latest) }
 
-  @files.store.rewrite_front(edit tape, @latest, @files.tree)
+  @files.store.rewrite_front(edit tape, @latest, @files.tree.pinned_spans())
   @is_reconciled = true
   @front_fingerprint = tape.front_fingerprint
 }
