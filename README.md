@@ -177,6 +177,7 @@ These failures write nothing, and are tried in this order:
 A tape can also be copied block by block to any cartridge with the same block size. Every index records that
 size, so on a cartridge with another one, `mount`, `browse` and `history` fail with
 `:wrong_block_size(written, cartridge)` and write nothing. To change the block size, use `copy_tape`.
+[Two kinds of copy](#two-kinds-of-block-by-block-copy-give-wrong-bytes) aren't caught, and can give wrong bytes.
 
 A volume, or browsed files, can be given their own tape or a true copy with the same barcode and geometry.
 It has to begin with the data blocks that they knew, as those were written, or the call fails with
